@@ -1,0 +1,36 @@
+# Notes
+
+## Open questions about the spec
+1. **Should three totals together block a release?** The brief's check is pairwise, and that doesn't stop every subtraction. If North and South are published, the total for North, South and Old Mill passes against each of them, and yet gives away Old Mill. The desk blocks just what the brief says. It cautions the analyst when a total and two earlier ones would reveal a small group, and lets them decide. It doesn't look at four or more totals together.
+2. **Should two counts be compared?** "Grant recipients" and "Grant recipients over 65" can be subtracted too. The desk only compares releases of the same count.
+3. **Is zero too few?** The desk says yes, since it's below the minimum, and "nobody there" is a fact about everyone there. So a total of 0 is blocked, and so is a difference of 0.
+4. **What about the very same area, asked for twice?** Read strictly, the difference is 0 and it's blocked. The desk never releases it again, and gives the second person the answer that's already public.
+5. **How is a published mistake corrected?** It can't be, since the old and new totals could be subtracted, and a release that's taken down has still been read.
+
+## Rules that must always hold
+Who may do what:
+- A **visitor** sees the map, the list of counts, the minimum and every released total.
+- A **requester** is anyone who has joined. They also ask for totals, follow and withdraw their own requests, and accept or decline a wider area.
+- An **analyst** also adds counts, enters figures, sees every request, and releases, refuses or offers a wider area.
+- An **admin** also draws the map, sets the minimum and gives out roles.
+
+What's released:
+- No total below the minimum is released.
+- No total is released if its area contains a released area of the same count, or lies inside one, and the two differ by less than the minimum. That includes a release made a moment earlier.
+- A released total is the sum of its neighborhoods' figures, none of which is missing.
+- A release is never changed or taken down, and nor is a figure that it includes, or its count's title.
+- Only an analyst releases a total, refuses a request, offers an area or changes a figure.
+- Only an admin changes the minimum or the map.
+
+What's kept from requesters and visitors:
+- They never see a neighborhood's figure, or a warning, or why a total was blocked. Nothing that they can do depends on a figure, so they can't find one by trying things.
+- Nobody but the analysts sees someone else's request, or who asked for a release.
+
+Requests:
+- Nobody asks, withdraws or accepts an offer in someone else's name.
+- An offered area contains all of the area that was asked for, and more.
+- A request is answered only with the release for its own count and area.
+- A request that's answered, refused or withdrawn stays that way.
+
+## Other rules that a user would notice
+- There's one minimum for the whole office. It starts at 10, and can be from 2 to 1,000. A change applies to later releases, which are still compared with all the earlier ones.
