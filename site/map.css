@@ -1,0 +1,39 @@
+/* A tile is a hexagon that's 1.155 times as tall as it's wide, and rows overlap by a quarter. */
+.honeycomb { overflow-x: auto; container-type: inline-size }
+
+.tiles {
+  --width: clamp(3.6rem, 200cqw / var(--across), var(--widest-tile, 6.75rem));
+  --height: calc(var(--width) * 1.155);
+  position: relative;
+  width: calc(var(--width) * var(--across) / 2);
+  height: calc(var(--height) * (var(--down) * .75 + .25));
+  margin-inline: auto;
+}
+
+.spot {
+  position: absolute;
+  left: calc(var(--width) * var(--x) / 2);
+  top: calc(var(--height) * var(--y) * .75);
+  width: var(--width);
+  height: var(--height);
+  padding: 2px;
+  pointer-events: none;
+}
+
+.tile {
+  all: unset;
+  box-sizing: border-box;
+  display: grid;
+  place-content: center;
+  width: 100%;
+  height: 100%;
+  padding-inline: 3%;
+  clip-path: polygon(50% 0, 100% 25%, 100% 75%, 50% 100%, 0 75%, 0 25%);
+  background: color-mix(in oklab, var(--primary) 10%, var(--background));
+  font-size: clamp(.6rem, var(--width) * .135, .85rem);
+  line-height: 1.15;
+  text-align: center;
+  overflow-wrap: anywhere;
+  pointer-events: auto;
+  transition: background-color .12s;
+}

@@ -1,0 +1,79 @@
+// The map and the minimum, which anyone may see and an admin sets.
+import calls { Edit, Seen }
+import unicode
+import server/backend { Staff, User }
+import ../share/map { Neighborhood, NeighborhoodName, Tile }
+import ./access
+import ./state { Place, State }
+
+pub type Minimum = state.Minimum
+
+// The neighborhoods are in the order of their names.
+pub data City { neighborhoods: List<Neighborhood>, minimum: Minimum }
+
+export query overview(_user: User?, db: State) -> City by anyone {
+  City { neighborhoods: neighborhoods(db), minimum: db.minimum }
+}
+
+pub fn neighborhoods(db: State) -> List<Neighborhood> {
+  places = db.neighborhoods.all().map(row => shown(row.key(), row.value()))
+  places.sorted_by(place => unicode.name_key(place.name))
+}
+
+fn shown(id: Int, place: Place) -> Neighborhood {
+  Neighborhood { id, name: place.name, tile: place.tile }
+}
+
+export mutation set_minimum(staff: Staff, edit db: State, minimum: Edit<Minimum>) -> Minimum {
+  access.check_admin(staff)
+  db.minimum = minimum.over(db.minimum)
+  db.minimum
+}
+
+export mutation add(staff: Staff, edit db: State, tile: Tile, name: NeighborhoodName) {
+  access.check_admin(staff)
+  db.last_neighborhood_id += 1
+  save(edit db, Neighborhood { id: db.last_neighborhood_id, name, tile })
+}
+
+export mutation rename(
+  staff: Staff,
+  edit db: State,
+  id: Int,
+  name: Edit<NeighborhoodName>,
+) -> NeighborhoodName {
+  access.check_admin(staff)
+  var place = find(db, id)
+  place.name = name.over(place.name)
+  save(edit db, place)
+  place.name
+}
+
+export mutation move_to(staff: Staff, edit db: State, id: Int, tile: Tile) {
+  access.check_admin(staff)
+  save(edit db, Neighborhood { ..find(db, id), tile })
+}
+
+export mutation remove(staff: Staff, edit db: State, seen: Seen<Neighborhood>) {
+  access.check_admin(staff)
+  place = find(db, seen.value.id)
+  seen.check_unchanged(place)
+  db.neighborhoods.remove(place.id)
+}
+
+fn find(db: State, id: Int) -> Neighborhood {
+  place = db.neighborhoods.get(id) else fail calls.not_found("That neighborhood has been removed.")
+  shown(id, place)
+}
+
+fn save(edit db: State, place: Neighborhood) {
+  for other in neighborhoods(db) {
+    if other.id == place.id { continue }
+    if other.tile == place.tile { fail calls.invalid("{other.name} is already on that tile.") }
+    if unicode.name_key(other.name) == unicode.name_key(place.name) {
+      fail calls.invalid("{other.name} is already on the map.", field: "name")
+    }
+  }
+
+  db.neighborhoods.put(place.id, Place { name: place.name, tile: place.tile })
+}

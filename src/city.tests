@@ -1,0 +1,50 @@
+import test_tabs { css, open_tab }
+import server/scenarios { TestClient, anonymous }
+import ./account { signed_in }
+import ./main { play }
+
+// The scenes' city is one row of five neighborhoods, and these are their ids.
+pub const alder = 1
+pub const birch = 2
+pub const cedar = 3
+pub const dale = 4
+pub const elm = 5
+
+// Draws that city, and returns the admin.
+pub fn draw_city() -> TestClient {
+  admin = signed_in("admin")
+  for column, name in ["Alder", "Birch", "Cedar", "Dale", "Elm"] {
+    admin.send(Server.city.add(Tile { column, row: 0 }, name))
+  }
+
+  admin
+}
+
+test "two neighborhoods can't share a tile or a name" with scenarios {
+  play(() => {
+    admin = draw_city()
+    expect admin.send(Server.city.add(Tile { column: 1, row: 0 }, "Fir")) fails e
+      and e.message == "Birch is already on that tile."
+    expect admin.send(Server.city.move_to(elm, Tile { column: 0, row: 0 })) fails e
+      and e.message == "Alder is already on that tile."
+    expect admin.send(Server.city.rename(elm, Edit.of("Elm", " CEDAR"))) fails e
+      and e.message == "Cedar is already on the map."
+  })
+}
+
+test "a removed neighborhood's id isn't given to another" with scenarios {
+  play(() => {
+    admin = draw_city()
+    last = copy anonymous().send(Server.city.overview()).neighborhoods[4]
+    admin.send(Server.city.remove(Seen.of(last)))
+    admin.send(Server.city.add(last.tile, "Fir"))
+    expect admin.send(Server.city.overview()).neighborhoods.map(it => it.id) == [1, 2, 3, 4, 6]
+  })
+}
+
+test "a visitor sees the map" with scenarios, test_tabs {
+  play(() => {
+    _ = draw_city()
+    expect open_tab("/").texts(css(".tile")) == ["Alder", "Birch", "Cedar", "Dale", "Elm"]
+  })
+}
