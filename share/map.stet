@@ -24,6 +24,24 @@ pub fn Tile.distance_to(self, other: Tile) -> Int {
   down + max(0, across - down) / 2
 }
 
+// The tiles that are taken and those that touch them, row by row. An empty map starts in the
+// middle.
+pub fn with_room_to_grow(city: [Neighborhood]) -> List<Tile> {
+  var taken = city.map(place => place.tile), tiles = List<Tile>()
+  if taken.is_empty() {
+    taken.push(Tile { column: column_count / 2, row: row_count / 2 })
+  }
+
+  for row in 0..row_count {
+    for column in 0..column_count {
+      tile = Tile { column, row }
+      if taken.any(other => other.distance_to(tile) <= 1) { tiles.push(tile) }
+    }
+  }
+
+  tiles
+}
+
 test "a tile touches the six around it" {
   middle = Tile { column: 4, row: each(3, 4) }
   var touching = 0

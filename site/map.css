@@ -37,3 +37,11 @@
   pointer-events: auto;
   transition: background-color .12s;
 }
+
+button.tile { cursor: pointer }
+button.tile:hover { background: color-mix(in oklab, var(--primary) 24%, var(--background)) }
+
+/* The hexagon would clip an outline of its own, so the focus is drawn around its spot. */
+.spot:has(:focus-visible) { z-index: 1; border-radius: 50%; outline: 2px solid var(--foreground) }
+
+.tile.vacant { background: color-mix(in oklab, var(--muted) 50%, transparent); color: var(--muted-foreground) }

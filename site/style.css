@@ -8,6 +8,10 @@
 .me { display: flex; gap: .5rem; align-items: center; color: inherit; text-decoration: none }
 .slim { max-width: 30rem }
 
+/* A map or a table, with a narrower panel beside it. */
+.workspace { display: grid; gap: 1.25rem; grid-template-columns: minmax(0, 1fr); align-items: start }
+@media (width >= 60rem) { .workspace { grid-template-columns: minmax(0, 1fr) 25rem } }
+
 /* Signing in */
 .sign-in { width: 100%; max-width: 24rem; margin-inline: auto }
 .signed-out { visibility: hidden }

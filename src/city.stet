@@ -11,8 +11,16 @@ pub type Minimum = state.Minimum
 // The neighborhoods are in the order of their names.
 pub data City { neighborhoods: List<Neighborhood>, minimum: Minimum }
 
-export query overview(_user: User?, db: State) -> City by anyone {
+fn City.new(db: State) -> City {
   City { neighborhoods: neighborhoods(db), minimum: db.minimum }
+}
+
+export query overview(_user: User?, db: State) -> City by anyone { City(db) }
+
+// The same for the screen that edits it, which anyone else is turned away from.
+export query for_admin(staff: Staff, db: State) -> City {
+  access.check_admin(staff)
+  City(db)
 }
 
 pub fn neighborhoods(db: State) -> List<Neighborhood> {

@@ -48,3 +48,40 @@ test "a visitor sees the map" with scenarios, test_tabs {
     expect open_tab("/").texts(css(".tile")) == ["Alder", "Birch", "Cedar", "Dale", "Elm"]
   })
 }
+
+test "an admin adds, renames, moves and removes a neighborhood" with scenarios, test_tabs {
+  play(() => {
+    admin = signed_in("admin")
+    tab = admin.open_tab("/city")
+    tab.click("Row 6, tile 7")
+    tab.type("Name", "Harbour")
+    tab.click("Add")
+    expect tab.is_visible("1 neighborhood") and tab.count(css(".tile.vacant")) == 6
+
+    tab.click("Harbour")
+    tab.type("Name", "Harbor")
+    tab.click("Rename")
+    tab.click("Harbor")
+    tab.click("Move")
+    tab.click("Row 6, tile 8")
+    expect admin.send(Server.city.overview()).neighborhoods
+      == [Neighborhood { id: 1, name: "Harbor", tile: Tile { column: 7, row: 5 } }]
+
+    tab.click("Harbor")
+    tab.click("Remove")
+    tab.click("Remove it")
+    expect tab.is_visible("0 neighborhoods")
+  })
+}
+
+test "an admin sets the minimum, but not so low that it protects nobody" with scenarios, test_tabs {
+  play(() => {
+    tab = signed_in("admin").open_tab("/city")
+    tab.type("Fewest people in a total or a difference", "1")
+    tab.click("Save the minimum")
+    expect tab.is_visible("Choose a minimum from 2 to 1,000.")
+    tab.type("Fewest people in a total or a difference", "15")
+    tab.click("Save the minimum")
+    expect anonymous().send(Server.city.overview()).minimum == 15
+  })
+}

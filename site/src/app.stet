@@ -7,6 +7,7 @@ import ../../src/account
 import ./layout { Layout }
 import ./account_screen
 import ./answers_screen
+import ./city_screen
 import ./people_screen
 import ./reset_screens
 import ./sign_in { SignInForm }

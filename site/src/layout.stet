@@ -50,6 +50,12 @@ view Links(me: Me?) {
       <Icon name={icons.book_open}/>
       "Answers"
     </a>
+    if me?.is_admin == true {
+      <a href="/city" aria-current={if @section == "city" { "page" }}>
+        <Icon name={icons.map}/>
+        "City"
+      </a>
+    }
   </nav>
 }
 
