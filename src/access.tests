@@ -13,6 +13,7 @@ test "each route keeps users apart" with scenarios {
     :shared("/_calls/account/join"),
     :shared("/_calls/reset/*"),
     :shared("/_calls/city/overview"),
+    :shared("/_calls/counts/list"),
   ])
 }
 
@@ -40,6 +41,8 @@ const only_for_admins = """
 
 const city_changes = "/_calls/city/* except /_calls/city/overview"
 
+const only_for_analysts = "/_calls/figures/* /_calls/counts/* except /_calls/counts/list"
+
 // This is called for each of two users, on one server. If the test can't make an export work, it
 // prints a line to add here, and a release waits for that.
 fn set_up_users(name: Str) -> Customer {
@@ -50,7 +53,7 @@ fn set_up_users(name: Str) -> Customer {
   Customer {
     people: [user],
     staff: [copy admin, copy clerk],  // They may see every user's data.
-    staff_only: ["/_calls/people/*", city_changes],
+    staff_only: ["/_calls/people/*", city_changes, only_for_analysts],
     refused: [
       (signed_out, "/_calls/account/my_name"),
       (copy clerk, only_for_admins),

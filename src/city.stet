@@ -69,7 +69,7 @@ export mutation remove(staff: Staff, edit db: State, seen: Seen<Neighborhood>) {
   db.neighborhoods.remove(place.id)
 }
 
-fn find(db: State, id: Int) -> Neighborhood {
+pub fn find(db: State, id: Int) -> Neighborhood {
   place = db.neighborhoods.get(id) else fail calls.not_found("That neighborhood has been removed.")
   shown(id, place)
 }

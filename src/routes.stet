@@ -4,6 +4,8 @@ import server/http
 import ./account
 import ./account_mail
 import ./city
+import ./counts
+import ./figures
 import ./people
 import ./reset
 import ./state { database }
@@ -19,6 +21,8 @@ pub fn config() -> http.Config {
 pub fn add(edit router: backend.Router) {
   account.add_routes(edit router)
   city.add_routes(edit router)
+  counts.add_routes(edit router)
+  figures.add_routes(edit router)
   people.add_routes(edit router)
   reset.add_routes(edit router)
   backend.add_sign_out(edit router, database)

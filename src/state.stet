@@ -1,9 +1,11 @@
 // What the server saves, and the rules that it follows. Rows are held in memory, and each change is
 // synced to a log on disk before the reply is sent.
 import server/members
+import server/private_rows { Private, Reader }
 import server/saved_state
 import server/store
 import ../share/map { NeighborhoodName, Tile }
+import ./disclosure { Figures }
 import ./roles { Role }
 
 // A form shows the message that follows each `where`.
@@ -15,15 +17,37 @@ pub type Minimum = Int where 2 <= it <= 1_000, "Choose a minimum from 2 to 1,000
 // A neighborhood, as it's saved.
 pub data Place { name: NeighborhoodName, tile: Tile }
 
+pub type CountTitle = Text
+  where not it.is_blank() and it.char_count() <= 100, "Enter a title of up to 100 characters."
+
+pub type Description = Text where it.char_count() <= 500, "Keep this to 500 characters."
+
+// Something that the office counts. It takes requests while it's open.
+pub data Count { title: CountTitle, description: Description, is_open: Bool }
+
+// The owner of every private row. It isn't a user, since the analysts share the figures.
+pub const office = "office"
+
 pub type State {
   // By user id. Show these to others, and not email addresses.
   pub names: store.Table<Text, UserName> = store.Table(),
   pub neighborhoods: store.Table<Int, Place> = store.Table(),  // by id
   pub last_neighborhood_id: Int = 0,                           // An id is never used again.
   pub minimum: Minimum = 10,
+  pub counts: store.Table<Text, Count> = store.Table(),              // by id
+  pub figures: store.Table<Text, Private<Figures>> = store.Table(),  // by count
 }
 
 pub State is store.Tables
+
+pub fn State.figures_of(self, reader: Reader, count_id: Str) -> Figures {
+  stored = @figures.get(count_id) else return Map()
+  stored.read(reader) else Map()
+}
+
+pub fn State.put_figures(edit self, count_id: Str, take figures: Figures) {
+  @figures.put(count_id, Private(office, figures))
+}
 
 pub const database = saved_state.Database<State>.new()
 
@@ -47,7 +71,7 @@ pub State is saved_state.Stored {
   // nothing is saved. state.tests breaks each one on purpose.
   fn rules(before: State, after: State, edit tx: saved_state.Tx) {
     // A new table won't compile until it's listed here. Give it a rule, or write `name: _`.
-    State { names, neighborhoods, last_neighborhood_id: _, minimum } = after
+    State { names, neighborhoods, last_neighborhood_id: _, minimum, counts, figures } = after
     is_analyst = tx.role >= Role.analyst.rank()
     is_admin = tx.role >= Role.admin.rank()
 
@@ -57,5 +81,9 @@ pub State is saved_state.Stored {
     is_same_city = neighborhoods.all_changes(before.neighborhoods, (_, _, _) => false)
       and minimum == before.minimum
     tx.guard_rule("only an admin changes the map or the minimum", is_same_city or is_admin)
+
+    are_same_counts = counts.all_changes(before.counts, (_, _, _) => false)
+      and figures.all_changes(before.figures, (_, _, _) => false)
+    tx.guard_rule("only an analyst changes a count or a figure", are_same_counts or is_analyst)
   }
 }

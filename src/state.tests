@@ -23,3 +23,12 @@ test "only an admin changes the map or the minimum" {
   expect broken_rule(:admin, db => db.neighborhoods.put(9, harbor)) == ""
   expect broken_rule(:admin, db => { db.minimum = 2 }) == ""
 }
+
+test "only an analyst changes a count or a figure" {
+  tenants = Count { title: "Tenants", description: "", is_open: true }
+  figures: Figures = Map.of([1], id => (id, 7))
+  expect broken_rule(:requester, db => db.counts.put("t", tenants)).contains("only an analyst")
+  expect broken_rule(:requester, db => db.put_figures("t", figures)).contains("only an analyst")
+  expect broken_rule(:analyst, db => db.counts.put("t", tenants)) == ""
+  expect broken_rule(:analyst, db => db.put_figures("t", figures)) == ""
+}

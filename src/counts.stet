@@ -1,0 +1,54 @@
+// The things that the office counts, such as grant recipients. Anyone may read this list, and
+// analysts keep it.
+import calls { Edit }
+import unicode
+import server/backend { Staff, Tx, User }
+import ./state { Count, CountTitle, Description, State }
+
+pub data CountDetails { title: CountTitle, description: Description = "", is_open: Bool = true }
+pub data ListedCount { key id: Text, details: CountDetails }
+
+pub fn CountDetails.new(count: Count) -> CountDetails {
+  CountDetails { title: count.title, description: count.description, is_open: count.is_open }
+}
+
+pub fn find(db: State, id: Str) -> Count {
+  db.counts.get(id) else fail calls.not_found("There's no such count.")
+}
+
+// In the order of their titles.
+pub fn all(db: State) -> List<ListedCount> {
+  counts =
+    db.counts.all().map(row => ListedCount { id: row.key(), details: CountDetails(row.value()) })
+  counts.sorted_by(count => unicode.name_key(count.details.title))
+}
+
+export query list(_user: User?, db: State) -> List<ListedCount> by anyone { all(db) }
+
+export mutation add(_: Staff, edit db: State, edit tx: Tx, details: CountDetails) -> Text {
+  id = tx.new_id()
+  save(edit db, id, details)
+  id
+}
+
+export mutation update(
+  _: Staff,
+  edit db: State,
+  id: Text,
+  change: Edit<CountDetails>,
+) -> CountDetails {
+  details = change.over(CountDetails(find(db, id)))
+  save(edit db, id, details)
+  details
+}
+
+// Releases are only compared within a count, so a second copy of one would get around the check.
+fn save(edit db: State, id: Str, details: CountDetails) {
+  CountDetails { title, description, is_open } = details
+  key = unicode.name_key(title)
+  if all(db).any(other => other.id != id and unicode.name_key(other.details.title) == key) {
+    fail calls.invalid("There's already a count with that title.", field: "title")
+  }
+
+  db.counts.put(id, Count { title, description, is_open })
+}

@@ -1,0 +1,17 @@
+import server/scenarios { anonymous }
+import ./account { signed_in }
+import ./main { play }
+
+test "anyone can list the counts, and no two have the same title" with scenarios {
+  play(() => {
+    admin = signed_in("admin")
+    _ = admin.send(Server.counts.add(CountDetails { title: "Tenants" }))
+    id = admin.send(Server.counts.add(CountDetails { title: "Grants" }))
+    expect anonymous().send(Server.counts.list()).map(it => it.details.title)
+      == ["Grants", "Tenants"]
+
+    renaming = Edit.of(CountDetails { title: "Grants" }, CountDetails { title: "TENANTS " })
+    expect admin.send(Server.counts.update(id, renaming)) fails e
+      and e.message == "There's already a count with that title."
+  })
+}

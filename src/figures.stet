@@ -1,0 +1,58 @@
+// The analysts' table, which has a count's confidential figure for each neighborhood.
+import calls
+import fields
+import server/backend { Staff }
+import ./access
+import ./city
+import ./counts { CountDetails }
+import ./disclosure { People }
+import ./state { State }
+
+pub data Figure { key neighborhood_id: Int, name: Text, people: People? }
+
+pub Figure is fields.Fields
+
+pub data Sheet { details: CountDetails, figures: List<Figure> }
+
+// `was` is the figure that the analyst saw, and none is a blank.
+pub data FigureChange { neighborhood_id: Int, was: People?, now: People? }
+
+pub data CountProgress { key id: Text, details: CountDetails, entered: Int }
+
+export query progress(staff: Staff, db: State) -> List<CountProgress> {
+  counts.all(db).map(count => CountProgress {
+    id: count.id,
+    details: count.details,
+    entered: access.figures(staff, db, count.id).count((id, _) => db.neighborhoods.has(id)),
+  })
+}
+
+export query sheet(staff: Staff, db: State, count_id: Text) -> Sheet {
+  figures = access.figures(staff, db, count_id)
+  Sheet {
+    details: CountDetails(counts.find(db, count_id)),
+    figures: city.neighborhoods(db).map(place => Figure {
+      neighborhood_id: place.id,
+      name: place.name,
+      people: figures.get(place.id),
+    }),
+  }
+}
+
+// A paste changes many figures. If one of them is refused, none is saved.
+export mutation enter(staff: Staff, edit db: State, count_id: Text, changes: List<FigureChange>) {
+  _ = counts.find(db, count_id)
+  var figures = access.figures(staff, db, count_id)
+  for change in changes {
+    id = change.neighborhood_id
+    name = city.find(db, id).name
+    if figures.get(id) == change.now { continue }
+    if figures.get(id) != change.was {
+      fail calls.invalid("Someone has just changed the figure for {name}, so nothing was saved.")
+    }
+
+    if change.now is some(people) { figures[id] = people } else { _ = figures.swap_remove(id) }
+  }
+
+  db.put_figures(count_id, figures)
+}
