@@ -45,3 +45,6 @@ button.tile:hover { background: color-mix(in oklab, var(--primary) 24%, var(--ba
 .spot:has(:focus-visible) { z-index: 1; border-radius: 50%; outline: 2px solid var(--foreground) }
 
 .tile.vacant { background: color-mix(in oklab, var(--muted) 50%, transparent); color: var(--muted-foreground) }
+
+.tile b { font-size: 1.45em; font-variant-numeric: tabular-nums }
+.tile.few { background: color-mix(in oklab, var(--caution) 30%, var(--background)) }

@@ -1,3 +1,4 @@
+import test_tabs { css }
 import server/scenarios { TestClient }
 import ./city { alder, birch, draw_city }
 import ./main { play }
@@ -42,5 +43,36 @@ test "a paste from a screen that's out of date saves nothing" with scenarios {
     ])) fails e
       and e.message == "Someone has just changed the figure for Birch, so nothing was saved."
     expect saved_figures(admin, id)[..2] == [some(40), some(3)]
+  })
+}
+
+// ## Through the page
+
+test "an analyst adds a count, and types and pastes its figures" with scenarios, test_tabs {
+  play(() => {
+    tab = draw_city().open_tab("/counts")
+    tab.click("New count")
+    tab.type("Title", "Grants")
+    tab.click("Add")
+    tab.click(css("tbody td", text: "Alder"))
+    tab.press("arrowright")
+    tab.paste(css("[role=grid]"), "1200\n10\n0\n9")
+    expect tab.texts(css(".stats dd")) == ["4 of 5", "1,219", "2"]
+    expect tab.texts(css(".tile b")) == ["1,200", "10", "0", "9", "–"]
+    expect tab.texts(css(".tile.few span")) == ["Cedar", "Dale"]
+
+    tab.double_click(css("tbody td", text: "9"))
+    tab.type(css("tbody input"), "-4")
+    tab.press("enter")
+    expect tab.has_text(css("body"), "Enter a whole number of people.")
+    tab.type(css("tbody input"), "14")
+    tab.press("enter")
+    expect tab.texts(css(".stats dd")) == ["4 of 5", "1,224", "1"]
+
+    tab.click("Edit details")
+    tab.click("Open to requests")
+    tab.click("Save")
+    tab.click("Counts")
+    expect tab.is_visible("4 of 5 figures") and tab.is_visible("Closed to requests")
   })
 }

@@ -8,6 +8,8 @@ import ./layout { Layout }
 import ./account_screen
 import ./answers_screen
 import ./city_screen
+import ./counts_screen
+import ./figures_screen
 import ./people_screen
 import ./reset_screens
 import ./sign_in { SignInForm }

@@ -50,6 +50,12 @@ view Links(me: Me?) {
       <Icon name={icons.book_open}/>
       "Answers"
     </a>
+    if me?.is_analyst == true {
+      <a href="/counts" aria-current={if @section == "counts" { "page" }}>
+        <Icon name={icons.table}/>
+        "Counts"
+      </a>
+    }
     if me?.is_admin == true {
       <a href="/city" aria-current={if @section == "city" { "page" }}>
         <Icon name={icons.map}/>

@@ -1,0 +1,101 @@
+// One count's confidential figures, which analysts type in or paste from a spreadsheet.
+import editing { Draft }
+import icons { Icon }
+import extra/data_table
+import extra/data_table/grid
+import widgets/dialog
+import ../../src/city
+import ../../src/counts { CountDetails }
+import ../../src/figures { Figure, FigureChange }
+import ./count_fields { CountFields }
+import ./figure_map { Confidential, FigureMap }
+import ./layout { Layout }
+
+view FiguresScreen(id: Text) at "/counts/{id}" in Layout {
+  live sheet = await Server.figures.sheet(id)
+  live city = await Server.city.overview()
+  live entered = @sheet.figures.filter_map(figure => figure.people)
+  var is_editing = false
+
+  <title>{@sheet.details.title}</title>
+  <header>
+    <hgroup><h1>{@sheet.details.title}</h1><p>{@sheet.details.description}</p></hgroup>
+    <button on.click={@is_editing = true}><Icon name={icons.pencil}/>"Edit details"</button>
+  </header>
+  <div class="workspace">
+    <div class="card stack">
+      <Confidential/>
+      <dl class="stats">
+        <div><dt>"Entered"</dt><dd>"{@entered.size} of {@sheet.figures.size}"</dd></div>
+        <div><dt>"People in all"</dt><dd>{@entered.sum().with_commas()}</dd></div>
+        <div>
+          <dt>"Below {@city.minimum}"</dt>
+          <dd>"{@entered.count(people => people < @city.minimum)}"</dd>
+        </div>
+      </dl>
+      <FigureMap city={@city} figures={@sheet.figures}/>
+    </div>
+    <FigureGrid count_id={id} figures={@sheet.figures}/>
+  </div>
+  if @is_editing {
+    <DetailsDialog id={id} details={@sheet.details} on.close={@is_editing = false}/>
+  }
+}
+
+view FigureGrid(count_id: Text, figures: List<Figure>) {
+  live columns = [
+    data_table.column("name", "Neighborhood"),
+    data_table.column("people", "People", width: 130),
+  ]
+  live table =
+    data_table.table(figures, figure => "{figure.neighborhood_id}", @columns, is_paged: false)
+  live cursor = grid.cursor(@table, can_edit: (_, field) => field == "people", on.edit: save(value))
+
+  action save(edits: List<grid.Edit<Figure>>) {
+    queue if running
+
+    changes = edits.map(edited => FigureChange {
+      neighborhood_id: edited.before.neighborhood_id,
+      was: edited.before.people,
+      now: edited.after.people,
+    })
+
+    await Server.figures.enter(count_id, changes)
+  }
+
+  // What's typed here mustn't be left behind on the device.
+  <div class="stack" data-never-store="">
+    <p class="muted">
+      "Choose a cell and type, or paste a column from a spreadsheet. Each change is saved at once."
+    </p>
+    <grid.Grid
+      table={@table}
+      cursor={@cursor}
+      label="Figures"
+      empty="An admin has to draw the map first."
+      style.max-height="70vh"
+    />
+  </div>
+}
+
+view DetailsDialog(id: Text, details: CountDetails, on.close) {
+  var draft = Draft.of(details)
+
+  <dialog.Dialog aria-label="Edit details" on.close={on.close()}>
+    <form
+      edits={edit @draft}
+      key={id}
+      on.submit={
+        await Server.counts.update(id, form)
+        await on.close()
+      }
+    >
+      <h2>"Edit details"</h2>
+      <CountFields count={edit @draft}/>
+      <footer>
+        <button class="primary">"Save"</button>
+        <button type="button" on.click={on.close()}>"Cancel"</button>
+      </footer>
+    </form>
+  </dialog.Dialog>
+}
