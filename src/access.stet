@@ -1,9 +1,10 @@
 // Who may see and do what. Queries and mutations get their rows from these functions, and don't
 // test the user themselves.
 import calls
-import server/backend { Staff }
+import server/backend { Staff, User }
 import server/private_rows
 import ./disclosure { Figures }
+import ./request { Request }
 import ./roles { Role }
 import ./state { State }
 
@@ -15,4 +16,17 @@ pub fn check_admin(staff: Staff) {
 // gives to an export that an analyst has called.
 pub fn figures(_analyst: Staff, db: State, count_id: Str) -> Figures {
   db.figures_of(private_rows.read_as(state.office), count_id)
+}
+
+// By id, with the oldest first.
+pub fn own_requests(db: State, user: User) -> List<(Text, Request)> {
+  db.requests.all_with_key(it => it.requester, user.id).to_list()
+}
+
+// Someone else's request is treated as one that doesn't exist.
+pub fn own_request(db: State, user: User, id: Str) -> Request {
+  claim if succeeds { result.requester_id == user.id }
+
+  if db.requests.get(id) is some(request) and request.requester_id == user.id { return request }
+  fail calls.not_found("There's no such request.")
 }

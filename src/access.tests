@@ -1,15 +1,19 @@
+import calls { Seen }
 import server/access_test { Customer }
-import server/scenarios { anonymous }
+import server/scenarios { TestClient, anonymous }
 import server/two_worlds
 import ./account { joined, signed_in }
+import ./city { alder, birch, cedar }
 import ./main { play }
+import ./requests { ask_for, open_desk, standing_of }
 import ./people { invited }
+import ./counts
 
 // This fails if a user can see or change what's another's, or use what's only for staff. It finds
 // each export by itself, so a new one is covered too. What's meant for everyone is listed here.
 test "each route keeps users apart" with scenarios {
   set_time_limit(5m)
-  access_test.run(play, set_up_users, [
+  access_test.run(play_at_desk, set_up_users, [
     :shared("/_calls/account/join"),
     :shared("/_calls/reset/*"),
     :shared("/_calls/city/overview"),
@@ -17,12 +21,11 @@ test "each route keeps users apart" with scenarios {
   ])
 }
 
-// The test above lets a `:shared` route send anything. This one plays a scene twice, changing only
-// a secret, and fails if any route then sends an outsider something different. Copy it for each
-// thing that your app hides, such as a private title or a bid.
+// The test above lets a `:shared` route send anything. Those below play a scene twice, changing
+// only a secret, and fail if any route then sends an outsider something different.
 test "only staff can tell what a member's email address is" with scenarios {
   set_time_limit(5m)
-  two_worlds.run(play, worlds => {
+  two_worlds.run(play_at_desk, worlds => {
     (admin, (bo, _)) = (signed_in("admin"), invited("bo"))
     _ = worlds.secretly_either(
       owner: admin,
@@ -30,7 +33,39 @@ test "only staff can tell what a member's email address is" with scenarios {
       () => admin.post_call(Server.people.invite("Ann", "ann@example.com", :requester)),
       () => admin.post_call(Server.people.invite("Ann", "amy@example.com", :requester)),
     )
+    act_as_requester(bo)
   })
+}
+
+test "a rival can't tell what Ann has asked for, or why" with scenarios {
+  set_time_limit(5m)
+  two_worlds.run(play_at_desk, worlds => {
+    (ann, bo) = (joined("ann"), joined("bo"))
+    _ = worlds.secretly_either(
+      owner: ann,
+      outsiders: [bo, anonymous()],
+      () => ann.post_call(Server.requests.ask(grants_id(), Set.of([alder]), "A scoop")),
+      () => ann.post_call(Server.requests.ask(grants_id(), Set.of([cedar]), "Homework")),
+    )
+    act_as_requester(bo)
+  })
+}
+
+// Starts a server that has the scenes' city and its count of grants.
+fn play_at_desk(scene: fn()) {
+  play(() => {
+    _ = open_desk()
+    scene()
+  })
+}
+
+fn grants_id() -> Text { anonymous().send(Server.counts.list())[0].id }
+
+// The tests can't make up these calls, since their arguments have to agree with one another.
+fn act_as_requester(user: TestClient) {
+  _ = ask_for(user, grants_id(), [alder])
+  id = ask_for(user, grants_id(), [birch])
+  user.send(Server.requests.withdraw(Seen.of(standing_of(user, id))))
 }
 
 // List what a lower role may use after `except`, so that a route that's added later is refused too.
@@ -47,6 +82,7 @@ const only_for_analysts = "/_calls/figures/* /_calls/counts/* except /_calls/cou
 // prints a line to add here, and a release waits for that.
 fn set_up_users(name: Str) -> Customer {
   (user, signed_out, admin) = (joined(name), joined("old-{name}"), signed_in("admin"))
+  act_as_requester(user)
   expect signed_out.post("/_calls/sign_out", "").status() == 204
   ((clerk, _), (leaver, leaver_id)) =
     (invited("clerk-{name}", :analyst), invited("left-{name}", :analyst))

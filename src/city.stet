@@ -2,6 +2,7 @@
 import calls { Edit, Seen }
 import unicode
 import server/backend { Staff, User }
+import ../share/area { Area }
 import ../share/map { Neighborhood, NeighborhoodName, Tile }
 import ./access
 import ./state { Place, State }
@@ -66,7 +67,18 @@ export mutation remove(staff: Staff, edit db: State, seen: Seen<Neighborhood>) {
   access.check_admin(staff)
   place = find(db, seen.value.id)
   seen.check_unchanged(place)
+  if db.requests.all().values().any(request => request.mentions(place.id)) {
+    fail calls.invalid("{place.name} is part of a request, so it has to stay on the map.")
+  }
+
   db.neighborhoods.remove(place.id)
+}
+
+pub fn check_area(db: State, area: Area) {
+  if area.is_empty() { fail calls.invalid("Choose at least one neighborhood.") }
+  if area.any(id => not db.neighborhoods.has(id)) {
+    fail calls.invalid("One of those neighborhoods has been removed from the map.")
+  }
 }
 
 pub fn find(db: State, id: Int) -> Neighborhood {

@@ -7,6 +7,7 @@ import ./city
 import ./counts
 import ./figures
 import ./people
+import ./requests
 import ./reset
 import ./state { database }
 
@@ -24,6 +25,7 @@ pub fn add(edit router: backend.Router) {
   counts.add_routes(edit router)
   figures.add_routes(edit router)
   people.add_routes(edit router)
+  requests.add_routes(edit router)
   reset.add_routes(edit router)
   backend.add_sign_out(edit router, database)
   router.background(() => account_mail.send_codes(database))

@@ -6,6 +6,7 @@ import server/saved_state
 import server/store
 import ../share/map { NeighborhoodName, Tile }
 import ./disclosure { Figures }
+import ./request { Request, RequestIndexes }
 import ./roles { Role }
 
 // A form shows the message that follows each `where`.
@@ -36,6 +37,8 @@ pub type State {
   pub minimum: Minimum = 10,
   pub counts: store.Table<Text, Count> = store.Table(),              // by id
   pub figures: store.Table<Text, Private<Figures>> = store.Table(),  // by count
+  // by id
+  pub requests: store.Table<Text, Request, store.InMemory, RequestIndexes> = store.Table(),
 }
 
 pub State is store.Tables
@@ -71,7 +74,8 @@ pub State is saved_state.Stored {
   // nothing is saved. state.tests breaks each one on purpose.
   fn rules(before: State, after: State, edit tx: saved_state.Tx) {
     // A new table won't compile until it's listed here. Give it a rule, or write `name: _`.
-    State { names, neighborhoods, last_neighborhood_id: _, minimum, counts, figures } = after
+    State { names, neighborhoods, last_neighborhood_id: _, minimum, counts, figures, requests } =
+      after
     is_analyst = tx.role >= Role.analyst.rank()
     is_admin = tx.role >= Role.admin.rank()
 
@@ -85,5 +89,14 @@ pub State is saved_state.Stored {
     are_same_counts = counts.all_changes(before.counts, (_, _, _) => false)
       and figures.all_changes(before.figures, (_, _, _) => false)
     tx.guard_rule("only an analyst changes a count or a figure", are_same_counts or is_analyst)
+
+    are_own_choices = requests.all_changes(before.requests, (_, earlier, request) => {
+      request?.is_as_requester_chose(earlier, tx.user_id) == true
+    })
+
+    tx.guard_rule("nobody asks, withdraws or accepts in someone else's name", are_own_choices)
+
+    were_open = requests.all_old_rows(before.requests, request => request.status.is_open())
+    tx.guard_rule("a request that's closed stays as it is", were_open)
   }
 }

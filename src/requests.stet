@@ -1,0 +1,95 @@
+// What a requester does. Nothing here reads a figure, so no reply or refusal can give one away.
+import calls { Seen }
+import server/backend { Tx, User }
+import ../share/area { Area }
+import ../share/status { Standing, Status }
+import ./access
+import ./city
+import ./counts
+import ./request { Request }
+import ./state { State }
+
+pub type Purpose = request.Purpose
+
+pub data Update { at: Moment, status: Status }
+
+// `asked` is the area that they first chose, before any offer.
+pub data OwnRequest {
+  standing: Standing,
+  title: Text,
+  asked: Area,
+  purpose: Text,
+  asked_at: Moment,
+  updates: List<Update>,
+}
+
+// So that one person can't bury the desk.
+const most_open_requests = 10
+
+fn shown(db: State, id: Str, request: Request) -> OwnRequest {
+  OwnRequest {
+    standing: request.standing(id),
+    title: counts.find(db, request.count_id).title,
+    asked: request.asked,
+    purpose: request.purpose,
+    asked_at: request.asked_at,
+    updates: request.history.map(step => Update { at: step.at, status: step.status }),
+  }
+}
+
+// The newest comes first.
+export query mine(user: User, db: State) -> List<OwnRequest> {
+  access.own_requests(db, user).reversed().map(((id, request)) => shown(db, id, request))
+}
+
+export query one(user: User, db: State, id: Text) -> OwnRequest {
+  shown(db, id, access.own_request(db, user, id))
+}
+
+export mutation ask(
+  user: User,
+  edit db: State,
+  edit tx: Tx,
+  count_id: Text,
+  area: Area,
+  purpose: Purpose,
+) -> Text {
+  if not counts.find(db, count_id).is_open {
+    fail calls.invalid("The office isn't taking requests for that count.")
+  }
+
+  city.check_area(db, area)
+  check_room_for(db, user, count_id, area)
+  id = tx.new_id()
+  db.requests.insert(id, Request {
+    requester_id: tx.user_id,
+    count_id,
+    asked: area,
+    area,
+    purpose,
+    asked_at: tx.now,
+  })
+
+  id
+}
+
+fn check_room_for(db: State, user: User, count_id: Str, area: Area) {
+  open = access.own_requests(db, user).map(row => row.1).filter(request => request.status.is_open())
+  if open.any(request => request.count_id == count_id and request.area == area) {
+    fail calls.invalid("You've already asked for that, and it's still open.")
+  }
+
+  if open.size >= most_open_requests {
+    fail calls.invalid("You have {open.size} open requests. Withdraw one, or wait for an answer.")
+  }
+}
+
+// This is also how an offer is declined.
+export mutation withdraw(user: User, edit db: State, edit tx: Tx, seen: Seen<Standing>) {
+  id = seen.value.id
+  var request = access.own_request(db, user, id)
+  request.check_open()
+  seen.check_unchanged(request.standing(id))
+  request.move_to(tx, :withdrawn)
+  db.requests.put(id, request)
+}

@@ -1,0 +1,83 @@
+import server/scenarios { TestClient, kill, start }
+import ./account { joined }
+import ./city { alder, birch, cedar, draw_city }
+import ./counts { CountDetails }
+import ./figures { add_count }
+import ./main { play }
+
+// Draws the city, and adds a count in which Alder has 41 people, Birch 3, Cedar 25, Dale 0 and Elm
+// 17. Returns the admin and the count's id.
+pub fn open_desk() -> (TestClient, Text) {
+  admin = draw_city()
+  grants = add_count(admin, "Grants", [41, 3, 25, 0, 17])
+  (admin, grants)
+}
+
+pub fn ask_for(requester: TestClient, count_id: Str, ids: [Int]) -> Text {
+  requester.send(Server.requests.ask(count_id, Set.of(ids), ""))
+}
+
+pub fn standing_of(requester: TestClient, id: Str) -> Standing {
+  requester.send(Server.requests.one(id)).standing
+}
+
+test "a request needs an open count, and neighborhoods that are on the map" with scenarios {
+  play(() => {
+    ((admin, grants), ann) = (open_desk(), joined("ann"))
+    expect ask_for(ann, grants, []) fails e and e.message == "Choose at least one neighborhood."
+    expect ask_for(ann, grants, [alder, 99]) fails e and e.message.contains("has been removed")
+    expect ask_for(ann, "nothing", [alder]) fails e and e.message == "There's no such count."
+
+    closed = admin.send(Server.counts.add(CountDetails { title: "Old", is_open: false }))
+    expect ask_for(ann, closed, [alder]) fails e and e.message.contains("isn't taking requests")
+  })
+}
+
+test "nobody has the same request open twice, or more than ten open" with scenarios {
+  play(() => {
+    ((_, grants), ann) = (open_desk(), joined("ann"))
+    first = ask_for(ann, grants, [alder, birch])
+    expect ask_for(ann, grants, [birch, alder]) fails e and e.message.contains("already asked")
+
+    for id in 1..=5 { _ = ask_for(ann, grants, [id]) }
+    for id in 2..=5 { _ = ask_for(ann, grants, [id, id % 5 + 1]) }
+    expect ask_for(ann, grants, [alder, cedar]) fails e and e.message.contains("10 open requests")
+    ann.send(Server.requests.withdraw(Seen.of(standing_of(ann, first))))
+    _ = ask_for(ann, grants, [alder, cedar])
+  })
+}
+
+test "only its requester can open or withdraw a request, and only once" with scenarios {
+  play(() => {
+    ((admin, grants), ann, bo) = (open_desk(), joined("ann"), joined("bo"))
+    id = ask_for(ann, grants, [alder])
+    withdrawing = Server.requests.withdraw(Seen.of(standing_of(ann, id)))
+    expect standing_of(bo, id) fails e and e.kind is :not_found
+    expect bo.send(withdrawing) fails e and e.kind is :not_found
+    expect admin.send(withdrawing) fails e and e.kind is :not_found
+    ann.send(withdrawing)
+    expect ann.send(withdrawing) fails e and e.message == "That request has been withdrawn."
+  })
+}
+
+test "a request is made once, even if it's sent again after a restart" with scenarios {
+  play(() => {
+    ((_, grants), ann) = (open_desk(), joined("ann"))
+    same_call = ann.with_header("idempotency-key", "k1")
+    id = ask_for(same_call, grants, [alder])
+    kill()
+    start([])
+    expect ask_for(same_call, grants, [alder]) == id
+    expect ann.send(Server.requests.mine()).size == 1
+  })
+}
+
+test "a neighborhood that's been asked about stays on the map" with scenarios {
+  play(() => {
+    (admin, grants) = open_desk()
+    _ = ask_for(joined("ann"), grants, [alder])
+    first = copy admin.send(Server.city.overview()).neighborhoods[0]
+    expect admin.send(Server.city.remove(Seen.of(first))) fails e
+      and e.message == "Alder is part of a request, so it has to stay on the map."
+  })
+}
