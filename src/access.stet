@@ -30,3 +30,7 @@ pub fn own_request(db: State, user: User, id: Str) -> Request {
   if db.requests.get(id) is some(request) and request.requester_id == user.id { return request }
   fail calls.not_found("There's no such request.")
 }
+
+pub fn any_request(_analyst: Staff, db: State, id: Str) -> Request {
+  db.requests.get(id) else fail calls.not_found("There's no such request.")
+}

@@ -16,6 +16,7 @@ test "each route keeps users apart" with scenarios {
   access_test.run(play_at_desk, set_up_users, [
     :shared("/_calls/account/join"),
     :shared("/_calls/reset/*"),
+    :shared("/_calls/answers/*"),
     :shared("/_calls/city/overview"),
     :shared("/_calls/counts/list"),
   ])
@@ -76,7 +77,8 @@ const only_for_admins = """
 
 const city_changes = "/_calls/city/* except /_calls/city/overview"
 
-const only_for_analysts = "/_calls/figures/* /_calls/counts/* except /_calls/counts/list"
+const only_for_analysts =
+  "/_calls/decisions/* /_calls/figures/* /_calls/counts/* except /_calls/counts/list"
 
 // This is called for each of two users, on one server. If the test can't make an export work, it
 // prints a line to add here, and a release waits for that.

@@ -37,7 +37,15 @@ export mutation update(
   id: Text,
   change: Edit<CountDetails>,
 ) -> CountDetails {
-  details = change.over(CountDetails(find(db, id)))
+  saved = find(db, id)
+  details = change.over(CountDetails(saved))
+  if details.title != saved.title and not db.releases_of(id).is_empty() {
+    fail calls.invalid(
+      "Totals have been published under this title, so it can't change.",
+      field: "title",
+    )
+  }
+
   save(edit db, id, details)
   details
 }

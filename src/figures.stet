@@ -47,6 +47,10 @@ export mutation enter(staff: Staff, edit db: State, count_id: Text, changes: Lis
     id = change.neighborhood_id
     name = city.find(db, id).name
     if figures.get(id) == change.now { continue }
+    if db.is_locked(count_id, id) {
+      fail calls.invalid("{name} is part of a published total, so its figure can't change.")
+    }
+
     if figures.get(id) != change.was {
       fail calls.invalid("Someone has just changed the figure for {name}, so nothing was saved.")
     }

@@ -17,8 +17,9 @@ import ./people
 import ./routes
 import ./state { database }
 
-// Only access.figures can look inside the saved figures, and it needs an analyst.
-claim never uses private_rows.read_as except [access.figures]
+// Apart from the rules, only access.figures can look inside the saved figures, and it needs an
+// analyst.
+claim never uses private_rows.read_as except [access.figures, state.State.rules]
 
 fn main() {
   system.private_file_modes()  // so that this machine's other users can't read what it saves

@@ -59,6 +59,10 @@ export mutation ask(
   }
 
   city.check_area(db, area)
+  if db.release_for(count_id, area) is some(number) {
+    fail calls.invalid("That total is already public, as release {number}.")
+  }
+
   check_room_for(db, user, count_id, area)
   id = tx.new_id()
   db.requests.insert(id, Request {

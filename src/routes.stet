@@ -3,8 +3,10 @@ import server/backend
 import server/http
 import ./account
 import ./account_mail
+import ./answers
 import ./city
 import ./counts
+import ./decisions
 import ./figures
 import ./people
 import ./requests
@@ -21,8 +23,10 @@ pub fn config() -> http.Config {
 // A file's add_routes serves its queries and mutations.
 pub fn add(edit router: backend.Router) {
   account.add_routes(edit router)
+  answers.add_routes(edit router)
   city.add_routes(edit router)
   counts.add_routes(edit router)
+  decisions.add_routes(edit router)
   figures.add_routes(edit router)
   people.add_routes(edit router)
   requests.add_routes(edit router)

@@ -4,10 +4,13 @@ import server/members
 import server/private_rows { Private, Reader }
 import server/saved_state
 import server/store
+import ../share/area { Area }
 import ../share/map { NeighborhoodName, Tile }
 import ./disclosure { Figures }
+import ./release { Release, ReleaseIndexes }
 import ./request { Request, RequestIndexes }
 import ./roles { Role }
+import ./rules
 
 // A form shows the message that follows each `where`.
 pub type UserName = Text
@@ -39,6 +42,8 @@ pub type State {
   pub figures: store.Table<Text, Private<Figures>> = store.Table(),  // by count
   // by id
   pub requests: store.Table<Text, Request, store.InMemory, RequestIndexes> = store.Table(),
+  // By number, from 1.
+  pub releases: store.Table<Int, Release, store.InMemory, ReleaseIndexes> = store.Table(),
 }
 
 pub State is store.Tables
@@ -50,6 +55,21 @@ pub fn State.figures_of(self, reader: Reader, count_id: Str) -> Figures {
 
 pub fn State.put_figures(edit self, count_id: Str, take figures: Figures) {
   @figures.put(count_id, Private(office, figures))
+}
+
+// By number, with the oldest first.
+pub fn State.releases_of(self, count_id: Str) -> List<(Int, Release)> {
+  @releases.all_with_key(it => it.count, count_id).to_list()
+}
+
+// The number of the release for just this area, if there is one.
+pub fn State.release_for(self, count_id: Str, area: Area) -> Int? {
+  @releases_of(count_id).first_where(((_, release)) => release.total.area == area)?.0
+}
+
+// Whether a published total includes this neighborhood's figure.
+pub fn State.is_locked(self, count_id: Str, neighborhood_id: Int) -> Bool {
+  @releases_of(count_id).any(((_, release)) => release.total.area.has(neighborhood_id))
 }
 
 pub const database = saved_state.Database<State>.new()
@@ -73,30 +93,68 @@ pub State is saved_state.Stored {
   // This runs after every change, whichever mutation, job or sign-up made it. If a rule is broken,
   // nothing is saved. state.tests breaks each one on purpose.
   fn rules(before: State, after: State, edit tx: saved_state.Tx) {
-    // A new table won't compile until it's listed here. Give it a rule, or write `name: _`.
-    State { names, neighborhoods, last_neighborhood_id: _, minimum, counts, figures, requests } =
-      after
+    // A new table won't compile until it's listed here. Give it a rule.
+    State {
+      names: _,
+      neighborhoods: _,
+      last_neighborhood_id: _,
+      minimum: _,
+      counts: _,
+      figures: _,
+      requests: _,
+      releases: _,
+    } = after
+
     is_analyst = tx.role >= Role.analyst.rank()
     is_admin = tx.role >= Role.admin.rank()
+    reader = private_rows.read_as(office)
 
-    only_own_name = names.all_changes(before.names, (member_id, _, _) => member_id == tx.user_id)
-    tx.guard_rule("only staff can set someone else's name", only_own_name or is_analyst)
+    tx.guard_rule(
+      "only staff can set someone else's name",
+      is_analyst or rules.sets_only_own_name(before, after, tx.user_id),
+    )
+    tx.guard_rule(
+      "only an admin changes the map or the minimum",
+      is_admin or rules.leaves_city_alone(before, after),
+    )
+    tx.guard_rule(
+      "only an analyst changes a count or a figure",
+      is_analyst or rules.leaves_counts_alone(before, after),
+    )
+    tx.guard_rule(
+      "only an analyst releases, refuses or offers",
+      is_analyst or rules.decides_nothing(before, after),
+    )
 
-    is_same_city = neighborhoods.all_changes(before.neighborhoods, (_, _, _) => false)
-      and minimum == before.minimum
-    tx.guard_rule("only an admin changes the map or the minimum", is_same_city or is_admin)
+    tx.guard_rule(
+      "nobody asks, withdraws or accepts in someone else's name",
+      rules.are_requesters_choices(before, after, tx.user_id),
+    )
+    tx.guard_rule(
+      "a request that's closed stays as it is",
+      rules.keeps_closed_requests(before, after),
+    )
+    tx.guard_rule(
+      "a request is answered with the release for its own area",
+      rules.do_answers_match(before, after),
+    )
 
-    are_same_counts = counts.all_changes(before.counts, (_, _, _) => false)
-      and figures.all_changes(before.figures, (_, _, _) => false)
-    tx.guard_rule("only an analyst changes a count or a figure", are_same_counts or is_analyst)
-
-    are_own_choices = requests.all_changes(before.requests, (_, earlier, request) => {
-      request?.is_as_requester_chose(earlier, tx.user_id) == true
-    })
-
-    tx.guard_rule("nobody asks, withdraws or accepts in someone else's name", are_own_choices)
-
-    were_open = requests.all_old_rows(before.requests, request => request.status.is_open())
-    tx.guard_rule("a request that's closed stays as it is", were_open)
+    tx.guard_rule("a release never changes", rules.keeps_releases(before, after))
+    tx.guard_rule(
+      "no release exposes a small group, alone or beside another",
+      rules.are_releases_safe(before, after),
+    )
+    tx.guard_rule(
+      "a released total is the sum of its figures",
+      rules.do_releases_add_up(before, after, reader),
+    )
+    tx.guard_rule(
+      "a figure in a published total never changes",
+      rules.keeps_published_figures(before, after, reader),
+    )
+    tx.guard_rule(
+      "a count that has a release keeps its title",
+      rules.keeps_published_titles(before, after),
+    )
   }
 }

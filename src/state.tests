@@ -1,6 +1,7 @@
 // These tests break each rule in `State.rules` on purpose. The mutations never do, so nothing else
 // would notice if a rule were weakened or removed.
 import ../share/status { Status }
+import ./disclosure { People, Total }
 
 // Bo's request for the grants in neighborhood 1.
 fn request_by_bo(status: Status) -> Request {
@@ -16,8 +17,23 @@ fn request_by_bo(status: Status) -> Request {
   }
 }
 
+fn figures_from(people: [People]) -> Figures {
+  var figures: Figures = Map()
+  for i, figure in people { figures[i + 1] = figure }
+  figures
+}
+
+fn release_of(ids: [Int], people: Size) -> Release {
+  total = Total { area: Set.of(ids), people }
+  Release { count_id: "grants", total, minimum: 10, released_at: Moment.epoch(), analyst_id: "ann" }
+}
+
+// Neighborhoods 1 to 4 have 41, 3, 25 and 17 people, and the first one's total is release 1.
 fn sample_state() -> State {
   var db = State {}
+  db.counts.put("grants", Count { title: "Grants", description: "", is_open: true })
+  db.put_figures("grants", figures_from([41, 3, 25, 17]))
+  db.releases.put(1, release_of([1], 41))
   db.requests.put("waiting", request_by_bo(:waiting))
   db.requests.put("offered", request_by_bo(:offered(Set.of([1, 2]))))
   db.requests.put("refused", request_by_bo(:refused(:privacy)))
@@ -49,7 +65,7 @@ test "only an admin changes the map or the minimum" {
 
 test "only an analyst changes a count or a figure" {
   tenants = Count { title: "Tenants", description: "", is_open: true }
-  figures: Figures = Map.of([1], id => (id, 7))
+  figures = figures_from([7])
   expect broken_rule(:requester, db => db.counts.put("t", tenants)).contains("only an analyst")
   expect broken_rule(:requester, db => db.put_figures("t", figures)).contains("only an analyst")
   expect broken_rule(:analyst, db => db.counts.put("t", tenants)) == ""
@@ -76,4 +92,47 @@ test "a requester can't take an area that wasn't offered" {
 test "a request that's closed stays as it is" {
   reopened = request_by_bo(:waiting)
   expect broken_rule(:admin, "bo", db => db.requests.put("refused", reopened)).contains("closed")
+}
+
+test "only an analyst releases, refuses or offers" {
+  decided = request_by_bo(each(:refused(:privacy), :offered(Set.of([1, 3]))))
+  expect broken_rule(:requester, "bo", db => db.requests.put("waiting", decided))
+    .contains("only an analyst")
+  expect broken_rule(:analyst, db => db.requests.put("waiting", decided)) == ""
+  expect broken_rule(:requester, db => db.releases.put(2, release_of([3], 25)))
+    .contains("only an analyst")
+  expect broken_rule(:analyst, db => db.releases.put(2, release_of([3], 25))) == ""
+}
+
+test "a request is answered with the release for its own area" {
+  expect broken_rule(:analyst, db => db.requests.put("waiting", request_by_bo(:answered(1)))) == ""
+  expect broken_rule(:analyst, db => {
+    db.releases.put(2, release_of([3], 25))
+    db.requests.put("waiting", request_by_bo(:answered(2)))
+  }).contains("its own area")
+}
+
+test "no release exposes a small group, alone or beside another" {
+  unsafe = each(release_of([2], 3), release_of([1, 2], 44), release_of([1], 41))
+  expect broken_rule(:admin, db => db.releases.put(2, unsafe)).contains("exposes")
+  expect broken_rule(:admin, db => {
+    db.releases.put(2, release_of([3], 25))
+    db.releases.put(3, release_of([2, 3], 28))
+  }).contains("exposes")
+}
+
+test "a released total is the sum of its figures" {
+  wrong = each(release_of([3], 26), release_of([3, 5], 25))
+  expect broken_rule(:admin, db => db.releases.put(2, wrong)).contains("sum of its figures")
+}
+
+test "a release never changes, and nor do its figures or its title" {
+  expect broken_rule(:admin, db => db.releases.remove(1)).contains("never changes")
+  expect broken_rule(:admin, db => db.releases.put(1, release_of([3], 25)))
+    .contains("never changes")
+  expect broken_rule(:admin, db => db.put_figures("grants", figures_from([40, 3])))
+    .contains("a figure")
+  expect broken_rule(:admin, db => db.put_figures("grants", figures_from([41, 4]))) == ""
+  loans = Count { title: "Loans", description: "", is_open: true }
+  expect broken_rule(:admin, db => db.counts.put("grants", loans)).contains("keeps its title")
 }

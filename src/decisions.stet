@@ -1,0 +1,43 @@
+// What an analyst can do with a request.
+import calls { Seen }
+import server/backend { Staff, Tx }
+import ../share/status { Reason, Standing }
+import ./access
+import ./publishing
+import ./request { Request }
+import ./state { State }
+
+// What a release depends on. If a figure has been corrected since the analyst looked, they'd
+// otherwise publish a total that they've never seen.
+pub data Proposal { standing: Standing, people: Int? }
+
+export mutation release(staff: Staff, edit db: State, edit tx: Tx, seen: Seen<Proposal>) -> Int {
+  id = seen.value.standing.id
+  request = open_request(staff, db, id)
+  figures = access.figures(staff, db, request.count_id)
+
+  // If it's now blocked, that's more use to the analyst than hearing that something has changed.
+  total = publishing.checked_total(db, figures, request.count_id, request.area)
+  seen.check_unchanged(Proposal { standing: request.standing(id), people: total.people })
+  publishing.publish(edit db, tx, figures, request.count_id, request.area)
+}
+
+export mutation refuse(
+  staff: Staff,
+  edit db: State,
+  edit tx: Tx,
+  seen: Seen<Standing>,
+  reason: Reason,
+) {
+  id = seen.value.id
+  var request = open_request(staff, db, id)
+  seen.check_unchanged(request.standing(id))
+  request.move_to(tx, :refused(reason))
+  db.requests.put(id, request)
+}
+
+fn open_request(staff: Staff, db: State, id: Str) -> Request {
+  request = access.any_request(staff, db, id)
+  request.check_open()
+  request
+}

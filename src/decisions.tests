@@ -1,0 +1,157 @@
+import calls { Edit, ExportCall }
+import tasks
+import server/scenarios { TestClient, anonymous, kill, start }
+import ./account { joined }
+import ./answers
+import ./city { alder, birch, cedar, dale, elm }
+import ./counts { CountDetails }
+import ./figures { add_count, change }
+import ./main { play }
+import ./people { invited }
+import ./requests { ask_for, open_desk, standing_of }
+
+// The call that releases this request, from a screen that shows its total as `people`.
+pub fn releasing(requester: TestClient, id: Str, people: Int) -> ExportCall<Int> {
+  Server.decisions.release(Seen.of(Proposal { standing: standing_of(requester, id), people }))
+}
+
+// Has an analyst ask for a total and release it.
+pub fn publish(analyst: TestClient, count_id: Str, ids: [Int], people: Int) {
+  _ = analyst.send(releasing(analyst, ask_for(analyst, count_id, ids), people))
+}
+
+fn published() -> List<Int> {
+  anonymous().send(Server.answers.list()).map(answer => answer.people)
+}
+
+test "a release is public, and answers everyone who asked for just that total" with scenarios {
+  play(() => {
+    ((admin, grants), ann, bo) = (open_desk(), joined("ann"), joined("bo"))
+    tenants = add_count(admin, "Tenants", [50, 50])
+    (anns, bos) = (ask_for(ann, grants, [alder, birch]), ask_for(bo, grants, [birch, alder]))
+    others = [ask_for(bo, grants, [alder]), ask_for(bo, tenants, [alder, birch])]
+    expect admin.send(releasing(ann, anns, 44)) == 1
+    expect published() == [44]
+    expect standing_of(ann, anns).status == :answered(1)
+      and standing_of(bo, bos).status == :answered(1)
+    expect others.all(id => standing_of(bo, id).status is :waiting)
+    expect ask_for(bo, grants, [alder, birch]) fails e and e.message.contains("release 1")
+  })
+}
+
+test "a total that's too small, or has a figure missing, is blocked" with scenarios {
+  play(() => {
+    (admin, grants) = open_desk()
+    expect publish(admin, grants, [birch, dale], 3) fails e
+      and e.message == "Blocked: the total is 3, and the minimum is 10."
+    admin.send(Server.figures.enter(grants, [change(elm, 17, none)]))
+    expect publish(admin, grants, [alder, elm], 41) fails e
+      and e.message.contains("hasn't been entered")
+    expect published() == []
+  })
+}
+
+test "a total too close to a release is blocked, either way round and after a restart"
+    with scenarios {
+  play(() => {
+    (admin, grants) = open_desk()
+    publish(admin, grants, [alder, birch], 44)
+    kill()
+    start([])
+    expect publish(admin, grants, [alder], 41) fails e
+      and e.message == "Blocked: it differs from release 1 by 3 people."
+    expect publish(admin, grants, [alder, birch, dale], 44) fails e
+      and e.message.contains("by 0 people")
+    publish(admin, grants, [alder, birch, elm], 61)
+    publish(admin, add_count(admin, "Tenants", [41, 3]), [alder], 41)
+    expect published() == [41, 61, 44]
+  })
+}
+
+test "of two totals that are safe alone and released at once, only one gets out" with scenarios {
+  play(() => {
+    ((admin, grants), ann, (cy, _)) = (open_desk(), joined("ann"), invited("cy", :analyst))
+    calls = [
+      releasing(ann, ask_for(ann, grants, [alder]), 41),
+      releasing(ann, ask_for(ann, grants, [alder, birch]), 44),
+    ]
+    analysts = [admin, cy]
+    simulate(only: [], () => {
+      replies = tasks.map_index(2, i => analysts[i].post_call(calls[i]))
+      expect replies.count(reply => reply.status() == 200) == 1
+      expect replies.any(reply => reply.contains("differs from release 1 by 3 people"))
+      expect published().size == 1
+    })
+  })
+}
+
+test "a total is released once, even if the server crashes or its disk fails" with scenarios {
+  play(() => {
+    ((admin, grants), ann) = (open_desk(), joined("ann"))
+    id = ask_for(ann, grants, [alder])
+    (same_key, call) = (admin.with_header("idempotency-key", "k1"), releasing(ann, id, 41))
+    _ = simulate(() => same_key.post_call(call))
+    expect same_key.send(call) == 1
+    expect published() == [41] and standing_of(ann, id).status == :answered(1)
+  })
+}
+
+test "a screen that's out of date can't release a corrected total, or a withdrawn request"
+    with scenarios {
+  play(() => {
+    ((admin, grants), ann) = (open_desk(), joined("ann"))
+    id = ask_for(ann, grants, [alder])
+    stale = releasing(ann, id, 41)
+    admin.send(Server.figures.enter(grants, [change(alder, 41, 14)]))
+    expect admin.send(stale) fails e and e.code == "changed_elsewhere"
+    ann.send(Server.requests.withdraw(Seen.of(standing_of(ann, id))))
+    expect admin.send(stale) fails e and e.message == "That request has been withdrawn."
+    expect published() == []
+  })
+}
+
+test "a higher minimum applies to later totals, beside the earlier releases" with scenarios {
+  play(() => {
+    (admin, grants) = open_desk()
+    publish(admin, grants, [alder], 41)
+    _ = admin.send(Server.city.set_minimum(Edit.of(10, 20)))
+    expect publish(admin, grants, [alder, elm], 58) fails e and e.message.contains("by 17 people")
+    publish(admin, grants, [alder, cedar], 66)
+    expect anonymous().send(Server.answers.list()).map(answer => answer.minimum) == [20, 10]
+  })
+}
+
+test "a release locks its figures and its title, but nothing else" with scenarios {
+  play(() => {
+    (admin, grants) = open_desk()
+    publish(admin, grants, [alder], 41)
+    expect admin.send(Server.figures.enter(grants, [
+      change(alder, 41, each(some(42), none)),
+    ])) fails e and e.message == "Alder is part of a published total, so its figure can't change."
+    admin.send(Server.figures.enter(grants, [change(birch, 3, 4)]))
+
+    was = CountDetails { title: "Grants" }
+    expect admin.send(Server.counts.update(grants, Edit.of(was, CountDetails {
+      title: "Loans",
+    }))) fails e and e.message.contains("published under this title")
+
+    _ = admin.send(Server.counts.update(grants, Edit.of(was, CountDetails {
+      ..was,
+      is_open: false,
+    })))
+  })
+}
+
+test "a refusal is final, and a requester can't decide their own request" with scenarios {
+  play(() => {
+    ((admin, grants), ann) = (open_desk(), joined("ann"))
+    id = ask_for(ann, grants, [alder])
+    (release, refuse) =
+      (releasing(ann, id, 41), Server.decisions.refuse(Seen.of(standing_of(ann, id)), :privacy))
+    expect ann.send(release) fails e and e.kind is :forbidden
+    expect ann.send(refuse) fails e and e.kind is :forbidden
+    admin.send(refuse)
+    expect standing_of(ann, id).status == :refused(:privacy)
+    expect admin.send(release) fails e and e.message == "That request has already been refused."
+  })
+}

@@ -1,0 +1,90 @@
+// The tests behind `State.rules`. Each compares the State before a change with the State after it.
+import server/private_rows { Reader }
+import ./disclosure { Total }
+import ./state { State }
+
+// ## Who did what
+
+pub fn sets_only_own_name(before: State, after: State, user_id: Str) -> Bool {
+  after.names.all_changes(before.names, (id, _, _) => id == user_id)
+}
+
+pub fn leaves_city_alone(before: State, after: State) -> Bool {
+  after.minimum == before.minimum
+    and after.neighborhoods.all_changes(before.neighborhoods, (_, _, _) => false)
+}
+
+pub fn leaves_counts_alone(before: State, after: State) -> Bool {
+  after.counts.all_changes(before.counts, (_, _, _) => false)
+    and after.figures.all_changes(before.figures, (_, _, _) => false)
+}
+
+pub fn decides_nothing(before: State, after: State) -> Bool {
+  after.releases.all_changes(before.releases, (_, _, _) => false)
+    and after.requests.all_new_values(
+      before.requests,
+      request => request.status,
+      status => status is not :offered(_) | :refused(_),
+    )
+}
+
+// ## Requests
+
+pub fn are_requesters_choices(before: State, after: State, user_id: Str) -> Bool {
+  after.requests.all_changes(before.requests, (_, earlier, request) => {
+    request?.is_as_requester_chose(earlier, user_id) == true
+  })
+}
+
+pub fn keeps_closed_requests(before: State, after: State) -> Bool {
+  after.requests.all_old_rows(before.requests, request => request.status.is_open())
+}
+
+pub fn do_answers_match(before: State, after: State) -> Bool {
+  after.requests.all_changes(before.requests, (_, _, saved) => {
+    request = saved else return true
+    :answered(number) = request.status else return true
+    after.releases.get(number) is some(release)
+      and release.count_id == request.count_id
+      and release.total.area == request.area
+  })
+}
+
+// ## Releases
+
+pub fn are_releases_safe(before: State, after: State) -> Bool {
+  after.releases.all_changes(before.releases, (number, _, saved) => {
+    release = saved else return true
+    disclosure.is_safe(release.total, other_totals(after, number, release.count_id), after.minimum)
+  })
+}
+
+fn other_totals(db: State, number: Int, count_id: Str) -> List<Total> {
+  db.releases_of(count_id).filter(row => row.0 != number).map(row => row.1.total)
+}
+
+pub fn do_releases_add_up(before: State, after: State, reader: Reader) -> Bool {
+  after.releases.all_changes(before.releases, (_, _, saved) => {
+    release = saved else return true
+    figures = after.figures_of(reader, release.count_id)
+    disclosure.total_for(figures, release.total.area) == release.total
+  })
+}
+
+pub fn keeps_releases(before: State, after: State) -> Bool {
+  after.releases.all_old_rows(before.releases, _ => false)
+}
+
+// Otherwise two totals wouldn't subtract to the people between them, and the check would be wrong.
+pub fn keeps_published_figures(before: State, after: State, reader: Reader) -> Bool {
+  after.figures.all_changes(before.figures, (count_id, _, _) => {
+    (was, now) = (before.figures_of(reader, count_id), after.figures_of(reader, count_id))
+    before.releases_of(count_id).all(row => row.1.total.area.all(id => was.get(id) == now.get(id)))
+  })
+}
+
+pub fn keeps_published_titles(before: State, after: State) -> Bool {
+  after.counts.all_changes(before.counts, (id, was, now) => {
+    was?.title == now?.title or before.releases_of(id).is_empty()
+  })
+}
