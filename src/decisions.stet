@@ -3,23 +3,29 @@ import calls { Seen }
 import server/backend { Staff, Tx }
 import ../share/status { Reason, Standing }
 import ./access
+import ./assessment { Assessment, Ledger }
 import ./publishing
 import ./request { Request }
 import ./state { State }
+import ./three_way { Caution }
 
 // What a release depends on. If a figure has been corrected since the analyst looked, they'd
-// otherwise publish a total that they've never seen.
-pub data Proposal { standing: Standing, people: Int? }
+// otherwise publish a total that they've never seen, and the same goes for a new caution.
+pub data Proposal { standing: Standing, people: Int?, cautions: List<Caution> = [] }
+
+pub fn Proposal.new(standing: Standing, found: Assessment) -> Proposal {
+  Proposal { standing, people: found.people, cautions: found.cautions }
+}
 
 export mutation release(staff: Staff, edit db: State, edit tx: Tx, seen: Seen<Proposal>) -> Int {
   id = seen.value.standing.id
   request = open_request(staff, db, id)
-  figures = access.figures(staff, db, request.count_id)
+  ledger = Ledger(staff, db, request.count_id)
 
   // If it's now blocked, that's more use to the analyst than hearing that something has changed.
-  total = publishing.checked_total(db, figures, request.count_id, request.area)
-  seen.check_unchanged(Proposal { standing: request.standing(id), people: total.people })
-  publishing.publish(edit db, tx, figures, request.count_id, request.area)
+  _ = publishing.checked_total(db, ledger.figures, request.count_id, request.area)
+  seen.check_unchanged(Proposal(request.standing(id), ledger.assess(request.area)))
+  publishing.publish(edit db, tx, ledger.figures, request.count_id, request.area)
 }
 
 export mutation refuse(

@@ -110,6 +110,16 @@ test "a screen that's out of date can't release a corrected total, or a withdraw
   })
 }
 
+test "a total isn't released over a caution that the analyst hasn't seen" with scenarios {
+  play(() => {
+    (admin, grants) = open_desk()
+    publish(admin, grants, [alder], 41)
+    publish(admin, grants, [cedar], 25)
+    expect publish(admin, grants, [alder, birch, cedar], 69) fails e
+      and e.code == "changed_elsewhere"
+  })
+}
+
 test "a higher minimum applies to later totals, beside the earlier releases" with scenarios {
   play(() => {
     (admin, grants) = open_desk()

@@ -1,0 +1,81 @@
+// A ledger in which neighborhoods 1, 2 and so on have these figures, and the minimum is 10.
+pub fn ledger_of(people: [Int], released: [List<Int>]) -> Ledger {
+  var ledger = Ledger { figures: Map(), released: [], minimum: 10 }
+  for i, figure in people { ledger.figures[i + 1] = figure }
+  for i, ids in released {
+    total = disclosure.total_for(ledger.figures, Set.of(ids)) else panic("a figure is missing")
+    ledger.released.push(Numbered { number: i + 1, total })
+  }
+
+  ledger
+}
+
+// Makes a ledger from generated values, by releasing each area that's allowed at its turn.
+pub fn drawn_ledger(people: [u8; 6], masks: [u8]) -> Ledger {
+  var ledger = ledger_of(people.map(n => Int(n % 16)), [])
+  for mask in masks {
+    total =
+      disclosure.total_for(ledger.figures, drawn_area(mask)) else panic("all six have figures")
+    if ledger.allows(total) {
+      ledger.released.push(Numbered { number: ledger.released.size + 1, total })
+    }
+  }
+
+  ledger
+}
+
+pub fn drawn_area(mask: u8) -> Area {
+  Set.of([1, 2, 3, 4, 5, 6].filter(id => (mask >> id) & 1 == 1))
+}
+
+test "each verdict is given when it should be" {
+  ledger = ledger_of([41, 3, 25, 0], [[1, 2]])
+  expect ledger.assess(Set.of([1, 5])).verdict is :incomplete
+  expect ledger.assess(Set.of([1, 5])).missing == Set.of([5])
+  expect ledger.assess(Set.of([2, 1])).verdict == :published(1)
+  expect ledger.assess(Set.of([2])).verdict is :too_few
+  expect ledger.assess(Set.of([1])).verdict is :too_close
+  expect ledger.assess(Set.of([1, 2, 3])).verdict is :clear
+}
+
+test "a clash names the neighborhoods that would be exposed, whichever area is larger" {
+  ledger = ledger_of([41, 3, 25, 0], [[1, 2]])
+  expect ledger.assess(Set.of([1])).clashes
+    == [Clash { number: 1, people: 44, rest: Set.of([2]), people_in_rest: 3, is_inside: false }]
+  expect ledger.assess(Set.of([1, 2, 4])).clashes
+    == [Clash { number: 1, people: 44, rest: Set.of([4]), people_in_rest: 0, is_inside: true }]
+}
+
+// The neighborhoods that each caution reveals, and how many people are in them.
+fn revealed(released: [List<Int>], ids: [Int]) -> List<(List<Int>, Int)> {
+  cautions = ledger_of([41, 3, 25, 10], released).assess(Set.of(ids)).cautions
+  cautions.map(caution => (caution.area.keys(), caution.people))
+}
+
+test "three totals that together reveal a small group get a caution, in any order" {
+  expect revealed([[1], [3]], [1, 2, 3]) == [([2], 3)]
+  expect revealed([[1, 2, 3], [3]], [1]) == [([2], 3)]
+  expect revealed([[1, 2], [2, 3]], [1, 2, 3]) == [([2], 3)]
+  expect revealed([[1, 2], [2, 3]], [1, 3]) == [([2], 3)]
+}
+
+test "there's no caution for a sum that leaves nobody out, or leaves enough people" {
+  expect revealed([[1], [3]], [1, 3]) == []
+  expect revealed([[1], [3]], [1, 3, 4]) == []
+  expect revealed([[1, 4], [4, 3]], [1, 3]) == []
+}
+
+test "the advice agrees with the rule, and a caution is always about a real small group" (
+  people: [u8; 6],
+  masks: List<u8>,
+  mask: u8,
+) {
+  (ledger, area) = (drawn_ledger(people, masks), drawn_area(mask))
+  (found, total) = (ledger.assess(area), disclosure.total_for(ledger.figures, area) else never)
+  expect (found.verdict is :clear | :risky) == ledger.allows(total)
+  for caution in found.cautions {
+    expect caution.people == disclosure.people_in(ledger.figures, caution.area)
+      and caution.people < 10
+    expect caution.terms.sum(term => term.sign * term.people) == caution.people * caution.times
+  }
+}
