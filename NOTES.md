@@ -34,3 +34,11 @@ Requests:
 
 ## Other rules that a user would notice
 - There's one minimum for the whole office. It starts at 10, and can be from 2 to 1,000. A change applies to later releases, which are still compared with all the earlier ones.
+- Releasing a total answers everyone who is waiting for that count and area. Asking for one that's already public points to its release.
+- An area can only be offered if it could be released at that moment, or already has been. Accepting sends the request back to the analysts, who check it again, unless that area is already public. Declining withdraws the request.
+- While an offer is out, an analyst can still replace it, refuse the request or release the original area.
+- A refusal gives one of three standard reasons, and never the analyst's own words. The reason "privacy" doesn't say which check failed.
+- Someone can have ten requests open, and not two for the same total. A count that's closed takes no new requests, but those that are open can still be decided.
+- An analyst may decide their own request, since they can see the figures anyway. That's how the office publishes a total that nobody has asked for.
+- No two counts have the same title, and no two neighborhoods the same name or tile. The map has 12 columns and 10 rows.
+- A neighborhood can always be renamed or moved, and published answers follow. It can't be removed once it's been asked about or offered. A new one has no figures until they're entered.

@@ -6,3 +6,6 @@ pub type Area = Set<Int>
 pub fn names(area: Area, city: [Neighborhood]) -> List<Text> {
   city.filter(place => area.has(place.id)).map(place => Text(place.name))
 }
+
+// Whether the first area has all of the second, and more.
+pub fn is_wider(wider: Area, area: Area) -> Bool { wider.size > area.size and wider.has_all(area) }

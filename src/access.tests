@@ -3,11 +3,14 @@ import server/access_test { Customer }
 import server/scenarios { TestClient, anonymous }
 import server/two_worlds
 import ./account { joined, signed_in }
-import ./city { alder, birch, cedar }
+import ./city { alder, birch, cedar, dale, elm }
+import ./decisions { accept_offer, offer_area, publish, releasing }
+import ./figures { change }
 import ./main { play }
 import ./requests { ask_for, open_desk, standing_of }
 import ./people { invited }
 import ./counts
+import ./reset
 
 // This fails if a user can see or change what's another's, or use what's only for staff. It finds
 // each export by itself, so a new one is covered too. What's meant for everyone is listed here.
@@ -52,6 +55,31 @@ test "a rival can't tell what Ann has asked for, or why" with scenarios {
   })
 }
 
+// In one world Cedar has 3 people, so Bo's requests are blocked, and in the other it has 30. Alder
+// and Birch differ too, though their published total is the same.
+test "requesters and visitors can't tell what a figure is, or that a total is blocked"
+    with scenarios {
+  set_time_limit(5m)
+  two_worlds.run(play_at_desk, worlds => {
+    (admin, bo, grants) = (signed_in("admin"), joined("bo"), grants_id())
+    _ = worlds.secretly_either(
+      owner: admin,
+      outsiders: [bo, anonymous()],
+      () => admin.post_call(Server.figures.enter(grants, [change(cedar, 25, 3)])),
+      () => admin.post_call(Server.figures.enter(grants, [
+        change(alder, 41, 20),
+        change(birch, 3, 24),
+        change(cedar, 25, 30),
+      ])),
+    )
+
+    publish(admin, grants, [alder, birch], 44)
+    _ = ask_for(bo, grants, [cedar])
+    _ = ask_for(bo, grants, [alder, birch, cedar])
+    act_as_requester(bo)
+  })
+}
+
 // Starts a server that has the scenes' city and its count of grants.
 fn play_at_desk(scene: fn()) {
   play(() => {
@@ -60,11 +88,18 @@ fn play_at_desk(scene: fn()) {
   })
 }
 
-fn grants_id() -> Text { anonymous().send(Server.counts.list())[0].id }
+fn grants_id() -> Text {
+  listed = anonymous().send(Server.counts.list())
+  listed.first_where(count => count.details.title == "Grants")?.id else panic("not listed")
+}
 
 // The tests can't make up these calls, since their arguments have to agree with one another.
 fn act_as_requester(user: TestClient) {
-  _ = ask_for(user, grants_id(), [alder])
+  offered = ask_for(user, grants_id(), [dale])
+  offer_area(signed_in("admin"), user, offered, [dale, elm])
+  _ = user.post_call(Server.reset.set_password("a-guess", "a-password"))
+  _ = user.post_call(releasing(user, offered, 0))
+  accept_offer(user, offered)
   id = ask_for(user, grants_id(), [birch])
   user.send(Server.requests.withdraw(Seen.of(standing_of(user, id))))
 }
@@ -84,10 +119,10 @@ const only_for_analysts =
 // prints a line to add here, and a release waits for that.
 fn set_up_users(name: Str) -> Customer {
   (user, signed_out, admin) = (joined(name), joined("old-{name}"), signed_in("admin"))
-  act_as_requester(user)
   expect signed_out.post("/_calls/sign_out", "").status() == 204
   ((clerk, _), (leaver, leaver_id)) =
     (invited("clerk-{name}", :analyst), invited("left-{name}", :analyst))
+  act_as_requester(user)
   Customer {
     people: [user],
     staff: [copy admin, copy clerk],  // They may see every user's data.

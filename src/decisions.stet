@@ -1,9 +1,11 @@
 // What an analyst can do with a request.
 import calls { Seen }
 import server/backend { Staff, Tx }
+import ../share/area { Area, is_wider }
 import ../share/status { Reason, Standing }
 import ./access
 import ./assessment { Assessment, Ledger }
+import ./city
 import ./publishing
 import ./request { Request }
 import ./state { State }
@@ -39,6 +41,33 @@ export mutation refuse(
   var request = open_request(staff, db, id)
   seen.check_unchanged(request.standing(id))
   request.move_to(tx, :refused(reason))
+  db.requests.put(id, request)
+}
+
+// The wider area has to be one that could be released now, or that already has been. It's checked
+// again when an analyst comes to release it, since other totals may be published meanwhile.
+export mutation offer(
+  staff: Staff,
+  edit db: State,
+  edit tx: Tx,
+  seen: Seen<Standing>,
+  wider: Area,
+) {
+  id = seen.value.id
+  var request = open_request(staff, db, id)
+  seen.check_unchanged(request.standing(id))
+  city.check_area(db, wider)
+  if not is_wider(wider, request.area) {
+    fail calls.invalid("An offer has to have all of the area that was asked for, and more.")
+  }
+
+  if request.status == :offered(wider) { fail calls.invalid("That area has already been offered.") }
+  if db.release_for(request.count_id, wider) is none {
+    figures = access.figures(staff, db, request.count_id)
+    _ = publishing.checked_total(db, figures, request.count_id, wider)
+  }
+
+  request.move_to(tx, :offered(wider))
   db.requests.put(id, request)
 }
 

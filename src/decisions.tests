@@ -165,3 +165,67 @@ test "a refusal is final, and a requester can't decide their own request" with s
     expect admin.send(release) fails e and e.message == "That request has already been refused."
   })
 }
+
+// ## Offers
+
+pub fn offer_area(analyst: TestClient, requester: TestClient, id: Str, ids: [Int]) {
+  analyst.send(Server.decisions.offer(Seen.of(standing_of(requester, id)), Set.of(ids)))
+}
+
+pub fn accept_offer(requester: TestClient, id: Str) {
+  requester.send(Server.requests.accept(Seen.of(standing_of(requester, id))))
+}
+
+test "an offer has to be wider and safe, and publishes nothing" with scenarios {
+  play(() => {
+    ((admin, grants), ann) = (open_desk(), joined("ann"))
+    id = ask_for(ann, grants, [birch])
+    expect accept_offer(ann, id) fails e and e.message == "There's no offer to accept."
+    expect offer_area(admin, ann, id, [alder, cedar]) fails e
+      and e.message.contains("has to have all")
+    expect offer_area(admin, ann, id, [birch, dale]) fails e
+      and e.message.contains("the total is 3")
+    expect offer_area(ann, ann, id, [birch, cedar]) fails e and e.kind is :forbidden
+    offer_area(admin, ann, id, [birch, cedar])
+    expect admin.send(Server.requests.accept(Seen.of(standing_of(ann, id)))) fails e
+      and e.kind is :not_found
+
+    accept_offer(ann, id)
+    expect published() == []
+    expect admin.send(releasing(ann, id, 28)) == 1
+  })
+}
+
+test "an accepted offer is blocked by a release that came after it was made" with scenarios {
+  play(() => {
+    ((admin, grants), ann) = (open_desk(), joined("ann"))
+    id = ask_for(ann, grants, [birch])
+    offer_area(admin, ann, id, [birch, cedar])
+    publish(admin, grants, [cedar], 25)
+    accept_offer(ann, id)
+    expect admin.send(releasing(ann, id, 28)) fails e
+      and e.message.contains("release 1 by 3 people")
+  })
+}
+
+test "accepting an area that's already public answers the request at once" with scenarios {
+  play(() => {
+    ((admin, grants), ann) = (open_desk(), joined("ann"))
+    publish(admin, grants, [birch, cedar], 28)
+    id = ask_for(ann, grants, [birch])
+    offer_area(admin, ann, id, [birch, cedar])
+    accept_offer(ann, id)
+    expect standing_of(ann, id).status == :answered(1) and published() == [28]
+  })
+}
+
+test "nobody accepts an offer other than the one that they saw" with scenarios {
+  play(() => {
+    ((admin, grants), ann) = (open_desk(), joined("ann"))
+    id = ask_for(ann, grants, [birch])
+    offer_area(admin, ann, id, [birch, cedar])
+    seen = Seen.of(standing_of(ann, id))
+    offer_area(admin, ann, id, [alder, birch])
+    expect ann.send(Server.requests.accept(seen)) fails e and e.code == "changed_elsewhere"
+  })
+}

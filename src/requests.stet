@@ -88,6 +88,23 @@ fn check_room_for(db: State, user: User, count_id: Str, area: Area) {
   }
 }
 
+// The request goes back to the analysts, and isn't released here. Otherwise the requester would
+// learn whether the wider total had been blocked since it was offered.
+export mutation accept(user: User, edit db: State, edit tx: Tx, seen: Seen<Standing>) {
+  id = seen.value.id
+  var request = access.own_request(db, user, id)
+  request.check_open()
+  seen.check_unchanged(request.standing(id))
+  :offered(wider) = copy request.status else fail calls.invalid("There's no offer to accept.")
+  request.area = wider
+  request.move_to(tx, :waiting)
+  if db.release_for(request.count_id, request.area) is some(number) {
+    request.move_to(tx, :answered(number))
+  }
+
+  db.requests.put(id, request)
+}
+
 // This is also how an offer is declined.
 export mutation withdraw(user: User, edit db: State, edit tx: Tx, seen: Seen<Standing>) {
   id = seen.value.id

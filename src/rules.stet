@@ -1,5 +1,6 @@
 // The tests behind `State.rules`. Each compares the State before a change with the State after it.
 import server/private_rows { Reader }
+import ../share/area { is_wider }
 import ./disclosure { Total }
 import ./state { State }
 
@@ -38,6 +39,14 @@ pub fn are_requesters_choices(before: State, after: State, user_id: Str) -> Bool
 
 pub fn keeps_closed_requests(before: State, after: State) -> Bool {
   after.requests.all_old_rows(before.requests, request => request.status.is_open())
+}
+
+pub fn are_offers_wider(before: State, after: State) -> Bool {
+  after.requests.all_changes(before.requests, (_, _, saved) => {
+    request = saved else return true
+    :offered(wider) = request.status else return true
+    is_wider(wider, request.area)
+  })
 }
 
 pub fn do_answers_match(before: State, after: State) -> Bool {

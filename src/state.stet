@@ -135,6 +135,10 @@ pub State is saved_state.Stored {
       rules.keeps_closed_requests(before, after),
     )
     tx.guard_rule(
+      "an offer is wider than what was asked for",
+      rules.are_offers_wider(before, after),
+    )
+    tx.guard_rule(
       "a request is answered with the release for its own area",
       rules.do_answers_match(before, after),
     )

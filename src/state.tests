@@ -104,6 +104,11 @@ test "only an analyst releases, refuses or offers" {
   expect broken_rule(:analyst, db => db.releases.put(2, release_of([3], 25))) == ""
 }
 
+test "an offer is wider than what was asked for" {
+  offered = request_by_bo(:offered(each(Set.of([1]), Set.of([2, 3]))))
+  expect broken_rule(:analyst, db => db.requests.put("waiting", offered)).contains("wider")
+}
+
 test "a request is answered with the release for its own area" {
   expect broken_rule(:analyst, db => db.requests.put("waiting", request_by_bo(:answered(1)))) == ""
   expect broken_rule(:analyst, db => {
