@@ -48,3 +48,11 @@ button.tile:hover { background: color-mix(in oklab, var(--primary) 24%, var(--ba
 
 .tile b { font-size: 1.45em; font-variant-numeric: tabular-nums }
 .tile.few { background: color-mix(in oklab, var(--caution) 30%, var(--background)) }
+
+.tile.chosen, button.tile.chosen:hover { background: var(--primary); color: var(--primary-foreground); font-weight: 600 }
+.tile.added, button.tile.added:hover { background: var(--offer); color: white; font-weight: 600 }
+
+.with-map { display: inline-flex; gap: .75rem; align-items: center }
+.mini-map { flex: none; width: 3.25rem; height: 2.75rem; fill: color-mix(in oklab, var(--primary) 16%, var(--background)) }
+.mini-map .chosen { fill: var(--primary) }
+.mini-map .added { fill: var(--offer) }

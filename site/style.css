@@ -6,6 +6,7 @@
 :root {
   --font-heading: "Iowan Old Style", Charter, Georgia, serif;
   --caution: #e59a12;
+  --offer: #0f766e;
 }
 
 .me { display: flex; gap: .5rem; align-items: center; color: inherit; text-decoration: none }
@@ -14,13 +15,27 @@
 /* A map or a table, with a narrower panel beside it. */
 .workspace { display: grid; gap: 1.25rem; grid-template-columns: minmax(0, 1fr); align-items: start }
 @media (width >= 60rem) { .workspace { grid-template-columns: minmax(0, 1fr) 25rem } }
+@media (width < 60rem) { .panel-first > :last-child { order: -1 } }
+
+.hero { display: grid; gap: 2rem; align-items: center; padding-block: 1rem }
+@media (width >= 50rem) { .hero { grid-template-columns: minmax(0, 1fr) minmax(0, 1fr) } }
+.hero h1 { font-size: clamp(2rem, 4.4vw, 3.1rem); line-height: 1.08; letter-spacing: -.02em }
+.hero figure { min-width: 0; margin: 0; --widest-tile: 5.25rem }
+.hero figcaption { margin-top: .5rem; text-align: center }
+.lead { max-width: 32rem; color: var(--muted-foreground); font-size: 1.15rem }
+.reasons > div { display: grid; gap: .4rem; align-content: start }
+.reasons svg { width: 1.5rem; height: 1.5rem; color: var(--primary-text) }
+.reasons p { color: var(--muted-foreground) }
+
+.total { font-size: 1.1rem }
+.big-number { font: 600 2.75rem/1.1 var(--font-heading); letter-spacing: -.02em }
 
 .cards { display: grid; gap: 1rem; grid-template-columns: repeat(auto-fill, minmax(min(19rem, 100%), 1fr)) }
 .cards > a { color: inherit; text-decoration: none; overflow-wrap: anywhere }
 .cards > a:hover { border-color: var(--primary) }
 .cards > a > :last-child { margin-top: auto }
 
-.confidential {
+.eyebrow, .confidential {
   display: flex;
   gap: .4rem;
   align-items: center;

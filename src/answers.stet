@@ -10,6 +10,7 @@ pub data Answer {
   key number: Int,
   count_id: Text,
   title: Text,
+  description: Text,
   area: Area,
   people: Int,
   minimum: Int,
@@ -17,10 +18,12 @@ pub data Answer {
 }
 
 pub fn shown(db: State, number: Int, release: Release) -> Answer {
+  count = counts.find(db, release.count_id)
   Answer {
     number,
     count_id: release.count_id,
-    title: counts.find(db, release.count_id).title,
+    title: count.title,
+    description: count.description,
     area: release.total.area,
     people: release.total.people,
     minimum: release.minimum,

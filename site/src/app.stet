@@ -6,6 +6,7 @@ import site
 import ../../src/account
 import ./layout { Layout }
 import ./account_screen
+import ./answer_screen
 import ./answers_screen
 import ./city_screen
 import ./counts_screen
