@@ -9,3 +9,8 @@ pub fn names(area: Area, city: [Neighborhood]) -> List<Text> {
 
 // Whether the first area has all of the second, and more.
 pub fn is_wider(wider: Area, area: Area) -> Bool { wider.size > area.size and wider.has_all(area) }
+
+pub fn toggled(take area: Area, id: Int) -> Area {
+  if not area.swap_remove(id) { area.add(id) }
+  area
+}

@@ -16,3 +16,12 @@ pub fn Status.is_open(self) -> Bool { self is :waiting | :offered(_) }
 
 // A request as someone saw it when they pressed a button. If it has moved on since, they're told.
 pub data Standing { key id: Text, area: Area, status: Status }
+
+// The neighborhoods that an open offer would add.
+pub fn Standing.offered_extra(self) -> Area {
+  if @status is :offered(wider) { wider.difference(@area) } else { Set() }
+}
+
+// One line of a request's history, with the area as it was then. Only analysts are told who it's
+// `by`.
+pub data Update { at: Moment, status: Status, area: Area, by: Text? = none }

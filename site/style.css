@@ -10,6 +10,16 @@
 }
 
 .me { display: flex; gap: .5rem; align-items: center; color: inherit; text-decoration: none }
+.tally {
+  min-width: 1.2rem;
+  padding-inline: .3rem;
+  border-radius: 1rem;
+  background: var(--primary);
+  color: var(--primary-foreground);
+  font: 600 .7rem/1.2rem var(--font-sans);
+  text-align: center;
+}
+
 .slim { max-width: 30rem }
 
 /* A map or a table, with a narrower panel beside it. */
@@ -45,6 +55,12 @@
   letter-spacing: .06em;
   text-transform: uppercase;
 }
+
+.history { display: grid; margin: 0; padding: 0; list-style: none }
+.history li { position: relative; margin: 0; padding: 0 0 .9rem 1.4rem }
+.history li:last-child { padding-bottom: 0 }
+.history li::before { content: ""; position: absolute; top: .4rem; left: 0; width: .6rem; height: .6rem; border-radius: 50%; background: var(--primary) }
+.history li:not(:last-child)::after { content: ""; position: absolute; inset: 1.2rem auto -.2rem .27rem; width: 1px; background: var(--border) }
 
 /* Signing in */
 .sign-in { width: 100%; max-width: 24rem; margin-inline: auto }

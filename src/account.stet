@@ -2,6 +2,7 @@
 import calls
 import server/backend { Password, Session, User }
 import ../share/joining { anyone_may_join }
+import ./access
 import ./account_mail
 import ./roles { Role }
 import ./state { database, State }
@@ -10,8 +11,9 @@ pub type UserName = state.UserName
 
 pub fn name_of(db: State, user_id: Str) -> Text { db.names.get(user_id) else "" }
 
-// What the page needs to greet someone and choose their links.
-pub data Me { name: Text, is_analyst: Bool, is_admin: Bool }
+// What the page needs to greet someone and choose their links. `offers` are waiting for their
+// reply.
+pub data Me { name: Text, is_analyst: Bool, is_admin: Bool, offers: Int }
 
 // Gives none to a visitor.
 export query me(user: User?, db: State) -> Me? by anyone {
@@ -20,6 +22,7 @@ export query me(user: User?, db: State) -> Me? by anyone {
     name: name_of(db, member.id),
     is_analyst: member.role >= Role.analyst.rank(),
     is_admin: member.role >= Role.admin.rank(),
+    offers: access.own_requests(db, member).count(row => row.1.status is :offered(_)),
   }
 }
 

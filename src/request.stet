@@ -7,14 +7,13 @@ import ../share/status { Standing, Status }
 
 pub type Purpose = Text where it.char_count() <= 500, "Keep this to 500 characters."
 
-pub data Step { at: Moment, user_id: Text, status: Status }
+pub data Step { at: Moment, user_id: Text, status: Status, area: Area }
 
-// `area` is the one that was `asked` for, until the requester accepts a wider one. `history` has
-// each status since it was asked for.
+// `area` is the one that was asked for, until the requester accepts a wider one. `history` has each
+// status that it has had, starting with the first.
 pub data Request {
   requester_id: Text,
   count_id: Text,
-  asked: Area,
   area: Area,
   purpose: Purpose,
   asked_at: Moment,
@@ -44,12 +43,12 @@ pub fn Request.check_open(self) {
 
 pub fn Request.move_to(edit self, tx: Tx, status: Status) {
   @status = status
-  @history.push(Step { at: tx.now, user_id: tx.user_id, status })
+  @history.push(Step { at: tx.now, user_id: tx.user_id, status, area: @area })
 }
 
 // Whether the neighborhood is in any area that was asked for or offered.
 pub fn Request.mentions(self, neighborhood_id: Int) -> Bool {
-  @asked.has(neighborhood_id)
+  @area.has(neighborhood_id)
     or @history.any(step => step.status is :offered(wider) and wider.has(neighborhood_id))
 }
 

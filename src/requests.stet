@@ -2,7 +2,7 @@
 import calls { Seen }
 import server/backend { Tx, User }
 import ../share/area { Area }
-import ../share/status { Standing, Status }
+import ../share/status { Standing, Update }
 import ./access
 import ./city
 import ./counts
@@ -11,13 +11,11 @@ import ./state { State }
 
 pub type Purpose = request.Purpose
 
-pub data Update { at: Moment, status: Status }
-
-// `asked` is the area that they first chose, before any offer.
+// `people` is the released total, once it's been answered.
 pub data OwnRequest {
   standing: Standing,
   title: Text,
-  asked: Area,
+  people: Int?,
   purpose: Text,
   asked_at: Moment,
   updates: List<Update>,
@@ -30,10 +28,18 @@ fn shown(db: State, id: Str, request: Request) -> OwnRequest {
   OwnRequest {
     standing: request.standing(id),
     title: counts.find(db, request.count_id).title,
-    asked: request.asked,
+    people: if request.status is :answered(number) {
+      db.releases.get(number)?.total.people
+    } else {
+      none
+    },
     purpose: request.purpose,
     asked_at: request.asked_at,
-    updates: request.history.map(step => Update { at: step.at, status: step.status }),
+    updates: request.history.map(step => Update {
+      at: step.at,
+      status: step.status,
+      area: step.area,
+    }),
   }
 }
 
@@ -65,15 +71,9 @@ export mutation ask(
 
   check_room_for(db, user, count_id, area)
   id = tx.new_id()
-  db.requests.insert(id, Request {
-    requester_id: tx.user_id,
-    count_id,
-    asked: area,
-    area,
-    purpose,
-    asked_at: tx.now,
-  })
-
+  var request = Request { requester_id: tx.user_id, count_id, area, purpose, asked_at: tx.now }
+  request.move_to(tx, :waiting)
+  db.requests.insert(id, request)
   id
 }
 

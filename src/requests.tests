@@ -1,7 +1,9 @@
-import server/scenarios { TestClient, kill, start }
-import ./account { joined }
+import test_tabs { css, open_tab }
+import server/scenarios { TestClient, becomes_true, kill, start, wait }
+import ./account { join_by_form, joined }
 import ./city { alder, birch, cedar, draw_city }
 import ./counts { CountDetails }
+import ./decisions { offer_area, publish, releasing }
 import ./figures { add_count }
 import ./main { play }
 
@@ -79,5 +81,84 @@ test "a neighborhood that's been asked about stays on the map" with scenarios {
     first = copy admin.send(Server.city.overview()).neighborhoods[0]
     expect admin.send(Server.city.remove(Seen.of(first))) fails e
       and e.message == "Alder is part of a request, so it has to stay on the map."
+  })
+}
+
+// ## Through the page
+
+test "a visitor joins, asks for a total, and sees the answer arrive" with scenarios, test_tabs {
+  play(() => {
+    ((admin, grants), tab) = (open_desk(), open_tab("/"))
+    tab.click("Ask for a total")
+    join_by_form(tab, "ann")
+    tab.type("Count", "Grants")
+    tab.click("Send the request")
+    expect tab.is_visible("Choose at least one neighborhood.")
+
+    for name in ["Alder", "Elm", "Birch", "Elm"] { tab.click(css(".tile", text: name)) }
+    tab.type("Neighborhoods", "ced")
+    tab.click(css("[role=option]", text: "Cedar"))
+    expect tab.texts(css(".tile.chosen")) == ["Alder", "Birch", "Cedar"]
+      and tab.is_visible("3 of 5 chosen")
+    tab.click("Send the request")
+    expect tab.is_visible("With the analysts") and tab.is_visible("Alder, Birch and Cedar")
+
+    publish(admin, grants, [alder, birch, cedar], 69)
+    expect becomes_true(15s, () => tab.is_visible("69 people"))
+    expect tab.texts(css(".history p"))
+      == ["Asked for Alder, Birch and Cedar", "Answered by release 1"]
+  })
+}
+
+test "the form gives a total that's already public, for that count alone"
+    with scenarios, test_tabs {
+  play(() => {
+    (admin, grants) = open_desk()
+    _ = add_count(admin, "Tenants", [50])
+    publish(admin, grants, [alder], 41)
+    tab = joined("ann").open_tab("/ask")
+    tab.click(css(".tile", text: "Alder"))
+    tab.type("Count", "Grants")
+    expect tab.has_text(css(".alert"), "already public: 41 people")
+      and tab.is_disabled("Send the request")
+    tab.type("Count", "Tenants")
+    expect tab.is_enabled("Send the request")
+  })
+}
+
+test "a request is made once, whatever the network does" with scenarios, test_tabs {
+  play(() => {
+    (_, ann) = (open_desk(), joined("ann"))
+    tab = ann.open_tab("/ask")
+    tab.type("Count", "Grants")
+    tab.click("Whole city")
+    tab.set_network(each(:lost_request(1), :lost_reply(1), :repeat(5s)))
+    tab.click("Send the request")
+    wait(45s)
+    expect ann.send(Server.requests.mine()).size == 1 and tab.is_visible("With the analysts")
+  })
+}
+
+test "a requester accepts one wider area, and declines another" with scenarios, test_tabs {
+  play(() => {
+    ((admin, grants), ann) = (open_desk(), joined("ann"))
+    (first, second) = (ask_for(ann, grants, [birch]), ask_for(ann, grants, [cedar]))
+    offer_area(admin, ann, first, [alder, birch])
+    offer_area(admin, ann, second, [alder, birch, cedar])
+    tab = ann.open_tab("/requests/{first}")
+    expect tab.texts(css(".tally")) == ["2 waiting"] and tab.texts(css(".tile.added")) == ["Alder"]
+    tab.click("Accept the wider area")
+    expect tab.texts(css(".tile.chosen")) == ["Alder", "Birch"]
+    _ = admin.send(releasing(ann, first, 44))
+
+    tab.visit("/requests/{second}")
+    tab.click("Decline")
+    tab.click("Decline it")
+    expect tab.texts(css(".history p"))
+      == ["Asked for Cedar", "Offered to add Alder and Birch", "Declined the wider area"]
+
+    tab.click("My requests")
+    expect tab.texts(css(".cards .badge")) == ["Withdrawn", "Answered"]
+    expect tab.texts(css(".cards b")) == ["44 people"]
   })
 }

@@ -9,7 +9,6 @@ fn request_by_bo(status: Status) -> Request {
   Request {
     requester_id: "bo",
     count_id: "grants",
-    asked: area,
     area,
     purpose: "",
     asked_at: Moment.epoch(),

@@ -8,10 +8,12 @@ import ./layout { Layout }
 import ./account_screen
 import ./answer_screen
 import ./answers_screen
+import ./ask_screen
 import ./city_screen
 import ./counts_screen
 import ./figures_screen
 import ./people_screen
+import ./request_screens
 import ./reset_screens
 import ./sign_in { SignInForm }
 

@@ -50,6 +50,11 @@ view Links(me: Me?) {
       <Icon name={icons.book_open}/>
       "Answers"
     </a>
+    <a href="/requests" aria-current={if @section is "requests" | "ask" { "page" }}>
+      <Icon name={icons.message_circle_question_mark}/>
+      "My requests"
+      <Tally number={me?.offers else 0}/>
+    </a>
     if me?.is_analyst == true {
       <a href="/counts" aria-current={if @section == "counts" { "page" }}>
         <Icon name={icons.table}/>
@@ -63,6 +68,13 @@ view Links(me: Me?) {
       </a>
     }
   </nav>
+}
+
+// How many things are waiting behind a link.
+view Tally(number: Int) {
+  if number > 0 {
+    <span class="tally">"{number}"<span class="sr-only">" waiting"</span></span>
+  }
 }
 
 // An input and its label. If what's typed is refused, Stet puts the reason after the label, inside
