@@ -14,6 +14,15 @@ pub type Status = waiting | offered(Area) | answered(Int) | refused(Reason) | wi
 
 pub fn Status.is_open(self) -> Bool { self is :waiting | :offered(_) }
 
+// The desk's tabs.
+pub type Stage = to_decide | offered | closed
+
+pub table Status.stage(self) -> Stage {
+  :waiting    => :to_decide
+  :offered(_) => :offered
+  else        => :closed
+}
+
 // A request as someone saw it when they pressed a button. If it has moved on since, they're told.
 pub data Standing { key id: Text, area: Area, status: Status }
 

@@ -3,6 +3,7 @@
 import calls
 import server/backend { Staff, User }
 import server/private_rows
+import ../share/status { Stage }
 import ./disclosure { Figures }
 import ./request { Request }
 import ./roles { Role }
@@ -33,4 +34,15 @@ pub fn own_request(db: State, user: User, id: Str) -> Request {
 
 pub fn any_request(_analyst: Staff, db: State, id: Str) -> Request {
   db.requests.get(id) else fail calls.not_found("There's no such request.")
+}
+
+// By id, with the oldest first.
+pub fn requests(_analyst: Staff, db: State, stage: Stage) -> List<(Text, Request)> {
+  db.requests.all_with_key(it => it.stage, stage.name).to_list()
+}
+
+// How many requests are waiting for this user to decide them.
+pub fn number_to_decide(db: State, user: User) -> Int {
+  if user.role < Role.analyst.rank() { return 0 }
+  db.requests.count_by(it => it.stage, Stage.to_decide.name)
 }

@@ -13,7 +13,7 @@ pub fn name_of(db: State, user_id: Str) -> Text { db.names.get(user_id) else "" 
 
 // What the page needs to greet someone and choose their links. `offers` are waiting for their
 // reply.
-pub data Me { name: Text, is_analyst: Bool, is_admin: Bool, offers: Int }
+pub data Me { name: Text, is_analyst: Bool, is_admin: Bool, offers: Int, to_decide: Int }
 
 // Gives none to a visitor.
 export query me(user: User?, db: State) -> Me? by anyone {
@@ -23,6 +23,7 @@ export query me(user: User?, db: State) -> Me? by anyone {
     is_analyst: member.role >= Role.analyst.rank(),
     is_admin: member.role >= Role.admin.rank(),
     offers: access.own_requests(db, member).count(row => row.1.status is :offered(_)),
+    to_decide: access.number_to_decide(db, member),
   }
 }
 

@@ -21,11 +21,16 @@ pub data Request {
   history: List<Step> = [],
 }
 
-pub data RequestIndexes { requester: store.Index<Text>, open_for_count: store.Index<Text> }
+pub data RequestIndexes {
+  requester: store.Index<Text>,
+  open_for_count: store.Index<Text>,
+  stage: store.Index<Text>,
+}
 
 pub RequestIndexes is store.Indexes<Text, Request> {
   fn add_keys(edit self, _id: Text, request: Request) {
     @requester.add(request.requester_id)
+    @stage.add(request.status.stage().name)
     if request.status.is_open() { @open_for_count.add(request.count_id) }
   }
 }

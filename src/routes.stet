@@ -9,6 +9,7 @@ import ./counts
 import ./decisions
 import ./figures
 import ./people
+import ./queue
 import ./requests
 import ./reset
 import ./state { database }
@@ -29,6 +30,7 @@ pub fn add(edit router: backend.Router) {
   decisions.add_routes(edit router)
   figures.add_routes(edit router)
   people.add_routes(edit router)
+  queue.add_routes(edit router)
   requests.add_routes(edit router)
   reset.add_routes(edit router)
   backend.add_sign_out(edit router, database)

@@ -15,7 +15,7 @@ pub fn suggestions(ledger: Ledger, city: [Neighborhood], area: Area) -> List<Ass
   // Each of the closest neighborhoods gets a turn at being the first that's added.
   for (first, distance) in nearby {
     if distance > nearby[0].1 { break }
-    if grow_until_safe(ledger, area, [first] + order) is some(wider) and not areas.has(wider) {
+    if grow_until_safe(ledger, area, first, order) is some(wider) and not areas.has(wider) {
       areas.push(wider)
     }
   }
@@ -40,9 +40,9 @@ fn nearest_first(city: [Neighborhood], area: Area) -> List<(Int, Int)> {
   distances.sorted_by(((_, distance)) => distance)
 }
 
-fn grow_until_safe(ledger: Ledger, area: Area, additions: [Int]) -> Area? {
+fn grow_until_safe(ledger: Ledger, area: Area, first: Int, others: [Int]) -> Area? {
   var wider = copy area
-  for id in additions {
+  for id in [first] + others {
     wider.add(id)
     if ledger.allows(try disclosure.total_for(ledger.figures, wider)) { return wider }
   }

@@ -11,6 +11,7 @@ import ./answers_screen
 import ./ask_screen
 import ./city_screen
 import ./counts_screen
+import ./desk_screen
 import ./figures_screen
 import ./people_screen
 import ./request_screens
@@ -25,7 +26,8 @@ view SignInScreen() at "/sign-in" in Layout {
   live me = await Server.account.me()
 
   task move_on {
-    if @me is not none { router.replace("/") }
+    if @me is none { return }
+    if @me?.is_analyst == true { router.replace("/desk") } else { router.replace("/requests") }
   }
 
   <title>"Sign in"</title>

@@ -56,6 +56,11 @@ view Links(me: Me?) {
       <Tally number={me?.offers else 0}/>
     </a>
     if me?.is_analyst == true {
+      <a href="/desk" aria-current={if @section == "desk" { "page" }}>
+        <Icon name={icons.inbox}/>
+        "Desk"
+        <Tally number={me?.to_decide else 0}/>
+      </a>
       <a href="/counts" aria-current={if @section == "counts" { "page" }}>
         <Icon name={icons.table}/>
         "Counts"

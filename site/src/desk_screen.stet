@@ -1,0 +1,92 @@
+// The analysts' queue.
+import extra/data_table { Query }
+import widgets/relative_time { RelativeTime }
+import widgets/tabs
+import ../../share/status { Stage }
+import ../../src/city
+import ../../src/queue
+import ./city_map { MiniMap }
+import ./figure_map { Confidential }
+import ./findings { VerdictBadge }
+import ./layout { Layout }
+import ./status_views { StatusBadge }
+import ./wording
+
+table label_of(stage: Stage) -> Str {
+  :to_decide => "To decide"
+  :offered   => "Offer sent"
+  :closed    => "Closed"
+}
+
+table when_empty(stage: Stage) -> Str {
+  :to_decide => "Nobody is waiting."
+  :offered   => "No offer is waiting for a reply."
+  :closed    => "No request has been closed yet."
+}
+
+const columns = [
+  data_table.column("title", "Count", sortable: false, cell_class: "wrap"),
+  data_table.column("area", "Area", sortable: false, cell_class: "wrap"),
+  data_table.column("requester", "Asked by", sortable: false),
+  data_table.column("status", "Finding", sortable: false),
+]
+
+view DeskScreen(
+  edit stage: Stage = :to_decide,
+  edit search: Text = "",
+  edit page: Int = 1,
+  edit page_size: Int = 25,
+) at "/desk" in Layout {
+  live city = await Server.city.overview()
+  live found =
+    await Server.queue.list(@stage, Query { search: @search, page: @page, page_size: @page_size })
+  live query = Query { search: @search, page: @page, page_size: @page_size }
+  live table = data_table.table(
+    @found.rows,
+    row => row.id,
+    columns,
+    @query,
+    server_total: @found.total,
+    is_loading: @found.query != @query,
+    on.query: (@search, @page, @page_size) = (value.search, value.page, value.page_size),
+  )
+
+  <title>"Desk"</title>
+  <header>
+    <hgroup><h1>"Desk"</h1><Confidential/></hgroup>
+    <data_table.Search table={@table}/>
+  </header>
+  <tabs.Tabs
+    id="stages"
+    aria-label="Stage"
+    items={Stage.all}
+    selected={@stage}
+    on.select={(@stage, @page) = (value, 1)}
+  >
+    view label(item) { {label_of(item)} }
+  </tabs.Tabs>
+  <tabs.Panel id="stages" class="stack">
+    <data_table.Table table={@table} label="Requests" empty={when_empty(@stage)}>
+      view cell(row, field) {
+        match field {
+          "title" => <a class="row-link" href="/desk/{row.id}">{row.title}</a>
+          "area" => <span class="with-map">
+            <MiniMap city={@city.neighborhoods} area={row.area}/>
+            {wording.summary(row.area, @city.neighborhoods)}
+          </span>
+          "requester" => <span>
+            {row.requester} <small class="muted">
+              " · "<RelativeTime at={row.asked_at} is_past={true}/>
+            </small>
+          </span>
+          else => if row.verdict is some(verdict) {
+            <VerdictBadge verdict={verdict}/>
+          } else {
+            <StatusBadge status={row.status}/>
+          }
+        }
+      }
+    </data_table.Table>
+    <data_table.Footer table={@table}/>
+  </tabs.Panel>
+}
