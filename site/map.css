@@ -1,3 +1,8 @@
+:root {
+  --hexagon: polygon(50% 0, 100% 25%, 100% 75%, 50% 100%, 0 75%, 0 25%);
+  --tile: color-mix(in oklab, var(--primary) 10%, var(--background));
+}
+
 /* A tile is a hexagon that's 1.155 times as tall as it's wide, and rows overlap by a quarter. */
 .honeycomb { overflow-x: auto; container-type: inline-size }
 
@@ -28,8 +33,8 @@
   width: 100%;
   height: 100%;
   padding-inline: 3%;
-  clip-path: polygon(50% 0, 100% 25%, 100% 75%, 50% 100%, 0 75%, 0 25%);
-  background: color-mix(in oklab, var(--primary) 10%, var(--background));
+  clip-path: var(--hexagon);
+  background: var(--tile);
   font-size: clamp(.6rem, var(--width) * .135, .85rem);
   line-height: 1.15;
   text-align: center;
@@ -56,3 +61,16 @@ button.tile:hover { background: color-mix(in oklab, var(--primary) 24%, var(--ba
 .mini-map { flex: none; width: 3.25rem; height: 2.75rem; fill: color-mix(in oklab, var(--primary) 16%, var(--background)) }
 .mini-map .chosen { fill: var(--primary) }
 .mini-map .added { fill: var(--offer) }
+
+button.tile:disabled { cursor: default }
+button.tile:disabled:not(.chosen, .added) { background: var(--tile) }
+
+/* An exposed tile is ringed, so that its own color still says whether it was asked for. */
+.spot:has(.exposed) { padding: 6px }
+.spot:has(.exposed)::before { content: ""; position: absolute; inset: 0; clip-path: var(--hexagon); background: var(--danger-ring) }
+
+.legend { display: flex; flex-wrap: wrap; gap: .25rem 1.25rem; justify-content: center; margin: 0; padding: 0; list-style: none; color: var(--muted-foreground); font-size: .8rem }
+.legend li { display: flex; gap: .4rem; align-items: center; margin: 0 }
+.legend li::before { content: ""; width: .8rem; height: .92rem; clip-path: var(--hexagon); background: var(--primary) }
+.legend .added::before { background: var(--offer) }
+.legend .exposed::before { background: var(--danger-ring) }

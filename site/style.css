@@ -6,6 +6,7 @@
 :root {
   --font-heading: "Iowan Old Style", Charter, Georgia, serif;
   --caution: #e59a12;
+  --danger-ring: #e5484d;
   --offer: #0f766e;
 }
 
@@ -37,6 +38,7 @@
 .reasons svg { width: 1.5rem; height: 1.5rem; color: var(--primary-text) }
 .reasons p { color: var(--muted-foreground) }
 
+.locked { float: left; color: var(--muted-foreground) }
 .total { font-size: 1.1rem }
 .big-number { font: 600 2.75rem/1.1 var(--font-heading); letter-spacing: -.02em }
 
@@ -61,6 +63,21 @@
 .history li:last-child { padding-bottom: 0 }
 .history li::before { content: ""; position: absolute; top: .4rem; left: 0; width: .6rem; height: .6rem; border-radius: 50%; background: var(--primary) }
 .history li:not(:last-child)::after { content: ""; position: absolute; inset: 1.2rem auto -.2rem .27rem; width: 1px; background: var(--border) }
+
+/* What the checks found */
+.decision .big-number { margin-right: auto; font-size: 2.1rem }
+.check { display: grid; grid-template-columns: auto 1fr; gap: .6rem }
+.check > svg { width: 1.2rem; height: 1.2rem; margin-top: .1rem }
+.check.passed > svg { color: var(--success) }
+.check.caution > svg { color: var(--caution) }
+.check.failed > svg { color: var(--danger-ring) }
+.sum { display: grid; grid-template-columns: 1fr auto; gap: 0; margin: .5rem 0 0; padding: .5rem .75rem; border-radius: var(--radius); background: var(--muted); font-variant-numeric: tabular-nums }
+.sum > * { margin: 0; padding-block: .1rem; color: inherit; font-weight: 400 }
+.sum dd { text-align: right }
+.sum > :nth-last-child(-n + 2) { border-top: 1px solid var(--foreground); font-weight: 700 }
+.suggestion { display: flex; gap: .75rem; align-items: center; padding: .6rem .75rem; border: 1px solid var(--border); border-radius: var(--radius); text-align: start }
+.suggestion:hover { border-color: var(--offer) }
+.suggestion > span { display: grid; gap: .25rem }
 
 /* Signing in */
 .sign-in { width: 100%; max-width: 24rem; margin-inline: auto }

@@ -46,3 +46,7 @@ pub fn number_to_decide(db: State, user: User) -> Int {
   if user.role < Role.analyst.rank() { return 0 }
   db.requests.count_by(it => it.stage, Stage.to_decide.name)
 }
+
+pub fn open_requests(_analyst: Staff, db: State, count_id: Str) -> List<Request> {
+  db.requests.all_with_key(it => it.open_for_count, count_id).values()
+}

@@ -112,7 +112,7 @@ const only_for_admins = """
 
 const city_changes = "/_calls/city/* except /_calls/city/overview"
 
-const only_for_analysts = "/_calls/decisions/* /_calls/figures/* /_calls/queue/* /_calls/counts/* except /_calls/counts/list"
+const only_for_analysts = "/_calls/decisions/* /_calls/figures/* /_calls/queue/* /_calls/review/* /_calls/counts/* except /_calls/counts/list"
 
 // This is called for each of two users, on one server. If the test can't make an export work, it
 // prints a line to add here, and a release waits for that.

@@ -8,7 +8,8 @@ import ./counts { CountDetails }
 import ./disclosure { People }
 import ./state { State }
 
-pub data Figure { key neighborhood_id: Int, name: Text, people: People? }
+// A figure is locked once a published total includes it.
+pub data Figure { key neighborhood_id: Int, name: Text, people: People?, is_locked: Bool }
 
 pub Figure is fields.Fields
 
@@ -28,26 +29,29 @@ export query progress(staff: Staff, db: State) -> List<CountProgress> {
 }
 
 export query sheet(staff: Staff, db: State, count_id: Text) -> Sheet {
-  figures = access.figures(staff, db, count_id)
-  Sheet {
-    details: CountDetails(counts.find(db, count_id)),
-    figures: city.neighborhoods(db).map(place => Figure {
-      neighborhood_id: place.id,
-      name: place.name,
-      people: figures.get(place.id),
-    }),
-  }
+  Sheet { details: CountDetails(counts.find(db, count_id)), figures: listed(staff, db, count_id) }
+}
+
+pub fn listed(staff: Staff, db: State, count_id: Str) -> List<Figure> {
+  (figures, locked) = (access.figures(staff, db, count_id), db.published_neighborhoods(count_id))
+  city.neighborhoods(db).map(place => Figure {
+    neighborhood_id: place.id,
+    name: place.name,
+    people: figures.get(place.id),
+    is_locked: locked.has(place.id),
+  })
 }
 
 // A paste changes many figures. If one of them is refused, none is saved.
 export mutation enter(staff: Staff, edit db: State, count_id: Text, changes: List<FigureChange>) {
   _ = counts.find(db, count_id)
   var figures = access.figures(staff, db, count_id)
+  locked = db.published_neighborhoods(count_id)
   for change in changes {
     id = change.neighborhood_id
     name = city.find(db, id).name
     if figures.get(id) == change.now { continue }
-    if db.is_locked(count_id, id) {
+    if locked.has(id) {
       fail calls.invalid("{name} is part of a published total, so its figure can't change.")
     }
 

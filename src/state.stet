@@ -67,9 +67,9 @@ pub fn State.release_for(self, count_id: Str, area: Area) -> Int? {
   @releases_of(count_id).first_where(((_, release)) => release.total.area == area)?.0
 }
 
-// Whether a published total includes this neighborhood's figure.
-pub fn State.is_locked(self, count_id: Str, neighborhood_id: Int) -> Bool {
-  @releases_of(count_id).any(((_, release)) => release.total.area.has(neighborhood_id))
+// The neighborhoods whose figures are part of a published total.
+pub fn State.published_neighborhoods(self, count_id: Str) -> Area {
+  Set.of(@releases_of(count_id).flat_map(((_, release)) => release.total.area.keys()))
 }
 
 pub const database = saved_state.Database<State>.new()

@@ -16,6 +16,7 @@ import ./figures_screen
 import ./people_screen
 import ./request_screens
 import ./reset_screens
+import ./review_screen
 import ./sign_in { SignInForm }
 
 // The page's settings, which an ordinary app leaves as they are.

@@ -49,7 +49,11 @@ view FigureGrid(count_id: Text, figures: List<Figure>) {
   ]
   live table =
     data_table.table(figures, figure => "{figure.neighborhood_id}", @columns, is_paged: false)
-  live cursor = grid.cursor(@table, can_edit: (_, field) => field == "people", on.edit: save(value))
+  live cursor = grid.cursor(
+    @table,
+    can_edit: (figure, field) => field == "people" and not figure.is_locked,
+    on.edit: save(value),
+  )
 
   action save(edits: List<grid.Edit<Figure>>) {
     queue if running
@@ -74,7 +78,15 @@ view FigureGrid(count_id: Text, figures: List<Figure>) {
       label="Figures"
       empty="An admin has to draw the map first."
       style.max-height="70vh"
-    />
+    >
+      view cell(figure, field) {
+        if field == "people" and figure.is_locked {
+          <span class="locked" role="img" aria-label="Locked"><Icon name={icons.lock}/></span>
+        }
+        "{@table.cell_text(figure, field)}"
+      }
+    </grid.Grid>
+    <small class="muted">"A figure is locked once a published total includes it."</small>
   </div>
 }
 

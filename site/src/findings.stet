@@ -1,5 +1,10 @@
 // What the checks found. Only the analysts' screens show this.
-import ../../src/assessment { Verdict }
+import icons { Icon }
+import ../../share/area { Area }
+import ../../src/assessment { Assessment, Clash, Verdict }
+import ../../src/city { City }
+import ../../src/three_way { Caution, Term }
+import ./wording
 
 pub view VerdictBadge(verdict: Verdict) {
   match verdict {
@@ -10,4 +15,102 @@ pub view VerdictBadge(verdict: Verdict) {
     :incomplete => <span class="badge">"Figures missing"</span>
     :published(number) => <span class="badge primary">"Public as release {number}"</span>
   }
+}
+
+// The neighborhoods whose small number of people could be worked out.
+pub fn exposed_by(found: Assessment) -> Area {
+  var exposed = if found.verdict is :too_few { copy found.area } else { Set<Int>() }
+  for clash in found.clashes { exposed.add_all(clash.rest) }
+  for caution in found.cautions { exposed.add_all(caution.area) }
+  exposed
+}
+
+pub view Findings(found: Assessment, city: City) {
+  if found.verdict is :published(number) {
+    <Check tone={:passed}>"This total is already public, as release {number}."</Check>
+  } else if found.people is some(total) {
+    <Checks total={total} found={found} city={city}/>
+  } else {
+    <Check tone={:failed}>
+      "There's no figure for {wording.all_of(found.missing, city.neighborhoods)}."
+    </Check>
+  }
+}
+
+view Checks(total: Int, found: Assessment, city: City) {
+  if total < city.minimum {
+    <Check tone={:failed}>"It's below the minimum of {city.minimum}."</Check>
+  } else {
+    <Check tone={:passed}>"It meets the minimum of {city.minimum}."</Check>
+  }
+  if found.clashes.is_empty() {
+    <Check tone={:passed}>{no_clashes(found.compared, city.minimum)}</Check>
+  }
+  for clash in found.clashes { <ClashCheck clash={clash} total={total} city={city}/> }
+  for i, caution in found.cautions key i { <CautionCheck caution={caution} city={city}/> }
+}
+
+fn no_clashes(compared: Int, minimum: Int) -> Text {
+  match compared {
+    0 => "No release contains this area or lies inside it."
+    1 => "It differs by at least {minimum} from the one release around it or inside it."
+    else => "It differs by at least {minimum} from all {compared} releases around it or inside it."
+  }
+}
+
+view ClashCheck(clash: Clash, total: Int, city: City) {
+  live earlier = Term {
+    number: clash.number,
+    sign: if clash.is_inside { -1 } else { 1 },
+    people: clash.people,
+  }
+
+  live this = Term { number: none, sign: -@earlier.sign, people: total }
+
+  <Check tone={:failed}>
+    "Subtracting reveals {wording.people(clash.people_in_rest)} in {wording.all_of(clash.rest, city.neighborhoods)}."
+    <Sum terms={if clash.is_inside { [@this, @earlier] } else { [@earlier, @this] }}/>
+  </Check>
+}
+
+view CautionCheck(caution: Caution, city: City) {
+  <Check tone={:caution}>
+    "With two releases together, it reveals {wording.people(caution.people)} in {wording.all_of(caution.area, city.neighborhoods)}."
+    if caution.times > 1 { " This sum counts each of them twice." }
+    <Sum terms={caution.terms}/>
+  </Check>
+}
+
+// The arithmetic that a reader could do, set out as on paper. The first term is never subtracted.
+view Sum(terms: [Term]) {
+  <dl class="sum">
+    for i, term in terms key i {
+      <dt>
+        if term.number is some(number) {
+          <a href="/answers/{number}">"Release {number}"</a>
+        } else {
+          "This total"
+        }
+      </dt>
+      <dd>
+        if term.sign < 0 { "− " } else if i > 0 { "+ " }
+        {term.people.with_commas()}
+      </dd>
+    }
+    <dt>"Leaves"</dt>
+    <dd>{terms.sum(term => term.sign * term.people).with_commas()}</dd>
+  </dl>
+}
+
+type Tone = passed | caution | failed
+
+view Check(tone: Tone, children: view()) {
+  <div class="check {tone.name}">
+    match tone {
+      :passed => <Icon name={icons.circle_check}/>
+      :caution => <Icon name={icons.triangle_alert}/>
+      :failed => <Icon name={icons.circle_x}/>
+    }
+    <div>children()</div>
+  </div>
 }

@@ -1,0 +1,77 @@
+// All that an analyst sees while they decide one request.
+import server/backend { Staff }
+import ../share/area { Area }
+import ../share/status { Update }
+import ./access
+import ./account
+import ./assessment { Assessment, Ledger }
+import ./city
+import ./counts
+import ./decisions { Proposal }
+import ./disclosure
+import ./figures { Figure }
+import ./request { Request }
+import ./state { State }
+import ./widening
+
+// `would_block` is how many other open requests are allowed now, and wouldn't be after this
+// release.
+pub data Review {
+  proposal: Proposal,
+  count_id: Text,
+  title: Text,
+  requester: Text,
+  purpose: Text,
+  updates: List<Update>,
+  figures: List<Figure>,
+  found: Assessment,
+  would_block: Int,
+  suggestions: List<Assessment>,
+}
+
+export query one(staff: Staff, db: State, id: Text) -> Review {
+  request = access.any_request(staff, db, id)
+  ledger = Ledger(staff, db, request.count_id)
+  found = ledger.assess(request.area)
+  needs_widening = request.status.is_open() and found.verdict is :too_few | :too_close | :risky
+  Review {
+    proposal: Proposal(request.standing(id), found),
+    count_id: request.count_id,
+    title: counts.find(db, request.count_id).title,
+    requester: account.name_of(db, request.requester_id),
+    purpose: request.purpose,
+    updates: request.history.map(step => Update {
+      at: step.at,
+      status: step.status,
+      area: step.area,
+      by: account.name_of(db, step.user_id),
+    }),
+    figures: figures.listed(staff, db, request.count_id),
+    found,
+    would_block: number_blocked_by(
+      request,
+      access.open_requests(staff, db, request.count_id),
+      ledger,
+    ),
+    suggestions: if needs_widening {
+      widening.suggestions(ledger, city.neighborhoods(db), request.area)
+    } else {
+      []
+    },
+  }
+}
+
+// For trying out a wider area before it's offered.
+export query try_area(staff: Staff, db: State, count_id: Text, area: Area) -> Assessment {
+  Ledger(staff, db, count_id).assess(area)
+}
+
+fn number_blocked_by(request: Request, others: [Request], ledger: Ledger) -> Int {
+  total = disclosure.total_for(ledger.figures, request.area) else return 0
+  others.count(other => {
+    theirs = disclosure.total_for(ledger.figures, other.area) else return false
+    other.area != request.area
+      and disclosure.are_too_close(total, theirs, ledger.minimum)
+      and ledger.allows(theirs)
+  })
+}

@@ -1,0 +1,118 @@
+import test_tabs { BrowserTab, css }
+import server/scenarios { TestClient, anonymous, becomes_true }
+import ./account { joined }
+import ./answers
+import ./city { alder, birch, cedar, dale, elm }
+import ./decisions { publish }
+import ./figures { change }
+import ./main { play }
+import ./people { invited }
+import ./requests { ask_for, open_desk, standing_of }
+
+// Has Ann ask for an area, and opens her request on the analyst's screen.
+fn review_of(analyst: TestClient, count_id: Str, ids: [Int]) -> BrowserTab {
+  analyst.open_tab("/desk/{ask_for(joined("ann"), count_id, ids)}")
+}
+
+test "an analyst sees a safe total and what it would block, and releases it"
+    with scenarios, test_tabs {
+  play(() => {
+    (admin, grants) = open_desk()
+    publish(admin, grants, [cedar], 25)
+    for ids in [Set.of([alder, birch, cedar]), Set.of([elm]), Set.of([birch])] {
+      _ = ask_for(admin, grants, ids.keys())
+    }
+
+    tab = review_of(admin, grants, [alder, cedar])
+    expect tab.texts(css(".tile b")) == ["41", "3", "25", "0", "17"]
+    expect tab.is_visible("66 people")
+      and tab.is_visible("Releasing it will block 1 other open request.")
+    expect tab.texts(css(".check")) == [
+      "It meets the minimum of 10.",
+      "It differs by at least 10 from the one release around it or inside it.",
+    ]
+
+    tab.click("Release the total")
+    expect tab.is_visible("Publish 66 people?")
+    tab.click("Publish it")
+    expect tab.is_visible("Published as release 2")
+  })
+}
+
+test "a blocked total shows the subtraction, and can be refused" with scenarios, test_tabs {
+  play(() => {
+    ((admin, grants), bo) = (open_desk(), joined("bo"))
+    publish(admin, grants, [alder, birch], 44)
+    id = ask_for(bo, grants, [alder])
+    tab = admin.open_tab("/desk/{id}")
+    expect tab.has_text(css(".check.failed"), "Subtracting reveals 3 people in Birch.")
+    expect tab.texts(css(".sum dt")) == ["Release 1", "This total", "Leaves"]
+    expect tab.texts(css(".sum dd")) == ["44", "− 41", "3"]
+    expect tab.texts(css(".tile.exposed span")) == ["Birch"]
+      and tab.is_disabled("Release the total")
+
+    tab.click("Refuse")
+    tab.click("Refuse it")
+    expect tab.is_visible("This request is closed.")
+    expect bo.open_tab("/requests/{id}").has_text(css(".outcome"), "protecting the privacy")
+  })
+}
+
+test "an analyst tries areas on the map, and offers a suggested one" with scenarios, test_tabs {
+  play(() => {
+    ((admin, grants), bo) = (open_desk(), joined("bo"))
+    id = ask_for(bo, grants, [birch])
+    tab = admin.open_tab("/desk/{id}")
+    expect tab.texts(css(".suggestion b")) == ["Add Alder", "Add Cedar"]
+    expect tab.texts(css(".suggestion small")) == ["44 people", "28 people"]
+
+    tab.click(css(".tile span", text: "Dale"))
+    expect tab.texts(css(".trial")) == ["With Dale: 3 people"]
+      and tab.is_disabled("Offer this area")
+    tab.click("Start again")
+    tab.click(css(".suggestion b", text: "Add Cedar"))
+    tab.click("Offer this area")
+    expect standing_of(bo, id).status == :offered(Set.of([birch, cedar]))
+    expect tab.texts(css(".tile.added span")) == ["Cedar"]
+  })
+}
+
+test "a caution shows its sum, and the analyst may still release" with scenarios, test_tabs {
+  play(() => {
+    (admin, grants) = open_desk()
+    publish(admin, grants, [alder], 41)
+    publish(admin, grants, [cedar], 25)
+    tab = review_of(admin, grants, [alder, birch, cedar])
+    expect tab.has_text(css(".check.caution"), "reveals 3 people in Birch")
+    expect tab.texts(css(".sum dd")) == ["69", "− 41", "− 25", "3"]
+    tab.click("Release the total")
+    expect tab.has_text(css("dialog"), "it reveals a small group")
+    tab.click("Publish it")
+    expect tab.is_visible("Published as release 3")
+  })
+}
+
+test "a missing figure is named, and isn't taken as zero" with scenarios, test_tabs {
+  play(() => {
+    (admin, grants) = open_desk()
+    admin.send(Server.figures.enter(grants, [change(dale, 0, none)]))
+    tab = review_of(admin, grants, [cedar, dale])
+    expect tab.is_visible("There's no figure for Dale.") and tab.is_disabled("Release the total")
+  })
+}
+
+test "an analyst who is overtaken by a colleague's release is told why" with scenarios, test_tabs {
+  play(() => {
+    ((admin, grants), (cy, _)) = (open_desk(), invited("cy", :analyst))
+    tab = review_of(cy, grants, [alder, birch])
+    tab.click("Release the total")
+    tab.set_network(:late_request(2s))
+    tab.click("Publish it")
+    publish(admin, grants, [alder], 41)
+    expect becomes_true(
+      10s,
+      () => tab.has_text(css("body"), "Blocked: it differs from release 1 by 3 people."),
+    )
+    expect anonymous().send(Server.answers.list()).map(answer => answer.people) == [41]
+  })
+}
