@@ -2,15 +2,15 @@ import calls { Seen }
 import server/access_test { Customer }
 import server/scenarios { TestClient, anonymous }
 import server/two_worlds
+import ../share/map { Tile }
 import ./account { joined, signed_in }
 import ./city { alder, birch, cedar, dale, elm }
-import ./decisions { accept_offer, offer_area, publish, releasing }
-import ./figures { change }
-import ./main { play }
-import ./requests { ask_for, open_desk, standing_of }
-import ./people { invited }
 import ./counts
-import ./reset
+import ./decisions { accept_offer, offer_area, publish, releasing }
+import ./figures { add_count, change }
+import ./main { play }
+import ./people { invited }
+import ./requests { ask_for, open_desk, standing_of }
 
 // This fails if a user can see or change what's another's, or use what's only for staff. It finds
 // each export by itself, so a new one is covered too. What's meant for everyone is listed here.
@@ -22,6 +22,8 @@ test "each route keeps users apart" with scenarios {
     :shared("/_calls/answers/*"),
     :shared("/_calls/city/overview"),
     :shared("/_calls/counts/list"),
+    :shared_input("/_calls/requests/ask", "count_id"),
+    :untested("/_calls/sample/load"),  // It needs an empty desk, so sample.tests tries each role.
   ])
 }
 
@@ -93,26 +95,43 @@ fn grants_id() -> Text {
   listed.first_where(count => count.details.title == "Grants")?.id else panic("not listed")
 }
 
-// The tests can't make up these calls, since their arguments have to agree with one another.
+// two_worlds can't make up these calls, since their arguments have to agree with one another.
 fn act_as_requester(user: TestClient) {
   offered = ask_for(user, grants_id(), [dale])
   offer_area(signed_in("admin"), user, offered, [dale, elm])
-  _ = user.post_call(Server.reset.set_password("a-guess", "a-password"))
   _ = user.post_call(releasing(user, offered, 0))
   accept_offer(user, offered)
   id = ask_for(user, grants_id(), [birch])
   user.send(Server.requests.withdraw(Seen.of(standing_of(user, id))))
 }
 
-// List what a lower role may use after `except`, so that a route that's added later is refused too.
-const only_for_admins = """
-  /_calls/people/* except /_calls/people/list /_calls/people/invite /_calls/people/withdraw
-  /_calls/people/set_disabled
+// Takes some requests through every step, for the access test to copy.
+fn use_the_desk(user: TestClient, admin: TestClient, name: Str) {
+  admin.send(Server.city.add(Tile { column: name.size, row: 1 }, "Hill {name.size}"))
+
+  // Titles are public, so it's the purposes that carry the user's name.
+  count_id = add_count(admin, "Count {admin.send(Server.counts.list()).size}", [41, 3, 25, 0, 17])
+  ids = [birch, dale, elm].map(
+    id => user.send(Server.requests.ask(count_id, Set.of([id]), "For {name}"))
+  )
+  (widened, refused, withdrawn) = (ids[0], ids[1], ids[2])
+  offer_area(admin, user, widened, [alder, birch])
+  accept_offer(user, widened)
+  _ = admin.send(releasing(user, widened, 44))
+  admin.send(Server.decisions.refuse(Seen.of(standing_of(user, refused)), :privacy))
+  user.send(Server.requests.withdraw(Seen.of(standing_of(user, withdrawn))))
+}
+
+// What a lower role may use is listed after `except`, so a route that's added later is refused too.
+const only_for_analysts = """
+  /_calls/* except /_calls/account/* /_calls/reset/* /_calls/sign_out /_calls/requests/*
+  /_calls/session /_calls/answers/* /_calls/city/overview /_calls/counts/list
   """
 
-const city_changes = "/_calls/city/* except /_calls/city/overview"
-
-const only_for_analysts = "/_calls/decisions/* /_calls/figures/* /_calls/queue/* /_calls/review/* /_calls/counts/* except /_calls/counts/list"
+const only_for_admins = """
+  /_calls/people/* /_calls/city/* /_calls/sample/* except /_calls/people/list /_calls/people/invite
+  /_calls/people/withdraw /_calls/people/set_disabled /_calls/city/overview
+  """
 
 // This is called for each of two users, on one server. If the test can't make an export work, it
 // prints a line to add here, and a release waits for that.
@@ -121,16 +140,12 @@ fn set_up_users(name: Str) -> Customer {
   expect signed_out.post("/_calls/sign_out", "").status() == 204
   ((clerk, _), (leaver, leaver_id)) =
     (invited("clerk-{name}", :analyst), invited("left-{name}", :analyst))
-  act_as_requester(user)
+  use_the_desk(user, admin, name)
   Customer {
     people: [user],
     staff: [copy admin, copy clerk],  // They may see every user's data.
-    staff_only: ["/_calls/people/*", city_changes, only_for_analysts],
-    refused: [
-      (signed_out, "/_calls/account/my_name"),
-      (copy clerk, only_for_admins),
-      (clerk, city_changes),
-    ],
+    staff_only: [only_for_analysts],
+    refused: [(signed_out, "/_calls/account/my_name"), (clerk, only_for_admins)],
     leavers: [(leaver, admin.new_call(Server.people.set_disabled(leaver_id, true)))],
   }
 }

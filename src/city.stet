@@ -67,8 +67,11 @@ export mutation remove(staff: Staff, edit db: State, seen: Seen<Neighborhood>) {
   access.check_admin(staff)
   place = find(db, seen.value.id)
   seen.check_unchanged(place)
-  if db.requests.all().values().any(request => request.mentions(place.id)) {
-    fail calls.invalid("{place.name} is part of a request, so it has to stay on the map.")
+  if db.requests.all().values().any(request => request.mentions(place.id))
+      or db.releases.all().values().any(release => release.total.area.has(place.id)) {
+    fail calls.invalid(
+      "{place.name} is part of a request or a release, so it has to stay on the map."
+    )
   }
 
   db.neighborhoods.remove(place.id)

@@ -35,6 +35,11 @@ pub RequestIndexes is store.Indexes<Text, Request> {
   }
 }
 
+pub fn Request.new(tx: Tx, count_id: Str, area: Area, purpose: Purpose) -> Request {
+  history = [Step { at: tx.now, user_id: tx.user_id, status: :waiting, area }]
+  Request { requester_id: tx.user_id, count_id, area, purpose, asked_at: tx.now, history }
+}
+
 pub fn Request.standing(self, id: Str) -> Standing { Standing { id, area: @area, status: @status } }
 
 pub fn Request.check_open(self) {

@@ -71,9 +71,7 @@ export mutation ask(
 
   check_room_for(db, user, count_id, area)
   id = tx.new_id()
-  var request = Request { requester_id: tx.user_id, count_id, area, purpose, asked_at: tx.now }
-  request.move_to(tx, :waiting)
-  db.requests.insert(id, request)
+  db.requests.insert(id, Request(tx, count_id, area, purpose))
   id
 }
 

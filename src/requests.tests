@@ -80,7 +80,7 @@ test "a neighborhood that's been asked about stays on the map" with scenarios {
     _ = ask_for(joined("ann"), grants, [alder])
     first = copy admin.send(Server.city.overview()).neighborhoods[0]
     expect admin.send(Server.city.remove(Seen.of(first))) fails e
-      and e.message == "Alder is part of a request, so it has to stay on the map."
+      and e.message == "Alder is part of a request or a release, so it has to stay on the map."
   })
 }
 

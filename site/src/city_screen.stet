@@ -2,10 +2,12 @@
 import calls
 import editing { Draft }
 import icons { Icon }
+import router
 import widgets/dialog
 import widgets/toasts
 import ../../share/map { Neighborhood, Tile }
 import ../../src/city
+import ../../src/sample
 import ./honeycomb { Honeycomb }
 import ./layout { Field, Layout }
 
@@ -56,7 +58,10 @@ view CityScreen() at "/city" in Layout {
         }
       </Honeycomb>
     </div>
-    <MinimumForm minimum={@city.minimum}/>
+    <div class="stack">
+      if @city.neighborhoods.is_empty() { <SampleOffer/> }
+      <MinimumForm minimum={@city.minimum}/>
+    </div>
   </div>
   if @open_tile is some(tile) {
     <dialog.Dialog aria-label="Neighborhood" on.close={@open_tile = none}>
@@ -162,4 +167,24 @@ view MinimumForm(minimum: city.Minimum) {
     <p class="muted">"It applies to releases from now on. What's already published stays up."</p>
     <footer><button class="primary">"Save the minimum"</button></footer>
   </form>
+}
+
+view SampleOffer() {
+  action load() {
+    skip if running
+
+    detail = "Published totals can't be removed, so don't do this on the office's real server."
+    if await dialog.confirm("Load made-up data?", detail, accept: "Load it") {
+      await Server.sample.load()
+      router.push("/desk")
+    }
+  }
+
+  <div class="card stack">
+    <h2>"Just trying it out?"</h2>
+    <p class="muted">
+      "The sample has a map, three counts, some releases and a few requests to decide."
+    </p>
+    <div class="row"><button on.click={load()}>"Load a sample city"</button></div>
+  </div>
 }

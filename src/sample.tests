@@ -1,0 +1,45 @@
+import test_tabs { css }
+import server/scenarios
+import ./account { signed_in }
+import ./city { draw_city }
+import ./main { play }
+import ./people { invited }
+
+test "the sample city has a request for each thing that the desk flags" with scenarios, test_tabs {
+  play(() => {
+    tab = signed_in("admin").open_tab("/city")
+    tab.click("Load a sample city")
+    tab.click("Load it")
+    expect tab.texts(css("tbody .badge")) == [
+      "Blocked: too close to a release",
+      "Blocked: too few",
+      "Safe to release",
+      "Allowed, with a caution",
+    ]
+    tab.click("Answers")
+    expect tab.texts(css(".total")) == ["151", "358", "128", "543", "6,678"]
+  })
+}
+
+test "the sample isn't mixed into a real city" with scenarios {
+  play(() => {
+    expect draw_city().send(Server.sample.load()) fails e and e.message.contains("empty desk")
+  })
+}
+
+test "only an admin can load the sample" with scenarios {
+  play(() => {
+    (user, _) = invited("ann", each(:requester, :analyst))
+    expect user.send(Server.sample.load()) fails e and e.kind is :forbidden
+  })
+}
+
+test "a neighborhood that's in a published total stays on the map" with scenarios {
+  play(() => {
+    admin = signed_in("admin")
+    admin.send(Server.sample.load())
+    airport = copy admin.send(Server.city.overview()).neighborhoods[0]
+    expect admin.send(Server.city.remove(calls.Seen.of(airport))) fails e
+      and e.message.contains("has to stay")
+  })
+}
