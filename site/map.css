@@ -1,6 +1,6 @@
 :root {
   --hexagon: polygon(50% 0, 100% 25%, 100% 75%, 50% 100%, 0 75%, 0 25%);
-  --tile: color-mix(in oklab, var(--primary) 10%, var(--background));
+  --tile: color-mix(in oklab, var(--primary-text) 15%, var(--card));
 }
 
 /* A tile is a hexagon that's 1.155 times as tall as it's wide, and rows overlap by a quarter. */
@@ -44,7 +44,7 @@
 }
 
 button.tile { cursor: pointer }
-button.tile:hover { background: color-mix(in oklab, var(--primary) 24%, var(--background)) }
+button.tile:hover { background: color-mix(in oklab, var(--primary-text) 30%, var(--card)) }
 
 /* The hexagon would clip an outline of its own, so the focus is drawn around its spot. */
 .spot:has(:focus-visible) { z-index: 1; border-radius: 50%; outline: 2px solid var(--foreground) }
@@ -54,11 +54,11 @@ button.tile:hover { background: color-mix(in oklab, var(--primary) 24%, var(--ba
 .tile b { font-size: 1.45em; font-variant-numeric: tabular-nums }
 .tile.few { background: color-mix(in oklab, var(--caution) 30%, var(--background)) }
 
-.tile.chosen, button.tile.chosen:hover { background: var(--primary); color: var(--primary-foreground); font-weight: 600 }
-.tile.added, button.tile.added:hover { background: var(--offer); color: white; font-weight: 600 }
+.tile.chosen, button.tile.chosen:hover { background: var(--primary); color: var(--primary-foreground) }
+.tile.added, button.tile.added:hover { background: var(--offer); color: white }
 
-.with-map { display: inline-flex; gap: .75rem; align-items: center }
-.mini-map { flex: none; width: 3.25rem; height: 2.75rem; fill: color-mix(in oklab, var(--primary) 16%, var(--background)) }
+.with-map { display: flex; gap: .75rem; align-items: center; padding-block: .2rem }
+.mini-map { flex: none; width: 3.25rem; height: 2.75rem; fill: color-mix(in oklab, var(--primary-text) 22%, var(--card)) }
 .mini-map .chosen { fill: var(--primary) }
 .mini-map .added { fill: var(--offer) }
 

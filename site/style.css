@@ -21,6 +21,15 @@
   text-align: center;
 }
 
+/* On a phone the links are stacked under their icons, so the tally goes at the icon's corner. */
+@media (width < 48rem) {
+  a:has(> .tally) { position: relative }
+  .tally { position: absolute; top: .1rem; left: calc(50% + .4rem) }
+}
+
+blockquote { padding: .1rem 0 .1rem .9rem; border-left: 3px solid var(--border); overflow-wrap: anywhere }
+hgroup { min-width: 0; overflow-wrap: anywhere }
+.search { width: min(100%, 20rem) }
 .slim { max-width: 30rem }
 
 /* A map or a table, with a narrower panel beside it. */
@@ -34,11 +43,17 @@
 .hero figure { min-width: 0; margin: 0; --widest-tile: 5.25rem }
 .hero figcaption { margin-top: .5rem; text-align: center }
 .lead { max-width: 32rem; color: var(--muted-foreground); font-size: 1.15rem }
+.reasons { margin-top: 1rem }
 .reasons > div { display: grid; gap: .4rem; align-content: start }
+.reasons > div > * { margin: 0 }
 .reasons svg { width: 1.5rem; height: 1.5rem; color: var(--primary-text) }
 .reasons p { color: var(--muted-foreground) }
 
+.sheet :is(th, td) { padding-inline: .75rem }
+.sheet td + td { border-left: 1px solid var(--border) }
 .locked { float: left; color: var(--muted-foreground) }
+/* A phone shows each row as a card, in which the area needs a line to itself. */
+td:has(> .with-map) { grid-column: 1 / -1; flex-basis: 100% }
 .total { font-size: 1.1rem }
 .big-number { font: 600 2.75rem/1.1 var(--font-heading); letter-spacing: -.02em }
 
@@ -59,6 +74,7 @@
 }
 
 .history { display: grid; margin: 0; padding: 0; list-style: none }
+.history p { margin: 0 }
 .history li { position: relative; margin: 0; padding: 0 0 .9rem 1.4rem }
 .history li:last-child { padding-bottom: 0 }
 .history li::before { content: ""; position: absolute; top: .4rem; left: 0; width: .6rem; height: .6rem; border-radius: 50%; background: var(--primary) }
@@ -75,7 +91,7 @@
 .sum > * { margin: 0; padding-block: .1rem; color: inherit; font-weight: 400 }
 .sum dd { text-align: right }
 .sum > :nth-last-child(-n + 2) { border-top: 1px solid var(--foreground); font-weight: 700 }
-.suggestion { display: flex; gap: .75rem; align-items: center; padding: .6rem .75rem; border: 1px solid var(--border); border-radius: var(--radius); text-align: start }
+.suggestion { display: flex; justify-content: start; width: 100%; gap: .75rem; align-items: center; padding: .6rem .75rem; border: 1px solid var(--border); border-radius: var(--radius); text-align: start }
 .suggestion:hover { border-color: var(--offer) }
 .suggestion > span { display: grid; gap: .25rem }
 

@@ -22,7 +22,7 @@ view AnswersScreen(edit near: Int? = none) at "/" in Layout {
   <div class="hero">
     <div class="stack">
       <p class="eyebrow">"The city's data request desk"</p>
-      <h1>"Ask the city for a number. Nobody gets singled out."</h1>
+      <h1>"Ask the city for a number. Small groups stay private."</h1>
       <p class="lead">
         "Choose what to count and where. If the total can be shared without exposing a small group of people, we publish it here for everyone."
       </p>

@@ -94,7 +94,7 @@ view AreaField(city: List<Neighborhood>, edit area: Area) {
   />
   <combobox.MultiSelect
     aria-label="Neighborhoods"
-    placeholder="Press the map, or type a name"
+    placeholder="Or type a name"
     chosen={@options.filter(option => @area.any(id => option.value == "{id}"))}
     options={@options.filter(option => text_search.contains(option.label, @search))}
     on.search={@search = value}

@@ -52,7 +52,11 @@ pub view DecisionCard(review: Review, city: City) {
         </p>
       }
       <div class="row">
-        <button class.primary={may_release} disabled={not may_release} on.click={release()}>
+        <button
+          class.primary={@found.verdict is :clear}
+          disabled={not may_release}
+          on.click={release()}
+        >
           "Release the total"
         </button>
         <button on.click={@is_refusing = true}>"Refuse"</button>

@@ -54,7 +54,7 @@ view DeskScreen(
   <title>"Desk"</title>
   <header>
     <hgroup><h1>"Desk"</h1><Confidential/></hgroup>
-    <data_table.Search table={@table}/>
+    <div class="search"><data_table.Search table={@table}/></div>
   </header>
   <tabs.Tabs
     id="stages"
@@ -76,7 +76,7 @@ view DeskScreen(
           </span>
           "requester" => <span>
             {row.requester} <small class="muted">
-              " · "<RelativeTime at={row.asked_at} is_past={true}/>
+              <RelativeTime at={row.asked_at} is_past={true}/>
             </small>
           </span>
           else => if row.verdict is some(verdict) {

@@ -68,7 +68,7 @@ view FigureGrid(count_id: Text, figures: List<Figure>) {
   }
 
   // What's typed here mustn't be left behind on the device.
-  <div class="stack" data-never-store="">
+  <div class="card stack sheet" data-never-store="">
     <p class="muted">
       "Choose a cell and type, or paste a column from a spreadsheet. Each change is saved at once."
     </p>
@@ -77,7 +77,7 @@ view FigureGrid(count_id: Text, figures: List<Figure>) {
       cursor={@cursor}
       label="Figures"
       empty="An admin has to draw the map first."
-      style.max-height="70vh"
+      style.max-height="34rem"
     >
       view cell(figure, field) {
         if field == "people" and figure.is_locked {

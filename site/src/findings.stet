@@ -54,7 +54,7 @@ fn no_clashes(compared: Int, minimum: Int) -> Text {
   match compared {
     0 => "No release contains this area or lies inside it."
     1 => "It differs by at least {minimum} from the one release around it or inside it."
-    else => "It differs by at least {minimum} from all {compared} releases around it or inside it."
+    else => "It differs by at least {minimum} from each of the {compared} releases around it or inside it."
   }
 }
 

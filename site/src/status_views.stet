@@ -30,7 +30,7 @@ pub view History(updates: List<Update>, city: List<Neighborhood>) {
   </ol>
 }
 
-fn what_happened(update: Update, previous: Status?, city: [Neighborhood]) -> Text {
+fn what_happened(update: Update, previous: read Status?, city: [Neighborhood]) -> Text {
   match update.status {
     :waiting if previous is none => "Asked for {wording.summary(update.area, city)}"
     :waiting => "Accepted the wider area"
