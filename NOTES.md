@@ -43,3 +43,4 @@ Requests:
 - No two counts have the same title, and no two neighborhoods the same name or tile. The map has 12 columns and 10 rows.
 - A neighborhood can always be renamed or moved, and published answers follow. It can't be removed once it's been asked about or offered. A new one has no figures until they're entered.
 - An admin can load a sample city into an empty desk. Its releases are as permanent as any others.
+- A requester is emailed a link when an analyst releases, refuses or offers. The mail doesn't say what was asked or decided.

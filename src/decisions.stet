@@ -6,6 +6,7 @@ import ../share/status { Reason, Standing }
 import ./access
 import ./assessment { Assessment, Ledger }
 import ./city
+import ./notices
 import ./publishing
 import ./request { Request }
 import ./state { State }
@@ -27,7 +28,7 @@ export mutation release(staff: Staff, edit db: State, edit tx: Tx, seen: Seen<Pr
   // If it's now blocked, that's more use to the analyst than hearing that something has changed.
   _ = publishing.checked_total(db, ledger.figures, request.count_id, request.area)
   seen.check_unchanged(Proposal(request.standing(id), ledger.assess(request.area)))
-  publishing.publish(edit db, tx, ledger.figures, request.count_id, request.area)
+  publishing.publish(edit db, edit tx, ledger.figures, request.count_id, request.area)
 }
 
 export mutation refuse(
@@ -41,6 +42,7 @@ export mutation refuse(
   var request = open_request(staff, db, id)
   seen.check_unchanged(request.standing(id))
   request.move_to(tx, :refused(reason))
+  notices.add(edit tx, id, request)
   db.requests.put(id, request)
 }
 
@@ -68,6 +70,7 @@ export mutation offer(
   }
 
   request.move_to(tx, :offered(wider))
+  notices.add(edit tx, id, request)
   db.requests.put(id, request)
 }
 

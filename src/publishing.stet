@@ -3,6 +3,7 @@ import calls
 import server/backend { Tx }
 import ../share/area { Area }
 import ./disclosure { Figures, Total }
+import ./notices
 import ./release { Release }
 import ./state { State }
 
@@ -28,7 +29,7 @@ pub fn checked_total(db: State, figures: Figures, count_id: Str, area: Area) -> 
 }
 
 // Releases the area's total, and answers everyone who is waiting for it. Returns its number.
-pub fn publish(edit db: State, tx: Tx, figures: Figures, count_id: Str, area: Area) -> Int {
+pub fn publish(edit db: State, edit tx: Tx, figures: Figures, count_id: Str, area: Area) -> Int {
   total = checked_total(db, figures, count_id, area)
   number = db.releases.size() + 1
   db.releases.insert(number, Release {
@@ -43,6 +44,7 @@ pub fn publish(edit db: State, tx: Tx, figures: Figures, count_id: Str, area: Ar
     var request = db.requests.get(id) else continue
     if request.area != area { continue }
     request.move_to(tx, :answered(number))
+    notices.add(edit tx, id, request)
     db.requests.put(id, request)
   }
 

@@ -8,6 +8,7 @@ import ./city
 import ./counts
 import ./decisions
 import ./figures
+import ./notices
 import ./people
 import ./queue
 import ./requests
@@ -40,6 +41,7 @@ pub fn add(edit router: backend.Router) {
   backend.add_sign_out(edit router, database)
   router.background(() => account_mail.send_codes(database))
   router.background(() => account_mail.send_links(database))
+  router.background(() => notices.send_all())
 }
 
 // Says who sent each request.

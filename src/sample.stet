@@ -70,11 +70,11 @@ export mutation load(staff: Staff, edit db: State, edit tx: Tx) {
     town => town.passes,
   )
 
-  publish(staff, edit db, tx, passes, Town.all)
-  publish(staff, edit db, tx, relief, [:downtown, :market, :harbor])
-  publish(staff, edit db, tx, grants, [:westfield, :foundry])
-  publish(staff, edit db, tx, relief, [:riverside, :southbank, :ferry])
-  publish(staff, edit db, tx, grants, [:railyard, :riverside, :southbank])
+  publish(staff, edit db, edit tx, passes, Town.all)
+  publish(staff, edit db, edit tx, relief, [:downtown, :market, :harbor])
+  publish(staff, edit db, edit tx, grants, [:westfield, :foundry])
+  publish(staff, edit db, edit tx, relief, [:riverside, :southbank, :ferry])
+  publish(staff, edit db, edit tx, grants, [:railyard, :riverside, :southbank])
 
   ask(
     edit db,
@@ -121,9 +121,9 @@ fn add_count(edit db: State, id: Str, count: Count, people: fn(Town) -> Int) -> 
   id
 }
 
-fn publish(staff: Staff, edit db: State, tx: Tx, count_id: Str, towns: [Town]) {
+fn publish(staff: Staff, edit db: State, edit tx: Tx, count_id: Str, towns: [Town]) {
   (figures, area) = (access.figures(staff, db, count_id), area_of(db, towns))
-  _ = publishing.publish(edit db, tx, figures, count_id, area)
+  _ = publishing.publish(edit db, edit tx, figures, count_id, area)
 }
 
 // Nobody may ask in someone else's name, so these requests are the admin's own.

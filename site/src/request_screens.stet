@@ -86,7 +86,9 @@ view Outcome(standing: Standing, people: Int?, city: List<Neighborhood>) {
     match standing.status {
       :waiting => {
         <h2>"An analyst will check this"</h2>
-        <p>"They'll release the total, refuse it, or offer you a wider area."</p>
+        <p>
+          "They'll release the total, refuse it, or offer you a wider area. We'll email you when they have."
+        </p>
         <div class="row">
           <button on.click={withdraw("Withdraw this request?", "Withdraw it")}>"Withdraw"</button>
         </div>
