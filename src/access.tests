@@ -20,6 +20,7 @@ test "each route keeps users apart" with scenarios {
     :shared("/_calls/account/join"),
     :shared("/_calls/reset/*"),
     :shared("/_calls/answers/*"),
+    :shared("/answers.csv"),
     :shared("/_calls/city/overview"),
     :shared("/_calls/counts/list"),
     :shared_input("/_calls/requests/ask", "count_id"),

@@ -1,10 +1,14 @@
 // The released totals, which anyone may read. They don't say who asked, or who decided.
 import calls
+import csv
+import time
 import server/backend { User }
-import ../share/area { Area }
-import ./counts
+import server/http { Anyone }
+import server/sheets
+import ../share/area { Area, names }
+import ./city
 import ./release { Release }
-import ./state { State }
+import ./state { database, State }
 
 pub data Answer {
   key number: Int,
@@ -17,8 +21,8 @@ pub data Answer {
   released_at: Moment,
 }
 
-pub fn shown(db: State, number: Int, release: Release) -> Answer {
-  count = counts.find(db, release.count_id)
+fn shown(db: State, number: Int, release: Release) -> Answer {
+  count = db.counts.get(release.count_id) else panic("a count is never removed")
   Answer {
     number,
     count_id: release.count_id,
@@ -32,11 +36,29 @@ pub fn shown(db: State, number: Int, release: Release) -> Answer {
 }
 
 // The newest comes first.
-export query list(_user: User?, db: State) -> List<Answer> by anyone {
-  db.releases.all().reversed().to_list().map(((number, release)) => shown(db, number, release))
+fn all(db: State) -> List<Answer> {
+  db.releases.all().reversed().map(row => shown(db, row.key(), row.value()))
 }
+
+export query list(_user: User?, db: State) -> List<Answer> by anyone { all(db) }
 
 export query one(_user: User?, db: State, number: Int) -> Answer by anyone {
   release = db.releases.get(number) else fail calls.not_found("There's no such release.")
   shown(db, number, release)
+}
+
+// The same list as a spreadsheet.
+pub fn download(_: Anyone, request: http.Request) -> http.Response {
+  database.read(request, db => {
+    var sheet = csv.Writer.for_people(',', [:general, :words, :words])
+    sheet.write_row(["Release", "Count", "Neighborhoods", "People", "Released (UTC)"])
+    places = city.neighborhoods(db)
+    for answer in all(db) {
+      area = names(answer.area, places).join("; ")
+      day = time.date(answer.released_at)
+      sheet.write_row(["{answer.number}", answer.title, area, "{answer.people}", "{day}"])
+    }
+
+    sheets.download("published-answers.csv", sheet)
+  })
 }

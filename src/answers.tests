@@ -1,5 +1,5 @@
 import test_tabs { css, open_tab }
-import server/scenarios { becomes_true }
+import server/scenarios { anonymous, becomes_true }
 import ./city { alder, birch, cedar, dale, elm }
 import ./decisions { publish }
 import ./figures { add_count }
@@ -38,5 +38,14 @@ test "an answer has its total, its map and a citation" with scenarios, test_tabs
 
     tab.visit("/answers/2")
     expect tab.is_visible("There's no such release.")
+  })
+}
+
+test "anyone can download the answers as a spreadsheet" with scenarios {
+  play(() => {
+    (admin, grants) = open_desk()
+    publish(admin, grants, [birch, alder], 44)
+    lines = anonymous().get("/answers.csv").body.replace("\"", "").lines()
+    expect lines.size == 2 and lines[1] == "1,Grants,Alder; Birch,44,2027-03-01"
   })
 }

@@ -95,6 +95,11 @@ view AnswerTable(answers: List<Answer>, city: List<Neighborhood>) {
     label="Published answers"
     empty="Nothing has been published here yet."
   >
+    view buttons() {
+      <a class="button" href="/answers.csv" rel="external" download="">
+        <Icon name={icons.download}/>"Download all"
+      </a>
+    }
     view cell(row, field) {
       match field {
         "title" => <a class="row-link" href="/answers/{row.number}">{row.title}</a>
