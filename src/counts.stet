@@ -27,7 +27,7 @@ export query list(_user: User?, db: State) -> List<ListedCount> by anyone { all(
 
 export mutation add(_: Staff, edit db: State, edit tx: Tx, details: CountDetails) -> Text {
   id = tx.new_id()
-  save(edit db, id, details)
+  db.counts.insert(id, checked(db, id, details))
   id
 }
 
@@ -46,17 +46,17 @@ export mutation update(
     )
   }
 
-  save(edit db, id, details)
+  db.counts.put(id, checked(db, id, details))
   details
 }
 
 // Releases are only compared within a count, so a second copy of one would get around the check.
-fn save(edit db: State, id: Str, details: CountDetails) {
+fn checked(db: State, id: Str, details: CountDetails) -> Count {
   CountDetails { title, description, is_open } = details
   key = unicode.name_key(title)
   if all(db).any(other => other.id != id and unicode.name_key(other.details.title) == key) {
     fail calls.invalid("There's already a count with that title.", field: "title")
   }
 
-  db.counts.put(id, Count { title, description, is_open })
+  Count { title, description, is_open }
 }

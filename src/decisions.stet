@@ -28,7 +28,9 @@ export mutation release(staff: Staff, edit db: State, edit tx: Tx, seen: Seen<Pr
   // If it's now blocked, that's more use to the analyst than hearing that something has changed.
   _ = publishing.checked_total(db, ledger.figures, request.count_id, request.area)
   seen.check_unchanged(Proposal(request.standing(id), ledger.assess(request.area)))
-  publishing.publish(edit db, edit tx, ledger.figures, request.count_id, request.area)
+  number = publishing.publish(edit db, tx, ledger.figures, request.count_id, request.area)
+  publishing.answer_requests(edit db, edit tx, number)
+  number
 }
 
 export mutation refuse(

@@ -18,7 +18,7 @@ pub fn people_in(figures: Figures, area: Area) -> Int {
 pub fn total_for(figures: Figures, area: Area) -> Total? {
   claim (result is none) == (any id in area { not figures.has(id) })
   claim if result is some(total) {
-    total.area == area and total.people == people_in(figures, area)
+    identical(total.area, area) and total.people == people_in(figures, area)
   }
 
   if area.any(id => not figures.has(id)) { return none }

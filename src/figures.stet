@@ -47,7 +47,10 @@ export mutation enter(staff: Staff, edit db: State, count_id: Text, changes: Lis
   _ = counts.find(db, count_id)
   var figures = access.figures(staff, db, count_id)
   locked = db.published_neighborhoods(count_id)
+  spec saved = figures
   for change in changes {
+    invariant every place in locked { figures.get(place) == saved.get(place) }
+
     id = change.neighborhood_id
     name = city.find(db, id).name
     if figures.get(id) == change.now { continue }

@@ -5,31 +5,44 @@ import ../share/area { Area }
 import ./disclosure { Figures, Total }
 import ./notices
 import ./release { Release }
+import ./request { Request }
 import ./state { State }
 
 // Returns the area's total if it may be released now. A change has the store to itself, so this
 // sees a release that was made a moment ago, even if the analyst's screen doesn't show it yet.
 pub fn checked_total(db: State, figures: Figures, count_id: Str, area: Area) -> Total {
+  // The store's rules would hold if every total were blocked, so this says just when one is.
+  claim succeeds
+    == (disclosure.total_for(figures, area) is some(wanted)
+      and disclosure.is_safe(wanted, db.releases_of(count_id).map(row => row.1.total), db.minimum))
+  claim if succeeds {
+    result.people >= db.minimum and every number: Int {
+      if db.releases.row(number) is some(other) and other.count_id == count_id {
+        not disclosure.are_too_close(result, other.total, db.minimum)
+      }
+    }
+  }
+
+  claim if succeeds { identical(disclosure.total_for(figures, area), some(result)) }
+
   total = disclosure.total_for(figures, area)
     else fail calls.invalid("Blocked: a figure in this area hasn't been entered.")
   if total.people < db.minimum {
     fail calls.invalid("Blocked: the total is {total.people}, and the minimum is {db.minimum}.")
   }
 
-  for (number, earlier) in db.releases_of(count_id) {
-    if disclosure.are_too_close(total, earlier.total, db.minimum) {
-      gap = (total.people - earlier.total.people).abs()
-      fail calls.invalid(
-        "Blocked: it differs from release {number} by {gap.with_noun("person", "people")}."
-      )
-    }
+  releases = db.releases_of(count_id)
+  clash = releases.first_where(row => disclosure.are_too_close(total, row.1.total, db.minimum))
+  if clash is some((number, earlier)) {
+    gap = (total.people - earlier.total.people).abs().with_noun("person", "people")
+    fail calls.invalid("Blocked: it differs from release {number} by {gap}.")
   }
 
   total
 }
 
-// Releases the area's total, and answers everyone who is waiting for it. Returns its number.
-pub fn publish(edit db: State, edit tx: Tx, figures: Figures, count_id: Str, area: Area) -> Int {
+// Releases the area's total, and returns its number.
+pub fn publish(edit db: State, tx: Tx, figures: Figures, count_id: Str, area: Area) -> Int {
   total = checked_total(db, figures, count_id, area)
   number = db.releases.size() + 1
   db.releases.insert(number, Release {
@@ -40,13 +53,26 @@ pub fn publish(edit db: State, edit tx: Tx, figures: Figures, count_id: Str, are
     analyst_id: tx.user_id,
   })
 
-  for id in db.requests.all_with_key(it => it.open_for_count, count_id).keys() {
+  number
+}
+
+// Answers everyone who is waiting for just this release's total.
+pub fn answer_requests(edit db: State, edit tx: Tx, number: Int) {
+  release = db.releases.get(number) else panic("it has just been published")
+  spec earlier = db.requests
+  for id in db.requests.all_with_key(it => it.open_for_count, release.count_id).keys() {
+    invariant every other: Text {
+      identical(db.requests.row(other), earlier.row(other))
+        or (earlier.row(other) is some(was)
+          and was.is_waiting_for(release.count_id, release.total.area)
+          and db.requests.row(other) is some(now)
+          and identical(now, Request { ..was, status: :answered(number), history: now.history }))
+    }
+
     var request = db.requests.get(id) else continue
-    if request.area != area { continue }
+    if not request.is_waiting_for(release.count_id, release.total.area) { continue }
     request.move_to(tx, :answered(number))
     notices.add(edit tx, id, request)
     db.requests.put(id, request)
   }
-
-  number
 }

@@ -42,6 +42,10 @@ pub fn Request.new(tx: Tx, count_id: Str, area: Area, purpose: Purpose) -> Reque
 
 pub fn Request.standing(self, id: Str) -> Standing { Standing { id, area: @area, status: @status } }
 
+pub fn Request.is_waiting_for(self, count_id: Str, area: Area) -> Bool {
+  @status.is_open() and @count_id == count_id and @area == area
+}
+
 pub fn Request.check_open(self) {
   match @status {
     :waiting | :offered(_) => {}

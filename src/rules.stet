@@ -72,6 +72,30 @@ fn other_totals(db: State, number: Int, count_id: Str) -> List<Total> {
   db.releases_of(count_id).filter(row => row.0 != number).map(row => row.1.total)
 }
 
+// The proof of a change that makes several releases, as the sample does, goes by way of this.
+pub spec fn are_all_safe(db: State) -> Bool {
+  every number: Int {
+    if db.releases.row(number) is some(release) {
+      release.total.people >= db.minimum and every other_number: Int {
+        if other_number != number
+            and db.releases.row(other_number) is some(other)
+            and other.count_id == release.count_id {
+          not disclosure.are_too_close(release.total, other.total, db.minimum)
+        }
+      }
+    }
+  }
+}
+
+pub proof fn each_is_safe(db: State) {
+  require are_all_safe(db)
+  claim every number: Int {
+    if db.releases.row(number) is some(release) {
+      disclosure.is_safe(release.total, other_totals(db, number, release.count_id), db.minimum)
+    }
+  }
+}
+
 pub fn do_releases_add_up(before: State, after: State, reader: Reader) -> Bool {
   after.releases.all_changes(before.releases, (_, _, saved) => {
     release = saved else return true
@@ -94,6 +118,6 @@ pub fn keeps_published_figures(before: State, after: State, reader: Reader) -> B
 
 pub fn keeps_published_titles(before: State, after: State) -> Bool {
   after.counts.all_changes(before.counts, (id, was, now) => {
-    was?.title == now?.title or before.releases_of(id).is_empty()
+    was is none or was?.title == now?.title or before.releases_of(id).is_empty()
   })
 }

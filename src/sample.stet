@@ -7,6 +7,7 @@ import ./access
 import ./disclosure { Figures }
 import ./publishing
 import ./request { Purpose, Request }
+import ./rules
 import ./state { Count, Place, State }
 
 table Town  | title: Str      | column: Int | row: Int | grants: Int | relief: Int | passes: Int {
@@ -34,7 +35,7 @@ table Town  | title: Str      | column: Int | row: Int | grants: Int | relief: I
 
 export mutation load(staff: Staff, edit db: State, edit tx: Tx) {
   access.check_admin(staff)
-  if db.neighborhoods.size() > 0 or db.counts.size() > 0 {
+  if db.neighborhoods.size() > 0 or db.counts.size() > 0 or db.releases.size() > 0 {
     fail calls.invalid("The sample can only be loaded into an empty desk.")
   }
 
@@ -70,11 +71,11 @@ export mutation load(staff: Staff, edit db: State, edit tx: Tx) {
     town => town.passes,
   )
 
-  publish(staff, edit db, edit tx, passes, Town.all)
-  publish(staff, edit db, edit tx, relief, [:downtown, :market, :harbor])
-  publish(staff, edit db, edit tx, grants, [:westfield, :foundry])
-  publish(staff, edit db, edit tx, relief, [:riverside, :southbank, :ferry])
-  publish(staff, edit db, edit tx, grants, [:railyard, :riverside, :southbank])
+  publish(staff, edit db, tx, passes, Town.all)
+  publish(staff, edit db, tx, relief, [:downtown, :market, :harbor])
+  publish(staff, edit db, tx, grants, [:westfield, :foundry])
+  publish(staff, edit db, tx, relief, [:riverside, :southbank, :ferry])
+  publish(staff, edit db, tx, grants, [:railyard, :riverside, :southbank])
 
   ask(
     edit db,
@@ -98,6 +99,8 @@ export mutation load(staff: Staff, edit db: State, edit tx: Tx) {
     [:westfield, :foundry, :old_mill, :railyard, :riverside, :southbank],
     "Comparing the west side with the rest of the city.",
   )
+
+  proof rules.each_is_safe(db)
 }
 
 // A neighborhood may have been added and removed before, so the sample's ids are the latest ones.
@@ -121,9 +124,11 @@ fn add_count(edit db: State, id: Str, count: Count, people: fn(Town) -> Int) -> 
   id
 }
 
-fn publish(staff: Staff, edit db: State, edit tx: Tx, count_id: Str, towns: [Town]) {
+fn publish(staff: Staff, edit db: State, tx: Tx, count_id: Str, towns: [Town]) {
   (figures, area) = (access.figures(staff, db, count_id), area_of(db, towns))
-  _ = publishing.publish(edit db, edit tx, figures, count_id, area)
+  spec was_safe = rules.are_all_safe(db)
+  _ = publishing.publish(edit db, tx, figures, count_id, area)
+  prove if was_safe { rules.are_all_safe(db) }
 }
 
 // Nobody may ask in someone else's name, so these requests are the admin's own.

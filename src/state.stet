@@ -59,6 +59,16 @@ pub fn State.put_figures(edit self, count_id: Str, take figures: Figures) {
 
 // By number, with the oldest first.
 pub fn State.releases_of(self, count_id: Str) -> List<(Int, Release)> {
+  claim every (number, release) in result {
+    identical(@releases.row(number), some(release)) and release.count_id == count_id
+  }
+
+  claim every number: Int {
+    if @releases.row(number) is some(release) and release.count_id == count_id {
+      any row in result { identical(row, (number, release)) }
+    }
+  }
+
   @releases.all_with_key(it => it.count, count_id).to_list()
 }
 
@@ -69,6 +79,8 @@ pub fn State.release_for(self, count_id: Str, area: Area) -> Int? {
 
 // The neighborhoods whose figures are part of a published total.
 pub fn State.published_neighborhoods(self, count_id: Str) -> Area {
+  claim every row in @releases_of(count_id) { result.has_all(row.1.total.area) }
+
   Set.of(@releases_of(count_id).flat_map(((_, release)) => release.total.area.keys()))
 }
 
@@ -109,56 +121,79 @@ pub State is saved_state.Stored {
     is_admin = tx.role >= Role.admin.rank()
     reader = private_rows.read_as(office)
 
-    tx.guard_rule(
+    kept_names = tx.keeps_rule(
       "only staff can set someone else's name",
       is_analyst or rules.sets_only_own_name(before, after, tx.user_id),
     )
-    tx.guard_rule(
+    proved require kept_names
+
+    kept_city = tx.keeps_rule(
       "only an admin changes the map or the minimum",
       is_admin or rules.leaves_city_alone(before, after),
     )
-    tx.guard_rule(
+    proved require kept_city
+
+    kept_counts = tx.keeps_rule(
       "only an analyst changes a count or a figure",
       is_analyst or rules.leaves_counts_alone(before, after),
     )
-    tx.guard_rule(
+    proved require kept_counts
+
+    kept_decisions = tx.keeps_rule(
       "only an analyst releases, refuses or offers",
       is_analyst or rules.decides_nothing(before, after),
     )
+    proved require kept_decisions
 
-    tx.guard_rule(
+    kept_choices = tx.keeps_rule(
       "nobody asks, withdraws or accepts in someone else's name",
       rules.are_requesters_choices(before, after, tx.user_id),
     )
-    tx.guard_rule(
+    proved require kept_choices
+
+    kept_closed = tx.keeps_rule(
       "a request that's closed stays as it is",
       rules.keeps_closed_requests(before, after),
     )
-    tx.guard_rule(
+    proved require kept_closed
+
+    kept_offers = tx.keeps_rule(
       "an offer is wider than what was asked for",
       rules.are_offers_wider(before, after),
     )
-    tx.guard_rule(
+    proved require kept_offers
+
+    kept_answers = tx.keeps_rule(
       "a request is answered with the release for its own area",
       rules.do_answers_match(before, after),
     )
+    proved require kept_answers
 
-    tx.guard_rule("a release never changes", rules.keeps_releases(before, after))
-    tx.guard_rule(
+    kept_releases = tx.keeps_rule("a release never changes", rules.keeps_releases(before, after))
+    proved require kept_releases
+
+    kept_safe = tx.keeps_rule(
       "no release exposes a small group, alone or beside another",
       rules.are_releases_safe(before, after),
     )
-    tx.guard_rule(
+    proved require kept_safe
+
+    kept_sums = tx.keeps_rule(
       "a released total is the sum of its figures",
       rules.do_releases_add_up(before, after, reader),
     )
-    tx.guard_rule(
+    proved require kept_sums
+
+    kept_figures = tx.keeps_rule(
       "a figure in a published total never changes",
       rules.keeps_published_figures(before, after, reader),
     )
-    tx.guard_rule(
+    proved require kept_figures
+
+    kept_titles = tx.keeps_rule(
       "a count that has a release keeps its title",
       rules.keeps_published_titles(before, after),
     )
+    proved require kept_titles
   }
 }
