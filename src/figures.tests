@@ -1,6 +1,7 @@
 import test_tabs { css }
 import server/scenarios { TestClient }
 import ./city { alder, birch, draw_city }
+import ./decisions { publish }
 import ./main { play }
 
 // Adds a count that has these figures for Alder, Birch and so on, and returns its id.
@@ -74,5 +75,18 @@ test "an analyst adds a count, and types and pastes its figures" with scenarios,
     tab.click("Save")
     tab.click("Counts")
     expect tab.is_visible("4 of 5 figures") and tab.is_visible("Closed to requests")
+  })
+}
+
+test "a paste goes around the figures that are locked" with scenarios, test_tabs {
+  play(() => {
+    admin = draw_city()
+    id = add_count(admin, "Grants", [40, 30, 20])
+    publish(admin, id, [birch], 30)
+    tab = admin.open_tab("/counts/{id}")
+    expect tab.count(css(".locked")) == 1
+    tab.click(css("tbody td", text: "40"))
+    tab.paste(css("[role=grid]"), "41\n31\n21")
+    expect saved_figures(admin, id)[..3] == [some(41), some(30), some(21)]
   })
 }

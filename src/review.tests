@@ -85,10 +85,34 @@ test "a caution shows its sum, and the analyst may still release" with scenarios
     tab = review_of(admin, grants, [alder, birch, cedar])
     expect tab.has_text(css(".check.caution"), "reveals 3 people in Birch")
     expect tab.texts(css(".sum dd")) == ["69", "− 41", "− 25", "3"]
+    expect tab.texts(css(".tile.exposed span")) == ["Birch"]
     tab.click("Release the total")
     expect tab.has_text(css("dialog"), "it reveals a small group")
     tab.click("Publish it")
     expect tab.is_visible("Published as release 3")
+  })
+}
+
+test "a total of just the minimum passes, and an area around a release subtracts the other way"
+    with scenarios, test_tabs {
+  play(() => {
+    (admin, grants) = open_desk()
+    admin.send(Server.figures.enter(grants, [change(elm, 17, 10)]))
+    publish(admin, grants, [elm], 10)
+    tab = review_of(admin, grants, [dale, elm])
+    expect tab.texts(css(".check.passed")) == ["It meets the minimum of 10."]
+    expect tab.texts(css(".sum dt")) == ["This total", "Release 1", "Leaves"]
+    expect tab.texts(css(".sum dd")) == ["10", "− 10", "0"]
+  })
+}
+
+test "a request that's already blocked isn't counted as one that a release would block"
+    with scenarios {
+  play(() => {
+    (admin, grants) = open_desk()
+    admin.send(Server.figures.enter(grants, [change(elm, 17, 8)]))
+    _ = ask_for(admin, grants, [elm])
+    expect admin.send(Server.review.one(ask_for(admin, grants, [birch, elm]))).would_block == 0
   })
 }
 

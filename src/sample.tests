@@ -16,6 +16,7 @@ test "the sample city has a request for each thing that the desk flags" with sce
       "Safe to release",
       "Allowed, with a caution",
     ]
+    expect tab.texts(css(".with-map")).last() == "Foundry, Old Mill, Railyard and 3 more"
     tab.click("Answers")
     expect tab.texts(css(".total")) == ["151", "358", "128", "543", "6,678"]
   })

@@ -70,7 +70,7 @@ view FigureGrid(count_id: Text, figures: List<Figure>) {
   // What's typed here mustn't be left behind on the device.
   <div class="card stack sheet" data-never-store="">
     <p class="muted">
-      "Choose a cell and type, or paste a column from a spreadsheet. Each change is saved at once."
+      "Choose a cell and type, or paste a column of plain numbers in this order. Each change is saved at once."
     </p>
     <grid.Grid
       table={@table}

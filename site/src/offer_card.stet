@@ -33,7 +33,7 @@ pub view OfferCard(
     <h2>"Offer a wider area"</h2>
     if standing.status is :offered(_) {
       <p>
-        "You've offered to add {wording.all_of(standing.offered_extra(), city.neighborhoods)}, and are waiting for a reply."
+        "The office has offered to add {wording.all_of(standing.offered_extra(), city.neighborhoods)}, and is waiting for a reply."
       </p>
     }
     if added.is_empty() {
