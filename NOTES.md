@@ -6,6 +6,7 @@
 3. **Is zero too few?** The desk says yes, since it's below the minimum, and "nobody there" is a fact about everyone there. So a total of 0 is blocked, and so is a difference of 0.
 4. **What about the very same area, asked for twice?** Read strictly, the difference is 0 and it's blocked. The desk never releases it again, and gives the second person the answer that's already public.
 5. **How is a published mistake corrected?** It can't be, since the old and new totals could be subtracted, and a release that's taken down has still been read.
+6. **Does a refusal give something away?** A little. Someone who is refused for privacy, or offered a wider area, can guess that a small group is involved. They aren't told which check failed, or any number.
 
 ## Rules that must always hold
 Who may do what:
@@ -23,7 +24,7 @@ What's released:
 - Only an admin changes the minimum or the map.
 
 What's kept from requesters and visitors:
-- They never see a neighborhood's figure, or a warning, or why a total was blocked. Nothing that they can do depends on a figure, so they can't find one by trying things.
+- They never see a warning, why a total was blocked, or any figure other than a released total. Nothing that they can do depends on a figure, so they can't find one by trying things.
 - Nobody but the analysts sees someone else's request, or who asked for a release.
 
 Requests:
@@ -40,6 +41,7 @@ Requests:
 - A refusal gives one of three standard reasons, and never the analyst's own words. The reason "privacy" doesn't say which check failed.
 - Someone can have ten requests open, and not two for the same total. A count that's closed takes no new requests, but those that are open can still be decided.
 - An analyst may decide their own request, since they can see the figures anyway. That's how the office publishes a total that nobody has asked for.
+- A count's description can be edited after a release, and its answers show the new one. A count can be closed, but not removed.
 - No two counts have the same title, and no two neighborhoods the same name or tile. The map has 12 columns and 10 rows.
 - A neighborhood can always be renamed or moved, and published answers follow. It can't be removed once it's been asked about or offered. A new one has no figures until they're entered.
 - An admin can load a sample city into an empty desk. Its releases are as permanent as any others.
