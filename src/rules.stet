@@ -12,6 +12,7 @@ pub fn sets_only_own_name(before: State, after: State, user_id: Str) -> Bool {
 
 pub fn leaves_city_alone(before: State, after: State) -> Bool {
   after.minimum == before.minimum
+    and after.last_neighborhood_id == before.last_neighborhood_id
     and after.neighborhoods.all_changes(before.neighborhoods, (_, _, _) => false)
 }
 
@@ -27,6 +28,16 @@ pub fn decides_nothing(before: State, after: State) -> Bool {
       request => request.status,
       status => status is not :offered(_) | :refused(_),
     )
+}
+
+// ## The map
+
+// Figures are kept by id, so a neighborhood that took an old id would take its figures too.
+pub fn uses_new_ids(before: State, after: State) -> Bool {
+  after.last_neighborhood_id >= before.last_neighborhood_id
+    and after.neighborhoods.all_changes(before.neighborhoods, (id, was, _) => {
+      was is not none or before.last_neighborhood_id < id <= after.last_neighborhood_id
+    })
 }
 
 // ## Requests
@@ -60,6 +71,13 @@ pub fn do_answers_match(before: State, after: State) -> Bool {
 }
 
 // ## Releases
+
+pub fn show_current_minimum(before: State, after: State) -> Bool {
+  after.releases.all_changes(before.releases, (_, _, saved) => {
+    release = saved else return true
+    release.minimum == after.minimum
+  })
+}
 
 pub fn are_releases_safe(before: State, after: State) -> Bool {
   after.releases.all_changes(before.releases, (number, _, saved) => {

@@ -133,6 +133,10 @@ pub State is saved_state.Stored {
     )
     proved require kept_city
 
+    kept_ids =
+      tx.keeps_rule("a neighborhood's id is never used again", rules.uses_new_ids(before, after))
+    proved require kept_ids
+
     kept_counts = tx.keeps_rule(
       "only an analyst changes a count or a figure",
       is_analyst or rules.leaves_counts_alone(before, after),
@@ -171,6 +175,12 @@ pub State is saved_state.Stored {
 
     kept_releases = tx.keeps_rule("a release never changes", rules.keeps_releases(before, after))
     proved require kept_releases
+
+    kept_minimum = tx.keeps_rule(
+      "a release shows the minimum that it was checked against",
+      rules.show_current_minimum(before, after),
+    )
+    proved require kept_minimum
 
     kept_safe = tx.keeps_rule(
       "no release exposes a small group, alone or beside another",

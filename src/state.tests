@@ -1,5 +1,6 @@
 // These tests break each rule in `State.rules` on purpose. The mutations never do, so nothing else
 // would notice if a rule were weakened or removed.
+import ../share/map { Column }
 import ../share/status { Status }
 import ./disclosure { People, Total }
 
@@ -27,9 +28,21 @@ fn release_of(ids: [Int], people: Size) -> Release {
   Release { count_id: "grants", total, minimum: 10, released_at: Moment.epoch(), analyst_id: "ann" }
 }
 
+fn place_at(column: Column) -> Place {
+  Place { name: "Ward {column}", tile: Tile { column, row: 0 } }
+}
+
+fn add_neighborhood(edit db: State) {
+  db.last_neighborhood_id += 1
+  db.neighborhoods.put(db.last_neighborhood_id, place_at(db.last_neighborhood_id))
+}
+
 // Neighborhoods 1 to 4 have 41, 3, 25 and 17 people, and the first one's total is release 1.
+// There's no figure for 5, and 6 has been removed.
 fn sample_state() -> State {
   var db = State {}
+  for _ in 1..=6 { add_neighborhood(edit db) }
+  db.neighborhoods.remove(6)
   db.counts.put("grants", Count { title: "Grants", description: "", is_open: true })
   db.put_figures("grants", figures_from([41, 3, 25, 17]))
   db.releases.put(1, release_of([1], 41))
@@ -55,11 +68,21 @@ test "only staff can set someone else's name" {
 }
 
 test "only an admin changes the map or the minimum" {
-  harbor = Place { name: "Harbor", tile: Tile { column: 9, row: 0 } }
-  expect broken_rule(:analyst, db => db.neighborhoods.put(9, harbor)).contains("only an admin")
+  expect broken_rule(:analyst, db => add_neighborhood(edit db)).contains("only an admin")
+  expect broken_rule(:analyst, db => db.neighborhoods.put(1, place_at(9))).contains("only an admin")
+  expect broken_rule(:analyst, db => { db.last_neighborhood_id += 1 }).contains("only an admin")
   expect broken_rule(:analyst, db => { db.minimum = 2 }).contains("only an admin")
-  expect broken_rule(:admin, db => db.neighborhoods.put(9, harbor)) == ""
+  expect broken_rule(:admin, db => add_neighborhood(edit db)) == ""
+  expect broken_rule(:admin, db => db.neighborhoods.put(1, place_at(9))) == ""
   expect broken_rule(:admin, db => { db.minimum = 2 }) == ""
+}
+
+test "a neighborhood's id is never used again" {
+  expect broken_rule(:admin, db => db.neighborhoods.put(6, place_at(6))).contains("used again")
+
+  // After either of these, the next neighborhood would get an id that's been used.
+  expect broken_rule(:admin, db => { db.last_neighborhood_id = 5 }).contains("used again")
+  expect broken_rule(:admin, db => db.neighborhoods.put(7, place_at(7))).contains("used again")
 }
 
 test "only an analyst changes a count or a figure" {
@@ -114,6 +137,11 @@ test "a request is answered with the release for its own area" {
     db.releases.put(2, release_of([3], 25))
     db.requests.put("waiting", request_by_bo(:answered(2)))
   }).contains("its own area")
+}
+
+test "a release shows the minimum that it was checked against" {
+  mislabeled = Release { ..release_of([3], 25), minimum: each(9, 11) }
+  expect broken_rule(:admin, db => db.releases.put(2, mislabeled)).contains("shows the minimum")
 }
 
 test "no release exposes a small group, alone or beside another" {
