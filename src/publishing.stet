@@ -2,6 +2,7 @@
 import calls
 import server/backend { Tx }
 import ../share/area { Area }
+import ./city
 import ./disclosure { Figures, Total }
 import ./notices
 import ./release { Release }
@@ -43,6 +44,7 @@ pub fn checked_total(db: State, figures: Figures, count_id: Str, area: Area) -> 
 
 // Releases the area's total, and returns its number.
 pub fn publish(edit db: State, tx: Tx, figures: Figures, count_id: Str, area: Area) -> Int {
+  city.check_area(db, area)
   total = checked_total(db, figures, count_id, area)
   number = db.releases.size() + 1
   db.releases.insert(number, Release {

@@ -84,6 +84,21 @@ test "a neighborhood that's been asked about stays on the map" with scenarios {
   })
 }
 
+test "a neighborhood that's been offered stays on the map, even once the offer is replaced"
+    with scenarios {
+  play(() => {
+    ((admin, grants), ann) = (open_desk(), joined("ann"))
+    id = ask_for(ann, grants, [birch])
+    offer_area(admin, ann, id, [alder, birch])
+    offer_area(admin, ann, id, [birch, cedar])
+    places = admin.send(Server.city.overview()).neighborhoods
+    for offered in [alder, cedar] {
+      expect admin.send(Server.city.remove(Seen.of(places[offered - 1]))) fails e
+        and e.message.contains("has to stay")
+    }
+  })
+}
+
 // ## Through the page
 
 test "a visitor joins, asks for a total, and sees the answer arrive" with scenarios, test_tabs {

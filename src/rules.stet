@@ -139,3 +139,8 @@ pub fn keeps_published_titles(before: State, after: State) -> Bool {
     was is none or was?.title == now?.title or before.releases_of(id).is_empty()
   })
 }
+
+// Requests and releases go on showing its title.
+pub fn keeps_counts(before: State, after: State) -> Bool {
+  after.counts.all_changes(before.counts, (_, _, count) => count is not none)
+}

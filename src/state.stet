@@ -7,6 +7,7 @@ import server/store
 import ../share/area { Area }
 import ../share/map { NeighborhoodName, Tile }
 import ./disclosure { Figures }
+import ./invariants
 import ./release { Release, ReleaseIndexes }
 import ./request { Request, RequestIndexes }
 import ./roles { Role }
@@ -205,5 +206,18 @@ pub State is saved_state.Stored {
       rules.keeps_published_titles(before, after),
     )
     proved require kept_titles
+
+    kept_every_count = tx.keeps_rule("a count is never removed", rules.keeps_counts(before, after))
+    proved require kept_every_count
+  }
+
+  // This runs after the rules. It also runs on rows that another build saved, before they're
+  // served.
+  fn invariants(before: State, after: State, edit checks: saved_state.Checks) {
+    kept_map = checks.keeps_rule(
+      "a neighborhood in a published total is on the map",
+      invariants.are_released_areas_on_map(before, after),
+    )
+    proved require kept_map
   }
 }

@@ -44,6 +44,7 @@ fn sample_state() -> State {
   for _ in 1..=6 { add_neighborhood(edit db) }
   db.neighborhoods.remove(6)
   db.counts.put("grants", Count { title: "Grants", description: "", is_open: true })
+  db.counts.put("permits", Count { title: "Permits", description: "", is_open: true })
   db.put_figures("grants", figures_from([41, 3, 25, 17]))
   db.releases.put(1, release_of([1], 41))
   db.requests.put("waiting", request_by_bo(:waiting))
@@ -167,4 +168,17 @@ test "a release never changes, and nor do its figures or its title" {
   expect broken_rule(:admin, db => db.put_figures("grants", figures_from([41, 4]))) == ""
   loans = Count { title: "Loans", description: "", is_open: true }
   expect broken_rule(:admin, db => db.counts.put("grants", loans)).contains("keeps its title")
+}
+
+test "a count is never removed" {
+  expect broken_rule(:admin, db => db.counts.remove("permits")).contains("never removed")
+}
+
+test "a neighborhood in a published total is on the map" {
+  expect broken_rule(:admin, db => db.neighborhoods.remove(1)).contains("on the map")
+  expect broken_rule(:admin, db => db.neighborhoods.remove(4)) == ""
+  expect broken_rule(:admin, db => {
+    db.neighborhoods.remove(4)
+    db.releases.put(2, release_of([3, 4], 42))
+  }).contains("on the map")
 }
