@@ -6,6 +6,8 @@ import ../share/status { Reason, Standing }
 import ./access
 import ./assessment { Assessment, Ledger }
 import ./city
+import ./exposure
+import ./invariants
 import ./notices
 import ./publishing
 import ./request { Request }
@@ -20,7 +22,31 @@ pub fn Proposal.new(standing: Standing, found: Assessment) -> Proposal {
   Proposal { standing, people: found.people, cautions: found.cautions }
 }
 
+spec fn is_up_to_date(staff: Staff, db: State, request: Request, seen: Proposal) -> Bool {
+  request.status.is_open()
+    and not request.area.is_empty()
+    and (every id in request.area { db.neighborhoods.row(id) is not none })
+    and seen == Proposal(
+      request.standing(seen.standing.id),
+      Ledger(staff, db, request.count_id).assess(request.area),
+    )
+}
+
 export mutation release(staff: Staff, edit db: State, edit tx: Tx, seen: Seen<Proposal>) -> Int {
+  // From a screen that's up to date, an open request is released just when that exposes nobody.
+  claim if invariants.is_valid(old db)
+      and (old db).requests.row(seen.value.standing.id) is some(asked)
+      and is_up_to_date(staff, old db, asked, seen.value) {
+    succeeds == exposure.is_publishable(old db, asked.count_id, asked.area)
+  }
+
+  claim if succeeds {
+    (old db).requests.row(seen.value.standing.id) is some(asked)
+      and db.releases.row(result) is some(made)
+      and made.count_id == asked.count_id
+      and made.total.area == asked.area
+  }
+
   id = seen.value.standing.id
   request = open_request(staff, db, id)
   ledger = Ledger(staff, db, request.count_id)

@@ -1,5 +1,7 @@
 // Whether a total may be published. These are plain functions, which know nothing of the store or
 // of who is asking.
+part sums
+
 import ../share/area { Area }
 
 pub type People = Int where 0 <= it <= 100_000_000, "Enter a whole number of people."
@@ -37,6 +39,11 @@ pub fn is_safe(total: Total, released: [Total], minimum: Int) -> Bool {
 // ## What that protects
 // These are worded by the people who could be picked out, and not by the totals.
 
+// Whether the total is the sum of its area's figures, with none missing.
+pub spec fn adds_up(figures: Figures, total: Total) -> Bool {
+  (every id in total.area { figures.has(id) }) and total.people == people_in(figures, total.area)
+}
+
 // The people who live in `outer` but not in `inner`.
 spec fn people_between(figures: Figures, outer: Area, inner: Area) -> Int {
   figures.keys()
@@ -44,7 +51,7 @@ spec fn people_between(figures: Figures, outer: Area, inner: Area) -> Int {
 }
 
 // Whether someone who knows the totals of both areas could single out too small a group.
-spec fn singles_out(figures: Figures, outer: Area, inner: Area, minimum: Int) -> Bool {
+pub spec fn singles_out(figures: Figures, outer: Area, inner: Area, minimum: Int) -> Bool {
   (every id in inner { outer.has(id) }) and people_between(figures, outer, inner) < minimum
 }
 
@@ -69,14 +76,16 @@ pub proof fn blocks_just_what_exposes(
       == (singles_out(figures, total.area, earlier.area, minimum)
         or singles_out(figures, earlier.area, total.area, minimum))
   } by {
-    subtracting_leaves_the_rest(figures, total.area, earlier.area)
-    subtracting_leaves_the_rest(figures, earlier.area, total.area)
+    close_totals_single_out(figures, total, earlier, minimum)
   }
 }
 
-proof fn subtracting_leaves_the_rest(figures: Figures, outer: Area, inner: Area) {
-  claim people_between(figures, outer, inner) >= 0
-  claim if every id in inner { outer.has(id) } {
-    people_in(figures, outer) - people_in(figures, inner) == people_between(figures, outer, inner)
-  }
+pub proof fn close_totals_single_out(figures: Figures, a: Total, b: Total, minimum: Int) {
+  require a.people == people_in(figures, a.area) and b.people == people_in(figures, b.area)
+  claim are_too_close(a, b, minimum)
+    == (singles_out(figures, a.area, b.area, minimum)
+      or singles_out(figures, b.area, a.area, minimum))
+
+  subtracting_leaves_the_rest(figures, a.area, b.area)
+  subtracting_leaves_the_rest(figures, b.area, a.area)
 }

@@ -6,6 +6,7 @@ import ./access
 import ./city
 import ./counts { CountDetails }
 import ./disclosure { People }
+import ./invariants
 import ./state { State }
 
 // A figure is locked once a published total includes it.
@@ -65,5 +66,6 @@ export mutation enter(staff: Staff, edit db: State, count_id: Text, changes: Lis
     if change.now is some(people) { figures[id] = people } else { _ = figures.swap_remove(id) }
   }
 
+  proof invariants.released_totals_stand(db, count_id, saved, figures)
   db.put_figures(count_id, figures)
 }

@@ -19,7 +19,11 @@ import ./state { database }
 
 // Apart from the rules, only access.figures can look inside the saved figures, and it needs an
 // analyst.
-claim never uses private_rows.read_as except [access.figures, state.State.rules]
+claim never uses private_rows.read_as except [
+  access.figures,
+  state.State.rules,
+  state.State.invariants,
+]
 
 fn main() {
   system.private_file_modes()  // so that this machine's other users can't read what it saves

@@ -4,6 +4,8 @@ import server/backend { Tx }
 import ../share/area { Area }
 import ./city
 import ./disclosure { Figures, Total }
+import ./exposure
+import ./invariants
 import ./notices
 import ./release { Release }
 import ./request { Request }
@@ -25,9 +27,16 @@ pub fn checked_total(db: State, figures: Figures, count_id: Str, area: Area) -> 
   }
 
   claim if succeeds { identical(disclosure.total_for(figures, area), some(result)) }
+  claim if invariants.is_valid(db) and identical(figures, invariants.saved_figures(db, count_id)) {
+    succeeds == exposure.is_publishable(db, count_id, area)
+  }
 
   total = disclosure.total_for(figures, area)
     else fail calls.invalid("Blocked: a figure in this area hasn't been entered.")
+  proof if invariants.is_valid(db) and identical(figures, invariants.saved_figures(db, count_id)) {
+    exposure.check_finds_what_exposes(db, count_id, total, db.minimum, db.releases.size() + 1)
+  }
+
   if total.people < db.minimum {
     fail calls.invalid("Blocked: the total is {total.people}, and the minimum is {db.minimum}.")
   }

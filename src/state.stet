@@ -219,5 +219,19 @@ pub State is saved_state.Stored {
       invariants.are_released_areas_on_map(before, after),
     )
     proved require kept_map
+
+    // A start has an empty `before`, so it tests every release. Each change from there on is proved
+    // to keep them valid.
+    reader = private_rows.read_as(office)
+    is_valid = before.releases.size() > 0 or invariants.are_releases_valid(after, reader)
+    kept_valid = checks.keeps_rule(
+      "each saved release adds up, and passes the check by the minimum that it shows",
+      is_valid,
+    )
+    proved require kept_valid
+
+    proved require if invariants.is_valid(before) and checks.have_passed() {
+      invariants.is_valid(after)
+    }
   }
 }

@@ -182,3 +182,24 @@ test "a neighborhood in a published total is on the map" {
     db.releases.put(2, release_of([3, 4], 42))
   }).contains("on the map")
 }
+
+// ## Rows that another build saved
+
+fn is_fit_to_start(make_edit: fn(edit State)) -> Bool {
+  var db = sample_state()
+  make_edit(edit db)
+  invariants.are_releases_valid(db, private_rows.read_as(office))
+}
+
+test "a start refuses a release that no longer adds up, or that shouldn't have been made" {
+  expect not is_fit_to_start(db => db.put_figures("grants", figures_from([40, 3, 25, 17])))
+  expect not is_fit_to_start(db => db.put_figures("grants", figures_from([])))
+  expect not is_fit_to_start(db => db.releases.put(2, release_of([2], 3)))
+  expect not is_fit_to_start(db => db.releases.put(2, release_of([1, 2], 44)))
+  expect not is_fit_to_start(db => db.releases.put(3, release_of([3], 25)))
+}
+
+test "a start judges each release by its own minimum, whatever the office's is now" {
+  expect is_fit_to_start(db => { db.minimum = 1_000 })
+  expect is_fit_to_start(db => db.releases.put(2, Release { ..release_of([1, 2], 44), minimum: 3 }))
+}
