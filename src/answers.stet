@@ -47,18 +47,20 @@ export query one(_user: User?, db: State, number: Int) -> Answer by anyone {
   shown(db, number, release)
 }
 
-// The same list as a spreadsheet.
 pub fn download(_: Anyone, request: http.Request) -> http.Response {
-  database.read(request, db => {
-    var sheet = csv.Writer.for_people(',', [:general, :words, :words])
-    sheet.write_row(["Release", "Count", "Neighborhoods", "People", "Released (UTC)"])
-    places = city.neighborhoods(db)
-    for answer in all(db) {
-      area = names(answer.area, places).join("; ")
-      day = time.date(answer.released_at)
-      sheet.write_row(["{answer.number}", answer.title, area, "{answer.people}", "{day}"])
-    }
+  database.read(request, db => spreadsheet(db))
+}
 
-    sheets.download("published-answers.csv", sheet)
-  })
+// The same list as a file. Put any new logic here and not above, since privacy.stet covers this.
+pub fn spreadsheet(db: State) -> http.Response {
+  var sheet = csv.Writer.for_people(',', [:general, :words, :words])
+  sheet.write_row(["Release", "Count", "Neighborhoods", "People", "Released (UTC)"])
+  places = city.neighborhoods(db)
+  for answer in all(db) {
+    area = names(answer.area, places).join("; ")
+    day = time.date(answer.released_at)
+    sheet.write_row(["{answer.number}", answer.title, area, "{answer.people}", "{day}"])
+  }
+
+  sheets.download("published-answers.csv", sheet)
 }

@@ -1,5 +1,6 @@
-// The harm that the desk is there to prevent, worded by the people who could be picked out. The code
-// only compares totals, and these proofs show that it comes to the same thing in any saved state.
+// The harm that the desk is there to prevent, worded by the people who could be picked out. The
+// code only compares totals, and these proofs show that it comes to the same thing in any saved
+// state.
 import ../share/area { Area }
 import ./disclosure { Total }
 import ./invariants { is_valid, saved_figures }

@@ -58,6 +58,11 @@ pub fn State.put_figures(edit self, count_id: Str, take figures: Figures) {
   @figures.put(count_id, Private(office, figures))
 }
 
+// The other's figures may be anything at all, or not have been entered.
+pub spec fn State.differs_only_in_figures(self, other: State) -> Bool {
+  identical(self, State { ..other, figures: @figures })
+}
+
 // By number, with the oldest first.
 pub fn State.releases_of(self, count_id: Str) -> List<(Int, Release)> {
   claim every (number, release) in result {

@@ -1,0 +1,113 @@
+// Proves that requesters and visitors learn nothing of the figures. Each proof runs the real
+// exports on two desks that differ only in their figures, and compares all that comes out. A
+// warning is worked out from the figures, so it can't show either. Nothing calls this code.
+import calls { Seen }
+import server/backend { Tx, User }
+import server/http
+import ../share/area { Area }
+import ../share/status { Standing }
+import ./account { Me }
+import ./answers { Answer }
+import ./city { City }
+import ./counts { ListedCount }
+import ./request { Purpose }
+import ./requests { OwnRequest }
+import ./state { State }
+
+// A refusal could give a figure away too, so those are compared as well.
+type Outcome<T, E> = replied(T) | refused(E)
+
+fn outcome<T, E>(call: fn() -> T fails E) -> Outcome<T, E> {
+  :replied(call() catch failure { return :refused(failure) })
+}
+
+// ## What they read
+
+// Every query that doesn't take `Staff`, with its arguments. Add a case for each new one.
+pub type Read =
+  | me(User?)
+  | my_name(User)
+  | answers(User?)
+  | answer(User?, Int)
+  | spreadsheet
+  | city(User?)
+  | counts(User?)
+  | own_requests(User)
+  | own_request(User, Text)
+
+type Reply =
+  | me(Me?)
+  | text(Text)
+  | answers(List<Answer>)
+  | answer(Answer)
+  | file(http.Response)
+  | city(City)
+  | counts(List<ListedCount>)
+  | own_requests(List<OwnRequest>)
+  | own_request(OwnRequest)
+  | done
+
+fn reply_to(db: State, query: Read) -> Reply {
+  match query {
+    :me(user) => :me(account.me(user, db))
+    :my_name(user) => :text(account.my_name(user, db))
+    :answers(user) => :answers(answers.list(user, db))
+    :answer(user, number) => :answer(answers.one(user, db, number))
+    :spreadsheet => :file(answers.spreadsheet(db))
+    :city(user) => :city(city.overview(user, db))
+    :counts(user) => :counts(counts.list(user, db))
+    :own_requests(user) => :own_requests(requests.mine(user, db))
+    :own_request(user, id) => :own_request(requests.one(user, db, id))
+  }
+}
+
+pub fn figures_change_no_reply(db: State, other: State, query: Read) -> ProofOnly<Bool>
+    fails nothing {
+  claim result
+
+  (reply, other_reply) = (outcome(() => reply_to(db, query)), outcome(() => reply_to(other, query)))
+  proof_only(if db.differs_only_in_figures(other) { identical(reply, other_reply) })
+}
+
+// ## What they do
+
+// Every mutation that's given the State and doesn't take `Staff`. Add a case for each new one.
+pub type Write = ask(Text, Area, Purpose) | accept(Seen<Standing>) | withdraw(Seen<Standing>)
+
+fn make(edit db: State, edit tx: Tx, user: User, write: Write) -> Reply {
+  match write {
+    :ask(count_id, area, purpose) =>
+      :text(requests.ask(user, edit db, edit tx, count_id, area, purpose))
+    :accept(seen) => {
+      requests.accept(user, edit db, edit tx, seen)
+      :done
+    }
+    :withdraw(seen) => {
+      requests.withdraw(user, edit db, edit tx, seen)
+      :done
+    }
+  }
+}
+
+// The desks still differ only in their figures afterwards, so this holds for any series of calls.
+pub fn figures_change_no_write(
+  edit db: State,
+  edit other: State,
+  edit tx: Tx,
+  edit other_tx: Tx,
+  user: User,
+  write: Write,
+) -> ProofOnly<Bool> fails nothing {
+  claim result
+
+  spec were_alike = db.differs_only_in_figures(other) and identical(tx, other_tx)
+  reply = outcome(() => make(edit db, edit tx, user, write))
+  other_reply = outcome(() => make(edit other, edit other_tx, user, write))
+  proof_only(
+    if were_alike {
+      identical(reply, other_reply)
+        and db.differs_only_in_figures(other)
+        and identical(tx, other_tx)
+    }
+  )
+}
