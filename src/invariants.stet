@@ -45,8 +45,6 @@ spec fn passes_check(db: State, number: Int, release: Release) -> Bool {
   }
 }
 
-pub proof fn empty_desk_is_valid() { claim is_valid(State {}) }
-
 // Changing figures that aren't in any release leaves each of the count's releases adding up.
 pub proof fn released_totals_stand(db: State, count_id: Str, was: Figures, now: Figures) {
   require every row in db.releases_of(count_id) {

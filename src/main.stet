@@ -18,8 +18,8 @@ import ./privacy
 import ./routes
 import ./state { database }
 
-// Apart from the rules, only access.figures can look inside the saved figures, and it needs an
-// analyst.
+// Apart from the rules, only access.figures can tell anything about the saved figures, and it needs
+// an analyst.
 claim never uses private_rows.read_as except [
   access.figures,
   state.State.rules,

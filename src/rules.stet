@@ -16,9 +16,9 @@ pub fn leaves_city_alone(before: State, after: State) -> Bool {
     and after.neighborhoods.all_changes(before.neighborhoods, (_, _, _) => false)
 }
 
-pub fn leaves_counts_alone(before: State, after: State) -> Bool {
+pub fn leaves_counts_alone(before: State, after: State, reader: Reader) -> Bool {
   after.counts.all_changes(before.counts, (_, _, _) => false)
-    and after.figures.all_changes(before.figures, (_, _, _) => false)
+    and after.figure_rows(reader).all_changes(before.figure_rows(reader), (_, _, _) => false)
 }
 
 pub fn decides_nothing(before: State, after: State) -> Bool {
@@ -128,7 +128,7 @@ pub fn keeps_releases(before: State, after: State) -> Bool {
 
 // Otherwise two totals wouldn't subtract to the people between them, and the check would be wrong.
 pub fn keeps_published_figures(before: State, after: State, reader: Reader) -> Bool {
-  after.figures.all_changes(before.figures, (count_id, _, _) => {
+  after.figure_rows(reader).all_changes(before.figure_rows(reader), (count_id, _, _) => {
     (was, now) = (before.figures_of(reader, count_id), after.figures_of(reader, count_id))
     before.releases_of(count_id).all(row => row.1.total.area.all(id => was.get(id) == now.get(id)))
   })

@@ -39,8 +39,9 @@ pub type State {
   pub neighborhoods: store.Table<Int, Place> = store.Table(),  // by id
   pub last_neighborhood_id: Int = 0,                           // An id is never used again.
   pub minimum: Minimum = 10,
-  pub counts: store.Table<Text, Count> = store.Table(),              // by id
-  pub figures: store.Table<Text, Private<Figures>> = store.Table(),  // by count
+  pub counts: store.Table<Text, Count> = store.Table(),  // by id
+  // By count. It isn't `pub`, or any export could tell whether a count's figures have been entered.
+  figures: store.Table<Text, Private<Figures>> = store.Table(),
   // by id
   pub requests: store.Table<Text, Request, store.InMemory, RequestIndexes> = store.Table(),
   // By number, from 1.
@@ -52,6 +53,11 @@ pub State is store.Tables
 pub fn State.figures_of(self, reader: Reader, count_id: Str) -> Figures {
   stored = @figures.get(count_id) else return Map()
   stored.read(reader) else Map()
+}
+
+// For the rules. It takes a Reader, since even which rows there are is private.
+pub fn State.figure_rows(self, _reader: Reader) -> read store.Table<Text, Private<Figures>> {
+  @figures
 }
 
 pub fn State.put_figures(edit self, count_id: Str, take figures: Figures) {
@@ -89,6 +95,8 @@ pub fn State.published_neighborhoods(self, count_id: Str) -> Area {
 
   Set.of(@releases_of(count_id).flat_map(((_, release)) => release.total.area.keys()))
 }
+
+pub proof fn empty_desk_is_valid() { claim invariants.is_valid(State {}) }
 
 pub const database = saved_state.Database<State>.new()
 
@@ -145,7 +153,7 @@ pub State is saved_state.Stored {
 
     kept_counts = tx.keeps_rule(
       "only an analyst changes a count or a figure",
-      is_analyst or rules.leaves_counts_alone(before, after),
+      is_analyst or rules.leaves_counts_alone(before, after, reader),
     )
     proved require kept_counts
 
