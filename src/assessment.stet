@@ -40,6 +40,8 @@ pub fn Ledger.allows(self, total: Total) -> Bool {
 }
 
 pub fn Ledger.assess(self, area: Area) -> Assessment {
+  claim result.people == disclosure.total_for(@figures, area)?.people
+
   total = disclosure.total_for(@figures, area) else return Assessment {
     area,
     verdict: :incomplete,

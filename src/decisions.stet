@@ -40,11 +40,13 @@ export mutation release(staff: Staff, edit db: State, edit tx: Tx, seen: Seen<Pr
     succeeds == exposure.is_publishable(old db, asked.count_id, asked.area)
   }
 
+  // What's released is what was asked for, and it's the total that the analyst saw.
   claim if succeeds {
     (old db).requests.row(seen.value.standing.id) is some(asked)
       and db.releases.row(result) is some(made)
       and made.count_id == asked.count_id
       and made.total.area == asked.area
+      and made.total.people == seen.value.people
   }
 
   id = seen.value.standing.id
@@ -55,7 +57,9 @@ export mutation release(staff: Staff, edit db: State, edit tx: Tx, seen: Seen<Pr
   _ = publishing.checked_total(db, ledger.figures, request.count_id, request.area)
   seen.check_unchanged(Proposal(request.standing(id), ledger.assess(request.area)))
   number = publishing.publish(edit db, tx, ledger.figures, request.count_id, request.area)
-  publishing.answer_requests(edit db, edit tx, number)
+  answered =
+    publishing.answer_requests(edit db.requests, tx, request.count_id, request.area, number)
+  notices.add_each(edit tx, answered)
   number
 }
 

@@ -45,6 +45,9 @@ pub fn listed(staff: Staff, db: State, count_id: Str) -> List<Figure> {
 
 // A paste changes many figures. If one of them is refused, none is saved.
 export mutation enter(staff: Staff, edit db: State, count_id: Text, changes: List<FigureChange>) {
+  // So nobody but an analyst can tell that it has happened (privacy.stet).
+  claim db.differs_only_in_figures(old db)
+
   _ = counts.find(db, count_id)
   var figures = access.figures(staff, db, count_id)
   locked = db.published_neighborhoods(count_id)

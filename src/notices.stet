@@ -19,6 +19,10 @@ pub fn add(edit tx: Tx, id: Str, request: Request) {
   if request.requester_id != tx.user_id { Notices {}.add(edit tx, request.requester_id, id) }
 }
 
+pub fn add_each(edit tx: Tx, requests: [(Text, Request)]) {
+  for (id, request) in requests { add(edit tx, id, request) }
+}
+
 // Sends them until the server stops. account_mail logs what's wrong with the settings.
 pub fn send_all() {
   (mailer, site_url) = (mail_settings.mailer(), mail_settings.site_url()) catch _ { return }

@@ -2,14 +2,15 @@
 // exports on two desks that differ only in their figures, and compares all that comes out. A
 // warning is worked out from the figures, so it can't show either. Nothing calls this code.
 import calls { Seen }
-import server/backend { Tx, User }
+import server/backend { Staff, Tx, User }
 import server/http
 import ../share/area { Area }
-import ../share/status { Standing }
+import ../share/status { Reason, Standing }
 import ./account { Me }
 import ./answers { Answer }
 import ./city { City }
 import ./counts { ListedCount }
+import ./decisions { Proposal }
 import ./request { Purpose }
 import ./requests { OwnRequest }
 import ./state { State }
@@ -110,4 +111,57 @@ pub fn figures_change_no_write(
         and identical(tx, other_tx)
     }
   )
+}
+
+// ## What analysts decide
+// Which decision an analyst can make does depend on the figures. But one that's made on both desks
+// leaves them alike, so it has saved no figure where others could read it, as in a request's
+// history.
+
+// The two desks have the same total for the area, since that's in the Proposal.
+pub fn releasing_copies_only_the_total(
+  edit db: State,
+  edit other: State,
+  edit tx: Tx,
+  edit other_tx: Tx,
+  analyst: Staff,
+  seen: Seen<Proposal>,
+) -> ProofOnly<Bool> fails nothing {
+  claim result
+
+  spec were_alike = db.differs_only_in_figures(other) and identical(tx, other_tx)
+  number = decisions.release(analyst, edit db, edit tx, seen) catch _ { return proof_only(true) }
+  other_number = decisions.release(analyst, edit other, edit other_tx, seen) catch _ {
+    return proof_only(true)
+  }
+
+  prove if were_alike { number == other_number }
+  prove if were_alike { identical(db.releases, other.releases) }
+  prove if were_alike { identical(db.requests, other.requests) }
+  proof_only(if were_alike { db.differs_only_in_figures(other) })
+}
+
+pub type TurnDown = refuse(Seen<Standing>, Reason) | offer(Seen<Standing>, Area)
+
+fn turn_down(edit db: State, edit tx: Tx, analyst: Staff, how: TurnDown) {
+  match how {
+    :refuse(seen, reason) => decisions.refuse(analyst, edit db, edit tx, seen, reason)
+    :offer(seen, wider) => decisions.offer(analyst, edit db, edit tx, seen, wider)
+  }
+}
+
+pub fn turning_down_copies_no_figure(
+  edit db: State,
+  edit other: State,
+  edit tx: Tx,
+  edit other_tx: Tx,
+  analyst: Staff,
+  how: TurnDown,
+) -> ProofOnly<Bool> fails nothing {
+  claim result
+
+  spec were_alike = db.differs_only_in_figures(other) and identical(tx, other_tx)
+  turn_down(edit db, edit tx, analyst, how) catch _ { return proof_only(true) }
+  turn_down(edit other, edit other_tx, analyst, how) catch _ { return proof_only(true) }
+  proof_only(if were_alike { db.differs_only_in_figures(other) })
 }

@@ -6,9 +6,8 @@ import ./city
 import ./disclosure { Figures, Total }
 import ./exposure
 import ./invariants
-import ./notices
 import ./release { Release }
-import ./request { Request }
+import ./request { Request, Requests }
 import ./state { State }
 
 // Returns the area's total if it may be released now. A change has the store to itself, so this
@@ -67,23 +66,32 @@ pub fn publish(edit db: State, tx: Tx, figures: Figures, count_id: Str, area: Ar
   number
 }
 
-// Answers everyone who is waiting for just this release's total.
-pub fn answer_requests(edit db: State, edit tx: Tx, number: Int) {
-  release = db.releases.get(number) else panic("it has just been published")
-  spec earlier = db.requests
-  for id in db.requests.all_with_key(it => it.open_for_count, release.count_id).keys() {
+// Answers everyone who is waiting for just this total, and returns their requests. It isn't given
+// the figures, so the proofs in privacy.stet needn't follow its loop.
+pub fn answer_requests(
+  edit requests: Requests,
+  tx: Tx,
+  count_id: Str,
+  area: Area,
+  number: Int,
+) -> List<(Text, Request)> {
+  var answered = List<(Text, Request)>()
+  spec earlier = requests
+  for id in requests.all_with_key(it => it.open_for_count, count_id).keys() {
     invariant every other: Text {
-      identical(db.requests.row(other), earlier.row(other))
+      identical(requests.row(other), earlier.row(other))
         or (earlier.row(other) is some(was)
-          and was.is_waiting_for(release.count_id, release.total.area)
-          and db.requests.row(other) is some(now)
+          and was.is_waiting_for(count_id, area)
+          and requests.row(other) is some(now)
           and identical(now, Request { ..was, status: :answered(number), history: now.history }))
     }
 
-    var request = db.requests.get(id) else continue
-    if not request.is_waiting_for(release.count_id, release.total.area) { continue }
+    var request = requests.get(id) else continue
+    if not request.is_waiting_for(count_id, area) { continue }
     request.move_to(tx, :answered(number))
-    notices.add(edit tx, id, request)
-    db.requests.put(id, request)
+    requests.put(id, request)
+    answered.push((id, request))
   }
+
+  answered
 }

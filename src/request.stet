@@ -21,6 +21,8 @@ pub data Request {
   history: List<Step> = [],
 }
 
+pub type Requests = store.Table<Text, Request, store.InMemory, RequestIndexes>
+
 pub data RequestIndexes {
   requester: store.Index<Text>,
   open_for_count: store.Index<Text>,
