@@ -21,6 +21,8 @@ pub fn figures(_analyst: Staff, db: State, count_id: Str) -> Figures {
 
 // By id, with the oldest first.
 pub fn own_requests(db: State, user: User) -> List<(Text, Request)> {
+  claim every (_, request) in result { request.requester_id == user.id }
+
   db.requests.all_with_key(it => it.requester, user.id).to_list()
 }
 

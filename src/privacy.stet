@@ -1,11 +1,12 @@
-// Proves that requesters and visitors learn nothing of the figures. Each proof runs the real
-// exports on two desks that differ only in their figures, and compares all that comes out. A
-// warning is worked out from the figures, so it can't show either. Nothing calls this code.
+// Proves that requesters and visitors learn nothing of the figures, or of what others have asked.
+// Each proof runs the real exports on two desks that differ only in a secret, and compares what
+// comes out. A warning is worked out from the figures, so it can't show either. Nothing calls this.
 import calls { Seen }
 import server/backend { Staff, Tx, User }
 import server/http
 import ../share/area { Area }
 import ../share/status { Reason, Standing }
+import ./access
 import ./account { Me }
 import ./answers { Answer }
 import ./city { City }
@@ -13,6 +14,7 @@ import ./counts { ListedCount }
 import ./decisions { Proposal }
 import ./request { Purpose }
 import ./requests { OwnRequest }
+import ./roles { Role }
 import ./state { State }
 
 // A refusal could give a figure away too, so those are compared as well.
@@ -26,15 +28,15 @@ fn outcome<T, E>(call: fn() -> T fails E) -> Outcome<T, E> {
 
 // Every query that doesn't take `Staff`, with its arguments. Add a case for each new one.
 pub type Read =
-  | me(User?)
-  | my_name(User)
-  | answers(User?)
-  | answer(User?, Int)
+  | me
+  | my_name
+  | answers
+  | answer(Int)
   | spreadsheet
-  | city(User?)
-  | counts(User?)
-  | own_requests(User)
-  | own_request(User, Text)
+  | city
+  | counts
+  | own_requests
+  | own_request(Text)
 
 type Reply =
   | me(Me?)
@@ -48,25 +50,28 @@ type Reply =
   | own_request(OwnRequest)
   | done
 
-fn reply_to(db: State, query: Read) -> Reply {
-  match query {
-    :me(user) => :me(account.me(user, db))
-    :my_name(user) => :text(account.my_name(user, db))
-    :answers(user) => :answers(answers.list(user, db))
-    :answer(user, number) => :answer(answers.one(user, db, number))
-    :spreadsheet => :file(answers.spreadsheet(db))
-    :city(user) => :city(city.overview(user, db))
-    :counts(user) => :counts(counts.list(user, db))
-    :own_requests(user) => :own_requests(requests.mine(user, db))
-    :own_request(user, id) => :own_request(requests.one(user, db, id))
+// `user` is none for a visitor, whom the server turns away before an export that needs one.
+fn reply_to(db: State, user: User?, query: Read) -> Reply {
+  match (query, user) {
+    (:me, _) => :me(account.me(user, db))
+    (:answers, _) => :answers(answers.list(user, db))
+    (:answer(number), _) => :answer(answers.one(user, db, number))
+    (:spreadsheet, _) => :file(answers.spreadsheet(db))
+    (:city, _) => :city(city.overview(user, db))
+    (:counts, _) => :counts(counts.list(user, db))
+    (:my_name, some(member)) => :text(account.my_name(member, db))
+    (:own_requests, some(member)) => :own_requests(requests.mine(member, db))
+    (:own_request(id), some(member)) => :own_request(requests.one(member, db, id))
+    (:my_name | :own_requests | :own_request(_), none) => :done
   }
 }
 
-pub fn figures_change_no_reply(db: State, other: State, query: Read) -> ProofOnly<Bool>
+pub fn figures_change_no_reply(db: State, other: State, user: User?, query: Read) -> ProofOnly<Bool>
     fails nothing {
   claim result
 
-  (reply, other_reply) = (outcome(() => reply_to(db, query)), outcome(() => reply_to(other, query)))
+  reply = outcome(() => reply_to(db, user, query))
+  other_reply = outcome(() => reply_to(other, user, query))
   proof_only(if db.differs_only_in_figures(other) { identical(reply, other_reply) })
 }
 
@@ -164,4 +169,57 @@ pub fn turning_down_copies_no_figure(
   turn_down(edit db, edit tx, analyst, how) catch _ { return proof_only(true) }
   turn_down(edit other, edit other_tx, analyst, how) catch _ { return proof_only(true) }
   proof_only(if were_alike { db.differs_only_in_figures(other) })
+}
+
+// ## Other people's requests
+
+// Whether the user isn't an analyst, and the desks differ only in what others have asked.
+fn differ_only_for_others(db: State, other: State, user: User?) -> ProofOnly<Bool> {
+  member = user else return proof_only(db.differs_only_in_requests(other))
+
+  // The lists follow from the rows, but a proof can't compare walks of two tables' indexes.
+  (own, other_own) = (access.own_requests(db, member), access.own_requests(other, member))
+  proof_only(
+    member.role < Role.analyst.rank()
+      and db.differs_only_in_requests(other)
+      and identical(own, other_own)
+      and every id: Text {
+        (row, other_row) = (db.requests.row(id), other.requests.row(id))
+        if row?.requester_id == member.id or other_row?.requester_id == member.id {
+          identical(row, other_row)
+        }
+      }
+  )
+}
+
+pub fn others_requests_change_no_reply(
+  db: State,
+  other: State,
+  user: User?,
+  query: Read,
+) -> ProofOnly<Bool> fails nothing {
+  claim result
+
+  are_alike = differ_only_for_others(db, other, user)
+  reply = outcome(() => reply_to(db, user, query))
+  other_reply = outcome(() => reply_to(other, user, query))
+  proof_only(if are_alike { identical(reply, other_reply) })
+}
+
+// So nobody can find a rival's request by asking for the same total, or by guessing its id.
+pub fn others_requests_refuse_no_write(
+  edit db: State,
+  edit other: State,
+  edit tx: Tx,
+  edit other_tx: Tx,
+  user: User,
+  write: Write,
+) -> ProofOnly<Bool> fails nothing {
+  claim result
+
+  are_alike = differ_only_for_others(db, other, user)
+  spec is_same_change = identical(tx, other_tx)
+  reply = outcome(() => make(edit db, edit tx, user, write))
+  other_reply = outcome(() => make(edit other, edit other_tx, user, write))
+  proof_only(if are_alike and is_same_change { identical(reply, other_reply) })
 }

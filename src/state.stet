@@ -69,6 +69,10 @@ pub spec fn State.differs_only_in_figures(self, other: State) -> Bool {
   identical(self, State { ..other, figures: @figures })
 }
 
+pub spec fn State.differs_only_in_requests(self, other: State) -> Bool {
+  identical(self, State { ..other, requests: @requests })
+}
+
 // By number, with the oldest first.
 pub fn State.releases_of(self, count_id: Str) -> List<(Int, Release)> {
   claim every (number, release) in result {
