@@ -4,13 +4,16 @@ import server/scenarios { TestClient, anonymous }
 import server/two_worlds
 import ../share/map { Tile }
 import ./account { joined, signed_in }
+import ./assessment { Verdict }
 import ./city { alder, birch, cedar, dale, elm }
-import ./counts
+import ./counts { CountDetails }
 import ./decisions { accept_offer, offer_area, publish, releasing }
 import ./figures { add_count, change }
 import ./main { play }
 import ./people { invited }
 import ./requests { ask_for, open_desk, standing_of }
+import ./review
+import ./sample
 
 // This fails if a user can see or change what's another's, or use what's only for staff. It finds
 // each export by itself, so a new one is covered too. What's meant for everyone is listed here.
@@ -83,6 +86,61 @@ test "requesters and visitors can't tell what a figure is, or that a total is bl
   })
 }
 
+// In the second world, nothing has been saved for the new count at all.
+test "requesters and visitors can't tell whether a figure has been entered" with scenarios {
+  set_time_limit(5m)
+  two_worlds.run(play_at_desk, worlds => {
+    (admin, bo) = (signed_in("admin"), joined("bo"))
+    tenants = admin.send(Server.counts.add(CountDetails { title: "Tenants" }))
+    _ = worlds.secretly(
+      owner: admin,
+      outsiders: [bo, anonymous()],
+      () => admin.post_call(Server.figures.enter(tenants, [change(alder, none, 50)])),
+    )
+
+    _ = ask_for(bo, tenants, [alder])
+    id = ask_for(bo, tenants, [alder, birch])
+    bo.send(Server.requests.withdraw(Seen.of(standing_of(bo, id))))
+    act_as_requester(bo)
+  })
+}
+
+// Birch and Cedar are safe when they're offered, with 28 people, and stay so in the second world.
+// In the first they become too few, or lose a figure, or come within 3 of the release that follows.
+test "a requester can't tell that an offered area is blocked by the time they accept it"
+    with scenarios {
+  set_time_limit(5m)
+  (changes, verdict) = each(
+    ([change(cedar, 25, 2), change(elm, 17, 40)], Verdict.too_few),
+    ([change(cedar, 25, 39), change(elm, 17, 3)], Verdict.too_close),
+    ([change(cedar, 25, none), change(elm, 17, 18)], Verdict.incomplete),
+  )
+  two_worlds.run(play_at_desk, worlds => {
+    (admin, bo, grants) = (signed_in("admin"), joined("bo"), grants_id())
+    id = ask_for(bo, grants, [birch])
+    offer_area(admin, bo, id, [birch, cedar])
+    _ = worlds.secretly_either(
+      owner: admin,
+      outsiders: [bo, anonymous()],
+      () => admin.post_call(Server.figures.enter(grants, changes)),
+      () => admin.post_call(Server.figures.enter(grants, [
+        change(cedar, 25, 26),
+        change(elm, 17, 16),
+      ])),
+    )
+
+    if verdict is not :incomplete { publish(admin, grants, [birch, cedar, elm], 45) }
+    accept_offer(bo, id)
+    expect standing_of(bo, id).status is :waiting
+    found = admin.send(Server.review.one(id)).found
+    expect found.verdict == if found.people == 29 { :clear } else { verdict }
+
+    _ = bo.post_call(releasing(bo, id, 29))
+    _ = bo.post_call(Server.sample.load())
+    bo.send(Server.requests.withdraw(Seen.of(standing_of(bo, id))))
+  })
+}
+
 // Starts a server that has the scenes' city and its count of grants.
 fn play_at_desk(scene: fn()) {
   play(() => {
@@ -101,6 +159,7 @@ fn act_as_requester(user: TestClient) {
   offered = ask_for(user, grants_id(), [dale])
   offer_area(signed_in("admin"), user, offered, [dale, elm])
   _ = user.post_call(releasing(user, offered, 0))
+  _ = user.post_call(Server.sample.load())
   accept_offer(user, offered)
   id = ask_for(user, grants_id(), [birch])
   user.send(Server.requests.withdraw(Seen.of(standing_of(user, id))))
