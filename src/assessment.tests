@@ -13,15 +13,16 @@ pub fn ledger_of(people: [Int], released: [List<Int>]) -> Ledger {
 // Makes a ledger from generated values, by releasing each area that's allowed at its turn.
 pub fn drawn_ledger(people: [u8; 6], masks: [u8]) -> Ledger {
   var ledger = ledger_of(people.map(n => Int(n % 16)), [])
-  for mask in masks {
-    total =
-      disclosure.total_for(ledger.figures, drawn_area(mask)) else panic("all six have figures")
-    if ledger.allows(total) {
-      ledger.released.push(Numbered { number: ledger.released.size + 1, total })
-    }
-  }
-
+  for mask in masks { _ = try_release(edit ledger, drawn_area(mask)) }
   ledger
+}
+
+// Returns false if the area is blocked.
+pub fn try_release(edit ledger: Ledger, area: Area) -> Bool {
+  total = disclosure.total_for(ledger.figures, area) else panic("a figure is missing")
+  if not ledger.allows(total) { return false }
+  ledger.released.push(Numbered { number: ledger.released.size + 1, total })
+  true
 }
 
 pub fn drawn_area(mask: u8) -> Area {

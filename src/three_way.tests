@@ -1,0 +1,112 @@
+// These work out which cautions are due from the figures, by trying sums. They share no code with
+// the search, which only looks at totals.
+import ./assessment { drawn_area, drawn_ledger, ledger_of, try_release }
+import ./disclosure { Figures }
+
+// The group whose size follows from taking each area's total so many times, if there is one.
+fn group_from(figures: Figures, parts: [(Int, Area)]) -> List<Int>? {
+  weight_by_id = figures.keys()
+    .map(id => (id, parts.sum(((times, area)) => if area.has(id) { times } else { 0 })))
+  counted = weight_by_id.filter(((_, weight)) => weight != 0)
+  (_, first_weight) = try counted.first()
+  if counted.all(((_, weight)) => weight == first_weight) {
+    counted.map(((id, _)) => id)
+  } else {
+    none
+  }
+}
+
+// Each group of under 10 that follows from the three totals, each taken one of `multiples` times.
+fn small_groups(figures: Figures, areas: [Area; 3], multiples: [Int]) -> List<List<Int>> {
+  var groups = List<List<Int>>()
+  for a in multiples {
+    for b in multiples {
+      for c in multiples {
+        group = group_from(figures, [(a, areas[0]), (b, areas[1]), (c, areas[2])]) else continue
+        if group.sum(id => figures[id]) < 10 { groups.push(group) }
+      }
+    }
+  }
+
+  groups
+}
+
+fn group_of(caution: Caution) -> List<Int> { caution.area.keys().sorted() }
+
+// Checks the cautions for each area that could be released next.
+fn check_cautions(people: [u8; 6], masks: [u8]) {
+  ledger = drawn_ledger(people, masks)
+  for mask in 0..128 by 2 {
+    area = drawn_area(u8(mask))
+    found = ledger.assess(area)
+    if found.verdict is not :clear | :risky { continue }
+
+    var due = Set<List<Int>>()
+    for i, first in ledger.released {
+      for second in ledger.released[..i] {
+        for group in small_groups(
+          ledger.figures,
+          [area, first.total.area, second.total.area],
+          [-1, 1],
+        ) {
+          due.add(group)
+        }
+      }
+    }
+
+    given = found.cautions.map(group_of)
+    expect due.has_all(Set.of(given)) and Set.of(given).size == given.size
+    expect given.size == min(due.size, 3)
+    expect (found.verdict is :clear) == due.is_empty()
+
+    // The analyst is shown the sum, so it has to name the right releases.
+    for caution in found.cautions {
+      parts = caution.terms.map(term => {
+        number = term.number else return (term.sign, copy area)
+        (term.sign, copy ledger.released[number - 1].total.area)
+      })
+
+      expect group_from(ledger.figures, parts) == group_of(caution)
+    }
+  }
+}
+
+type FewMasks = List<u8> where it.size <= 8
+
+test "a caution is given for each small group that's due one, up to three" (
+  people: [u8; 6],
+  masks: FewMasks,
+) {
+  check_cautions(people, masks)
+}
+
+// Three areas divide a map into seven regions, so with a neighborhood or none in each, this is
+// every way that they can overlap. It also tries sums that take a total twice, which the search
+// doesn't.
+test "however three areas overlap, a small group that they reveal gets a caution" {
+  set_time_limit(2m)
+  choices: [Int?] = [none, 0, 9, 10]
+  var revealed = 0
+  for layout in 0..choices.size.pow(7) {
+    people = List.filled_by(7, at => choices[layout / choices.size.pow(at) % choices.size])
+    present = [1, 2, 3, 4, 5, 6, 7].filter(region => people[region - 1] is not none)
+    ids = [1, 2, 4].map(bit => present.filter(region => region & bit != 0))
+
+    var ledger = ledger_of(people.map(figure => figure else 0), [])
+    if not try_release(edit ledger, Set.of(ids[0]))
+        or not try_release(edit ledger, Set.of(ids[1])) {
+      continue
+    }
+
+    found = ledger.assess(Set.of(ids[2]))
+    if found.verdict is not :clear | :risky { continue }
+
+    areas = [Set.of(ids[0]), Set.of(ids[1]), Set.of(ids[2])]
+    for group in small_groups(ledger.figures, areas, [-2, -1, 0, 1, 2]) {
+      expect found.cautions.any(caution => Set.of(group).has_all(caution.area))
+      revealed += 1
+    }
+  }
+
+  expect revealed > 100
+}
