@@ -42,6 +42,13 @@ pub fn Ledger.allows(self, total: Total) -> Bool {
 pub fn Ledger.assess(self, area: Area) -> Assessment {
   claim result.people == disclosure.total_for(@figures, area)?.people
 
+  // "Safe to release" is never shown where a block or a caution is due.
+  claim if result.verdict is :clear {
+    disclosure.total_for(@figures, area) is some(wanted)
+      and @allows(wanted)
+      and three_way.is_harmless(wanted, @released, @minimum)
+  }
+
   total = disclosure.total_for(@figures, area) else return Assessment {
     area,
     verdict: :incomplete,

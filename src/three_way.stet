@@ -12,6 +12,8 @@ pub data Term { number: Int?, sign: Int, people: Int }
 // each of them twice, as (A + B) + (B + C) - (A + C) does.
 pub data Caution { terms: List<Term>, times: Int, area: Area, people: Int }
 
+type Signs = (Int, Int, Int)
+
 const most_cautions = 3
 
 // The ways to add and subtract three totals. With all added, the result is never small.
@@ -19,10 +21,28 @@ const sign_choices = [(1, -1, -1), (-1, 1, -1), (-1, -1, 1), (1, 1, -1), (1, -1,
 
 // Gives the first few, each for a different group.
 pub fn cautions(total: Total, released: [Numbered], minimum: Int) -> List<Caution> {
+  claim if result.is_empty() { is_harmless(total, released, minimum) }
+
   var found = List<Caution>()
   for i, first in released {
-    for second in released[i + 1..] {
-      for signs in sign_choices {
+    invariant if found.is_empty() {
+      every k in 0..i { is_harmless_with(total, released, k, released.size, minimum) }
+    }
+
+    spec had_none = found.is_empty()
+    for at, second in released[i + 1..] {
+      invariant if found.is_empty() {
+        had_none and is_harmless_with(total, released, i, i + 1 + at, minimum)
+      }
+
+      spec still_had_none = found.is_empty()
+      for done, signs in sign_choices {
+        invariant if found.is_empty() {
+          still_had_none and every tried in sign_choices[..done] {
+            not reveals(total, first.total, second.total, tried, minimum)
+          }
+        }
+
         caution = combine(total, first, second, signs, minimum) else continue
         if found.all(other => other.area != caution.area) { found.push(caution) }
         if found.size == most_cautions { return found }
@@ -37,16 +57,20 @@ fn combine(
   total: Total,
   first: Numbered,
   second: Numbered,
-  signs: (Int, Int, Int),
+  signs: Signs,
   minimum: Int,
 ) -> Caution? {
+  claim if result is none {
+    not reveals(total, first.total, second.total, signs, minimum)
+  }
+
   (a, b, c) = signs
   sum = a * total.people + b * first.total.people + c * second.total.people
 
   // Nearly every sum ends here, before its areas are looked at.
   if not 0 <= sum < 2 * minimum { return none }
 
-  (area, times) = try group_left([(a, total.area), (b, first.total.area), (c, second.total.area)])
+  (area, times) = try group_left(total.area, first.total.area, second.total.area, signs)
   if sum >= times * minimum { return none }
   terms = [
     Term { number: none, sign: a, people: total.people },
@@ -59,11 +83,36 @@ fn combine(
 
 // Returns the neighborhoods that don't cancel out, and how many times each is counted. It's none
 // unless they're all counted alike, since the sum then isn't the size of any group.
-fn group_left(parts: [(Int, read Area)]) -> (Area, Int)? {
+fn group_left(x: Area, y: Area, z: Area, signs: Signs) -> (Area, Int)? {
+  claim every n: Int {
+    if leaves_group(x, y, z, signs, n) { result?.1 == n }
+  }
+
+  (a, b, c) = signs
+  areas: [read Area; 3] = [x, y, z]
   var group = Set<Int>(), times = 0
-  for (_, area) in parts {
+  for at, area in areas {
+    invariant group.is_empty() == (times == 0)
+    invariant times == 0 or any id: Int { weight_of(x, y, z, signs, id) == times }
+    invariant if times == 0 {
+      every k in 0..at {
+        every id in areas[k] { weight_of(x, y, z, signs, id) == 0 }
+      }
+    }
+
+    spec was_unset = times == 0
     for id in area {
-      weight = parts.sum(((sign, other)) => if other.has(id) { sign } else { 0 })
+      invariant group.is_empty() == (times == 0)
+      invariant times == 0 or any other: Int { weight_of(x, y, z, signs, other) == times }
+      invariant if times == 0 {
+        was_unset
+          and every other in area { _rest.has(other) or weight_of(x, y, z, signs, other) == 0 }
+      }
+
+      weight = (if x.has(id) { a } else { 0 })
+        + (if y.has(id) { b } else { 0 })
+        + (if z.has(id) { c } else { 0 })
+      prove weight == weight_of(x, y, z, signs, id)
       if weight == 0 { continue }
       if weight < 0 or (times != 0 and weight != times) { return none }
       times = weight
@@ -72,4 +121,55 @@ fn group_left(parts: [(Int, read Area)]) -> (Area, Int)? {
   }
 
   if group.is_empty() { none } else { (group, times) }
+}
+
+// ## When a caution is due
+
+// How many times the sum of these areas counts a neighborhood.
+spec fn weight_of(x: Area, y: Area, z: Area, signs: Signs, id: Int) -> Int {
+  (if x.has(id) { signs.0 } else { 0 })
+    + (if y.has(id) { signs.1 } else { 0 })
+    + (if z.has(id) { signs.2 } else { 0 })
+}
+
+// Whether the sum leaves some neighborhoods, and counts each of them so many times.
+spec fn leaves_group(x: Area, y: Area, z: Area, signs: Signs, times: Int) -> Bool {
+  times > 0
+    and (every id: Int {
+      weight_of(x, y, z, signs, id) == 0 or weight_of(x, y, z, signs, id) == times
+    })
+    and any id: Int { weight_of(x, y, z, signs, id) == times }
+}
+
+// Whether the sum of these totals gives the size of a group that's too small.
+spec fn reveals(x: Total, y: Total, z: Total, signs: Signs, minimum: Int) -> Bool {
+  any times in 1..=2 {
+    leaves_group(x.area, y.area, z.area, signs, times)
+      and 0 <= signs.0 * x.people + signs.1 * y.people + signs.2 * z.people < times * minimum
+  }
+}
+
+// Whether no way to subtract among the total and any two releases reveals such a group.
+pub spec fn is_harmless(total: Total, released: [Numbered], minimum: Int) -> Bool {
+  every i in 0..released.size { is_harmless_with(total, released, i, released.size, minimum) }
+}
+
+// The same for release `i` and each later one before `end`.
+spec fn is_harmless_with(
+  total: Total,
+  released: [Numbered],
+  i: Int,
+  end: Int,
+  minimum: Int,
+) -> Bool {
+  every j in i + 1..end {
+    every a in [-1, 1] {
+      every b in [-1, 1] {
+        every c in [-1, 1] {
+          a == b == c
+            or not reveals(total, released[i].total, released[j].total, (a, b, c), minimum)
+        }
+      }
+    }
+  }
 }
