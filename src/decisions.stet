@@ -78,6 +78,10 @@ export mutation refuse(
   db.requests.put(id, request)
 }
 
+spec fn is_public(db: State, count_id: Str, area: Area) -> Bool {
+  any number: Int { db.releases.row(number) is some(it) and it.count_id == count_id and it.total.area == area }
+}
+
 // The wider area has to be one that could be released now, or that already has been. It's checked
 // again when an analyst comes to release it, since other totals may be published meanwhile.
 export mutation offer(
@@ -87,6 +91,12 @@ export mutation offer(
   seen: Seen<Standing>,
   wider: Area,
 ) {
+  claim if succeeds and invariants.is_valid(old db) {
+    (old db).requests.row(seen.value.id) is some(asked)
+      and (exposure.is_publishable(old db, asked.count_id, wider) or is_public(old db, asked.count_id, wider))
+      and db.requests.row(seen.value.id)?.status == :offered(wider)
+  }
+
   id = seen.value.id
   var request = open_request(staff, db, id)
   seen.check_unchanged(request.standing(id))

@@ -48,6 +48,10 @@ pub fn are_requesters_choices(before: State, after: State, user_id: Str) -> Bool
   })
 }
 
+pub fn changes_only_own_requests(before: State, after: State, user_id: Str) -> Bool {
+  after.requests.all_old_rows(before.requests, request => request.requester_id == user_id)
+}
+
 pub fn keeps_closed_requests(before: State, after: State) -> Bool {
   after.requests.all_old_rows(before.requests, request => request.status.is_open())
 }

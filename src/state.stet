@@ -173,6 +173,12 @@ pub State is saved_state.Stored {
     )
     proved require kept_choices
 
+    kept_others = tx.keeps_rule(
+      "only an analyst changes another person's request",
+      is_analyst or rules.changes_only_own_requests(before, after, tx.user_id),
+    )
+    proved require kept_others
+
     kept_closed = tx.keeps_rule(
       "a request that's closed stays as it is",
       rules.keeps_closed_requests(before, after),

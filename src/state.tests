@@ -50,6 +50,8 @@ fn sample_state() -> State {
   db.requests.put("waiting", request_by_bo(:waiting))
   db.requests.put("offered", request_by_bo(:offered(Set.of([1, 2]))))
   db.requests.put("refused", request_by_bo(:refused(:privacy)))
+  db.requests.put("answered", request_by_bo(:answered(1)))
+  db.requests.put("withdrawn", request_by_bo(:withdrawn))
   db
 }
 
@@ -113,8 +115,18 @@ test "a requester can't take an area that wasn't offered" {
 }
 
 test "a request that's closed stays as it is" {
-  reopened = request_by_bo(:waiting)
-  expect broken_rule(:admin, "bo", db => db.requests.put("refused", reopened)).contains("closed")
+  (id, reopened) = (each("refused", "answered", "withdrawn"), request_by_bo(:waiting))
+  expect broken_rule(:admin, "bo", db => db.requests.put(id, reopened)).contains("closed")
+  expect broken_rule(:admin, "bo", db => db.requests.remove(id)) != ""
+}
+
+test "only an analyst changes another person's request" {
+  (id, changed) = each(
+    ("offered", request_by_bo(:waiting)),
+    ("waiting", request_by_bo(:answered(1))),
+    ("waiting", Request { ..request_by_bo(:waiting), purpose: "Something else" }),
+  )
+  expect broken_rule(:requester, db => db.requests.put(id, changed)).contains("another person's")
 }
 
 test "only an analyst releases, refuses or offers" {
@@ -138,6 +150,14 @@ test "a request is answered with the release for its own area" {
     db.releases.put(2, release_of([3], 25))
     db.requests.put("waiting", request_by_bo(:answered(2)))
   }).contains("its own area")
+
+  expect broken_rule(:analyst, db => {
+    db.releases.put(2, Release { ..release_of([1], 41), count_id: "permits" })
+    db.requests.put("waiting", request_by_bo(:answered(2)))
+  }).contains("its own area")
+
+  expect broken_rule(:analyst, db => db.requests.put("waiting", request_by_bo(:answered(2))))
+    .contains("its own area")
 }
 
 test "a release shows the minimum that it was checked against" {
