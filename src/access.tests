@@ -61,6 +61,22 @@ test "a rival can't tell what Ann has asked for, or why" with scenarios {
   })
 }
 
+// The proofs take a new request's id as given, so this would notice if ids counted the requests.
+test "a rival can't tell that Ann has asked at all, even by asking for the same total"
+    with scenarios {
+  set_time_limit(5m)
+  two_worlds.run(play_at_desk, worlds => {
+    (ann, bo, grants) = (joined("ann"), joined("bo"), grants_id())
+    _ = worlds.secretly(
+      owner: ann,
+      outsiders: [bo, anonymous()],
+      () => ann.post_call(Server.requests.ask(grants, Set.of([alder]), "A scoop")),
+    )
+    _ = ask_for(bo, grants, [alder])
+    act_as_requester(bo)
+  })
+}
+
 // In one world Cedar has 3 people, so Bo's requests are blocked, and in the other it has 30. Alder
 // and Birch differ too, though their published total is the same.
 test "requesters and visitors can't tell what a figure is, or that a total is blocked"
