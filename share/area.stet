@@ -10,7 +10,9 @@ pub fn names(area: Area, city: [Neighborhood]) -> List<Text> {
 // Whether the first area has all of the second, and more.
 pub fn is_wider(wider: Area, area: Area) -> Bool {
   // The store's rule and the code both call this, so only this claim would notice a mistake in it.
-  claim if result { (every id in area { wider.has(id) }) and wider.size > area.size }
+  claim if result {
+    (every id in area { wider.has(id) }) and wider.size > area.size
+  }
 
   wider.size > area.size and wider.has_all(area)
 }

@@ -23,7 +23,9 @@ pub data Answer {
 
 fn shown(db: State, number: Int, release: Release) -> Answer {
   // The store's rules are about the saved row, and this is what the public reads.
-  claim result.number == number and result.count_id == release.count_id and result.area == release.total.area
+  claim result.number == number
+    and result.count_id == release.count_id
+    and result.area == release.total.area
   claim result.people == release.total.people and result.minimum == release.minimum
 
   count = db.counts.get(release.count_id) else panic("a count is never removed")

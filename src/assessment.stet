@@ -45,7 +45,7 @@ pub fn Ledger.assess(self, area: Area) -> Assessment {
   // "Safe to release" is never shown where a block or a caution is due.
   claim if result.verdict is :clear {
     disclosure.total_for(@figures, area) is some(wanted)
-      and @allows(wanted)
+      and disclosure.is_safe(wanted, @released.map(earlier => earlier.total), @minimum)
       and three_way.is_harmless(wanted, @released, @minimum)
   }
 

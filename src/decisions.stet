@@ -22,6 +22,7 @@ pub fn Proposal.new(standing: Standing, found: Assessment) -> Proposal {
   Proposal { standing, people: found.people, cautions: found.cautions }
 }
 
+// Whether the request can still be decided, and the screen shows it as it is now.
 spec fn is_up_to_date(staff: Staff, db: State, request: Request, seen: Proposal) -> Bool {
   request.status.is_open()
     and not request.area.is_empty()
@@ -79,7 +80,9 @@ export mutation refuse(
 }
 
 spec fn is_public(db: State, count_id: Str, area: Area) -> Bool {
-  any number: Int { db.releases.row(number) is some(it) and it.count_id == count_id and it.total.area == area }
+  any number: Int {
+    db.releases.row(number) is some(it) and it.count_id == count_id and it.total.area == area
+  }
 }
 
 // The wider area has to be one that could be released now, or that already has been. It's checked
@@ -93,7 +96,8 @@ export mutation offer(
 ) {
   claim if succeeds and invariants.is_valid(old db) {
     (old db).requests.row(seen.value.id) is some(asked)
-      and (exposure.is_publishable(old db, asked.count_id, wider) or is_public(old db, asked.count_id, wider))
+      and (exposure.is_publishable(old db, asked.count_id, wider)
+        or is_public(old db, asked.count_id, wider))
       and db.requests.row(seen.value.id)?.status == :offered(wider)
   }
 
