@@ -20,6 +20,8 @@ What's released:
 - No total is released if its area contains a released area of the same count, or lies inside one, and the two differ by less than the minimum. That includes a release made a moment earlier.
 - A released total is the sum of its neighborhoods' figures, none of which is missing.
 - A release is never changed or taken down, and nor is a figure that it includes, or its count's title.
+- A release shows the minimum that it was checked against, and its neighborhoods stay on the map.
+- A neighborhood's id is never used again, and a count is never removed.
 - Only an analyst releases a total, refuses a request, offers an area or changes a figure.
 - Only an admin changes the minimum or the map.
 
@@ -28,7 +30,7 @@ What's kept from requesters and visitors:
 - Nobody but the analysts sees someone else's request, or who asked for a release.
 
 Requests:
-- Nobody asks, withdraws or accepts an offer in someone else's name.
+- Nobody asks, withdraws or accepts an offer in someone else's name, and only an analyst changes another person's request.
 - An offered area contains all of the area that was asked for, and more.
 - A request is answered only with the release for its own count and area.
 - A request that's answered, refused or withdrawn stays that way.
@@ -41,7 +43,7 @@ Requests:
 - A refusal gives one of three standard reasons, and never the analyst's own words. The reason "privacy" doesn't say which check failed.
 - Someone can have ten requests open, and not two for the same total. A count that's closed takes no new requests, but those that are open can still be decided.
 - An analyst may decide their own request, since they can see the figures anyway. That's how the office publishes a total that nobody has asked for.
-- A count's description can be edited after a release, and its answers show the new one. A count can be closed, but not removed.
+- A count's description can be edited after a release, and its answers show the new one. A count can be closed.
 - No two counts have the same title, and no two neighborhoods the same name or tile. The map has 12 columns and 10 rows.
 - A neighborhood can always be renamed or moved, and published answers follow. It can't be removed once it's been asked about or offered. A new one has no figures until they're entered.
 - An admin can load a sample city into an empty desk. Its releases are as permanent as any others.

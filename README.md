@@ -13,23 +13,37 @@ Open http://127.0.0.1:8081, sign in, and choose **City**, and then **Load a samp
 Analysts can invite and disable requesters. Admins give roles, and can demote or disable each other.
 
 ## What's proved
-`stet prove` shows each of these for every change that the server can make, and the store also checks them as it saves (src/state.stet, src/rules.stet).
-- No total is released below the minimum, or within the minimum of another release of the same count whose area contains it or lies inside it.
-- A released total is the sum of its area's figures, none of which is missing. The release, those figures and the count's title never change afterwards.
-- Only an analyst releases, refuses, offers, or changes a count or a figure. Only an admin changes the map or the minimum.
+`stet prove` shows all of this. It takes Stet's store and its accounts on trust, including that the server gives each export its real caller, and it says nothing of a call that panics.
+
+**No change that the server can make breaks these,** and the store also checks them as it saves (src/state.stet). No change may skip the proof.
+- No total is released below the minimum, or within the minimum of another release of the same count whose area contains it or lies inside it. A release shows the minimum that it was checked against.
+- A released total is the sum of its area's figures, none of which is missing. The release, those figures and the count's title never change afterwards, and its neighborhoods stay on the map.
+- A neighborhood's id is never used again, and a count is never removed.
+- Only an analyst releases, refuses, offers, or changes a count, a figure or someone else's request. Only an admin changes the map or the minimum.
 - Nobody asks, withdraws or accepts in someone else's name, and a closed request stays as it is.
 - An offer is wider than the request's area, and a request is only answered by the release for its own count and area.
 
-Two more proofs are about the check itself.
-- Given totals that are the sums of their figures, it passes exactly when the area has enough people, and so does the gap between it and each nested release (src/disclosure.stet).
-- Before a release or an offer, `checked_total` blocks a total only if that check fails or a figure is missing (src/publishing.stet).
+**What's published exposes no small group, alone or in pairs** (src/invariants.stet, src/exposure.stet, src/decisions.stet).
+- In every saved state, each release is still the sum of today's figures. Counting by those figures, its area has at least the minimum that it shows, and so does the gap between it and each earlier release of that count around it or inside it.
+- Nothing else is blocked. From a screen that's up to date, an open request whose area is on the map is released exactly when its figures are all in and it meets that rule. What's released is the area that was asked for, with the total that the analyst saw.
+- An area is only offered if it could be released at that moment, or already has been.
+- An area is only assessed as safe to release if it passes the check, and no way to subtract among its total and two releases, taking each once, leaves a small group. Fetching a count's releases for that assessment is only tested.
 
-The compiler checks that, apart from the store's rules, the saved figures can only be opened by one function, which needs an analyst. The proofs take Stet's store and its accounts on trust.
+**Requesters and visitors learn no figure, and so no warning** (src/privacy.stet).
+- Whatever the figures are, and whether or not they've been entered, each query and the spreadsheet give them the same reply or refusal. Asking, accepting and withdrawing do too, and save the same thing.
+- Entering figures changes nothing else. A release saves nothing about them but its total, and a refusal or an offer saves nothing about them.
+- Those same replies and refusals don't depend on anyone else's requests.
+
+That last group stops at the exports that src/privacy.stet lists. Those are all that a requester can call today, apart from joining, signing in and out, and passwords. It doesn't cover the mail, or how long a reply takes. Nor does it hide what follows from the released totals, or from an analyst's choice to refuse or offer. For any export, even a later one, the compiler checks that the saved figures can only be opened by the store's rules and by one function, which needs an analyst.
+
+## What's checked at a start
+Rows that another build saved aren't covered by the proofs. So the server refuses to start on them unless each release adds up, passes the check by its own minimum, and has its neighborhoods on the map. The proofs go on from there.
 
 ## What's only tested
-- That requesters and visitors learn nothing of the figures or the warnings, or of what others have asked. src/access.tests plays a scene with two different secrets, and compares every reply. It doesn't compare how long they take.
-- That an offered area is safe when it's offered. Its release is covered by the proofs above.
-- The analysts' advice: the flags, the cautions about three totals, and the suggested areas.
+- That each role is kept to its own exports, and that the whole server keeps the secrets above. src/access.tests plays scenes twice with different secrets, and compares every reply. The secrets include a figure's size, whether it's been entered, and whether an offered area is blocked by the time it's accepted.
+- That calls other than a release are accepted when they should be, and that a release answers everyone who is waiting. src/routes.tests compares the server with a plain desk on generated calls.
+- That a neighborhood stays on the map once it's been asked about or offered.
+- The rest of the analysts' advice: the other flags, the suggested areas, and which cautions are shown. src/three_way.tests works out the cautions that are due from the figures, and tries every way that three areas can overlap.
 - Two analysts at once, stale screens, lost replies, crashes, the mail, and all that the page shows.
 
 `stet test` runs the tests. With `--scripts` it also opens the built page in Chromium, and makes 300 releases on a full map, comparing each decision with a plain version of the rule.
