@@ -60,6 +60,11 @@ test "three totals that together reveal a small group get a caution, in any orde
   expect revealed([[1, 2], [2, 3]], [1, 3]) == [([2], 3)]
 }
 
+// 21 + 20 - 40 counts the first neighborhood once and the second twice, and comes to 1.
+test "a sum that counts neighborhoods unevenly gets a caution too" {
+  expect ledger_of([1, 0, 20, 20], [[1, 2, 3], [2, 4]]).assess(Set.of([3, 4])).verdict is :risky
+}
+
 test "there's no caution for a sum that leaves nobody out, or leaves enough people" {
   expect revealed([[1], [3]], [1, 3]) == []
   expect revealed([[1], [3]], [1, 3, 4]) == []
