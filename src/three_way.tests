@@ -110,3 +110,59 @@ test "however three areas overlap, a small group that they reveal gets a caution
 
   expect revealed > 100
 }
+
+// ## What a reader can be sure of
+// This tries no sums. A reader knows that a neighborhood is small if it's small in every city that
+// has the same three totals.
+
+// The figures of regions 1 to 7. A region's bits say which of the three areas have it.
+type City = List<Int>
+
+fn totals_of(city: City) -> List<Int> {
+  regions = List.filled_by(city.size, at => at + 1)
+  [1, 2, 4].map(bit => regions.sum(region => if region & bit != 0 { city[region - 1] } else { 0 }))
+}
+
+// Every city that has only these regions, and no total over the limit, by its totals.
+fn cities_by_totals(regions: [Int], limit: Int) -> Map<List<Int>, List<City>> {
+  var cities: List<City> = [[]]
+  for region in 1..=7 {
+    figures = List.filled_by(if regions.has(region) { limit + 1 } else { 1 }, people => people)
+    cities = cities
+      .flat_map(city => figures.map(people => city + [people]))
+      .filter(city => totals_of(city).all(total => total <= limit))
+  }
+
+  var by_totals = Map<List<Int>, List<City>>()
+  for city in cities { by_totals.get_or_insert(totals_of(city), []).push(city) }
+  by_totals
+}
+
+test "the cautions name just the neighborhoods that three totals show to be below the minimum" {
+  set_time_limit(2m)
+  var revealed = 0
+  for layout in 0..128 {
+    regions = [1, 2, 3, 4, 5, 6, 7].filter(region => (layout >> (region - 1)) & 1 == 1)
+    areas = [1, 2, 4].map(bit => Set.of(regions.filter(region => region & bit != 0)))
+    for _, cities in cities_by_totals(regions, 8) {
+      var ledger = ledger_of(cities[0], [])
+      ledger.minimum = 3
+      if not try_release(edit ledger, areas[0]) or not try_release(edit ledger, areas[1]) {
+        continue
+      }
+
+      found = ledger.assess(areas[2])
+      if found.verdict is not :clear | :risky { continue }
+
+      small = regions.filter(region => cities.all(city => city[region - 1] < ledger.minimum))
+      expect Set.of(found.cautions.flat_map(group_of)) == Set.of(small)
+      for caution in found.cautions {
+        expect cities.all(city => group_of(caution).sum(id => city[id - 1]) <= caution.people)
+      }
+
+      revealed += small.size
+    }
+  }
+
+  expect revealed > 100
+}
