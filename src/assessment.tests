@@ -80,8 +80,11 @@ test "the advice agrees with the rule, and a caution is always about a real smal
   (found, total) = (ledger.assess(area), disclosure.total_for(ledger.figures, area) else never)
   expect (found.verdict is :clear | :risky) == ledger.allows(total)
   for caution in found.cautions {
-    expect caution.people == disclosure.people_in(ledger.figures, caution.area)
-      and caution.people < 10
-    expect caution.terms.sum(term => term.sign * term.people) == caution.people * caution.times
+    actual = disclosure.people_in(ledger.figures, caution.area)
+    sum = caution.terms.sum(term => term.sign * term.people)
+    expect actual <= caution.people < 10 and caution.people == sum / caution.times
+    if caution.is_exact {
+      expect caution.people == actual and sum == actual * caution.times
+    }
   }
 }

@@ -93,6 +93,18 @@ test "a caution shows its sum, and the analyst may still release" with scenarios
   })
 }
 
+test "a caution says so when its sum only gives the most that a group can have"
+    with scenarios, test_tabs {
+  play(() => {
+    (admin, grants) = open_desk()
+    publish(admin, grants, [birch, cedar, dale], 28)
+    publish(admin, grants, [dale, elm], 17)
+    tab = review_of(admin, grants, [cedar, elm])
+    expect tab.has_text(css(".check.caution"), "reveals at most 3 people in Birch and Dale.")
+    expect tab.texts(css(".sum dd")) == ["28", "+ 17", "− 42", "3"]
+  })
+}
+
 test "a total of just the minimum passes, and an area around a release subtracts the other way"
     with scenarios, test_tabs {
   play(() => {

@@ -9,8 +9,9 @@ pub data Numbered { number: Int, total: Total }
 pub data Term { number: Int?, sign: Int, people: Int }
 
 // Adding up the `terms`, and dividing by `times`, gives the `people` in `area`. A sum can count
-// each of them twice, as (A + B) + (B + C) - (A + C) does.
-pub data Caution { terms: List<Term>, times: Int, area: Area, people: Int }
+// each of them twice, as (A + B) + (B + C) - (A + C) does. One that counts some neighborhoods once
+// and others twice isn't exact, and gives the most people that there can be.
+pub data Caution { terms: List<Term>, times: Int, area: Area, people: Int, is_exact: Bool }
 
 type Signs = (Int, Int, Int)
 
@@ -70,57 +71,59 @@ fn combine(
   // Nearly every sum ends here, before its areas are looked at.
   if not 0 <= sum < 2 * minimum { return none }
 
-  (area, times) = try group_left(total.area, first.total.area, second.total.area, signs)
-  if sum >= times * minimum { return none }
+  (once, twice) = try groups_left(total.area, first.total.area, second.total.area, signs)
+  times = if sum < minimum and not once.is_empty() { 1 } else { 2 }
+  if times == 2 and twice.is_empty() { return none }
   terms = [
     Term { number: none, sign: a, people: total.people },
     Term { number: first.number, sign: b, people: first.total.people },
     Term { number: second.number, sign: c, people: second.total.people },
   ]
 
-  Caution { terms: terms.sorted_by(term => -term.sign), times, area, people: sum / times }
+  Caution {
+    terms: terms.sorted_by(term => -term.sign),
+    times,
+    area: if times == 1 { once.union(twice) } else { copy twice },
+    people: sum / times,
+    is_exact: once.is_empty() or twice.is_empty(),
+  }
 }
 
-// Returns the neighborhoods that don't cancel out, and how many times each is counted. It's none
-// unless they're all counted alike, since the sum then isn't the size of any group.
-fn group_left(x: Area, y: Area, z: Area, signs: Signs) -> (Area, Int)? {
-  claim every n: Int {
-    if leaves_group(x, y, z, signs, n) { result?.1 == n }
+// Returns the neighborhoods that the sum counts once, and those that it counts twice. It's none if
+// one is subtracted, since the sum then says nothing about the size of the rest.
+fn groups_left(x: Area, y: Area, z: Area, signs: Signs) -> (Area, Area)? {
+  claim if result is some((ones, twos)) {
+    every id: Int { is_placed(weight_of(x, y, z, signs, id), id, ones, twos) }
+  } else {
+    any id: Int { weight_of(x, y, z, signs, id) < 0 }
   }
 
   (a, b, c) = signs
   areas: [read Area; 3] = [x, y, z]
-  var group = Set<Int>(), times = 0
+  var once = Set<Int>(), twice = Set<Int>()
   for at, area in areas {
-    invariant group.is_empty() == (times == 0)
-    invariant times == 0 or any id: Int { weight_of(x, y, z, signs, id) == times }
-    invariant if times == 0 {
-      every k in 0..at {
-        every id in areas[k] { weight_of(x, y, z, signs, id) == 0 }
-      }
+    invariant every k in 0..at {
+      every id in areas[k] { is_placed(weight_of(x, y, z, signs, id), id, once, twice) }
     }
 
-    spec was_unset = times == 0
+    spec (had_once, had_twice) = (once, twice)
     for id in area {
-      invariant group.is_empty() == (times == 0)
-      invariant times == 0 or any other: Int { weight_of(x, y, z, signs, other) == times }
-      invariant if times == 0 {
-        was_unset
-          and every other in area { _rest.has(other) or weight_of(x, y, z, signs, other) == 0 }
+      invariant once.has_all(had_once) and twice.has_all(had_twice)
+      invariant every other in area {
+        _rest.has(other) or is_placed(weight_of(x, y, z, signs, other), other, once, twice)
       }
 
       weight = (if x.has(id) { a } else { 0 })
         + (if y.has(id) { b } else { 0 })
         + (if z.has(id) { c } else { 0 })
       prove weight == weight_of(x, y, z, signs, id)
-      if weight == 0 { continue }
-      if weight < 0 or (times != 0 and weight != times) { return none }
-      times = weight
-      group.add(id)
+      if weight < 0 { return none }
+      if weight == 1 { once.add(id) }
+      if weight == 2 { twice.add(id) }
     }
   }
 
-  if group.is_empty() { none } else { (group, times) }
+  (once, twice)
 }
 
 // ## When a caution is due
@@ -132,19 +135,15 @@ spec fn weight_of(x: Area, y: Area, z: Area, signs: Signs, id: Int) -> Int {
     + (if z.has(id) { signs.2 } else { 0 })
 }
 
-// Whether the sum leaves some neighborhoods, and counts each of them so many times.
-spec fn leaves_group(x: Area, y: Area, z: Area, signs: Signs, times: Int) -> Bool {
-  times > 0
-    and (every id: Int {
-      weight_of(x, y, z, signs, id) == 0 or weight_of(x, y, z, signs, id) == times
-    })
-    and any id: Int { weight_of(x, y, z, signs, id) == times }
+spec fn is_placed(weight: Int, id: Int, once: Area, twice: Area) -> Bool {
+  (weight != 1 or once.has(id)) and (weight != 2 or twice.has(id))
 }
 
-// Whether the sum of these totals gives the size of a group that's too small.
+// Whether the sum of these totals shows that a neighborhood has too few people. If it subtracts
+// nobody, then one that it counts so many times can't have more than that share of it.
 spec fn reveals(x: Total, y: Total, z: Total, signs: Signs, minimum: Int) -> Bool {
-  any times in 1..=2 {
-    leaves_group(x.area, y.area, z.area, signs, times)
+  (every id: Int { weight_of(x.area, y.area, z.area, signs, id) >= 0 }) and any times in 1..=2 {
+    (any id: Int { weight_of(x.area, y.area, z.area, signs, id) == times })
       and 0 <= signs.0 * x.people + signs.1 * y.people + signs.2 * z.people < times * minimum
   }
 }

@@ -3,32 +3,41 @@
 import ./assessment { drawn_area, drawn_ledger, ledger_of, try_release }
 import ./disclosure { Figures }
 
-// The group whose size follows from taking each area's total so many times, if there is one.
-fn group_from(figures: Figures, parts: [(Int, Area)]) -> List<Int>? {
-  weight_by_id = figures.keys()
+// Each neighborhood that's left by taking each area so many times, and how often it's counted.
+fn weights_from(figures: Figures, parts: [(Int, Area)]) -> List<(Int, Int)> {
+  figures.keys()
     .map(id => (id, parts.sum(((times, area)) => if area.has(id) { times } else { 0 })))
-  counted = weight_by_id.filter(((_, weight)) => weight != 0)
-  (_, first_weight) = try counted.first()
-  if counted.all(((_, weight)) => weight == first_weight) {
-    counted.map(((id, _)) => id)
-  } else {
-    none
-  }
+    .filter(((_, weight)) => weight != 0)
 }
 
-// Each group of under 10 that follows from the three totals, each taken one of `multiples` times.
-fn small_groups(figures: Figures, areas: [Area; 3], multiples: [Int]) -> List<List<Int>> {
-  var groups = List<List<Int>>()
+// The group of under 10 whose very size follows from the sum, if there is one.
+fn exact_group(figures: Figures, weights: [(Int, Int)]) -> List<Int>? {
+  (_, first_weight) = try weights.first()
+  if weights.any(((_, weight)) => weight != first_weight) { return none }
+  group = weights.map(((id, _)) => id)
+  if group.sum(id => figures[id]) < 10 { group } else { none }
+}
+
+// The neighborhoods that would take the sum past its value if one of them had 10 people.
+fn capped_group(figures: Figures, weights: [(Int, Int)]) -> List<Int>? {
+  if weights.any(((_, weight)) => weight < 0) { return none }
+  sum = weights.sum(((id, weight)) => weight * figures[id])
+  group = weights.filter(((_, weight)) => weight * 10 > sum).map(((id, _)) => id)
+  if group.is_empty() { none } else { group }
+}
+
+// The weights of each sum of the three totals, each taken one of `multiples` times.
+fn sums_of(figures: Figures, areas: [Area; 3], multiples: [Int]) -> List<List<(Int, Int)>> {
+  var sums = List<List<(Int, Int)>>()
   for a in multiples {
     for b in multiples {
       for c in multiples {
-        group = group_from(figures, [(a, areas[0]), (b, areas[1]), (c, areas[2])]) else continue
-        if group.sum(id => figures[id]) < 10 { groups.push(group) }
+        sums.push(weights_from(figures, [(a, areas[0]), (b, areas[1]), (c, areas[2])]))
       }
     }
   }
 
-  groups
+  sums
 }
 
 fn group_of(caution: Caution) -> List<Int> { caution.area.keys().sorted() }
@@ -44,12 +53,9 @@ fn check_cautions(people: [u8; 6], masks: [u8]) {
     var due = Set<List<Int>>()
     for i, first in ledger.released {
       for second in ledger.released[..i] {
-        for group in small_groups(
-          ledger.figures,
-          [area, first.total.area, second.total.area],
-          [-1, 1],
-        ) {
-          due.add(group)
+        areas = [area, first.total.area, second.total.area]
+        for weights in sums_of(ledger.figures, areas, [-1, 1]) {
+          if capped_group(ledger.figures, weights) is some(group) { due.add(group) }
         }
       }
     }
@@ -66,7 +72,9 @@ fn check_cautions(people: [u8; 6], masks: [u8]) {
         (term.sign, copy ledger.released[number - 1].total.area)
       })
 
-      expect group_from(ledger.figures, parts) == group_of(caution)
+      weights = weights_from(ledger.figures, parts)
+      expect capped_group(ledger.figures, weights) == group_of(caution)
+      expect caution.is_exact == (exact_group(ledger.figures, weights) is not none)
     }
   }
 }
@@ -102,7 +110,8 @@ test "however three areas overlap, a small group that they reveal gets a caution
     if found.verdict is not :clear | :risky { continue }
 
     areas = [Set.of(ids[0]), Set.of(ids[1]), Set.of(ids[2])]
-    for group in small_groups(ledger.figures, areas, [-2, -1, 0, 1, 2]) {
+    for weights in sums_of(ledger.figures, areas, [-2, -1, 0, 1, 2]) {
+      group = exact_group(ledger.figures, weights) else continue
       expect found.cautions.any(caution => Set.of(group).has_all(caution.area))
       revealed += 1
     }

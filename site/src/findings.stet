@@ -74,9 +74,15 @@ view ClashCheck(clash: Clash, total: Int, city: City) {
 }
 
 view CautionCheck(caution: Caution, city: City) {
+  live how_many = "{if caution.is_exact { "" } else { "at most " }}{wording.people(caution.people)}"
+
   <Check tone={:caution}>
-    "With two releases together, it reveals {wording.people(caution.people)} in {wording.all_of(caution.area, city.neighborhoods)}."
-    if caution.times > 1 { " This sum counts each of them twice." }
+    "With two releases together, it reveals {@how_many} in {wording.all_of(caution.area, city.neighborhoods)}."
+    if caution.times > 1 {
+      " This sum counts each of them twice."
+    } else if not caution.is_exact {
+      " This sum counts some of them twice."
+    }
     <Sum terms={caution.terms}/>
   </Check>
 }
