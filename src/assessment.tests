@@ -65,6 +65,12 @@ test "a sum that counts neighborhoods unevenly gets a caution too" {
   expect ledger_of([1, 0, 20, 20], [[1, 2, 3], [2, 4]]).assess(Set.of([3, 4])).verdict is :risky
 }
 
+test "one person isn't left out of the cautions because larger groups were found first" {
+  released: List<List<Int>> = [[1], [2, 4, 5, 6], [2, 3, 5, 6], [2, 3, 4, 6], [2, 3, 4, 5]]
+  found = ledger_of([50, 50, 9, 8, 7, 1], released).assess(Set.of([1, 2, 3, 4, 5, 6]))
+  expect found.cautions.map(caution => caution.people) == [1, 7, 8]
+}
+
 test "there's no caution for a sum that leaves nobody out, or leaves enough people" {
   expect revealed([[1], [3]], [1, 3]) == []
   expect revealed([[1], [3]], [1, 3, 4]) == []
