@@ -26,6 +26,12 @@ fn capped_group(figures: Figures, weights: [(Int, Int)]) -> List<Int>? {
   if group.is_empty() { none } else { group }
 }
 
+// The most people that the group can have, which is when they all live where they count least.
+fn ceiling_on(figures: Figures, weights: [(Int, Int)], group: [Int]) -> Int {
+  least = weights.filter(((id, _)) => group.has(id)).map(((_, weight)) => weight).min()
+  weights.sum(((id, weight)) => weight * figures[id]) / (least else panic("it isn't empty"))
+}
+
 // The weights of each sum of the three totals, each taken one of `multiples` times.
 fn sums_of(figures: Figures, areas: [Area; 3], multiples: [Int]) -> List<List<(Int, Int)>> {
   var sums = List<List<(Int, Int)>>()
@@ -50,19 +56,23 @@ fn check_cautions(people: [u8; 6], masks: [u8]) {
     found = ledger.assess(area)
     if found.verdict is not :clear | :risky { continue }
 
-    var due = Set<List<Int>>()
+    // Each group, and the lowest ceiling that any sum puts on it.
+    var due = Map<List<Int>, Int>()
     for i, first in ledger.released {
       for second in ledger.released[..i] {
         areas = [area, first.total.area, second.total.area]
         for weights in sums_of(ledger.figures, areas, [-1, 1]) {
-          if capped_group(ledger.figures, weights) is some(group) { due.add(group) }
+          group = capped_group(ledger.figures, weights) else continue
+          ceiling = ceiling_on(ledger.figures, weights, group)
+          due[group] = min(ceiling, due.get(group) else ceiling)
         }
       }
     }
 
     given = found.cautions.map(group_of)
-    expect due.has_all(Set.of(given)) and Set.of(given).size == given.size
-    expect given.size == min(due.size, 3)
+    expect found.cautions.all(caution => due.get(group_of(caution)) == caution.people)
+    expect Set.of(given).size == given.size
+    expect found.cautions.map(it => it.people) == due.values().sorted()[..min(due.size, 3)]
     expect (found.verdict is :clear) == due.is_empty()
 
     // The analyst is shown the sum, so it has to name the right releases.
@@ -81,7 +91,7 @@ fn check_cautions(people: [u8; 6], masks: [u8]) {
 
 type FewMasks = List<u8> where it.size <= 8
 
-test "a caution is given for each small group that's due one, up to three" (
+test "the cautions are for the three smallest groups that are due one" (
   people: [u8; 6],
   masks: FewMasks,
 ) {
