@@ -24,7 +24,8 @@ pub type Verdict = incomplete | published(Int) | too_few | too_close | risky | c
 // A release that's too close. `rest` is the part that only the larger of the two areas has.
 pub data Clash { key number: Int, people: Int, rest: Area, people_in_rest: Int, is_inside: Bool }
 
-// `compared` is how many releases contain the area or lie inside it.
+// `compared` is how many releases contain the area or lie inside it. `cautions` are for the
+// smallest groups that it would reveal, and `more_cautions` counts the rest.
 pub data Assessment {
   area: Area,
   verdict: Verdict,
@@ -33,7 +34,10 @@ pub data Assessment {
   compared: Int = 0,
   clashes: List<Clash> = [],
   cautions: List<Caution> = [],
+  more_cautions: Int = 0,
 }
+
+const most_cautions_shown = 3
 
 pub fn Ledger.allows(self, total: Total) -> Bool {
   disclosure.is_safe(total, @released.map(earlier => earlier.total), @minimum)
@@ -61,13 +65,15 @@ pub fn Ledger.assess(self, area: Area) -> Assessment {
 
   clashes = @released.filter_map(earlier => clash_between(total, earlier, @minimum))
   cautions = if @allows(total) { three_way.cautions(total, @released, @minimum) } else { [] }
+  shown = min(cautions.size, most_cautions_shown)
   Assessment {
     area,
     verdict: verdict_for(total.people < @minimum, not clashes.is_empty(), not cautions.is_empty()),
     people: total.people,
     compared: @released.count(it => area.has_all(it.total.area) or it.total.area.has_all(area)),
     clashes,
-    cautions,
+    cautions: cautions[..shown],
+    more_cautions: cautions.size - shown,
   }
 }
 

@@ -16,10 +16,16 @@ import ./three_way { Caution }
 
 // What a release depends on. If a figure has been corrected since the analyst looked, they'd
 // otherwise publish a total that they've never seen, and the same goes for a new caution.
-pub data Proposal { standing: Standing, people: Int?, cautions: List<Caution> = [] }
+pub data Proposal {
+  standing: Standing,
+  people: Int?,
+  cautions: List<Caution> = [],
+  more_cautions: Int = 0,
+}
 
 pub fn Proposal.new(standing: Standing, found: Assessment) -> Proposal {
-  Proposal { standing, people: found.people, cautions: found.cautions }
+  Assessment { people, cautions, more_cautions, .. } = found
+  Proposal { standing, people, cautions, more_cautions }
 }
 
 // Whether the request can still be decided, and the screen shows it as it is now.

@@ -1,10 +1,11 @@
 import test_tabs { BrowserTab, css }
 import server/scenarios { TestClient, anonymous, becomes_true }
+import ../share/map { Tile }
 import ./account { joined }
 import ./answers
-import ./city { alder, birch, cedar, dale, elm }
+import ./city { alder, birch, cedar, dale, draw_city, elm }
 import ./decisions { publish }
-import ./figures { change }
+import ./figures { add_count, change }
 import ./main { play }
 import ./people { invited }
 import ./requests { ask_for, open_desk, standing_of }
@@ -102,6 +103,27 @@ test "a caution says so when its sum only gives the most that a group can have"
     tab = review_of(admin, grants, [cedar, elm])
     expect tab.has_text(css(".check.caution"), "reveals at most 3 people in Birch and Dale.")
     expect tab.texts(css(".sum dd")) == ["28", "+ 17", "− 42", "3"]
+  })
+}
+
+test "the smallest groups are shown first, and the rest are counted" with scenarios, test_tabs {
+  play(() => {
+    admin = draw_city()
+    admin.send(Server.city.add(Tile { column: 5, row: 0 }, "Fir"))
+    grants = add_count(admin, "Grants", [50, 50, 9, 8, 7, 1])
+    everyone = [1, 2, 3, 4, 5, 6]
+    publish(admin, grants, [alder], 50)
+    for (left_out, people) in [(3, 66), (4, 67), (5, 68), (6, 74)] {
+      publish(admin, grants, everyone.filter(id => id != alder and id != left_out), people)
+    }
+
+    tab = review_of(admin, grants, everyone)
+    cautions = tab.texts(css(".check.caution"))
+    expect cautions.size == 4 and cautions[0].contains("reveals 1 person in Fir.")
+    expect cautions[3] == "It reveals 1 more small group. Those above are the smallest."
+    tab.click("Release the total")
+    tab.click("Publish it")
+    expect tab.is_visible("Published as release 6")
   })
 }
 

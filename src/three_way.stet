@@ -15,16 +15,14 @@ pub data Caution { terms: List<Term>, times: Int, area: Area, people: Int, is_ex
 
 type Signs = (Int, Int, Int)
 
-const most_cautions = 3
-
 // The ways to add and subtract three totals. With all added, the result is never small.
 const sign_choices = [(1, -1, -1), (-1, 1, -1), (-1, -1, 1), (1, 1, -1), (1, -1, 1), (-1, 1, 1)]
 
-// Gives the first few, each for a different group.
+// Gives one for each group, with the smallest first.
 pub fn cautions(total: Total, released: [Numbered], minimum: Int) -> List<Caution> {
   claim if result.is_empty() { is_harmless(total, released, minimum) }
 
-  var found = List<Caution>()
+  var found = Map<List<Int>, Caution>()  // by the group's ids, in order
   for i, first in released {
     invariant if found.is_empty() {
       every k in 0..i { is_harmless_with(total, released, k, released.size, minimum) }
@@ -45,14 +43,18 @@ pub fn cautions(total: Total, released: [Numbered], minimum: Int) -> List<Cautio
         }
 
         caution = combine(total, first, second, signs, minimum) else continue
-        if found.all(other => other.area != caution.area) { found.push(caution) }
-        if found.size == most_cautions { return found }
+        ids = caution.area.keys().sorted()
+        if found.get(ids) is some(other) and other.rank() <= caution.rank() { continue }
+        found[ids] = caution
       }
     }
   }
 
-  found
+  found.values().sorted_by(caution => caution.rank())
 }
+
+// The lower this is, the more the sum gives away.
+fn Caution.rank(self) -> (Int, Bool) { (@people, not @is_exact) }
 
 fn combine(
   total: Total,

@@ -73,6 +73,7 @@ fn check_cautions(people: [u8; 6], masks: [u8]) {
     expect found.cautions.all(caution => due.get(group_of(caution)) == caution.people)
     expect Set.of(given).size == given.size
     expect found.cautions.map(it => it.people) == due.values().sorted()[..min(due.size, 3)]
+    expect given.size + found.more_cautions == due.size
     expect (found.verdict is :clear) == due.is_empty()
 
     // The analyst is shown the sum, so it has to name the right releases.

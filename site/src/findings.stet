@@ -48,6 +48,11 @@ view Checks(total: Int, found: Assessment, city: City) {
   }
   for clash in found.clashes { <ClashCheck clash={clash} total={total} city={city}/> }
   for i, caution in found.cautions key i { <CautionCheck caution={caution} city={city}/> }
+  if found.more_cautions > 0 {
+    <Check tone={:caution}>
+      "It reveals {found.more_cautions.with_noun("more small group", "more small groups")}. Those above are the smallest."
+    </Check>
+  }
 }
 
 fn no_clashes(compared: Int, minimum: Int) -> Text {
