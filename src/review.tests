@@ -1,9 +1,11 @@
+import calls { Edit }
 import test_tabs { BrowserTab, css }
 import server/scenarios { TestClient, anonymous, becomes_true }
 import ../share/map { Tile }
 import ./account { joined }
 import ./answers
 import ./city { alder, birch, cedar, dale, draw_city, elm }
+import ./counts { CountDetails }
 import ./decisions { publish }
 import ./figures { add_count, change }
 import ./main { play }
@@ -172,5 +174,19 @@ test "an analyst who is overtaken by a colleague's release is told why" with sce
       () => tab.has_text(css("body"), "Blocked: it differs from release 1 by 3 people."),
     )
     expect anonymous().send(Server.answers.list()).map(answer => answer.people) == [41]
+  })
+}
+
+test "a total isn't published under a title that changed while the analyst was confirming"
+    with scenarios, test_tabs {
+  play(() => {
+    ((admin, grants), (cy, _)) = (open_desk(), invited("cy", :analyst))
+    tab = review_of(cy, grants, [alder])
+    tab.click("Release the total")
+    retitling = Edit.of(CountDetails { title: "Grants" }, CountDetails { title: "Loans" })
+    _ = admin.send(Server.counts.update(grants, retitling))
+    expect becomes_true(15s, () => tab.texts(css("h1")) == ["Loans"])
+    tab.click("Publish it")
+    expect anonymous().send(Server.answers.list()).map(answer => answer.title) == []
   })
 }
