@@ -8,6 +8,7 @@ import ./counts { CountDetails }
 import ./figures { add_count, change }
 import ./main { play }
 import ./people { invited }
+import ./review
 import ./requests { ask_for, open_desk, standing_of }
 
 // The call that releases this request, from a screen that shows its total as `people`.
@@ -117,6 +118,71 @@ test "a total isn't released over a caution that the analyst hasn't seen" with s
     publish(admin, grants, [cedar], 25)
     expect publish(admin, grants, [alder, birch, cedar], 69) fails e
       and e.code == "changed_elsewhere"
+  })
+}
+
+// What others can do to a request for Alder between an analyst's look and their press.
+type Meddling =
+  | correct_figure
+  | correct_other_figure
+  | retitle
+  | close_count
+  | raise_minimum
+  | widen
+  | release_nearby
+
+type Meddlings = List<Meddling> where it.size <= 3
+
+fn meddle(admin: TestClient, requester: TestClient, id: Str, how: Meddling) {
+  shown = admin.send(Server.review.one(id))
+  (count_id, figures) = (shown.count_id, shown.figures)
+  details = admin.send(Server.figures.sheet(count_id)).details
+  match how {
+    :correct_figure | :correct_other_figure => {
+      place = if how is :correct_figure { alder } else { elm }
+      admin.send(Server.figures.enter(count_id, [change(place, figures[place - 1].people, 30)]))
+    }
+    :retitle | :close_count => {
+      edited = if how is :retitle {
+        CountDetails { ..details, title: "Loans" }
+      } else {
+        CountDetails { ..details, is_open: false }
+      }
+
+      _ = admin.send(Server.counts.update(count_id, Edit.of(details, edited)))
+    }
+    :raise_minimum => { _ = admin.send(Server.city.set_minimum(Edit.of(10, 20))) }
+    :widen => {
+      offer_area(admin, requester, id, [alder, dale])
+      accept_offer(requester, id)
+    }
+    :release_nearby => publish(admin, count_id, [cedar], 25)
+  }
+}
+
+test "whatever happens meanwhile, the answer that's published is the one that the analyst saw" (
+  meddlings: Meddlings,
+) with scenarios {
+  set_time_limit(2m)
+  play(() => {
+    ((admin, grants), ann) = (open_desk(), joined("ann"))
+    id = ask_for(ann, grants, [alder])
+    seen = admin.send(Server.review.one(id))
+    for how in meddlings {
+      meddle(admin, ann, id, how) catch e { expect e.kind is :invalid }  // as for a locked title
+    }
+
+    now = admin.send(Server.review.one(id))
+    is_same_answer = (now.title, now.found.area, now.found.people)
+      == (seen.title, seen.found.area, seen.found.people)
+    number = admin.send(Server.decisions.release(Seen.of(seen.proposal))) catch e {
+      expect e.code == "changed_elsewhere" and not is_same_answer
+      return
+    }
+
+    answer = anonymous().send(Server.answers.one(number))
+    expect (answer.title, answer.area, some(answer.people))
+      == (seen.title, seen.found.area, seen.found.people)
   })
 }
 
