@@ -6,6 +6,7 @@ import ../share/status { Reason, Standing }
 import ./access
 import ./assessment { Assessment, Ledger }
 import ./city
+import ./counts
 import ./exposure
 import ./invariants
 import ./notices
@@ -15,17 +16,18 @@ import ./state { State }
 import ./three_way { Caution }
 
 // What a release depends on. If a figure has been corrected since the analyst looked, they'd
-// otherwise publish a total that they've never seen, and the same goes for a new caution.
+// otherwise publish a total that they've never seen, and the same goes for a new title or caution.
 pub data Proposal {
   standing: Standing,
+  title: Text,
   people: Int?,
   cautions: List<Caution> = [],
   more_cautions: Int = 0,
 }
 
-pub fn Proposal.new(standing: Standing, found: Assessment) -> Proposal {
+pub fn Proposal.new(standing: Standing, title: Str, found: Assessment) -> Proposal {
   Assessment { people, cautions, more_cautions, .. } = found
-  Proposal { standing, people, cautions, more_cautions }
+  Proposal { standing, title, people, cautions, more_cautions }
 }
 
 // Whether the request can still be decided, and the screen shows it as it is now.
@@ -33,8 +35,10 @@ spec fn is_up_to_date(staff: Staff, db: State, request: Request, seen: Proposal)
   request.status.is_open()
     and not request.area.is_empty()
     and (every id in request.area { db.neighborhoods.row(id) is not none })
+    and db.counts.row(request.count_id) is some(count)
     and seen == Proposal(
       request.standing(seen.standing.id),
+      count.title,
       Ledger(staff, db, request.count_id).assess(request.area),
     )
 }
@@ -47,13 +51,14 @@ export mutation release(staff: Staff, edit db: State, edit tx: Tx, seen: Seen<Pr
     succeeds == exposure.is_publishable(old db, asked.count_id, asked.area)
   }
 
-  // What's released is what was asked for, and it's the total that the analyst saw.
+  // What's released is what was asked for, with the title and the total that the analyst saw.
   claim if succeeds {
     (old db).requests.row(seen.value.standing.id) is some(asked)
       and db.releases.row(result) is some(made)
       and made.count_id == asked.count_id
       and made.total.area == asked.area
       and made.total.people == seen.value.people
+      and db.counts.row(made.count_id)?.title == seen.value.title
   }
 
   id = seen.value.standing.id
@@ -62,7 +67,8 @@ export mutation release(staff: Staff, edit db: State, edit tx: Tx, seen: Seen<Pr
 
   // If it's now blocked, that's more use to the analyst than hearing that something has changed.
   _ = publishing.checked_total(db, ledger.figures, request.count_id, request.area)
-  seen.check_unchanged(Proposal(request.standing(id), ledger.assess(request.area)))
+  title = counts.find(db, request.count_id).title
+  seen.check_unchanged(Proposal(request.standing(id), title, ledger.assess(request.area)))
   number = publishing.publish(edit db, tx, ledger.figures, request.count_id, request.area)
   answered =
     publishing.answer_requests(edit db.requests, tx, request.count_id, request.area, number)

@@ -13,7 +13,12 @@ import ./requests { ask_for, open_desk, standing_of }
 
 // The call that releases this request, from a screen that shows its total as `people`.
 pub fn releasing(requester: TestClient, id: Str, people: Int) -> ExportCall<Int> {
-  Server.decisions.release(Seen.of(Proposal { standing: standing_of(requester, id), people }))
+  asked = requester.send(Server.requests.one(id))
+  Server.decisions.release(Seen.of(Proposal {
+    standing: asked.standing,
+    title: asked.title,
+    people,
+  }))
 }
 
 // Has an analyst ask for a total and release it.

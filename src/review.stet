@@ -32,12 +32,13 @@ pub data Review {
 export query one(staff: Staff, db: State, id: Text) -> Review {
   request = access.any_request(staff, db, id)
   ledger = Ledger(staff, db, request.count_id)
+  title = counts.find(db, request.count_id).title
   found = ledger.assess(request.area)
   needs_widening = request.status.is_open() and found.verdict is :too_few | :too_close | :risky
   Review {
-    proposal: Proposal(request.standing(id), found),
+    proposal: Proposal(request.standing(id), title, found),
     count_id: request.count_id,
-    title: counts.find(db, request.count_id).title,
+    title,
     requester: account.name_of(db, request.requester_id),
     purpose: request.purpose,
     updates: request.history.map(step => Update {
