@@ -3,7 +3,7 @@ import server/scenarios { TestClient, becomes_true, kill, start, wait }
 import ./account { join_by_form, joined }
 import ./city { alder, birch, cedar, draw_city }
 import ./counts { CountDetails }
-import ./decisions { offer_area, publish, releasing }
+import ./decisions { accept_offer, offer_area, publish, releasing }
 import ./figures { add_count }
 import ./main { play }
 
@@ -46,6 +46,18 @@ test "nobody has the same request open twice, or more than ten open" with scenar
     expect ask_for(ann, grants, [alder, cedar]) fails e and e.message.contains("10 open requests")
     ann.send(Server.requests.withdraw(Seen.of(standing_of(ann, first))))
     _ = ask_for(ann, grants, [alder, cedar])
+  })
+}
+
+test "accepting an offer doesn't leave two requests open for the same total" with scenarios {
+  play(() => {
+    ((admin, grants), ann) = (open_desk(), joined("ann"))
+    (narrow, wide) = (ask_for(ann, grants, [birch]), ask_for(ann, grants, [birch, cedar]))
+    offer_area(admin, ann, narrow, [birch, cedar])
+    expect accept_offer(ann, narrow) fails e and e.message.contains("already asked")
+
+    ann.send(Server.requests.withdraw(Seen.of(standing_of(ann, wide))))
+    accept_offer(ann, narrow)
   })
 }
 
