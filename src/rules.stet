@@ -52,6 +52,16 @@ pub fn changes_only_own_requests(before: State, after: State, user_id: Str) -> B
   after.requests.all_old_rows(before.requests, request => request.requester_id == user_id)
 }
 
+// Only a request that's new or has a new area is tested, since an earlier build allowed twins.
+pub fn opens_no_total_twice(before: State, after: State) -> Bool {
+  after.requests.all_changes(before.requests, (_, earlier, saved) => {
+    request = saved else return true
+    if earlier?.area == request.area { return true }
+    theirs = after.requests.all_with_key(it => it.requester, request.requester_id).values()
+    theirs.count(other => other.is_waiting_for(request.count_id, request.area)) <= 1
+  })
+}
+
 pub fn keeps_closed_requests(before: State, after: State) -> Bool {
   after.requests.all_old_rows(before.requests, request => request.status.is_open())
 }

@@ -179,6 +179,11 @@ pub State is saved_state.Stored {
     )
     proved require kept_others
 
+    tx.guard_rule(
+      "nobody has two requests open for the same total",
+      rules.opens_no_total_twice(before, after),
+    )
+
     kept_closed = tx.keeps_rule(
       "a request that's closed stays as it is",
       rules.keeps_closed_requests(before, after),

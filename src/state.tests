@@ -100,7 +100,7 @@ test "only an analyst changes a count or a figure" {
 test "nobody asks, withdraws or accepts in someone else's name" {
   accepted = Request { ..request_by_bo(:waiting), area: Set.of([1, 2]) }
   (id, request) = each(
-    ("new", request_by_bo(:waiting)),
+    ("new", Request { ..request_by_bo(:waiting), area: Set.of([3]) }),
     ("waiting", request_by_bo(:withdrawn)),
     ("offered", accepted),
   )
@@ -112,6 +112,19 @@ test "a requester can't take an area that wasn't offered" {
   widened = Request { ..request_by_bo(:waiting), area: Set.of([1, 3]) }
   id = each("waiting", "offered")
   expect broken_rule(:requester, "bo", db => db.requests.put(id, widened)).contains("accepts")
+}
+
+test "nobody has two requests open for the same total" {
+  wide = Request { ..request_by_bo(:waiting), area: Set.of([1, 2]) }
+  expect broken_rule(:requester, "bo", db => db.requests.put("new", request_by_bo(:waiting)))
+    .contains("same total")
+  expect broken_rule(:requester, "bo", db => {
+    db.requests.put("new", wide)
+    db.requests.put("offered", wide)
+  }).contains("same total")
+
+  anns = Request { ..request_by_bo(:waiting), requester_id: "ann" }
+  expect broken_rule(:requester, db => db.requests.put("new", anns)) == ""
 }
 
 test "a request that's closed stays as it is" {
