@@ -69,20 +69,23 @@ export mutation ask(
     fail calls.invalid("That total is already public, as release {number}.")
   }
 
-  check_room_for(db, user, count_id, area)
+  check_not_asked(db, user, count_id, area)
+  check_room(db, user)
   id = tx.new_id()
   db.requests.insert(id, Request(tx, count_id, area, purpose))
   id
 }
 
-fn check_room_for(db: State, user: User, count_id: Str, area: Area) {
-  open = access.own_requests(db, user).map(row => row.1).filter(request => request.status.is_open())
-  if open.any(request => request.count_id == count_id and request.area == area) {
-    fail calls.invalid("You've already asked for that, and it's still open.")
+fn check_not_asked(db: State, user: User, count_id: Str, area: Area) {
+  if access.own_requests(db, user).any(row => row.1.is_waiting_for(count_id, area)) {
+    fail calls.invalid("You've already asked for that area, and that request is still open.")
   }
+}
 
-  if open.size >= most_open_requests {
-    fail calls.invalid("You have {open.size} open requests. Withdraw one, or wait for an answer.")
+fn check_room(db: State, user: User) {
+  open = access.own_requests(db, user).count(row => row.1.status.is_open())
+  if open >= most_open_requests {
+    fail calls.invalid("You have {open} open requests. Withdraw one, or wait for an answer.")
   }
 }
 
@@ -94,6 +97,7 @@ export mutation accept(user: User, edit db: State, edit tx: Tx, seen: Seen<Stand
   request.check_open()
   seen.check_unchanged(request.standing(id))
   :offered(wider) = copy request.status else fail calls.invalid("There's no offer to accept.")
+  check_not_asked(db, user, request.count_id, wider)
   request.area = wider
   request.move_to(tx, :waiting)
   if db.release_for(request.count_id, request.area) is some(number) {

@@ -111,9 +111,11 @@ fn act_on_request(edit desk: Desk, clients: Clients, pick: Pick, step: Step) {
       if is_allowed { desk.asked[at].status = :offered(wider) }
     }
     :accept(_) => {
-      expect (was.status is :offered(_))
-        == is_accepted(() => requester.send(Server.requests.accept(seen)))
+      open = desk.asked.filter(it => it.person == was.person and it.is_open())
+      is_allowed = was.status is :offered(offer) and open.all(it => it.area != offer)
+      expect is_allowed == is_accepted(() => requester.send(Server.requests.accept(seen)))
       :offered(area) = was.status else return
+      if not is_allowed { return }
       status: Status = if desk.number_of(area) is some(number) {
         :answered(number)
       } else {
@@ -220,4 +222,9 @@ test "they agree when a total is released while an offer is out, and the minimum
     :crash,
     :release(0),
   ])
+}
+
+test "they agree when an offered area has been asked for too, by the same person or another"
+    with scenarios {
+  compare([:ask(:ann, 0b0001), :offer(0, 0b0010), :ask(each(:ann, :bo), 0b0011), :accept(1)])
 }
