@@ -49,6 +49,24 @@ test "nobody has the same request open twice, or more than ten open" with scenar
   })
 }
 
+fn ask_and_withdraw(requester: TestClient, count_id: Str) {
+  id = ask_for(requester, count_id, [alder])
+  requester.send(Server.requests.withdraw(Seen.of(standing_of(requester, id))))
+}
+
+test "nobody fills the server by asking and withdrawing, and they can ask again the next day"
+    with scenarios {
+  play(() => {
+    ((_, grants), ann) = (open_desk(), joined("ann"))
+    for _ in 0..30 { ask_and_withdraw(ann, grants) }
+    wait(23h)
+    expect ask_for(ann, grants, [alder]) fails e and e.message.contains("Try again tomorrow")
+    _ = ask_for(joined("bo"), grants, [alder])
+    wait(1h)
+    _ = ask_for(ann, grants, [alder])
+  })
+}
+
 test "accepting an offer doesn't leave two requests open for the same total" with scenarios {
   play(() => {
     ((admin, grants), ann) = (open_desk(), joined("ann"))
