@@ -48,6 +48,15 @@ pub fn Request.is_waiting_for(self, count_id: Str, area: Area) -> Bool {
   @status.is_open() and @count_id == count_id and @area == area
 }
 
+// A request is kept for good, so this limits what someone can save in a day by themselves. Those
+// that an analyst has replied to don't count, or it would hold up a journalist with much to ask.
+pub const most_unattended_requests = 30
+
+// Whether it was asked in the last day, and no analyst has replied to it.
+pub fn Request.is_unattended(self, now: Moment) -> Bool {
+  now - @asked_at < 24h and @history.all(step => step.status is :waiting | :withdrawn)
+}
+
 pub fn Request.check_open(self) {
   match @status {
     :waiting | :offered(_) => {}

@@ -2,6 +2,7 @@
 import server/private_rows { Reader }
 import ../share/area { is_wider }
 import ./disclosure { Total }
+import ./request { most_unattended_requests }
 import ./state { State }
 
 // ## Who did what
@@ -59,6 +60,13 @@ pub fn opens_no_total_twice(before: State, after: State) -> Bool {
     if earlier?.area == request.area { return true }
     theirs = after.requests.all_with_key(it => it.requester, request.requester_id).values()
     theirs.count(other => other.is_waiting_for(request.count_id, request.area)) <= 1
+  })
+}
+
+pub fn limits_new_requests(before: State, after: State, now: Moment) -> Bool {
+  after.requests.all_new_values(before.requests, request => request.requester_id, id => {
+    theirs = after.requests.all_with_key(it => it.requester, id).values()
+    theirs.count(request => request.is_unattended(now)) <= most_unattended_requests
   })
 }
 

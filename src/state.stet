@@ -184,6 +184,11 @@ pub State is saved_state.Stored {
       rules.opens_no_total_twice(before, after),
     )
 
+    tx.guard_rule(
+      "nobody saves more than a day's worth of requests by themselves",
+      rules.limits_new_requests(before, after, tx.now),
+    )
+
     kept_closed = tx.keeps_rule(
       "a request that's closed stays as it is",
       rules.keeps_closed_requests(before, after),

@@ -127,6 +127,18 @@ test "nobody has two requests open for the same total" {
   expect broken_rule(:requester, db => db.requests.put("new", anns)) == ""
 }
 
+fn ask_many(edit db: State, how_many: Int) {
+  for i in 1..=how_many {
+    request = Request { ..request_by_bo(:waiting), requester_id: "ann", area: Set.of([i]) }
+    db.requests.put("ann {i}", request)
+  }
+}
+
+test "nobody saves more than a day's worth of requests by themselves" {
+  expect broken_rule(:requester, db => ask_many(edit db, 30)) == ""
+  expect broken_rule(:requester, db => ask_many(edit db, 31)).contains("a day's worth")
+}
+
 test "a request that's closed stays as it is" {
   (id, reopened) = (each("refused", "answered", "withdrawn"), request_by_bo(:waiting))
   expect broken_rule(:admin, "bo", db => db.requests.put(id, reopened)).contains("closed")
