@@ -6,7 +6,7 @@ import ../share/status { Standing, Update }
 import ./access
 import ./city
 import ./counts
-import ./request { Request }
+import ./request { most_unattended_requests, Request }
 import ./state { State }
 
 pub type Purpose = request.Purpose
@@ -70,7 +70,7 @@ export mutation ask(
   }
 
   check_not_asked(db, user, count_id, area)
-  check_room(db, user)
+  check_room(db, user, tx.now)
   id = tx.new_id()
   db.requests.insert(id, Request(tx, count_id, area, purpose))
   id
@@ -82,8 +82,13 @@ fn check_not_asked(db: State, user: User, count_id: Str, area: Area) {
   }
 }
 
-fn check_room(db: State, user: User) {
-  open = access.own_requests(db, user).count(row => row.1.status.is_open())
+fn check_room(db: State, user: User, now: Moment) {
+  own = access.own_requests(db, user)
+  if own.count(row => row.1.is_unattended(now)) >= most_unattended_requests {
+    fail calls.invalid("You've made and withdrawn a lot of requests today. Try again tomorrow.")
+  }
+
+  open = own.count(row => row.1.status.is_open())
   if open >= most_open_requests {
     fail calls.invalid("You have {open} open requests. Withdraw one, or wait for an answer.")
   }

@@ -67,6 +67,24 @@ test "nobody fills the server by asking and withdrawing, and they can ask again 
   })
 }
 
+test "someone whose requests get replies can make one for each tile of a full map in a day"
+    with scenarios {
+  play(() => {
+    ((admin, grants), ann) = (open_desk(), joined("ann"))
+    for round in 0..120 {
+      id = ask_for(ann, grants, [birch])
+      if round % 2 == 0 {
+        admin.send(Server.decisions.refuse(Seen.of(standing_of(ann, id)), :privacy))
+      } else {
+        offer_area(admin, ann, id, [birch, cedar])
+        ann.send(Server.requests.withdraw(Seen.of(standing_of(ann, id))))
+      }
+    }
+
+    expect ann.send(Server.requests.mine()).size == 120
+  })
+}
+
 test "accepting an offer doesn't leave two requests open for the same total" with scenarios {
   play(() => {
     ((admin, grants), ann) = (open_desk(), joined("ann"))
