@@ -1,5 +1,5 @@
 import test_tabs { css }
-import server/scenarios { TestClient }
+import server/scenarios { TestClient, wait }
 import ./city { alder, birch, draw_city }
 import ./decisions { publish }
 import ./main { play }
@@ -88,5 +88,21 @@ test "a paste goes around the figures that are locked" with scenarios, test_tabs
     tab.click(css("tbody td", text: "40"))
     tab.paste(css("[role=grid]"), "41\n31\n21")
     expect saved_figures(admin, id)[..3] == [some(41), some(30), some(21)]
+  })
+}
+
+test "a figure that's corrected before its first save has finished ends up as the correction"
+    with scenarios, test_tabs {
+  play(() => {
+    admin = draw_city()
+    id = add_count(admin, "Grants", [41])
+    tab = admin.open_tab("/counts/{id}")
+    tab.click(css("tbody td", text: "41"))
+    tab.set_network(:late_request(5s))
+    correction = each(25, 41)
+    tab.paste(css("[role=grid]"), "52")
+    tab.paste(css("[role=grid]"), "{correction}")
+    wait(30s)
+    expect saved_figures(admin, id)[0] == correction
   })
 }
