@@ -106,3 +106,27 @@ test "a figure that's corrected before its first save has finished ends up as th
     expect saved_figures(admin, id)[0] == correction
   })
 }
+
+test "whatever the network does, what was last put in each cell is saved and shown"
+    with scenarios, test_tabs {
+  set_time_limit(2m)
+  play(() => {
+    admin = draw_city()
+    id = add_count(admin, "Grants", [1, 1])
+    tab = admin.open_tab("/counts/{id}")
+    tab.click(css("tbody td", text: "Alder"))
+    tab.press("arrowright")
+    tab.set_network(each(:late_request(5s), :lost_request(1), :lost_reply(1)))
+
+    // The first save is held up, and those after it aren't.
+    tab.paste(css("[role=grid]"), "2\n2")
+    tab.set_network(:ok)
+    tab.paste(css("[role=grid]"), each("1\n3", "3\n2"))
+    last = each(1, 2)
+    tab.paste(css("[role=grid]"), "{last}\n1")
+    wait(30s)
+    expect saved_figures(admin, id)[..2] == [some(last), some(1)]
+    expect tab.texts(css("tbody td"))[..4] == ["Alder", "{last}", "Birch", "1"]
+    expect not tab.has_text(css("body"), "Someone has just changed")
+  })
+}
