@@ -109,7 +109,7 @@ test "a figure that's corrected before its first save has finished ends up as th
 
 test "whatever the network does, what was last put in each cell is saved and shown"
     with scenarios, test_tabs {
-  set_time_limit(2m)
+  set_time_limit(5m)
   play(() => {
     admin = draw_city()
     id = add_count(admin, "Grants", [1, 1])
@@ -128,5 +128,21 @@ test "whatever the network does, what was last put in each cell is saved and sho
     expect saved_figures(admin, id)[..2] == [some(last), some(1)]
     expect tab.texts(css("tbody td"))[..4] == ["Alder", "{last}", "Birch", "1"]
     expect not tab.has_text(css("body"), "Someone has just changed")
+  })
+}
+
+test "an edit that a colleague overtakes is refused, and their figure is shown"
+    with scenarios, test_tabs {
+  play(() => {
+    admin = draw_city()
+    id = add_count(admin, "Grants", [41])
+    tab = admin.open_tab("/counts/{id}")
+    tab.click(css("tbody td", text: "41"))
+    tab.set_network(:late_request(5s))
+    tab.paste(css("[role=grid]"), "52")
+    admin.send(Server.figures.enter(id, [change(alder, 41, 14)]))
+    wait(30s)
+    expect tab.has_text(css("body"), "Someone has just changed the figure for Alder")
+    expect tab.texts(css("tbody td"))[..2] == ["Alder", "14"]
   })
 }

@@ -42,29 +42,38 @@ view FiguresScreen(id: Text) at "/counts/{id}" in Layout {
   }
 }
 
+// The figure as it will be once these changes have been saved.
+fn after_saving(figure: Figure, changes: [FigureChange]) -> Figure {
+  latest = changes.last_where(it => it.neighborhood_id == figure.neighborhood_id) else return figure
+  Figure { ..figure, people: latest.now }
+}
+
 view FigureGrid(count_id: Text, figures: List<Figure>) {
+  // An edit shows at once, so that the next one is made over it and not over the saved figure.
+  live unsaved = Server.figures.enter.pending
+    .filter(call => call.args.count_id == count_id)
+    .flat_map(call => call.args.changes)
+  live rows = figures.map(figure => after_saving(figure, @unsaved))
   live columns = [
     data_table.column("name", "Neighborhood"),
     data_table.column("people", "People", width: 130),
   ]
   live table =
-    data_table.table(figures, figure => "{figure.neighborhood_id}", @columns, is_paged: false)
+    data_table.table(@rows, figure => "{figure.neighborhood_id}", @columns, is_paged: false)
   live cursor = grid.cursor(
     @table,
     can_edit: (figure, field) => field == "people" and not figure.is_locked,
     on.edit: save(value),
   )
 
-  action save(edits: List<grid.Edit<Figure>>) {
-    queue if running
-
+  fn save(edits: List<grid.Edit<Figure>>) {
     changes = edits.map(edited => FigureChange {
       neighborhood_id: edited.before.neighborhood_id,
       was: edited.before.people,
       now: edited.after.people,
     })
 
-    await Server.figures.enter(count_id, changes)
+    Server.figures.enter(count_id, changes)
   }
 
   // What's typed here mustn't be left behind on the device.
