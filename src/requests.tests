@@ -189,6 +189,21 @@ test "the form gives a total that's already public, for that count alone"
   })
 }
 
+test "a neighborhood that's removed while someone is choosing drops out of their area"
+    with scenarios, test_tabs {
+  play(() => {
+    ((admin, _), ann) = (open_desk(), joined("ann"))
+    tab = ann.open_tab("/ask")
+    tab.type("Count", "Grants")
+    tab.click("Whole city")
+    admin.send(Server.city.remove(Seen.of(admin.send(Server.city.overview()).neighborhoods[4])))
+    expect becomes_true(15s, () => tab.count(css(".tile")) == 4)
+    expect tab.is_visible("4 of 4 chosen")
+    tab.click("Send the request")
+    expect tab.is_visible("Alder, Birch, Cedar and Dale")
+  })
+}
+
 test "a request is made once, whatever the network does" with scenarios, test_tabs {
   play(() => {
     (_, ann) = (open_desk(), joined("ann"))
