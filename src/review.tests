@@ -1,4 +1,4 @@
-import calls { Edit }
+import calls { Edit, Seen }
 import test_tabs { BrowserTab, css }
 import server/scenarios { TestClient, anonymous, becomes_true }
 import ../share/map { Tile }
@@ -77,6 +77,25 @@ test "an analyst tries areas on the map, and offers a suggested one" with scenar
     tab.click("Offer this area")
     expect standing_of(bo, id).status == :offered(Set.of([birch, cedar]))
     expect tab.texts(css(".tile.added span")) == ["Cedar"]
+  })
+}
+
+test "whichever neighborhood is removed, what's offered is what the map shows as picked"
+    with scenarios, test_tabs {
+  play(() => {
+    ((admin, grants), bo, removed) = (open_desk(), joined("bo"), each(alder, cedar, dale, elm))
+    id = ask_for(bo, grants, [birch])
+    tab = admin.open_tab("/desk/{id}")
+    for name in ["Alder", "Cedar", "Dale"] { tab.click(css(".tile span", text: name)) }
+    places = admin.send(Server.city.overview()).neighborhoods
+    admin.send(Server.city.remove(Seen.of(places[removed - 1])))
+    expect becomes_true(15s, () => tab.count(css(".tile")) == 4)
+
+    offered = [alder, birch, cedar, dale].filter(it => it != removed)
+    people = offered.sum(it => [41, 3, 25, 0][it - 1])
+    expect tab.texts(css(".trial b")) == ["{people} people"]
+    tab.click("Offer this area")
+    expect standing_of(bo, id).status == :offered(Set.of(offered))
   })
 }
 
