@@ -7,6 +7,11 @@ pub fn names(area: Area, city: [Neighborhood]) -> List<Text> {
   city.filter(place => area.has(place.id)).map(place => Text(place.name))
 }
 
+// An admin may remove a neighborhood while someone has it picked.
+pub fn still_on_map(area: Area, city: [Neighborhood]) -> Area {
+  area.filter(id => city.any(place => place.id == id))
+}
+
 // Whether the first area has all of the second, and more.
 pub fn is_wider(wider: Area, area: Area) -> Bool {
   // The store's rule and the code both call this, so only this claim would notice a mistake in it.

@@ -2,7 +2,7 @@
 import router
 import text_search
 import widgets/combobox
-import ../../share/area { Area, toggled }
+import ../../share/area { Area, still_on_map, toggled }
 import ../../share/map { Neighborhood }
 import ../../src/account
 import ../../src/answers
@@ -19,7 +19,8 @@ view AskScreen() at "/ask" in Layout {
   live counts = await Server.counts.list()
   live answers = await Server.answers.list()
   var count_id = ""
-  var area = Set<Int>()
+  var picked = Set<Int>()
+  live area = still_on_map(@picked, @city.neighborhoods)
   live open_counts = @counts.filter(count => count.details.is_open)
   live published =
     @answers.first_where(answer => answer.count_id == @count_id and answer.area == @area)
@@ -45,7 +46,7 @@ view AskScreen() at "/ask" in Layout {
   <div class="workspace">
     <div class="card stack">
       <h2>"Where?"</h2>
-      <AreaField city={@city.neighborhoods} area={edit @area}/>
+      <AreaField city={@city.neighborhoods} area={@area} on.change={@picked = value}/>
     </div>
     <form class="card" on.submit={send(form)}>
       <h2>"What?"</h2>
@@ -82,29 +83,29 @@ view AskScreen() at "/ask" in Layout {
 }
 
 // Neighborhoods can be pressed on the map, or found by name.
-view AreaField(city: List<Neighborhood>, edit area: Area) {
+view AreaField(city: List<Neighborhood>, area: Area, on.change: Area) {
   var search = ""
   live options = city.map(place => combobox.Option { value: "{place.id}", label: place.name })
 
   <AreaPicker
     label="Choose neighborhoods"
     city={city}
-    area={@area}
-    on.pick={@area = toggled(@area, value)}
+    area={area}
+    on.pick={on.change(toggled(area, value))}
   />
   <combobox.MultiSelect
     aria-label="Neighborhoods"
     placeholder="Or type a name"
-    chosen={@options.filter(option => @area.any(id => option.value == "{id}"))}
+    chosen={@options.filter(option => area.any(id => option.value == "{id}"))}
     options={@options.filter(option => text_search.contains(option.label, @search))}
     on.search={@search = value}
-    on.change={@area = Set.of(value.filter_map(option => option.value.to_int()))}
+    on.change={on.change(Set.of(value.filter_map(option => option.value.to_int())))}
   />
   <div class="row">
-    <span class="muted" role="status">"{@area.size} of {city.size} chosen"</span>
-    <button class="ghost small end" on.click={@area = Set.of(city.map(place => place.id))}>
+    <span class="muted" role="status">"{area.size} of {city.size} chosen"</span>
+    <button class="ghost small end" on.click={on.change(Set.of(city.map(place => place.id)))}>
       "Whole city"
     </button>
-    <button class="ghost small" on.click={@area = Set()}>"Clear"</button>
+    <button class="ghost small" on.click={on.change(Set())}>"Clear"</button>
   </div>
 }

@@ -1,5 +1,5 @@
 // Where an analyst decides one request.
-import ../../share/area { toggled }
+import ../../share/area { still_on_map, toggled }
 import ../../src/city
 import ../../src/review
 import ./decision_card { DecisionCard }
@@ -18,7 +18,12 @@ view ReviewScreen(id: Text) at "/desk/{id}" in Layout {
 
   // What the analyst is thinking of adding to the area, and how that would fare.
   var picked = Set<Int>()
-  live added = if @is_open { @picked.difference(@standing.area) } else { Set() }
+  live added = if @is_open {
+    still_on_map(@picked, @city.neighborhoods).difference(@standing.area)
+  } else {
+    Set()
+  }
+
   live trial = Server.review.try_area(@review.count_id, @standing.area.union(@added))
   live on_map = if @added.is_empty() { @review.found } else { @trial }
 
