@@ -100,8 +100,9 @@ fn groups_left(x: Area, y: Area, z: Area, signs: Signs) -> (Area, Area)? {
     any id: Int { weight_of(x, y, z, signs, id) < 0 }
   }
 
+  // Most sums subtract someone, which is found soonest by starting with an area that's subtracted.
   (a, b, c) = signs
-  areas: [read Area; 3] = [x, y, z]
+  areas: [read Area; 3] = if c < 0 { [z, y, x] } else if b < 0 { [y, x, z] } else { [x, y, z] }
   var once = Set<Int>(), twice = Set<Int>()
   for at, area in areas {
     invariant every k in 0..at {
