@@ -2,7 +2,7 @@
 
 A city's data request desk. Journalists and residents pick a count and some neighborhoods on a map, and ask for the total. Analysts keep the confidential figure for each neighborhood. The desk blocks a total that's too small, or that would expose a small group if an earlier release were subtracted, and shows the analyst the sum that would do it. They release the total, refuse it, or offer a wider area, for which the desk has suggestions. Anyone can read, cite and download the released answers.
 
-[NOTES.md](NOTES.md) has the rules, and the open questions. Read the first of those before you trust this with real figures, since a check of pairs doesn't stop every subtraction.
+[NOTES.md](NOTES.md) has the rules, and the open questions. Read the first three of those before you trust this with real figures, since a check of pairs doesn't stop every subtraction.
 
 ## Trying it
 
@@ -17,7 +17,7 @@ Analysts can invite and disable requesters. Admins give roles, and can demote or
 
 **No change that the server can make breaks these,** and the store also checks them as it saves (src/state.stet). No change may skip the proof.
 - No total is released below the minimum, or within the minimum of another release of the same count whose area contains it or lies inside it. A release shows the minimum that it was checked against.
-- A released total is the sum of its area's figures, none of which is missing. The release, those figures and the count's title never change afterwards, and its neighborhoods stay on the map.
+- A released total is the sum of its area's figures, none of which is missing. The release, those figures and the count's title never change afterwards, and its neighborhoods stay on the map. Their names and the count's description can still be edited.
 - A neighborhood's id is never used again, and a count is never removed.
 - Only an analyst releases, refuses, offers, or changes a count, a figure or someone else's request. Only an admin changes the map or the minimum.
 - Nobody asks, withdraws or accepts in someone else's name, and a closed request stays as it is.
@@ -25,25 +25,27 @@ Analysts can invite and disable requesters. Admins give roles, and can demote or
 
 **What's published exposes no small group, alone or in pairs** (src/invariants.stet, src/exposure.stet, src/decisions.stet).
 - In every saved state, each release is still the sum of today's figures. Counting by those figures, its area has at least the minimum that it shows, and so does the gap between it and each earlier release of that count around it or inside it.
-- Nothing else is blocked. From a screen that's up to date, an open request whose area is on the map is released exactly when its figures are all in and it meets that rule. What's released is the area that was asked for, with the total that the analyst saw.
+- Nothing else is blocked. From a screen that's up to date, an open request whose area is on the map is released exactly when its figures are all in and it meets that rule. What's released is the area that was asked for, with the title and the total that the analyst saw.
 - An area is only offered if it could be released at that moment, or already has been.
-- An area is only assessed as safe to release if it passes the check, and no way to subtract among its total and two releases, taking each once, leaves a small group. Fetching a count's releases for that assessment is only tested.
+- An area is only assessed as safe to release if it passes the check, and no way to subtract among its total and two releases, taking each once, shows that a neighborhood is below the minimum. That says nothing of four or more totals. Fetching a count's releases for that assessment is only tested.
 
 **Requesters and visitors learn no figure, and so no warning** (src/privacy.stet).
 - Whatever the figures are, and whether or not they've been entered, each query and the spreadsheet give them the same reply or refusal. Asking, accepting and withdrawing do too, and save the same thing.
 - Entering figures changes nothing else. A release saves nothing about them but its total, and a refusal or an offer saves nothing about them.
 - Those same replies and refusals don't depend on anyone else's requests.
 
-That last group stops at the exports that src/privacy.stet lists. Those are all that a requester can call today, apart from joining, signing in and out, and passwords. It doesn't cover the mail, or how long a reply takes. Nor does it hide what follows from the released totals, or from an analyst's choice to refuse or offer. For any export, even a later one, the compiler checks that the saved figures can only be opened by the store's rules and by one function, which needs an analyst.
+That last group stops at the exports that src/privacy.stet lists. Those are all that a requester can call today, apart from joining, signing in and out, passwords, and Stet's own route for live updates. It doesn't cover the mail, or how long a reply takes. Nor does it hide what follows from the released totals, or from an analyst's choice to refuse or offer. For any export, even a later one, the compiler checks that the saved figures can only be opened by the store's rules and by one function, which needs an analyst.
 
-## What's checked at a start
+## What's checked as it runs
+The store refuses any change that opens a second request for the same total, or that takes someone past their day's limit of requests. Those two rules aren't proved.
+
 Rows that another build saved aren't covered by the proofs. So the server refuses to start on them unless each release adds up, passes the check by its own minimum, and has its neighborhoods on the map. The proofs go on from there.
 
 ## What's only tested
 - That each role is kept to its own exports, and that the whole server keeps the secrets above. src/access.tests plays scenes twice with different secrets, and compares every reply. The secrets include a figure's size, whether it's been entered, and whether an offered area is blocked by the time it's accepted.
 - That calls other than a release are accepted when they should be, and that a release answers everyone who is waiting. src/routes.tests compares the server with a plain desk on generated calls.
 - That a neighborhood stays on the map once it's been asked about or offered.
-- The rest of the analysts' advice: the other flags, the suggested areas, and which cautions are shown. src/three_way.tests works out the cautions that are due from the figures, and tries every way that three areas can overlap.
+- The rest of the analysts' advice: the other flags, the suggested areas, and which cautions are shown. src/three_way.tests works out the cautions that are due from the figures. For every way that three areas can overlap, it also compares them with what's true of every small city that has the same totals.
 - Two analysts at once, stale screens, lost replies, crashes, the mail, and all that the page shows.
 
 `stet test` runs the tests. With `--scripts` it also opens the built page in Chromium, and makes 300 releases on a full map, comparing each decision with a plain version of the rule.
