@@ -64,10 +64,14 @@ pub fn opens_no_total_twice(before: State, after: State) -> Bool {
 }
 
 pub fn limits_new_requests(before: State, after: State, now: Moment) -> Bool {
-  after.requests.all_new_values(before.requests, request => request.requester_id, id => {
-    theirs = after.requests.all_with_key(it => it.requester, id).values()
-    theirs.count(request => request.is_unattended(now)) <= most_unattended_requests
-  })
+  after.requests.all_new_values(
+    before.requests,
+    request => request.requester_id,
+    id => {
+      theirs = after.requests.all_with_key(it => it.requester, id).values()
+      theirs.count(request => request.is_unattended(now)) <= most_unattended_requests
+    },
+  )
 }
 
 pub fn keeps_closed_requests(before: State, after: State) -> Bool {
