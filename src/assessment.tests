@@ -94,3 +94,57 @@ test "the advice agrees with the rule, and a caution is always about a real smal
     }
   }
 }
+
+// ## Four or more totals
+
+// Releases each area in turn, which has to be safe, on a count that has no releases yet.
+fn after_safe_releases(people: [Int], areas: [List<Int>]) -> Ledger {
+  var ledger = ledger_of(people, [])
+  for ids in areas {
+    expect ledger.assess(Set.of(ids)).verdict is :clear
+    expect try_release(edit ledger, Set.of(ids))
+  }
+
+  ledger
+}
+
+// The neighborhoods of each caution, and how many people they have. Each number has to be exact.
+fn cautioned(ledger: Ledger, ids: [Int]) -> List<(List<Int>, Int)> {
+  found = ledger.assess(Set.of(ids))
+  expect found.verdict is :risky and found.more_cautions == 0
+  expect found.cautions.all(caution => caution.is_exact)
+  found.cautions.map(caution => (caution.area.keys().sorted(), caution.people))
+}
+
+test "four totals that point to one person get a caution, and a later one that adds nothing doesn't" {
+  var ledger = after_safe_releases([30, 30, 30, 1, 50], [[1], [2], [3]])
+  expect cautioned(ledger, [1, 2, 3, 4]) == [([4], 1)]
+  expect try_release(edit ledger, Set.of([1, 2, 3, 4]))
+  expect ledger.assess(Set.of([5])).verdict is :clear
+}
+
+test "a sum may leave just the minimum, but not less" {
+  _ = after_safe_releases([30, 30, 30, 4, 6], [[1], [2], [3], [1, 2, 3, 4, 5]])
+  ledger = after_safe_releases([30, 30, 30, 4, 5], [[1], [2], [3]])
+  expect cautioned(ledger, [1, 2, 3, 4, 5]) == [([4, 5], 9)]
+}
+
+test "a ceiling that's already below the minimum gets a caution when it falls further" {
+  var ledger = ledger_of([30, 30, 30, 4, 5, 20, 20, 20], [[1], [2], [3], [1, 2, 3, 4, 5]])
+  for id in 6..=8 {
+    expect ledger.assess(Set.of([id])).verdict is :clear
+    expect try_release(edit ledger, Set.of([id]))
+  }
+
+  expect cautioned(ledger, [4, 6, 7, 8]) == [([4], 4), ([5], 5)]
+}
+
+test "a ring of five totals counts one neighborhood twice" {
+  ledger = after_safe_releases([3, 20, 30, 40, 50], [[1, 2], [2, 3], [3, 4], [4, 5]])
+  expect cautioned(ledger, [1, 5]) == [([1], 3)]
+}
+
+test "a sum may take a total twice, and count a neighborhood three times" {
+  ledger = after_safe_releases([2, 20, 30, 40], [[1, 2, 3], [1, 2, 4], [1, 3, 4]])
+  expect cautioned(ledger, [2, 3, 4]) == [([1], 2)]
+}
