@@ -3,6 +3,7 @@
 import server/backend { Staff }
 import ../share/area { Area }
 import ./access
+import ./ceilings
 import ./disclosure { Figures, Total }
 import ./state { State }
 import ./three_way { Caution, Numbered }
@@ -51,6 +52,7 @@ pub fn Ledger.assess(self, area: Area) -> Assessment {
     disclosure.total_for(@figures, area) is some(wanted)
       and disclosure.is_safe(wanted, @released.map(earlier => earlier.total), @minimum)
       and three_way.is_harmless(wanted, @released, @minimum)
+      and ceilings.lowers_none(@released.map(earlier => earlier.total), wanted, @minimum)
   }
 
   total = disclosure.total_for(@figures, area) else return Assessment {

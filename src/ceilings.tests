@@ -1,0 +1,63 @@
+// Compares the cautions with a slow model of the ceilings, which tries sums and shares no code with
+// the search.
+import random
+import ../share/area { Area }
+import ./assessment { Ledger, drawn_area, ledger_of, try_release }
+
+// How often a sum of totals counts each of the neighborhoods 1 to 6.
+type Weights = List<Int>
+
+const ids = [1, 2, 3, 4, 5, 6]
+
+// Combines the sums so that none of them counts the neighborhood.
+fn leaving_out(sums: [Weights], id: Int) -> List<Weights> {
+  by = sums.first_where(sum => sum[id - 1] != 0) else return sums
+  sums.map(sum => ids.map(it => sum[it - 1] * by[id - 1] - by[it - 1] * sum[id - 1]))
+}
+
+// The ceilings that are below the minimum. The lowest comes from a sum that counts as few
+// neighborhoods as it can, so this tries leaving out each set of them.
+fn low_ceilings(ledger: Ledger, areas: [Area]) -> Map<Int, Int> {
+  var ceilings = Map<Int, Int>()
+  for mask in 0..128 by 2 {
+    var sums = areas.map(area => ids.map(id => Int(area.has(id))))
+    for id in drawn_area(u8(mask)) { sums = leaving_out(sums, id) }
+    for sum in sums + sums.map(it => it.map(weight => -weight)) {
+      if sum.any(weight => weight < 0) { continue }
+      value = ids.sum(id => sum[id - 1] * ledger.figures[id])
+      for id in ids.filter(it => value < sum[it - 1] * ledger.minimum) {
+        ceilings[id] = min(value / sum[id - 1], ceilings.get(id) else ledger.minimum)
+      }
+    }
+  }
+
+  ceilings
+}
+
+// The new ceiling of each neighborhood that's due a caution.
+fn lowered_by(ledger: Ledger, area: Area) -> Map<Int, Int> {
+  released = ledger.released.map(it => it.total.area)
+  before = low_ceilings(ledger, released)
+  low_ceilings(ledger, released + [area]).filter((id, ceiling) => before.get(id) != ceiling)
+}
+
+// Makes up a count, in which about half of the figures are below the minimum, and releases areas of
+// it at random. Each is checked before it's released.
+fn for_each_request(seed: u64, check: fn(Ledger, Area)) {
+  var rng = random.new(seed)
+  for _ in 0..20 {
+    var ledger = ledger_of(ids.map(_ => rng.below(if rng.below(2) == 0 { 10 } else { 60 })), [])
+    for _ in 0..12 {
+      area = drawn_area(u8(rng.below(128)))
+      check(ledger, area)
+      _ = try_release(edit ledger, area)
+    }
+  }
+}
+
+test "a total that lowers a ceiling to below the minimum is never called safe" (seed: u64) {
+  set_time_limit(2m)
+  for_each_request(seed, (ledger, area) => {
+    if ledger.assess(area).verdict is :clear { expect lowered_by(ledger, area).is_empty() }
+  })
+}
