@@ -3,6 +3,7 @@
 import big { Integer }
 import ./disclosure { Figures }
 import ./equations { Amounts, divide, Effort, Equations, gcd, Row }
+import ./evidence { Guess }
 
 // A neighborhood that no row is solved for has its real figure, or none if it's been `emptied`.
 // The rows then say how many people the rest have.
@@ -83,9 +84,6 @@ fn Search.scaled_people(self, id: Int) -> Integer {
 
   people
 }
-
-// Figures that a reader might suppose. They may be fractions, so each is multiplied by the scale.
-pub data Guess { scaled: Amounts, scale: Integer }
 
 // The figures that the search has come to.
 pub fn Search.guess(self) -> Guess {
