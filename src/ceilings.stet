@@ -1,15 +1,141 @@
 // A reader can add and subtract any whole multiples of a count's totals. If the sum counts no
 // neighborhood negatively, one that it counts k times has at most the sum divided by k. The lowest
 // such number is that neighborhood's ceiling.
-import ./disclosure { Total }
-import ./evidence { is_capped }
+import ./disclosure { Figures, Total }
+import ./equations { Amounts, Effort, Equations }
+import ./evidence { Guess, is_capped, Sum }
+import ./simplex { Search }
 
 // Whether each ceiling below the minimum that a reader would have with the new total is one that
 // they have without it.
 pub spec fn lowers_none(released: [Total], total: Total, minimum: Int) -> Bool {
-  every id: Int {
-    every most in 0..minimum {
-      if is_capped(released + [total], id, most) { is_capped(released, id, most) }
+  every id: Int { is_unharmed(released, released + [total], id, minimum) }
+}
+
+spec fn is_unharmed(before: [Total], after: [Total], id: Int, minimum: Int) -> Bool {
+  every most in 0..minimum {
+    if is_capped(after, id, most) { is_capped(before, id, most) }
+  }
+}
+
+// What a reader can tell from a count's releases. `low` has the ceilings that are below the
+// minimum.
+pub type Ceilings {
+  figures: Figures,
+  pub readonly released: List<Total>,
+  pub readonly minimum: Int,
+  equations: Equations,
+  low: Map<Int, Int>,
+}
+  claim every id, most in @low { is_capped(@released, id, most) }
+
+pub fn Ceilings.new(
+  figures: Figures,
+  released: [Total],
+  minimum: Int,
+  edit effort: Effort,
+) -> Ceilings {
+  claim if succeeds {
+    identical(result.released[..], released) and result.minimum == minimum
+  }
+
+  // The smallest areas go first, so that the sums are short.
+  var equations = Equations {}
+  for at in List.filled_by(released.size, it => it).sorted_by(it => released[it].area.size) {
+    equations.add(at, released[at].area, edit effort)
+  }
+
+  var search = Search(figures, equations), low = Map<Int, Int>()
+  for id in evidence.neighborhoods_in(released) {
+    invariant every it, most in low { is_capped(released, it, most) }
+
+    if figures[id] >= minimum { continue }
+    weights = search.raise(id, minimum, edit effort) else continue
+    sum = sum_for(released, equations.multiples_for(weights, edit effort))
+    low[id] = sum.ceiling_on(id)
+    prove evidence.caps(released, sum.multiples, id, low[id])
+  }
+
+  Ceilings { figures, released, minimum, equations, low }
+}
+
+// A neighborhood, and a sum that shows its new ceiling. The new total comes after the releases.
+pub data Lowered { id: Int, sum: Sum }
+
+// Finds each neighborhood whose ceiling the total would lower to below the minimum, or just the
+// first of them.
+pub fn Ceilings.lowered_by(
+  self,
+  total: Total,
+  is_one_enough: Bool,
+  edit effort: Effort,
+) -> List<Lowered> {
+  claim if succeeds and result.is_empty() { lowers_none(@released, total, @minimum) }
+
+  totals = @released + [total]
+  var equations = copy @equations
+  equations.add(@released.size, total.area, edit effort)
+  var search = Search(@figures, equations), found = List<Lowered>()
+  real = search.guess()
+  if not real.fits(totals) { panic("each total is the sum of its figures") }
+
+  ids = evidence.neighborhoods_in(totals)
+  for at, id in ids {
+    invariant if found.is_empty() {
+      every it in ids[..at] { is_unharmed(@released, totals, it, @minimum) }
     }
+
+    had = @low.get(id) else @minimum
+    if real.has_at_least(id, had) {
+      proof keeps_its_ceiling(@released, totals, real, id, had, @minimum)
+    } else if search.raise(id, had, edit effort) is some(weights) {
+      found.push(Lowered {
+        id,
+        sum: sum_for(totals, equations.multiples_for(weights, edit effort)),
+      })
+
+      if is_one_enough { return found }
+    } else {
+      guess = search.guess()
+      if not (guess.fits(totals) and guess.has_at_least(id, had)) { panic("the search is wrong") }
+      proof keeps_its_ceiling(@released, totals, guess, id, had, @minimum)
+    }
+  }
+
+  prove every id: Int { ids.has(id) or is_unharmed(@released, totals, id, @minimum) } by {
+    if not ids.has(id) { has_no_ceiling(@released, totals, id, @minimum) }
+  }
+
+  found
+}
+
+fn sum_for(totals: [Total], multiples: Amounts) -> Sum {
+  evidence.add_up(totals, multiples) else panic("the search is wrong")
+}
+
+proof fn keeps_its_ceiling(
+  released: [Total],
+  totals: [Total],
+  guess: Guess,
+  id: Int,
+  had: Int,
+  minimum: Int,
+) {
+  require guess.is_possible(totals)
+  require guess.scaled.get(id) is some(it) and it.value() >= guess.scale.value() * had
+  require had == minimum or is_capped(released, id, had)
+  claim is_unharmed(released, totals, id, minimum)
+
+  prove every most in 0..minimum { most >= had or not is_capped(totals, id, most) } by {
+    if most < had { evidence.no_sum_rules_out(guess, totals, id, most) }
+  }
+}
+
+proof fn has_no_ceiling(released: [Total], totals: [Total], id: Int, minimum: Int) {
+  require every total in totals { not total.area.has(id) }
+  claim is_unharmed(released, totals, id, minimum)
+
+  prove every multiples: Amounts { evidence.times_counted(totals, multiples, id) == 0 } by {
+    evidence.counts_only_what_totals_have(totals, multiples, id)
   }
 }

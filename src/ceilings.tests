@@ -61,3 +61,15 @@ test "a total that lowers a ceiling to below the minimum is never called safe" (
     if ledger.assess(area).verdict is :clear { expect lowered_by(ledger, area).is_empty() }
   })
 }
+
+test "the search finds just the ceilings that are lowered, and how low they are" (seed: u64) {
+  set_time_limit(2m)
+  for_each_request(seed, (ledger, area) => {
+    var effort = Effort { left: 1_000_000 }
+    released = ledger.released.map(it => it.total)
+    total = disclosure.total_for(ledger.figures, area) else panic("a figure is missing")
+    found =
+      Ceilings(ledger.figures, released, 10, edit effort).lowered_by(total, false, edit effort)
+    expect Map.of(found, it => (it.id, it.sum.ceiling_on(it.id))) == lowered_by(ledger, area)
+  })
+}
