@@ -3,10 +3,12 @@
 import server/backend { Staff }
 import ../share/area { Area }
 import ./access
-import ./ceilings
+import ./caution { Caution, Numbered }
+import ./ceilings { Ceilings }
 import ./disclosure { Figures, Total }
+import ./equations { Effort }
 import ./state { State }
-import ./three_way { Caution, Numbered }
+import ./three_way
 
 // All that a count's totals are judged against.
 pub data Ledger { figures: Figures, released: List<Numbered>, minimum: Int }
@@ -26,7 +28,8 @@ pub type Verdict = incomplete | published(Int) | too_few | too_close | risky | c
 pub data Clash { key number: Int, people: Int, rest: Area, people_in_rest: Int, is_inside: Bool }
 
 // `compared` is how many releases contain the area or lie inside it. `cautions` are for the
-// smallest groups that it would reveal, and `more_cautions` counts the rest.
+// smallest groups that it would reveal, and `more_cautions` counts the rest. If the search for
+// them `is_unfinished`, that's a caution too.
 pub data Assessment {
   area: Area,
   verdict: Verdict,
@@ -36,24 +39,74 @@ pub data Assessment {
   clashes: List<Clash> = [],
   cautions: List<Caution> = [],
   more_cautions: Int = 0,
+  is_unfinished: Bool = false,
 }
 
 const most_cautions_shown = 3
 
-pub fn Ledger.allows(self, total: Total) -> Bool {
-  disclosure.is_safe(total, @released.map(earlier => earlier.total), @minimum)
+// This comes to about three seconds, which is several times what the hardest total on a full map
+// has needed. A long page of such totals can use it up.
+pub fn effort_allowed() -> Effort { Effort { left: 50_000_000 } }
+
+fn Ledger.totals(self) -> List<Total> { @released.map(earlier => earlier.total) }
+
+pub fn Ledger.allows(self, total: Total) -> Bool { disclosure.is_safe(total, @totals(), @minimum) }
+
+// Whether neither a block nor a caution is due.
+spec fn Ledger.is_safe(self, area: Area) -> Bool {
+  disclosure.total_for(@figures, area) is some(wanted)
+    and disclosure.is_safe(wanted, @totals(), @minimum)
+    and three_way.is_harmless(wanted, @released, @minimum)
+    and ceilings.lowers_none(@totals(), wanted, @minimum)
 }
 
 pub fn Ledger.assess(self, area: Area) -> Assessment {
   claim result.people == disclosure.total_for(@figures, area)?.people
+  claim if result.verdict is :clear { @is_safe(area) }
 
-  // "Safe to release" is never shown where a block or a caution is due.
-  claim if result.verdict is :clear {
-    disclosure.total_for(@figures, area) is some(wanted)
-      and disclosure.is_safe(wanted, @released.map(earlier => earlier.total), @minimum)
-      and three_way.is_harmless(wanted, @released, @minimum)
-      and ceilings.lowers_none(@released.map(earlier => earlier.total), wanted, @minimum)
+  var effort = effort_allowed()
+  @assess_beside(@ceilings(edit effort), area, is_one_enough: false, edit effort)
+}
+
+// An assessment without its reasons.
+pub data Finding { verdict: Verdict, is_unfinished: Bool }
+
+// Judges each area as `assess` does. It's quicker, since it works out the count's ceilings once,
+// and stops at the first that an area lowers.
+pub fn Ledger.judge_each(self, areas: [Area], edit effort: Effort) -> List<Finding> {
+  claim result.size == areas.size
+  claim every at, finding in result {
+    if finding.verdict is :clear { @is_safe(areas[at]) }
   }
+
+  known = @ceilings(edit effort)
+  var findings = List<Finding>()
+  for area in areas {
+    found = @assess_beside(known, area, is_one_enough: true, edit effort)
+    findings.push(Finding { verdict: found.verdict, is_unfinished: found.is_unfinished })
+  }
+
+  findings
+}
+
+// Returns none if they're too hard to work out.
+fn Ledger.ceilings(self, edit effort: Effort) -> Ceilings? {
+  Ceilings(@figures, @totals(), @minimum, edit effort) catch _ { return none }
+}
+
+fn Ledger.assess_beside(
+  self,
+  known: Ceilings?,
+  area: Area,
+  is_one_enough: Bool,
+  edit effort: Effort,
+) -> Assessment {
+  proved require if known is some(it) {
+    identical(it.released, @totals()) and it.minimum == @minimum
+  }
+
+  claim result.people == disclosure.total_for(@figures, area)?.people
+  claim if result.verdict is :clear { @is_safe(area) }
 
   total = disclosure.total_for(@figures, area) else return Assessment {
     area,
@@ -66,16 +119,25 @@ pub fn Ledger.assess(self, area: Area) -> Assessment {
   }
 
   clashes = @released.filter_map(earlier => clash_between(total, earlier, @minimum))
-  cautions = if @allows(total) { three_way.cautions(total, @released, @minimum) } else { [] }
+  var cautions = List<Caution>(), is_unfinished = false
+  if @allows(total) {
+    lowered = (known?.lowered_by(total, is_one_enough, edit effort)) catch _ { none }
+    is_unfinished = lowered is none
+    cautions = three_way.cautions(total, @released, @minimum)
+    cautions = caution.with_lowered(cautions, lowered else [], total, @released)
+  }
+
+  has_caution = is_unfinished or not cautions.is_empty()
   shown = min(cautions.size, most_cautions_shown)
   Assessment {
     area,
-    verdict: verdict_for(total.people < @minimum, not clashes.is_empty(), not cautions.is_empty()),
+    verdict: verdict_for(total.people < @minimum, not clashes.is_empty(), has_caution),
     people: total.people,
     compared: @released.count(it => area.has_all(it.total.area) or it.total.area.has_all(area)),
     clashes,
     cautions: cautions[..shown],
     more_cautions: cautions.size - shown,
+    is_unfinished,
   }
 }
 

@@ -1,3 +1,5 @@
+import big
+
 // A ledger in which neighborhoods 1, 2 and so on have these figures, and the minimum is 10.
 pub fn ledger_of(people: [Int], released: [List<Int>]) -> Ledger {
   var ledger = Ledger { figures: Map(), released: [], minimum: 10 }
@@ -16,6 +18,24 @@ pub fn drawn_ledger(people: [u8; 6], masks: [u8]) -> Ledger {
   for mask in masks { _ = try_release(edit ledger, drawn_area(mask)) }
   ledger
 }
+
+// The cautions that are shown, and then those that are only counted.
+pub fn all_cautions(ledger: Ledger, area: Area) -> List<Caution> {
+  var effort = effort_allowed()
+  total = disclosure.total_for(ledger.figures, area) else panic("a figure is missing")
+  known = ledger.ceilings(edit effort) else panic("it's too hard")
+  lowered = known.lowered_by(total, is_one_enough: false, edit effort)
+  by_three = three_way.cautions(total, ledger.released, ledger.minimum)
+  all = caution.with_lowered(by_three, lowered, total, ledger.released)
+
+  found = ledger.assess(area)
+  expect found.cautions == all[..min(all.size, 3)]
+  expect found.cautions.size + found.more_cautions == all.size
+  all
+}
+
+// The multiples on so small a map fit in an Int.
+pub fn small(number: big.Integer) -> Int { number.to_int() else panic("it's too large") }
 
 // Returns false if the area is blocked.
 pub fn try_release(edit ledger: Ledger, area: Area) -> Bool {
@@ -87,10 +107,10 @@ test "the advice agrees with the rule, and a caution is always about a real smal
   expect (found.verdict is :clear | :risky) == ledger.allows(total)
   for caution in found.cautions {
     actual = disclosure.people_in(ledger.figures, caution.area)
-    sum = caution.terms.sum(term => term.sign * term.people)
-    expect actual <= caution.people < 10 and caution.people == sum / caution.times
+    sum = caution.terms.sum(term => small(term.multiple) * term.people)
+    expect actual <= caution.people < 10 and caution.people == sum / small(caution.times)
     if caution.is_exact {
-      expect caution.people == actual and sum == actual * caution.times
+      expect caution.people == actual and sum == actual * small(caution.times)
     }
   }
 }
@@ -147,4 +167,16 @@ test "a ring of five totals counts one neighborhood twice" {
 test "a sum may take a total twice, and count a neighborhood three times" {
   ledger = after_safe_releases([2, 20, 30, 40], [[1, 2, 3], [1, 2, 4], [1, 3, 4]])
   expect cautioned(ledger, [2, 3, 4]) == [([1], 2)]
+}
+
+test "however early the effort runs out, that's a caution, and a block is still a block" {
+  ledger = ledger_of([3, 20, 30, 40, 50], [[1, 2], [2, 3], [3, 4], [4, 5]])
+  areas = [Set.of([1]), Set.of([1, 5]), Set.of([1, 2, 3, 4])]
+  var effort = Effort { left: each(0..200) }
+  [blocked, revealing, harmless] =
+    ledger.judge_each(areas, edit effort) else panic("there are three")
+  expect blocked == Finding { verdict: :too_few, is_unfinished: false }
+  expect revealing.verdict is :risky
+  expect harmless.is_unfinished == (effort.left < 0)
+  expect harmless.verdict == if harmless.is_unfinished { :risky } else { :clear }
 }

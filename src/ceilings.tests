@@ -2,7 +2,9 @@
 // the search.
 import random
 import ../share/area { Area }
-import ./assessment { Ledger, drawn_area, ledger_of, try_release }
+import ./assessment { Ledger, all_cautions, drawn_area, ledger_of, small, try_release }
+import ./caution { Caution }
+import ./three_way
 
 // How often a sum of totals counts each of the neighborhoods 1 to 6.
 type Weights = List<Int>
@@ -71,5 +73,45 @@ test "the search finds just the ceilings that are lowered, and how low they are"
     found =
       Ceilings(ledger.figures, released, 10, edit effort).lowered_by(total, false, edit effort)
     expect Map.of(found, it => (it.id, it.sum.ceiling_on(it.id))) == lowered_by(ledger, area)
+  })
+}
+
+// Works the caution's sum out again, from the releases that it names and the real figures.
+fn check_sum(ledger: Ledger, area: Area, shown: Caution) {
+  var weights = ids.map(_ => 0)
+  for term in shown.terms {
+    counted = if term.number is some(n) { ledger.released[n - 1].total.area } else { area }
+    expect term.people == counted.keys().sum(id => ledger.figures[id]) and small(term.multiple) != 0
+    for id in counted { weights[id - 1] += small(term.multiple) }
+  }
+
+  (times, value) = (small(shown.times), shown.terms.sum(it => small(it.multiple) * it.people))
+  expect weights.all(weight => weight >= 0) and small(shown.terms[0].multiple) > 0
+  expect shown.area == Set.of(ids.filter(id => weights[id - 1] >= times))
+  expect shown.is_exact == weights.all(weight => weight == 0 or weight == times)
+
+  people = shown.area.keys().sum(id => ledger.figures[id])
+  expect people <= shown.people < ledger.minimum and shown.people == value / times
+  expect people == shown.people or not shown.is_exact
+}
+
+test "each lowered ceiling and each group that three totals reveal has a true caution" (seed: u64) {
+  set_time_limit(2m)
+  for_each_request(seed, (ledger, area) => {
+    var effort = assessment.effort_allowed()
+    found = ledger.assess(area)
+    expect ledger.judge_each([area], edit effort)[0].verdict == found.verdict
+    if found.verdict is not :clear | :risky { return }
+
+    total = disclosure.total_for(ledger.figures, area) else panic("a figure is missing")
+    (due, by_three) = (lowered_by(ledger, area), three_way.cautions(total, ledger.released, 10))
+    expect (found.verdict is :clear) == (due.is_empty() and by_three.is_empty())
+
+    all = all_cautions(ledger, area)
+    for shown in all { check_sum(ledger, area, shown) }
+    expect due.all((id, ceiling) => all.any(it => it.area.has(id) and it.people == ceiling))
+    expect by_three.all(was => all.any(it => it.area == was.area and it.people <= was.people))
+    expect all.all(one => all.count(it => it.area == one.area) == 1)
+    expect all.map(it => it.people) == all.map(it => it.people).sorted()
   })
 }

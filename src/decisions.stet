@@ -5,6 +5,7 @@ import ../share/area { Area, is_wider }
 import ../share/status { Reason, Standing }
 import ./access
 import ./assessment { Assessment, Ledger }
+import ./caution { Caution }
 import ./city
 import ./counts
 import ./exposure
@@ -13,7 +14,6 @@ import ./notices
 import ./publishing
 import ./request { Request }
 import ./state { State }
-import ./three_way { Caution }
 
 // What a release depends on. If a figure has been corrected since the analyst looked, they'd
 // otherwise publish a total that they've never seen, and the same goes for a new title or caution.
@@ -23,11 +23,12 @@ pub data Proposal {
   people: Int?,
   cautions: List<Caution> = [],
   more_cautions: Int = 0,
+  is_unfinished: Bool = false,
 }
 
 pub fn Proposal.new(standing: Standing, title: Str, found: Assessment) -> Proposal {
-  Assessment { people, cautions, more_cautions, .. } = found
-  Proposal { standing, title, people, cautions, more_cautions }
+  Assessment { people, cautions, more_cautions, is_unfinished, .. } = found
+  Proposal { standing, title, people, cautions, more_cautions, is_unfinished }
 }
 
 // Whether the request can still be decided, and the screen shows it as it is now.

@@ -8,13 +8,13 @@ import ../share/map { Neighborhood }
 import ../share/status { Stage, Status }
 import ./access
 import ./account
-import ./assessment { Ledger, Verdict }
+import ./assessment { Finding, Ledger, Verdict }
 import ./city
 import ./counts
 import ./request { Request }
 import ./state { State }
 
-// `verdict` is none for a request that's closed.
+// `verdict` is none for a request that's closed. `is_unfinished` is as in an Assessment.
 pub data Queued {
   key id: Text,
   title: Text,
@@ -23,6 +23,7 @@ pub data Queued {
   asked_at: Moment,
   status: Status,
   verdict: Verdict?,
+  is_unfinished: Bool,
 }
 
 pub Queued is fields.Fields
@@ -33,8 +34,9 @@ export query list(staff: Staff, db: State, stage: Stage, query: Query) -> Server
   var found = access.requests(staff, db, stage).filter(row => matches(db, places, row.1, words))
   if stage is :closed { found.reverse() }
   page = query.page_of(found)
+  findings = findings_for(staff, db, page.rows.filter(row => row.1.status.is_open()))
   ServerPage {
-    rows: page.rows.map(((id, request)) => queued(staff, db, id, request)),
+    rows: page.rows.map(((id, request)) => queued(db, id, request, findings.get(id))),
     total: page.total,
     query,
   }
@@ -48,7 +50,20 @@ fn matches(db: State, places: [Neighborhood], request: Request, words: [Text]) -
   words.all(word => text_search.contains(text, word))
 }
 
-fn queued(staff: Staff, db: State, id: Str, request: Request) -> Queued {
+// By the request's id. Each count's requests are judged together, and the page has one effort to
+// share, so that it opens however hard they are.
+fn findings_for(staff: Staff, db: State, requests: [(Text, Request)]) -> Map<Text, Finding> {
+  var findings = Map<Text, Finding>(), effort = assessment.effort_allowed()
+  for count_id in Set.of(requests.map(row => row.1.count_id)) {
+    rows = requests.filter(row => row.1.count_id == count_id)
+    judged = Ledger(staff, db, count_id).judge_each(rows.map(row => row.1.area), edit effort)
+    for at, (id, _) in rows { findings[id] = judged[at] }
+  }
+
+  findings
+}
+
+fn queued(db: State, id: Str, request: Request, finding: Finding?) -> Queued {
   Queued {
     id,
     title: counts.find(db, request.count_id).title,
@@ -56,10 +71,7 @@ fn queued(staff: Staff, db: State, id: Str, request: Request) -> Queued {
     requester: account.name_of(db, request.requester_id),
     asked_at: request.asked_at,
     status: request.status,
-    verdict: if request.status.is_open() {
-      Ledger(staff, db, request.count_id).assess(request.area).verdict
-    } else {
-      none
-    },
+    verdict: finding?.verdict,
+    is_unfinished: finding?.is_unfinished == true,
   }
 }

@@ -122,8 +122,55 @@ test "a caution says so when its sum only gives the most that a group can have"
     publish(admin, grants, [birch, cedar, dale], 28)
     publish(admin, grants, [dale, elm], 17)
     tab = review_of(admin, grants, [cedar, elm])
-    expect tab.has_text(css(".check.caution"), "reveals at most 3 people in Birch and Dale.")
-    expect tab.texts(css(".sum dd")) == ["28", "+ 17", "− 42", "3"]
+    cautions = tab.texts(css(".check.caution"))
+    expect cautions[0].contains(
+      "at most 1 person in Dale. This sum counts each of them at least twice."
+    )
+    expect cautions[1].contains("reveals at most 3 people in Birch and Dale.")
+    expect tab.texts(css(".sum dd")) == ["28", "+ 17", "− 42", "3", "28", "+ 17", "− 42", "3"]
+  })
+}
+
+test "four totals that point to one person get a caution on each screen, and can be released"
+    with scenarios, test_tabs {
+  play(() => {
+    admin = draw_city()
+    grants = add_count(admin, "Grants", [30, 30, 30, 1, 50])
+    for id in [alder, birch, cedar] { publish(admin, grants, [id], 30) }
+    tab = review_of(admin, grants, [alder, birch, cedar, dale])
+    expect admin.open_tab("/desk").texts(css("tbody .badge")) == ["Allowed, with a caution"]
+    expect tab.has_text(css(".check.caution"), "with 3 releases, it reveals 1 person in Dale.")
+    expect tab.texts(css(".sum dt"))
+      == ["This total", "Release 1", "Release 2", "Release 3", "Leaves"]
+    expect tab.texts(css(".sum dd")) == ["91", "− 30", "− 30", "− 30", "1"]
+
+    blocked = admin.open_tab("/desk/{ask_for(admin, grants, [alder, birch, dale])}")
+    expect blocked.texts(css(".suggestion b")) == ["Add Elm", "Add Cedar"]
+    expect blocked.texts(css(".suggestion .badge"))
+      == ["Safe to release", "Allowed, with a caution"]
+    blocked.click(css(".tile span", text: "Cedar"))
+    expect blocked.has_text(css(".offer .check.caution"), "with 3 releases, it reveals 1 person")
+
+    tab.click("Release the total")
+    tab.click("Publish it")
+    expect tab.is_visible("Published as release 4")
+    expect admin.send(Server.review.try_area(grants, Set.of([elm]))).verdict is :clear
+  })
+}
+
+test "a caution sets out its multiples" with scenarios, test_tabs {
+  play(() => {
+    admin = draw_city()
+    grants = add_count(admin, "Grants", [2, 20, 30, 40])
+    publish(admin, grants, [alder, birch, cedar], 52)
+    publish(admin, grants, [alder, birch, dale], 62)
+    publish(admin, grants, [alder, cedar, dale], 72)
+    tab = review_of(admin, grants, [birch, cedar, dale])
+    expect tab.has_text(
+      css(".check.caution"),
+      "2 people in Alder. This sum counts each of them 3 times.",
+    )
+    expect tab.texts(css(".sum dd")) == ["52", "+ 62", "+ 72", "− 2 × 90", "6"]
   })
 }
 

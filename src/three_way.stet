@@ -1,17 +1,9 @@
-// Looks for a small group that a new total would reveal together with two earlier ones. The brief
-// only blocks pairs, so what's found here is a caution for the analyst to weigh.
+// Looks for a small group that a new total would reveal together with two earlier ones. That gets
+// a caution even if it lowers no ceiling, since so short a sum is one that anyone might try.
+import big { Integer }
 import ../share/area { Area }
+import ./caution { Caution, Numbered, Term }
 import ./disclosure { Total }
-
-pub data Numbered { number: Int, total: Total }
-
-// One total in a sum. `number` is none for the new one, and `sign` is 1 or -1.
-pub data Term { number: Int?, sign: Int, people: Int }
-
-// Adding up the `terms`, and dividing by `times`, gives the `people` in `area`. A sum can count
-// each of them twice, as (A + B) + (B + C) - (A + C) does. One that counts some neighborhoods once
-// and others twice isn't exact, and gives the most people that there can be.
-pub data Caution { terms: List<Term>, times: Int, area: Area, people: Int, is_exact: Bool }
 
 type Signs = (Int, Int, Int)
 
@@ -53,9 +45,6 @@ pub fn cautions(total: Total, released: [Numbered], minimum: Int) -> List<Cautio
   found.values().sorted_by(caution => caution.rank())
 }
 
-// The lower this is, the more the sum gives away.
-fn Caution.rank(self) -> (Int, Bool) { (@people, not @is_exact) }
-
 fn combine(
   total: Total,
   first: Numbered,
@@ -77,14 +66,14 @@ fn combine(
   times = if sum < minimum and not once.is_empty() { 1 } else { 2 }
   if times == 2 and twice.is_empty() { return none }
   terms = [
-    Term { number: none, sign: a, people: total.people },
-    Term { number: first.number, sign: b, people: first.total.people },
-    Term { number: second.number, sign: c, people: second.total.people },
+    Term { number: none, multiple: Integer.from_int(a), people: total.people },
+    Term { number: first.number, multiple: Integer.from_int(b), people: first.total.people },
+    Term { number: second.number, multiple: Integer.from_int(c), people: second.total.people },
   ]
 
   Caution {
-    terms: terms.sorted_by(term => -term.sign),
-    times,
+    terms: terms.sorted_by(term => term.multiple.negative),
+    times: Integer.from_int(times),
     area: if times == 1 { once.union(twice) } else { copy twice },
     people: sum / times,
     is_exact: once.is_empty() or twice.is_empty(),

@@ -1,6 +1,6 @@
 // These work out which cautions are due from the figures, by trying sums. They share no code with
 // the search, which only looks at totals.
-import ./assessment { drawn_area, drawn_ledger, ledger_of, try_release }
+import ./assessment { all_cautions, drawn_area, drawn_ledger, ledger_of, small, try_release }
 import ./disclosure { Figures }
 
 // Each neighborhood that's left by taking each area so many times, and how often it's counted.
@@ -69,18 +69,19 @@ fn check_cautions(people: [u8; 6], masks: [u8]) {
       }
     }
 
-    given = found.cautions.map(group_of)
-    expect found.cautions.all(caution => due.get(group_of(caution)) == caution.people)
+    total = disclosure.total_for(ledger.figures, area) else panic("a figure is missing")
+    raised = cautions(total, ledger.released, ledger.minimum)
+    given = raised.map(group_of)
+    expect raised.all(caution => due.get(group_of(caution)) == caution.people)
     expect Set.of(given).size == given.size
-    expect found.cautions.map(it => it.people) == due.values().sorted()[..min(due.size, 3)]
-    expect given.size + found.more_cautions == due.size
-    expect (found.verdict is :clear) == due.is_empty()
+    expect raised.map(it => it.people) == due.values().sorted()
+    expect found.verdict is :risky or due.is_empty()
 
     // The analyst is shown the sum, so it has to name the right releases.
-    for caution in found.cautions {
+    for caution in raised {
       parts = caution.terms.map(term => {
-        number = term.number else return (term.sign, copy area)
-        (term.sign, copy ledger.released[number - 1].total.area)
+        number = term.number else return (small(term.multiple), copy area)
+        (small(term.multiple), copy ledger.released[number - 1].total.area)
       })
 
       weights = weights_from(ledger.figures, parts)
@@ -92,7 +93,7 @@ fn check_cautions(people: [u8; 6], masks: [u8]) {
 
 type FewMasks = List<u8> where it.size <= 8
 
-test "the cautions are for the three smallest groups that are due one" (
+test "there's a caution for each group that three totals reveal, with the smallest first" (
   people: [u8; 6],
   masks: FewMasks,
 ) {
@@ -175,8 +176,9 @@ test "the cautions name just the neighborhoods that three totals show to be belo
       if found.verdict is not :clear | :risky { continue }
 
       small = regions.filter(region => cities.all(city => city[region - 1] < ledger.minimum))
-      expect Set.of(found.cautions.flat_map(group_of)) == Set.of(small)
-      for caution in found.cautions {
+      all = all_cautions(ledger, areas[2])
+      expect Set.of(all.flat_map(group_of)) == Set.of(small)
+      for caution in all {
         expect cities.all(city => group_of(caution).sum(id => city[id - 1]) <= caution.people)
       }
 

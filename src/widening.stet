@@ -25,10 +25,11 @@ pub fn suggestions(ledger: Ledger, city: [Neighborhood], area: Area) -> List<Ass
   }
 
   areas.sort_by(wider => wider.size)
-  var found = areas.map(wider => ledger.assess(wider))
-  found.sort_by(it => it.verdict is :risky)
-  found.truncate(most_suggestions)
-  found
+  var effort = assessment.effort_allowed()
+  findings = ledger.judge_each(areas, edit effort)
+  var best = List.filled_by(areas.size, at => at).sorted_by(at => findings[at].verdict is :risky)
+  best.truncate(most_suggestions)
+  best.map(at => ledger.assess(areas[at]))
 }
 
 // The id of each neighborhood outside the area, and how far from it that is.

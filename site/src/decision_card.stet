@@ -2,6 +2,7 @@
 import calls
 import widgets/dialog
 import ../../share/status { Reason, Standing }
+import ../../src/assessment { Assessment }
 import ../../src/city { City }
 import ../../src/decisions
 import ../../src/review { Review }
@@ -19,13 +20,7 @@ pub view DecisionCard(review: Review, city: City) {
     skip if running
 
     question = "Publish {wording.people(@found.people else 0)}?"
-    warning = if @found.verdict is :risky {
-      "With two earlier releases, it reveals a small group. "
-    } else {
-      ""
-    }
-
-    detail = "{warning}Anyone will be able to read it, and it can't be taken back."
+    detail = "{warnings(@found)}Anyone will be able to read it, and it can't be taken back."
     if await dialog.confirm(
       question,
       detail,
@@ -79,6 +74,16 @@ pub view DecisionCard(review: Review, city: City) {
       on.close={@is_refusing = false}
     />
   }
+}
+
+fn warnings(found: Assessment) -> Text {
+  var text = ""
+  if not found.cautions.is_empty() {
+    text.add("With earlier releases, it reveals a small group. ")
+  }
+
+  if found.is_unfinished { text.add("It couldn't be fully checked. ") }
+  text
 }
 
 view RefusalDialog(usual: Reason, on.refuse: Reason, on.close) {

@@ -1,9 +1,10 @@
 // What the checks found. Only the analysts' screens show this.
+import big { Integer }
 import icons { Icon }
 import ../../share/area { Area }
 import ../../src/assessment { Assessment, Clash, Verdict }
+import ../../src/caution { Caution, Term }
 import ../../src/city { City }
-import ../../src/three_way { Caution, Term }
 import ./wording
 
 pub view VerdictBadge(verdict: Verdict) {
@@ -53,6 +54,11 @@ view Checks(total: Int, found: Assessment, city: City) {
       "It reveals {found.more_cautions.with_noun("more small group", "more small groups")}. Those above are the smallest."
     </Check>
   }
+  if found.is_unfinished {
+    <Check tone={:caution}>
+      "The check against all of this count's releases together couldn't be finished, so it may reveal a small group."
+    </Check>
+  }
 }
 
 fn no_clashes(compared: Int, minimum: Int) -> Text {
@@ -66,11 +72,11 @@ fn no_clashes(compared: Int, minimum: Int) -> Text {
 view ClashCheck(clash: Clash, total: Int, city: City) {
   live earlier = Term {
     number: clash.number,
-    sign: if clash.is_inside { -1 } else { 1 },
+    multiple: Integer.from_int(if clash.is_inside { -1 } else { 1 }),
     people: clash.people,
   }
 
-  live this = Term { number: none, sign: -@earlier.sign, people: total }
+  live this = Term { number: none, multiple: @earlier.multiple.neg(), people: total }
 
   <Check tone={:failed}>
     "Subtracting reveals {wording.people(clash.people_in_rest)} in {wording.all_of(clash.rest, city.neighborhoods)}."
@@ -80,13 +86,19 @@ view ClashCheck(clash: Clash, total: Int, city: City) {
 
 view CautionCheck(caution: Caution, city: City) {
   live how_many = "{if caution.is_exact { "" } else { "at most " }}{wording.people(caution.people)}"
+  live releases = (caution.terms.size - 1).with_noun("release", "releases")
+  live times = if caution.times.to_int() == 2 {
+    "twice"
+  } else {
+    "{with_commas(caution.times)} times"
+  }
 
   <Check tone={:caution}>
-    "With two releases together, it reveals {@how_many} in {wording.all_of(caution.area, city.neighborhoods)}."
-    if caution.times > 1 {
-      " This sum counts each of them twice."
+    "Together with {@releases}, it reveals {@how_many} in {wording.all_of(caution.area, city.neighborhoods)}."
+    if caution.times.to_int() != 1 {
+      " This sum counts each of them {if caution.is_exact { "" } else { "at least " }}{@times}."
     } else if not caution.is_exact {
-      " This sum counts some of them twice."
+      " This sum counts some of them more than once."
     }
     <Sum terms={caution.terms}/>
   </Check>
@@ -104,13 +116,32 @@ view Sum(terms: [Term]) {
         }
       </dt>
       <dd>
-        if term.sign < 0 { "− " } else if i > 0 { "+ " }
+        if term.multiple.negative { "− " } else if i > 0 { "+ " }
+        if term.multiple.abs().to_int() != 1 { "{with_commas(term.multiple.abs())} × " }
         {term.people.with_commas()}
       </dd>
     }
     <dt>"Leaves"</dt>
-    <dd>{terms.sum(term => term.sign * term.people).with_commas()}</dd>
+    <dd>{with_commas(value_of(terms))}</dd>
   </dl>
+}
+
+fn value_of(terms: [Term]) -> Integer {
+  var value = Integer.from_int(0)
+  for term in terms { value = value.add(term.multiple.mul_int(term.people)) }
+  value
+}
+
+// The number isn't negative.
+fn with_commas(number: Integer) -> Text {
+  digits = number.decimal()
+  var text = ""
+  for at in 0..digits.size {
+    if at > 0 and (digits.size - at) % 3 == 0 { text.add(",") }
+    text.push(digits[at])
+  }
+
+  text
 }
 
 type Tone = passed | caution | failed
@@ -125,3 +156,6 @@ view Check(tone: Tone, children: view()) {
     <div>children()</div>
   </div>
 }
+
+expect with_commas(Integer.from_int(999)) == "999"
+expect with_commas(Integer.from_int(10).pow(21)) == "1,000,000,000,000,000,000,000"
