@@ -76,29 +76,30 @@ pub fn Ceilings.lowered_by(
   var equations = copy @equations
   equations.add(@released.size, total.area, edit effort)
   var search = Search(@figures, equations), found = List<Lowered>()
-  real = search.guess()
-  if not real.fits(totals) { panic("each total is the sum of its figures") }
+
+  // The search starts at the real figures, which settle most neighborhoods.
+  var guesses: List<Guess> = [search.guess()]
+  if not guesses[0].fits(totals) { panic("each total is the sum of its figures") }
 
   ids = evidence.neighborhoods_in(totals)
   for at, id in ids {
+    invariant every guess in guesses { guess.is_possible(totals) }
     invariant if found.is_empty() {
       every it in ids[..at] { is_unharmed(@released, totals, it, @minimum) }
     }
 
     had = @low.get(id) else @minimum
-    if real.has_at_least(id, had) {
-      proof keeps_its_ceiling(@released, totals, real, id, had, @minimum)
+    if guesses.first_where(guess => guess.has_at_least(id, had)) is some(guess) {
+      proof keeps_its_ceiling(@released, totals, guess, id, had, @minimum)
     } else if search.raise(id, had, edit effort) is some(weights) {
-      found.push(Lowered {
-        id,
-        sum: sum_for(totals, equations.multiples_for(weights, edit effort)),
-      })
-
+      sum = sum_for(totals, equations.multiples_for(weights, edit effort))
+      found.push(Lowered { id, sum })
       if is_one_enough { return found }
     } else {
       guess = search.guess()
       if not (guess.fits(totals) and guess.has_at_least(id, had)) { panic("the search is wrong") }
       proof keeps_its_ceiling(@released, totals, guess, id, had, @minimum)
+      guesses.push(guess)
     }
   }
 

@@ -1,6 +1,7 @@
 // Checks what the search comes up with, so that nothing has to take its word. A sum of the totals
 // shows that a neighborhood has a ceiling, and other figures that fit them show that it hasn't.
 import big { Integer }
+import ../share/area { Area }
 import ./disclosure { Total }
 import ./equations { Amounts }
 
@@ -46,52 +47,44 @@ pub fn add_up(totals: [Total], multiples: Amounts) -> Sum? {
       }
   }
 
-  var weights: Amounts = Map()
-  ids = neighborhoods_in(totals)
-  for at, id in ids {
-    invariant every it, weight in weights {
-      weight.value() > 0 and weight.value() == times_counted(totals, multiples, it)
-    }
-
-    invariant every it in ids[..at] { weights.has(it) or times_counted(totals, multiples, it) == 0 }
-
-    weight = weight_of(totals, multiples, id)
-    if weight.sign() < 0 { return none }
-    if weight.sign() > 0 { weights[id] = weight }
-  }
-
-  prove every id: Int { ids.has(id) or times_counted(totals, multiples, id) == 0 } by {
-    if not ids.has(id) { counts_only_what_totals_have(totals, multiples, id) }
-  }
-
-  var people = Integer.from_int(0)
+  var weights: Amounts = Map(), people = Integer.from_int(0)
   for at, total in totals {
     invariant people.value()
       == range_list(0, at).sum(it => amount_at(multiples, it) * totals[it].people)
+    invariant every id: Int {
+      amount_at(weights, id) == range_list(0, at)
+        .sum(it => if totals[it].area.has(id) { amount_at(multiples, it) } else { 0 })
+    }
 
-    if multiples.get(at) is some(multiple) { people = people.add(multiple.mul_int(total.people)) }
+    multiple = multiples.get(at) else continue
+    people = people.add(multiple.mul_int(total.people))
+    count_area(edit weights, total.area, multiple)
   }
 
-  Sum { multiples, weights, people }
+  if weights.any((_, weight) => weight.sign() < 0) { return none }
+  Sum { multiples, weights: weights.filter((_, weight) => weight.sign() > 0), people }
+}
+
+fn count_area(edit weights: Amounts, area: Area, multiple: Integer) {
+  claim every id: Int {
+    amount_at(weights, id)
+      == amount_at(old weights, id) + if area.has(id) { multiple.value() } else { 0 }
+  }
+
+  for id in area {
+    invariant every it: Int {
+      amount_at(weights, it)
+        == amount_at(old weights, it)
+          + if area.has(it) and not _rest.has(it) { multiple.value() } else { 0 }
+    }
+
+    weights[id] = if weights.get(id) is some(weight) { weight.add(multiple) } else { copy multiple }
+  }
 }
 
 pub proof fn counts_only_what_totals_have(totals: [Total], multiples: Amounts, id: Int) {
   require every total in totals { not total.area.has(id) }
   claim times_counted(totals, multiples, id) == 0
-}
-
-fn weight_of(totals: [Total], multiples: Amounts, id: Int) -> Integer {
-  claim result.value() == times_counted(totals, multiples, id)
-
-  var weight = Integer.from_int(0)
-  for at, total in totals {
-    invariant weight.value() == range_list(0, at)
-      .sum(it => if totals[it].area.has(id) { amount_at(multiples, it) } else { 0 })
-
-    if total.area.has(id) and multiples.get(at) is some(multiple) { weight = weight.add(multiple) }
-  }
-
-  weight
 }
 
 pub fn neighborhoods_in(totals: [Total]) -> List<Int> {
