@@ -1,5 +1,3 @@
-import big
-
 // A ledger in which neighborhoods 1, 2 and so on have these figures, and the minimum is 10.
 pub fn ledger_of(people: [Int], released: [List<Int>]) -> Ledger {
   var ledger = Ledger { figures: Map(), released: [], minimum: 10 }
@@ -34,8 +32,10 @@ pub fn all_cautions(ledger: Ledger, area: Area) -> List<Caution> {
   all
 }
 
-// The multiples on so small a map fit in an Int.
-pub fn small(number: big.Integer) -> Int { number.to_int() else panic("it's too large") }
+// The numbers on so small a map fit in an Int.
+pub fn small(digits: Str) -> Int { digits.to_int() else panic("it's too large") }
+
+pub fn multiple_of(term: caution.Term) -> Int { term.sign * small(term.multiple) }
 
 // Returns false if the area is blocked.
 pub fn try_release(edit ledger: Ledger, area: Area) -> Bool {
@@ -107,7 +107,7 @@ test "the advice agrees with the rule, and a caution is always about a real smal
   expect (found.verdict is :clear | :risky) == ledger.allows(total)
   for caution in found.cautions {
     actual = disclosure.people_in(ledger.figures, caution.area)
-    sum = caution.terms.sum(term => small(term.multiple) * term.people)
+    sum = caution.terms.sum(term => multiple_of(term) * term.people)
     expect actual <= caution.people < 10 and caution.people == sum / small(caution.times)
     if caution.is_exact {
       expect caution.people == actual and sum == actual * small(caution.times)

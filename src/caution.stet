@@ -7,13 +7,22 @@ import ./disclosure { Total }
 
 pub data Numbered { number: Int, total: Total }
 
-// One total in a sum. `number` is none for the new one, and `multiple` is negative to subtract it.
-pub data Term { number: Int?, multiple: Integer, people: Int }
+// A whole number that may not fit in an Int. It's written out, so that the page needn't load the
+// library for such numbers.
+pub type Digits = Text
 
-// Adding up the `terms`, and dividing by `times`, gives the `people` in `area`. A sum can count
-// each of them several times, as (A + B) + (B + C) - (A + C) does. One that counts neighborhoods
-// unevenly isn't exact, and gives the most people that there can be.
-pub data Caution { terms: List<Term>, times: Integer, area: Area, people: Int, is_exact: Bool }
+// One total in a sum, which is taken `multiple` times. `number` is none for the new one, and `sign`
+// is 1 or -1.
+pub data Term { number: Int?, sign: Int, multiple: Digits = "1", people: Int }
+
+// The `terms` add up to `leaves`, and dividing that by `times` gives the `people` in `area`. A sum
+// can count each of them several times, as (A + B) + (B + C) - (A + C) does. One that counts
+// neighborhoods unevenly isn't exact, and gives the most people that there can be.
+pub data Caution { terms: List<Term>, leaves: Digits, times: Digits, area: Area, people: Int, is_exact: Bool }
+
+fn Term.new(number: Int?, multiple: Integer, total: Total) -> Term {
+  Term { number, sign: multiple.sign(), multiple: multiple.abs().decimal(), people: total.people }
+}
 
 // The lower this is, the more the sum gives away.
 pub fn Caution.rank(self) -> (Int, Bool) { (@people, not @is_exact) }
@@ -21,17 +30,17 @@ pub fn Caution.rank(self) -> (Int, Bool) { (@people, not @is_exact) }
 // The ceiling is also one on all the neighborhoods together that the sum counts at least as often.
 fn Caution.new(lowered: Lowered, total: Total, released: [Numbered]) -> Caution {
   Lowered { id, sum } = lowered
-  var terms = List<Term>()
-  terms.push(Term { number: none, multiple: sum.multiples[released.size], people: total.people })
+  var terms: List<Term> = [Term(none, sum.multiples[released.size], total)]
   for at, earlier in released {
     multiple = sum.multiples.get(at) else continue
-    terms.push(Term { number: earlier.number, multiple, people: earlier.total.people })
+    terms.push(Term(earlier.number, multiple, earlier.total))
   }
 
   times = sum.weights[id]
   Caution {
-    terms: terms.sorted_by(term => term.multiple.negative),
-    times,
+    terms: terms.sorted_by(term => -term.sign),
+    leaves: sum.people.decimal(),
+    times: times.decimal(),
     area: Set.of(sum.weights.filter((_, weight) => weight.compare(times) >= 0).keys()),
     people: sum.ceiling_on(id),
     is_exact: sum.weights.all((_, weight) => weight == times),

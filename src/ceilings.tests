@@ -2,7 +2,7 @@
 // the search.
 import random
 import ../share/area { Area }
-import ./assessment { Ledger, all_cautions, drawn_area, ledger_of, small, try_release }
+import ./assessment { Ledger, all_cautions, drawn_area, ledger_of, multiple_of, small, try_release }
 import ./caution { Caution }
 import ./three_way
 
@@ -81,12 +81,13 @@ fn check_sum(ledger: Ledger, area: Area, shown: Caution) {
   var weights = ids.map(_ => 0)
   for term in shown.terms {
     counted = if term.number is some(n) { ledger.released[n - 1].total.area } else { area }
-    expect term.people == counted.keys().sum(id => ledger.figures[id]) and small(term.multiple) != 0
-    for id in counted { weights[id - 1] += small(term.multiple) }
+    expect term.people == counted.keys().sum(id => ledger.figures[id]) and small(term.multiple) > 0
+    for id in counted { weights[id - 1] += multiple_of(term) }
   }
 
-  (times, value) = (small(shown.times), shown.terms.sum(it => small(it.multiple) * it.people))
-  expect weights.all(weight => weight >= 0) and small(shown.terms[0].multiple) > 0
+  (times, value) = (small(shown.times), shown.terms.sum(it => multiple_of(it) * it.people))
+  expect weights.all(weight => weight >= 0) and shown.terms[0].sign == 1
+  expect small(shown.leaves) == value
   expect shown.area == Set.of(ids.filter(id => weights[id - 1] >= times))
   expect shown.is_exact == weights.all(weight => weight == 0 or weight == times)
 

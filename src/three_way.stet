@@ -1,6 +1,5 @@
 // Looks for a small group that a new total would reveal together with two earlier ones. That gets
 // a caution even if it lowers no ceiling, since so short a sum is one that anyone might try.
-import big { Integer }
 import ../share/area { Area }
 import ./caution { Caution, Numbered, Term }
 import ./disclosure { Total }
@@ -66,14 +65,15 @@ fn combine(
   times = if sum < minimum and not once.is_empty() { 1 } else { 2 }
   if times == 2 and twice.is_empty() { return none }
   terms = [
-    Term { number: none, multiple: Integer.from_int(a), people: total.people },
-    Term { number: first.number, multiple: Integer.from_int(b), people: first.total.people },
-    Term { number: second.number, multiple: Integer.from_int(c), people: second.total.people },
+    Term { number: none, sign: a, people: total.people },
+    Term { number: first.number, sign: b, people: first.total.people },
+    Term { number: second.number, sign: c, people: second.total.people },
   ]
 
   Caution {
-    terms: terms.sorted_by(term => term.multiple.negative),
-    times: Integer.from_int(times),
+    terms: terms.sorted_by(term => -term.sign),
+    leaves: "{sum}",
+    times: "{times}",
     area: if times == 1 { once.union(twice) } else { copy twice },
     people: sum / times,
     is_exact: once.is_empty() or twice.is_empty(),

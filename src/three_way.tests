@@ -1,6 +1,6 @@
 // These work out which cautions are due from the figures, by trying sums. They share no code with
 // the search, which only looks at totals.
-import ./assessment { all_cautions, drawn_area, drawn_ledger, ledger_of, small, try_release }
+import ./assessment { all_cautions, drawn_area, drawn_ledger, ledger_of, multiple_of, try_release }
 import ./disclosure { Figures }
 
 // Each neighborhood that's left by taking each area so many times, and how often it's counted.
@@ -80,8 +80,8 @@ fn check_cautions(people: [u8; 6], masks: [u8]) {
     // The analyst is shown the sum, so it has to name the right releases.
     for caution in raised {
       parts = caution.terms.map(term => {
-        number = term.number else return (small(term.multiple), copy area)
-        (small(term.multiple), copy ledger.released[number - 1].total.area)
+        number = term.number else return (multiple_of(term), copy area)
+        (multiple_of(term), copy ledger.released[number - 1].total.area)
       })
 
       weights = weights_from(ledger.figures, parts)

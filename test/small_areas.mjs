@@ -39,15 +39,16 @@ function checkCautions({ area, cautions, is_unfinished }) {
   for (const caution of cautions) {
     const weights = ids.map(() => 0n);
     let value = 0n;
-    for (const { number, multiple, people } of caution.terms) {
+    for (const { number, sign, multiple, people } of caution.terms) {
       const counted = number ? released[number - 1] : area;
       assert.equal(people, peopleIn(counted));
-      for (const id of counted) weights[id - 1] += BigInt(multiple);
-      value += BigInt(multiple) * BigInt(people);
+      for (const id of counted) weights[id - 1] += BigInt(sign) * BigInt(multiple);
+      value += BigInt(multiple) * BigInt(sign * people);
     }
     const times = BigInt(caution.times);
     assert(weights.every((weight) => weight >= 0n));
     assert(caution.area.every((id) => weights[id - 1] >= times));
+    assert.equal(BigInt(caution.leaves), value);
     assert.equal(BigInt(caution.people), value / times);
     assert(peopleIn(caution.area) <= caution.people && caution.people < minimum);
     if (caution.is_exact) assert.equal(peopleIn(caution.area), caution.people);

@@ -1,9 +1,8 @@
 // What the checks found. Only the analysts' screens show this.
-import big { Integer }
 import icons { Icon }
 import ../../share/area { Area }
 import ../../src/assessment { Assessment, Clash, Verdict }
-import ../../src/caution { Caution, Term }
+import ../../src/caution { Caution, Digits, Term }
 import ../../src/city { City }
 import ./wording
 
@@ -72,40 +71,39 @@ fn no_clashes(compared: Int, minimum: Int) -> Text {
 view ClashCheck(clash: Clash, total: Int, city: City) {
   live earlier = Term {
     number: clash.number,
-    multiple: Integer.from_int(if clash.is_inside { -1 } else { 1 }),
+    sign: if clash.is_inside { -1 } else { 1 },
     people: clash.people,
   }
 
-  live this = Term { number: none, multiple: @earlier.multiple.neg(), people: total }
+  live this = Term { number: none, sign: -@earlier.sign, people: total }
 
   <Check tone={:failed}>
     "Subtracting reveals {wording.people(clash.people_in_rest)} in {wording.all_of(clash.rest, city.neighborhoods)}."
-    <Sum terms={if clash.is_inside { [@this, @earlier] } else { [@earlier, @this] }}/>
+    <Sum
+      terms={if clash.is_inside { [@this, @earlier] } else { [@earlier, @this] }}
+      leaves="{clash.people_in_rest}"
+    />
   </Check>
 }
 
 view CautionCheck(caution: Caution, city: City) {
   live how_many = "{if caution.is_exact { "" } else { "at most " }}{wording.people(caution.people)}"
   live releases = (caution.terms.size - 1).with_noun("release", "releases")
-  live times = if caution.times.to_int() == 2 {
-    "twice"
-  } else {
-    "{with_commas(caution.times)} times"
-  }
+  live times = if caution.times == "2" { "twice" } else { "{with_commas(caution.times)} times" }
 
   <Check tone={:caution}>
     "Together with {@releases}, it reveals {@how_many} in {wording.all_of(caution.area, city.neighborhoods)}."
-    if caution.times.to_int() != 1 {
+    if caution.times != "1" {
       " This sum counts each of them {if caution.is_exact { "" } else { "at least " }}{@times}."
     } else if not caution.is_exact {
       " This sum counts some of them more than once."
     }
-    <Sum terms={caution.terms}/>
+    <Sum terms={caution.terms} leaves={caution.leaves}/>
   </Check>
 }
 
 // The arithmetic that a reader could do, set out as on paper. The first term is never subtracted.
-view Sum(terms: [Term]) {
+view Sum(terms: [Term], leaves: Digits) {
   <dl class="sum">
     for i, term in terms key i {
       <dt>
@@ -116,25 +114,17 @@ view Sum(terms: [Term]) {
         }
       </dt>
       <dd>
-        if term.multiple.negative { "− " } else if i > 0 { "+ " }
-        if term.multiple.abs().to_int() != 1 { "{with_commas(term.multiple.abs())} × " }
+        if term.sign < 0 { "− " } else if i > 0 { "+ " }
+        if term.multiple != "1" { "{with_commas(term.multiple)} × " }
         {term.people.with_commas()}
       </dd>
     }
     <dt>"Leaves"</dt>
-    <dd>{with_commas(value_of(terms))}</dd>
+    <dd>{with_commas(leaves)}</dd>
   </dl>
 }
 
-fn value_of(terms: [Term]) -> Integer {
-  var value = Integer.from_int(0)
-  for term in terms { value = value.add(term.multiple.mul_int(term.people)) }
-  value
-}
-
-// The number isn't negative.
-fn with_commas(number: Integer) -> Text {
-  digits = number.decimal()
+fn with_commas(digits: Str) -> Text {
   var text = ""
   for at in 0..digits.size {
     if at > 0 and (digits.size - at) % 3 == 0 { text.add(",") }
@@ -157,5 +147,5 @@ view Check(tone: Tone, children: view()) {
   </div>
 }
 
-expect with_commas(Integer.from_int(999)) == "999"
-expect with_commas(Integer.from_int(10).pow(21)) == "1,000,000,000,000,000,000,000"
+expect with_commas("999") == "999"
+expect with_commas("1000000000000000000000") == "1,000,000,000,000,000,000,000"
