@@ -1,10 +1,13 @@
 import test_tabs { css, open_tab }
-import server/scenarios { anonymous, becomes_true }
-import ./city { alder, birch, cedar, dale, elm }
-import ./decisions { publish }
+import server/scenarios { anonymous, becomes_true, kill, start }
+import ../share/map { Tile }
+import ./account { joined }
+import ./city { alder, birch, cedar, dale, draw_city, elm, rename_to }
+import ./counts { describe }
+import ./decisions { publish, releasing }
 import ./figures { add_count }
 import ./main { play }
-import ./requests { open_desk }
+import ./requests { ask_for, open_desk }
 
 test "a visitor finds the released totals by neighborhood or by name" with scenarios, test_tabs {
   play(() => {
@@ -47,5 +50,37 @@ test "anyone can download the answers as a spreadsheet" with scenarios {
     publish(admin, grants, [birch, alder], 44)
     lines = anonymous().get("/answers.csv").body.replace("\"", "").lines()
     expect lines.size == 2 and lines[1] == "1,Grants,Alder; Birch,44,2027-03-01"
+  })
+}
+
+test "an answer keeps its wording when its neighborhood is split, and after a restart"
+    with scenarios, test_tabs {
+  play(() => {
+    (admin, ann) = (draw_city(), joined("ann"))
+    rename_to(admin, alder, "Downtown")
+    grants = add_count(admin, "Grants", [44])
+    describe(admin, grants, "Homeowners who were paid.")
+    id = ask_for(ann, grants, [alder])
+    _ = admin.send(releasing(ann, id, 44))
+
+    rename_to(admin, alder, "Downtown East")
+    describe(admin, grants, "Everyone who applied.")
+    admin.send(Server.city.add(Tile { column: 0, row: 1 }, "Downtown West"))
+    if each(false, true) {
+      kill()
+      start([])
+    }
+
+    expect open_tab("/").texts(css(".with-map")) == ["Downtown"]
+    expect anonymous().get("/answers.csv").body.replace("\"", "").contains("1,Grants,Downtown,44,")
+    expect ann.open_tab("/requests").texts(css(".with-map")) == ["Downtown"]
+    expect ann.open_tab("/requests/{id}").texts(css("hgroup p")) == ["Downtown"]
+
+    tab = open_tab("/answers/1")
+    expect tab.is_visible("in Downtown (now called Downtown East)")
+    expect tab.is_visible("Homeowners who were paid.")
+    tab.click("Copy citation")
+    expect tab.copied()
+      == "Grants: 44 people in Downtown. City open data office, release 1, March 1, 2027."
   })
 }

@@ -20,6 +20,11 @@ pub fn draw_city() -> TestClient {
   admin
 }
 
+pub fn rename_to(admin: TestClient, id: Int, name: NeighborhoodName) {
+  was = admin.send(Server.city.overview()).neighborhoods.first_where(it => it.id == id)?.name
+  _ = admin.send(Server.city.rename(id, Edit.of(was else panic("it's not on the map"), name)))
+}
+
 test "two neighborhoods can't share a tile or a name" with scenarios {
   play(() => {
     admin = draw_city()

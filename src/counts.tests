@@ -1,6 +1,12 @@
-import server/scenarios { anonymous }
+import server/scenarios { TestClient, anonymous }
 import ./account { signed_in }
 import ./main { play }
+import ./figures
+
+pub fn describe(analyst: TestClient, id: Str, description: Description) {
+  was = copy analyst.send(Server.figures.sheet(id)).details
+  _ = analyst.send(Server.counts.update(id, Edit.of(was, CountDetails { ..was, description })))
+}
 
 test "anyone can list the counts, and no two have the same title" with scenarios {
   play(() => {

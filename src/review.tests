@@ -4,7 +4,7 @@ import server/scenarios { TestClient, anonymous, becomes_true }
 import ../share/map { Tile }
 import ./account { joined }
 import ./answers
-import ./city { alder, birch, cedar, dale, draw_city, elm }
+import ./city { alder, birch, cedar, dale, draw_city, elm, rename_to }
 import ./counts { CountDetails }
 import ./decisions { publish }
 import ./figures { add_count, change }
@@ -254,5 +254,22 @@ test "a total isn't published under a title that changed while the analyst was c
     expect becomes_true(15s, () => tab.texts(css("h1")) == ["Loans"])
     tab.click("Publish it")
     expect anonymous().send(Server.answers.list()).map(answer => answer.title) == []
+  })
+}
+
+test "a rename stops a release, which goes through with the new name after another look"
+    with scenarios, test_tabs {
+  play(() => {
+    ((admin, grants), (cy, _)) = (open_desk(), invited("cy", :analyst))
+    tab = review_of(cy, grants, [alder])
+    tab.click("Release the total")
+    rename_to(admin, alder, "Alder East")
+    expect becomes_true(15s, () => tab.has_text(css("hgroup"), "asks for Alder East"))
+    tab.click("Publish it")
+    expect anonymous().send(Server.answers.list()).size == 0
+
+    tab.click("Release the total")
+    tab.click("Publish it")
+    expect anonymous().open_tab("/answers/1").is_visible("in Alder East")
   })
 }
