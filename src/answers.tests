@@ -1,5 +1,6 @@
+import calls { Seen }
 import test_tabs { css, open_tab }
-import server/scenarios { anonymous, becomes_true, kill, start }
+import server/scenarios { TestClient, anonymous, becomes_true, kill, start }
 import ../share/map { Tile }
 import ./account { joined }
 import ./city { alder, birch, cedar, dale, draw_city, elm, rename_to }
@@ -82,5 +83,70 @@ test "an answer keeps its wording when its neighborhood is split, and after a re
     tab.click("Copy citation")
     expect tab.copied()
       == "Grants: 44 people in Downtown. City open data office, release 1, March 1, 2027."
+  })
+}
+
+// What can be done to the map or the count after a release. Fir is the one neighborhood that's
+// outside its area.
+type PlaceId = Int where 1 <= it <= 5
+type NewName = aspen | yew
+
+type Change =
+  | rename(PlaceId, NewName)
+  | move(PlaceId)
+  | add(NewName)
+  | remove_fir
+  | describe(NewName)
+
+type Changes = List<Change> where 1 <= it.size <= 4
+
+fn make(admin: TestClient, count_id: Str, change: Change) {
+  places = admin.send(Server.city.overview()).neighborhoods
+  match change {
+    :rename(id, name) => rename_to(admin, id, "{name.name} {id}")
+    :move(id) => admin.send(Server.city.move_to(id, Tile { column: id, row: 1 }))
+    :add(name) => admin.send(Server.city.add(Tile { column: Int(name), row: 2 }, name.name))
+    :remove_fir => if places.first_where(it => it.id == 6) is some(fir) {
+      admin.send(Server.city.remove(Seen.of(fir)))
+    }
+    :describe(words) => describe(admin, count_id, words.name)
+  }
+}
+
+// All that's said of release 1, to a visitor, to its requester and to an analyst.
+fn wording_everywhere(admin: TestClient, requester: TestClient, id: Str) -> List<List<Text>> {
+  (answer, own) = (open_tab("/answers/1"), requester.open_tab("/requests/{id}"))
+  review = admin.open_tab("/desk/{id}")
+  [
+    open_tab("/").texts(css("tbody tr")),
+    anonymous().get("/answers.csv").body.lines().map(line => Text(line)),
+    answer.texts(css("blockquote")) + answer.texts(css("p.muted")),
+    answer.texts(css(".tile.chosen")).sorted(),
+    requester.open_tab("/requests").texts(css(".with-map")),
+    own.texts(css("hgroup"))
+      + own.texts(css(".history p"))
+      + own.texts(css(".tile.chosen")).sorted(),
+    admin.open_tab("/desk?stage=closed&search=alder").texts(css(".with-map")),
+    review.texts(css("hgroup")) + review.texts(css(".history p")),
+  ]
+}
+
+test "whatever is edited afterwards, an answer reads the same wherever it's shown" (
+  changes: Changes,
+) with scenarios, test_tabs {
+  set_time_limit(5m)
+  play(() => {
+    ((admin, grants), ann) = (open_desk(), joined("ann"))
+    admin.send(Server.city.add(Tile { column: 5, row: 0 }, "Fir"))
+    id = ask_for(ann, grants, [alder, birch, cedar, dale, elm])
+    _ = admin.send(releasing(ann, id, 86))
+    was = wording_everywhere(admin, ann, id)
+    expect was.all(texts => not texts.is_empty())
+    for change in changes {
+      // as for a tile that's taken
+      make(admin, grants, change) catch e { expect e.kind is :invalid }
+    }
+
+    expect wording_everywhere(admin, ann, id) == was
   })
 }

@@ -3,8 +3,8 @@ import tasks
 import server/scenarios { TestClient, anonymous, kill, start }
 import ./account { joined }
 import ./answers
-import ./city { alder, birch, cedar, dale, elm }
-import ./counts { CountDetails }
+import ./city { alder, birch, cedar, dale, elm, rename_to }
+import ./counts { CountDetails, describe }
 import ./figures { add_count, change }
 import ./main { play }
 import ./people { invited }
@@ -131,6 +131,9 @@ type Meddling =
   | correct_figure
   | correct_other_figure
   | retitle
+  | redescribe
+  | rename
+  | rename_other
   | close_count
   | raise_minimum
   | widen
@@ -156,6 +159,9 @@ fn meddle(admin: TestClient, requester: TestClient, id: Str, how: Meddling) {
 
       _ = admin.send(Server.counts.update(count_id, Edit.of(details, edited)))
     }
+    :redescribe => describe(admin, count_id, "Everyone who applied.")
+    :rename => rename_to(admin, alder, "Alder East")
+    :rename_other => rename_to(admin, elm, "Elm East")
     :raise_minimum => { _ = admin.send(Server.city.set_minimum(Edit.of(10, 20))) }
     :widen => {
       offer_area(admin, requester, id, [alder, dale])
@@ -165,6 +171,12 @@ fn meddle(admin: TestClient, requester: TestClient, id: Str, how: Meddling) {
   }
 }
 
+// The count's description and the name of the first neighborhood, as they are now.
+fn words_now() -> (Text, Text) {
+  description = anonymous().send(Server.counts.list())[0].details.description
+  (description, anonymous().send(Server.city.overview()).neighborhoods[0].name)
+}
+
 test "whatever happens meanwhile, the answer that's published is the one that the analyst saw" (
   meddlings: Meddlings,
 ) with scenarios {
@@ -172,14 +184,15 @@ test "whatever happens meanwhile, the answer that's published is the one that th
   play(() => {
     ((admin, grants), ann) = (open_desk(), joined("ann"))
     id = ask_for(ann, grants, [alder])
-    seen = admin.send(Server.review.one(id))
+    (seen, words_seen) = (admin.send(Server.review.one(id)), words_now())
     for how in meddlings {
       meddle(admin, ann, id, how) catch e { expect e.kind is :invalid }  // as for a locked title
     }
 
     now = admin.send(Server.review.one(id))
     is_same_answer = (now.title, now.found.area, now.found.people)
-      == (seen.title, seen.found.area, seen.found.people)
+        == (seen.title, seen.found.area, seen.found.people)
+      and words_now() == words_seen
     number = admin.send(Server.decisions.release(Seen.of(seen.proposal))) catch e {
       expect e.code == "changed_elsewhere" and not is_same_answer
       return
@@ -188,6 +201,8 @@ test "whatever happens meanwhile, the answer that's published is the one that th
     answer = anonymous().send(Server.answers.one(number))
     expect (answer.title, answer.area, some(answer.people))
       == (seen.title, seen.found.area, seen.found.people)
+    expect answer.description == words_seen.0
+    expect anonymous().get("/answers.csv").body.replace("\"", "").contains(",{words_seen.1},41,")
   })
 }
 
