@@ -3,10 +3,6 @@ import ./map { Neighborhood }
 
 pub type Area = Set<Int>
 
-pub fn names(area: Area, city: [Neighborhood]) -> List<Text> {
-  city.filter(place => area.has(place.id)).map(place => Text(place.name))
-}
-
 // An admin may remove a neighborhood while someone has it picked.
 pub fn still_on_map(area: Area, city: [Neighborhood]) -> Area {
   area.filter(id => city.any(place => place.id == id))

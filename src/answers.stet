@@ -5,9 +5,10 @@ import time
 import server/backend { User }
 import server/http { Anyone }
 import server/sheets
-import ../share/area { Area, names }
-import ./city
+import ../share/area { Area }
+import ../share/naming { Naming }
 import ./release { Release }
+import ./snapshots
 import ./state { database, State }
 
 pub data Answer {
@@ -16,6 +17,7 @@ pub data Answer {
   title: Text,
   description: Text,
   area: Area,
+  naming: Naming,
   people: Int,
   minimum: Int,
   released_at: Moment,
@@ -27,14 +29,20 @@ fn shown(db: State, number: Int, release: Release) -> Answer {
     and result.count_id == release.count_id
     and result.area == release.total.area
   claim result.people == release.total.people and result.minimum == release.minimum
+  claim db.counts.row(release.count_id)?.title == result.title
+  claim db.snapshots.row(number) is some(kept)
+    and kept.wording.description == result.description
+    and kept.wording.naming == result.naming
 
+  wording = snapshots.of_release(db, number).wording
   count = db.counts.get(release.count_id) else panic("a count is never removed")
   Answer {
     number,
     count_id: release.count_id,
     title: count.title,
-    description: count.description,
+    description: wording.description,
     area: release.total.area,
+    naming: wording.naming,
     people: release.total.people,
     minimum: release.minimum,
     released_at: release.released_at,
@@ -61,9 +69,8 @@ pub fn download(_: Anyone, request: http.Request) -> http.Response {
 pub fn spreadsheet(db: State) -> http.Response {
   var sheet = csv.Writer.for_people(',', [:general, :words, :words])
   sheet.write_row(["Release", "Count", "Neighborhoods", "People", "Released (UTC)"])
-  places = city.neighborhoods(db)
   for answer in all(db) {
-    area = names(answer.area, places).join("; ")
+    area = answer.naming.names().join("; ")
     day = time.date(answer.released_at)
     sheet.write_row(["{answer.number}", answer.title, area, "{answer.people}", "{day}"])
   }

@@ -77,6 +77,12 @@ test "an answer keeps its wording when its neighborhood is split, and after a re
     expect ann.open_tab("/requests").texts(css(".with-map")) == ["Downtown"]
     expect ann.open_tab("/requests/{id}").texts(css("hgroup p")) == ["Downtown"]
 
+    asking = ann.open_tab("/ask")
+    asking.type("Count", "Grants")
+    asking.click(css(".tile", text: "Downtown East"))
+    expect asking.has_text(css(".alert"), "44 people in Downtown (now called Downtown East).")
+    expect admin.open_tab("/desk/{id}").texts(css(".description")) == ["Homeowners who were paid."]
+
     tab = open_tab("/answers/1")
     expect tab.is_visible("in Downtown (now called Downtown East)")
     expect tab.is_visible("Homeowners who were paid.")

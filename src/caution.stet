@@ -18,7 +18,14 @@ pub data Term { number: Int?, sign: Int, multiple: Digits = "1", people: Int }
 // The `terms` add up to `leaves`, and dividing that by `times` gives the `people` in `area`. A sum
 // can count each of them several times, as (A + B) + (B + C) - (A + C) does. One that counts
 // neighborhoods unevenly isn't exact, and gives the most people that there can be.
-pub data Caution { terms: List<Term>, leaves: Digits, times: Digits, area: Area, people: Int, is_exact: Bool }
+pub data Caution {
+  terms: List<Term>,
+  leaves: Digits,
+  times: Digits,
+  area: Area,
+  people: Int,
+  is_exact: Bool,
+}
 
 fn Term.new(number: Int?, multiple: Integer, total: Total) -> Term {
   Term { number, sign: multiple.sign(), multiple: multiple.abs().decimal(), people: total.people }

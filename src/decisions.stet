@@ -13,22 +13,29 @@ import ./invariants
 import ./notices
 import ./publishing
 import ./request { Request }
+import ./snapshots { Wording }
 import ./state { State }
 
 // What a release depends on. If a figure has been corrected since the analyst looked, they'd
-// otherwise publish a total that they've never seen, and the same goes for a new title or caution.
+// otherwise publish a total that they've never seen, and the same goes for new words or cautions.
 pub data Proposal {
   standing: Standing,
   title: Text,
+  wording: Wording,
   people: Int?,
   cautions: List<Caution> = [],
   more_cautions: Int = 0,
   is_unfinished: Bool = false,
 }
 
-pub fn Proposal.new(standing: Standing, title: Str, found: Assessment) -> Proposal {
+pub fn Proposal.new(
+  standing: Standing,
+  title: Str,
+  wording: Wording,
+  found: Assessment,
+) -> Proposal {
   Assessment { people, cautions, more_cautions, is_unfinished, .. } = found
-  Proposal { standing, title, people, cautions, more_cautions, is_unfinished }
+  Proposal { standing, title, wording, people, cautions, more_cautions, is_unfinished }
 }
 
 // Whether the request can still be decided, and the screen shows it as it is now.
@@ -40,6 +47,7 @@ spec fn is_up_to_date(staff: Staff, db: State, request: Request, seen: Proposal)
     and seen == Proposal(
       request.standing(seen.standing.id),
       count.title,
+      snapshots.wording_now(db, request.count_id, request.area),
       Ledger(staff, db, request.count_id).assess(request.area),
     )
 }
@@ -52,7 +60,7 @@ export mutation release(staff: Staff, edit db: State, edit tx: Tx, seen: Seen<Pr
     succeeds == exposure.is_publishable(old db, asked.count_id, asked.area)
   }
 
-  // What's released is what was asked for, with the title and the total that the analyst saw.
+  // What's released is what was asked for, with the words and the total that the analyst saw.
   claim if succeeds {
     (old db).requests.row(seen.value.standing.id) is some(asked)
       and db.releases.row(result) is some(made)
@@ -60,6 +68,7 @@ export mutation release(staff: Staff, edit db: State, edit tx: Tx, seen: Seen<Pr
       and made.total.area == asked.area
       and made.total.people == seen.value.people
       and db.counts.row(made.count_id)?.title == seen.value.title
+      and db.snapshots.row(result)?.wording == seen.value.wording
   }
 
   id = seen.value.standing.id
@@ -69,7 +78,8 @@ export mutation release(staff: Staff, edit db: State, edit tx: Tx, seen: Seen<Pr
   // If it's now blocked, that's more use to the analyst than hearing that something has changed.
   _ = publishing.checked_total(db, ledger.figures, request.count_id, request.area)
   title = counts.find(db, request.count_id).title
-  seen.check_unchanged(Proposal(request.standing(id), title, ledger.assess(request.area)))
+  wording = snapshots.wording_now(db, request.count_id, request.area)
+  seen.check_unchanged(Proposal(request.standing(id), title, wording, ledger.assess(request.area)))
   number = publishing.publish(edit db, tx, ledger.figures, request.count_id, request.area)
   answered =
     publishing.answer_requests(edit db.requests, tx, request.count_id, request.area, number)

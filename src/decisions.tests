@@ -14,9 +14,14 @@ import ./requests { ask_for, open_desk, standing_of }
 // The call that releases this request, from a screen that shows its total as `people`.
 pub fn releasing(requester: TestClient, id: Str, people: Int) -> ExportCall<Int> {
   asked = requester.send(Server.requests.one(id))
+  count = requester.send(Server.counts.list()).first_where(it => it.details.title == asked.title)
   Server.decisions.release(Seen.of(Proposal {
     standing: asked.standing,
     title: asked.title,
+    wording: Wording {
+      description: count?.details.description else panic("it's listed"),
+      naming: asked.naming,
+    },
     people,
   }))
 }

@@ -11,11 +11,13 @@ import server/config
 import server/earlier_pages
 import server/http
 import server/private_rows
+import server/rules
 import server/saved_state
 import ./access
 import ./people
 import ./privacy
 import ./routes
+import ./snapshots
 import ./state { database }
 
 // Apart from the rules, only access.figures can tell anything about the saved figures, and it needs
@@ -36,6 +38,7 @@ fn main() {
     // After a deploy, a returning visitor then downloads only what has changed in the scripts.
     earlier_pages.remember(edit page, database.upload_folder().path)
     people.add_first_admin()
+    database.change(rules.no_caller(), (db, _) => snapshots.save_missing(edit db))
 
     // Up to four cores serve requests. They share what's provided above, and each has its own
     // copy of anything that's created inside this call (stet doc SERVICE.cores).

@@ -8,6 +8,7 @@ import ./exposure
 import ./invariants
 import ./release { Release }
 import ./request { Request, Requests }
+import ./snapshots
 import ./state { State }
 
 // Returns the area's total if it may be released now. A change has the store to itself, so this
@@ -63,6 +64,7 @@ pub fn publish(edit db: State, tx: Tx, figures: Figures, count_id: Str, area: Ar
     analyst_id: tx.user_id,
   })
 
+  snapshots.save(edit db, number, count_id, area)
   number
 }
 

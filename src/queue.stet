@@ -3,8 +3,9 @@ import fields
 import text_search
 import extra/data_table { Query, ServerPage }
 import server/backend { Staff }
-import ../share/area { Area, names }
+import ../share/area { Area }
 import ../share/map { Neighborhood }
+import ../share/naming { Naming }
 import ../share/status { Stage, Status }
 import ./access
 import ./account
@@ -12,6 +13,7 @@ import ./assessment { Finding, Ledger, Verdict }
 import ./city
 import ./counts
 import ./request { Request }
+import ./snapshots
 import ./state { State }
 
 // `verdict` is none for a request that's closed. `is_unfinished` is as in an Assessment.
@@ -19,6 +21,7 @@ pub data Queued {
   key id: Text,
   title: Text,
   area: Area,
+  naming: Naming,
   requester: Text,
   asked_at: Moment,
   status: Status,
@@ -36,7 +39,7 @@ export query list(staff: Staff, db: State, stage: Stage, query: Query) -> Server
   page = query.page_of(found)
   findings = findings_for(staff, db, page.rows.filter(row => row.1.status.is_open()))
   ServerPage {
-    rows: page.rows.map(((id, request)) => queued(db, id, request, findings.get(id))),
+    rows: page.rows.map(((id, request)) => queued(db, places, id, request, findings.get(id))),
     total: page.total,
     query,
   }
@@ -45,8 +48,8 @@ export query list(staff: Staff, db: State, stage: Stage, query: Query) -> Server
 fn matches(db: State, places: [Neighborhood], request: Request, words: [Text]) -> Bool {
   if words.is_empty() { return true }
   title = counts.find(db, request.count_id).title
-  text =
-    "{title} {account.name_of(db, request.requester_id)} {names(request.area, places).join(" ")}"
+  names = snapshots.naming_for(db, places, request).names()
+  text = "{title} {account.name_of(db, request.requester_id)} {names.join(" ")}"
   words.all(word => text_search.contains(text, word))
 }
 
@@ -63,11 +66,18 @@ fn findings_for(staff: Staff, db: State, requests: [(Text, Request)]) -> Map<Tex
   findings
 }
 
-fn queued(db: State, id: Str, request: Request, finding: Finding?) -> Queued {
+fn queued(
+  db: State,
+  places: [Neighborhood],
+  id: Str,
+  request: Request,
+  finding: Finding?,
+) -> Queued {
   Queued {
     id,
     title: counts.find(db, request.count_id).title,
     area: request.area,
+    naming: snapshots.naming_for(db, places, request),
     requester: account.name_of(db, request.requester_id),
     asked_at: request.asked_at,
     status: request.status,

@@ -2,11 +2,14 @@
 import calls { Seen }
 import server/backend { Tx, User }
 import ../share/area { Area }
+import ../share/map { Neighborhood }
+import ../share/naming { Naming }
 import ../share/status { Standing, Update }
 import ./access
 import ./city
 import ./counts
 import ./request { most_unattended_requests, Request }
+import ./snapshots
 import ./state { State }
 
 pub type Purpose = request.Purpose
@@ -15,6 +18,7 @@ pub type Purpose = request.Purpose
 pub data OwnRequest {
   standing: Standing,
   title: Text,
+  naming: Naming,
   people: Int?,
   purpose: Text,
   asked_at: Moment,
@@ -24,10 +28,11 @@ pub data OwnRequest {
 // So that one person can't bury the desk.
 const most_open_requests = 10
 
-fn shown(db: State, id: Str, request: Request) -> OwnRequest {
+fn shown(db: State, places: [Neighborhood], id: Str, request: Request) -> OwnRequest {
   OwnRequest {
     standing: request.standing(id),
     title: counts.find(db, request.count_id).title,
+    naming: snapshots.naming_for(db, places, request),
     people: if request.status is :answered(number) {
       db.releases.get(number)?.total.people
     } else {
@@ -45,11 +50,12 @@ fn shown(db: State, id: Str, request: Request) -> OwnRequest {
 
 // The newest comes first.
 export query mine(user: User, db: State) -> List<OwnRequest> {
-  access.own_requests(db, user).reversed().map(((id, request)) => shown(db, id, request))
+  places = city.neighborhoods(db)
+  access.own_requests(db, user).reversed().map(((id, request)) => shown(db, places, id, request))
 }
 
 export query one(user: User, db: State, id: Text) -> OwnRequest {
-  shown(db, id, access.own_request(db, user, id))
+  shown(db, city.neighborhoods(db), id, access.own_request(db, user, id))
 }
 
 export mutation ask(

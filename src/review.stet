@@ -11,6 +11,7 @@ import ./decisions { Proposal }
 import ./disclosure
 import ./figures { Figure }
 import ./request { Request }
+import ./snapshots
 import ./state { State }
 import ./widening
 
@@ -33,10 +34,16 @@ export query one(staff: Staff, db: State, id: Text) -> Review {
   request = access.any_request(staff, db, id)
   ledger = Ledger(staff, db, request.count_id)
   title = counts.find(db, request.count_id).title
+  wording = if request.status is :answered(number) {
+    snapshots.of_release(db, number).wording
+  } else {
+    snapshots.wording_now(db, request.count_id, request.area)
+  }
+
   found = ledger.assess(request.area)
   needs_widening = request.status.is_open() and found.verdict is :too_few | :too_close | :risky
   Review {
-    proposal: Proposal(request.standing(id), title, found),
+    proposal: Proposal(request.standing(id), title, wording, found),
     count_id: request.count_id,
     title,
     requester: account.name_of(db, request.requester_id),

@@ -152,6 +152,11 @@ pub fn keeps_releases(before: State, after: State) -> Bool {
   after.releases.all_old_rows(before.releases, _ => false)
 }
 
+pub fn keeps_snapshots(before: State, after: State) -> Bool {
+  after.releases.all_changes(before.releases, (number, _, _) => after.snapshots.has(number))
+    and after.snapshots.all_old_rows(before.snapshots, _ => false)
+}
+
 // Otherwise two totals wouldn't subtract to the people between them, and the check would be wrong.
 pub fn keeps_published_figures(before: State, after: State, reader: Reader) -> Bool {
   after.figure_rows(reader).all_changes(before.figure_rows(reader), (count_id, _, _) => {

@@ -12,6 +12,7 @@ import ./release { Release, ReleaseIndexes }
 import ./request { Request, RequestIndexes }
 import ./roles { Role }
 import ./rules
+import ./snapshots { Snapshot }
 
 // A form shows the message that follows each `where`.
 pub type UserName = Text
@@ -46,6 +47,7 @@ pub type State {
   pub requests: store.Table<Text, Request, store.InMemory, RequestIndexes> = store.Table(),
   // By number, from 1.
   pub releases: store.Table<Int, Release, store.InMemory, ReleaseIndexes> = store.Table(),
+  pub snapshots: store.Table<Int, Snapshot> = store.Table(),  // by the release's number
 }
 
 pub State is store.Tables
@@ -133,6 +135,7 @@ pub State is saved_state.Stored {
       figures: _,
       requests: _,
       releases: _,
+      snapshots: _,
     } = after
 
     is_analyst = tx.role >= Role.analyst.rank()
@@ -209,6 +212,12 @@ pub State is saved_state.Stored {
 
     kept_releases = tx.keeps_rule("a release never changes", rules.keeps_releases(before, after))
     proved require kept_releases
+
+    kept_wording = tx.keeps_rule(
+      "a release is saved with its wording, which never changes",
+      rules.keeps_snapshots(before, after),
+    )
+    proved require kept_wording
 
     kept_minimum = tx.keeps_rule(
       "a release shows the minimum that it was checked against",

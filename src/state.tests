@@ -28,6 +28,11 @@ fn release_of(ids: [Int], people: Size) -> Release {
   Release { count_id: "grants", total, minimum: 10, released_at: Moment.epoch(), analyst_id: "ann" }
 }
 
+fn put_release(edit db: State, number: Int, release: Release) {
+  db.releases.put(number, release)
+  snapshots.save_missing(edit db)
+}
+
 fn place_at(column: Column) -> Place {
   Place { name: "Ward {column}", tile: Tile { column, row: 0 } }
 }
@@ -46,7 +51,7 @@ fn sample_state() -> State {
   db.counts.put("grants", Count { title: "Grants", description: "", is_open: true })
   db.counts.put("permits", Count { title: "Permits", description: "", is_open: true })
   db.put_figures("grants", figures_from([41, 3, 25, 17]))
-  db.releases.put(1, release_of([1], 41))
+  put_release(edit db, 1, release_of([1], 41))
   db.requests.put("waiting", request_by_bo(:waiting))
   db.requests.put("offered", request_by_bo(:offered(Set.of([1, 2]))))
   db.requests.put("refused", request_by_bo(:refused(:privacy)))
@@ -159,9 +164,9 @@ test "only an analyst releases, refuses or offers" {
   expect broken_rule(:requester, "bo", db => db.requests.put("waiting", decided))
     .contains("only an analyst")
   expect broken_rule(:analyst, db => db.requests.put("waiting", decided)) == ""
-  expect broken_rule(:requester, db => db.releases.put(2, release_of([3], 25)))
+  expect broken_rule(:requester, db => put_release(edit db, 2, release_of([3], 25)))
     .contains("only an analyst")
-  expect broken_rule(:analyst, db => db.releases.put(2, release_of([3], 25))) == ""
+  expect broken_rule(:analyst, db => put_release(edit db, 2, release_of([3], 25))) == ""
 }
 
 test "an offer is wider than what was asked for" {
@@ -172,12 +177,12 @@ test "an offer is wider than what was asked for" {
 test "a request is answered with the release for its own area" {
   expect broken_rule(:analyst, db => db.requests.put("waiting", request_by_bo(:answered(1)))) == ""
   expect broken_rule(:analyst, db => {
-    db.releases.put(2, release_of([3], 25))
+    put_release(edit db, 2, release_of([3], 25))
     db.requests.put("waiting", request_by_bo(:answered(2)))
   }).contains("its own area")
 
   expect broken_rule(:analyst, db => {
-    db.releases.put(2, Release { ..release_of([1], 41), count_id: "permits" })
+    put_release(edit db, 2, Release { ..release_of([1], 41), count_id: "permits" })
     db.requests.put("waiting", request_by_bo(:answered(2)))
   }).contains("its own area")
 
@@ -187,32 +192,40 @@ test "a request is answered with the release for its own area" {
 
 test "a release shows the minimum that it was checked against" {
   mislabeled = Release { ..release_of([3], 25), minimum: each(9, 11) }
-  expect broken_rule(:admin, db => db.releases.put(2, mislabeled)).contains("shows the minimum")
+  expect broken_rule(:admin, db => put_release(edit db, 2, mislabeled))
+    .contains("shows the minimum")
 }
 
 test "no release exposes a small group, alone or beside another" {
   unsafe = each(release_of([2], 3), release_of([1, 2], 44), release_of([1], 41))
-  expect broken_rule(:admin, db => db.releases.put(2, unsafe)).contains("exposes")
+  expect broken_rule(:admin, db => put_release(edit db, 2, unsafe)).contains("exposes")
   expect broken_rule(:admin, db => {
-    db.releases.put(2, release_of([3], 25))
-    db.releases.put(3, release_of([2, 3], 28))
+    put_release(edit db, 2, release_of([3], 25))
+    put_release(edit db, 3, release_of([2, 3], 28))
   }).contains("exposes")
 }
 
 test "a released total is the sum of its figures" {
   wrong = each(release_of([3], 26), release_of([3, 5], 25))
-  expect broken_rule(:admin, db => db.releases.put(2, wrong)).contains("sum of its figures")
+  expect broken_rule(:admin, db => put_release(edit db, 2, wrong)).contains("sum of its figures")
 }
 
 test "a release never changes, and nor do its figures or its title" {
   expect broken_rule(:admin, db => db.releases.remove(1)).contains("never changes")
-  expect broken_rule(:admin, db => db.releases.put(1, release_of([3], 25)))
+  expect broken_rule(:admin, db => put_release(edit db, 1, release_of([3], 25)))
     .contains("never changes")
   expect broken_rule(:admin, db => db.put_figures("grants", figures_from([40, 3])))
     .contains("a figure")
   expect broken_rule(:admin, db => db.put_figures("grants", figures_from([41, 4]))) == ""
   loans = Count { title: "Loans", description: "", is_open: true }
   expect broken_rule(:admin, db => db.counts.put("grants", loans)).contains("keeps its title")
+}
+
+test "a release is saved with its wording, which never changes" {
+  reworded = Snapshot { wording: snapshots.wording_now(sample_state(), "grants", Set.of([2])) }
+  expect broken_rule(:admin, db => db.snapshots.put(1, reworded)).contains("its wording")
+  expect broken_rule(:admin, db => db.snapshots.remove(1)).contains("its wording")
+  expect broken_rule(:admin, db => db.releases.put(2, release_of([3], 25))).contains("its wording")
 }
 
 test "a count is never removed" {
@@ -224,7 +237,7 @@ test "a neighborhood in a published total is on the map" {
   expect broken_rule(:admin, db => db.neighborhoods.remove(4)) == ""
   expect broken_rule(:admin, db => {
     db.neighborhoods.remove(4)
-    db.releases.put(2, release_of([3, 4], 42))
+    put_release(edit db, 2, release_of([3, 4], 42))
   }).contains("on the map")
 }
 
@@ -239,12 +252,15 @@ fn is_fit_to_start(make_edit: fn(edit State)) -> Bool {
 test "a start refuses a release that no longer adds up, or that shouldn't have been made" {
   expect not is_fit_to_start(db => db.put_figures("grants", figures_from([40, 3, 25, 17])))
   expect not is_fit_to_start(db => db.put_figures("grants", figures_from([])))
-  expect not is_fit_to_start(db => db.releases.put(2, release_of([2], 3)))
-  expect not is_fit_to_start(db => db.releases.put(2, release_of([1, 2], 44)))
-  expect not is_fit_to_start(db => db.releases.put(3, release_of([3], 25)))
+  expect not is_fit_to_start(db => put_release(edit db, 2, release_of([2], 3)))
+  expect not is_fit_to_start(db => put_release(edit db, 2, release_of([1, 2], 44)))
+  expect not is_fit_to_start(db => put_release(edit db, 3, release_of([3], 25)))
 }
 
 test "a start judges each release by its own minimum, whatever the office's is now" {
   expect is_fit_to_start(db => { db.minimum = 1_000 })
-  expect is_fit_to_start(db => db.releases.put(2, Release { ..release_of([1, 2], 44), minimum: 3 }))
+  expect is_fit_to_start(db => put_release(edit db, 2, Release {
+    ..release_of([1, 2], 44),
+    minimum: 3,
+  }))
 }

@@ -11,7 +11,7 @@ import ./wording
 view AnswerScreen(number: Int) at "/answers/{number}" in Layout {
   live answer = await Server.answers.one(number)
   live city = await Server.city.overview()
-  live names = wording.all_of(@answer.area, @city.neighborhoods)
+  live names = wording.in_full(@answer.naming)
   live day = locale.moment_date(@answer.released_at, :long)
   live citation = "{@answer.title}: {wording.people(@answer.people)} in {@names}. City open data office, release {number}, {@day}."
 
@@ -30,10 +30,12 @@ view AnswerScreen(number: Int) at "/answers/{number}" in Layout {
     <hgroup><h1>{@answer.title}</h1><p>"Release {number} · {@day}"</p></hgroup>
   </header>
   <div class="workspace panel-first">
-    <div class="card"><AreaMap city={@city.neighborhoods} area={@answer.area}/></div>
+    <div class="card">
+      <AreaMap city={@answer.naming.on_map(@city.neighborhoods)} area={@answer.area}/>
+    </div>
     <div class="card stack">
       <p class="big-number">{wording.people(@answer.people)}</p>
-      <p>"in {@names}"</p>
+      <p>"in {wording.with_new_names(@answer.naming, @city.neighborhoods)}"</p>
       if not @answer.description.is_blank() { <p class="muted">{@answer.description}</p> }
       <p class="muted">"Checked against a minimum of {wording.people(@answer.minimum)}."</p>
       <blockquote>{@citation}</blockquote>

@@ -64,6 +64,7 @@ data AnswerRow {
   number: Int,
   title: Text,
   names: Text,
+  summary: Text,
   people: Int,
   released_at: Moment,
   area: Area,
@@ -75,7 +76,8 @@ view AnswerTable(answers: List<Answer>, city: List<Neighborhood>) {
   live rows = answers.map(answer => AnswerRow {
     number: answer.number,
     title: answer.title,
-    names: wording.all_of(answer.area, city),
+    names: wording.in_full(answer.naming),
+    summary: wording.in_short(answer.naming),
     people: answer.people,
     released_at: answer.released_at,
     area: answer.area,
@@ -104,7 +106,7 @@ view AnswerTable(answers: List<Answer>, city: List<Neighborhood>) {
       match field {
         "title" => <a class="row-link" href="/answers/{row.number}">{row.title}</a>
         "names" => <span class="with-map">
-          <MiniMap city={city} area={row.area}/>{wording.summary(row.area, city)}
+          <MiniMap city={city} area={row.area}/>{row.summary}
         </span>
         "people" => <b class="total">{row.people.with_commas()}</b>
         else => <span class="muted">

@@ -69,7 +69,11 @@ view AskScreen() at "/ask" in Layout {
       if @published is some(answer) {
         <p class="alert success" role="status">
           <span>
-            "This total is already public: {wording.people(answer.people)}. "
+            "This total is already public: {wording.people(answer.people)}"
+            if answer.naming.on_map(@city.neighborhoods) != @city.neighborhoods {
+              " in {wording.with_new_names(answer.naming, @city.neighborhoods)}"
+            }
+            ". "
             <a href="/answers/{answer.number}">"See release {answer.number}"</a>
           </span>
         </p>

@@ -38,6 +38,8 @@ pub view DecisionCard(review: Review, city: City) {
       </p>
       if @standing.status.is_open() { <VerdictBadge verdict={@found.verdict}/> }
     </div>
+    description = review.proposal.wording.description
+    if not description.is_blank() { <p class="muted description">{description}</p> }
     if @standing.status.is_open() {
       <Findings found={@found} city={city}/>
       may_release = @found.verdict is :clear | :risky

@@ -72,7 +72,7 @@ view DeskScreen(
           "title" => <a class="row-link" href="/desk/{row.id}">{row.title}</a>
           "area" => <span class="with-map">
             <MiniMap city={@city.neighborhoods} area={row.area}/>
-            {wording.summary(row.area, @city.neighborhoods)}
+            {wording.in_short(row.naming)}
           </span>
           "requester" => <span>
             {row.requester} <small class="muted">

@@ -29,7 +29,7 @@ view MyRequestsScreen() at "/requests" in Layout {
         <h2>{request.title}</h2>
         <p class="with-map">
           <MiniMap city={@city.neighborhoods} area={area} added={request.standing.offered_extra()}/>
-          {wording.summary(area, @city.neighborhoods)}
+          {wording.in_short(request.naming)}
         </p>
         <div class="row">
           <StatusBadge status={status}/>
@@ -45,23 +45,24 @@ view RequestScreen(id: Text) at "/requests/{id}" in Layout {
   live request = await Server.requests.one(id)
   live city = await Server.city.overview()
   live standing = @request.standing
+  live places = @request.naming.on_map(@city.neighborhoods)
 
   <title>"Your request for {@request.title}"</title>
   <header>
     <hgroup>
-      <h1>{@request.title}</h1><p>{wording.all_of(@standing.area, @city.neighborhoods)}</p>
+      <h1>{@request.title}</h1><p>{wording.in_full(@request.naming)}</p>
     </hgroup>
     <StatusBadge status={@standing.status}/>
   </header>
   <div class="workspace panel-first">
     <div class="card">
-      <AreaMap city={@city.neighborhoods} area={@standing.area} added={@standing.offered_extra()}/>
+      <AreaMap city={@places} area={@standing.area} added={@standing.offered_extra()}/>
     </div>
     <div class="stack">
       <Outcome standing={@standing} people={@request.people} city={@city.neighborhoods}/>
       <div class="card stack">
         if not @request.purpose.is_blank() { <blockquote>{@request.purpose}</blockquote> }
-        <History updates={@request.updates} city={@city.neighborhoods}/>
+        <History updates={@request.updates} naming={@request.naming} city={@places}/>
       </div>
     </div>
   </div>

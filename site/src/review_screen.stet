@@ -14,6 +14,8 @@ view ReviewScreen(id: Text) at "/desk/{id}" in Layout {
   live review = await Server.review.one(id)
   live city = await Server.city.overview()
   live standing = @review.proposal.standing
+  live words = @review.proposal.wording
+  live places = @words.naming.on_map(@city.neighborhoods)
   live is_open = @standing.status.is_open()
 
   // What the analyst is thinking of adding to the area, and how that would fare.
@@ -31,7 +33,7 @@ view ReviewScreen(id: Text) at "/desk/{id}" in Layout {
   <header>
     <hgroup>
       <h1>{@review.title}</h1>
-      <p>"{@review.requester} asks for {wording.all_of(@standing.area, @city.neighborhoods)}"</p>
+      <p>"{@review.requester} asks for {wording.in_full(@words.naming)}"</p>
     </hgroup>
     <StatusBadge status={@standing.status}/>
   </header>
@@ -42,7 +44,7 @@ view ReviewScreen(id: Text) at "/desk/{id}" in Layout {
           <Confidential/><a class="end" href="/counts/{@review.count_id}">"Edit the figures"</a>
         </div>
         <ReviewMap
-          city={@city.neighborhoods}
+          city={@places}
           figures={@review.figures}
           area={@standing.area}
           added={if @added.is_empty() { @standing.offered_extra() } else { @added }}
@@ -55,7 +57,7 @@ view ReviewScreen(id: Text) at "/desk/{id}" in Layout {
       </div>
       <div class="card stack">
         if not @review.purpose.is_blank() { <blockquote>{@review.purpose}</blockquote> }
-        <History updates={@review.updates} city={@city.neighborhoods}/>
+        <History updates={@review.updates} naming={@words.naming} city={@places}/>
       </div>
     </div>
     <div class="stack">

@@ -1,6 +1,7 @@
 // How a request's status and its history are shown, to its requester and to analysts alike.
 import locale
 import ../../share/map { Neighborhood }
+import ../../share/naming { Naming }
 import ../../share/status { Status, Update }
 import ./wording
 
@@ -14,12 +15,13 @@ pub view StatusBadge(status: Status) {
   }
 }
 
-pub view History(updates: List<Update>, city: List<Neighborhood>) {
+// `naming` is for the area that the request has now.
+pub view History(updates: List<Update>, naming: Naming, city: List<Neighborhood>) {
   <ol class="history" aria-label="History">
     for i, update in updates key i {
       <li>
         <p>
-          {what_happened(update, if i > 0 { updates[i - 1].status } else { none }, city)}
+          {what_happened(update, if i > 0 { updates[i - 1].status } else { none }, naming, city)}
         </p>
         <small class="muted">
           {locale.date_time(update.at)}
@@ -30,8 +32,15 @@ pub view History(updates: List<Update>, city: List<Neighborhood>) {
   </ol>
 }
 
-fn what_happened(update: Update, previous: read Status?, city: [Neighborhood]) -> Text {
+fn what_happened(
+  update: Update,
+  previous: read Status?,
+  naming: Naming,
+  city: [Neighborhood],
+) -> Text {
   match update.status {
+    :waiting if previous is none and update.area.size == naming.places.size =>
+      "Asked for {wording.in_short(naming)}"
     :waiting if previous is none => "Asked for {wording.summary(update.area, city)}"
     :waiting => "Accepted the wider area"
     :offered(wider) => "Offered to add {wording.summary(wider.difference(update.area), city)}"

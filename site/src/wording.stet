@@ -1,20 +1,33 @@
 // Phrases that several screens use.
-import ../../share/area { Area, names }
+import ../../share/area { Area }
 import ../../share/map { Neighborhood }
+import ../../share/naming { Naming }
 
 pub fn people(number: Int) -> Text {
   if number == 1 { "1 person" } else { "{number.with_commas()} people" }
 }
 
 // Names every neighborhood, as in "Alder, Birch and Cedar".
-pub fn all_of(area: Area, city: [Neighborhood]) -> Text { listed(names(area, city)) }
+pub fn in_full(naming: Naming) -> Text { listed(naming.names()) }
 
 // The same, but short enough for a row of a list.
-pub fn summary(area: Area, city: [Neighborhood]) -> Text {
-  all = names(area, city)
+pub fn in_short(naming: Naming) -> Text {
+  all = naming.names()
   if all.size <= 4 { return listed(all) }
-  if all.size == city.size { return "The whole city" }
+  if naming.is_whole_city { return "The whole city" }
   "{all[..3].join(", ")} and {all.size - 3} more"
+}
+
+// These two go by today's names, so they aren't for an answer.
+pub fn all_of(area: Area, city: [Neighborhood]) -> Text { in_full(Naming(area, city)) }
+pub fn summary(area: Area, city: [Neighborhood]) -> Text { in_short(Naming(area, city)) }
+
+// Names every neighborhood of an answer, and says which have been renamed since.
+pub fn with_new_names(naming: Naming, city: [Neighborhood]) -> Text {
+  listed(naming.places.map(place => {
+    now = city.first_where(it => it.id == place.id)?.name else place.name
+    if now == place.name { "{place.name}" } else { "{place.name} (now called {now})" }
+  }))
 }
 
 fn listed(items: [Text]) -> Text {

@@ -1,0 +1,39 @@
+// The map and a count's description can be edited, so each release has a snapshot of how they were.
+import ../share/area { Area }
+import ../share/map { Neighborhood }
+import ../share/naming { Naming }
+import ./city
+import ./request { Request }
+import ./state { Description, State }
+
+pub data Wording { description: Description, naming: Naming }
+
+pub data Snapshot { wording: Wording }
+
+// What an answer would say if it were released now.
+pub fn wording_now(db: State, count_id: Str, area: Area) -> Wording {
+  count = db.counts.get(count_id) else panic("a count is never removed")
+  Wording { description: count.description, naming: Naming(area, city.neighborhoods(db)) }
+}
+
+pub fn save(edit db: State, number: Int, count_id: Str, area: Area) {
+  db.snapshots.insert(number, Snapshot { wording: wording_now(db, count_id, area) })
+}
+
+// An earlier build saved releases without snapshots. They get theirs as the server starts, before
+// anything can be edited.
+pub fn save_missing(edit db: State) {
+  for (number, release) in db.releases.all().to_list() {
+    if not db.snapshots.has(number) { save(edit db, number, release.count_id, release.total.area) }
+  }
+}
+
+pub fn of_release(db: State, number: Int) -> Snapshot {
+  db.snapshots.get(number) else panic("every release has a snapshot")
+}
+
+// A request goes by today's `places` until it's answered, and by its answer's names from then on.
+pub fn naming_for(db: State, places: [Neighborhood], request: Request) -> Naming {
+  :answered(number) = request.status else return Naming(request.area, places)
+  of_release(db, number).wording.naming
+}
