@@ -1,0 +1,27 @@
+#!/usr/bin/env node
+// Starts on data that was saved before releases had snapshots. That build released Downtown's 44
+// grants, and then added Harbor, which has 30.
+import assert from "node:assert/strict";
+import { execFileSync } from "node:child_process";
+import { fileURLToPath } from "node:url";
+import { withServer } from "./support/server.mjs";
+
+const saved = new URL("support/data_before_snapshots.tar.gz", import.meta.url);
+execFileSync("tar", ["-xzf", fileURLToPath(saved), "--no-same-owner"]);
+process.env.DATA = "data";
+
+async function checkAnswer(admin) {
+  const { people, description, naming } = await admin.call("answers/one", { number: 1 });
+  assert.deepEqual([people, description], [44, "Homeowners who were paid."]);
+  assert.deepEqual(naming.places, [{ id: 1, name: "Downtown" }]);
+}
+
+await withServer(async (admin) => {
+  const [{ id, details }] = await admin.call("counts/list", {});
+  const now = { ...details, description: "Everyone who applied." };
+  await admin.call("counts/update", { id, change: { was: details, now } });
+  await admin.call("city/rename", { id: 1, name: { was: "Downtown", now: "Downtown East" } });
+  await checkAnswer(admin);
+});
+
+await withServer(checkAnswer);
