@@ -273,3 +273,31 @@ test "a rename stops a release, which goes through with the new name after anoth
     expect anonymous().open_tab("/answers/1").is_visible("in Alder East")
   })
 }
+
+// ## A split neighborhood
+
+test "a neighborhood that was added after a count's first release gets a caution that names it"
+    with scenarios, test_tabs {
+  play(() => {
+    (admin, west) = (draw_city(), 6)
+    (grants, tenants) = (add_count(admin, "Grants", [44]), add_count(admin, "Tenants", [44]))
+    publish(admin, grants, [alder], 44)
+    admin.send(Server.city.add(Tile { column: 0, row: 1 }, "Downtown West"))
+    for id in [grants, tenants] {
+      admin.send(Server.figures.enter(id, [change(west, none, 43)]))
+    }
+
+    publish(admin, tenants, [alder], 44)
+    expect admin.send(Server.review.try_area(tenants, Set.of([west]))).verdict is :clear
+
+    tab = review_of(admin, grants, [west])
+    expect admin.open_tab("/desk").texts(css("tbody .badge")) == ["Allowed, with a caution"]
+    expect tab.texts(css(".check.caution")) == [
+      "Downtown West was added after this count's first release, so it may have been carved out of a released neighborhood.",
+    ]
+    tab.click("Release the total")
+    expect tab.has_text(css("dialog"), "may have been carved out")
+    tab.click("Publish it")
+    expect tab.is_visible("Published as release 3")
+  })
+}
