@@ -7,17 +7,27 @@ import ./caution { Caution, Numbered }
 import ./ceilings { Ceilings }
 import ./disclosure { Figures, Total }
 import ./equations { Effort }
+import ./snapshots
 import ./state { State }
 import ./three_way
 
-// All that a count's totals are judged against.
-pub data Ledger { figures: Figures, released: List<Numbered>, minimum: Int }
+// All that a count's totals are judged against. `last_original_id` is the newest neighborhood's as
+// of the count's first release, if it has had one.
+pub data Ledger {
+  figures: Figures,
+  released: List<Numbered>,
+  minimum: Int,
+  last_original_id: Int? = none,
+}
 
 pub fn Ledger.new(staff: Staff, db: State, count_id: Str) -> Ledger {
+  released = db.releases_of(count_id).map(row => Numbered { number: row.0, total: row.1.total })
   Ledger {
     figures: access.figures(staff, db, count_id),
-    released: db.releases_of(count_id).map(row => Numbered { number: row.0, total: row.1.total }),
+    released,
     minimum: db.minimum,
+    last_original_id: released.first()
+      .map(it => snapshots.of_release(db, it.number).last_neighborhood_id),
   }
 }
 
@@ -29,7 +39,8 @@ pub data Clash { key number: Int, people: Int, rest: Area, people_in_rest: Int, 
 
 // `compared` is how many releases contain the area or lie inside it. `cautions` are for the
 // smallest groups that it would reveal, and `more_cautions` counts the rest. If the search for
-// them `is_unfinished`, that's a caution too.
+// them `is_unfinished`, that's a caution too. So are neighborhoods that were `added_later` than the
+// count's first release, since they may have been carved out of released ones.
 pub data Assessment {
   area: Area,
   verdict: Verdict,
@@ -40,6 +51,7 @@ pub data Assessment {
   cautions: List<Caution> = [],
   more_cautions: Int = 0,
   is_unfinished: Bool = false,
+  added_later: Area = Set(),
 }
 
 const most_cautions_shown = 3
@@ -58,6 +70,9 @@ spec fn Ledger.is_safe(self, area: Area) -> Bool {
     and disclosure.is_safe(wanted, @totals(), @minimum)
     and three_way.is_harmless(wanted, @released, @minimum)
     and ceilings.lowers_none(@totals(), wanted, @minimum)
+    and if @last_original_id is some(last) {
+      every id in area { id <= last }
+    }
 }
 
 pub fn Ledger.assess(self, area: Area) -> Assessment {
@@ -119,15 +134,16 @@ fn Ledger.assess_beside(
   }
 
   clashes = @released.filter_map(earlier => clash_between(total, earlier, @minimum))
-  var cautions = List<Caution>(), is_unfinished = false
+  var cautions = List<Caution>(), is_unfinished = false, added_later = Set<Int>()
   if @allows(total) {
     lowered = (known?.lowered_by(total, is_one_enough, edit effort)) catch _ { none }
     is_unfinished = lowered is none
     cautions = three_way.cautions(total, @released, @minimum)
     cautions = caution.with_lowered(cautions, lowered else [], total, @released)
+    if @last_original_id is some(last) { added_later = area.filter(id => id > last) }
   }
 
-  has_caution = is_unfinished or not cautions.is_empty()
+  has_caution = not cautions.is_empty() or is_unfinished or not added_later.is_empty()
   shown = min(cautions.size, most_cautions_shown)
   Assessment {
     area,
@@ -138,6 +154,7 @@ fn Ledger.assess_beside(
     cautions: cautions[..shown],
     more_cautions: cautions.size - shown,
     is_unfinished,
+    added_later,
   }
 }
 

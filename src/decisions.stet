@@ -26,6 +26,7 @@ pub data Proposal {
   cautions: List<Caution> = [],
   more_cautions: Int = 0,
   is_unfinished: Bool = false,
+  added_later: Area = Set(),
 }
 
 pub fn Proposal.new(
@@ -34,8 +35,8 @@ pub fn Proposal.new(
   wording: Wording,
   found: Assessment,
 ) -> Proposal {
-  Assessment { people, cautions, more_cautions, is_unfinished, .. } = found
-  Proposal { standing, title, wording, people, cautions, more_cautions, is_unfinished }
+  Assessment { people, cautions, more_cautions, is_unfinished, added_later, .. } = found
+  Proposal { standing, title, wording, people, cautions, more_cautions, is_unfinished, added_later }
 }
 
 // Whether the request can still be decided, and the screen shows it as it is now.

@@ -8,7 +8,8 @@ import ./state { Description, State }
 
 pub data Wording { description: Description, naming: Naming }
 
-pub data Snapshot { wording: Wording }
+// Ids only go up, so a neighborhood with a higher one than `last_neighborhood_id` was added later.
+pub data Snapshot { wording: Wording, last_neighborhood_id: Int }
 
 // What an answer would say if it were released now.
 pub fn wording_now(db: State, count_id: Str, area: Area) -> Wording {
@@ -17,11 +18,12 @@ pub fn wording_now(db: State, count_id: Str, area: Area) -> Wording {
 }
 
 pub fn save(edit db: State, number: Int, count_id: Str, area: Area) {
-  db.snapshots.insert(number, Snapshot { wording: wording_now(db, count_id, area) })
+  wording = wording_now(db, count_id, area)
+  db.snapshots.insert(number, Snapshot { wording, last_neighborhood_id: db.last_neighborhood_id })
 }
 
 // An earlier build saved releases without snapshots. They get theirs as the server starts, before
-// anything can be edited.
+// anything can be edited, so all of that build's neighborhoods count as there from the start.
 pub fn save_missing(edit db: State) {
   for (number, release) in db.releases.all().to_list() {
     if not db.snapshots.has(number) { save(edit db, number, release.count_id, release.total.area) }

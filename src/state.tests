@@ -222,7 +222,11 @@ test "a release never changes, and nor do its figures or its title" {
 }
 
 test "a release is saved with its wording, which never changes" {
-  reworded = Snapshot { wording: snapshots.wording_now(sample_state(), "grants", Set.of([2])) }
+  reworded = Snapshot {
+    wording: snapshots.wording_now(sample_state(), "grants", Set.of([2])),
+    last_neighborhood_id: 6,
+  }
+
   expect broken_rule(:admin, db => db.snapshots.put(1, reworded)).contains("its wording")
   expect broken_rule(:admin, db => db.snapshots.remove(1)).contains("its wording")
   expect broken_rule(:admin, db => db.releases.put(2, release_of([3], 25))).contains("its wording")

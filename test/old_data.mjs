@@ -22,6 +22,15 @@ await withServer(async (admin) => {
   await admin.call("counts/update", { id, change: { was: details, now } });
   await admin.call("city/rename", { id: 1, name: { was: "Downtown", now: "Downtown East" } });
   await checkAnswer(admin);
+
+  await admin.call("city/add", { tile: { column: 2, row: 0 }, name: "Downtown West" });
+  const changes = [{ neighborhood_id: 3, was: null, now: 43 }];
+  await admin.call("figures/enter", { count_id: id, changes });
 });
 
-await withServer(checkAnswer);
+await withServer(async (admin) => {
+  await checkAnswer(admin);
+  const [{ id: count_id }] = await admin.call("counts/list", {});
+  assert.equal((await admin.call("review/try_area", { count_id, area: [2] })).verdict, "clear");
+  assert.deepEqual((await admin.call("review/try_area", { count_id, area: [2, 3] })).added_later, [3]);
+});

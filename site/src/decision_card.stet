@@ -84,6 +84,10 @@ fn warnings(found: Assessment) -> Text {
     text.add("With earlier releases, it reveals a small group. ")
   }
 
+  if not found.added_later.is_empty() {
+    text.add("Part of its area may have been carved out of a released one. ")
+  }
+
   if found.is_unfinished { text.add("It couldn't be fully checked. ") }
   text
 }

@@ -53,11 +53,20 @@ view Checks(total: Int, found: Assessment, city: City) {
       "It reveals {found.more_cautions.with_noun("more small group", "more small groups")}. Those above are the smallest."
     </Check>
   }
+  if not found.added_later.is_empty() {
+    <Check tone={:caution}>{carved_out(found.added_later, city)}</Check>
+  }
   if found.is_unfinished {
     <Check tone={:caution}>
       "The check against all of this count's releases together couldn't be finished, so it may reveal a small group."
     </Check>
   }
+}
+
+fn carved_out(added: Area, city: City) -> Text {
+  names = wording.all_of(added, city.neighborhoods)
+  (was, it) = if added.size == 1 { ("was", "it") } else { ("were", "each") }
+  "{names} {was} added after this count's first release, so {it} may have been carved out of a released neighborhood."
 }
 
 fn no_clashes(compared: Int, minimum: Int) -> Text {
