@@ -301,3 +301,17 @@ test "a neighborhood that was added after a count's first release gets a caution
     expect tab.is_visible("Published as release 3")
   })
 }
+
+// ## Two counts
+
+const not_compared = "Other counts weren't compared. If one counts some of the same people, subtracting its totals could reveal a small group."
+
+test "a total that's close to another count's is safe, and its review says what wasn't compared"
+    with scenarios, test_tabs {
+  play(() => {
+    admin = draw_city()
+    publish(admin, add_count(admin, "Grants", [30]), [alder], 30)
+    tab = review_of(admin, add_count(admin, "Grants, under 65", [29]), [alder])
+    expect tab.is_visible("Safe to release") and tab.is_visible(not_compared)
+  })
+}
