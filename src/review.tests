@@ -315,3 +315,25 @@ test "a total that's close to another count's is safe, and its review says what 
     expect tab.is_visible("Safe to release") and tab.is_visible(not_compared)
   })
 }
+
+test "every review says so, whatever its verdict, and after it's decided"
+    with scenarios, test_tabs {
+  play(() => {
+    (admin, grants) = open_desk()
+    admin.send(Server.figures.enter(grants, [change(dale, 0, none)]))
+    publish(admin, grants, [alder], 41)
+    publish(admin, grants, [cedar], 25)
+    (ids, badge) = each(
+      (Set.of([elm]), "Safe to release"),
+      (Set.of([alder, birch, cedar]), "Allowed, with a caution"),
+      (Set.of([birch]), "Blocked: too few"),
+      (Set.of([alder, birch]), "Blocked: too close to a release"),
+      (Set.of([dale]), "Figures missing"),
+    )
+    tab = review_of(admin, grants, ids.keys())
+    expect tab.is_visible(badge) and tab.is_visible(not_compared)
+    tab.click("Refuse")
+    tab.click("Refuse it")
+    expect tab.is_visible("This request is closed.") and tab.is_visible(not_compared)
+  })
+}
