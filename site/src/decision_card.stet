@@ -40,8 +40,11 @@ pub view DecisionCard(review: Review, city: City) {
     </div>
     description = review.proposal.wording.description
     if not description.is_blank() { <p class="muted description">{description}</p> }
+    if @standing.status.is_open() { <Findings found={@found} city={city}/> }
+    <small class="muted">
+      "Other counts weren't compared. If one counts some of the same people, subtracting its totals could reveal a small group."
+    </small>
     if @standing.status.is_open() {
-      <Findings found={@found} city={city}/>
       may_release = @found.verdict is :clear | :risky
       if may_release and review.would_block > 0 {
         <p class="alert warning">
