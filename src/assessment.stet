@@ -66,6 +66,8 @@ pub fn Ledger.allows(self, total: Total) -> Bool { disclosure.is_safe(total, @to
 
 // Whether neither a block nor a caution is due.
 spec fn Ledger.is_safe(self, area: Area) -> Bool {
+  opaque
+
   disclosure.total_for(@figures, area) is some(wanted)
     and disclosure.is_safe(wanted, @totals(), @minimum)
     and three_way.is_harmless(wanted, @released, @minimum)

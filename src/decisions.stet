@@ -8,6 +8,7 @@ import ./assessment { Assessment, Ledger }
 import ./caution { Caution }
 import ./city
 import ./counts
+import ./disclosure
 import ./exposure
 import ./invariants
 import ./notices
@@ -80,8 +81,16 @@ export mutation release(staff: Staff, edit db: State, edit tx: Tx, seen: Seen<Pr
   _ = publishing.checked_total(db, ledger.figures, request.count_id, request.area)
   title = counts.find(db, request.count_id).title
   wording = snapshots.wording_now(db, request.count_id, request.area)
-  seen.check_unchanged(Proposal(request.standing(id), title, wording, ledger.assess(request.area)))
+  proposal = Proposal(request.standing(id), title, wording, ledger.assess(request.area))
+  prove if db.requests.row(id) is some(asked) and is_up_to_date(staff, db, asked, seen.value) {
+    seen.value == proposal and every place in request.area { db.neighborhoods.has(place) }
+  }
+
+  seen.check_unchanged(proposal)
+  prove seen.value.wording == wording and seen.value.title == title
+  prove seen.value.people == disclosure.total_for(ledger.figures, request.area)?.people
   number = publishing.publish(edit db, tx, ledger.figures, request.count_id, request.area)
+  prove db.snapshots.row(number)?.wording == wording
   answered =
     publishing.answer_requests(edit db.requests, tx, request.count_id, request.area, number)
   notices.add_each(edit tx, answered)
