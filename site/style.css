@@ -89,8 +89,11 @@ td:has(> .with-map) { grid-column: 1 / -1; flex-basis: 100% }
 .check.failed > svg { color: var(--danger-ring) }
 .sum { display: grid; grid-template-columns: 1fr auto; gap: 0; margin: .5rem 0 0; padding: .5rem .75rem; border-radius: var(--radius); background: var(--muted); font-variant-numeric: tabular-nums }
 .sum > * { margin: 0; padding-block: .1rem; color: inherit; font-weight: 400 }
-.sum dd { text-align: right }
-.sum > :nth-last-child(-n + 2) { border-top: 1px solid var(--foreground); font-weight: 700 }
+.sum dd { text-align: right; overflow-wrap: anywhere }
+/* A sum can have a hundred releases, with multiples of twenty digits. */
+.sum { max-height: 20rem; overflow-y: auto }
+.sum dt { padding-right: .75rem; white-space: nowrap }
+.sum > :nth-last-child(-n + 2) { border-top: 1px solid var(--foreground); font-weight: 700; position: sticky; bottom: -.5rem; background: inherit }
 .suggestion { display: flex; justify-content: start; width: 100%; gap: .75rem; align-items: center; padding: .6rem .75rem; border: 1px solid var(--border); border-radius: var(--radius); text-align: start }
 .suggestion:hover { border-color: var(--offer) }
 .suggestion > span { display: grid; gap: .25rem }

@@ -81,7 +81,7 @@ view DeskScreen(
           </span>
           else => if row.verdict is some(verdict) {
             <VerdictBadge verdict={verdict}/>
-            if row.is_unfinished { " " <small class="muted">"Not fully checked"</small> }
+            if row.is_unfinished { <small class="muted">"Not fully checked"</small> }
           } else {
             <StatusBadge status={row.status}/>
           }
