@@ -96,6 +96,25 @@ test "of two totals that are safe alone and released at once, only one gets out"
   })
 }
 
+test "of two totals that reveal one person only together, and are released at once, one is stopped"
+    with scenarios {
+  play(() => {
+    ((admin, _), (cy, _)) = (open_desk(), invited("cy", :analyst))
+    tenants = add_count(admin, "Tenants", [30, 30, 30, 1])
+    for id in [alder, birch] { publish(admin, tenants, [id], 30) }
+    calls = [
+      releasing(admin, ask_for(admin, tenants, [cedar]), 30),
+      releasing(admin, ask_for(admin, tenants, [alder, birch, cedar, dale]), 91),
+    ]
+    analysts = [admin, cy]
+    simulate(only: [], () => {
+      replies = tasks.map_index(2, i => analysts[i].post_call(calls[i]))
+      expect replies.any(reply => reply.contains("changed_elsewhere"))
+      expect published().size == 3
+    })
+  })
+}
+
 test "a total is released once, even if the server crashes or its disk fails" with scenarios {
   play(() => {
     ((admin, grants), ann) = (open_desk(), joined("ann"))
