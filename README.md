@@ -1,8 +1,14 @@
 # Too Few to Publish
 
-A city's data request desk. Journalists and residents pick a count and some neighborhoods on a map, and ask for the total. Analysts keep the confidential figure for each neighborhood. The desk blocks a total that's too small, or that would expose a small group if an earlier release were subtracted, and shows the analyst the sum that would do it. They release the total, refuse it, or offer a wider area, for which the desk has suggestions. Anyone can read, cite and download the released answers.
+A city's data request desk. Journalists and residents pick a count and some neighborhoods on a map, and ask for the total. Analysts keep the confidential figure for each neighborhood. The desk blocks a total that's too small, or that would expose a small group if an earlier release were subtracted, and shows the analyst the sum that would do it. It cautions them if a total would do so together with any number of its count's releases. They release the total, refuse it, or offer a wider area, for which the desk has suggestions. Anyone can read, cite and download the released answers.
 
-[NOTES.md](NOTES.md) has the rules, and the open questions. Read the first three of those before you trust this with real figures, since a check of pairs doesn't stop every subtraction.
+[NOTES.md](NOTES.md) has the rules, and the open questions.
+
+## What "Safe to release" doesn't cover
+- **Other counts.** A total is only compared with its own count's releases. "Grants" at 30 and "Grants, under 65" at 29 are both safe, and point to one person. Every review says that other counts weren't compared.
+- **Moved boundaries.** The desk can't know where a boundary lay. It cautions a total that includes a neighborhood added after the count's first release, but doesn't notice a line that moves between two that were already there. A split that was made before the desk kept track gets no caution either.
+- **What a refusal hints at.** Someone who is refused for privacy, or offered a wider area, can guess that a small group is involved. If two neighborhoods are each refused and then released together as 18, each has exactly 9. The desk doesn't count refusals among what a reader knows.
+- **Reasoning that goes beyond such sums.** The check is of the ceiling that one sum of totals puts on a neighborhood. A reader may get further by using that people come in whole numbers, or what they know from elsewhere, or by working out the least that a neighborhood can have.
 
 ## Trying it
 
@@ -17,7 +23,8 @@ Analysts can invite and disable requesters. Admins give roles, and can demote or
 
 **No change that the server can make breaks these,** and the store also checks them as it saves (src/state.stet). No change may skip the proof.
 - No total is released below the minimum, or within the minimum of another release of the same count whose area contains it or lies inside it. A release shows the minimum that it was checked against.
-- A released total is the sum of its area's figures, none of which is missing. The release, those figures and the count's title never change afterwards, and its neighborhoods stay on the map. Their names and the count's description can still be edited.
+- A released total is the sum of its area's figures, none of which is missing. The release, those figures and the count's title never change afterwards, and its neighborhoods stay on the map.
+- A release is saved with a description and its neighborhoods' names, which never change afterwards. Those are what the server gives as its answer (src/answers.stet). That each screen shows them is only tested.
 - A neighborhood's id is never used again, and a count is never removed.
 - Only an analyst releases, refuses, offers, or changes a count, a figure or someone else's request. Only an admin changes the map or the minimum.
 - Nobody asks, withdraws or accepts in someone else's name, and a closed request stays as it is.
@@ -25,9 +32,14 @@ Analysts can invite and disable requesters. Admins give roles, and can demote or
 
 **What's published exposes no small group, alone or in pairs** (src/invariants.stet, src/exposure.stet, src/decisions.stet).
 - In every saved state, each release is still the sum of today's figures. Counting by those figures, its area has at least the minimum that it shows, and so does the gap between it and each earlier release of that count around it or inside it.
-- Nothing else is blocked. From a screen that's up to date, an open request whose area is on the map is released exactly when its figures are all in and it meets that rule. What's released is the area that was asked for, with the title and the total that the analyst saw.
+- Nothing else is blocked. From a screen that's up to date, an open request whose area is on the map is released exactly when its figures are all in and it meets that rule. What's released is the area that was asked for, with the title, the description, the names and the total that the analyst saw.
 - An area is only offered if it could be released at that moment, or already has been.
-- An area is only assessed as safe to release if it passes the check, and no way to subtract among its total and two releases, taking each once, shows that a neighborhood is below the minimum. That says nothing of four or more totals. Fetching a count's releases for that assessment is only tested.
+
+**What's called safe lowers no ceiling** (src/assessment.stet, src/ceilings.stet, src/evidence.stet). This goes for an assessment, and for the quicker one that the queue uses.
+- An area is only assessed as safe if it passes the check, and no sum of whole multiples of its total and any number of releases gives a neighborhood a ceiling that's below the minimum and lower than it had.
+- Nor is it if some way to subtract among its total and two releases, taking each once, shows that a neighborhood is below the minimum, or if it has a neighborhood that's newer than the count's first release.
+
+The search for ceilings isn't proved (src/equations.stet, src/simplex.stet). What it finds is checked on every call, in exact numbers, and the call panics if that's wrong. It's the check that's proved to be enough. Fetching a count's releases, and which neighborhood was newest at the first of them, is only tested.
 
 **Requesters and visitors learn no figure, and so no warning** (src/privacy.stet).
 - Whatever the figures are, and whether or not they've been entered, each query and the spreadsheet give them the same reply or refusal. Asking, accepting and withdrawing do too, and save the same thing.
@@ -45,13 +57,15 @@ Rows that another build saved aren't covered by the proofs. So the server refuse
 - That each role is kept to its own exports, and that the whole server keeps the secrets above. src/access.tests plays scenes twice with different secrets, and compares every reply. The secrets include a figure's size, whether it's been entered, and whether an offered area is blocked by the time it's accepted.
 - That calls other than a release are accepted when they should be, and that a release answers everyone who is waiting. src/routes.tests compares the server with a plain desk on generated calls.
 - That a neighborhood stays on the map once it's been asked about or offered.
-- The rest of the analysts' advice: the other flags, the suggested areas, and which cautions are shown. src/three_way.tests works out the cautions that are due from the figures. For every way that three areas can overlap, it also compares them with what's true of every small city that has the same totals.
+- That every sum and number in a caution is true, that a total which deserves none gets none, and which three are shown. src/ceilings.tests compares them with a slow model on drawn histories. For every way that three areas can overlap, src/three_way.tests also compares them with what's true of every small city that has the same totals.
+- The rest of the analysts' advice, such as the suggested areas.
+- That releases which an earlier build saved get their wording at the first start.
 - Two analysts at once, stale screens, lost replies, crashes, the mail, and all that the page shows.
 
-`stet test` runs the tests. With `--scripts` it also opens the built page in Chromium, and makes 300 releases on a full map, comparing each decision with a plain version of the rule.
+`stet test` runs the tests. With `--scripts` it also opens the built page in Chromium, starts on an earlier build's data, and twice makes 300 releases on a full map. One run compares each decision with a plain version of the rule, and the other works out each caution again and times the screens.
 
 ## Finding your way
-- src/ is the server. Start with disclosure.stet, which is the rule, then state.stet and access.stet. routes.stet lists the files that the page calls.
+- src/ is the server. Start with disclosure.stet, which is the rule, then state.stet and access.stet. The cautions start in assessment.stet. routes.stet lists the files that the page calls.
 - site/ is the page, which starts in site/src/app.stet. share/ is what both use.
 - The page uses Stet's look, data table and its grid, combobox, dialogs, tabs and toasts. The map doesn't use extra/zoomable, since its tiles are buttons that resize to fit, and a wide one scrolls.
 
@@ -62,6 +76,7 @@ For a hosting service, run `stet release --verify --target x86_64-linux-gnu` and
 - HOST=0.0.0.0 serves other machines, and PORT is 8080 by default. HOSTS lists the names that people call it by, separated by commas, such as notes.example.com or a router's nas.lan or nas.fritz.box. The server refuses any other, apart from an address or a local name such as localhost.
 - STET_BEHIND_PROXY=https says that a proxy in front of it handles TLS. With no proxy, as on a local network, set it to `none`. Passwords and cookies then travel unencrypted.
 - DATA is the folder that it saves in, which has to be on a disk that lasts. After the first start, set DATA_THERE=1, so that it won't start empty if that disk is missing. Back it up with `out/backup --from FOLDER --to NEW_FOLDER`, and never with cp.
+- Take a backup before you upgrade from a build whose answers didn't keep their wording. The first start saves it, and that build then refuses the data.
 - ADMIN_EMAIL and ADMIN_PASSWORD add an admin. Use an address that's yours, since its mail can reset the password. If no admin can sign in, a new address adds another.
 - The figures are saved unencrypted, so guard DATA and its backups as you would the figures themselves.
 - SMTP is the mail relay's HOST:PORT, and SMTP_LOGIN is user:password@HOST if it needs a login. MAIL_FROM is the sender's address, and SITE_URL is where a mail's links lead.
