@@ -141,7 +141,10 @@ pub fn releasing_copies_only_the_total(
   }
 
   prove if were_alike { number == other_number }
-  prove if were_alike { identical(db.releases.row(number), other.releases.row(number)) }
+  prove if were_alike {
+    identical(db.releases.row(number), other.releases.row(number))
+  }
+
   prove if were_alike { identical(db.releases, other.releases) }
   prove if were_alike { identical(db.snapshots, other.snapshots) }
   prove if were_alike { identical(db.requests, other.requests) }
