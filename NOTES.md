@@ -1,36 +1,43 @@
 # Notes
 
 ## Open questions about the spec
-1. **What figure should the renamed half of a split neighborhood have?** A released figure is locked, so when Downtown becomes Downtown East, East keeps all of Downtown's 44. A later total for East and West then counts West's people twice, and East alone is "already public" as Downtown's answer. The desk cautions any total that includes West, and does no more. The alternative is to let an admin retire a neighborhood, and add both halves as new ones.
-2. **Should a new neighborhood's caution ever end?** It doesn't today, even once a total that includes it has been released, since the ticket asks for one simple rule. The alternative is to let an admin say that it's new land.
+1. **Should the mark that a breakdown covers everyone be fixed once there's a release?** The ticket doesn't say, so an analyst can set it or take it off at any time. Without it the desk assumes that there may be a rest, and gives fewer cautions. The alternative is to lock it as a link is, but then one that was set by mistake could keep true figures from being entered.
 
 ## Rules that must always hold
 Who may do what:
 - A **visitor** sees the map, the list of counts, the minimum and every released total.
 - A **requester** is anyone who has joined. They also ask for totals, follow and withdraw their own requests, and accept or decline a wider area.
-- An **analyst** also adds counts, enters figures, sees every request, and releases, refuses or offers a wider area.
+- An **analyst** also adds and links counts, enters figures, sees every request, and releases, refuses or offers a wider area.
 - An **admin** also draws the map, sets the minimum and gives out roles.
 
 What's released:
 - No total below the minimum is released.
 - No total is released if its area contains a released area of the same count, or lies inside one, and the two differ by less than the minimum. That includes a release made a moment earlier.
+- While two counts are linked, no total is released that leaves fewer than the minimum when the part's is subtracted from the whole's for the same area or one around it. That includes a release or a link made a moment earlier.
 - A released total is the sum of its neighborhoods' figures, none of which is missing.
 - A release is never changed or taken down, even to correct a mistake, and nor is a figure that it includes.
 - A published answer's total, title, description and neighborhood names never change.
 - A release shows the minimum that it was checked against, and its neighborhoods stay on the map.
 - A neighborhood's id is never used again, and a count is never removed.
-- Only an analyst releases a total, refuses a request, offers an area or changes a figure.
+- Only an analyst releases a total, refuses a request, offers an area, or changes a figure or a breakdown.
 - Only an admin changes the minimum or the map.
+
+Breakdowns:
+- A count can be a **part** of another, its **whole**, in a named **breakdown**. A whole can have several breakdowns. A part is in just one, and has no parts of its own.
+- A breakdown's parts share nobody. The whole's other people are its **rest**, and it has none if it's marked as one that **covers everyone**.
+- In each neighborhood on the map, a breakdown's parts never add up to more than the whole. If it covers everyone, they equal it once all are entered. Blanks are skipped.
+- A part that has a release is never moved or unlinked.
 
 What's called safe:
 - A reader can add and subtract any whole multiples of a count's totals. If such a sum counts no neighborhood negatively, one that it counts k times has at most the sum divided by k, rounded down. The lowest such number is that neighborhood's **ceiling**.
 - A total is never called safe if, with any number of its count's releases, it lowers a neighborhood's ceiling to below the minimum.
-- Nor is it if it reveals a small group with just two releases, if it includes a neighborhood that was added after its count's first release, or if its check couldn't be finished. Each of these is a caution, which doesn't block it.
+- A **group** is one part's people, or the rest, in one neighborhood. Groups have ceilings too, from all the releases of the whole and of that breakdown's parts. A total is never called safe if it lowers a group's ceiling to below the minimum. A part's total is checked in its own breakdown, and a whole's in each of its breakdowns separately.
+- Nor is it if it reveals a small group with just two of its count's releases, if it includes a neighborhood that was added after the first release of any count that's compared, or if its check couldn't be finished. Each of these is a caution, which doesn't block it.
 - The review, the queue, the suggested areas and an area being tried are judged the same way.
 - Every sum and number in a caution is true, and only analysts ever see one.
 
 What's kept from requesters and visitors:
-- They never see a warning, why a total was blocked, or any figure other than a released total. Nothing that they can do depends on a figure, so they can't find one by trying things.
+- They never see a warning, why a total was blocked, a breakdown, or any figure other than a released total. Nothing that they can do depends on a figure or a link, so they can't find one by trying things.
 - Nobody but the analysts sees someone else's request, or who asked for a release.
 
 Requests:
@@ -46,19 +53,26 @@ Requests:
 - Releasing a total answers everyone who is waiting for that count and area. Asking for one that's already public points to its release, and it's never released twice.
 - An area can only be offered if it could be released at that moment, or already has been. Accepting sends the request back to the analysts, who check it again, unless that area is already public. It's refused while they have another request open for that area. Declining withdraws the request.
 - While an offer is out, an analyst can still replace it, refuse the request or release the original area.
-- "Releasing it will block…" counts the areas that others have asked for, and not those that they've been offered.
+- "Releasing it will block…" counts the areas that others have asked for, of this count and of its whole or its parts, and not those that they've been offered.
 - A refusal gives one of three standard reasons, and never the analyst's own words. The reason "privacy" doesn't say which check failed.
 - Someone can have ten requests open, and can make 30 in any 24 hours that no analyst has replied to, including those that they withdraw. That limit is for each account, and no request is ever deleted.
 - A count that's closed takes no new requests, but those that are open can still be decided.
 - An analyst is shown the cautions for the three smallest groups, and told how many more there are. Where a sum only puts a ceiling on a group, the caution says "at most". A neighborhood gets a caution of its own if its ceiling is lower than its group's.
 - A caution's sum is one that gives the lowest ceiling, and may not be the shortest. A total that's blocked shows no cautions.
 - On a full map, a third of it below the minimum, with up to 300 releases of small connected areas, a review or a page of the queue opens within three seconds, fully checked. A page's requests share one allowance of work, so on a long page of hard ones the last may say "Not fully checked", though their own reviews finish.
-- Every review says that other counts weren't compared.
+- The same goes for a whole with four parts, and 100 such releases among the five counts, on the sample's map or a full one.
+- Every review names the counts that were compared, even those with no release yet, and says that others weren't. A closed request's review names those that would be compared today.
+- For a linked count, a block or a caution says who and where, and its sum gives each count's title. A group that several checks find gets one caution.
+- A change to a figure, a link or the mark that would break a breakdown's sums is refused, names the first such neighborhood, and saves nothing. So to correct figures in a breakdown that covers everyone, or to take a part out of it, an analyst first takes off the mark or clears a figure.
+- The whole's page shows each breakdown's figures side by side. The rest is blank until the whole's figure and every part's are entered.
+- A breakdown's name has up to 60 characters, and one that differs only in case or spacing is the same breakdown. A breakdown goes, with its mark, when its last part does.
+- Linking a count that has a release can't be undone, so it asks for confirmation, and is stopped if the first release came after the analyst looked. The releases stand. The whole's page and the part's list each pair of them that today's minimum would block.
 - A release is stopped if the request, the count's title or description, the neighborhoods' names, the total or the cautions have changed since the analyst looked.
 - An analyst may decide their own request, since they can see the figures anyway. That's how the office publishes a total that nobody has asked for.
 - A count's description can be edited after a release, and only later answers get the new one. A count can be closed.
 - No two counts have the same title, and no two neighborhoods the same name or tile. The map has 12 columns and 10 rows.
 - A neighborhood can always be renamed or moved. An answer's page then adds "now called …", and its map shows the old name on today's tile. It can't be removed once it's been asked about or offered. A new one has no figures until they're entered.
+- A neighborhood that's been split keeps its locked figure, and the caution for a new neighborhood never ends.
 - An answered request uses its answer's names, for its requester and on the desk. Any other request uses today's. An answer is listed as "The whole city" if it was that when it was released.
 - Releases that were saved before answers kept their wording take the wording that they have at the next start. The neighborhoods that are on the map then count as there from the start.
 - An admin can load a sample city into an empty desk. Its releases are as permanent as any others.
