@@ -65,7 +65,7 @@ Requests:
 - For a linked count, a block or a caution says who and where, and its sum gives each count's title. A group that several checks find gets one caution.
 - A change to a figure, a link or the mark that would break a breakdown's sums is refused, names the first such neighborhood, and saves nothing. So to correct figures in a breakdown that covers everyone, or to take a part out of it, an analyst first takes off the mark or clears a figure.
 - The whole's page shows each breakdown's figures side by side. The rest is blank until the whole's figure and every part's are entered.
-- A breakdown's name has up to 60 characters, and one that differs only in case or spacing is the same breakdown. A breakdown goes, with its mark, when its last part does.
+- Two names that differ only in case, or in spaces at their ends, are the same breakdown of a whole. A breakdown goes, with its mark, when its last part does.
 - Linking a count that has a release can't be undone, so it asks for confirmation, and is stopped if the first release came after the analyst looked. The releases stand. The whole's page and the part's list each pair of them that today's minimum would block.
 - A release is stopped if the request, the count's title or description, the neighborhoods' names, the total or the cautions have changed since the analyst looked.
 - An analyst may decide their own request, since they can see the figures anyway. That's how the office publishes a total that nobody has asked for.

@@ -4,6 +4,7 @@ import calls
 import server/backend { Staff, User }
 import server/private_rows
 import ../share/status { Stage }
+import ./breakdown { Breakdown }
 import ./disclosure { Figures }
 import ./request { Request }
 import ./roles { Role }
@@ -17,6 +18,11 @@ pub fn check_admin(staff: Staff) {
 // gives to an export that an analyst has called.
 pub fn figures(_analyst: Staff, db: State, count_id: Str) -> Figures {
   db.figures_of(private_rows.read_as(state.office), count_id)
+}
+
+// The same goes for which counts are linked.
+pub fn breakdowns(_analyst: Staff, db: State) -> List<Breakdown> {
+  db.all_breakdowns(private_rows.read_as(state.office))
 }
 
 // By id, with the oldest first.

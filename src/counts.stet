@@ -16,6 +16,11 @@ pub fn find(db: State, id: Str) -> Count {
   db.counts.get(id) else fail calls.not_found("There's no such count.")
 }
 
+// For an id that's been saved, and not one that a caller sent.
+pub fn title_of(db: State, id: Str) -> Text {
+  db.counts.get(id)?.title else panic("a count is never removed")
+}
+
 // In the order of their titles.
 pub fn all(db: State) -> List<ListedCount> {
   counts =

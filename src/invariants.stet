@@ -1,5 +1,6 @@
 // What's true of the saved rows themselves, and the tests behind `State.invariants`.
 import server/private_rows { Reader }
+import ./breakdown
 import ./disclosure { Figures }
 import ./release { Release }
 import ./state { State }
@@ -13,6 +14,11 @@ pub fn are_released_areas_on_map(before: State, after: State) -> Bool {
     and after.neighborhoods.all_changes(before.neighborhoods, (id, _, place) => {
       place is not none or after.releases.all().values().all(it => not it.total.area.has(id))
     })
+}
+
+pub fn are_parts_one_level(before: State, after: State, reader: Reader) -> Bool {
+  after.breakdown_rows(reader).all_changes(before.breakdown_rows(reader), (_, _, _) => false)
+    or breakdown.are_one_level(after.all_breakdowns(reader))
 }
 
 // ## A valid state

@@ -20,10 +20,11 @@ import ./routes
 import ./snapshots
 import ./state { database }
 
-// Apart from the rules, only access.figures can tell anything about the saved figures, and it needs
-// an analyst.
+// Apart from the rules, only these two can tell anything about the saved figures and breakdowns,
+// and each needs an analyst.
 claim never uses private_rows.read_as except [
   access.figures,
+  access.breakdowns,
   state.State.rules,
   state.State.invariants,
 ]

@@ -5,6 +5,7 @@ import server/verbs { Verbs }
 import ./account
 import ./account_mail
 import ./answers
+import ./breakdowns
 import ./city
 import ./counts
 import ./decisions
@@ -29,6 +30,7 @@ pub fn config() -> http.Config {
 pub fn add(edit router: backend.Router) {
   account.add_routes(edit router)
   answers.add_routes(edit router)
+  breakdowns.add_routes(edit router)
   city.add_routes(edit router)
   counts.add_routes(edit router)
   decisions.add_routes(edit router)

@@ -20,6 +20,7 @@ pub fn leaves_city_alone(before: State, after: State) -> Bool {
 pub fn leaves_counts_alone(before: State, after: State, reader: Reader) -> Bool {
   after.counts.all_changes(before.counts, (_, _, _) => false)
     and after.figure_rows(reader).all_changes(before.figure_rows(reader), (_, _, _) => false)
+    and after.breakdown_rows(reader).all_changes(before.breakdown_rows(reader), (_, _, _) => false)
 }
 
 pub fn decides_nothing(before: State, after: State) -> Bool {
@@ -174,4 +175,15 @@ pub fn keeps_published_titles(before: State, after: State) -> Bool {
 // Requests and releases go on showing its title.
 pub fn keeps_counts(before: State, after: State) -> Bool {
   after.counts.all_changes(before.counts, (_, _, count) => count is not none)
+}
+
+// Otherwise the whole's later totals wouldn't be compared with the part's.
+pub fn keeps_published_links(before: State, after: State, reader: Reader) -> Bool {
+  after.breakdown_rows(reader).all_changes(before.breakdown_rows(reader), (_, earlier, now) => {
+    was = earlier else return true
+    was.part_ids.all(id => {
+      before.releases_of(id).is_empty()
+        or (now is some(it) and it.whole_id == was.whole_id and it.part_ids.has(id))
+    })
+  })
 }

@@ -6,6 +6,7 @@ import server/saved_state
 import server/store
 import ../share/area { Area }
 import ../share/map { NeighborhoodName, Tile }
+import ./breakdown { Breakdown, BreakdownName }
 import ./disclosure { Figures }
 import ./invariants
 import ./release { Release, ReleaseIndexes }
@@ -34,6 +35,8 @@ pub data Count { title: CountTitle, description: Description, is_open: Bool }
 // The owner of every private row. It isn't a user, since the analysts share the figures.
 pub const office = "office"
 
+pub type Breakdowns = store.Table<(Text, Text), Breakdown>
+
 pub type State {
   // By user id. Show these to others, and not email addresses.
   pub names: store.Table<Text, UserName> = store.Table(),
@@ -48,6 +51,8 @@ pub type State {
   // By number, from 1.
   pub releases: store.Table<Int, Release, store.InMemory, ReleaseIndexes> = store.Table(),
   pub snapshots: store.Table<Int, Snapshot> = store.Table(),  // by the release's number
+  // By the whole's id and the name. It isn't `pub`, since only analysts may know of a link.
+  breakdowns: Breakdowns = store.Table(),
 }
 
 pub State is store.Tables
@@ -66,9 +71,36 @@ pub fn State.put_figures(edit self, count_id: Str, take figures: Figures) {
   @figures.put(count_id, Private(office, figures))
 }
 
+// These two take a Reader, as the figures do.
+pub fn State.breakdown_rows(self, _reader: Reader) -> read Breakdowns { @breakdowns }
+
+pub fn State.all_breakdowns(self, _reader: Reader) -> List<Breakdown> { @breakdowns.all().values() }
+
+// A breakdown begins with its first part, and goes with its last.
+pub fn State.add_part(edit self, whole_id: Str, name: BreakdownName, part_id: Str) {
+  var joined = @breakdowns.get((whole_id, name)) else Breakdown { whole_id, name }
+  joined.part_ids.push(part_id)
+  @breakdowns.put((whole_id, name), joined)
+}
+
+pub fn State.remove_part(edit self, whole_id: Str, name: Str, part_id: Str) {
+  var left = @breakdowns.get((whole_id, name)) else return
+  left.part_ids.retain(id => id != part_id)
+  if left.part_ids.is_empty() {
+    @breakdowns.remove((whole_id, name))
+  } else {
+    @breakdowns.put((whole_id, name), left)
+  }
+}
+
 // The other's figures may be anything at all, or not have been entered.
 pub spec fn State.differs_only_in_figures(self, other: State) -> Bool {
   identical(self, State { ..other, figures: @figures })
+}
+
+// The same, and its counts may be linked in any way too.
+pub spec fn State.differs_only_in_secrets(self, other: State) -> Bool {
+  identical(self, State { ..other, figures: @figures, breakdowns: @breakdowns })
 }
 
 pub spec fn State.differs_only_in_requests(self, other: State) -> Bool {
@@ -136,6 +168,7 @@ pub State is saved_state.Stored {
       requests: _,
       releases: _,
       snapshots: _,
+      breakdowns: _,
     } = after
 
     is_analyst = tx.role >= Role.analyst.rank()
@@ -159,7 +192,7 @@ pub State is saved_state.Stored {
     proved require kept_ids
 
     kept_counts = tx.keeps_rule(
-      "only an analyst changes a count or a figure",
+      "only an analyst changes a count, a figure or a breakdown",
       is_analyst or rules.leaves_counts_alone(before, after, reader),
     )
     proved require kept_counts
@@ -251,6 +284,12 @@ pub State is saved_state.Stored {
 
     kept_every_count = tx.keeps_rule("a count is never removed", rules.keeps_counts(before, after))
     proved require kept_every_count
+
+    kept_links = tx.keeps_rule(
+      "a part that has a release stays in its breakdown",
+      rules.keeps_published_links(before, after, reader),
+    )
+    proved require kept_links
   }
 
   // This runs after the rules. It also runs on rows that another build saved, before they're
@@ -262,9 +301,14 @@ pub State is saved_state.Stored {
     )
     proved require kept_map
 
+    reader = private_rows.read_as(office)
+    checks.guard_rule(
+      "a part is in just one breakdown, and has no parts of its own",
+      invariants.are_parts_one_level(before, after, reader),
+    )
+
     // A start has an empty `before`, so it tests every release. Each change from there on is proved
     // to keep them valid.
-    reader = private_rows.read_as(office)
     is_valid = before.releases.size() > 0 or invariants.are_releases_valid(after, reader)
     kept_valid = checks.keeps_rule(
       "each saved release adds up, and passes the check by the minimum that it shows",

@@ -62,7 +62,15 @@ fn sample_state() -> State {
 
 // Returns the name of the rule that stops this edit, or "" if it's allowed.
 fn broken_rule(role: Role, user_id: Str = "ann", make_edit: fn(edit State)) -> Text {
-  before = sample_state()
+  broken_by(sample_state(), role: role, user_id: user_id, make_edit)
+}
+
+fn broken_by(
+  before: State,
+  role: Role = :admin,
+  user_id: Str = "ann",
+  make_edit: fn(edit State),
+) -> Text {
   var after = copy before, tx = saved_state.fake_tx(user_id, Moment.epoch(), role.rank())
   make_edit(edit after)
   saved_state.run_rules(before, after, edit tx)
@@ -234,6 +242,37 @@ test "a release is saved with its wording, which never changes" {
 
 test "a count is never removed" {
   expect broken_rule(:admin, db => db.counts.remove("permits")).contains("never removed")
+}
+
+test "only an analyst links counts" {
+  expect broken_rule(:requester, db => db.add_part("grants", "By age", "young"))
+    .contains("only an analyst")
+  expect broken_rule(:analyst, db => db.add_part("grants", "By age", "young")) == ""
+}
+
+test "a part is in just one breakdown, and has no parts of its own" {
+  (whole_id, name, part_id) = each(
+    ("grants", "By age", "young"),
+    ("grants", "By sex", "young"),
+    ("young", "By sex", "permits"),
+    ("permits", "By kind", "grants"),
+    ("permits", "By kind", "permits"),
+  )
+  expect broken_rule(:admin, db => {
+    db.add_part("grants", "By age", "young")
+    db.add_part(whole_id, Text(name), part_id)
+  }).contains("just one breakdown")
+}
+
+test "a part that has a release stays in its breakdown" {
+  var before = sample_state()
+  for id in ["grants", "loans"] { before.add_part("permits", "By kind", id) }
+  expect broken_by(before, db => db.remove_part("permits", "By kind", "loans")) == ""
+  is_moved = each(false, true)
+  expect broken_by(before, db => {
+    db.remove_part("permits", "By kind", "grants")
+    if is_moved { db.add_part("permits", "By size", "grants") }
+  }).contains("stays in its breakdown")
 }
 
 test "a neighborhood in a published total is on the map" {

@@ -1,0 +1,95 @@
+// How analysts link counts as parts of a whole. Nobody else can tell that they have.
+import calls { Seen }
+import unicode
+import server/backend { Staff }
+import ./access
+import ./breakdown
+import ./counts
+import ./state { State }
+
+pub type BreakdownName = breakdown.BreakdownName
+
+pub data Link { whole_id: Text, whole: Text, breakdown: Text }
+
+// What linking or unlinking a count depends on. Once it `has_release`, a link can't be undone.
+pub data Placing { key count_id: Text, link: Link?, has_release: Bool }
+
+fn Placing.new(staff: Staff, db: State, count_id: Str) -> Placing {
+  _ = counts.find(db, count_id)
+  link = breakdown.with_part(access.breakdowns(staff, db), count_id).map(it => Link {
+    whole_id: it.whole_id,
+    whole: counts.title_of(db, it.whole_id),
+    breakdown: it.name,
+  })
+
+  Placing { count_id, link, has_release: not db.releases_of(count_id).is_empty() }
+}
+
+// A count that another could be a part of, and the names of the breakdowns that it has.
+pub data Whole { key id: Text, title: Text, breakdowns: List<Text> }
+
+pub data Links { placing: Placing, wholes: List<Whole> }
+
+export query of_count(staff: Staff, db: State, count_id: Text) -> Links {
+  all = access.breakdowns(staff, db)
+  wholes =
+    counts.all(db).filter(it => it.id != count_id and breakdown.with_part(all, it.id) is none)
+  Links {
+    placing: Placing(staff, db, count_id),
+    wholes: wholes.map(count => Whole {
+      id: count.id,
+      title: count.details.title,
+      breakdowns: all.filter(it => it.whole_id == count.id).map(it => Text(it.name)),
+    }),
+  }
+}
+
+// This also moves a count that's already a part.
+export mutation link(
+  staff: Staff,
+  edit db: State,
+  seen: Seen<Placing>,
+  whole_id: Text,
+  name: BreakdownName,
+) {
+  // So nobody but an analyst can tell that it has happened (privacy.stet).
+  claim db.differs_only_in_secrets(old db)
+
+  (part_id, all) = (seen.value.count_id, access.breakdowns(staff, db))
+  (part, whole) = (counts.find(db, part_id).title, counts.find(db, whole_id).title)
+  if part_id == whole_id { fail calls.invalid("A count can't be a part of itself.") }
+  if breakdown.with_part(all, whole_id) is not none {
+    fail calls.invalid("{whole} is a part, so it can't have parts of its own.")
+  }
+
+  if breakdown.has_parts(all, part_id) {
+    fail calls.invalid("{part} has parts of its own, so it can't be a part.")
+  }
+
+  seen.check_unchanged(Placing(staff, db, part_id))
+
+  // Parts in different breakdowns aren't compared, so a slip of the shift key mustn't start one.
+  key = unicode.name_key(name)
+  joined = all.first_where(it => it.whole_id == whole_id and unicode.name_key(it.name) == key)
+  if joined?.part_ids.has(part_id) == true { return }
+  take_out(staff, edit db, part_id)
+  db.add_part(whole_id, joined?.name else name, part_id)
+}
+
+export mutation unlink(staff: Staff, edit db: State, seen: Seen<Placing>) {
+  claim db.differs_only_in_secrets(old db)
+
+  seen.check_unchanged(Placing(staff, db, seen.value.count_id))
+  take_out(staff, edit db, seen.value.count_id)
+}
+
+fn take_out(staff: Staff, edit db: State, part_id: Str) {
+  all = access.breakdowns(staff, db)
+  was = breakdown.with_part(all, part_id) else return
+  if not db.releases_of(part_id).is_empty() {
+    part = counts.title_of(db, part_id)
+    fail calls.invalid("{part} has a release, so it can't be moved or unlinked.")
+  }
+
+  db.remove_part(was.whole_id, was.name, part_id)
+}
