@@ -5,7 +5,7 @@ import server/two_worlds
 import ../share/map { Tile }
 import ./account { joined, signed_in }
 import ./assessment { Verdict }
-import ./breakdowns { add_part, unlink_part }
+import ./breakdowns { add_part, mark_covering, unlink_part }
 import ./city { alder, birch, cedar, dale, elm }
 import ./counts { CountDetails }
 import ./decisions { accept_offer, offer_area, publish, releasing }
@@ -189,6 +189,8 @@ fn use_the_desk(user: TestClient, admin: TestClient, name: Str) {
   // Titles are public, so it's the purposes that carry the user's name.
   count_id = add_count(admin, "Count {admin.send(Server.counts.list()).size}", [41, 3, 25, 0, 17])
   unlink_part(admin, add_part(admin, count_id, "Part {admin.send(Server.counts.list()).size}", []))
+  _ = add_part(admin, count_id, "Part {admin.send(Server.counts.list()).size}", [])
+  mark_covering(admin, count_id)
   ids = [birch, dale, elm].map(
     id => user.send(Server.requests.ask(count_id, Set.of([id]), "For {name}"))
   )

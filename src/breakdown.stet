@@ -1,5 +1,6 @@
 // A count's people, split among other counts. This is a breakdown as it's saved, and what follows
 // from a list of them.
+import ./disclosure { Figures, People }
 
 pub type BreakdownName = Text where not it.is_blank(), "Enter a name, such as “By age”."
 
@@ -9,6 +10,10 @@ pub data Breakdown {
   name: BreakdownName,
   part_ids: List<Text> = [],
   covers_everyone: Bool = false,
+}
+
+pub fn Breakdown.has(self, count_id: Str) -> Bool {
+  @whole_id == count_id or @part_ids.has(count_id)
 }
 
 pub fn with_part(all: [Breakdown], count_id: Str) -> read Breakdown? {
@@ -21,4 +26,38 @@ pub fn has_parts(all: [Breakdown], count_id: Str) -> Bool { all.any(it => it.who
 pub fn are_one_level(all: [Breakdown]) -> Bool {
   part_ids = all.flat_map(it => it.part_ids)
   Set.of(part_ids).size == part_ids.size and part_ids.all(id => not has_parts(all, id))
+}
+
+// ## Its figures
+
+// A breakdown's figures in one neighborhood, where none is a blank.
+pub data Split { whole: People?, parts: List<People?> }
+
+// By the neighborhood's id.
+pub fn Breakdown.splits(self, ids: [Int], figures_of: fn(Str) -> Figures) -> Map<Int, Split> {
+  (whole, parts) = (figures_of(@whole_id), @part_ids.map(id => figures_of(id)))
+  Map.of(ids, id => (id, Split { whole: whole.get(id), parts: parts.map(part => part.get(id)) }))
+}
+
+pub fn Split.in_parts(self) -> Int { @parts.sum(people => people else 0) }
+
+// Returns none while there's a blank, since those people would be taken for the rest.
+pub fn Split.rest(self) -> Int? {
+  if @parts.any(people => people is none) { return none }
+  (try @whole) - @in_parts()
+}
+
+pub fn Split.adds_up(self, covers_everyone: Bool) -> Bool {
+  // The store's rule and the code both call this, so only this claim would notice a mistake in it.
+  claim result == if @whole is some(whole) {
+    sum = @parts.sum(people => people else 0)
+    if covers_everyone and every people in @parts { people is not none } {
+      sum == whole
+    } else {
+      sum <= whole
+    }
+  }
+
+  if covers_everyone and @rest() is some(rest) { return rest == 0 }
+  @in_parts() <= (@whole else return true)
 }

@@ -4,6 +4,7 @@ import unicode
 import server/backend { Staff }
 import ./access
 import ./breakdown
+import ./city
 import ./counts
 import ./state { State }
 
@@ -74,6 +75,7 @@ export mutation link(
   if joined?.part_ids.has(part_id) == true { return }
   take_out(staff, edit db, part_id)
   db.add_part(whole_id, joined?.name else name, part_id)
+  check_sums(staff, db, part_id)
 }
 
 export mutation unlink(staff: Staff, edit db: State, seen: Seen<Placing>) {
@@ -92,4 +94,39 @@ fn take_out(staff: Staff, edit db: State, part_id: Str) {
   }
 
   db.remove_part(was.whole_id, was.name, part_id)
+  check_sums(staff, db, was.whole_id)
+}
+
+export mutation set_covers_everyone(
+  staff: Staff,
+  edit db: State,
+  whole_id: Text,
+  name: Text,
+  covers_everyone: Bool,
+) {
+  claim db.differs_only_in_secrets(old db)
+
+  if not access.breakdowns(staff, db).any(it => it.whole_id == whole_id and it.name == name) {
+    fail calls.not_found("That breakdown no longer has any parts.")
+  }
+
+  db.set_covers_everyone(whole_id, name, covers_everyone)
+  check_sums(staff, db, whole_id)
+}
+
+// Call this after a change. It fails, which undoes the change, unless the figures add up in each
+// breakdown that the count is the whole or a part of.
+pub fn check_sums(staff: Staff, db: State, count_id: Str) {
+  for it in access.breakdowns(staff, db).filter(it => it.has(count_id)) {
+    places = city.neighborhoods(db)
+    splits = it.splits(places.map(place => place.id), id => access.figures(staff, db, id))
+    place =
+      places.first_where(place => not splits[place.id].adds_up(it.covers_everyone)) else continue
+    split = splits[place.id]
+    people = split.whole else panic("a blank is skipped")
+    why = if split.in_parts() < people { ", though it covers everyone" } else { "" }
+    fail calls.invalid(
+      "Nothing was saved. In {place.name}, the parts of “{it.name}” would add up to {split.in_parts()} and {counts.title_of(db, it.whole_id)} would have {people}{why}."
+    )
+  }
 }

@@ -1,8 +1,10 @@
+import tasks
 import server/scenarios { TestClient, kill, start }
-import ./city { alder, draw_city }
+import ./city { alder, birch, draw_city }
 import ./decisions { publish }
-import ./figures { add_count }
+import ./figures { add_count, change, saved_figures }
 import ./main { play }
+import ./people { invited }
 
 fn placing_of(analyst: TestClient, count_id: Str) -> Placing {
   analyst.send(Server.breakdowns.of_count(count_id)).placing
@@ -14,6 +16,10 @@ pub fn link_part(analyst: TestClient, part_id: Str, whole_id: Str, name: Breakdo
 
 pub fn unlink_part(analyst: TestClient, part_id: Str) {
   analyst.send(Server.breakdowns.unlink(Seen.of(placing_of(analyst, part_id))))
+}
+
+pub fn mark_covering(analyst: TestClient, whole_id: Str, covers_everyone: Bool = true) {
+  analyst.send(Server.breakdowns.set_covers_everyone(whole_id, "By age", covers_everyone))
 }
 
 // Adds a count that has these figures, as a part of the whole, and returns its id.
@@ -97,5 +103,76 @@ test "a link isn't made for good by someone who thought that it could be undone"
     publish(admin, young, [alder], 12)
     expect admin.send(stale) fails e and e.code == "changed_elsewhere"
     expect placing_of(admin, young).link is none
+  })
+}
+
+// ## Figures that add up
+
+test "a change that leaves the parts with more than the whole is refused, and saves nothing"
+    with scenarios {
+  play(() => {
+    (admin, grants, _) = open_linked_desk([30, 50], [12])
+    middle = add_part(admin, grants, "30 to 64", [])
+    paste = [change(birch, none, 20), change(alder, none, 19)]
+    expect admin.send(Server.figures.enter(middle, paste)) fails e
+      and e.message
+        == "Nothing was saved. In Alder, the parts of “By age” would add up to 31 and Grants would have 30."
+    expect saved_figures(admin, middle).all(people => people is none)
+
+    expect admin.send(Server.figures.enter(grants, [change(alder, 30, 11)])) fails e
+      and e.message.contains("In Alder")
+    expect saved_figures(admin, grants)[0] == 30
+
+    large = add_count(admin, "Large", [31])
+    expect link_part(admin, large, grants, name: "By size") fails e
+      and e.message.contains("In Alder")
+    expect wholes_for(admin, large) == ["Grants: By age"]
+  })
+}
+
+test "a breakdown that covers everyone has to equal its whole, once all are entered"
+    with scenarios {
+  play(() => {
+    (admin, grants, young) = open_linked_desk([30, 50], [12, 20])
+    middle = add_part(admin, grants, "30 to 64", [17])
+    expect mark_covering(admin, grants) fails e
+      and e.message
+        == "Nothing was saved. In Alder, the parts of “By age” would add up to 29 and Grants would have 30, though it covers everyone."
+    admin.send(Server.figures.enter(middle, [change(alder, 17, 18)]))
+    mark_covering(admin, grants)
+
+    expect admin.send(Server.figures.enter(middle, [change(birch, none, 29)])) fails e
+      and e.message.contains("In Birch")
+    expect unlink_part(admin, young) fails e and e.message.contains("In Alder")
+    expect link_part(admin, young, grants, name: "By work") fails e
+      and e.message.contains("In Alder")
+    mark_covering(admin, grants, covers_everyone: false)
+    unlink_part(admin, young)
+  })
+}
+
+test "a blank whole, and a neighborhood that's been removed, hold nothing up" with scenarios {
+  play(() => {
+    admin = draw_city()
+    (grants, young) = (add_count(admin, "Grants", [5]), add_count(admin, "Under 65", [9, 70]))
+    admin.send(Server.city.remove(Seen.of(admin.send(Server.city.overview()).neighborhoods[0])))
+    expect link_part(admin, young, grants) succeeds
+    expect mark_covering(admin, grants) succeeds
+  })
+}
+
+test "of two figures that fit alone and are entered at once, only one is saved" with scenarios {
+  play(() => {
+    (admin, grants, young) = open_linked_desk([30], [])
+    (ids, (cy, _)) = ([young, add_part(admin, grants, "65 and over", [])], invited("cy", :analyst))
+    analysts = [admin, cy]
+    simulate(only: [], () => {
+      replies = tasks.map_index(2, i => {
+        analysts[i].post_call(Server.figures.enter(ids[i], [change(alder, none, 20)]))
+      })
+
+      expect replies.count(reply => reply.contains("would add up to 40")) == 1
+      expect ids.count(id => saved_figures(cy, id)[0] == 20) == 1
+    })
   })
 }

@@ -3,6 +3,7 @@ import calls
 import fields
 import server/backend { Staff }
 import ./access
+import ./breakdowns
 import ./city
 import ./counts { CountDetails }
 import ./disclosure { People }
@@ -71,4 +72,5 @@ export mutation enter(staff: Staff, edit db: State, count_id: Text, changes: Lis
 
   proof invariants.released_totals_stand(db, count_id, saved, figures)
   db.put_figures(count_id, figures)
+  breakdowns.check_sums(staff, db, count_id)
 }

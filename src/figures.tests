@@ -20,7 +20,7 @@ pub fn change(neighborhood_id: Int, was: People?, now: People?) -> FigureChange 
   FigureChange { neighborhood_id, was, now }
 }
 
-fn saved_figures(analyst: TestClient, id: Str) -> List<People?> {
+pub fn saved_figures(analyst: TestClient, id: Str) -> List<People?> {
   analyst.send(Server.figures.sheet(id)).figures.map(figure => figure.people)
 }
 

@@ -1,6 +1,6 @@
 // What's true of the saved rows themselves, and the tests behind `State.invariants`.
 import server/private_rows { Reader }
-import ./breakdown
+import ./breakdown { Breakdown }
 import ./disclosure { Figures }
 import ./release { Release }
 import ./state { State }
@@ -19,6 +19,21 @@ pub fn are_released_areas_on_map(before: State, after: State) -> Bool {
 pub fn are_parts_one_level(before: State, after: State, reader: Reader) -> Bool {
   after.breakdown_rows(reader).all_changes(before.breakdown_rows(reader), (_, _, _) => false)
     or breakdown.are_one_level(after.all_breakdowns(reader))
+}
+
+pub fn do_parts_fit(before: State, after: State, reader: Reader) -> Bool {
+  after.breakdown_rows(reader).all_changes(before.breakdown_rows(reader), (_, _, saved) => {
+    parts_fit(after, reader, saved else return true)
+  })
+    and after.figure_rows(reader).all_changes(before.figure_rows(reader), (count_id, _, _) => {
+      after.all_breakdowns(reader).all(it => not it.has(count_id) or parts_fit(after, reader, it))
+    })
+}
+
+// A removed neighborhood leaves its figures behind, where nobody can correct them.
+fn parts_fit(db: State, reader: Reader, it: Breakdown) -> Bool {
+  splits = it.splits(db.neighborhoods.all().keys(), id => db.figures_of(reader, id))
+  splits.all((_, split) => split.adds_up(it.covers_everyone))
 }
 
 // ## A valid state

@@ -93,6 +93,10 @@ pub fn State.remove_part(edit self, whole_id: Str, name: Str, part_id: Str) {
   }
 }
 
+pub fn State.set_covers_everyone(edit self, whole_id: Str, name: Str, covers_everyone: Bool) {
+  _ = @breakdowns.update((whole_id, name), it => { it.covers_everyone = covers_everyone })
+}
+
 // The other's figures may be anything at all, or not have been entered.
 pub spec fn State.differs_only_in_figures(self, other: State) -> Bool {
   identical(self, State { ..other, figures: @figures })
@@ -305,6 +309,11 @@ pub State is saved_state.Stored {
     checks.guard_rule(
       "a part is in just one breakdown, and has no parts of its own",
       invariants.are_parts_one_level(before, after, reader),
+    )
+
+    checks.guard_rule(
+      "a breakdown's parts fit their whole in each neighborhood",
+      invariants.do_parts_fit(before, after, reader),
     )
 
     // A start has an empty `before`, so it tests every release. Each change from there on is proved

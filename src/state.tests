@@ -264,6 +264,18 @@ test "a part is in just one breakdown, and has no parts of its own" {
   }).contains("just one breakdown")
 }
 
+test "a breakdown's parts fit their whole, whichever of them changes" {
+  var before = sample_state()
+  before.put_figures("young", figures_from([40, 3]))
+  before.put_figures("aged", figures_from([2]))
+  before.add_part("grants", "By age", "young")
+  expect broken_by(before, db => db.put_figures("young", figures_from([41, 3]))) == ""
+  expect broken_by(before, db => db.put_figures("young", figures_from([42]))).contains("fit")
+  expect broken_by(before, db => db.put_figures("grants", figures_from([41, 2]))).contains("fit")
+  expect broken_by(before, db => db.add_part("grants", "By age", "aged")).contains("fit")
+  expect broken_by(before, db => db.set_covers_everyone("grants", "By age", true)).contains("fit")
+}
+
 test "a part that has a release stays in its breakdown" {
   var before = sample_state()
   for id in ["grants", "loans"] { before.add_part("permits", "By kind", id) }
