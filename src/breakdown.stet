@@ -49,14 +49,15 @@ pub fn Split.rest(self) -> Int? {
 
 pub fn Split.adds_up(self, covers_everyone: Bool) -> Bool {
   // The store's rule and the code both call this, so only this claim would notice a mistake in it.
-  claim result == if @whole is some(whole) {
-    sum = @parts.sum(people => people else 0)
-    if covers_everyone and every people in @parts { people is not none } {
-      sum == whole
-    } else {
-      sum <= whole
+  claim result
+    == if @whole is some(whole) {
+      sum = @parts.sum(people => people else 0)
+      if covers_everyone and every people in @parts { people is not none } {
+        sum == whole
+      } else {
+        sum <= whole
+      }
     }
-  }
 
   if covers_everyone and @rest() is some(rest) { return rest == 0 }
   @in_parts() <= (@whole else return true)

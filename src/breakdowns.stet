@@ -1,11 +1,13 @@
 // How analysts link counts as parts of a whole. Nobody else can tell that they have.
 import calls { Seen }
+import fields
 import unicode
 import server/backend { Staff }
 import ./access
-import ./breakdown
+import ./breakdown { Breakdown }
 import ./city
 import ./counts
+import ./disclosure { People }
 import ./state { State }
 
 pub type BreakdownName = breakdown.BreakdownName
@@ -29,7 +31,48 @@ fn Placing.new(staff: Staff, db: State, count_id: Str) -> Placing {
 // A count that another could be a part of, and the names of the breakdowns that it has.
 pub data Whole { key id: Text, title: Text, breakdowns: List<Text> }
 
-pub data Links { placing: Placing, wholes: List<Whole> }
+pub data Part { key id: Text, title: Text }
+
+// One neighborhood's figures, where none is a blank. The `parts` are in their sheet's order.
+pub data SplitRow {
+  key neighborhood_id: Int,
+  name: Text,
+  whole: People?,
+  parts: List<People?>,
+  rest: Int?,
+}
+
+pub SplitRow is fields.Fields
+
+pub data BreakdownSheet {
+  key name: Text,
+  covers_everyone: Bool,
+  parts: List<Part>,
+  rows: List<SplitRow>,
+}
+
+fn BreakdownSheet.new(staff: Staff, db: State, it: Breakdown) -> BreakdownSheet {
+  places = city.neighborhoods(db)
+  splits = it.splits(places.map(place => place.id), id => access.figures(staff, db, id))
+  BreakdownSheet {
+    name: it.name,
+    covers_everyone: it.covers_everyone,
+    parts: it.part_ids.map(id => Part { id, title: counts.title_of(db, id) }),
+    rows: places.map(place => {
+      split = splits[place.id]
+      SplitRow {
+        neighborhood_id: place.id,
+        name: place.name,
+        whole: split.whole,
+        parts: split.parts,
+        rest: split.rest(),
+      }
+    }),
+  }
+}
+
+// `sheets` are for the breakdowns that the count is the whole of.
+pub data Links { placing: Placing, wholes: List<Whole>, sheets: List<BreakdownSheet> }
 
 export query of_count(staff: Staff, db: State, count_id: Text) -> Links {
   all = access.breakdowns(staff, db)
@@ -42,6 +85,7 @@ export query of_count(staff: Staff, db: State, count_id: Text) -> Links {
       title: count.details.title,
       breakdowns: all.filter(it => it.whole_id == count.id).map(it => Text(it.name)),
     }),
+    sheets: all.filter(it => it.whole_id == count_id).map(it => BreakdownSheet(staff, db, it)),
   }
 }
 

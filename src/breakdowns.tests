@@ -1,4 +1,5 @@
 import tasks
+import test_tabs { css }
 import server/scenarios { TestClient, kill, start }
 import ./city { alder, birch, draw_city }
 import ./decisions { publish }
@@ -174,5 +175,32 @@ test "of two figures that fit alone and are entered at once, only one is saved" 
       expect replies.count(reply => reply.contains("would add up to 40")) == 1
       expect ids.count(id => saved_figures(cy, id)[0] == 20) == 1
     })
+  })
+}
+
+// ## Through the page
+
+test "the whole's page shows each breakdown's figures side by side, with the rest"
+    with scenarios, test_tabs {
+  play(() => {
+    (admin, grants, young) = open_linked_desk([30, 1200], [12, 200])
+    middle = add_part(admin, grants, "30 to 64", [17])
+    _ = add_part(admin, grants, "Women", [16], name: "By sex")
+    tab = admin.open_tab("/counts/{grants}")
+    (by_age, by_sex) = ("[aria-label='By age']", "[aria-label='By sex']")
+    expect tab.texts(css("section{by_age} thead th"))
+      == ["Neighborhood", "Grants", "Under 65", "30 to 64", "The rest"]
+    expect tab.texts(css("section{by_age} tbody td"))[..10]
+      == ["Alder", "30", "12", "17", "1", "Birch", "1,200", "200", "–", "–"]
+    expect tab.texts(css("section{by_sex} tbody td"))[..4] == ["Alder", "30", "16", "14"]
+    expect admin.open_tab("/counts/{young}").count(css(".breakdown")) == 0
+
+    tab.click("By age covers everyone")
+    expect tab.has_text(css("body"), "Nothing was saved. In Alder")
+    expect not tab.is_checked("By age covers everyone")
+    admin.send(Server.figures.enter(middle, [change(alder, 17, 18)]))
+    tab.click("By age covers everyone")
+    expect tab.is_checked("By age covers everyone")
+    expect tab.texts(css("section{by_age} tbody td"))[..5] == ["Alder", "30", "12", "18", "Birch"]
   })
 }

@@ -4,9 +4,11 @@ import icons { Icon }
 import extra/data_table
 import extra/data_table/grid
 import widgets/dialog
+import ../../src/breakdowns
 import ../../src/city
 import ../../src/counts { CountDetails }
 import ../../src/figures { Figure, FigureChange }
+import ./breakdown_table { BreakdownTable }
 import ./count_fields { CountFields }
 import ./figure_map { Confidential, FigureMap }
 import ./layout { Layout }
@@ -14,6 +16,7 @@ import ./layout { Layout }
 view FiguresScreen(id: Text) at "/counts/{id}" in Layout {
   live sheet = await Server.figures.sheet(id)
   live city = await Server.city.overview()
+  live links = await Server.breakdowns.of_count(id)
   live entered = @sheet.figures.filter_map(figure => figure.people)
   var is_editing = false
 
@@ -37,6 +40,9 @@ view FiguresScreen(id: Text) at "/counts/{id}" in Layout {
     </div>
     <FigureGrid count_id={id} figures={@sheet.figures}/>
   </div>
+  for it in @links.sheets {
+    <BreakdownTable whole_id={id} whole={@sheet.details.title} sheet={it}/>
+  }
   if @is_editing {
     <DetailsDialog id={id} details={@sheet.details} on.close={@is_editing = false}/>
   }
