@@ -1,5 +1,5 @@
 import tasks
-import test_tabs { css }
+import test_tabs { BrowserTab, css }
 import server/scenarios { TestClient, kill, start }
 import ./city { alder, birch, draw_city }
 import ./decisions { publish }
@@ -202,5 +202,50 @@ test "the whole's page shows each breakdown's figures side by side, with the res
     tab.click("By age covers everyone")
     expect tab.is_checked("By age covers everyone")
     expect tab.texts(css("section{by_age} tbody td"))[..5] == ["Alder", "30", "12", "18", "Birch"]
+  })
+}
+
+fn link_by_form(tab: BrowserTab, whole_id: Str, name: Str) {
+  tab.type("Whole", whole_id)
+  tab.type("Breakdown", name)
+  tab.click("Link")
+}
+
+test "an analyst links a count, moves it and unlinks it" with scenarios, test_tabs {
+  play(() => {
+    admin = draw_city()
+    (grants, loans) = (add_count(admin, "Grants", [30]), add_count(admin, "Loans", [11]))
+    tab = admin.open_tab("/counts/{add_count(admin, "Under 65", [12])}")
+    tab.click("Link as a part")
+    link_by_form(tab, loans, "By age")
+    expect tab.has_text(css("dialog"), "Nothing was saved. In Alder")
+    link_by_form(tab, grants, "By age")
+    expect tab.is_visible("A part of Grants, in “By age”.") and tab.count(css("dialog")) == 0
+    expect not admin.open_tab("/counts/{grants}").is_visible("Link as a part")
+
+    tab.click("Move")
+    link_by_form(tab, grants, "By work")
+    expect tab.is_visible("A part of Grants, in “By work”.")
+    tab.click("Unlink")
+    expect tab.is_visible("Link as a part")
+  })
+}
+
+test "a link that can't be undone asks for confirmation" with scenarios, test_tabs {
+  play(() => {
+    admin = draw_city()
+    (grants, young) = (add_count(admin, "Grants", [30]), add_count(admin, "Under 65", [12]))
+    publish(admin, young, [alder], 12)
+    tab = admin.open_tab("/counts/{young}")
+    tab.click("Link as a part")
+    link_by_form(tab, grants, "By age")
+    expect tab.has_text(css("dialog.confirm"), "it will stay a part of Grants, in “By age”")
+    tab.click(css("dialog.confirm button", text: "Cancel"))
+    expect placing_of(admin, young).link is none
+
+    tab.click("Link")
+    tab.click("Link it")
+    expect tab.is_visible("It has a release, so it can't be moved or unlinked.")
+    expect not tab.is_visible("Unlink") and not tab.is_visible("Move")
   })
 }

@@ -12,6 +12,7 @@ import ./breakdown_table { BreakdownTable }
 import ./count_fields { CountFields }
 import ./figure_map { Confidential, FigureMap }
 import ./layout { Layout }
+import ./link_card { LinkCard }
 
 view FiguresScreen(id: Text) at "/counts/{id}" in Layout {
   live sheet = await Server.figures.sheet(id)
@@ -25,6 +26,9 @@ view FiguresScreen(id: Text) at "/counts/{id}" in Layout {
     <hgroup><h1>{@sheet.details.title}</h1><p>{@sheet.details.description}</p></hgroup>
     <button on.click={@is_editing = true}><Icon name={icons.pencil}/>"Edit details"</button>
   </header>
+  if @links.sheets.is_empty() {
+    <LinkCard title={@sheet.details.title} placing={@links.placing} wholes={@links.wholes}/>
+  }
   <div class="workspace">
     <div class="card stack">
       <Confidential/>
