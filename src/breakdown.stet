@@ -1,6 +1,7 @@
 // A count's people, split among other counts. This is a breakdown as it's saved, and what follows
 // from a list of them.
-import ./disclosure { Figures, People }
+import ./disclosure { Figures, People, Total }
+import ./release { Release }
 
 pub type BreakdownName = Text where not it.is_blank(), "Enter a name, such as “By age”."
 
@@ -26,6 +27,37 @@ pub fn has_parts(all: [Breakdown], count_id: Str) -> Bool { all.any(it => it.who
 pub fn are_one_level(all: [Breakdown]) -> Bool {
   part_ids = all.flat_map(it => it.part_ids)
   Set.of(part_ids).size == part_ids.size and part_ids.all(id => not has_parts(all, id))
+}
+
+// ## A part beside its whole
+
+pub fn is_part_of(all: [Breakdown], part_id: Str, whole_id: Str) -> Bool {
+  all.any(it => it.whole_id == whole_id and it.part_ids.has(part_id))
+}
+
+// The count's whole, or its parts.
+pub fn linked_to(all: [Breakdown], count_id: Str) -> List<Text> {
+  claim every other: Text {
+    result.has(other) == (is_part_of(all, count_id, other) or is_part_of(all, other, count_id))
+  }
+
+  all.filter(it => it.part_ids.has(count_id)).map(it => it.whole_id)
+    + all.filter(it => it.whole_id == count_id).flat_map(it => it.part_ids)
+}
+
+// Whether the count's total and the release are a part's and its whole's, either way round, and
+// subtracting leaves too few people.
+pub fn is_too_close(
+  all: [Breakdown],
+  count_id: Str,
+  total: Total,
+  other: Release,
+  minimum: Int,
+) -> Bool {
+  (disclosure.leaves_too_few(total, other.total, minimum)
+      and is_part_of(all, other.count_id, count_id))
+    or (disclosure.leaves_too_few(other.total, total, minimum)
+      and is_part_of(all, count_id, other.count_id))
 }
 
 // ## Its figures

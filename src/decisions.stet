@@ -75,10 +75,10 @@ export mutation release(staff: Staff, edit db: State, edit tx: Tx, seen: Seen<Pr
 
   id = seen.value.standing.id
   request = open_request(staff, db, id)
-  ledger = Ledger(staff, db, request.count_id)
+  (ledger, breakdowns) = (Ledger(staff, db, request.count_id), access.breakdowns(staff, db))
 
   // If it's now blocked, that's more use to the analyst than hearing that something has changed.
-  _ = publishing.checked_total(db, ledger.figures, request.count_id, request.area)
+  _ = publishing.checked_total(db, ledger.figures, breakdowns, request.count_id, request.area)
   title = counts.find(db, request.count_id).title
   wording = snapshots.wording_now(db, request.count_id, request.area)
   proposal = Proposal(request.standing(id), title, wording, ledger.assess(request.area))
@@ -89,7 +89,8 @@ export mutation release(staff: Staff, edit db: State, edit tx: Tx, seen: Seen<Pr
   seen.check_unchanged(proposal)
   prove seen.value.wording == wording and seen.value.title == title
   prove seen.value.people == disclosure.total_for(ledger.figures, request.area)?.people
-  number = publishing.publish(edit db, tx, ledger.figures, request.count_id, request.area)
+  number =
+    publishing.publish(edit db, tx, ledger.figures, breakdowns, request.count_id, request.area)
   prove db.snapshots.row(number)?.wording == wording
   answered =
     publishing.answer_requests(edit db.requests, tx, request.count_id, request.area, number)
@@ -145,7 +146,7 @@ export mutation offer(
   if request.status == :offered(wider) { fail calls.invalid("That area has already been offered.") }
   if db.release_for(request.count_id, wider) is none {
     figures = access.figures(staff, db, request.count_id)
-    _ = publishing.checked_total(db, figures, request.count_id, wider)
+    _ = publishing.checked_total(db, figures, access.breakdowns(staff, db), request.count_id, wider)
   }
 
   request.move_to(tx, :offered(wider))

@@ -3,7 +3,8 @@ import tasks
 import server/scenarios { TestClient, anonymous, kill, start }
 import ./account { joined }
 import ./answers
-import ./city { alder, birch, cedar, dale, elm, rename_to }
+import ./breakdowns { link_part, open_linked_desk }
+import ./city { alder, birch, cedar, dale, draw_city, elm, rename_to }
 import ./counts { CountDetails, describe }
 import ./figures { add_count, change }
 import ./main { play }
@@ -337,5 +338,75 @@ test "nobody accepts an offer other than the one that they saw" with scenarios {
     seen = Seen.of(standing_of(ann, id))
     offer_area(admin, ann, id, [alder, birch])
     expect ann.send(Server.requests.accept(seen)) fails e and e.code == "changed_elsewhere"
+  })
+}
+
+// ## A part and its whole
+
+test "a part's total is blocked within the minimum of its whole's, whichever came first"
+    with scenarios {
+  play(() => {
+    young_people = each(30, 29, 21, 20)
+    (admin, grants, young) = open_linked_desk([30, 50], [young_people, 31])
+    counts = [(grants, 30, "Grants"), (young, young_people, "Under 65")]
+    at = each(0, 1)
+    first = counts[at]
+    second = counts[1 - at]
+    publish(admin, first.0, [alder], first.1)
+    if young_people == 20 { return publish(admin, second.0, [alder], second.1) }
+
+    gap = (30 - young_people).with_noun("person", "people")
+    expect publish(admin, second.0, [alder], second.1) fails e
+      and e.message == "Blocked: it differs from release 1, of {first.2}, by {gap}."
+  })
+}
+
+test "a whole's total around its part's is blocked, and can't be offered" with scenarios {
+  play(() => {
+    ((admin, grants, young), ann) = (open_linked_desk([25, 4], [22, 2]), joined("ann"))
+    publish(admin, young, [alder], 22)
+    expect publish(admin, grants, [alder, birch], 29) fails e and e.message.contains("by 7 people")
+    expect offer_area(admin, ann, ask_for(ann, grants, [birch]), [alder, birch]) fails e
+      and e.message.contains("by 7 people")
+  })
+}
+
+test "a part's total isn't blocked by its whole's for a smaller area" with scenarios {
+  play(() => {
+    (admin, grants, young) = open_linked_desk([25, 4], [22, 2])
+    publish(admin, grants, [alder], 25)
+    publish(admin, young, [alder, birch], 24)
+    expect published() == [24, 25]
+  })
+}
+
+test "of a part's total and its whole's that are released at once, only one gets out"
+    with scenarios {
+  play(() => {
+    ((admin, grants, young), (cy, _)) = (open_linked_desk([30], [29]), invited("cy", :analyst))
+    calls = [
+      releasing(cy, ask_for(cy, grants, [alder]), 30),
+      releasing(cy, ask_for(cy, young, [alder]), 29),
+    ]
+    analysts = [admin, cy]
+    simulate(only: [], () => {
+      replies = tasks.map_index(2, i => analysts[i].post_call(calls[i]))
+      expect replies.any(reply => reply.contains("by 1 person"))
+      expect published().size == 1
+    })
+  })
+}
+
+test "a link that a colleague made a moment earlier blocks a total that looked safe"
+    with scenarios {
+  play(() => {
+    (admin, (cy, _)) = (draw_city(), invited("cy", :analyst))
+    (grants, young) = (add_count(admin, "Grants", [30]), add_count(admin, "Under 65", [29]))
+    publish(admin, grants, [alder], 30)
+    seen = admin.send(Server.review.one(ask_for(admin, young, [alder])))
+    expect seen.found.verdict is :clear
+    link_part(cy, young, grants)
+    expect admin.send(Server.decisions.release(Seen.of(seen.proposal))) fails e
+      and e.message == "Blocked: it differs from release 1, of Grants, by 1 person."
   })
 }

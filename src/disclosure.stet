@@ -32,6 +32,11 @@ pub fn are_too_close(a: Total, b: Total, minimum: Int) -> Bool {
   (a.people - b.people).abs() < minimum and (a.area.has_all(b.area) or b.area.has_all(a.area))
 }
 
+// Whether a part's total can be subtracted from its whole's, and that leaves too few people.
+pub fn leaves_too_few(whole: Total, part: Total, minimum: Int) -> Bool {
+  whole.people - part.people < minimum and whole.area.has_all(part.area)
+}
+
 pub fn is_safe(total: Total, released: [Total], minimum: Int) -> Bool {
   total.people >= minimum and released.all(earlier => not are_too_close(total, earlier, minimum))
 }

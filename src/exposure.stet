@@ -2,8 +2,9 @@
 // code only compares totals, and these proofs show that it comes to the same thing in any saved
 // state.
 import ../share/area { Area }
+import ./breakdown { is_part_of }
 import ./disclosure { Total }
-import ./invariants { is_valid, saved_figures }
+import ./invariants { is_valid, saved_breakdowns, saved_figures }
 import ./state { State }
 
 // Whether the area has too few people, or singles out too few beside a release before `number`.
@@ -19,10 +20,28 @@ pub spec fn exposes(db: State, count_id: Str, area: Area, minimum: Int, number: 
   }
 }
 
-// The brief's rule, in terms of people: all of the area's figures are in, and it exposes nobody.
+// Whether the area leaves too few people beside a release of the count's whole, or of a part of it.
+spec fn exposes_across(db: State, count_id: Str, area: Area) -> Bool {
+  any number: Int {
+    db.releases.row(number) is some(other)
+      and (leaves_few(db, count_id, area, other.count_id, other.total.area)
+        or leaves_few(db, other.count_id, other.total.area, count_id, area))
+  }
+}
+
+spec fn leaves_few(db: State, whole_id: Str, outer: Area, part_id: Str, inner: Area) -> Bool {
+  is_part_of(saved_breakdowns(db), part_id, whole_id)
+    and (every id in inner { outer.has(id) })
+    and disclosure.people_in(saved_figures(db, whole_id), outer)
+        - disclosure.people_in(saved_figures(db, part_id), inner)
+      < db.minimum
+}
+
+// The rule, in terms of people: all of the area's figures are in, and it exposes nobody.
 pub spec fn is_publishable(db: State, count_id: Str, area: Area) -> Bool {
   (every id in area { saved_figures(db, count_id).has(id) })
     and not exposes(db, count_id, area, db.minimum, db.releases.size() + 1)
+    and not exposes_across(db, count_id, area)
 }
 
 // Every saved state is valid, so this is true of all that has ever been published.

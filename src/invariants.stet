@@ -42,6 +42,10 @@ pub spec fn saved_figures(db: State, count_id: Str) -> Figures {
   db.figures_of(private_rows.read_as(state.office), count_id)
 }
 
+pub spec fn saved_breakdowns(db: State) -> List<Breakdown> {
+  db.all_breakdowns(private_rows.read_as(state.office))
+}
+
 // Each release is still the sum of today's figures, and passes the check beside those before it.
 // The office's minimum may have changed since, so each is judged by the one that it shows.
 pub spec fn is_valid(db: State) -> Bool {

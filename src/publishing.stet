@@ -2,7 +2,9 @@
 import calls
 import server/backend { Tx }
 import ../share/area { Area }
+import ./breakdown { Breakdown }
 import ./city
+import ./counts
 import ./disclosure { Figures, Total }
 import ./exposure
 import ./invariants
@@ -13,11 +15,21 @@ import ./state { State }
 
 // Returns the area's total if it may be released now. A change has the store to itself, so this
 // sees a release that was made a moment ago, even if the analyst's screen doesn't show it yet.
-pub fn checked_total(db: State, figures: Figures, count_id: Str, area: Area) -> Total {
+pub fn checked_total(
+  db: State,
+  figures: Figures,
+  breakdowns: [Breakdown],
+  count_id: Str,
+  area: Area,
+) -> Total {
   // The store's rules would hold if every total were blocked, so this says just when one is.
   claim succeeds
     == (disclosure.total_for(figures, area) is some(wanted)
-      and disclosure.is_safe(wanted, db.releases_of(count_id).map(row => row.1.total), db.minimum))
+      and disclosure.is_safe(wanted, db.releases_of(count_id).map(row => row.1.total), db.minimum)
+      and every (_, other) in db.linked_releases(breakdowns, count_id) {
+        not breakdown.is_too_close(breakdowns, count_id, wanted, other, db.minimum)
+      })
+
   claim if succeeds {
     result.people >= db.minimum and every number: Int {
       if db.releases.row(number) is some(other) and other.count_id == count_id {
@@ -26,8 +38,18 @@ pub fn checked_total(db: State, figures: Figures, count_id: Str, area: Area) -> 
     }
   }
 
+  claim if succeeds {
+    every number: Int {
+      if db.releases.row(number) is some(other) {
+        not breakdown.is_too_close(breakdowns, count_id, result, other, db.minimum)
+      }
+    }
+  }
+
   claim if succeeds { identical(disclosure.total_for(figures, area), some(result)) }
-  claim if invariants.is_valid(db) and identical(figures, invariants.saved_figures(db, count_id)) {
+  claim if invariants.is_valid(db)
+      and identical(figures, invariants.saved_figures(db, count_id))
+      and identical(breakdowns, invariants.saved_breakdowns(db)[..]) {
     succeeds == exposure.is_publishable(db, count_id, area)
   }
 
@@ -48,13 +70,30 @@ pub fn checked_total(db: State, figures: Figures, count_id: Str, area: Area) -> 
     fail calls.invalid("Blocked: it differs from release {number} by {gap}.")
   }
 
+  linked = db.linked_releases(breakdowns, count_id)
+  across = linked.first_where(
+    row => breakdown.is_too_close(breakdowns, count_id, total, row.1, db.minimum)
+  )
+  if across is some((number, earlier)) {
+    gap = (total.people - earlier.total.people).abs().with_noun("person", "people")
+    title = counts.title_of(db, earlier.count_id)
+    fail calls.invalid("Blocked: it differs from release {number}, of {title}, by {gap}.")
+  }
+
   total
 }
 
 // Releases the area's total, and returns its number.
-pub fn publish(edit db: State, tx: Tx, figures: Figures, count_id: Str, area: Area) -> Int {
+pub fn publish(
+  edit db: State,
+  tx: Tx,
+  figures: Figures,
+  breakdowns: [Breakdown],
+  count_id: Str,
+  area: Area,
+) -> Int {
   city.check_area(db, area)
-  total = checked_total(db, figures, count_id, area)
+  total = checked_total(db, figures, breakdowns, count_id, area)
   number = db.releases.size() + 1
   db.releases.insert(number, Release {
     count_id,

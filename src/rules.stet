@@ -1,7 +1,9 @@
 // The tests behind `State.rules`. Each compares the State before a change with the State after it.
 import server/private_rows { Reader }
 import ../share/area { is_wider }
+import ./breakdown
 import ./disclosure { Total }
+import ./release { Release }
 import ./request { most_unattended_requests }
 import ./state { State }
 
@@ -115,6 +117,16 @@ pub fn are_releases_safe(before: State, after: State) -> Bool {
 
 fn other_totals(db: State, number: Int, count_id: Str) -> List<Total> {
   db.releases_of(count_id).filter(row => row.0 != number).map(row => row.1.total)
+}
+
+pub fn are_linked_releases_safe(before: State, after: State, reader: Reader) -> Bool {
+  after.releases.all_changes(before.releases, (number, _, saved) => {
+    Release { count_id, total, .. } = saved else return true
+    all = after.all_breakdowns(reader)
+    after.linked_releases(all, count_id).all(row => {
+      row.0 == number or not breakdown.is_too_close(all, count_id, total, row.1, after.minimum)
+    })
+  })
 }
 
 // The proof of a change that makes several releases, as the sample does, goes by way of this.

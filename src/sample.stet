@@ -127,7 +127,7 @@ fn add_count(edit db: State, id: Str, count: Count, people: fn(Town) -> Int) -> 
 fn publish(staff: Staff, edit db: State, tx: Tx, count_id: Str, towns: [Town]) {
   (figures, area) = (access.figures(staff, db, count_id), area_of(db, towns))
   spec was_safe = rules.are_all_safe(db)
-  _ = publishing.publish(edit db, tx, figures, count_id, area)
+  _ = publishing.publish(edit db, tx, figures, access.breakdowns(staff, db), count_id, area)
   prove if was_safe { rules.are_all_safe(db) }
 }
 

@@ -126,6 +126,19 @@ pub fn State.releases_of(self, count_id: Str) -> List<(Int, Release)> {
   @releases.all_with_key(it => it.count, count_id).to_list()
 }
 
+// Those of the count's whole, or of its parts.
+pub fn State.linked_releases(self, all: [Breakdown], count_id: Str) -> List<(Int, Release)> {
+  claim every (number, release) in result { identical(@releases.row(number), some(release)) }
+  claim every number: Int {
+    if @releases.row(number) is some(release)
+        and breakdown.linked_to(all, count_id).has(release.count_id) {
+      any row in result { identical(row, (number, release)) }
+    }
+  }
+
+  breakdown.linked_to(all, count_id).flat_map(id => @releases_of(id))
+}
+
 // The number of the release for just this area, if there is one.
 pub fn State.release_for(self, count_id: Str, area: Area) -> Int? {
   @releases_of(count_id).first_where(((_, release)) => release.total.area == area)?.0
@@ -267,6 +280,12 @@ pub State is saved_state.Stored {
       rules.are_releases_safe(before, after),
     )
     proved require kept_safe
+
+    kept_parts = tx.keeps_rule(
+      "no release leaves a small group when a part's is subtracted from its whole's",
+      rules.are_linked_releases_safe(before, after, reader),
+    )
+    proved require kept_parts
 
     kept_sums = tx.keeps_rule(
       "a released total is the sum of its figures",

@@ -213,6 +213,22 @@ test "no release exposes a small group, alone or beside another" {
   }).contains("exposes")
 }
 
+test "no release leaves a small group beside its whole's or its part's, even one that's just linked" {
+  (people, is_safe) = each((31, true), (32, false))
+  young = Release { ..release_of([1], people), count_id: "permits" }
+  expect broken_rule(:admin, db => {
+    db.put_figures("permits", figures_from([people]))
+    db.add_part("grants", "By age", "permits")
+    put_release(edit db, 2, young)
+  }).contains("subtracted") != is_safe
+
+  var before = sample_state()
+  before.put_figures("permits", figures_from([41 + 41 - people, 3]))
+  before.add_part("permits", "By kind", "grants")
+  whole = Release { ..release_of([1], 41 + 41 - people), count_id: "permits" }
+  expect broken_by(before, db => put_release(edit db, 2, whole)).contains("subtracted") != is_safe
+}
+
 test "a released total is the sum of its figures" {
   wrong = each(release_of([3], 26), release_of([3, 5], 25))
   expect broken_rule(:admin, db => put_release(edit db, 2, wrong)).contains("sum of its figures")
