@@ -7,6 +7,7 @@ import ./caution { Caution, Numbered }
 import ./ceilings { Ceilings }
 import ./disclosure { Figures, Total }
 import ./equations { Effort }
+import ./gap { Gap, Linked, Titled }
 import ./snapshots
 import ./state { State }
 import ./three_way
@@ -18,6 +19,8 @@ pub data Ledger {
   released: List<Numbered>,
   minimum: Int,
   last_original_id: Int? = none,
+  title: Text = "",
+  linked: Linked = Linked {},
 }
 
 pub fn Ledger.new(staff: Staff, db: State, count_id: Str) -> Ledger {
@@ -28,6 +31,8 @@ pub fn Ledger.new(staff: Staff, db: State, count_id: Str) -> Ledger {
     minimum: db.minimum,
     last_original_id: released.first()
       .map(it => snapshots.of_release(db, it.number).last_neighborhood_id),
+    title: db.counts.get(count_id)?.title else "",  // Without one, there are no totals to show.
+    linked: Linked(db, access.breakdowns(staff, db), count_id),
   }
 }
 
@@ -37,10 +42,11 @@ pub type Verdict = incomplete | published(Int) | too_few | too_close | risky | c
 // A release that's too close. `rest` is the part that only the larger of the two areas has.
 pub data Clash { key number: Int, people: Int, rest: Area, people_in_rest: Int, is_inside: Bool }
 
-// `compared` is how many releases contain the area or lie inside it. `cautions` are for the
-// smallest groups that it would reveal, and `more_cautions` counts the rest. If the search for
-// them `is_unfinished`, that's a caution too. So are neighborhoods that were `added_later` than the
-// count's first release, since they may have been carved out of released ones.
+// `compared` is how many releases it was set beside in a pair. Those that are too close are in
+// `clashes` if they're the count's own, and in `gaps` if they're its whole's or a part's.
+// `cautions` are for the smallest groups that it would reveal, and `more_cautions` counts the rest.
+// If the search for them `is_unfinished`, that's a caution too. So are neighborhoods that were
+// `added_later` than the first release, since they may have been carved out of released ones.
 pub data Assessment {
   area: Area,
   verdict: Verdict,
@@ -48,6 +54,7 @@ pub data Assessment {
   missing: Area = Set(),
   compared: Int = 0,
   clashes: List<Clash> = [],
+  gaps: List<Gap> = [],
   cautions: List<Caution> = [],
   more_cautions: Int = 0,
   is_unfinished: Bool = false,
@@ -62,7 +69,9 @@ pub fn effort_allowed() -> Effort { Effort { left: 50_000_000 } }
 
 fn Ledger.totals(self) -> List<Total> { @released.map(earlier => earlier.total) }
 
-pub fn Ledger.allows(self, total: Total) -> Bool { disclosure.is_safe(total, @totals(), @minimum) }
+pub fn Ledger.allows(self, total: Total) -> Bool {
+  disclosure.is_safe(total, @totals(), @minimum) and @linked.allows(total, @minimum)
+}
 
 // Whether neither a block nor a caution is due.
 spec fn Ledger.is_safe(self, area: Area) -> Bool {
@@ -70,6 +79,7 @@ spec fn Ledger.is_safe(self, area: Area) -> Bool {
 
   disclosure.total_for(@figures, area) is some(wanted)
     and disclosure.is_safe(wanted, @totals(), @minimum)
+    and @linked.allows(wanted, @minimum)
     and three_way.is_harmless(wanted, @released, @minimum)
     and ceilings.lowers_none(@totals(), wanted, @minimum)
     and if @last_original_id is some(last) {
@@ -136,6 +146,7 @@ fn Ledger.assess_beside(
   }
 
   clashes = @released.filter_map(earlier => clash_between(total, earlier, @minimum))
+  gaps = @linked.gaps(Titled { number: none, title: @title, total }, @minimum)
   var cautions = List<Caution>(), is_unfinished = false, added_later = Set<Int>()
   if @allows(total) {
     lowered = (known?.lowered_by(total, is_one_enough, edit effort)) catch _ { none }
@@ -146,13 +157,16 @@ fn Ledger.assess_beside(
   }
 
   has_caution = not cautions.is_empty() or is_unfinished or not added_later.is_empty()
+  has_clash = not clashes.is_empty() or not gaps.is_empty()
   shown = min(cautions.size, most_cautions_shown)
   Assessment {
     area,
-    verdict: verdict_for(total.people < @minimum, not clashes.is_empty(), has_caution),
+    verdict: verdict_for(total.people < @minimum, has_clash, has_caution),
     people: total.people,
-    compared: @released.count(it => area.has_all(it.total.area) or it.total.area.has_all(area)),
+    compared: @released.count(it => area.has_all(it.total.area) or it.total.area.has_all(area))
+      + @linked.compared_with(area),
     clashes,
+    gaps,
     cautions: cautions[..shown],
     more_cautions: cautions.size - shown,
     is_unfinished,

@@ -1,7 +1,6 @@
 // A count's people, split among other counts. This is a breakdown as it's saved, and what follows
 // from a list of them.
 import ./disclosure { Figures, People, Total }
-import ./release { Release }
 
 pub type BreakdownName = Text where not it.is_blank(), "Enter a name, such as “By age”."
 
@@ -45,19 +44,18 @@ pub fn linked_to(all: [Breakdown], count_id: Str) -> List<Text> {
     + all.filter(it => it.whole_id == count_id).flat_map(it => it.part_ids)
 }
 
-// Whether the count's total and the release are a part's and its whole's, either way round, and
-// subtracting leaves too few people.
-pub fn is_too_close(
+// Whether the totals are a part's and its whole's, either way round, and subtracting leaves too few
+// people.
+pub fn are_too_close(
   all: [Breakdown],
-  count_id: Str,
-  total: Total,
-  other: Release,
+  a_id: Str,
+  a: Total,
+  b_id: Str,
+  b: Total,
   minimum: Int,
 ) -> Bool {
-  (disclosure.leaves_too_few(total, other.total, minimum)
-      and is_part_of(all, other.count_id, count_id))
-    or (disclosure.leaves_too_few(other.total, total, minimum)
-      and is_part_of(all, count_id, other.count_id))
+  (disclosure.leaves_too_few(a, b, minimum) and is_part_of(all, b_id, a_id))
+    or (disclosure.leaves_too_few(b, a, minimum) and is_part_of(all, a_id, b_id))
 }
 
 // ## Its figures

@@ -12,8 +12,14 @@ pub data Numbered { number: Int, total: Total }
 pub type Digits = Text
 
 // One total in a sum, which is taken `multiple` times. `number` is none for the new one, and `sign`
-// is 1 or -1.
-pub data Term { number: Int?, sign: Int, multiple: Digits = "1", people: Int }
+// is 1 or -1. It has its count's `title` where counts are linked.
+pub data Term { number: Int?, title: Text? = none, sign: Int, multiple: Digits = "1", people: Int }
+
+// Everyone in a count, or those in a whole who are outside one of its parts. Each is by its title.
+pub type Who = count(Text) | outside(whole: Text, part: Text)
+
+// Some of the people that a sum leaves.
+pub data Share { who: Who, area: Area }
 
 // The `terms` add up to `leaves`, and dividing that by `times` gives the `people` in `area`. A sum
 // can count each of them several times, as (A + B) + (B + C) - (A + C) does. One that counts

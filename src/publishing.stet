@@ -27,7 +27,9 @@ pub fn checked_total(
     == (disclosure.total_for(figures, area) is some(wanted)
       and disclosure.is_safe(wanted, db.releases_of(count_id).map(row => row.1.total), db.minimum)
       and every (_, other) in db.linked_releases(breakdowns, count_id) {
-        not breakdown.is_too_close(breakdowns, count_id, wanted, other, db.minimum)
+        not breakdown.are_too_close(
+          breakdowns, count_id, wanted, other.count_id, other.total, db.minimum,
+        )
       })
 
   claim if succeeds {
@@ -41,7 +43,9 @@ pub fn checked_total(
   claim if succeeds {
     every number: Int {
       if db.releases.row(number) is some(other) {
-        not breakdown.is_too_close(breakdowns, count_id, result, other, db.minimum)
+        not breakdown.are_too_close(
+          breakdowns, count_id, result, other.count_id, other.total, db.minimum,
+        )
       }
     }
   }
@@ -72,7 +76,9 @@ pub fn checked_total(
 
   linked = db.linked_releases(breakdowns, count_id)
   across = linked.first_where(
-    row => breakdown.is_too_close(breakdowns, count_id, total, row.1, db.minimum)
+    row => breakdown.are_too_close(
+      breakdowns, count_id, total, row.1.count_id, row.1.total, db.minimum,
+    )
   )
   if across is some((number, earlier)) {
     gap = (total.people - earlier.total.people).abs().with_noun("person", "people")

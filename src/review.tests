@@ -4,6 +4,8 @@ import server/scenarios { TestClient, anonymous, becomes_true }
 import ../share/map { Tile }
 import ./account { joined }
 import ./answers
+import ./assessment { Verdict }
+import ./breakdowns { add_part, open_linked_desk }
 import ./city { alder, birch, cedar, dale, draw_city, elm, rename_to }
 import ./counts { CountDetails }
 import ./decisions { publish }
@@ -335,5 +337,79 @@ test "every review says so, whatever its verdict, and after it's decided"
     tab.click("Refuse")
     tab.click("Refuse it")
     expect tab.is_visible("This request is closed.") and tab.is_visible(not_compared)
+  })
+}
+
+// ## A part and its whole
+
+test "a part that's too close to its whole is blocked on each screen, and a wider area is suggested"
+    with scenarios, test_tabs {
+  play(() => {
+    (admin, grants, young) = open_linked_desk([30, 50], [29, 31])
+    publish(admin, grants, [alder], 30)
+    tab = review_of(admin, young, [alder])
+    expect admin.open_tab("/desk").texts(css("tbody .badge")) == ["Blocked: too close to a release"]
+    expect tab.has_text(
+      css(".check.failed"),
+      "Subtracting reveals 1 person in Alder who is in Grants and not in Under 65.",
+    )
+    expect tab.texts(css(".sum dt")) == ["Release 1 Grants", "This total Under 65", "Leaves"]
+    expect tab.texts(css(".sum dd")) == ["30", "− 29", "1"]
+    expect tab.texts(css(".tile.exposed span")) == ["Alder"]
+      and tab.is_disabled("Release the total")
+    expect tab.texts(css(".suggestion b")) == ["Add Birch"]
+    expect tab.texts(css(".suggestion .badge")) == ["Safe to release"]
+    expect tab.texts(css(".suggestion small")) == ["60 people"]
+  })
+}
+
+test "a part is blocked up to the minimum from its whole, and safe from there" with scenarios {
+  play(() => {
+    (people, verdict) = each((30, Verdict.too_close), (21, Verdict.too_close), (20, Verdict.clear))
+    (admin, grants, young) = open_linked_desk([30, 50], [people, 31])
+    publish(admin, grants, [alder], 30)
+    found = admin.send(Server.review.try_area(young, Set.of([alder])))
+    expect found.verdict == verdict and found.compared == 1
+  })
+}
+
+test "an area of the whole that's tried around its part's is blocked, and isn't suggested"
+    with scenarios, test_tabs {
+  play(() => {
+    (admin, grants, young) = open_linked_desk([25, 4], [22, 2])
+    publish(admin, young, [alder], 22)
+    tab = review_of(admin, grants, [birch])
+    expect tab.count(css(".suggestion")) == 0
+    tab.click(css(".tile span", text: "Alder"))
+    expect tab.has_text(
+      css(".offer .check.failed"),
+      "7 people in Alder who are in Grants and not in Under 65, or in Birch who are in Grants.",
+    )
+    expect tab.texts(css(".sum dt")) == ["This total Grants", "Release 1 Under 65", "Leaves"]
+    expect tab.texts(css(".sum dd")) == ["29", "− 22", "7"] and tab.is_disabled("Offer this area")
+  })
+}
+
+test "a part is safe beside its whole's total for a smaller area" with scenarios {
+  play(() => {
+    (admin, grants, young) = open_linked_desk([25, 4], [22, 2])
+    publish(admin, grants, [alder], 25)
+    expect admin.send(Server.review.try_area(young, Set.of([alder, birch]))).verdict is :clear
+  })
+}
+
+test "a release would block its whole's requests or its parts', but not another part's"
+    with scenarios {
+  play(() => {
+    (admin, grants, young) = open_linked_desk([30, 50, 8], [29, 31, 8])
+    ids = [grants, young].map(count_id => ask_for(admin, count_id, [alder]))
+    would_block = ids.map(id => admin.send(Server.review.one(id)).would_block)
+    expect would_block == [1, 1]
+
+    // The first of these is blocked already, and the second isn't inside the whole's area.
+    _ = ask_for(admin, young, [cedar])
+    _ = ask_for(admin, young, [alder, birch])
+    _ = ask_for(admin, add_part(admin, grants, "Women", [28], name: "By sex"), [alder])
+    expect ids.map(id => admin.send(Server.review.one(id)).would_block) == [2, 1]
   })
 }

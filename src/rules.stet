@@ -124,7 +124,10 @@ pub fn are_linked_releases_safe(before: State, after: State, reader: Reader) -> 
     Release { count_id, total, .. } = saved else return true
     all = after.all_breakdowns(reader)
     after.linked_releases(all, count_id).all(row => {
-      row.0 == number or not breakdown.is_too_close(all, count_id, total, row.1, after.minimum)
+      row.0 == number
+        or not breakdown.are_too_close(
+          all, count_id, total, row.1.count_id, row.1.total, after.minimum,
+        )
     })
   })
 }

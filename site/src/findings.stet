@@ -2,8 +2,9 @@
 import icons { Icon }
 import ../../share/area { Area }
 import ../../src/assessment { Assessment, Clash, Verdict }
-import ../../src/caution { Caution, Digits, Term }
+import ../../src/caution { Caution, Digits, Share, Term }
 import ../../src/city { City }
+import ../../src/gap { Gap }
 import ./wording
 
 pub view VerdictBadge(verdict: Verdict) {
@@ -21,6 +22,7 @@ pub view VerdictBadge(verdict: Verdict) {
 pub fn exposed_by(found: Assessment) -> Area {
   var exposed = if found.verdict is :too_few { copy found.area } else { Set<Int>() }
   for clash in found.clashes { exposed.add_all(clash.rest) }
+  for share in found.gaps.flat_map(gap => gap.who) { exposed.add_all(share.area) }
   for caution in found.cautions { exposed.add_all(caution.area) }
   exposed
 }
@@ -43,10 +45,11 @@ view Checks(total: Int, found: Assessment, city: City) {
   } else {
     <Check tone={:passed}>"It meets the minimum of {city.minimum}."</Check>
   }
-  if found.clashes.is_empty() {
+  if found.clashes.is_empty() and found.gaps.is_empty() {
     <Check tone={:passed}>{no_clashes(found.compared, city.minimum)}</Check>
   }
   for clash in found.clashes { <ClashCheck clash={clash} total={total} city={city}/> }
+  for i, gap in found.gaps key i { <GapCheck gap={gap} city={city}/> }
   for i, caution in found.cautions key i { <CautionCheck caution={caution} city={city}/> }
   if found.more_cautions > 0 {
     <Check tone={:caution}>
@@ -95,6 +98,28 @@ view ClashCheck(clash: Clash, total: Int, city: City) {
   </Check>
 }
 
+pub view GapCheck(gap: Gap, city: City) {
+  <Check tone={:failed}>
+    "Subtracting reveals {wording.people(gap.people)} {who_and_where(gap.who, gap.people, city)}."
+    <Sum terms={gap.terms} leaves="{gap.people}"/>
+  </Check>
+}
+
+// As in "in Alder who are in Grants and not in Under 65, or in Birch who are in Grants".
+fn who_and_where(shares: [Share], people: Int, city: City) -> Text {
+  are = if people == 1 { "is" } else { "are" }
+  phrases = shares.map(share => {
+    who = match share.who {
+      :count(title) => "{title}"
+      :outside(whole, part) => "{whole} and not in {part}"
+    }
+
+    "in {wording.all_of(share.area, city.neighborhoods)} who {are} in {who}"
+  })
+
+  phrases.join(", or ")
+}
+
 view CautionCheck(caution: Caution, city: City) {
   live how_many = "{if caution.is_exact { "" } else { "at most " }}{wording.people(caution.people)}"
   live releases = (caution.terms.size - 1).with_noun("release", "releases")
@@ -121,6 +146,7 @@ view Sum(terms: [Term], leaves: Digits) {
         } else {
           "This total"
         }
+        if term.title is some(title) { " " <small>{title}</small> }
       </dt>
       <dd>
         if term.sign < 0 { "− " } else if i > 0 { "+ " }

@@ -1,0 +1,66 @@
+// The small group that's left when a part's total is subtracted from its whole's, as an analyst is
+// shown it.
+import ../share/area { Area }
+import ./breakdown { Breakdown }
+import ./caution { Share, Term }
+import ./counts
+import ./disclosure { Total }
+import ./state { State }
+
+// A total, with its count's title. `number` is none for one that hasn't been released.
+pub data Titled { number: Int?, title: Text, total: Total }
+
+pub fn releases_of(db: State, count_id: Str) -> List<Titled> {
+  title = counts.title_of(db, count_id)
+  db.releases_of(count_id)
+    .map(((number, release)) => Titled { number, title, total: release.total })
+}
+
+pub data Gap { terms: List<Term>, people: Int, who: List<Share> }
+
+// Returns none if the two may both be public.
+pub fn between(whole: Titled, part: Titled, minimum: Int) -> Gap? {
+  claim (result is not none) == disclosure.leaves_too_few(whole.total, part.total, minimum)
+
+  if not disclosure.leaves_too_few(whole.total, part.total, minimum) { return none }
+  who = [
+    Share { who: :outside(whole.title, part.title), area: part.total.area },
+    Share { who: :count(whole.title), area: whole.total.area.difference(part.total.area) },
+  ]
+
+  Gap {
+    terms: [whole.term(1), part.term(-1)],
+    people: whole.total.people - part.total.people,
+    who: who.filter(share => not share.area.is_empty()),
+  }
+}
+
+fn Titled.term(self, sign: Int) -> Term {
+  Term { number: @number, title: @title, sign, people: @total.people }
+}
+
+// The releases that a count's totals are set beside: its whole's, and its parts'.
+pub data Linked { whole: List<Titled> = [], parts: List<Titled> = [] }
+
+pub fn Linked.new(db: State, all: [Breakdown], count_id: Str) -> Linked {
+  whole = breakdown.with_part(all, count_id).map(it => releases_of(db, it.whole_id))
+  part_ids = all.filter(it => it.whole_id == count_id).flat_map(it => it.part_ids)
+  Linked { whole: whole else [], parts: part_ids.flat_map(id => releases_of(db, id)) }
+}
+
+pub fn Linked.allows(self, total: Total, minimum: Int) -> Bool {
+  @whole.all(whole => not disclosure.leaves_too_few(whole.total, total, minimum))
+    and @parts.all(part => not disclosure.leaves_too_few(total, part.total, minimum))
+}
+
+pub fn Linked.gaps(self, own: Titled, minimum: Int) -> List<Gap> {
+  claim result.is_empty() == @allows(own.total, minimum)
+
+  @whole.filter_map(whole => between(whole, own, minimum))
+    + @parts.filter_map(part => between(own, part, minimum))
+}
+
+// How many of them a reader could subtract from this area's total, or subtract it from.
+pub fn Linked.compared_with(self, area: Area) -> Int {
+  @whole.count(it => it.total.area.has_all(area)) + @parts.count(it => area.has_all(it.total.area))
+}
