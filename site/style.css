@@ -95,6 +95,7 @@ td:has(> .with-map) { grid-column: 1 / -1; flex-basis: 100% }
 .sum dt { padding-right: .75rem; white-space: nowrap }
 .sum dt small { display: block; white-space: normal; overflow-wrap: anywhere }
 .sum > :nth-last-child(-n + 2) { border-top: 1px solid var(--foreground); font-weight: 700; position: sticky; bottom: -.5rem; background: inherit }
+.public-gaps .cards { max-height: 24rem; overflow-y: auto }
 .suggestion { display: flex; justify-content: start; width: 100%; gap: .75rem; align-items: center; padding: .6rem .75rem; border: 1px solid var(--border); border-radius: var(--radius); text-align: start }
 .suggestion:hover { border-color: var(--offer) }
 .suggestion > span { display: grid; gap: .25rem }

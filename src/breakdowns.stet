@@ -8,6 +8,7 @@ import ./breakdown { Breakdown }
 import ./city
 import ./counts
 import ./disclosure { People }
+import ./gap { Gap }
 import ./state { State }
 
 pub type BreakdownName = breakdown.BreakdownName
@@ -71,8 +72,14 @@ fn BreakdownSheet.new(staff: Staff, db: State, it: Breakdown) -> BreakdownSheet 
   }
 }
 
-// `sheets` are for the breakdowns that the count is the whole of.
-pub data Links { placing: Placing, wholes: List<Whole>, sheets: List<BreakdownSheet> }
+// `sheets` are for the breakdowns that the count is the whole of, and `gaps` are between its
+// releases and its whole's or its parts'.
+pub data Links {
+  placing: Placing,
+  wholes: List<Whole>,
+  sheets: List<BreakdownSheet>,
+  gaps: List<Gap>,
+}
 
 export query of_count(staff: Staff, db: State, count_id: Text) -> Links {
   all = access.breakdowns(staff, db)
@@ -86,6 +93,7 @@ export query of_count(staff: Staff, db: State, count_id: Text) -> Links {
       breakdowns: all.filter(it => it.whole_id == count.id).map(it => Text(it.name)),
     }),
     sheets: all.filter(it => it.whole_id == count_id).map(it => BreakdownSheet(staff, db, it)),
+    gaps: gap.already_public(db, all, count_id),
   }
 }
 

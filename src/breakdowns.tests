@@ -1,11 +1,14 @@
+import calls { Edit }
 import tasks
 import test_tabs { BrowserTab, css }
-import server/scenarios { TestClient, kill, start }
-import ./city { alder, birch, draw_city }
+import server/scenarios { TestClient, anonymous, kill, start }
+import ./answers
+import ./city { alder, birch, cedar, draw_city }
 import ./decisions { publish }
 import ./figures { add_count, change, saved_figures }
 import ./main { play }
 import ./people { invited }
+import ./review
 
 fn placing_of(analyst: TestClient, count_id: Str) -> Placing {
   analyst.send(Server.breakdowns.of_count(count_id)).placing
@@ -247,5 +250,59 @@ test "a link that can't be undone asks for confirmation" with scenarios, test_ta
     tab.click("Link it")
     expect tab.is_visible("It has a release, so it can't be moved or unlinked.")
     expect not tab.is_visible("Unlink") and not tab.is_visible("Move")
+  })
+}
+
+test "releases stand when their counts are linked, and the pair is shown"
+    with scenarios, test_tabs {
+  play(() => {
+    admin = draw_city()
+    (grants, young) = (add_count(admin, "Grants", [30, 50]), add_count(admin, "Under 65", [29, 45]))
+    publish(admin, grants, [alder], 30)
+    publish(admin, young, [alder], 29)
+    tab = admin.open_tab("/counts/{young}")
+    tab.click("Link as a part")
+    link_by_form(tab, grants, "By age")
+    tab.click("Link it")
+    for page in [tab, admin.open_tab("/counts/{grants}")] {
+      expect page.is_visible("1 pair of releases would be blocked today")
+      expect page.texts(css(".sum dt")) == ["Release 1 Grants", "Release 2 Under 65", "Leaves"]
+      expect page.texts(css(".sum dd")) == ["30", "− 29", "1"]
+    }
+
+    kill()
+    start([])
+    expect anonymous().send(Server.answers.list()).map(answer => answer.people) == [29, 30]
+    expect unlink_part(admin, young) fails e and e.message.contains("has a release")
+    expect admin.send(Server.review.try_area(grants, Set.of([birch]))).verdict is :clear
+    publish(admin, grants, [birch], 50)
+    expect admin.send(Server.review.try_area(young, Set.of([birch]))).verdict is :too_close
+  })
+}
+
+// The numbers of each pair of releases that's listed on the count's page.
+fn pairs_for(analyst: TestClient, count_id: Str) -> List<List<Int>> {
+  gaps = analyst.send(Server.breakdowns.of_count(count_id)).gaps
+  gaps.map(gap => gap.terms.filter_map(term => term.number))
+}
+
+test "each pair that today's minimum would block is listed, and no other" with scenarios {
+  play(() => {
+    admin = draw_city()
+    grants = add_count(admin, "Grants", [30, 50, 40])
+    young = add_count(admin, "Under 65", [29, 45, 28])
+    for (id, people) in [(alder, 30), (birch, 50), (cedar, 40)] {
+      publish(admin, grants, [id], people)
+    }
+
+    for (id, people) in [(alder, 29), (birch, 45), (cedar, 28)] {
+      publish(admin, young, [id], people)
+    }
+
+    link_part(admin, young, grants)
+    expect pairs_for(admin, grants) == [[1, 4], [2, 5]]
+    expect pairs_for(admin, add_part(admin, grants, "65 and over", [])) == []
+    _ = admin.send(Server.city.set_minimum(Edit.of(10, 13)))
+    expect pairs_for(admin, young) == [[1, 4], [2, 5], [3, 6]]
   })
 }

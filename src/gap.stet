@@ -10,7 +10,7 @@ import ./state { State }
 // A total, with its count's title. `number` is none for one that hasn't been released.
 pub data Titled { number: Int?, title: Text, total: Total }
 
-pub fn releases_of(db: State, count_id: Str) -> List<Titled> {
+fn releases_of(db: State, count_id: Str) -> List<Titled> {
   title = counts.title_of(db, count_id)
   db.releases_of(count_id)
     .map(((number, release)) => Titled { number, title, total: release.total })
@@ -19,7 +19,7 @@ pub fn releases_of(db: State, count_id: Str) -> List<Titled> {
 pub data Gap { terms: List<Term>, people: Int, who: List<Share> }
 
 // Returns none if the two may both be public.
-pub fn between(whole: Titled, part: Titled, minimum: Int) -> Gap? {
+fn between(whole: Titled, part: Titled, minimum: Int) -> Gap? {
   claim (result is not none) == disclosure.leaves_too_few(whole.total, part.total, minimum)
 
   if not disclosure.leaves_too_few(whole.total, part.total, minimum) { return none }
@@ -37,6 +37,13 @@ pub fn between(whole: Titled, part: Titled, minimum: Int) -> Gap? {
 
 fn Titled.term(self, sign: Int) -> Term {
   Term { number: @number, title: @title, sign, people: @total.people }
+}
+
+// Counts that already have releases can be linked. These are the pairs of them, one of which is
+// this count's, that today's minimum would block.
+pub fn already_public(db: State, all: [Breakdown], count_id: Str) -> List<Gap> {
+  linked = Linked(db, all, count_id)
+  releases_of(db, count_id).flat_map(own => linked.gaps(own, db.minimum))
 }
 
 // The releases that a count's totals are set beside: its whole's, and its parts'.

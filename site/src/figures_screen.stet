@@ -5,12 +5,14 @@ import extra/data_table
 import extra/data_table/grid
 import widgets/dialog
 import ../../src/breakdowns
-import ../../src/city
+import ../../src/city { City }
 import ../../src/counts { CountDetails }
 import ../../src/figures { Figure, FigureChange }
+import ../../src/gap { Gap }
 import ./breakdown_table { BreakdownTable }
 import ./count_fields { CountFields }
 import ./figure_map { Confidential, FigureMap }
+import ./findings { GapCheck }
 import ./layout { Layout }
 import ./link_card { LinkCard }
 
@@ -29,6 +31,7 @@ view FiguresScreen(id: Text) at "/counts/{id}" in Layout {
   if @links.sheets.is_empty() {
     <LinkCard title={@sheet.details.title} placing={@links.placing} wholes={@links.wholes}/>
   }
+  if not @links.gaps.is_empty() { <PublicGaps gaps={@links.gaps} city={@city}/> }
   <div class="workspace">
     <div class="card stack">
       <Confidential/>
@@ -50,6 +53,16 @@ view FiguresScreen(id: Text) at "/counts/{id}" in Layout {
   if @is_editing {
     <DetailsDialog id={id} details={@sheet.details} on.close={@is_editing = false}/>
   }
+}
+
+view PublicGaps(gaps: List<Gap>, city: City) {
+  <div class="card stack public-gaps" role="status">
+    <h2>"{gaps.size.with_noun("pair", "pairs")} of releases would be blocked today"</h2>
+    <p class="muted">"They stay public, and anyone can subtract them."</p>
+    <div class="cards">
+      for i, gap in gaps key i { <GapCheck gap={gap} city={city}/> }
+    </div>
+  </div>
 }
 
 // The figure as it will be once these changes have been saved.
