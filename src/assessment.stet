@@ -3,8 +3,10 @@
 import server/backend { Staff }
 import ../share/area { Area }
 import ./access
+import ./breakdown
 import ./caution { Caution, Numbered }
 import ./ceilings { Ceilings }
+import ./counts
 import ./disclosure { Figures, Total }
 import ./equations { Effort }
 import ./gap { Gap, Linked, Titled }
@@ -13,26 +15,30 @@ import ./state { State }
 import ./three_way
 
 // All that a count's totals are judged against. `last_original_id` is the newest neighborhood's as
-// of the count's first release, if it has had one.
+// of the first release of this count or of the `other_counts` that it's compared with, by title.
 pub data Ledger {
   figures: Figures,
   released: List<Numbered>,
   minimum: Int,
   last_original_id: Int? = none,
   title: Text = "",
+  other_counts: List<Text> = [],
   linked: Linked = Linked {},
 }
 
 pub fn Ledger.new(staff: Staff, db: State, count_id: Str) -> Ledger {
   released = db.releases_of(count_id).map(row => Numbered { number: row.0, total: row.1.total })
+  all = access.breakdowns(staff, db)
+  other_ids = breakdown.compared_with(all, count_id)
+  first = ([Text(count_id)] + other_ids).filter_map(id => db.releases_of(id).first()?.0).min()
   Ledger {
     figures: access.figures(staff, db, count_id),
     released,
     minimum: db.minimum,
-    last_original_id: released.first()
-      .map(it => snapshots.of_release(db, it.number).last_neighborhood_id),
+    last_original_id: first.map(number => snapshots.of_release(db, number).last_neighborhood_id),
     title: db.counts.get(count_id)?.title else "",  // Without one, there are no totals to show.
-    linked: Linked(db, access.breakdowns(staff, db), count_id),
+    other_counts: other_ids.map(id => counts.title_of(db, id)),
+    linked: Linked(db, all, count_id),
   }
 }
 
@@ -59,6 +65,7 @@ pub data Assessment {
   more_cautions: Int = 0,
   is_unfinished: Bool = false,
   added_later: Area = Set(),
+  is_linked: Bool = false,
 }
 
 const most_cautions_shown = 3
@@ -171,6 +178,7 @@ fn Ledger.assess_beside(
     more_cautions: cautions.size - shown,
     is_unfinished,
     added_later,
+    is_linked: not @other_counts.is_empty(),
   }
 }
 

@@ -20,6 +20,12 @@ pub fn with_part(all: [Breakdown], count_id: Str) -> read Breakdown? {
   all.first_where(it => it.part_ids.has(count_id))
 }
 
+// The other counts in a part's own breakdown, or in all of a whole's.
+pub fn compared_with(all: [Breakdown], count_id: Str) -> List<Text> {
+  ids = all.filter(it => it.has(count_id)).flat_map(it => [it.whole_id] + it.part_ids)
+  ids.filter(id => id != count_id)
+}
+
 pub fn has_parts(all: [Breakdown], count_id: Str) -> Bool { all.any(it => it.whole_id == count_id) }
 
 // Whether each part is in just one breakdown, and has no parts of its own.

@@ -17,11 +17,12 @@ import ./state { State }
 import ./widening
 
 // `would_block` is how many other open requests are allowed now, and wouldn't be after this
-// release.
+// release. `other_counts` has the titles of those that its own is compared with.
 pub data Review {
   proposal: Proposal,
   count_id: Text,
   title: Text,
+  other_counts: List<Text> = [],
   requester: Text,
   purpose: Text,
   updates: List<Update>,
@@ -47,6 +48,7 @@ export query one(staff: Staff, db: State, id: Text) -> Review {
     proposal: Proposal(request.standing(id), title, wording, found),
     count_id: request.count_id,
     title,
+    other_counts: ledger.other_counts,
     requester: account.name_of(db, request.requester_id),
     purpose: request.purpose,
     updates: request.history.map(step => Update {

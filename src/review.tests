@@ -315,6 +315,7 @@ test "a total that's close to another count's is safe, and its review says what 
     publish(admin, add_count(admin, "Grants", [30]), [alder], 30)
     tab = review_of(admin, add_count(admin, "Grants, under 65", [29]), [alder])
     expect tab.is_visible("Safe to release") and tab.is_visible(not_compared)
+    expect tab.texts(css(".compared")) == ["Compared with the releases of “Grants, under 65”."]
   })
 }
 
@@ -411,5 +412,54 @@ test "a release would block its whole's requests or its parts', but not another 
     _ = ask_for(admin, young, [alder, birch])
     _ = ask_for(admin, add_part(admin, grants, "Women", [28], name: "By sex"), [alder])
     expect ids.map(id => admin.send(Server.review.one(id)).would_block) == [2, 1]
+  })
+}
+
+test "a review names the counts of a part's own breakdown, or of all of a whole's"
+    with scenarios, test_tabs {
+  play(() => {
+    admin = draw_city()
+    grants = add_count(admin, "Grants", [30])
+    young = add_part(admin, grants, "Under 30", [12])
+    _ = add_part(admin, grants, "30 to 64", [17])
+    women = add_part(admin, grants, "Women", [17], name: "By sex")
+    publish(admin, grants, [alder], 30)
+    publish(admin, young, [alder], 12)
+
+    tab = review_of(admin, women, [alder])
+    expect tab.is_visible("Safe to release") and tab.is_visible(not_compared)
+    expect tab.texts(css(".compared")) == ["Compared with the releases of “Women” and “Grants”."]
+    expect tab.texts(css(".check"))[1]
+      == "It differs by at least 10 from the one release that a reader could subtract, or subtract it from."
+
+    others = [grants, young].map(
+      id => admin.send(Server.review.one(ask_for(admin, id, [elm]))).other_counts
+    )
+    expect others == [["Under 30", "30 to 64", "Women"], ["Grants", "30 to 64"]]
+  })
+}
+
+test "a new neighborhood's caution goes by the first release of any count that's compared"
+    with scenarios, test_tabs {
+  play(() => {
+    ((admin, grants, young), north) = (open_linked_desk([44], []), 6)
+    (aged, women) = (
+      add_part(admin, grants, "Over 80", [12]),
+      add_part(admin, grants, "Women", [], name: "By sex"),
+    )
+    (first_id, people) = each((copy grants, 44), (copy aged, 12))
+    publish(admin, first_id, [alder], people)
+    admin.send(Server.city.add(Tile { column: 0, row: 1 }, "North"))
+    for (id, figure) in [(grants, 43), (young, 30), (women, 20)] {
+      admin.send(Server.figures.enter(id, [change(north, none, figure)]))
+    }
+
+    expect review_of(admin, young, [north]).texts(css(".check.caution")) == [
+      "North was added after the linked counts' first release, so it may have been carved out of a released neighborhood.",
+    ]
+
+    verdicts =
+      [grants, women].map(id => admin.send(Server.review.try_area(id, Set.of([north]))).verdict)
+    expect verdicts == [:risky, if first_id == grants { :risky } else { :clear }]
   })
 }

@@ -41,6 +41,10 @@ pub view DecisionCard(review: Review, city: City) {
     description = review.proposal.wording.description
     if not description.is_blank() { <p class="muted description">{description}</p> }
     if @standing.status.is_open() { <Findings found={@found} city={city}/> }
+    <small class="muted compared">
+      if @standing.status.is_open() { "Compared" } else { "A total is now compared" }
+      " with the releases of {wording.listed(([review.title] + review.other_counts).map(title => "“{title}”"))}."
+    </small>
     <small class="muted">
       "Other counts weren't compared. If one counts some of the same people, subtracting its totals could reveal a small group."
     </small>

@@ -46,7 +46,7 @@ view Checks(total: Int, found: Assessment, city: City) {
     <Check tone={:passed}>"It meets the minimum of {city.minimum}."</Check>
   }
   if found.clashes.is_empty() and found.gaps.is_empty() {
-    <Check tone={:passed}>{no_clashes(found.compared, city.minimum)}</Check>
+    <Check tone={:passed}>{no_clashes(found, city.minimum)}</Check>
   }
   for clash in found.clashes { <ClashCheck clash={clash} total={total} city={city}/> }
   for i, gap in found.gaps key i { <GapCheck gap={gap} city={city}/> }
@@ -57,26 +57,39 @@ view Checks(total: Int, found: Assessment, city: City) {
     </Check>
   }
   if not found.added_later.is_empty() {
-    <Check tone={:caution}>{carved_out(found.added_later, city)}</Check>
+    <Check tone={:caution}>{carved_out(found, city)}</Check>
   }
   if found.is_unfinished {
     <Check tone={:caution}>
-      "The check against all of this count's releases together couldn't be finished, so it may reveal a small group."
+      "The check against all of {whose(found)} releases together couldn't be finished, so it may reveal a small group."
     </Check>
   }
 }
 
-fn carved_out(added: Area, city: City) -> Text {
-  names = wording.all_of(added, city.neighborhoods)
-  (was, it) = if added.size == 1 { ("was", "it") } else { ("were", "each") }
-  "{names} {was} added after this count's first release, so {it} may have been carved out of a released neighborhood."
+fn whose(found: Assessment) -> Str {
+  if found.is_linked { "the linked counts'" } else { "this count's" }
 }
 
-fn no_clashes(compared: Int, minimum: Int) -> Text {
-  match compared {
+fn carved_out(found: Assessment, city: City) -> Text {
+  added = found.added_later
+  names = wording.all_of(added, city.neighborhoods)
+  (was, it) = if added.size == 1 { ("was", "it") } else { ("were", "each") }
+  "{names} {was} added after {whose(found)} first release, so {it} may have been carved out of a released neighborhood."
+}
+
+fn no_clashes(found: Assessment, minimum: Int) -> Text {
+  // A whole's release that's inside a part's area can't be subtracted, so it isn't counted.
+  which = if found.is_linked {
+    "that a reader could subtract, or subtract it from"
+  } else {
+    "around it or inside it"
+  }
+
+  match found.compared {
+    0 if found.is_linked => "There's no release {which}."
     0 => "No release contains this area or lies inside it."
-    1 => "It differs by at least {minimum} from the one release around it or inside it."
-    else => "It differs by at least {minimum} from each of the {compared} releases around it or inside it."
+    1 => "It differs by at least {minimum} from the one release {which}."
+    else => "It differs by at least {minimum} from each of the {found.compared} releases {which}."
   }
 }
 

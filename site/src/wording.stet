@@ -30,7 +30,7 @@ pub fn with_new_names(naming: Naming, city: [Neighborhood]) -> Text {
   }))
 }
 
-fn listed(items: [Text]) -> Text {
+pub fn listed(items: [Text]) -> Text {
   last = items.last() else return ""
   if items.size == 1 { last } else { "{items[..items.size - 1].join(", ")} and {last}" }
 }
