@@ -10,6 +10,7 @@ import ./counts
 import ./disclosure { Figures, Total }
 import ./equations { Effort }
 import ./gap { Gap, Linked, Titled }
+import ./groups { Groups }
 import ./snapshots
 import ./state { State }
 import ./three_way
@@ -24,6 +25,7 @@ pub data Ledger {
   title: Text = "",
   other_counts: List<Text> = [],
   linked: Linked = Linked {},
+  breakdowns: List<Groups> = [],
 }
 
 pub fn Ledger.new(staff: Staff, db: State, count_id: Str) -> Ledger {
@@ -39,6 +41,7 @@ pub fn Ledger.new(staff: Staff, db: State, count_id: Str) -> Ledger {
     title: db.counts.get(count_id)?.title else "",  // Without one, there are no totals to show.
     other_counts: other_ids.map(id => counts.title_of(db, id)),
     linked: Linked(db, all, count_id),
+    breakdowns: all.filter(it => it.has(count_id)).map(it => Groups(staff, db, it, count_id)),
   }
 }
 
@@ -89,6 +92,9 @@ spec fn Ledger.is_safe(self, area: Area) -> Bool {
     and @linked.allows(wanted, @minimum)
     and three_way.is_harmless(wanted, @released, @minimum)
     and ceilings.lowers_none(@totals(), wanted, @minimum)
+    and (every it in @breakdowns {
+      ceilings.lowers_none(it.totals(), it.spread(wanted), @minimum)
+    })
     and if @last_original_id is some(last) {
       every id in area { id <= last }
     }
@@ -123,22 +129,86 @@ pub fn Ledger.judge_each(self, areas: [Area], edit effort: Effort) -> List<Findi
   findings
 }
 
+// The ceilings of the count's neighborhoods, and of the groups in each of its breakdowns.
+data Known { own: Ceilings?, groups: List<Ceilings?> }
+
+spec fn Ledger.is_known_by(self, known: Known) -> Bool {
+  are_for(known.own, @totals(), @minimum)
+    and known.groups.size == @breakdowns.size
+    and every at, it in @breakdowns { are_for(known.groups[at], it.totals(), @minimum) }
+}
+
+spec fn are_for(known: Ceilings?, totals: [Total], minimum: Int) -> Bool {
+  if known is some(it) { identical(it.released[..], totals) and it.minimum == minimum }
+}
+
+fn Ledger.ceilings(self, edit effort: Effort) -> Known {
+  claim @is_known_by(result)
+
+  var known = Known { own: ceilings_from(@figures, @totals(), @minimum, edit effort), groups: [] }
+  for it in @breakdowns {
+    known.groups.push(ceilings_from(it.figures, it.totals(), @minimum, edit effort))
+  }
+
+  known
+}
+
 // Returns none if they're too hard to work out.
-fn Ledger.ceilings(self, edit effort: Effort) -> Ceilings? {
-  Ceilings(@figures, @totals(), @minimum, edit effort) catch _ { return none }
+fn ceilings_from(
+  figures: Figures,
+  totals: [Total],
+  minimum: Int,
+  edit effort: Effort,
+) -> Ceilings? {
+  Ceilings(figures, totals, minimum, edit effort) catch _ { return none }
+}
+
+// Every caution for a small group, with the smallest first.
+data Revealed { cautions: List<Caution> = [], is_unfinished: Bool = false }
+
+fn Ledger.revealed_by(
+  self,
+  known: Known,
+  total: Total,
+  is_one_enough: Bool,
+  edit effort: Effort,
+) -> Revealed {
+  proved require @is_known_by(known)
+  claim if result.cautions.is_empty() and not result.is_unfinished {
+    three_way.is_harmless(total, @released, @minimum)
+      and ceilings.lowers_none(@totals(), total, @minimum)
+      and every it in @breakdowns {
+        ceilings.lowers_none(it.totals(), it.spread(total), @minimum)
+      }
+  }
+
+  lowered = (known.own?.lowered_by(total, is_one_enough, edit effort)) catch _ { none }
+  by_three = three_way.cautions(total, @released, @minimum)
+  own = caution.with_lowered(by_three, lowered else [], total, @released)
+  var is_unfinished = lowered is none
+  if @breakdowns.is_empty() { return Revealed { cautions: own, is_unfinished } }
+
+  var cautions = List<Caution>()
+  for at, it in @breakdowns {
+    found = (known.groups[at]?.lowered_by(it.spread(total), is_one_enough, edit effort)) catch _ {
+      none
+    }
+
+    if found is none { is_unfinished = true }
+    cautions += it.cautions(own, found else [], total)
+  }
+
+  Revealed { cautions: caution.without_repeats(cautions), is_unfinished }
 }
 
 fn Ledger.assess_beside(
   self,
-  known: Ceilings?,
+  known: Known,
   area: Area,
   is_one_enough: Bool,
   edit effort: Effort,
 ) -> Assessment {
-  proved require if known is some(it) {
-    identical(it.released, @totals()) and it.minimum == @minimum
-  }
-
+  proved require @is_known_by(known)
   claim result.people == disclosure.total_for(@figures, area)?.people
   claim if result.verdict is :clear { @is_safe(area) }
 
@@ -154,15 +224,13 @@ fn Ledger.assess_beside(
 
   clashes = @released.filter_map(earlier => clash_between(total, earlier, @minimum))
   gaps = @linked.gaps(Titled { number: none, title: @title, total }, @minimum)
-  var cautions = List<Caution>(), is_unfinished = false, added_later = Set<Int>()
+  var revealed = Revealed {}, added_later = Set<Int>()
   if @allows(total) {
-    lowered = (known?.lowered_by(total, is_one_enough, edit effort)) catch _ { none }
-    is_unfinished = lowered is none
-    cautions = three_way.cautions(total, @released, @minimum)
-    cautions = caution.with_lowered(cautions, lowered else [], total, @released)
+    revealed = @revealed_by(known, total, is_one_enough, edit effort)
     if @last_original_id is some(last) { added_later = area.filter(id => id > last) }
   }
 
+  Revealed { cautions, is_unfinished } = revealed
   has_caution = not cautions.is_empty() or is_unfinished or not added_later.is_empty()
   has_clash = not clashes.is_empty() or not gaps.is_empty()
   shown = min(cautions.size, most_cautions_shown)

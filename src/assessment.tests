@@ -21,10 +21,10 @@ pub fn drawn_ledger(people: [u8; 6], masks: [u8]) -> Ledger {
 pub fn all_cautions(ledger: Ledger, area: Area) -> List<Caution> {
   var effort = effort_allowed()
   total = disclosure.total_for(ledger.figures, area) else panic("a figure is missing")
-  known = ledger.ceilings(edit effort) else panic("it's too hard")
-  lowered = known.lowered_by(total, is_one_enough: false, edit effort)
-  by_three = three_way.cautions(total, ledger.released, ledger.minimum)
-  all = caution.with_lowered(by_three, lowered, total, ledger.released)
+  known = ledger.ceilings(edit effort)
+  Revealed { cautions: all, is_unfinished } =
+    ledger.revealed_by(known, total, is_one_enough: false, edit effort)
+  expect not is_unfinished
 
   found = ledger.assess(area)
   expect found.cautions == all[..min(all.size, 3)]

@@ -15,15 +15,16 @@ pub type Digits = Text
 // is 1 or -1. It has its count's `title` where counts are linked.
 pub data Term { number: Int?, title: Text? = none, sign: Int, multiple: Digits = "1", people: Int }
 
-// Everyone in a count, or those in a whole who are outside one of its parts. Each is by its title.
-pub type Who = count(Text) | outside(whole: Text, part: Text)
+// Everyone in a count, those in a whole who are outside one of its parts, or a breakdown's rest.
+pub type Who = count(title: Text) | outside(whole: Text, part: Text) | rest(breakdown: Text)
 
 // Some of the people that a sum leaves.
 pub data Share { who: Who, area: Area }
 
 // The `terms` add up to `leaves`, and dividing that by `times` gives the `people` in `area`. A sum
 // can count each of them several times, as (A + B) + (B + C) - (A + C) does. One that counts
-// neighborhoods unevenly isn't exact, and gives the most people that there can be.
+// neighborhoods unevenly isn't exact, and gives the most people that there can be. Where
+// counts are linked, they're only those of the area's people `who` it lists.
 pub data Caution {
   terms: List<Term>,
   leaves: Digits,
@@ -31,6 +32,7 @@ pub data Caution {
   area: Area,
   people: Int,
   is_exact: Bool,
+  who: List<Share> = [],
 }
 
 fn Term.new(number: Int?, multiple: Integer, total: Total) -> Term {
@@ -78,4 +80,16 @@ pub fn with_lowered(
   }
 
   cautions.sorted_by(caution => caution.rank())
+}
+
+// A whole's breakdowns are checked separately, and several may find the same people.
+pub fn without_repeats(cautions: [Caution]) -> List<Caution> {
+  claim result.is_empty() == cautions.is_empty()
+
+  var kept = List<Caution>()
+  for caution in cautions.sorted_by(it => it.rank()) {
+    if not kept.any(other => other.who == caution.who) { kept.push(caution) }
+  }
+
+  kept
 }

@@ -5,7 +5,8 @@ import ../share/map { Tile }
 import ./account { joined }
 import ./answers
 import ./assessment { Verdict }
-import ./breakdowns { add_part, open_linked_desk }
+import ./breakdowns { add_part, link_part, mark_covering, open_linked_desk }
+import ./caution { Share }
 import ./city { alder, birch, cedar, dale, draw_city, elm, rename_to }
 import ./counts { CountDetails }
 import ./decisions { publish }
@@ -461,5 +462,89 @@ test "a new neighborhood's caution goes by the first release of any count that's
     verdicts =
       [grants, women].map(id => admin.send(Server.review.try_area(id, Set.of([north]))).verdict)
     expect verdicts == [:risky, if first_id == grants { :risky } else { :clear }]
+  })
+}
+
+// ## Groups
+
+test "two parts that leave one person in the rest get a caution, and can be released"
+    with scenarios, test_tabs {
+  play(() => {
+    admin = draw_city()
+    grants = add_count(admin, "Grants", [30])
+    (young, middle) =
+      (add_part(admin, grants, "Under 30", [12]), add_part(admin, grants, "30 to 64", [17]))
+    publish(admin, grants, [alder], 30)
+    publish(admin, young, [alder], 12)
+    tab = review_of(admin, middle, [alder])
+    expect admin.open_tab("/desk").texts(css("tbody .badge")) == ["Allowed, with a caution"]
+    expect tab.count(css(".check.caution")) == 1
+    expect tab.has_text(
+      css(".check.caution"),
+      "reveals 1 person in Alder who is in the rest of “By age”.",
+    )
+    expect tab.texts(css(".sum dt"))
+      == ["Release 1 Grants", "This total 30 to 64", "Release 2 Under 30", "Leaves"]
+    expect tab.texts(css(".sum dd")) == ["30", "− 17", "− 12", "1"]
+    tab.click("Release the total")
+    tab.click("Publish it")
+    expect tab.is_visible("Published as release 3")
+  })
+}
+
+// Returns the admin, and the ids of the whole and of its two parts.
+fn open_covered_desk() -> (TestClient, List<Text>) {
+  (admin, grants, young) = open_linked_desk([39, 1, 50], [20, 1, 30])
+  aged = add_part(admin, grants, "65 and over", [19, 0, 20])
+  mark_covering(admin, grants)
+  (admin, [grants, young, aged])
+}
+
+test "a breakdown that covers everyone has no rest to get a caution" with scenarios {
+  play(() => {
+    (admin, ids) = open_covered_desk()
+    for at, people in [50, 30, 20] {
+      expect admin.send(Server.review.try_area(ids[at], Set.of([cedar]))).verdict is :clear
+      publish(admin, ids[at], [cedar], people)
+    }
+  })
+}
+
+test "parts that cover everyone add up to a total of the whole, which can be subtracted from"
+    with scenarios, test_tabs {
+  play(() => {
+    (admin, ids) = open_covered_desk()
+    publish(admin, ids[1], [alder, birch], 21)
+    publish(admin, ids[2], [alder, birch], 19)
+    tab = review_of(admin, ids[0], [alder])
+    expect tab.count(css(".check.caution")) == 1
+    expect tab.has_text(css(".check.caution"), "reveals 1 person in Birch who is in Grants.")
+    expect tab.texts(css(".sum dd")) == ["21", "+ 19", "− 39", "1"]
+    mark_covering(admin, ids[0], covers_everyone: false)
+    expect admin.send(Server.review.try_area(ids[0], Set.of([alder]))).verdict is :clear
+  })
+}
+
+test "a whole's own caution is shown once, however many breakdowns it has" with scenarios {
+  play(() => {
+    (admin, grants, _) = open_linked_desk([41, 3, 25], [20, 1])
+    _ = add_part(admin, grants, "Women", [], name: "By sex")
+    publish(admin, grants, [alder], 41)
+    publish(admin, grants, [cedar], 25)
+    found = admin.send(Server.review.try_area(grants, Set.of([alder, birch, cedar])))
+    expect found.cautions.map(it => (it.people, it.who))
+      == [(3, [Share { who: :count("Grants"), area: Set.of([birch]) }])]
+  })
+}
+
+test "an area can be tried with a neighborhood that's just been removed, whose figures don't fit"
+    with scenarios {
+  play(() => {
+    admin = draw_city()
+    (grants, young) = (add_count(admin, "Grants", [5, 50]), add_count(admin, "Under 65", [9, 20]))
+    admin.send(Server.city.remove(Seen.of(admin.send(Server.city.overview()).neighborhoods[0])))
+    link_part(admin, young, grants)
+    expect admin.send(Server.review.try_area(each(grants, young), Set.of([alder, birch]))).verdict
+      is :clear
   })
 }

@@ -125,6 +125,7 @@ fn who_and_where(shares: [Share], people: Int, city: City) -> Text {
     who = match share.who {
       :count(title) => "{title}"
       :outside(whole, part) => "{whole} and not in {part}"
+      :rest(breakdown) => "the rest of “{breakdown}”"
     }
 
     "in {wording.all_of(share.area, city.neighborhoods)} who {are} in {who}"
@@ -136,10 +137,16 @@ fn who_and_where(shares: [Share], people: Int, city: City) -> Text {
 view CautionCheck(caution: Caution, city: City) {
   live how_many = "{if caution.is_exact { "" } else { "at most " }}{wording.people(caution.people)}"
   live releases = (caution.terms.size - 1).with_noun("release", "releases")
+  live place = if caution.who.is_empty() {
+    "in {wording.all_of(caution.area, city.neighborhoods)}"
+  } else {
+    who_and_where(caution.who, caution.people, city)
+  }
+
   live times = if caution.times == "2" { "twice" } else { "{with_commas(caution.times)} times" }
 
   <Check tone={:caution}>
-    "Together with {@releases}, it reveals {@how_many} in {wording.all_of(caution.area, city.neighborhoods)}."
+    "Together with {@releases}, it reveals {@how_many} {@place}."
     if caution.times != "1" {
       " This sum counts each of them {if caution.is_exact { "" } else { "at least " }}{@times}."
     } else if not caution.is_exact {
