@@ -3,7 +3,7 @@
 import server/backend { Staff }
 import ../share/area { Area }
 import ./access
-import ./breakdown
+import ./breakdown { Breakdown }
 import ./caution { Caution, Numbered }
 import ./ceilings { Ceilings }
 import ./counts
@@ -29,19 +29,22 @@ pub data Ledger {
 }
 
 pub fn Ledger.new(staff: Staff, db: State, count_id: Str) -> Ledger {
+  ledger_from(db, access.breakdowns(staff, db), count_id, id => access.figures(staff, db, id))
+}
+
+pub fn ledger_from(db: State, all: [Breakdown], count_id: Str, figures_of: fn(Str) -> Figures) -> Ledger {
   released = db.releases_of(count_id).map(row => Numbered { number: row.0, total: row.1.total })
-  all = access.breakdowns(staff, db)
   other_ids = breakdown.compared_with(all, count_id)
   first = ([Text(count_id)] + other_ids).filter_map(id => db.releases_of(id).first()?.0).min()
   Ledger {
-    figures: access.figures(staff, db, count_id),
+    figures: figures_of(count_id),
     released,
     minimum: db.minimum,
     last_original_id: first.map(number => snapshots.of_release(db, number).last_neighborhood_id),
     title: db.counts.get(count_id)?.title else "",  // Without one, there are no totals to show.
     other_counts: other_ids.map(id => counts.title_of(db, id)),
     linked: Linked(db, all, count_id),
-    breakdowns: all.filter(it => it.has(count_id)).map(it => Groups(staff, db, it, count_id)),
+    breakdowns: all.filter(it => it.has(count_id)).map(it => Groups(db, it, count_id, figures_of)),
   }
 }
 

@@ -1,9 +1,7 @@
 // A group is one part's people, or the rest, in one neighborhood. A part's total counts one group
 // in each of its neighborhoods, and the whole's counts them all. So once each group has an id,
 // their ceilings are found just as those of neighborhoods are.
-import server/backend { Staff }
 import ../share/area { Area }
-import ./access
 import ./breakdown { Breakdown, Split }
 import ./caution { Caution, Numbered, Share, Term, Who }
 import ./ceilings { Lowered }
@@ -23,7 +21,12 @@ pub data Groups {
   titles: Map<Int, Text> = Map(),
 }
 
-pub fn Groups.new(staff: Staff, db: State, it: Breakdown, count_id: Str) -> Groups {
+pub fn Groups.new(
+  db: State,
+  it: Breakdown,
+  count_id: Str,
+  figures_of: fn(Str) -> Figures,
+) -> Groups {
   var kinds = it.part_ids.map(id => Who.count(counts.title_of(db, id)))
   if not it.covers_everyone { kinds.push(:rest(it.name)) }
   var groups = Groups {
@@ -43,10 +46,9 @@ pub fn Groups.new(staff: Staff, db: State, it: Breakdown, count_id: Str) -> Grou
 
   // An area that's being tried may have a neighborhood that's just been removed. Its figures
   // needn't fit any more, so only the count's own is used.
-  ids = Set.of(db.neighborhoods.all().keys() + access.figures(staff, db, count_id).keys())
+  ids = Set.of(db.neighborhoods.all().keys() + figures_of(count_id).keys())
   splits = it.splits(ids.keys(), id => {
-    access.figures(staff, db, id)
-      .filter((place, _) => id == count_id or db.neighborhoods.has(place))
+    figures_of(id).filter((place, _) => id == count_id or db.neighborhoods.has(place))
   })
 
   for id, split in splits {

@@ -4,6 +4,8 @@ import ../share/map { Column }
 import ../share/status { Status }
 import ./disclosure { People, Total }
 
+pub fn empty_state() -> State { State {} }
+
 // Bo's request for the grants in neighborhood 1.
 fn request_by_bo(status: Status) -> Request {
   area = Set.of([1])
