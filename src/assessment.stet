@@ -11,6 +11,7 @@ import ./disclosure { Figures, Total }
 import ./equations { Effort }
 import ./gap { Gap, Linked, Titled }
 import ./groups { Groups }
+import ./pools { Pools }
 import ./snapshots
 import ./state { State }
 import ./three_way
@@ -32,7 +33,12 @@ pub fn Ledger.new(staff: Staff, db: State, count_id: Str) -> Ledger {
   ledger_from(db, access.breakdowns(staff, db), count_id, id => access.figures(staff, db, id))
 }
 
-pub fn ledger_from(db: State, all: [Breakdown], count_id: Str, figures_of: fn(Str) -> Figures) -> Ledger {
+pub fn ledger_from(
+  db: State,
+  all: [Breakdown],
+  count_id: Str,
+  figures_of: fn(Str) -> Figures,
+) -> Ledger {
   released = db.releases_of(count_id).map(row => Numbered { number: row.0, total: row.1.total })
   other_ids = breakdown.compared_with(all, count_id)
   first = ([Text(count_id)] + other_ids).filter_map(id => db.releases_of(id).first()?.0).min()
@@ -108,7 +114,24 @@ pub fn Ledger.assess(self, area: Area) -> Assessment {
   claim if result.verdict is :clear { @is_safe(area) }
 
   var effort = effort_allowed()
-  @assess_beside(@ceilings(edit effort), area, is_one_enough: false, edit effort)
+  @assess_beside(@ceilings([area], edit effort), area, is_one_enough: false, edit effort)
+}
+
+// As `assess`, but it works out the count's ceilings once.
+pub fn Ledger.assess_each(self, areas: [Area]) -> List<Assessment> {
+  claim result.size == areas.size
+  claim every at, found in result {
+    if found.verdict is :clear { @is_safe(areas[at]) }
+  }
+
+  var effort = effort_allowed(), assessments = List<Assessment>()
+  known = @ceilings(areas, edit effort)
+  for area in areas {
+    var its_effort = copy effort
+    assessments.push(@assess_beside(known, area, is_one_enough: false, edit its_effort))
+  }
+
+  assessments
 }
 
 // An assessment without its reasons.
@@ -122,7 +145,7 @@ pub fn Ledger.judge_each(self, areas: [Area], edit effort: Effort) -> List<Findi
     if finding.verdict is :clear { @is_safe(areas[at]) }
   }
 
-  known = @ceilings(edit effort)
+  known = @ceilings(areas, edit effort)
   var findings = List<Finding>()
   for area in areas {
     found = @assess_beside(known, area, is_one_enough: true, edit effort)
@@ -132,38 +155,30 @@ pub fn Ledger.judge_each(self, areas: [Area], edit effort: Effort) -> List<Findi
   findings
 }
 
-// The ceilings of the count's neighborhoods, and of the groups in each of its breakdowns.
-data Known { own: Ceilings?, groups: List<Ceilings?> }
+// The ceilings of the count's neighborhoods, and of the groups in each of its breakdowns. Each is
+// none if it's too hard to work out.
+data Known { own: Ceilings?, groups: List<Pools?> }
 
 spec fn Ledger.is_known_by(self, known: Known) -> Bool {
-  are_for(known.own, @totals(), @minimum)
+  (if known.own is some(it) { identical(it.released, @totals()) and it.minimum == @minimum })
     and known.groups.size == @breakdowns.size
-    and every at, it in @breakdowns { are_for(known.groups[at], it.totals(), @minimum) }
 }
 
-spec fn are_for(known: Ceilings?, totals: [Total], minimum: Int) -> Bool {
-  if known is some(it) { identical(it.released[..], totals) and it.minimum == minimum }
-}
-
-fn Ledger.ceilings(self, edit effort: Effort) -> Known {
+// Only these areas can then be assessed.
+fn Ledger.ceilings(self, areas: [Area], edit effort: Effort) -> Known {
   claim @is_known_by(result)
 
-  var known = Known { own: ceilings_from(@figures, @totals(), @minimum, edit effort), groups: [] }
+  own = some(Ceilings(@figures, @totals(), @minimum, edit effort)) catch _ { none }
+  totals = areas.filter_map(area => disclosure.total_for(@figures, area))
+  var groups = List<Pools?>()
   for it in @breakdowns {
-    known.groups.push(ceilings_from(it.figures, it.totals(), @minimum, edit effort))
+    coming = totals.map(total => it.spread(total))
+    groups.push(some(Pools(it.figures, it.totals(), coming, @minimum, edit effort)) catch _ {
+      none
+    })
   }
 
-  known
-}
-
-// Returns none if they're too hard to work out.
-fn ceilings_from(
-  figures: Figures,
-  totals: [Total],
-  minimum: Int,
-  edit effort: Effort,
-) -> Ceilings? {
-  Ceilings(figures, totals, minimum, edit effort) catch _ { return none }
+  Known { own, groups }
 }
 
 // Every caution for a small group, with the smallest first.

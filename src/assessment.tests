@@ -21,7 +21,7 @@ pub fn drawn_ledger(people: [u8; 6], masks: [u8]) -> Ledger {
 pub fn all_cautions(ledger: Ledger, area: Area) -> List<Caution> {
   var effort = effort_allowed()
   total = disclosure.total_for(ledger.figures, area) else panic("a figure is missing")
-  known = ledger.ceilings(edit effort)
+  known = ledger.ceilings([area], edit effort)
   Revealed { cautions: all, is_unfinished } =
     ledger.revealed_by(known, total, is_one_enough: false, edit effort)
   expect not is_unfinished

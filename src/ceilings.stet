@@ -19,15 +19,18 @@ spec fn is_unharmed(before: [Total], after: [Total], id: Int, minimum: Int) -> B
 }
 
 // What a reader can tell from a count's releases. `low` has the ceilings that are below the
-// minimum.
+// minimum. `highest` has other figures that give a neighborhood as many people as its ceiling, or
+// as the minimum, unless the real ones do.
 pub type Ceilings {
   figures: Figures,
   pub readonly released: List<Total>,
   pub readonly minimum: Int,
   equations: Equations,
   low: Map<Int, Int>,
+  highest: Map<Int, Guess>,
 }
   claim every id, most in @low { is_capped(@released, id, most) }
+  claim every _, guess in @highest { guess.is_possible(@released) }
 
 pub fn Ceilings.new(
   figures: Figures,
@@ -40,23 +43,31 @@ pub fn Ceilings.new(
   }
 
   // The smallest areas go first, so that the sums are short.
-  var equations = Equations {}
+  var equations = Equations { figures }
   for at in List.filled_by(released.size, it => it).sorted_by(it => released[it].area.size) {
     equations.add(at, released[at].area, edit effort)
   }
 
-  var search = Search(figures, equations), low = Map<Int, Int>()
+  var search = Search(figures, equations), low = Map<Int, Int>(), highest = Map<Int, Guess>()
   for id in evidence.neighborhoods_in(released) {
     invariant every it, most in low { is_capped(released, it, most) }
+    invariant every _, guess in highest { guess.is_possible(released) }
 
     if figures[id] >= minimum { continue }
-    weights = search.raise(id, minimum, edit effort) else continue
+    limit = search.raise(id, minimum, edit effort)
+    if search.has_moved() {
+      guess = search.guess()
+      if not guess.fits(released) { panic("the search is wrong") }
+      highest[id] = guess
+    }
+
+    weights = limit else continue
     sum = sum_for(released, equations.multiples_for(weights, edit effort))
     low[id] = sum.ceiling_on(id)
     prove evidence.caps(released, sum.multiples, id, low[id])
   }
 
-  Ceilings { figures, released, minimum, equations, low }
+  Ceilings { figures, released, minimum, equations, low, highest }
 }
 
 // A neighborhood, and a sum that shows its new ceiling. The new total comes after the releases.
@@ -89,7 +100,12 @@ pub fn Ceilings.lowered_by(
     }
 
     had = @low.get(id) else @minimum
-    if guesses.first_where(guess => guess.has_at_least(id, had)) is some(guess) {
+    if @highest.get(id) is some(guess)
+        and guess.has_at_least(id, had)
+        and guess.fits(totals[@released.size..]) {
+      // On a large map, most of these only move people who are nowhere near the new total.
+      proof keeps_its_ceiling(@released, totals, guess, id, had, @minimum)
+    } else if guesses.first_where(guess => guess.has_at_least(id, had)) is some(guess) {
       proof keeps_its_ceiling(@released, totals, guess, id, had, @minimum)
     } else if search.raise(id, had, edit effort) is some(weights) {
       sum = sum_for(totals, equations.multiples_for(weights, edit effort))
@@ -110,7 +126,7 @@ pub fn Ceilings.lowered_by(
   found
 }
 
-fn sum_for(totals: [Total], multiples: Amounts) -> Sum {
+pub fn sum_for(totals: [Total], multiples: Amounts) -> Sum {
   evidence.add_up(totals, multiples) else panic("the search is wrong")
 }
 

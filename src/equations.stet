@@ -2,6 +2,7 @@
 // are exact, and on a full map they outgrow an Int.
 import big { Integer }
 import ../share/area { Area }
+import ./disclosure { Figures }
 
 // Whole numbers by a neighborhood's id or a total's position. A zero is left out.
 pub type Amounts = Map<Int, Integer>
@@ -10,8 +11,8 @@ pub type Amounts = Map<Int, Integer>
 pub data Row { weights: Amounts, multiples: Amounts = Map() }
 
 // Each row is under the neighborhood that it's solved for. It counts that one positively, and no
-// other row counts it at all.
-pub data Equations { rows: Map<Int, Row> = Map() }
+// other row counts it at all. The `figures` only guide which one that is.
+pub data Equations { rows: Map<Int, Row> = Map(), figures: Figures = Map() }
 
 // How much more arithmetic may be done. This is counted and not timed, so that a review and the
 // release that follows it come to the same answer.
@@ -29,7 +30,16 @@ pub fn Equations.add(edit self, at: Int, area: Area, edit effort: Effort) {
   weights = Map.of(area.keys().sorted(), id => (id, one))
   if @remainder(Row { weights }, edit effort).weights.is_empty() { return }
   row = @remainder(Row { weights, multiples: Map.of([at], it => (it, one)) }, edit effort)
-  @solve_for(row.weights.keys()[0], row, edit effort)
+  @solve_for(@best_to_solve_for(row), row, edit effort)
+}
+
+// The search is quickest if that one has many people to give up, and few other rows have to change.
+fn Equations.best_to_solve_for(self, row: Row) -> Int {
+  best = row.weights.keys().max_by(id => {
+    (F64(@figures.get(id) else 0) + 0.1) / F64(1 + @rows.count((_, other) => other.weights.has(id)))
+  })
+
+  best else panic("the row counts a neighborhood")
 }
 
 // Solves the row that's under `was` for another of its neighborhoods.

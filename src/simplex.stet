@@ -6,20 +6,22 @@ import ./equations { Amounts, divide, Effort, Equations, gcd, Row }
 import ./evidence { Guess }
 
 // A neighborhood that no row is solved for has its real figure, or none if it's been `emptied`.
-// The rows then say how many people the rest have.
-pub type Search { figures: Figures, solved: Equations, emptied: Set<Int> = Set() }
+// The rows then say how many people the rest have. Each search begins with the rows at `start`,
+// since the one before it leaves them longer.
+pub type Search { figures: Figures, start: Equations, solved: Equations, emptied: Set<Int> = Set() }
 
 // The search only needs the weights, and it's several times quicker without the multiples.
 pub fn Search.new(figures: Figures, known: Equations) -> Search {
   var solved = Equations {}
   for id, row in known.rows { solved.rows[id] = Row { weights: row.weights } }
-  Search { figures, solved }
+  Search { figures, start: solved, solved }
 }
 
 // Moves people into the neighborhood, which is in one of the totals, until it has the target. If
 // it can't have that many, this returns the weights of a sum that gives its ceiling.
 pub fn Search.raise(edit self, id: Int, target: Int, edit effort: Effort) -> Amounts? {
   @emptied.clear()
+  @solved = copy @start
   if not @solved.rows.has(id) {
     was = @solved.rows.keys().first_where(it => @solved.rows[it].weights.has(id))
     @solved.exchange(was else panic("it's in a total"), id, edit effort)
@@ -32,17 +34,31 @@ pub fn Search.raise(edit self, id: Int, target: Int, edit effort: Effort) -> Amo
       other != id and (weight.negative or (@figures[other] > 0 and not @emptied.has(other)))
     })
 
-    // The heaviest usually gains most. After a move that gains nothing, taking the lowest id, here
+    // The steepest usually gains most. After a move that gains nothing, taking the lowest id, here
     // and in a tie between limits, keeps the search from going in circles (Bland's rule).
-    other = movable.keys().min_by(it => {
-      if is_stuck { it } else { -movable[it].magnitude.bit_length() }
-    }) else return copy weights
-
+    other =
+      (if is_stuck { movable.keys().min() } else { @steepest(movable) }) else return copy weights
     is_stuck = not @move(other, is_filling: movable[other].negative, edit effort)
   }
 
   none
 }
+
+// The one that gains most for how far it moves the others. That's only a guide, so floats will do.
+fn Search.steepest(self, gains: Amounts) -> Int? {
+  var distances = Map.of(gains.keys(), id => (id, 1.0))
+  for id, row in @solved.rows {
+    own = roughly(row.weights[id])
+    for other, edit distance in distances {
+      step = roughly(row.weights.get(other) else continue) / own
+      distance += step * step
+    }
+  }
+
+  gains.keys().max_by(id => roughly(gains[id]).abs() / distances[id].sqrt())
+}
+
+fn roughly(number: Integer) -> F64 { number.to_float() else 1e308 }
 
 // Fills or drains the neighborhood until it or another is empty. Returns whether anyone moved.
 fn Search.move(edit self, id: Int, is_filling: Bool, edit effort: Effort) -> Bool {
@@ -84,6 +100,8 @@ fn Search.scaled_people(self, id: Int) -> Integer {
 
   people
 }
+
+pub fn Search.has_moved(self) -> Bool { not @emptied.is_empty() }
 
 // The figures that the search has come to.
 pub fn Search.guess(self) -> Guess {

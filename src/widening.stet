@@ -29,7 +29,7 @@ pub fn suggestions(ledger: Ledger, city: [Neighborhood], area: Area) -> List<Ass
   findings = ledger.judge_each(areas, edit effort)
   var best = List.filled_by(areas.size, at => at).sorted_by(at => findings[at].verdict is :risky)
   best.truncate(most_suggestions)
-  best.map(at => ledger.assess(areas[at]))
+  ledger.assess_each(best.map(at => areas[at]))
 }
 
 // The id of each neighborhood outside the area, and how far from it that is.
