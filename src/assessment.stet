@@ -168,7 +168,10 @@ spec fn Ledger.is_known_by(self, known: Known) -> Bool {
 fn Ledger.ceilings(self, areas: [Area], edit effort: Effort) -> Known {
   claim @is_known_by(result)
 
-  own = some(Ceilings(@figures, @totals(), @minimum, edit effort)) catch _ { none }
+  own = some(Ceilings(equations.sizes_of(@figures), @totals(), @minimum, edit effort)) catch _ {
+    none
+  }
+
   totals = areas.filter_map(area => disclosure.total_for(@figures, area))
   var groups = List<Pools?>()
   for it in @breakdowns {

@@ -1,8 +1,8 @@
 // A reader can add and subtract any whole multiples of a count's totals. If the sum counts no
 // neighborhood negatively, one that it counts k times has at most the sum divided by k. The lowest
 // such number is that neighborhood's ceiling.
-import ./disclosure { Figures, Total }
-import ./equations { Amounts, Effort, Equations }
+import ./disclosure { Total }
+import ./equations { Amounts, Effort, Equations, Sizes }
 import ./evidence { Guess, is_capped, Sum }
 import ./simplex { Search }
 
@@ -22,7 +22,7 @@ spec fn is_unharmed(before: [Total], after: [Total], id: Int, minimum: Int) -> B
 // minimum. `highest` has other figures that give a neighborhood as many people as its ceiling, or
 // as the minimum, unless the real ones do.
 pub type Ceilings {
-  figures: Figures,
+  figures: Sizes,
   pub readonly released: List<Total>,
   pub readonly minimum: Int,
   equations: Equations,
@@ -33,7 +33,7 @@ pub type Ceilings {
   claim every _, guess in @highest { guess.is_possible(@released) }
 
 pub fn Ceilings.new(
-  figures: Figures,
+  figures: Sizes,
   released: [Total],
   minimum: Int,
   edit effort: Effort,

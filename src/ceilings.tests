@@ -70,8 +70,8 @@ test "the search finds just the ceilings that are lowered, and how low they are"
     var effort = Effort { left: 1_000_000 }
     released = ledger.released.map(it => it.total)
     total = disclosure.total_for(ledger.figures, area) else panic("a figure is missing")
-    found =
-      Ceilings(ledger.figures, released, 10, edit effort).lowered_by(total, false, edit effort)
+    found = Ceilings(equations.sizes_of(ledger.figures), released, 10, edit effort)
+      .lowered_by(total, false, edit effort)
     expect Map.of(found, it => (it.id, it.sum.ceiling_on(it.id))) == lowered_by(ledger, area)
   })
 }

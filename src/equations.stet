@@ -7,12 +7,17 @@ import ./disclosure { Figures }
 // Whole numbers by a neighborhood's id or a total's position. A zero is left out.
 pub type Amounts = Map<Int, Integer>
 
+// The real figures. Unlike one that's entered, a pool's may be of any size (pools.stet).
+pub type Sizes = Map<Int, Int>
+
+pub fn sizes_of(figures: Figures) -> Sizes { Map.of(figures.keys(), id => (id, Int(figures[id]))) }
+
 // Taking each total by its `multiples` counts each neighborhood by its `weights`.
 pub data Row { weights: Amounts, multiples: Amounts = Map() }
 
 // Each row is under the neighborhood that it's solved for. It counts that one positively, and no
 // other row counts it at all. The `figures` only guide which one that is.
-pub data Equations { rows: Map<Int, Row> = Map(), figures: Figures = Map() }
+pub data Equations { rows: Map<Int, Row> = Map(), figures: Sizes = Map() }
 
 // How much more arithmetic may be done. This is counted and not timed, so that a review and the
 // release that follows it come to the same answer.

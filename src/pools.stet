@@ -2,7 +2,7 @@
 // breakdown has many such, and the search is far quicker if one of them stands in for the others.
 import ./ceilings { Ceilings, Lowered, lowers_none }
 import ./disclosure { Figures, Total }
-import ./equations { Effort }
+import ./equations { Effort, Sizes }
 import ./evidence
 
 // For each group that's in a total, the one that stands in for it.
@@ -20,7 +20,7 @@ pub fn Pools.new(
   edit effort: Effort,
 ) -> Pools {
   stand_ins = stand_ins_for(released + coming)
-  var pooled: Figures = Map()
+  var pooled: Sizes = Map()
   for id, stand_in in stand_ins {
     pooled[stand_in] = (pooled.get(stand_in) else 0) + figures[id]
   }

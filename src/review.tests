@@ -548,3 +548,14 @@ test "an area can be tried with a neighborhood that's just been removed, whose f
       is :clear
   })
 }
+
+test "linked counts can have the largest figures that are allowed" with scenarios {
+  play(() => {
+    (most, both) = (100_000_000, Set.of([alder, birch]))
+    (admin, grants, young) = open_linked_desk([most, most], [3, 4])
+    expect admin.send(Server.review.try_area(grants, both)).verdict is :clear
+    publish(admin, grants, both.keys(), 2 * most)
+    admin.send(Server.figures.enter(young, [change(alder, 3, most), change(birch, 4, most - 10)]))
+    expect admin.send(Server.review.try_area(young, both)).verdict is :clear
+  })
+}

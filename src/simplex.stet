@@ -1,17 +1,16 @@
 // Looks for other figures that would give the same totals, with enough people in one neighborhood.
 // If there are none, it ends at a sum of the totals that shows why. This is the simplex method.
 import big { Integer }
-import ./disclosure { Figures }
-import ./equations { Amounts, divide, Effort, Equations, gcd, Row }
+import ./equations { Amounts, divide, Effort, Equations, gcd, Row, Sizes }
 import ./evidence { Guess }
 
 // A neighborhood that no row is solved for has its real figure, or none if it's been `emptied`.
 // The rows then say how many people the rest have. Each search begins with the rows at `start`,
 // since the one before it leaves them longer.
-pub type Search { figures: Figures, start: Equations, solved: Equations, emptied: Set<Int> = Set() }
+pub type Search { figures: Sizes, start: Equations, solved: Equations, emptied: Set<Int> = Set() }
 
 // The search only needs the weights, and it's several times quicker without the multiples.
-pub fn Search.new(figures: Figures, known: Equations) -> Search {
+pub fn Search.new(figures: Sizes, known: Equations) -> Search {
   var solved = Equations {}
   for id, row in known.rows { solved.rows[id] = Row { weights: row.weights } }
   Search { figures, start: solved, solved }

@@ -1,5 +1,6 @@
 import random
 import ../share/area { Area }
+import ./disclosure { Figures }
 import ./equations { equations_for, scattered_areas, weights_of }
 
 fn sum_of(amounts: [Integer]) -> Integer {
@@ -11,7 +12,7 @@ fn sum_of(amounts: [Integer]) -> Integer {
 // Whichever way the search ends, what it gives has to settle the question.
 fn check_search(figures: Figures, areas: [Area], target: Int) {
   known = equations_for(areas)
-  var search = Search(figures, known), effort = Effort { left: 1_000_000_000 }
+  var search = Search(equations.sizes_of(figures), known), effort = Effort { left: 1_000_000_000 }
   for id in Set.of(areas.flat_map(area => area.keys())) {
     if search.raise(id, target, edit effort) is some(found) {
       weights = weights_of(known.multiples_for(found, edit effort), areas)
