@@ -162,6 +162,13 @@ data Known { own: Ceilings?, groups: List<Pools?> }
 spec fn Ledger.is_known_by(self, known: Known) -> Bool {
   (if known.own is some(it) { identical(it.released, @totals()) and it.minimum == @minimum })
     and known.groups.size == @breakdowns.size
+    and every at, it in @breakdowns { are_for(known.groups[at], it, @minimum) }
+}
+
+spec fn are_for(known: Pools?, groups: Groups, minimum: Int) -> Bool {
+  if known is some(it) {
+    identical(it.released, groups.totals()) and it.minimum == minimum
+  }
 }
 
 // Only these areas can then be assessed.
@@ -211,6 +218,12 @@ fn Ledger.revealed_by(
 
   var cautions = List<Caution>()
   for at, it in @breakdowns {
+    invariant if cautions.is_empty() and not is_unfinished {
+      lowered is not none and (at == 0 or own.is_empty()) and every done in @breakdowns[..at] {
+        ceilings.lowers_none(done.totals(), done.spread(total), @minimum)
+      }
+    }
+
     found = (known.groups[at]?.lowered_by(it.spread(total), is_one_enough, edit effort)) catch _ {
       none
     }

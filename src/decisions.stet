@@ -75,27 +75,37 @@ export mutation release(staff: Staff, edit db: State, edit tx: Tx, seen: Seen<Pr
 
   id = seen.value.standing.id
   request = open_request(staff, db, id)
-  (ledger, breakdowns) = (Ledger(staff, db, request.count_id), access.breakdowns(staff, db))
+  (figures, breakdowns) =
+    (access.figures(staff, db, request.count_id), access.breakdowns(staff, db))
 
   // If it's now blocked, that's more use to the analyst than hearing that something has changed.
-  _ = publishing.checked_total(db, ledger.figures, breakdowns, request.count_id, request.area)
-  title = counts.find(db, request.count_id).title
-  wording = snapshots.wording_now(db, request.count_id, request.area)
-  proposal = Proposal(request.standing(id), title, wording, ledger.assess(request.area))
-  prove if db.requests.row(id) is some(asked) and is_up_to_date(staff, db, asked, seen.value) {
-    seen.value == proposal and every place in request.area { db.neighborhoods.has(place) }
-  }
-
-  seen.check_unchanged(proposal)
-  prove seen.value.wording == wording and seen.value.title == title
-  prove seen.value.people == disclosure.total_for(ledger.figures, request.area)?.people
-  number =
-    publishing.publish(edit db, tx, ledger.figures, breakdowns, request.count_id, request.area)
+  _ = publishing.checked_total(db, figures, breakdowns, request.count_id, request.area)
+  check_as_seen(staff, db, request, seen)
+  spec wording = snapshots.wording_now(db, request.count_id, request.area)
+  number = publishing.publish(edit db, tx, figures, breakdowns, request.count_id, request.area)
   prove db.snapshots.row(number)?.wording == wording
   answered =
     publishing.answer_requests(edit db.requests, tx, request.count_id, request.area, number)
   notices.add_each(edit tx, answered)
   number
+}
+
+fn check_as_seen(staff: Staff, db: State, request: Request, seen: Seen<Proposal>) {
+  claim if is_up_to_date(staff, db, request, seen.value) { succeeds }
+  claim if succeeds {
+    seen.value.wording == snapshots.wording_now(db, request.count_id, request.area)
+      and db.counts.row(request.count_id)?.title == seen.value.title
+      and seen.value.people
+        == disclosure.total_for(
+          invariants.saved_figures(db, request.count_id),
+          request.area,
+        )?.people
+  }
+
+  title = counts.find(db, request.count_id).title
+  wording = snapshots.wording_now(db, request.count_id, request.area)
+  found = Ledger(staff, db, request.count_id).assess(request.area)
+  seen.check_unchanged(Proposal(request.standing(seen.value.standing.id), title, wording, found))
 }
 
 export mutation refuse(

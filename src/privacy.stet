@@ -1,6 +1,7 @@
-// Proves that requesters and visitors learn nothing of the figures, or of what others have asked.
-// Each proof runs the real exports on two desks that differ only in a secret, and compares what
-// comes out. A warning is worked out from the figures, so it can't show either. Nothing calls this.
+// Proves that requesters and visitors learn nothing of the figures or the breakdowns, or of what
+// others have asked. Each proof runs the real exports on two desks that differ only in those, and
+// compares what comes out. A warning is worked out from them, so it can't show either. Nothing
+// calls this.
 import calls { Seen }
 import server/backend { Staff, Tx, User }
 import server/http
@@ -72,7 +73,7 @@ pub fn figures_change_no_reply(db: State, other: State, user: User?, query: Read
 
   reply = outcome(() => reply_to(db, user, query))
   other_reply = outcome(() => reply_to(other, user, query))
-  proof_only(if db.differs_only_in_figures(other) { identical(reply, other_reply) })
+  proof_only(if db.differs_only_in_secrets(other) { identical(reply, other_reply) })
 }
 
 // ## What they do
@@ -95,7 +96,7 @@ fn make(edit db: State, edit tx: Tx, user: User, write: Write) -> Reply {
   }
 }
 
-// The desks still differ only in their figures afterwards, so this holds for any series of calls.
+// The desks still differ only in secrets afterwards, so this holds for any series of calls.
 pub fn figures_change_no_write(
   edit db: State,
   edit other: State,
@@ -106,13 +107,13 @@ pub fn figures_change_no_write(
 ) -> ProofOnly<Bool> fails nothing {
   claim result
 
-  spec were_alike = db.differs_only_in_figures(other) and identical(tx, other_tx)
+  spec were_alike = db.differs_only_in_secrets(other) and identical(tx, other_tx)
   reply = outcome(() => make(edit db, edit tx, user, write))
   other_reply = outcome(() => make(edit other, edit other_tx, user, write))
   proof_only(
     if were_alike {
       identical(reply, other_reply)
-        and db.differs_only_in_figures(other)
+        and db.differs_only_in_secrets(other)
         and identical(tx, other_tx)
     }
   )
@@ -134,21 +135,26 @@ pub fn releasing_copies_only_the_total(
 ) -> ProofOnly<Bool> fails nothing {
   claim result
 
-  spec were_alike = db.differs_only_in_figures(other) and identical(tx, other_tx)
+  spec were_alike = db.differs_only_in_secrets(other) and identical(tx, other_tx)
   number = decisions.release(analyst, edit db, edit tx, seen) catch _ { return proof_only(true) }
   other_number = decisions.release(analyst, edit other, edit other_tx, seen) catch _ {
     return proof_only(true)
   }
 
+  proof maps_go_by_entries()
   prove if were_alike { number == other_number }
   prove if were_alike {
     identical(db.releases.row(number), other.releases.row(number))
   }
 
+  prove if were_alike {
+    identical(db.snapshots.row(number), other.snapshots.row(number))
+  }
+
   prove if were_alike { identical(db.releases, other.releases) }
   prove if were_alike { identical(db.snapshots, other.snapshots) }
   prove if were_alike { identical(db.requests, other.requests) }
-  proof_only(if were_alike { db.differs_only_in_figures(other) })
+  proof_only(if were_alike { db.differs_only_in_secrets(other) })
 }
 
 pub type TurnDown = refuse(Seen<Standing>, Reason) | offer(Seen<Standing>, Area)
@@ -170,10 +176,10 @@ pub fn turning_down_copies_no_figure(
 ) -> ProofOnly<Bool> fails nothing {
   claim result
 
-  spec were_alike = db.differs_only_in_figures(other) and identical(tx, other_tx)
+  spec were_alike = db.differs_only_in_secrets(other) and identical(tx, other_tx)
   turn_down(edit db, edit tx, analyst, how) catch _ { return proof_only(true) }
   turn_down(edit other, edit other_tx, analyst, how) catch _ { return proof_only(true) }
-  proof_only(if were_alike { db.differs_only_in_figures(other) })
+  proof_only(if were_alike { db.differs_only_in_secrets(other) })
 }
 
 // ## Other people's requests

@@ -3,6 +3,7 @@ import server/private_rows { Reader }
 import ../share/area { is_wider }
 import ./breakdown
 import ./disclosure { Total }
+import ./invariants { saved_breakdowns }
 import ./release { Release }
 import ./request { most_unattended_requests }
 import ./state { State }
@@ -153,6 +154,13 @@ pub proof fn each_is_safe(db: State) {
     if db.releases.row(number) is some(release) {
       disclosure.is_safe(release.total, other_totals(db, number, release.count_id), db.minimum)
     }
+  }
+}
+
+pub proof fn none_is_linked(db: State) {
+  require saved_breakdowns(db).is_empty()
+  claim every count_id: Text {
+    db.linked_releases(saved_breakdowns(db), count_id).is_empty()
   }
 }
 

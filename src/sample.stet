@@ -5,6 +5,7 @@ import ../share/area { Area }
 import ../share/map { Tile }
 import ./access
 import ./disclosure { Figures }
+import ./invariants
 import ./publishing
 import ./request { Purpose, Request }
 import ./rules
@@ -35,7 +36,10 @@ table Town  | title: Str      | column: Int | row: Int | grants: Int | relief: I
 
 export mutation load(staff: Staff, edit db: State, edit tx: Tx) {
   access.check_admin(staff)
-  if db.neighborhoods.size() > 0 or db.counts.size() > 0 or db.releases.size() > 0 {
+  if db.neighborhoods.size() > 0
+      or db.counts.size() > 0
+      or db.releases.size() > 0
+      or not access.breakdowns(staff, db).is_empty() {
     fail calls.invalid("The sample can only be loaded into an empty desk.")
   }
 
@@ -71,6 +75,7 @@ export mutation load(staff: Staff, edit db: State, edit tx: Tx) {
     town => town.passes,
   )
 
+  prove invariants.is_valid(db)
   publish(staff, edit db, tx, passes, Town.all)
   publish(staff, edit db, tx, relief, [:downtown, :market, :harbor])
   publish(staff, edit db, tx, grants, [:westfield, :foundry])
@@ -101,6 +106,7 @@ export mutation load(staff: Staff, edit db: State, edit tx: Tx) {
   )
 
   proof rules.each_is_safe(db)
+  proof rules.none_is_linked(db)
 }
 
 // A neighborhood may have been added and removed before, so the sample's ids are the latest ones.
@@ -126,9 +132,10 @@ fn add_count(edit db: State, id: Str, count: Count, people: fn(Town) -> Int) -> 
 
 fn publish(staff: Staff, edit db: State, tx: Tx, count_id: Str, towns: [Town]) {
   (figures, area) = (access.figures(staff, db, count_id), area_of(db, towns))
-  spec was_safe = rules.are_all_safe(db)
-  _ = publishing.publish(edit db, tx, figures, access.breakdowns(staff, db), count_id, area)
+  spec (was_safe, was_valid) = (rules.are_all_safe(db), invariants.is_valid(db))
+  _ = publishing.publish(edit db, tx, figures, [], count_id, area)
   prove if was_safe { rules.are_all_safe(db) }
+  prove if was_valid { invariants.is_valid(db) }
 }
 
 // Nobody may ask in someone else's name, so these requests are the admin's own.
