@@ -5,11 +5,13 @@ import server/scenarios { TestClient, anonymous, kill, start }
 import ../share/area { Area }
 import ../share/status { Status }
 import ./account { joined }
-import ./figures { change }
+import ./breakdowns { link_part, mark_covering, unlink_part }
+import ./figures { add_count, change }
 import ./main { play }
 import ./requests { open_desk, standing_of }
 
 type Person = ann | bo
+type Kind = whole | part  // The two counts, which start out unlinked.
 type Place = Int where 1 <= it <= 4
 type Mask = Int where 1 <= it <= 15  // An area, with a bit for each Place.
 type Pick = Int where 0 <= it <= 5   // A request, counting back from the newest.
@@ -26,6 +28,10 @@ type Step =
   | refuse(Pick)
   | enter(Place, Figure?)
   | set_minimum(Floor)
+  | turn_to(Kind)  // Later steps ask for this count, and enter its figures.
+  | link
+  | unlink
+  | mark(Bool)
   | crash
 
 type Steps = List<Step> where it.size <= 24
@@ -36,12 +42,15 @@ fn area_of(mask: Mask) -> Area {
 
 // ## The plain desk
 
-data Asked { id: Text, person: Person, area: Area, status: Status }
-data Published { area: Area, people: Int, minimum: Int }
+data Asked { id: Text, person: Person, kind: Kind, area: Area, status: Status }
+data Published { kind: Kind, area: Area, people: Int, minimum: Int }
 
-// It starts with the figures that open_desk enters.
+// It starts with the figures that open_desk enters, and then the part's.
 data Desk {
-  figures: List<Int?> = [41, 3, 25, 0],
+  figures: List<List<Int?>> = [[41, 3, 25, 0], [35, 3, 12, 0]],
+  kind: Kind = :whole,
+  is_linked: Bool = false,
+  covers_everyone: Bool = false,
   minimum: Int = 10,
   asked: List<Asked> = [],
   published: List<Published> = [],
@@ -49,32 +58,54 @@ data Desk {
 
 fn Asked.is_open(self) -> Bool { @status is :waiting | :offered(_) }
 
-fn Desk.people_in(self, area: Area) -> Int { area.keys().sum(id => @figures[id - 1] else 0) }
+fn Asked.is_for(self, kind: Kind, area: Area) -> Bool { @kind == kind and @area == area }
 
-fn Desk.number_of(self, area: Area) -> Int? {
-  (try @published.find_where(it => it.area == area)) + 1
+fn Desk.people_in(self, kind: Kind, area: Area) -> Int {
+  area.keys().sum(id => @figures[Int(kind)][id - 1] else 0)
 }
 
-fn Desk.singles_out(self, outer: Area, inner: Area) -> Bool {
-  outer.has_all(inner) and @people_in(outer.difference(inner)) < @minimum
+fn Desk.number_of(self, kind: Kind, area: Area) -> Int? {
+  (try @published.find_where(it => it.kind == kind and it.area == area)) + 1
 }
 
-fn Desk.may_publish(self, area: Area) -> Bool {
-  area.all(id => @figures[id - 1] is not none)
-    and @people_in(area) >= @minimum
-    and not @published.any(it => @singles_out(area, it.area) or @singles_out(it.area, area))
+fn Desk.singles_out(self, outer: Published, inner: Published) -> Bool {
+  if not outer.area.has_all(inner.area) { return false }
+  around = @people_in(outer.kind, outer.area.difference(inner.area))
+  if outer.kind == inner.kind { return around < @minimum }
+  outside_part = @people_in(:whole, inner.area) - @people_in(:part, inner.area)
+  @is_linked and outer.kind is :whole and around + outside_part < @minimum
 }
 
-fn Desk.publish(edit self, area: Area) {
-  @published.push(Published { area, people: @people_in(area), minimum: @minimum })
+fn Desk.total_for(self, kind: Kind, area: Area) -> Published {
+  Published { kind, area, people: @people_in(kind, area), minimum: @minimum }
+}
+
+fn Desk.may_publish(self, kind: Kind, area: Area) -> Bool {
+  total = @total_for(kind, area)
+  area.all(id => @figures[Int(kind)][id - 1] is not none)
+    and total.people >= @minimum
+    and not @published.any(it => @singles_out(total, it) or @singles_out(it, total))
+}
+
+fn Desk.publish(edit self, kind: Kind, area: Area) {
+  @published.push(@total_for(kind, area))
   for edit request in @asked {
-    if request.is_open() and request.area == area { request.status = :answered(@published.size) }
+    if request.is_open() and request.is_for(kind, area) {
+      request.status = :answered(@published.size)
+    }
   }
+}
+
+fn Desk.does_part_fit(self) -> Bool {
+  not @is_linked or [0, 1, 2, 3].all(at => match (@figures[0][at], @figures[1][at]) {
+    (some(whole), some(part)) => part == whole or (part < whole and not @covers_everyone)
+    else => true
+  })
 }
 
 // ## Taking a step on both
 
-data Clients { admin: TestClient, people: List<TestClient>, count_id: Text }
+data Clients { admin: TestClient, people: List<TestClient>, count_ids: List<Text> }
 
 fn is_accepted(call: fn() fails calls.CallError) -> Bool {
   call() catch e {
@@ -87,10 +118,14 @@ fn is_accepted(call: fn() fails calls.CallError) -> Bool {
 
 fn ask(edit desk: Desk, clients: Clients, person: Person, area: Area) {
   open = desk.asked.filter(it => it.person == person and it.is_open())
-  is_allowed = desk.number_of(area) is none and open.size < 10 and open.all(it => it.area != area)
+  is_allowed = desk.number_of(desk.kind, area) is none
+    and open.size < 10
+    and open.all(it => not it.is_for(desk.kind, area))
   expect is_allowed == is_accepted(() => {
-    id = clients.people[Int(person)].send(Server.requests.ask(clients.count_id, area, ""))
-    desk.asked.push(Asked { id, person, area, status: :waiting })
+    id = clients.people[Int(person)].send(
+      Server.requests.ask(clients.count_ids[Int(desk.kind)], area, "")
+    )
+    desk.asked.push(Asked { id, person, kind: desk.kind, area, status: :waiting })
   })
 }
 
@@ -106,17 +141,17 @@ fn act_on_request(edit desk: Desk, clients: Clients, pick: Pick, step: Step) {
       is_allowed = was.is_open()
         and wider != was.area
         and was.status != :offered(wider)
-        and (desk.may_publish(wider) or desk.number_of(wider) is not none)
+        and (desk.may_publish(was.kind, wider) or desk.number_of(was.kind, wider) is not none)
       expect is_allowed == is_accepted(() => admin.send(Server.decisions.offer(seen, wider)))
       if is_allowed { desk.asked[at].status = :offered(wider) }
     }
     :accept(_) => {
       open = desk.asked.filter(it => it.person == was.person and it.is_open())
-      is_allowed = was.status is :offered(offer) and open.all(it => it.area != offer)
+      is_allowed = was.status is :offered(offer) and open.all(it => not it.is_for(was.kind, offer))
       expect is_allowed == is_accepted(() => requester.send(Server.requests.accept(seen)))
       :offered(area) = was.status else return
       if not is_allowed { return }
-      status: Status = if desk.number_of(area) is some(number) {
+      status: Status = if desk.number_of(was.kind, area) is some(number) {
         :answered(number)
       } else {
         :waiting
@@ -134,11 +169,22 @@ fn act_on_request(edit desk: Desk, clients: Clients, pick: Pick, step: Step) {
     }
     else => {
       proposal = Seen.of(admin.send(Server.review.one(was.id)).proposal)
-      is_allowed = was.is_open() and desk.may_publish(was.area)
+      is_allowed = was.is_open() and desk.may_publish(was.kind, was.area)
       expect is_allowed == is_accepted(() => { _ = admin.send(Server.decisions.release(proposal)) })
-      if is_allowed { desk.publish(was.area) }
+      if is_allowed { desk.publish(was.kind, was.area) }
     }
   }
+}
+
+// For a call that's also refused if the part would no longer fit its whole.
+fn move_on(edit desk: Desk, next: Desk, is_free: Bool, call: fn() fails calls.CallError) {
+  is_allowed = is_free and next.does_part_fit()
+  expect is_allowed == is_accepted(call)
+  if is_allowed { desk = next }
+}
+
+fn kind_of(title: Str) -> Kind {
+  if title == "Grants" { :whole } else { :part }
 }
 
 fn take_step(edit desk: Desk, clients: Clients, step: Step) {
@@ -151,11 +197,38 @@ fn take_step(edit desk: Desk, clients: Clients, step: Step) {
     :release(pick) | :offer(pick, _) | :accept(pick) | :withdraw(pick) | :refuse(pick) =>
       act_on_request(edit desk, clients, pick, step)
     :enter(id, people) => {
-      was = desk.figures[id - 1]
-      is_allowed = was == people or desk.published.all(it => not it.area.has(id))
-      entering = Server.figures.enter(clients.count_id, [change(id, was, people)])
-      expect is_allowed == is_accepted(() => clients.admin.send(entering))
-      if is_allowed { desk.figures[id - 1] = people }
+      (which, was) = (Int(desk.kind), desk.figures[Int(desk.kind)][id - 1])
+      var next = copy desk
+      next.figures[which][id - 1] = people
+      is_free =
+        was == people or not desk.published.any(it => it.kind == desk.kind and it.area.has(id))
+      entering = Server.figures.enter(clients.count_ids[which], [change(id, was, people)])
+      move_on(edit desk, next, is_free, () => clients.admin.send(entering))
+    }
+    :turn_to(kind) => desk.kind = kind
+    :link => {
+      next = Desk { ..desk, is_linked: true }
+      move_on(
+        edit desk,
+        next,
+        true,
+        () => link_part(clients.admin, clients.count_ids[1], clients.count_ids[0]),
+      )
+    }
+    :unlink => {
+      next = Desk { ..desk, is_linked: false, covers_everyone: false }
+      is_free = not desk.is_linked or desk.published.all(it => it.kind is :whole)
+      move_on(edit desk, next, is_free, () => unlink_part(clients.admin, clients.count_ids[1]))
+    }
+    :mark(covers_everyone) => {
+      if not desk.is_linked { return }
+      next = Desk { ..desk, covers_everyone }
+      move_on(
+        edit desk,
+        next,
+        true,
+        () => mark_covering(clients.admin, clients.count_ids[0], covers_everyone: covers_everyone),
+      )
     }
     :set_minimum(minimum) => {
       desk.minimum = clients.admin.send(Server.city.set_minimum(Edit.of(desk.minimum, minimum)))
@@ -170,13 +243,19 @@ fn take_step(edit desk: Desk, clients: Clients, step: Step) {
 
 fn check_screens(desk: Desk, clients: Clients) {
   shown = anonymous().send(Server.answers.list()).reversed()
-  expect shown.map(it => Published { area: it.area, people: it.people, minimum: it.minimum })
-    == desk.published
+  expect shown.map(it => Published {
+    kind: kind_of(it.title),
+    area: it.area,
+    people: it.people,
+    minimum: it.minimum,
+  }) == desk.published
+
   for person in Person.all {
     own = clients.people[Int(person)].send(Server.requests.mine()).reversed()
     expect own.map(it => Asked {
       id: it.standing.id,
       person,
+      kind: kind_of(it.title),
       area: it.standing.area,
       status: it.standing.status,
     }) == desk.asked.filter(it => it.person == person)
@@ -184,7 +263,7 @@ fn check_screens(desk: Desk, clients: Clients) {
     expect own.all(
       it => it.people
         == if it.standing.status is :answered(_) {
-          some(desk.people_in(it.standing.area))
+          some(desk.people_in(kind_of(it.title), it.standing.area))
         } else {
           none
         }
@@ -195,7 +274,8 @@ fn check_screens(desk: Desk, clients: Clients) {
 fn compare(steps: [Step]) {
   play(() => {
     (admin, count_id) = open_desk()
-    clients = Clients { admin, people: [joined("ann"), joined("bo")], count_id }
+    count_ids: List<Text> = [count_id, add_count(admin, "Under 65", [35, 3, 12, 0])]
+    clients = Clients { admin, people: [joined("ann"), joined("bo")], count_ids }
     var desk = Desk {}
     for step in steps {
       take_step(edit desk, clients, step)
@@ -227,4 +307,21 @@ test "they agree when a total is released while an offer is out, and the minimum
 test "they agree when an offered area has been asked for too, by the same person or another"
     with scenarios {
   compare([:ask(:ann, 0b0001), :offer(0, 0b0010), :ask(each(:ann, :bo), 0b0011), :accept(1)])
+}
+
+test "they agree when counts are linked between releases of each" with scenarios {
+  (first, second) = each((Kind.whole, Kind.part), (Kind.part, Kind.whole))
+  compare([
+    :turn_to(first),
+    :ask_and_release(:ann, 0b0011),
+    :turn_to(second),
+    :ask(:bo, 0b0010),
+    :link,
+    :offer(0, 0b0001),
+    :ask_and_release(:ann, 0b0011),
+    :mark(true),
+    :enter(3, 11),
+    :unlink,
+    :release(0),
+  ])
 }
