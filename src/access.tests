@@ -158,6 +158,30 @@ test "a requester can't tell that an offered area is blocked by the time they ac
   })
 }
 
+// In the first world Bo's requests for the part are blocked or get a caution, and in the second
+// they're safe. Its first release comes after Fir is added, but its whole's comes before.
+test "requesters and visitors can't tell that counts are linked" with scenarios {
+  set_time_limit(5m)
+  two_worlds.run(play_at_desk, worlds => {
+    (admin, bo, grants, fir) = (signed_in("admin"), joined("bo"), grants_id(), 6)
+    young = add_count(admin, "Under 65", [40, 3, 12])
+    publish(admin, grants, [alder], 41)
+    admin.send(Server.city.add(Tile { column: 0, row: 1 }, "Fir"))
+    admin.send(Server.figures.enter(grants, [change(fir, none, 43)]))
+    admin.send(Server.figures.enter(young, [change(fir, none, 30)]))
+    placing = admin.send(Server.breakdowns.of_count(young)).placing
+    _ = worlds.secretly(
+      owner: admin,
+      outsiders: [bo, anonymous()],
+      () => admin.post_call(Server.breakdowns.link(Seen.of(placing), grants, "By age")),
+    )
+
+    for id in [alder, fir] { _ = ask_for(bo, young, [id]) }
+    publish(admin, young, [cedar], 12)
+    act_as_requester(bo)
+  })
+}
+
 // Starts a server that has the scenes' city and its count of grants.
 fn play_at_desk(scene: fn()) {
   play(() => {
