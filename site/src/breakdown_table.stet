@@ -6,7 +6,10 @@ pub view BreakdownTable(whole_id: Text, whole: Text, sheet: BreakdownSheet) {
   live marking = Server.breakdowns.set_covers_everyone.pending.last_where(
     call => call.args.whole_id == whole_id and call.args.name == sheet.name
   )
-  live columns = [data_table.column("name", "Neighborhood"), data_table.column("whole", whole)]
+  live columns = [
+    data_table.column("name", "Neighborhood"),
+    data_table.column("whole", whole, sortable: false),
+  ]
     + sheet.parts.map(part => {
       data_table.column(part.id, part.title, sortable: false, numeric: true, has_data: false)
     })
@@ -38,6 +41,7 @@ pub view BreakdownTable(whole_id: Text, whole: Text, sheet: BreakdownSheet) {
       table={@table}
       label="Figures {sheet.name}"
       cards={false}
+      class="pin-first"
       style.max-height="34rem"
     >
       view cell(row, field) {
