@@ -20,6 +20,7 @@ pub fn Search.new(figures: Sizes, known: Equations) -> Search {
 // it can't have that many, this returns the weights of a sum that gives its ceiling.
 pub fn Search.raise(edit self, id: Int, target: Int, edit effort: Effort) -> Amounts? {
   @emptied.clear()
+  effort.spend(@start.rows.keys().sum(it => @start.rows[it].weights.size))
   @solved = copy @start
   if not @solved.rows.has(id) {
     was = @solved.rows.keys().first_where(it => @solved.rows[it].weights.has(id))
@@ -32,6 +33,8 @@ pub fn Search.raise(edit self, id: Int, target: Int, edit effort: Effort) -> Amo
     movable = weights.filter((other, weight) => {
       other != id and (weight.negative or (@figures[other] > 0 and not @emptied.has(other)))
     })
+
+    effort.spend(@solved.rows.size * movable.size / 8)
 
     // The steepest usually gains most. After a move that gains nothing, taking the lowest id, here
     // and in a tie between limits, keeps the search from going in circles (Bland's rule).
