@@ -62,8 +62,8 @@ Requests:
 - On a full map, a third of it below the minimum, with up to 300 releases of small connected areas, a review or a page of the queue opens within three seconds, fully checked. A page's requests share one allowance of work, so on a long page of hard ones the last may say "Not fully checked", though their own reviews finish.
 - The same goes for a whole with four parts, and 100 such releases among the five counts, on the sample's map or a full one.
 - Every review names the counts that were compared, even those with no release yet, and says that others weren't. A closed request's review names those that would be compared today.
-- For a linked count, a block or a caution says who and where, and its sum gives each count's title. A group that several checks find gets one caution.
-- A change to a figure, a link or the mark that would break a breakdown's sums is refused, names the first such neighborhood, and saves nothing. So to correct figures in a breakdown that covers everyone, or to take a part out of it, an analyst first takes off the mark or clears a figure.
+- A block between a part and its whole, and any caution for a linked count, says who and where, and its sum gives each count's title. A group that several checks find gets one caution.
+- A change to a figure, a link or the mark that would break a breakdown's sums is refused, names the first such neighborhood, and saves nothing. So to correct figures in a breakdown that covers everyone, or to take a part out of it, an analyst may first have to take off the mark.
 - The whole's page shows each breakdown's figures side by side. The rest is blank until the whole's figure and every part's are entered.
 - Two names that differ only in case, or in spaces at their ends, are the same breakdown of a whole. A breakdown goes, with its mark, when its last part does.
 - Linking a count that has a release can't be undone, so it asks for confirmation, and is stopped if the first release came after the analyst looked. The releases stand. The whole's page and the part's list each pair of them that today's minimum would block.

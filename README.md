@@ -1,20 +1,22 @@
 # Too Few to Publish
 
-A city's data request desk. Journalists and residents pick a count and some neighborhoods on a map, and ask for the total. Analysts keep the confidential figure for each neighborhood. The desk blocks a total that's too small, or that would expose a small group if an earlier release were subtracted, and shows the analyst the sum that would do it. It cautions them if a total would do so together with any number of its count's releases. They release the total, refuse it, or offer a wider area, for which the desk has suggestions. Anyone can read, cite and download the released answers.
+A city's data request desk. Journalists and residents pick a count and some neighborhoods on a map, and ask for the total. Analysts keep the confidential figure for each neighborhood. The desk blocks a total that's too small, or that would expose a small group if an earlier release were subtracted, and shows the analyst the sum that would do it. It cautions them if a total would do so together with any number of its count's releases. They can link a count as a part of another, such as "Under 65" of "Grants", and the desk then compares the two counts' totals too. They release the total, refuse it, or offer a wider area, for which the desk has suggestions. Anyone can read, cite and download the released answers.
 
 [NOTES.md](NOTES.md) has the rules, and the open questions.
 
 ## What "Safe to release" doesn't cover
-- **Other counts.** A total is only compared with its own count's releases. "Grants" at 30 and "Grants, under 65" at 29 are both safe, and point to one person. Every review says that other counts weren't compared.
-- **Moved boundaries.** The desk can't know where a boundary lay. It cautions a total that includes a neighborhood added after the count's first release, but doesn't notice a line that moves between two that were already there. A split that was made before the desk kept track gets no caution either.
+- **Counts that aren't linked.** Until an analyst links them, "Grants" at 30 and "Grants, under 65" at 29 are both safe, and point to one person. Every review names the counts that were compared, and says that others weren't.
+- **Parts in different breakdowns.** They aren't compared. "Women" is checked against "Grants", but not against "Under 65", and a total of "Grants" is checked in one breakdown at a time. The desk also takes an analyst's word that a breakdown's parts share nobody.
+- **Moved boundaries.** The desk can't know where a boundary lay. It cautions a total that includes a neighborhood added after the first release of any count that's compared, but doesn't notice a line that moves between two that were already there. A split that was made before the desk kept track gets no caution either.
+- **A split neighborhood's figure.** It keeps its locked figure, so its halves together count some people twice.
 - **What a refusal hints at.** Someone who is refused for privacy, or offered a wider area, can guess that a small group is involved. If two neighborhoods are each refused and then released together as 18, each has exactly 9. The desk doesn't count refusals among what a reader knows.
-- **Reasoning that goes beyond such sums.** The check is of the ceiling that one sum of totals puts on a neighborhood. A reader may get further by using that people come in whole numbers, or what they know from elsewhere, or by working out the least that a neighborhood can have.
+- **Reasoning that goes beyond such sums.** The check is of the ceiling that one sum of totals puts on a neighborhood or a group. A reader may get further by using that people come in whole numbers, or what they know from elsewhere, or by working out the least that a neighborhood can have.
 
 ## Trying it
 
     ADMIN_EMAIL=you@example.com ADMIN_PASSWORD=a-long-password stet run --watch
 
-Open http://127.0.0.1:8081, sign in, and choose **City**, and then **Load a sample city**. For a real city, draw its map there instead, invite analysts under **People**, and add figures under **Counts**. Anyone can join as a requester, with a code that's mailed to them. `stet run` prints the mail. It needs Node 22.15 or later.
+Open http://127.0.0.1:8081, sign in, and choose **City**, and then **Load a sample city**. For a real city, draw its map there instead, invite analysts under **People**, and add figures under **Counts**. To link a count to its whole, open the part there and choose **Link as a part**. Anyone can join as a requester, with a code that's mailed to them. `stet run` prints the mail. It needs Node 22.15 or later.
 
 Analysts can invite and disable requesters. Admins give roles, and can demote or disable each other.
 
@@ -23,49 +25,51 @@ Analysts can invite and disable requesters. Admins give roles, and can demote or
 
 **No change that the server can make breaks these,** and the store also checks them as it saves (src/state.stet). No change may skip the proof.
 - No total is released below the minimum, or within the minimum of another release of the same count whose area contains it or lies inside it. A release shows the minimum that it was checked against.
+- While two counts are linked, no total is released that leaves fewer than the minimum when the part's is subtracted from the whole's for the same area or one around it. A part that has a release stays in its breakdown.
 - A released total is the sum of its area's figures, none of which is missing. The release, those figures and the count's title never change afterwards, and its neighborhoods stay on the map.
 - A release is saved with a description and its neighborhoods' names, which never change afterwards. Those are what the server gives as its answer (src/answers.stet). That each screen shows them is only tested.
 - A neighborhood's id is never used again, and a count is never removed.
-- Only an analyst releases, refuses, offers, or changes a count, a figure or someone else's request. Only an admin changes the map or the minimum.
+- Only an analyst releases, refuses, offers, or changes a count, a figure, a breakdown or someone else's request. Only an admin changes the map or the minimum.
 - Nobody asks, withdraws or accepts in someone else's name, and a closed request stays as it is.
 - An offer is wider than the request's area, and a request is only answered by the release for its own count and area.
 
 **What's published exposes no small group, alone or in pairs** (src/invariants.stet, src/exposure.stet, src/decisions.stet).
 - In every saved state, each release is still the sum of today's figures. Counting by those figures, its area has at least the minimum that it shows, and so does the gap between it and each earlier release of that count around it or inside it.
-- Nothing else is blocked. From a screen that's up to date, an open request whose area is on the map is released exactly when its figures are all in and it meets that rule. What's released is the area that was asked for, with the title, the description, the names and the total that the analyst saw.
+- Nothing else is blocked. From a screen that's up to date, an open request whose area is on the map is released exactly when its figures are all in, it meets that rule, and it leaves at least the minimum beside each release of its whole or its parts. What's released is the area that was asked for, with the title, the description, the names and the total that the analyst saw.
 - An area is only offered if it could be released at that moment, or already has been.
 
-**What's called safe lowers no ceiling** (src/assessment.stet, src/ceilings.stet, src/evidence.stet). This goes for an assessment, and for the quicker one that the queue uses.
+**What's called safe lowers no ceiling** (src/assessment.stet, src/ceilings.stet, src/pools.stet, src/evidence.stet). This goes for an assessment, and for the quicker one that the queue uses.
 - An area is only assessed as safe if it passes the check, and no sum of whole multiples of its total and any number of releases gives a neighborhood a ceiling that's below the minimum and lower than it had.
-- Nor is it if some way to subtract among its total and two releases, taking each once, shows that a neighborhood is below the minimum, or if it has a neighborhood that's newer than the count's first release.
+- The same goes for a group's ceiling, in each breakdown that the count is checked in.
+- Nor is it if some way to subtract among its total and two releases, taking each once, shows that a neighborhood is below the minimum, or if it has a neighborhood that's newer than the first release that it's compared with.
 
-The search for ceilings isn't proved (src/equations.stet, src/simplex.stet). What it finds is checked on every call, in exact numbers, and the call panics if that's wrong. It's the check that's proved to be enough. Fetching a count's releases, and which neighborhood was newest at the first of them, is only tested.
+The search for ceilings isn't proved (src/equations.stet, src/simplex.stet). What it finds is checked on every call, in exact numbers, and the call panics if that's wrong. It's the check that's proved to be enough. Fetching a count's releases and those of its linked counts, which groups each of them counts (src/groups.stet), and which neighborhood was newest at the first of them, is only tested.
 
-**Requesters and visitors learn no figure, and so no warning** (src/privacy.stet).
-- Whatever the figures are, and whether or not they've been entered, each query and the spreadsheet give them the same reply or refusal. Asking, accepting and withdrawing do too, and save the same thing.
-- Entering figures changes nothing else. A release saves nothing about them but its total, and a refusal or an offer saves nothing about them.
+**Requesters and visitors learn no figure or breakdown, and so no warning** (src/privacy.stet).
+- Whatever the figures are, whether or not they've been entered, and however the counts are linked, each query and the spreadsheet give them the same reply or refusal. Asking, accepting and withdrawing do too, and save the same thing.
+- Entering figures changes nothing else, and nor does linking, unlinking or marking a breakdown change anything but those secrets. A release saves nothing about them but its total, and a refusal or an offer saves nothing about them.
 - Those same replies and refusals don't depend on anyone else's requests.
 
-That last group stops at the exports that src/privacy.stet lists. Those are all that a requester can call today, apart from joining, signing in and out, passwords, and Stet's own route for live updates. It doesn't cover the mail, or how long a reply takes. Nor does it hide what follows from the released totals, or from an analyst's choice to refuse or offer. For any export, even a later one, the compiler checks that the saved figures can only be opened by the store's rules and by one function, which needs an analyst.
+That last group stops at the exports that src/privacy.stet lists. Those are all that a requester can call today, apart from joining, signing in and out, passwords, and Stet's own route for live updates. It doesn't cover the mail, or how long a reply takes. Nor does it hide what follows from the released totals, or from an analyst's choice to refuse or offer. For any export, even a later one, the compiler checks that the saved figures and breakdowns can only be opened by the store's rules and by one function for each, which needs an analyst.
 
 ## What's checked as it runs
-The store refuses any change that opens a second request for the same total, or that takes someone past their day's limit of requests. Those two rules aren't proved.
+The store refuses any change that opens a second request for the same total, or that takes someone past their day's limit of requests. It also refuses one that leaves a part in two breakdowns or with parts of its own, or that leaves a breakdown's figures not adding up. Those four rules aren't proved.
 
 Rows that another build saved aren't covered by the proofs. So the server refuses to start on them unless each release adds up, passes the check by its own minimum, and has its neighborhoods on the map. The proofs go on from there.
 
 ## What's only tested
-- That each role is kept to its own exports, and that the whole server keeps the secrets above. src/access.tests plays scenes twice with different secrets, and compares every reply. The secrets include a figure's size, whether it's been entered, and whether an offered area is blocked by the time it's accepted.
-- That calls other than a release are accepted when they should be, and that a release answers everyone who is waiting. src/routes.tests compares the server with a plain desk on generated calls.
+- That each role is kept to its own exports, and that the whole server keeps the secrets above. src/access.tests plays scenes twice with different secrets, and compares every reply. The secrets include a figure's size, whether it's been entered, whether two counts are linked, and whether an offered area is blocked by the time it's accepted.
+- That calls other than a release are accepted when they should be, and that a release answers everyone who is waiting. src/routes.tests compares the server with a plain desk on generated calls, which link two counts too.
 - That a neighborhood stays on the map once it's been asked about or offered.
-- That every sum and number in a caution is true, that a total which deserves none gets none, and which three are shown. src/ceilings.tests compares them with a slow model on drawn histories. For every way that three areas can overlap, src/three_way.tests also compares them with what's true of every small city that has the same totals.
-- The rest of the analysts' advice, such as the suggested areas.
+- That every sum and number in a caution is true, that a total which deserves none gets none, and which three are shown. src/ceilings.tests compares them with a slow model on drawn histories, and src/groups.tests does so for a whole with two breakdowns. For every way that three areas can overlap, src/three_way.tests also compares them with what's true of every small city that has the same totals.
+- The rest of the analysts' advice, such as the suggested areas, and the pairs that are listed when counts are linked.
 - That releases which an earlier build saved get their wording at the first start.
 - Two analysts at once, stale screens, lost replies, crashes, the mail, and all that the page shows.
 
-`stet test` runs the tests. With `--scripts` it also opens the built page in Chromium, starts on an earlier build's data, and twice makes 300 releases on a full map. One run compares each decision with a plain version of the rule, and the other works out each caution again and times the screens.
+`stet test` runs the tests. With `--scripts` it also opens the built page in Chromium, starts on an earlier build's data, and twice makes 300 releases on a full map. One run compares each decision with a plain version of the rule, and the other works out each caution again and times the screens. A third script times a whole with four parts and 100 releases. slow/linked_counts.mjs does that where most groups are below the minimum, and the gate doesn't run it. Give it the built server as PROGRAM, a PORT and its URL, in an empty folder.
 
 ## Finding your way
-- src/ is the server. Start with disclosure.stet, which is the rule, then state.stet and access.stet. The cautions start in assessment.stet. routes.stet lists the files that the page calls.
+- src/ is the server. Start with disclosure.stet, which is the rule, then state.stet and access.stet. The cautions start in assessment.stet, and linked counts in breakdown.stet. routes.stet lists the files that the page calls.
 - site/ is the page, which starts in site/src/app.stet. share/ is what both use.
 - The page uses Stet's look, data table and its grid, combobox, dialogs, tabs and toasts. The map doesn't use extra/zoomable, since its tiles are buttons that resize to fit, and a wide one scrolls.
 
@@ -76,7 +80,7 @@ For a hosting service, run `stet release --verify --target x86_64-linux-gnu` and
 - HOST=0.0.0.0 serves other machines, and PORT is 8080 by default. HOSTS lists the names that people call it by, separated by commas, such as notes.example.com or a router's nas.lan or nas.fritz.box. The server refuses any other, apart from an address or a local name such as localhost.
 - STET_BEHIND_PROXY=https says that a proxy in front of it handles TLS. With no proxy, as on a local network, set it to `none`. Passwords and cookies then travel unencrypted.
 - DATA is the folder that it saves in, which has to be on a disk that lasts. After the first start, set DATA_THERE=1, so that it won't start empty if that disk is missing. Back it up with `out/backup --from FOLDER --to NEW_FOLDER`, and never with cp.
-- Take a backup before you upgrade from a build whose answers didn't keep their wording. The first start saves it, and that build then refuses the data.
+- Take a backup before you upgrade from a build that had no breakdowns, since it may refuse the data afterwards.
 - ADMIN_EMAIL and ADMIN_PASSWORD add an admin. Use an address that's yours, since its mail can reset the password. If no admin can sign in, a new address adds another.
 - The figures are saved unencrypted, so guard DATA and its backups as you would the figures themselves.
 - SMTP is the mail relay's HOST:PORT, and SMTP_LOGIN is user:password@HOST if it needs a login. MAIL_FROM is the sender's address, and SITE_URL is where a mail's links lead.
