@@ -1,7 +1,7 @@
 # Notes
 
 ## Open questions about the spec
-1. **Should the mark that a breakdown covers everyone be fixed once there's a release?** The ticket doesn't say, so an analyst can set it or take it off at any time. Without it the desk assumes that there may be a rest, and gives fewer cautions. The alternative is to lock it as a link is, but then one that was set by mistake could keep true figures from being entered.
+None.
 
 ## Rules that must always hold
 Who may do what:
@@ -21,6 +21,11 @@ What's released:
 - A neighborhood's id is never used again, and a count is never removed.
 - Only an analyst releases a total, refuses a request, offers an area, or changes a figure or a breakdown.
 - Only an admin changes the minimum or the map.
+
+Releasing several at once:
+- Only the ticked requests' totals are released, each with the number and the words that the analyst confirmed.
+- Each is checked beside every release before it, including those of the same confirmation, and only goes out if it's still safe. One that's blocked or has a caution by then is left as it is.
+- Only an analyst can release requests this way, or see why one was left.
 
 Breakdowns:
 - A count can be a **part** of another, its **whole**, in a named **breakdown**. A whole can have several breakdowns. A part is in just one, and has no parts of its own.
@@ -64,10 +69,15 @@ Requests:
 - Every review names the counts that were compared, even those with no release yet, and says that others weren't. A closed request's review names those that would be compared today.
 - A block between a part and its whole, and any caution for a linked count, says who and where, and its sum gives each count's title. A group that several checks find gets one caution.
 - A change to a figure, a link or the mark that would break a breakdown's sums is refused, names the first such neighborhood, and saves nothing. So to correct figures in a breakdown that covers everyone, or to take a part out of it, an analyst may first have to take off the mark.
-- The whole's page shows each breakdown's figures side by side. The rest is blank until the whole's figure and every part's are entered.
+- The mark that a breakdown covers everyone can be set or taken off at any time, even after a release.
+- The whole's page shows each breakdown's figures side by side, and says so when some columns are off the screen. The rest is blank until the whole's figure and every part's are entered.
+- In the analysts' list of counts, a part's card names its whole and its breakdown.
 - Two names that differ only in case, or in spaces at their ends, are the same breakdown of a whole. A breakdown goes, with its mark, when its last part does.
 - Linking a count that has a release can't be undone, so it asks for confirmation, and is stopped if the first release came after the analyst looked. The releases stand. The whole's page and the part's list each pair of them that today's minimum would block.
 - A release is stopped if the request, the count's title or description, the neighborhoods' names, the total or the cautions have changed since the analyst looked.
+- Under "To decide", each request that's safe to release shows its total and has a tick box, and one more box ticks all of those on the page. Changing the page, its size, the tab or the search clears the ticks, and so does releasing them. A request loses its tick if it stops being safe or leaves the page.
+- One confirmation lists each ticked request's count, description, neighborhoods and total, and doesn't change while it's open. They're released in the queue's order, so of two that are only safe apart, the older goes out. One that's left doesn't hold up the others.
+- The desk then says how many of the ticked requests were answered, which includes any that shared a release. It lists the others, each with its reason and a link to its review. One that a colleague answered first is among those.
 - An analyst may decide their own request, since they can see the figures anyway. That's how the office publishes a total that nobody has asked for.
 - A count's description can be edited after a release, and only later answers get the new one. A count can be closed.
 - No two counts have the same title, and no two neighborhoods the same name or tile. The map has 12 columns and 10 rows.
