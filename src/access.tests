@@ -5,6 +5,7 @@ import server/two_worlds
 import ../share/map { Tile }
 import ./account { joined, signed_in }
 import ./assessment { Verdict }
+import ./batch { guessed_preview, previews }
 import ./breakdowns { add_part, mark_covering, unlink_part }
 import ./city { alder, birch, cedar, dale, elm }
 import ./counts { CountDetails }
@@ -153,6 +154,7 @@ test "a requester can't tell that an offered area is blocked by the time they ac
     expect found.verdict == if found.people == 29 { :clear } else { verdict }
 
     _ = bo.post_call(releasing(bo, id, 29))
+    _ = bo.post_call(Server.batch.release([guessed_preview(bo, id, 29)]))
     _ = bo.post_call(Server.sample.load())
     bo.send(Server.requests.withdraw(Seen.of(standing_of(bo, id))))
   })
@@ -224,6 +226,8 @@ fn use_the_desk(user: TestClient, admin: TestClient, name: Str) {
   _ = admin.send(releasing(user, widened, 44))
   admin.send(Server.decisions.refuse(Seen.of(standing_of(user, refused)), :privacy))
   user.send(Server.requests.withdraw(Seen.of(standing_of(user, withdrawn))))
+  ticked = user.send(Server.requests.ask(count_id, Set.of([cedar]), "For {name}"))
+  _ = admin.send(Server.batch.release(previews(admin).filter(it => it.id == ticked)))
 }
 
 // What a lower role may use is listed after `except`, so a route that's added later is refused too.

@@ -135,7 +135,7 @@ pub fn Ledger.assess_each(self, areas: [Area]) -> List<Assessment> {
 }
 
 // An assessment without its reasons.
-pub data Finding { verdict: Verdict, is_unfinished: Bool }
+pub data Finding { verdict: Verdict, people: Int?, is_unfinished: Bool }
 
 // Judges each area as `assess` does. It's quicker, since it works out the count's ceilings once,
 // and stops at the first that an area lowers.
@@ -148,8 +148,9 @@ pub fn Ledger.judge_each(self, areas: [Area], edit effort: Effort) -> List<Findi
   known = @ceilings(areas, edit effort)
   var findings = List<Finding>()
   for area in areas {
-    found = @assess_beside(known, area, is_one_enough: true, edit effort)
-    findings.push(Finding { verdict: found.verdict, is_unfinished: found.is_unfinished })
+    Assessment { verdict, people, is_unfinished, .. } =
+      @assess_beside(known, area, is_one_enough: true, edit effort)
+    findings.push(Finding { verdict, people, is_unfinished })
   }
 
   findings

@@ -175,7 +175,7 @@ test "however early the effort runs out, that's a caution, and a block is still 
   var effort = Effort { left: each(0..200) }
   [blocked, revealing, harmless] =
     ledger.judge_each(areas, edit effort) else panic("there are three")
-  expect blocked == Finding { verdict: :too_few, is_unfinished: false }
+  expect blocked == Finding { verdict: :too_few, people: 3, is_unfinished: false }
   expect revealing.verdict is :risky
   expect harmless.is_unfinished == (effort.left < 0)
   expect harmless.verdict == if harmless.is_unfinished { :risky } else { :clear }

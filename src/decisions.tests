@@ -32,7 +32,7 @@ pub fn publish(analyst: TestClient, count_id: Str, ids: [Int], people: Int) {
   _ = analyst.send(releasing(analyst, ask_for(analyst, count_id, ids), people))
 }
 
-fn published() -> List<Int> {
+pub fn published() -> List<Int> {
   anonymous().send(Server.answers.list()).map(answer => answer.people)
 }
 

@@ -10,13 +10,15 @@ import ../share/status { Stage, Status }
 import ./access
 import ./account
 import ./assessment { Finding, Ledger, Verdict }
+import ./batch { Preview }
 import ./city
 import ./counts
 import ./request { Request }
-import ./snapshots
-import ./state { State }
+import ./snapshots { Wording }
+import ./state { Count, State }
 
-// `verdict` is none for a request that's closed. `is_unfinished` is as in an Assessment.
+// `verdict` is none for a request that's closed. `is_unfinished` is as in an Assessment. A request
+// has a `preview` if it's waiting and safe, and so may be ticked.
 pub data Queued {
   key id: Text,
   title: Text,
@@ -27,6 +29,7 @@ pub data Queued {
   status: Status,
   verdict: Verdict?,
   is_unfinished: Bool,
+  preview: Preview?,
 }
 
 pub Queued is fields.Fields
@@ -73,15 +76,23 @@ fn queued(
   request: Request,
   finding: Finding?,
 ) -> Queued {
+  Count { title, description, .. } = counts.find(db, request.count_id)
+  (area, naming) = (request.area, snapshots.naming_for(db, places, request))
+  is_ready = request.status is :waiting and finding?.verdict == :clear
   Queued {
     id,
-    title: counts.find(db, request.count_id).title,
-    area: request.area,
-    naming: snapshots.naming_for(db, places, request),
+    title,
+    area,
+    naming,
     requester: account.name_of(db, request.requester_id),
     asked_at: request.asked_at,
     status: request.status,
     verdict: finding?.verdict,
     is_unfinished: finding?.is_unfinished == true,
+    preview: if is_ready and finding?.people is some(people) {
+      Preview { id, area, title, wording: Wording { description, naming }, people }
+    } else {
+      none
+    },
   }
 }

@@ -5,6 +5,7 @@ import server/verbs { Verbs }
 import ./account
 import ./account_mail
 import ./answers
+import ./batch
 import ./breakdowns
 import ./city
 import ./counts
@@ -30,6 +31,7 @@ pub fn config() -> http.Config {
 pub fn add(edit router: backend.Router) {
   account.add_routes(edit router)
   answers.add_routes(edit router)
+  batch.add_routes(edit router)
   breakdowns.add_routes(edit router)
   city.add_routes(edit router)
   counts.add_routes(edit router)
