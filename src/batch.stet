@@ -21,7 +21,8 @@ pub data Preview { key id: Text, area: Area, title: Text, wording: Wording, peop
 pub type Outcome = answered | left(Text)
 
 // Returns what became of each request, by its id. That includes those that weren't ticked, but were
-// waiting for a total that went out.
+// waiting for a total that went out. Other changes wait for this one, so if the checks are hard it
+// stops early, and the page sends the requests that have no outcome again.
 export mutation release(
   staff: Staff,
   edit db: State,
@@ -34,6 +35,8 @@ export mutation release(
   for preview in confirmed.sorted_by(it => it.id) {
     if outcomes.has(preview.id) { continue }
     request = checked(staff, db, preview, edit effort) catch refusal {
+      // Only the first has had all of the effort, as it would in its review.
+      if effort.left < 0 and not outcomes.is_empty() { break }
       outcomes[preview.id] = :left(refusal.message)
       continue
     }

@@ -12,6 +12,7 @@ import ./main { play }
 import ./people { invited }
 import ./queue
 import ./requests { ask_for, standing_of }
+import ./review
 
 // Draws the city, and adds "Grants" and "Loans". Returns the admin and their ids.
 pub fn open_busy_desk() -> (TestClient, Text, Text) {
@@ -161,6 +162,40 @@ test "ticked parts that would leave a small rest aren't all released" with scena
     middle = add_part(admin, grants, "30 to 64", [19])
     for count_id in [grants, young, middle] { _ = ask_for(admin, count_id, [alder]) }
     expect confirm(admin, previews(admin)) == ["answered", "answered", cautioned]
+  })
+}
+
+// Two counts with the same figures get the same requests. One's are released at once, and the
+// other's from their reviews, if they're safe when their turn comes.
+type Figure = Int where 0 <= it <= 24
+type Mask = Int where 1 <= it <= 31  // An area, with a bit for each neighborhood.
+type Masks = List<Mask> where 4 <= it.size <= 10
+
+test "releasing at once comes to the same as reviewing each in turn" (
+  figures: (Figure, Figure, Figure, Figure, Figure),
+  masks: Masks,
+) with scenarios {
+  set_time_limit(2m)
+  (a, b, c, d, e) = figures
+  areas =
+    Set.of(masks).keys().map(mask => [1, 2, 3, 4, 5].filter(id => (mask >> (id - 1)) & 1 == 1))
+  play(() => {
+    (admin, ann, bo) = (draw_city(), joined("ann"), joined("bo"))
+    counts = ["At once", "In turn"].map(title => add_count(admin, title, [a, b, c, d, e]))
+    anns = areas.map(ids => ask_for(ann, counts[0], ids))
+    _ = confirm(admin, previews(admin).reversed())
+    at_once = published()
+
+    bos = areas.map(ids => ask_for(bo, counts[1], ids))
+    for id in bos {
+      shown = admin.send(Server.review.one(id))
+      if shown.found.verdict is not :clear { continue }
+      _ = admin.send(Server.decisions.release(Seen.of(shown.proposal)))
+    }
+
+    expect published() == at_once + at_once
+    expect anns.map(id => standing_of(ann, id).status is :waiting)
+      == bos.map(id => standing_of(bo, id).status is :waiting)
   })
 }
 

@@ -11,7 +11,7 @@ function touch({ tile: a }, { tile: b }) {
   return down <= 1 && down + across === 2;
 }
 
-class Desk {
+export class Desk {
   counts = [];
   asked = new Set();
   releases = 0;
@@ -39,7 +39,7 @@ class Desk {
     }
   }
 
-  ask(client) {
+  newQuestion() {
     const count_id = this.counts[below(100) < this.wholesShare ? 0 : 1 + below(4)];
     const area = [this.places[below(this.places.length)]];
     for (let size = smallest + below(largest - smallest + 1); area.length < size; ) {
@@ -47,9 +47,13 @@ class Desk {
       area.push(beside[below(beside.length)]);
     }
     const ids = area.map(({ id }) => id).sort();
-    if (this.asked.has(`${count_id} ${ids}`)) return this.ask(client);
+    if (this.asked.has(`${count_id} ${ids}`)) return this.newQuestion();
     this.asked.add(`${count_id} ${ids}`);
-    return client.call("requests/ask", { count_id, area: ids, purpose: "" });
+    return { count_id, area: ids };
+  }
+
+  ask(client, question = this.newQuestion()) {
+    return client.call("requests/ask", { ...question, purpose: "" });
   }
 
   async review(id) {
