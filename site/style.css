@@ -81,6 +81,16 @@ td:has(> .with-map) { grid-column: 1 / -1; flex-basis: 100% }
 .history li::before { content: ""; position: absolute; top: .4rem; left: 0; width: .6rem; height: .6rem; border-radius: 50%; background: var(--primary) }
 .history li:not(:last-child)::after { content: ""; position: absolute; inset: 1.2rem auto -.2rem .27rem; width: 1px; background: var(--border) }
 
+/* Releasing several requests at once */
+.tick-bar { position: sticky; top: 3.25rem; z-index: 3; padding-block: .5rem; background: var(--background) }
+.tick-bar ~ * :is(a, input) { scroll-margin-top: 7.5rem }
+/* The row's link covers the row, so the box has to lie over that. */
+.tick { position: relative; z-index: 1; display: flex; flex-wrap: nowrap; gap: .5rem; align-items: center; margin: -.5rem; padding: .5rem }
+.confirm-batch { width: 36rem }
+.previews li > div, #batch-report li > div { min-width: 0; overflow-wrap: anywhere }
+.previews .number { white-space: nowrap }
+#batch-report:empty { display: none }
+
 /* What the checks found */
 .decision .big-number { margin-right: auto; font-size: 2.1rem }
 .check { display: grid; grid-template-columns: auto 1fr; gap: .6rem }
