@@ -15,17 +15,21 @@ pub type BreakdownName = breakdown.BreakdownName
 
 pub data Link { whole_id: Text, whole: Text, breakdown: Text }
 
+// Returns none unless the count is a part.
+pub fn link_of(db: State, all: [Breakdown], count_id: Str) -> Link? {
+  breakdown.with_part(all, count_id).map(it => Link {
+    whole_id: it.whole_id,
+    whole: counts.title_of(db, it.whole_id),
+    breakdown: it.name,
+  })
+}
+
 // What linking or unlinking a count depends on. Once it `has_release`, a link can't be undone.
 pub data Placing { key count_id: Text, link: Link?, has_release: Bool }
 
 fn Placing.new(staff: Staff, db: State, count_id: Str) -> Placing {
   _ = counts.find(db, count_id)
-  link = breakdown.with_part(access.breakdowns(staff, db), count_id).map(it => Link {
-    whole_id: it.whole_id,
-    whole: counts.title_of(db, it.whole_id),
-    breakdown: it.name,
-  })
-
+  link = link_of(db, access.breakdowns(staff, db), count_id)
   Placing { count_id, link, has_release: not db.releases_of(count_id).is_empty() }
 }
 

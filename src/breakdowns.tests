@@ -1,7 +1,7 @@
 import calls { Edit }
 import tasks
 import test_tabs { BrowserTab, css }
-import server/scenarios { TestClient, anonymous, kill, start }
+import server/scenarios { TestClient, anonymous, becomes_true, kill, start }
 import ./answers
 import ./city { alder, birch, cedar, draw_city }
 import ./decisions { publish }
@@ -231,6 +231,19 @@ test "an analyst links a count, moves it and unlinks it" with scenarios, test_ta
     expect tab.is_visible("A part of Grants, in “By work”.")
     tab.click("Unlink")
     expect tab.is_visible("Link as a part")
+  })
+}
+
+test "a part's card names its whole and its breakdown, until it's unlinked"
+    with scenarios, test_tabs {
+  play(() => {
+    admin = draw_city()
+    women = add_part(admin, add_count(admin, "Grants", [30]), "Women", [16], name: "By sex")
+    tab = admin.open_tab("/counts")
+    expect tab.texts(css(".cards > a"))
+      == ["Grants 1 of 5 figures", "Women A part of Grants, in “By sex”. 1 of 5 figures"]
+    unlink_part(admin, women)
+    expect becomes_true(15s, () => tab.texts(css(".cards > a"))[1] == "Women 1 of 5 figures")
   })
 }
 

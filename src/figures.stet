@@ -3,7 +3,7 @@ import calls
 import fields
 import server/backend { Staff }
 import ./access
-import ./breakdowns
+import ./breakdowns { Link }
 import ./city
 import ./counts { CountDetails }
 import ./disclosure { People }
@@ -20,13 +20,15 @@ pub data Sheet { details: CountDetails, figures: List<Figure> }
 // `was` is the figure that the analyst saw, and none is a blank.
 pub data FigureChange { neighborhood_id: Int, was: People?, now: People? }
 
-pub data CountProgress { key id: Text, details: CountDetails, entered: Int }
+pub data CountProgress { key id: Text, details: CountDetails, entered: Int, link: Link? }
 
 export query progress(staff: Staff, db: State) -> List<CountProgress> {
+  all = access.breakdowns(staff, db)
   counts.all(db).map(count => CountProgress {
     id: count.id,
     details: count.details,
     entered: access.figures(staff, db, count.id).count((id, _) => db.neighborhoods.has(id)),
+    link: breakdowns.link_of(db, all, count.id),
   })
 }
 
