@@ -52,6 +52,8 @@ hgroup { min-width: 0; overflow-wrap: anywhere }
 .sheet :is(th, td) { padding-inline: .75rem }
 .sheet td + td { border-left: 1px solid var(--border) }
 .breakdown th, .breakdown th * { white-space: normal }
+.more-columns { flex-wrap: nowrap; --gap: .4rem }
+.more-ahead:not(:focus-visible) { mask-image: linear-gradient(to left, #0003, #000 2.5rem) }
 .locked { float: left; color: var(--muted-foreground) }
 /* A phone shows each row as a card, in which the area needs a line to itself. */
 td:has(> .with-map) { grid-column: 1 / -1; flex-basis: 100% }

@@ -208,6 +208,27 @@ test "the whole's page shows each breakdown's figures side by side, with the res
   })
 }
 
+test "a breakdown's table says when some of its columns are off the screen"
+    with scenarios, test_tabs {
+  play(() => {
+    (admin, grants, _) = open_linked_desk([30], [12])
+    tab = admin.open_tab("/counts/{grants}")
+    tab.resize(600, 800)
+    expect tab.count(css(".more-columns, .more-ahead")) == 0
+
+    for title in ["Pensioners", "Centenarians", "Undeclared"] {
+      _ = add_part(admin, grants, title, [1])
+    }
+
+    expect becomes_true(15s, () => tab.is_visible("Scroll sideways to see all 7 columns."))
+    expect not tab.overflows_horizontally(css("html"))
+    tab.scroll_by(css(".more-ahead"), 1000.0, 0.0)
+    expect becomes_true(1s, () => tab.count(css(".more-ahead")) == 0)
+    tab.resize(1280, 800)
+    expect becomes_true(1s, () => tab.count(css(".more-columns")) == 0)
+  })
+}
+
 fn link_by_form(tab: BrowserTab, whole_id: Str, name: Str) {
   tab.type("Whole", whole_id)
   tab.type("Breakdown", name)

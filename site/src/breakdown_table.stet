@@ -1,4 +1,6 @@
 // A breakdown's figures side by side, on its whole's page.
+import browser
+import icons { Icon }
 import extra/data_table
 import ../../src/breakdowns { BreakdownSheet }
 
@@ -16,6 +18,22 @@ pub view BreakdownTable(whole_id: Text, whole: Text, sheet: BreakdownSheet) {
     + if sheet.covers_everyone { [] } else { [data_table.column("rest", "The rest")] }
   live table =
     data_table.table(sheet.rows, row => "{row.neighborhood_id}", @columns, is_paged: false)
+
+  var is_too_wide = false
+  var has_more_ahead = false
+
+  // A phone shows no scroll bar, so a table that's cut between two columns would look complete.
+  fn measure(box: HTMLElement) {
+    hidden = F64(box.scroll_width - box.client_width)
+    (@is_too_wide, @has_more_ahead) = (hidden > 1.0, hidden - box.scroll_left > 1.0)
+  }
+
+  fn watch(box: HTMLElement) {
+    observer = ResizeObserver(_ => measure(box))
+    observer.observe(box)
+    if box.query_selector("table") is some(inner) { observer.observe(inner) }
+    box.on_scroll(_ => measure(box))
+  }
 
   <section class="breakdown" aria-label={sheet.name}>
     <header>
@@ -37,11 +55,18 @@ pub view BreakdownTable(whole_id: Text, whole: Text, sheet: BreakdownSheet) {
         "Covers everyone"
       </label>
     </header>
+    if @is_too_wide {
+      <p class="row muted more-columns">
+        <Icon name={icons.move_horizontal}/>"Scroll sideways to see all {@columns.size} columns."
+      </p>
+    }
     <data_table.Table
       table={@table}
       label="Figures {sheet.name}"
       cards={false}
       class="pin-first"
+      class.more-ahead={@has_more_ahead}
+      on.mount={watch(element)}
       style.max-height="34rem"
     >
       view cell(row, field) {
