@@ -93,7 +93,7 @@ pub fn Ledger.allows(self, total: Total) -> Bool {
 }
 
 // Whether neither a block nor a caution is due.
-spec fn Ledger.is_safe(self, area: Area) -> Bool {
+pub spec fn Ledger.is_safe(self, area: Area) -> Bool {
   opaque
 
   disclosure.total_for(@figures, area) is some(wanted)

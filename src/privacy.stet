@@ -10,9 +10,11 @@ import ../share/status { Reason, Standing }
 import ./access
 import ./account { Me }
 import ./answers { Answer }
+import ./batch { Preview }
 import ./city { City }
 import ./counts { ListedCount }
 import ./decisions { Proposal }
+import ./equations { Effort }
 import ./request { Purpose }
 import ./requests { OwnRequest }
 import ./roles { Role }
@@ -143,6 +145,43 @@ pub fn releasing_copies_only_the_total(
 
   proof maps_go_by_entries()
   prove if were_alike { number == other_number }
+  prove if were_alike {
+    identical(db.releases.row(number), other.releases.row(number))
+  }
+
+  prove if were_alike {
+    identical(db.snapshots.row(number), other.snapshots.row(number))
+  }
+
+  prove if were_alike { identical(db.releases, other.releases) }
+  prove if were_alike { identical(db.snapshots, other.snapshots) }
+  prove if were_alike { identical(db.requests, other.requests) }
+  proof_only(if were_alike { db.differs_only_in_secrets(other) })
+}
+
+// A batch is a series of these, and one that's refused changes nothing.
+pub fn releasing_in_a_batch_copies_only_the_total(
+  edit db: State,
+  edit other: State,
+  edit tx: Tx,
+  edit other_tx: Tx,
+  analyst: Staff,
+  preview: Preview,
+  edit effort: Effort,
+) -> ProofOnly<Bool> fails nothing {
+  claim result
+
+  spec were_alike = db.differs_only_in_secrets(other) and identical(tx, other_tx)
+  spec number = db.releases.size() + 1
+  _ = batch.release_one(analyst, edit db, edit tx, preview, edit effort) catch _ {
+    return proof_only(true)
+  }
+
+  _ = batch.release_one(analyst, edit other, edit other_tx, preview, edit effort) catch _ {
+    return proof_only(true)
+  }
+
+  proof maps_go_by_entries()
   prove if were_alike {
     identical(db.releases.row(number), other.releases.row(number))
   }

@@ -6,6 +6,7 @@ import ./disclosure { Total }
 import ./invariants { saved_breakdowns }
 import ./release { Release }
 import ./request { most_unattended_requests }
+import ./series
 import ./state { State }
 
 // ## Who did what
@@ -131,6 +132,23 @@ pub fn are_linked_releases_safe(before: State, after: State, reader: Reader) -> 
         )
     })
   })
+}
+
+// A batch's proof goes by way of this, which has what the rules ask of each new release.
+pub proof fn each_new_one_passes(before: State, after: State) {
+  require series.follows(before, after)
+  claim every number: Int {
+    if before.releases.row(number) is none and after.releases.row(number) is some(it) {
+      all = saved_breakdowns(after)
+      disclosure.is_safe(it.total, other_totals(after, number, it.count_id), after.minimum)
+        and every (other_number, other) in after.linked_releases(all, it.count_id) {
+          other_number == number
+            or not breakdown.are_too_close(
+              all, it.count_id, it.total, other.count_id, other.total, after.minimum,
+            )
+        }
+    }
+  }
 }
 
 // The proof of a change that makes several releases, as the sample does, goes by way of this.

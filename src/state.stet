@@ -111,6 +111,15 @@ pub spec fn State.differs_only_in_requests(self, other: State) -> Bool {
   identical(self, State { ..other, requests: @requests })
 }
 
+pub spec fn State.differs_only_in_answers(self, other: State) -> Bool {
+  identical(self, State {
+    ..other,
+    requests: @requests,
+    releases: @releases,
+    snapshots: @snapshots,
+  })
+}
+
 // By number, with the oldest first.
 pub fn State.releases_of(self, count_id: Str) -> List<(Int, Release)> {
   claim every (number, release) in result {

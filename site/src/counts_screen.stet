@@ -38,7 +38,12 @@ view CountsScreen() at "/counts" in Layout {
 }
 
 view CountCard(count: CountProgress, neighborhoods: Int) {
-  <a class="card stack" href="/counts/{count.id}" aria-label={count.details.title} aria-describedby={if count.link is not none { "link-{count.id}" }}>
+  <a
+    class="card stack"
+    href="/counts/{count.id}"
+    aria-label={count.details.title}
+    aria-describedby={if count.link is not none { "link-{count.id}" }}
+  >
     <h2>{count.details.title}</h2>
     <p class="muted">{count.details.description}</p>
     if count.link is some(link) {
