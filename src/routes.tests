@@ -5,6 +5,7 @@ import server/scenarios { TestClient, anonymous, kill, start }
 import ../share/area { Area }
 import ../share/status { Status }
 import ./account { joined }
+import ./batch { Preview, previews }
 import ./breakdowns { link_part, mark_covering, unlink_part }
 import ./figures { add_count, change }
 import ./main { play }
@@ -22,6 +23,8 @@ type Step =
   | ask(Person, Mask)
   | ask_and_release(Person, Mask)
   | release(Pick)
+  | tick_all  // and open the confirmation, which stays open through later steps
+  | confirm
   | offer(Pick, Mask)
   | accept(Pick)
   | withdraw(Pick)
@@ -54,6 +57,7 @@ data Desk {
   minimum: Int = 10,
   asked: List<Asked> = [],
   published: List<Published> = [],
+  ticked: List<Preview> = [],
 }
 
 fn Asked.is_open(self) -> Bool { @status is :waiting | :offered(_) }
@@ -176,6 +180,26 @@ fn act_on_request(edit desk: Desk, clients: Clients, pick: Pick, step: Step) {
   }
 }
 
+// The plain desk knows nothing of cautions, so it takes the server's word for those.
+fn confirm_ticked(edit desk: Desk, clients: Clients) {
+  outcomes = clients.admin.send(Server.batch.release(desk.ticked))
+  earlier = copy desk.asked
+  for at, was in earlier {
+    seen = copy desk.ticked.first_where(it => it.id == was.id) else continue
+    if desk.asked[at].status is :waiting
+        and was.area == seen.area
+        and desk.people_in(was.kind, was.area) == seen.people
+        and desk.may_publish(was.kind, was.area)
+        and not (outcomes[was.id] is :left(reason) and reason.contains("has a caution")) {
+      desk.publish(was.kind, was.area)
+    }
+  }
+
+  for at, was in earlier {
+    expect (outcomes.get(was.id) == :answered) == (desk.asked[at].status != was.status)
+  }
+}
+
 // For a call that's also refused if the part would no longer fit its whole.
 fn move_on(edit desk: Desk, next: Desk, is_free: Bool, call: fn() fails calls.CallError) {
   is_allowed = is_free and next.does_part_fit()
@@ -196,6 +220,8 @@ fn take_step(edit desk: Desk, clients: Clients, step: Step) {
     }
     :release(pick) | :offer(pick, _) | :accept(pick) | :withdraw(pick) | :refuse(pick) =>
       act_on_request(edit desk, clients, pick, step)
+    :tick_all => desk.ticked = previews(clients.admin)
+    :confirm => confirm_ticked(edit desk, clients)
     :enter(id, people) => {
       (which, was) = (Int(desk.kind), desk.figures[Int(desk.kind)][id - 1])
       var next = copy desk
@@ -323,5 +349,20 @@ test "they agree when counts are linked between releases of each" with scenarios
     :enter(3, 11),
     :unlink,
     :release(0),
+  ])
+}
+
+test "they agree on a batch, whatever happens while its confirmation is open" with scenarios {
+  meanwhile: Step = each(:crash, :withdraw(3), :enter(3, 11), :set_minimum(30), :link, :release(2))
+  compare([
+    :ask(:ann, 0b0001),
+    :ask(:bo, 0b0011),
+    :ask(:bo, 0b0100),
+    :turn_to(:part),
+    :ask(:ann, 0b0001),
+    :tick_all,
+    meanwhile,
+    :confirm,
+    :confirm,
   ])
 }
