@@ -1,6 +1,6 @@
 # Too Few to Publish
 
-A city's data request desk. Journalists and residents pick a count and some neighborhoods on a map, and ask for the total. Analysts keep the confidential figure for each neighborhood. The desk blocks a total that's too small, or that would expose a small group if an earlier release were subtracted, and shows the analyst the sum that would do it. It cautions them if a total would do so together with any number of its count's releases. They can link a count as a part of another, such as "Under 65" of "Grants", and the desk then compares the two counts' totals too. They release the total, refuse it, or offer a wider area, for which the desk has suggestions. Anyone can read, cite and download the released answers.
+A city's data request desk. Journalists and residents pick a count and some neighborhoods on a map, and ask for the total. Analysts keep the confidential figure for each neighborhood. The desk blocks a total that's too small, or that would expose a small group if an earlier release were subtracted, and shows the analyst the sum that would do it. It cautions them if a total would do so together with any number of its count's releases. They can link a count as a part of another, such as "Under 65" of "Grants", and the desk then compares the two counts' totals too. They release the total, refuse it, or offer a wider area, for which the desk has suggestions. They can also tick several safe requests and release them on one confirmation. Anyone can read, cite and download the released answers.
 
 [NOTES.md](NOTES.md) has the rules, and the open questions.
 
@@ -35,7 +35,7 @@ Analysts can invite and disable requesters. Admins give roles, and can demote or
 
 **What's published exposes no small group, alone or in pairs** (src/invariants.stet, src/exposure.stet, src/decisions.stet).
 - In every saved state, each release is still the sum of today's figures. Counting by those figures, its area has at least the minimum that it shows, and so does the gap between it and each earlier release of that count around it or inside it.
-- Nothing else is blocked. From a screen that's up to date, an open request whose area is on the map is released exactly when its figures are all in, it meets that rule, and it leaves at least the minimum beside each release of its whole or its parts. What's released is the area that was asked for, with the title, the description, the names and the total that the analyst saw.
+- Nothing else is blocked. From a review that's up to date, an open request whose area is on the map is released exactly when its figures are all in, it meets that rule, and it leaves at least the minimum beside each release of its whole or its parts. What's released is the area that was asked for, with the title, the description, the names and the total that the analyst saw.
 - An area is only offered if it could be released at that moment, or already has been.
 
 **What's called safe lowers no ceiling** (src/assessment.stet, src/ceilings.stet, src/pools.stet, src/evidence.stet). This goes for an assessment, and for the quicker one that the queue uses.
@@ -44,6 +44,13 @@ Analysts can invite and disable requesters. Admins give roles, and can demote or
 - Nor is it if some way to subtract among its total and two releases, taking each once, shows that a neighborhood is below the minimum, or if it has a neighborhood that's newer than the first release that it's compared with.
 
 The search for ceilings isn't proved (src/equations.stet, src/simplex.stet). What it finds is checked on every call, in exact numbers, and the call panics if that's wrong. It's the check that's proved to be enough. Fetching a count's releases and those of its linked counts, which groups each of them counts (src/groups.stet), and which neighborhood was newest at the first of them, is only tested.
+
+**Releasing several at once publishes only what was confirmed** (src/batch.stet, src/series.stet). The store's rules above are proved for it too.
+- Each release is for the count and area of a request that was sent, with the total, the title, the description and the names that were sent for it. That the page sends just what its confirmation showed is only tested.
+- Each is safe at the moment that it goes out, in the sense above, beside every earlier release, including those of the same batch.
+- Nothing is saved for a request that's left. No request changes, unless it was open and is answered by a release of its own total.
+
+That a request which is still safe does go out, their order, the mail and the reasons are only tested.
 
 **Requesters and visitors learn no figure or breakdown, and so no warning** (src/privacy.stet).
 - Whatever the figures are, whether or not they've been entered, and however the counts are linked, each query and the spreadsheet give them the same reply or refusal. Asking, accepting and withdrawing do too, and save the same thing.
@@ -59,19 +66,19 @@ Rows that another build saved aren't covered by the proofs. So the server refuse
 
 ## What's only tested
 - That each role is kept to its own exports, and that the whole server keeps the secrets above. src/access.tests plays scenes twice with different secrets, and compares every reply. The secrets include a figure's size, whether it's been entered, whether two counts are linked, and whether an offered area is blocked by the time it's accepted.
-- That calls other than a release are accepted when they should be, and that a release answers everyone who is waiting. src/routes.tests compares the server with a plain desk on generated calls, which link two counts too.
+- That calls other than a release from a review are accepted when they should be, and that a release answers everyone who is waiting. src/routes.tests compares the server with a plain desk on generated calls, which link two counts and release several requests at once too. src/batch.tests compares releasing at once with reviewing each in turn.
 - That a neighborhood stays on the map once it's been asked about or offered.
 - That every sum and number in a caution is true, that a total which deserves none gets none, and which three are shown. src/ceilings.tests compares them with a slow model on drawn histories, and src/groups.tests does so for a whole with two breakdowns. For every way that three areas can overlap, src/three_way.tests also compares them with what's true of every small city that has the same totals.
 - The rest of the analysts' advice, such as the suggested areas, and the pairs that are listed when counts are linked.
 - That releases which an earlier build saved get their wording at the first start.
 - Two analysts at once, stale screens, lost replies, crashes, the mail, and all that the page shows.
 
-`stet test` runs the tests. With `--scripts` it also opens the built page in Chromium, starts on an earlier build's data, and twice makes 300 releases on a full map. One run compares each decision with a plain version of the rule, and the other works out each caution again and times the screens. A third script times a whole with four parts and 100 releases. slow/linked_counts.mjs does that where most groups are below the minimum, and the gate doesn't run it. Give it the built server as PROGRAM, a PORT and its URL, in an empty folder.
+`stet test` runs the tests. With `--scripts` it also opens the built page in Chromium, starts on an earlier build's data, and twice makes 300 releases on a full map. One run compares each decision with a plain version of the rule, and the other works out each caution again and times the screens. A third script times a whole with four parts and 100 releases, and a fourth releases a page at once on a desk that's too hard for one call. slow/linked_counts.mjs does the timing where most groups are below the minimum, and the gate doesn't run it. Give it the built server as PROGRAM, a PORT and its URL, in an empty folder.
 
 ## Finding your way
-- src/ is the server. Start with disclosure.stet, which is the rule, then state.stet and access.stet. The cautions start in assessment.stet, and linked counts in breakdown.stet. routes.stet lists the files that the page calls.
+- src/ is the server. Start with disclosure.stet, which is the rule, then state.stet and access.stet. The cautions start in assessment.stet, linked counts in breakdown.stet, and releasing several at once in batch.stet. routes.stet lists the files that the page calls.
 - site/ is the page, which starts in site/src/app.stet. share/ is what both use.
-- The page uses Stet's look, data table and its grid, combobox, dialogs, tabs and toasts. The map doesn't use extra/zoomable, since its tiles are buttons that resize to fit, and a wide one scrolls.
+- The page uses Stet's look, data table and its grid, combobox, dialogs, tabs and toasts. The map doesn't use extra/zoomable, since its tiles are buttons that resize to fit, and a wide one scrolls. The desk keeps its ticks in the data table's `selection`, but draws its own boxes, since the table's would give every row one.
 
 ## Putting it online
 Stet's pages are experimental, and `stet doc KNOWN.pages` lists their known bugs.
