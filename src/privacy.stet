@@ -172,7 +172,7 @@ pub fn releasing_in_a_batch_copies_only_the_total(
   claim result
 
   spec were_alike = db.differs_only_in_secrets(other) and identical(tx, other_tx)
-  spec number = db.releases.size() + 1
+  spec (number, earlier, other_earlier) = (db.releases.size() + 1, db.releases, other.releases)
   _ = batch.release_one(analyst, edit db, edit tx, preview, edit effort) catch _ {
     return proof_only(true)
   }
@@ -182,6 +182,8 @@ pub fn releasing_in_a_batch_copies_only_the_total(
   }
 
   proof maps_go_by_entries()
+  prove db.releases.differs_only_at(earlier, number)
+  prove if were_alike { other.releases.differs_only_at(other_earlier, number) }
   prove if were_alike {
     identical(db.releases.row(number), other.releases.row(number))
   }
