@@ -21,36 +21,39 @@ Open http://127.0.0.1:8081, sign in, and choose **City**, and then **Load a samp
 Analysts can invite and disable requesters. Admins give roles, and can demote or disable each other.
 
 ## What's proved
-`stet prove` shows all of this. It takes Stet's store and its accounts on trust, including that the server gives each export its real caller, and it says nothing of a call that panics.
+`stet prove` shows all of this. It takes Stet's store and its accounts on trust, including that the server gives each export its real caller, and it says nothing of a call that panics. The proofs are about the server. That each screen and the spreadsheet show the right thing, and that the page sends just what the analyst confirmed, is only tested.
 
 **No change that the server can make breaks these,** and the store also checks them as it saves (src/state.stet). No change may skip the proof.
 - No total is released below the minimum, or within the minimum of another release of the same count whose area contains it or lies inside it. A release shows the minimum that it was checked against.
 - While two counts are linked, no total is released that leaves fewer than the minimum when the part's is subtracted from the whole's for the same area or one around it. A part that has a release stays in its breakdown.
 - A released total is the sum of its area's figures, none of which is missing. The release, those figures and the count's title never change afterwards, and its neighborhoods stay on the map.
-- A release is saved with a description and its neighborhoods' names, which never change afterwards. Those are what the server gives as its answer (src/answers.stet). That each screen shows them is only tested.
+- A release is saved with a description and its neighborhoods' names, which never change afterwards. Those are what the server gives as its answer (src/answers.stet). That they're the right names for its area is only tested.
 - A neighborhood's id is never used again, and a count is never removed.
 - Only an analyst releases, refuses, offers, or changes a count, a figure, a breakdown or someone else's request. Only an admin changes the map or the minimum.
 - Nobody asks, withdraws or accepts in someone else's name, and a closed request stays as it is.
 - An offer is wider than the request's area, and a request is only answered by the release for its own count and area.
 
-**What's published exposes no small group, alone or in pairs** (src/invariants.stet, src/exposure.stet, src/decisions.stet).
-- In every saved state, each release is still the sum of today's figures. Counting by those figures, its area has at least the minimum that it shows, and so does the gap between it and each earlier release of that count around it or inside it.
-- Nothing else is blocked. From a review that's up to date, an open request whose area is on the map is released exactly when its figures are all in, it meets that rule, and it leaves at least the minimum beside each release of its whole or its parts. What's released is the area that was asked for, with the title, the description, the names and the total that the analyst saw.
+**No total exposes a small group by itself, or beside one earlier total of its count** (src/invariants.stet, src/exposure.stet, src/decisions.stet).
+- Each release is always the sum of today's figures, and its area has at least as many people as the minimum that it shows. If an earlier release of that count lies around it or inside it, at least that many live between the two.
+- An open request is only blocked by that rule, by a missing figure, or by being too close to a release of its whole or one of its parts. Otherwise it can be released from a review that's up to date.
+- A review releases the area that was asked for, with the title, the description, the names and the total that the analyst saw.
 - An area is only offered if it could be released at that moment, or already has been.
 
-**What's called safe lowers no ceiling** (src/assessment.stet, src/ceilings.stet, src/pools.stet, src/evidence.stet). This goes for an assessment, and for the quicker one that the queue uses.
-- An area is only assessed as safe if it passes the check, and no sum of whole multiples of its total and any number of releases gives a neighborhood a ceiling that's below the minimum and lower than it had.
-- The same goes for a group's ceiling, in each breakdown that the count is checked in.
-- Nor is it if some way to subtract among its total and two releases, taking each once, shows that a neighborhood is below the minimum, or if it has a neighborhood that's newer than the first release that it's compared with.
+**What's called safe lowers no ceiling** (src/assessment.stet, src/ceilings.stet, src/pools.stet, src/evidence.stet). A neighborhood's *ceiling* is the most people that it can have, as a reader could show by adding and subtracting whole multiples of the totals. In a review and in the queue alike, a total is never called safe if:
+- It's blocked.
+- With any number of its count's releases, it lowers a neighborhood's ceiling to below the minimum.
+- It does that to a *group*, which is one part's people, or the rest of a breakdown, in one neighborhood.
+- Adding and subtracting it and two of its count's releases, once each, shows that a neighborhood is below the minimum.
+- It has a neighborhood that's newer than the first release that it's compared with.
 
-The search for ceilings isn't proved (src/equations.stet, src/simplex.stet). What it finds is checked on every call, in exact numbers, and the call panics if that's wrong. It's the check that's proved to be enough. Fetching a count's releases and those of its linked counts, which groups each of them counts (src/groups.stet), and which neighborhood was newest at the first of them, is only tested.
+The search for ceilings isn't proved (src/equations.stet, src/simplex.stet). What it finds is checked on every call, in exact numbers, and the call panics if that's wrong. It's the check that's proved to be enough. What goes into the check is only tested: the count's releases and those of its linked counts, which groups each of them counts (src/groups.stet), and which neighborhoods are new. So is putting each finding on the right row of the queue.
 
 **Releasing several at once publishes only what was confirmed** (src/batch.stet, src/series.stet). The store's rules above are proved for it too.
-- Each release is for the count and area of a request that was sent, with the total, the title, the description and the names that were sent for it. That the page sends just what its confirmation showed is only tested.
-- Each is safe at the moment that it goes out, in the sense above, beside every earlier release, including those of the same batch.
-- Nothing is saved for a request that's left. No request changes, unless it was open and is answered by a release of its own total.
+- Each release is for the count and area of a request that was sent, with the total, the title, the description and the names that were sent for it.
+- No request changes, unless it was open and is answered by a release of its own total.
+- The step that releases one request only does so if it's safe, in the sense above, beside every earlier release, including those of the same batch. If it leaves the request, it saves nothing.
 
-That a request which is still safe does go out, their order, the mail and the reasons are only tested.
+The rest is only tested: that a batch takes that step for each request in the queue's order, that one which is still safe does go out, the mail, and the report of which were answered and why the others weren't.
 
 **Requesters and visitors learn no figure or breakdown, and so no warning** (src/privacy.stet).
 - Whatever the figures are, whether or not they've been entered, and however the counts are linked, each query and the spreadsheet give them the same reply or refusal. Asking, accepting and withdrawing do too, and save the same thing.
@@ -65,6 +68,8 @@ The store refuses any change that opens a second request for the same total, or 
 Rows that another build saved aren't covered by the proofs. So the server refuses to start on them unless each release adds up, passes the check by its own minimum, and has its neighborhoods on the map. The proofs go on from there.
 
 ## What's only tested
+- That nothing is released for a request that's been withdrawn or refused, from a review or in a batch. It's proved that the request stays closed, but not that its total stays unpublished.
+- That a review won't release a total over a caution that the analyst hasn't seen.
 - That each role is kept to its own exports, and that the whole server keeps the secrets above. src/access.tests plays scenes twice with different secrets, and compares every reply. The secrets include a figure's size, whether it's been entered, whether two counts are linked, and whether an offered area is blocked by the time it's accepted.
 - That calls other than a release from a review are accepted when they should be, and that a release answers everyone who is waiting. src/routes.tests compares the server with a plain desk on generated calls, which link two counts and release several requests at once too. src/batch.tests compares releasing at once with reviewing each in turn.
 - That a neighborhood stays on the map once it's been asked about or offered.
