@@ -1,5 +1,8 @@
-import test_tabs { css }
+import test_tabs { BrowserTab, css }
 import server/scenarios { TestClient, wait }
+import ../share/map { Tile }
+import ./account { signed_in }
+import ./breakdowns { add_part }
 import ./city { alder, birch, draw_city }
 import ./decisions { publish }
 import ./main { play }
@@ -144,5 +147,126 @@ test "an edit that a colleague overtakes is refused, and their figure is shown"
     wait(30s)
     expect tab.has_text(css("body"), "Someone has just changed the figure for Alder")
     expect tab.texts(css("tbody td"))[..2] == ["Alder", "14"]
+  })
+}
+
+// ## Which neighborhood gets a figure
+
+const wards: List<Text> = ["Ward 1", "Ward 2", "Ward 3", "Ward 10", "Ward 11"]
+const grid = css("[role=grid]")
+
+// Draws the wards, whose ids are from 1, and adds a count. Returns the admin and its id.
+fn open_wards(people: [Int]) -> (TestClient, Text) {
+  admin = signed_in("admin")
+  for column, name in wards { admin.send(Server.city.add(Tile { column, row: 0 }, name)) }
+  (admin, add_count(admin, "Grants", people))
+}
+
+// The saved figures in the order of the ids, as in "40 3 - 60 12".
+fn by_id(analyst: TestClient, id: Str) -> Text {
+  saved = analyst.send(Server.figures.sheet(id)).figures.sorted_by(it => it.neighborhood_id)
+  saved.map(it => it.people.map(people => "{people}") else "-").join(" ")
+}
+
+fn names_shown(tab: BrowserTab) -> List<Text> { tab.texts(css(".sheet tbody td:first-child")) }
+
+// Rows count from 0.
+fn choose_figure(tab: BrowserTab, row: Int) {
+  tab.click(css(".sheet tbody td", text: names_shown(tab)[row]))
+  tab.press("arrowright")
+}
+
+fn type_down(tab: BrowserTab, figures: [Int]) {
+  for people in figures {
+    for digit in "{people}".chars { tab.press("{digit}") }
+    tab.press("enter")
+  }
+}
+
+test "tables start with Ward 2 before Ward 10, and a bare column goes by the screen"
+    with scenarios, test_tabs {
+  play(() => {
+    (admin, id) = open_wards([])
+    _ = add_part(admin, id, "Under 65", [])
+    tab = admin.open_tab("/counts/{id}")
+    expect names_shown(tab) == wards and tab.texts(css(".breakdown tbody td:first-child")) == wards
+    choose_figure(tab, 0)
+    tab.paste(grid, "40\n3\n25\n60\n12")
+    expect by_id(admin, id) == "40 3 25 60 12"
+  })
+}
+
+test "pasted rows go to the neighborhoods that they name" with scenarios, test_tabs {
+  play(() => {
+    (admin, id) = open_wards([40, 3, 25, 60, 12])
+    tab = admin.open_tab("/counts/{id}")
+    tab.click(css("tbody td", text: each("Ward 1", "40", "12")))
+    tab.paste(grid, "Ward 11\t14\r\nward 2\t4\r\n")
+    expect by_id(admin, id) == "40 4 25 60 14"
+  })
+}
+
+test "a paste with an unknown or repeated name saves nothing, and says which"
+    with scenarios, test_tabs {
+  (pasted, problem) = each(
+    ("Ward 1\t50\nWard 12\t7", "“Ward 12” isn't on the map."),
+    ("Ward 3\t26\nWard 1\t50\nWard 3\t26", "Ward 3 is named more than once."),
+  )
+  play(() => {
+    (admin, id) = open_wards([40, 4, 25, 60, 14])
+    tab = admin.open_tab("/counts/{id}")
+    tab.click(css("tbody td", text: "Ward 1"))
+    tab.paste(grid, pasted)
+    expect by_id(admin, id) == "40 4 25 60 14"
+    expect tab.is_visible("Nothing was saved. {problem}")
+  })
+}
+
+test "pasted rows go around the figures that are locked too" with scenarios, test_tabs {
+  play(() => {
+    (admin, id) = open_wards([40, 4, 25, 60, 14])
+    publish(admin, id, [1], 40)
+    tab = admin.open_tab("/counts/{id}")
+    tab.click(css("tbody td", text: "Ward 1"))
+    tab.paste(grid, "Ward 1\t50\nWard 3\t26")
+    expect by_id(admin, id) == "40 4 26 60 14"
+    expect tab.is_visible("Changed 1 figure. Skipped 1 that's locked.")
+  })
+}
+
+test "rows keep their places during typing, until a heading is pressed" with scenarios, test_tabs {
+  play(() => {
+    (admin, id) = open_wards([0, 3, 17])
+    tab = admin.open_tab("/counts/{id}")
+    tab.click("People")
+    choose_figure(tab, 0)
+    type_down(tab, [5, 6, 7, 1])
+    expect by_id(admin, id) == "5 6 7 1 -" and names_shown(tab) == wards
+    tab.click("People")
+    expect names_shown(tab) == ["Ward 3", "Ward 2", "Ward 1", "Ward 10", "Ward 11"]
+  })
+}
+
+test "clearing several figures asks first, and clearing one doesn't" with scenarios, test_tabs {
+  play(() => {
+    (admin, id) = open_wards([0, 6, 7])
+    tab = admin.open_tab("/counts/{id}")
+    choose_figure(tab, 0)
+    for key in ["ctrl+a", "delete"] { tab.press(key) }
+    expect by_id(admin, id) == "0 6 7 - -" and tab.is_visible("Clear 3 figures?")
+    tab.click("Cancel")
+    expect by_id(admin, id) == "0 6 7 - -"
+    expect tab.texts(css(".sheet [role=status]")) == ["Nothing was changed."]
+
+    choose_figure(tab, 1)
+    tab.press("delete")
+    expect by_id(admin, id) == "0 - 7 - -"
+
+    // Pasting blanks clears figures too.
+    choose_figure(tab, 0)
+    tab.paste(grid, each("\n8\n\n9", "Ward 3\t\nWard 1\t\nWard 2\t8\nWard 10\t9"))
+    expect by_id(admin, id) == "0 - 7 - -" and tab.is_visible("Clear 2 figures?")
+    tab.click("Clear them")
+    expect by_id(admin, id) == "- 8 - 9 -"
   })
 }
