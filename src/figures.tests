@@ -1,3 +1,4 @@
+import random
 import test_tabs { BrowserTab, css }
 import server/scenarios { TestClient, wait }
 import ../share/map { Tile }
@@ -268,5 +269,54 @@ test "clearing several figures asks first, and clearing one doesn't" with scenar
     expect by_id(admin, id) == "0 - 7 - -" and tab.is_visible("Clear 2 figures?")
     tab.click("Clear them")
     expect by_id(admin, id) == "- 8 - 9 -"
+  })
+}
+
+fn ward_at(name: Str) -> Int { wards.find_where(it => it == name) else panic("it's a ward") }
+
+// What's typed or pasted bare is for the rows that the analyst saw when they began. A grid needs
+// Chromium, which is slow to start, so this draws a few long sittings.
+test "however figures are entered, each is saved for the neighborhood that it was meant for"
+    with scenarios, test_tabs {
+  set_time_limit(3m)
+  var rng = random.new(each(1, 2, 3))
+  play(() => {
+    var meant: List<Int> = [0, 3, 17, 3, 40]
+    (admin, id) = open_wards(meant)
+    tab = admin.open_tab("/counts/{id}")
+    for _ in 0..20 {
+      if rng.below(3) == 0 {
+        tab.click(["People", "People", "Neighborhood"][rng.below(3)])
+      }
+
+      (shown, top) = (names_shown(tab), rng.below(wards.size))
+      figures = List.filled_by(1 + rng.below(wards.size - top), _ => rng.below(50))
+      var names: List<Text> = copy shown[top..top + figures.size]
+      choose_figure(tab, top)
+      match rng.below(4) {
+        0 => type_down(tab, figures)
+        1 => tab.paste(grid, figures.map(people => "{people}").join("\n"))
+        2 => {
+          names = wards
+          rng.shuffle(edit names)
+          if rng.below(2) == 0 { tab.press("arrowleft") }
+          rows = List.filled_by(figures.size, at => "{names[at].upper_ascii()}\t{figures[at]}")
+          tab.paste(grid, rows.join("\n"))
+        }
+        else => {
+          // A colleague enters them.
+          for at, people in figures {
+            ward = ward_at(names[at])
+            admin.send(Server.figures.enter(id, [change(ward + 1, meant[ward], people)]))
+          }
+
+          wait(15s)
+        }
+      }
+
+      for at, people in figures { meant[ward_at(names[at])] = people }
+      expect by_id(admin, id) == meant.map(people => "{people}").join(" ")
+      expect tab.texts(css(".sheet tbody tr")) == shown.map(name => "{name} {meant[ward_at(name)]}")
+    }
   })
 }
