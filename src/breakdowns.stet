@@ -57,7 +57,7 @@ pub data BreakdownSheet {
 }
 
 fn BreakdownSheet.new(staff: Staff, db: State, it: Breakdown) -> BreakdownSheet {
-  places = city.neighborhoods(db)
+  places = city.in_table_order(db)
   splits = it.splits(places.map(place => place.id), id => access.figures(staff, db, id))
   BreakdownSheet {
     name: it.name,

@@ -1,6 +1,7 @@
 // The map and the minimum, which anyone may see and an admin sets.
 import calls { Edit, Seen }
 import unicode
+import extra/text_order
 import server/backend { Staff, User }
 import ../share/area { Area }
 import ../share/map { Neighborhood, NeighborhoodName, Tile }
@@ -27,6 +28,13 @@ export query for_admin(staff: Staff, db: State) -> City {
 pub fn neighborhoods(db: State) -> List<Neighborhood> {
   places = db.neighborhoods.all().map(row => shown(row.key(), row.value()))
   places.sorted_by(place => unicode.name_key(place.name))
+}
+
+// A spreadsheet has Ward 2 before Ward 10, and a column that's pasted from one has to line up.
+pub fn in_table_order(db: State) -> List<Neighborhood> {
+  var places = neighborhoods(db)
+  text_order.sort_by(edit places, place => place.name)
+  places
 }
 
 fn shown(id: Int, place: Place) -> Neighborhood {

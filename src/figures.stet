@@ -38,7 +38,7 @@ export query sheet(staff: Staff, db: State, count_id: Text) -> Sheet {
 
 pub fn listed(staff: Staff, db: State, count_id: Str) -> List<Figure> {
   (figures, locked) = (access.figures(staff, db, count_id), db.published_neighborhoods(count_id))
-  city.neighborhoods(db).map(place => Figure {
+  city.in_table_order(db).map(place => Figure {
     neighborhood_id: place.id,
     name: place.name,
     people: figures.get(place.id),

@@ -1,16 +1,15 @@
 // One count's confidential figures, which analysts type in or paste from a spreadsheet.
 import editing { Draft }
 import icons { Icon }
-import extra/data_table
-import extra/data_table/grid
 import widgets/dialog
 import ../../src/breakdowns
 import ../../src/city { City }
 import ../../src/counts { CountDetails }
-import ../../src/figures { Figure, FigureChange }
+import ../../src/figures
 import ../../src/gap { Gap }
 import ./breakdown_table { BreakdownTable }
 import ./count_fields { CountFields }
+import ./figure_grid { FigureGrid }
 import ./figure_map { Confidential, FigureMap }
 import ./findings { GapCheck }
 import ./layout { Layout }
@@ -62,63 +61,6 @@ view PublicGaps(gaps: List<Gap>, city: City) {
     <div class="cards">
       for i, gap in gaps key i { <GapCheck gap={gap} city={city}/> }
     </div>
-  </div>
-}
-
-// The figure as it will be once these changes have been saved.
-fn after_saving(figure: Figure, changes: [FigureChange]) -> Figure {
-  latest = changes.last_where(it => it.neighborhood_id == figure.neighborhood_id) else return figure
-  Figure { ..figure, people: latest.now }
-}
-
-view FigureGrid(count_id: Text, figures: List<Figure>) {
-  // An edit shows at once, so that the next one is made over it and not over the saved figure.
-  live unsaved = Server.figures.enter.pending
-    .filter(call => call.args.count_id == count_id)
-    .flat_map(call => call.args.changes)
-  live rows = figures.map(figure => after_saving(figure, @unsaved))
-  live columns = [
-    data_table.column("name", "Neighborhood"),
-    data_table.column("people", "People", width: 130),
-  ]
-  live table =
-    data_table.table(@rows, figure => "{figure.neighborhood_id}", @columns, is_paged: false)
-  live cursor = grid.cursor(
-    @table,
-    can_edit: (figure, field) => field == "people" and not figure.is_locked,
-    on.edit: save(value),
-  )
-
-  fn save(edits: List<grid.Edit<Figure>>) {
-    changes = edits.map(edited => FigureChange {
-      neighborhood_id: edited.before.neighborhood_id,
-      was: edited.before.people,
-      now: edited.after.people,
-    })
-
-    Server.figures.enter(count_id, changes)
-  }
-
-  // What's typed here mustn't be left behind on the device.
-  <div class="card stack sheet" data-never-store="">
-    <p class="muted">
-      "Choose a cell and type, or paste a column of plain numbers in this order. Each change is saved at once."
-    </p>
-    <grid.Grid
-      table={@table}
-      cursor={@cursor}
-      label="Figures"
-      empty="An admin has to draw the map first."
-      style.max-height="34rem"
-    >
-      view cell(figure, field) {
-        if field == "people" and figure.is_locked {
-          <span class="locked" role="img" aria-label="Locked"><Icon name={icons.lock}/></span>
-        }
-        "{@table.cell_text(figure, field)}"
-      }
-    </grid.Grid>
-    <small class="muted">"A figure is locked once a published total includes it."</small>
   </div>
 }
 
