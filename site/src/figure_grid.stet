@@ -1,8 +1,12 @@
 // The table in which analysts type a count's figures, or paste them from a spreadsheet.
+import browser
 import icons { Icon }
 import extra/data_table { Query }
+import extra/data_table/clipboard_text
 import extra/data_table/grid
+import widgets/toasts
 import ../../src/figures { Figure, FigureChange }
+import ./named_rows { Pasted }
 
 const columns = [
   data_table.column("name", "Neighborhood"),
@@ -21,6 +25,21 @@ fn in_order_of(earlier: [Figure], figures: [Figure]) -> List<Figure> {
 fn after_saving(figure: Figure, changes: [FigureChange]) -> Figure {
   latest = changes.last_where(it => it.neighborhood_id == figure.neighborhood_id) else return figure
   Figure { ..figure, people: latest.now }
+}
+
+fn change_for(edited: grid.Edit<Figure>) -> FigureChange {
+  FigureChange {
+    neighborhood_id: edited.before.neighborhood_id,
+    was: edited.before.people,
+    now: edited.after.people,
+  }
+}
+
+const most_problems_shown = 5
+
+fn first_few(problems: [Text]) -> Text {
+  if problems.size <= most_problems_shown { return problems.join(" ") }
+  "{problems[..most_problems_shown].join(" ")} And {problems.size - most_problems_shown} more."
 }
 
 pub view FigureGrid(count_id: Text, figures: List<Figure>) {
@@ -49,29 +68,51 @@ pub view FigureGrid(count_id: Text, figures: List<Figure>) {
   live cursor = grid.cursor(
     @table,
     can_edit: (figure, field) => field == "people" and not figure.is_locked,
-    on.edit: save(value),
+    on.edit: save(value.map(change_for)),
   )
 
-  fn save(edits: List<grid.Edit<Figure>>) {
-    changes = edits.map(edited => FigureChange {
-      neighborhood_id: edited.before.neighborhood_id,
-      was: edited.before.people,
-      now: edited.after.people,
-    })
+  // Only the grid can change its line of news, so a notice is shown in its place until it does.
+  var notice = ""
+  var outdated_news: Text? = none
+  live has_notice = @outdated_news == @cursor.news
 
-    Server.figures.enter(count_id, changes)
+  fn say(text: Str) { (@notice, @outdated_news) = (text, @cursor.news) }
+
+  fn save(changes: List<FigureChange>) {
+    @outdated_news = none
+    if not changes.is_empty() { Server.figures.enter(count_id, changes) }
+  }
+
+  // The grid would lay these over its cells, whatever they name, so it mustn't hear of them.
+  fn paste_by_name(event: ClipboardEvent) {
+    pasted_rows = clipboard_text.read(event.clipboard_data?.get_data("text/plain") else "")
+    if @cursor.editing is not none or not named_rows.has_names(pasted_rows) { return }
+    event.prevent_default()
+    event.stop_propagation()
+    Pasted { changes, locked, problems } = Pasted(pasted_rows, @rows)
+    if not problems.is_empty() {
+      // The end of a long table is off the screen, so this can't be left to the notice.
+      toasts.show("Nothing was saved. {first_few(problems.keys())}", kind: :error, duration: 20s)
+      say("Nothing was changed.")
+      return
+    }
+
+    save(changes)
+    skipped = "Skipped {locked.with_noun("that's", "that are")} locked."
+    say("Changed {changes.size.with_noun("figure", "figures")}. {if locked > 0 { skipped } else { "" }}")
   }
 
   // What's typed here mustn't be left behind on the device.
-  <div class="card stack sheet" data-never-store="">
+  <div class="card stack sheet" class.has-notice={@has_notice} data-never-store="">
     <p class="muted">
-      "Choose a cell and type, or paste a column of plain numbers in this order. Each change is saved at once."
+      "Choose a cell and type, or paste rows of a name and a figure. A column of plain numbers goes in the order shown. Each change is saved at once."
     </p>
     <grid.Grid
       table={@table}
       cursor={@cursor}
       label="Figures"
       empty="An admin has to draw the map first."
+      on.mount={element.on_paste(pasted => paste_by_name(pasted), capture: true)}
       style.max-height="34rem"
     >
       view cell(figure, field) {
@@ -81,6 +122,7 @@ pub view FigureGrid(count_id: Text, figures: List<Figure>) {
         "{@table.cell_text(figure, field)}"
       }
     </grid.Grid>
+    <small class="muted notice" role="status">if @has_notice { {@notice} }</small>
     <small class="muted">"A figure is locked once a published total includes it."</small>
   </div>
 }
