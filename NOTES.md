@@ -33,6 +33,9 @@ Breakdowns:
 - In each neighborhood on the map, a breakdown's parts never add up to more than the whole. If it covers everyone, they equal it once all are entered. Blanks are skipped.
 - A part that has a release is never moved or unlinked.
 
+Entering figures:
+- A figure is only saved for the neighborhood that it was typed or pasted for.
+
 What's called safe:
 - A reader can add and subtract any whole multiples of a count's totals. If such a sum counts no neighborhood negatively, one that it counts k times has at most the sum divided by k, rounded down. The lowest such number is that neighborhood's **ceiling**.
 - A total is never called safe if, with any number of its count's releases, it lowers a neighborhood's ceiling to below the minimum.
@@ -61,6 +64,9 @@ Requests:
 - "Releasing it will block…" counts the areas that others have asked for, of this count and of its whole or its parts, and not those that they've been offered.
 - A refusal gives one of three standard reasons, and never the analyst's own words. The reason "privacy" doesn't say which check failed.
 - Someone can have ten requests open, and can make 30 in any 24 hours that no analyst has replied to, including those that they withdraw. That limit is for each account, and no request is ever deleted.
+- Tables of figures start in the order of their names, with Ward 2 before Ward 10. A count's rows keep their places, whoever enters figures, until a heading is pressed. A neighborhood that's added meanwhile comes last.
+- A bare column is pasted in the order on the screen. Rows of a name and then a figure go to the neighborhoods that they name, whichever cell is chosen, and skip those that are locked. Nothing is saved if a name is unknown, ambiguous or repeated, or a row is anything else, such as a heading. The desk lists the first five problems.
+- Clearing two or more figures at once asks first, whether by Delete or by pasting blanks.
 - A count that's closed takes no new requests, but those that are open can still be decided.
 - An analyst is shown the cautions for the three smallest groups, and told how many more there are. Where a sum only puts a ceiling on a group, the caution says "at most". A neighborhood gets a caution of its own if its ceiling is lower than its group's.
 - A caution's sum is one that gives the lowest ceiling, and may not be the shortest. A total that's blocked shows no cautions.

@@ -51,7 +51,7 @@ hgroup { min-width: 0; overflow-wrap: anywhere }
 
 .sheet :is(th, td) { padding-inline: .75rem }
 .sheet td + td { border-left: 1px solid var(--border) }
-.sheet.has-notice .grid-news { display: none }
+.sheet.no-news .grid-news { display: none }
 .sheet .notice:empty { position: absolute }
 .breakdown th, .breakdown th * { white-space: normal }
 .more-columns { flex-wrap: nowrap; --gap: .4rem }

@@ -4,6 +4,7 @@ import icons { Icon }
 import extra/data_table { Query }
 import extra/data_table/clipboard_text
 import extra/data_table/grid
+import widgets/dialog
 import widgets/toasts
 import ../../src/figures { Figure, FigureChange }
 import ./named_rows { Pasted }
@@ -78,9 +79,26 @@ pub view FigureGrid(count_id: Text, figures: List<Figure>) {
 
   fn say(text: Str) { (@notice, @outdated_news) = (text, @cursor.news) }
 
-  fn save(changes: List<FigureChange>) {
-    @outdated_news = none
+  // `summary` is none if the grid has given its own.
+  action save(changes: List<FigureChange>, summary: Text? = none) {
+    overlap if running
+
+    cleared = changes.count(it => it.was is not none and it.now is none)
+    if cleared > 1 {
+      question = "Clear {cleared} figures?"
+      if not await dialog.confirm(
+        question,
+        "This can't be undone.",
+        accept: "Clear them",
+        is_destructive: true,
+      ) {
+        say("Nothing was changed.")
+        return
+      }
+    }
+
     if not changes.is_empty() { Server.figures.enter(count_id, changes) }
+    if summary is some(text) { say(text) } else { @outdated_news = none }
   }
 
   // The grid would lay these over its cells, whatever they name, so it mustn't hear of them.
@@ -97,13 +115,16 @@ pub view FigureGrid(count_id: Text, figures: List<Figure>) {
       return
     }
 
-    save(changes)
-    skipped = "Skipped {locked.with_noun("that's", "that are")} locked."
-    say("Changed {changes.size.with_noun("figure", "figures")}. {if locked > 0 { skipped } else { "" }}")
+    var summary = "Changed {changes.size.with_noun("figure", "figures")}."
+    if locked > 0 {
+      summary.add(" Skipped {locked.with_noun("that's", "that are")} locked.")
+    }
+
+    save(changes, summary: summary)
   }
 
   // What's typed here mustn't be left behind on the device.
-  <div class="card stack sheet" class.has-notice={@has_notice} data-never-store="">
+  <div class="card stack sheet" class.no-news={@has_notice or save.running} data-never-store="">
     <p class="muted">
       "Choose a cell and type, or paste rows of a name and a figure. A column of plain numbers goes in the order shown. Each change is saved at once."
     </p>
@@ -122,7 +143,9 @@ pub view FigureGrid(count_id: Text, figures: List<Figure>) {
         "{@table.cell_text(figure, field)}"
       }
     </grid.Grid>
-    <small class="muted notice" role="status">if @has_notice { {@notice} }</small>
+    <small class="muted notice" role="status">
+      if @has_notice { {@notice} }
+    </small>
     <small class="muted">"A figure is locked once a published total includes it."</small>
   </div>
 }
