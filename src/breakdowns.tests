@@ -66,6 +66,19 @@ test "a count can't be a part of itself or of a part, and a whole can't be a par
   })
 }
 
+test "a part whose breakdown has a stray space in its name is compared with the other parts"
+    with scenarios {
+  play(() => {
+    (admin, grants, young) = open_linked_desk([41], [20])
+    middle = add_part(admin, grants, "30 to 64", [19], name: "By  age")
+    publish(admin, grants, [alder], 41)
+    publish(admin, young, [alder], 20)
+    found = admin.send(Server.review.try_area(middle, Set.of([alder])))
+    expect found.verdict is :risky and found.cautions.map(it => it.people) == [2]
+    expect wholes_for(admin, middle) == ["Grants: By age"]
+  })
+}
+
 test "a breakdown is found whatever the case of its name, and goes with its last part"
     with scenarios {
   play(() => {

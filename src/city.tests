@@ -37,6 +37,15 @@ test "two neighborhoods can't share a tile or a name" with scenarios {
   })
 }
 
+test "a stray space doesn't make another name" with scenarios {
+  play(() => {
+    admin = draw_city()
+    rename_to(admin, alder, "Ward 1")
+    expect admin.send(Server.city.add(Tile { column: 0, row: 1 }, "Ward  1")) fails e
+      and e.message == "Ward 1 is already on the map."
+  })
+}
+
 test "a removed neighborhood's id isn't given to another" with scenarios {
   play(() => {
     admin = draw_city()
