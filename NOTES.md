@@ -78,7 +78,7 @@ Requests:
 - The mark that a breakdown covers everyone can be set or taken off at any time, even after a release.
 - The whole's page shows each breakdown's figures side by side, and says so when some columns are off the screen. The rest is blank until the whole's figure and every part's are entered.
 - In the analysts' list of counts, a part's card names its whole and its breakdown.
-- Two names that differ only in case, or in spaces at their ends, are the same breakdown of a whole. A breakdown goes, with its mark, when its last part does.
+- A part that's linked under the same name as one of its whole's breakdowns joins that one. A breakdown goes, with its mark, when its last part does.
 - Linking a count that has a release can't be undone, so it asks for confirmation, and is stopped if the first release came after the analyst looked. The releases stand. The whole's page and the part's list each pair of them that today's minimum would block.
 - A release is stopped if the request, the count's title or description, the neighborhoods' names, the total or the cautions have changed since the analyst looked.
 - Under "To decide", each request that's safe to release shows its total and has a tick box, and one more box ticks all of those on the page. Changing the page, its size, the tab or the search clears the ticks, and so does releasing them. A request loses its tick if it stops being safe or leaves the page.
@@ -88,6 +88,8 @@ Requests:
 - An analyst may decide their own request, since they can see the figures anyway. That's how the office publishes a total that nobody has asked for.
 - A count's description can be edited after a release, and only later answers get the new one. A count can be closed.
 - No two counts have the same title, and no two neighborhoods the same name or tile. The map has 12 columns and 10 rows.
+- When titles or names are compared, case, spaces at their ends and characters that show as nothing are ignored, and any run of spaces of any kind is one space. They're saved as they were typed.
+- Twins that an earlier build saved stay apart, and can be edited, though a title or a name that's changed has to be free. A part joins the twin breakdown whose spaces are as typed, or else the first. A pasted row can't name a twin neighborhood, so its figure is typed, or pasted in a bare column.
 - A neighborhood can always be renamed or moved. An answer's page then adds "now called …", and its map shows the old name on today's tile. It can't be removed once it's been asked about or offered. A new one has no figures until they're entered.
 - A neighborhood that's been split keeps its locked figure, and the caution for a new neighborhood never ends.
 - An answered request uses its answer's names, for its requester and on the desk. Any other request uses today's. An answer is listed as "The whole city" if it was that when it was released.

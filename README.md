@@ -6,6 +6,7 @@ A city's data request desk. Journalists and residents pick a count and some neig
 
 ## What "Safe to release" doesn't cover
 - **Counts that aren't linked.** Until an analyst links them, "Grants" at 30 and "Grants, under 65" at 29 are both safe, and point to one person. Every review names the counts that were compared, and says that others weren't.
+- **Look-alike names.** A second title or name is caught if it differs only in case, in its spaces or in characters that show as nothing. Other look-alikes aren't, such as a Cyrillic "а" for a Latin one, or "Home-grants" for "Home grants". They make a separate count, breakdown or neighborhood, as do twins that an earlier build saved.
 - **Parts in different breakdowns.** They aren't compared. "Women" is checked against "Grants", but not against "Under 65", and a total of "Grants" is checked in one breakdown at a time. The desk also takes an analyst's word that a breakdown's parts share nobody.
 - **Moved boundaries.** The desk can't know where a boundary lay. It cautions a total that includes a neighborhood added after the first release of any count that's compared, but doesn't notice a line that moves between two that were already there. A split that was made before the desk kept track gets no caution either.
 - **A split neighborhood's figure.** It keeps its locked figure, so its halves together count some people twice.

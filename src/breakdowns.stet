@@ -3,6 +3,7 @@ import calls { Seen }
 import fields
 import unicode
 import server/backend { Staff }
+import ../share/names
 import ./access
 import ./breakdown { Breakdown }
 import ./city
@@ -125,13 +126,19 @@ export mutation link(
 
   seen.check_unchanged(Placing(staff, db, part_id))
 
-  // Parts in different breakdowns aren't compared, so a slip of the shift key mustn't start one.
-  key = unicode.name_key(name)
-  joined = all.first_where(it => it.whole_id == whole_id and unicode.name_key(it.name) == key)
+  joined = named(all, whole_id, name)
   if joined?.part_ids.has(part_id) == true { return }
   take_out(staff, edit db, part_id)
   db.add_part(whole_id, joined?.name else name, part_id)
   check_sums(staff, db, part_id)
+}
+
+// Parts in different breakdowns aren't compared, so a slip in the name mustn't start one. An
+// earlier build let some twins through, and their spaces still tell those apart.
+fn named(all: [Breakdown], whole_id: Str, name: Str) -> Breakdown? {
+  key = names.key(name)
+  alike = all.filter(it => it.whole_id == whole_id and names.key(it.name) == key)
+  alike.sorted_by(it => unicode.name_key(it.name) != unicode.name_key(name)).first()
 }
 
 export mutation unlink(staff: Staff, edit db: State, seen: Seen<Placing>) {

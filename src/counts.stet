@@ -3,6 +3,7 @@
 import calls { Edit }
 import unicode
 import server/backend { Staff, Tx, User }
+import ../share/names
 import ./state { Count, CountTitle, Description, State }
 
 pub data CountDetails { title: CountTitle, description: Description = "", is_open: Bool = true }
@@ -56,10 +57,11 @@ export mutation update(
 }
 
 // Releases are only compared within a count, so a second copy of one would get around the check.
+// An earlier build let some twins through, and those can keep their titles.
 fn checked(db: State, id: Str, details: CountDetails) -> Count {
   CountDetails { title, description, is_open } = details
-  key = unicode.name_key(title)
-  if all(db).any(other => other.id != id and unicode.name_key(other.details.title) == key) {
+  (key, is_new) = (names.key(title), db.counts.get(id)?.title != title)
+  if is_new and all(db).any(other => other.id != id and names.key(other.details.title) == key) {
     fail calls.invalid("There's already a count with that title.", field: "title")
   }
 

@@ -26,3 +26,11 @@ test "a row that can't be placed for certain is a problem" {
   )
   expect paste(text).problems.keys() == [problem]
 }
+
+test "a name is found despite stray spaces, unless it has a twin" {
+  expect paste("Al\u{200b}der\u{a0}\t41").changes
+    == [FigureChange { neighborhood_id: 7, was: 40, now: 41 }]
+  twins = ["Ward 1", "Ward  1"].map(name => Figure { ..sheet[0], neighborhood_id: name.size, name })
+  expect Pasted([["Ward 1", "5"]], twins).problems.keys()
+    == ["“Ward 1” could be more than one neighborhood."]
+}
