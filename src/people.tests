@@ -1,6 +1,7 @@
-import test_tabs { open_tab }
+import test_tabs { css, open_tab }
 import server/scenarios { TestClient, anonymous, checkpoint }
 import ./account { mailed_code, signed_in }
+import ./figures
 import ./main { play }
 import ./people
 import ./reset
@@ -56,5 +57,22 @@ test "an admin can disable another, even the first, but not themselves" with sce
     ann.send(Server.people.set_disabled(id_of(ann, "admin"), true))
     expect first.send(Server.people.list()) fails e and e.kind is :signed_out
     expect ann.send(Server.people.set_disabled(ann_id, true)) fails e and e.kind is :forbidden
+  })
+}
+
+test "raising a role asks first, and says who will see every figure" with scenarios, test_tabs {
+  role = each(Role.analyst, Role.admin)
+  play(() => {
+    (ann, _) = invited("ann")
+    tab = signed_in("admin").open_tab("/people")
+    tab.click("Make ann@example.com {role.name}")
+    expect ann.send(Server.figures.progress()) fails e and e.kind is :forbidden
+    expect tab.has_text(css("dialog"), "Make ann (ann@example.com) an {role.name}?")
+      and tab.has_text(css("dialog"), "They'll see every figure")
+    tab.click("Cancel")
+    expect ann.send(Server.figures.progress()) fails e and e.kind is :forbidden
+    tab.click("Make ann@example.com {role.name}")
+    tab.click("Give the role")
+    expect ann.send(Server.figures.progress()) == []
   })
 }
