@@ -1,5 +1,5 @@
 import test_tabs { css, open_tab }
-import server/scenarios { TestClient, anonymous, checkpoint }
+import server/scenarios { TestClient, anonymous, checkpoint, wait }
 import ./account { mailed_code, signed_in }
 import ./figures
 import ./main { play }
@@ -74,5 +74,28 @@ test "raising a role asks first, and says who will see every figure" with scenar
     tab.click("Make ann@example.com {role.name}")
     tab.click("Give the role")
     expect ann.send(Server.figures.progress()) == []
+  })
+}
+
+fn role_of(admin: TestClient, id: Str) -> Role? {
+  admin.send(Server.people.list()).first_where(it => it.id == id)?.role
+}
+
+// Another admin may change the role from the one that's `shown` before the press arrives.
+test "one press never raises anyone's role, and lowers it without a question"
+    with scenarios, test_tabs {
+  (shown, pressed, actual) = (each(Role.all), each(Role.all), each(Role.all))
+  if pressed == shown { return }
+  play(() => {
+    (admin, (_, id)) = (signed_in("admin"), invited("ann", shown))
+    tab = admin.open_tab("/people")
+    is_lowering = pressed.rank() < shown.rank()
+    tab.set_network(:late_request(1s), optional: true)
+    tab.click("Make ann@example.com {pressed.name}")
+    admin.send(Server.people.set_role(id, actual))
+    wait(5s)
+    expect role_of(admin, id)
+      == if is_lowering and pressed.rank() < actual.rank() { pressed } else { actual }
+    expect tab.is_visible(css("dialog")) == not is_lowering
   })
 }
