@@ -94,5 +94,6 @@ Requests:
 - A neighborhood that's been split keeps its locked figure, and the caution for a new neighborhood never ends.
 - An answered request uses its answer's names, for its requester and on the desk. Any other request uses today's. An answer is listed as "The whole city" if it was that when it was released.
 - Releases that were saved before answers kept their wording take the wording that they have at the next start. The neighborhoods that are on the map then count as there from the start.
+- Raising someone's role asks first, with their name, their address and the role. Lowering one doesn't, and is refused if it would now raise them.
 - An admin can load a sample city into an empty desk. Its releases are as permanent as any others.
 - A requester is emailed a link when an analyst releases, refuses or offers. The mail doesn't say what was asked or decided.

@@ -4,6 +4,7 @@
 //
 // Nothing here sets a password or an address, since whoever can do that can sign in as anyone, and
 // read what's private to them. People choose their own passwords, by a link that's mailed to them.
+import calls
 import server/backend { After, Staff, Tx }
 import server/members
 import server/password_reset
@@ -77,6 +78,16 @@ export mutation withdraw(staff: Staff, edit db: State, edit tx: Tx, id: Text) {
 export mutation set_role(staff: Staff, edit _db: State, edit tx: Tx, id: Text, role: Role) {
   roles.check_at_least(staff.role, :admin)
   members.set_role(edit tx, id, role.rank(), members.as_staff(staff), database)
+}
+
+// The page sends this without asking, so it mustn't raise someone who has just been demoted.
+export mutation lower_role(staff: Staff, edit db: State, edit tx: Tx, id: Text, role: Role) {
+  roles.check_at_least(staff.role, :admin)
+  if tx.members.get(id) is some(member) and member.role < role.rank() {
+    fail calls.invalid("Someone has just lowered their role further, so nothing was changed.")
+  }
+
+  set_role(staff, edit db, edit tx, id, role)
 }
 
 // For someone who has left. They're signed out and can't sign in, and their rows stay.

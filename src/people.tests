@@ -92,10 +92,10 @@ test "one press never raises anyone's role, and lowers it without a question"
     is_lowering = pressed.rank() < shown.rank()
     tab.set_network(:late_request(1s), optional: true)
     tab.click("Make ann@example.com {pressed.name}")
+    expect tab.is_visible(css("dialog")) == not is_lowering
     admin.send(Server.people.set_role(id, actual))
     wait(5s)
     expect role_of(admin, id)
       == if is_lowering and pressed.rank() < actual.rank() { pressed } else { actual }
-    expect tab.is_visible(css("dialog")) == not is_lowering
   })
 }

@@ -1,4 +1,5 @@
 // The staff's list of accounts. For anyone else the query is refused, and they get the error page.
+import widgets/dialog
 import ../../src/account
 import ../../src/people { Person }
 import ../../src/roles { Role }
@@ -40,6 +41,20 @@ view PeopleScreen() at "/people" in Layout {
 }
 
 view PersonRow(person: Person, is_admin: Bool) {
+  fn give(role: Role) {
+    is_lower = role is :requester or person.role is :admin
+    if is_lower {
+      await Server.people.lower_role(person.id, role)
+    } else if await dialog.confirm(
+      "Make {person.name} ({person.email}) an {role.name}?",
+      "They'll see every figure, including those that are too small to publish.",
+      accept: "Give the role",
+      is_destructive: true,
+    ) {
+      await Server.people.set_role(person.id, role)
+    }
+  }
+
   <li tabindex="-1">
     <div>
       "{person.name} ({person.email})"
@@ -52,7 +67,7 @@ view PersonRow(person: Person, is_admin: Bool) {
       for role in Role.all.filter(it => is_admin and it != person.role) key role {
         <button
           aria-label="Make {person.email} {role.name}"
-          on.click={await Server.people.set_role(person.id, role)}
+          on.click={await give(role)}
         >
           "Make {role.name}"
         </button>
