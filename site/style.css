@@ -53,10 +53,12 @@ hgroup { min-width: 0; overflow-wrap: anywhere }
 .sheet td + td { border-left: 1px solid var(--border) }
 .sheet.no-news .grid-news { display: none }
 .sheet .notice:empty { position: absolute }
+.sheet > button { height: auto; min-height: 2rem; white-space: normal; overflow-wrap: anywhere }
 .breakdown th, .breakdown th * { white-space: normal }
 .more-columns { flex-wrap: nowrap; --gap: .4rem }
 .more-ahead:not(:focus-visible) { mask-image: linear-gradient(to left, #0003, #000 2.5rem) }
 .locked { float: left; color: var(--muted-foreground) }
+.wrong { float: left; margin-left: .4rem }
 /* A phone shows each row as a card, in which the area needs a line to itself. */
 td:has(> .with-map) { grid-column: 1 / -1; flex-basis: 100% }
 .total { font-size: 1.1rem }

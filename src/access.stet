@@ -3,6 +3,7 @@
 import calls
 import server/backend { Staff, User }
 import server/private_rows
+import ../share/area { Area }
 import ../share/status { Stage }
 import ./breakdown { Breakdown }
 import ./disclosure { Figures }
@@ -23,6 +24,11 @@ pub fn figures(_analyst: Staff, db: State, count_id: Str) -> Figures {
 // The same goes for which counts are linked.
 pub fn breakdowns(_analyst: Staff, db: State) -> List<Breakdown> {
   db.all_breakdowns(private_rows.read_as(state.office))
+}
+
+// And for which of a count's figures are marked as wrong.
+pub fn marked_wrong(_analyst: Staff, db: State, count_id: Str) -> Area {
+  db.marked_wrong(private_rows.read_as(state.office), count_id)
 }
 
 // By id, with the oldest first.

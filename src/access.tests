@@ -184,6 +184,27 @@ test "requesters and visitors can't tell that counts are linked" with scenarios 
   })
 }
 
+// In the first world Bo's request for Alder and Cedar gets a caution, and his offer has one too.
+test "requesters and visitors can't tell that a figure is marked as wrong" with scenarios {
+  set_time_limit(5m)
+  two_worlds.run(play_at_desk, worlds => {
+    (admin, bo, grants) = (signed_in("admin"), joined("bo"), grants_id())
+    publish(admin, grants, [alder], 41)
+    _ = worlds.secretly(
+      owner: admin,
+      outsiders: [bo, anonymous()],
+      () => admin.post_call(Server.figures.set_wrong(grants, alder, true)),
+    )
+
+    _ = ask_for(bo, grants, [alder, cedar])
+    id = ask_for(bo, grants, [elm])
+    offer_area(admin, bo, id, [alder, elm])
+    accept_offer(bo, id)
+    _ = bo.post_call(Server.figures.set_wrong(grants, alder, false))
+    act_as_requester(bo)
+  })
+}
+
 // Starts a server that has the scenes' city and its count of grants.
 fn play_at_desk(scene: fn()) {
   play(() => {
@@ -224,6 +245,10 @@ fn use_the_desk(user: TestClient, admin: TestClient, name: Str) {
   offer_area(admin, user, widened, [alder, birch])
   accept_offer(user, widened)
   _ = admin.send(releasing(user, widened, 44))
+  for is_wrong in [true, false] {
+    admin.send(Server.figures.set_wrong(count_id, alder, is_wrong))
+  }
+
   admin.send(Server.decisions.refuse(Seen.of(standing_of(user, refused)), :privacy))
   user.send(Server.requests.withdraw(Seen.of(standing_of(user, withdrawn))))
   ticked = user.send(Server.requests.ask(count_id, Set.of([cedar]), "For {name}"))

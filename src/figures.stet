@@ -10,8 +10,14 @@ import ./disclosure { People }
 import ./invariants
 import ./state { State }
 
-// A figure is locked once a published total includes it.
-pub data Figure { key neighborhood_id: Int, name: Text, people: People?, is_locked: Bool }
+// A figure is locked once a published total includes it. An analyst can then mark it as wrong.
+pub data Figure {
+  key neighborhood_id: Int,
+  name: Text,
+  people: People?,
+  is_locked: Bool,
+  is_wrong: Bool = false,
+}
 
 pub Figure is fields.Fields
 
@@ -38,11 +44,13 @@ export query sheet(staff: Staff, db: State, count_id: Text) -> Sheet {
 
 pub fn listed(staff: Staff, db: State, count_id: Str) -> List<Figure> {
   (figures, locked) = (access.figures(staff, db, count_id), db.published_neighborhoods(count_id))
+  wrong = access.marked_wrong(staff, db, count_id)
   city.in_table_order(db).map(place => Figure {
     neighborhood_id: place.id,
     name: place.name,
     people: figures.get(place.id),
     is_locked: locked.has(place.id),
+    is_wrong: wrong.has(place.id),
   })
 }
 
@@ -75,4 +83,36 @@ export mutation enter(staff: Staff, edit db: State, count_id: Text, changes: Lis
   proof invariants.released_totals_stand(db, count_id, saved, figures)
   db.put_figures(count_id, figures)
   breakdowns.check_sums(staff, db, count_id)
+}
+
+// A locked figure can't be corrected, so this is how an analyst warns of it.
+export mutation set_wrong(
+  staff: Staff,
+  edit db: State,
+  count_id: Text,
+  neighborhood_id: Int,
+  is_wrong: Bool,
+) {
+  // It changes no figure or answer, and nobody but an analyst can tell that it has happened.
+  claim db.differs_only_in_marks(old db)
+  claim if succeeds {
+    every id: Int {
+      access.marked_wrong(staff, db, count_id).has(id)
+        == if id == neighborhood_id {
+          is_wrong
+        } else {
+          access.marked_wrong(staff, old db, count_id).has(id)
+        }
+    }
+  }
+
+  _ = counts.find(db, count_id)
+  name = city.find(db, neighborhood_id).name
+  if not db.published_neighborhoods(count_id).has(neighborhood_id) {
+    fail calls.invalid("The figure for {name} isn't locked, so it can be corrected instead.")
+  }
+
+  var marked = access.marked_wrong(staff, db, count_id)
+  if is_wrong { marked.add(neighborhood_id) } else { _ = marked.swap_remove(neighborhood_id) }
+  db.put_marks(count_id, marked)
 }

@@ -51,7 +51,37 @@ test "a paste from a screen that's out of date saves nothing" with scenarios {
   })
 }
 
+test "only a locked figure can be marked as wrong, and it stays locked" with scenarios {
+  play(() => {
+    admin = draw_city()
+    id = add_count(admin, "Grants", [410, 30])
+    publish(admin, id, [alder], 410)
+    expect admin.send(Server.figures.set_wrong(id, birch, true)) fails e
+      and e.message == "The figure for Birch isn't locked, so it can be corrected instead."
+    admin.send(Server.figures.set_wrong(id, alder, true))
+    expect admin.send(Server.figures.enter(id, [change(alder, 410, 41)])) fails e
+      and e.message.contains("its figure can't change")
+  })
+}
+
 // ## Through the page
+
+test "an analyst marks a locked figure as wrong, and takes the mark off" with scenarios, test_tabs {
+  play(() => {
+    admin = draw_city()
+    id = add_count(admin, "Grants", [410, 30, 25])
+    publish(admin, id, [alder, birch], 440)
+    tab = admin.open_tab("/counts/{id}")
+    tab.click("People")  // The button has to follow the rows on the screen.
+    tab.click(css("tbody td", text: "25"))
+    expect tab.count(css(".sheet > button")) == 0
+    tab.click(css("tbody td", text: "Alder"))
+    tab.click("Mark Alder as wrong")
+    expect tab.texts(css("tbody tr"))[..3] == ["Cedar 25", "Birch 30", "Alder Wrong 410"]
+    tab.click("Take the mark off Alder")
+    expect tab.texts(css("tbody tr"))[..3] == ["Cedar 25", "Birch 30", "Alder 410"]
+  })
+}
 
 test "an analyst adds a count, and types and pastes its figures" with scenarios, test_tabs {
   play(() => {

@@ -20,11 +20,12 @@ import ./routes
 import ./snapshots
 import ./state { database }
 
-// Apart from the rules, only these two can tell anything about the saved figures and breakdowns,
-// and each needs an analyst.
+// Apart from the rules, only these three can tell anything about the saved figures, breakdowns and
+// marks, and each needs an analyst.
 claim never uses private_rows.read_as except [
   access.figures,
   access.breakdowns,
+  access.marked_wrong,
   state.State.rules,
   state.State.invariants,
 ]

@@ -1,7 +1,7 @@
-// Proves that requesters and visitors learn nothing of the figures or the breakdowns, or of what
-// others have asked. Each proof runs the real exports on two desks that differ only in those, and
-// compares what comes out. A warning is worked out from them, so it can't show either. Nothing
-// calls this.
+// Proves that requesters and visitors learn nothing of the figures, their marks or the breakdowns,
+// or of what others have asked. Each proof runs the real exports on two desks that differ only in
+// those, and compares what comes out. A warning is worked out from them, so it can't show either.
+// Nothing calls this.
 import calls { Seen }
 import server/backend { Staff, Tx, User }
 import server/http

@@ -27,6 +27,10 @@ pub fn leaves_counts_alone(before: State, after: State, reader: Reader) -> Bool 
     and after.breakdown_rows(reader).all_changes(before.breakdown_rows(reader), (_, _, _) => false)
 }
 
+pub fn leaves_marks_alone(before: State, after: State, reader: Reader) -> Bool {
+  after.mark_rows(reader).all_changes(before.mark_rows(reader), (_, _, _) => false)
+}
+
 pub fn decides_nothing(before: State, after: State) -> Bool {
   after.releases.all_changes(before.releases, (_, _, _) => false)
     and after.requests.all_new_values(

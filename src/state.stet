@@ -53,6 +53,8 @@ pub type State {
   pub snapshots: store.Table<Int, Snapshot> = store.Table(),  // by the release's number
   // By the whole's id and the name. It isn't `pub`, since only analysts may know of a link.
   breakdowns: Breakdowns = store.Table(),
+  // By count, the neighborhoods whose figures are marked as wrong. That's for analysts alone too.
+  marks: store.Table<Text, Area> = store.Table(),
 }
 
 pub State is store.Tables
@@ -97,14 +99,27 @@ pub fn State.set_covers_everyone(edit self, whole_id: Str, name: Str, covers_eve
   _ = @breakdowns.update((whole_id, name), it => { it.covers_everyone = covers_everyone })
 }
 
+// So do these two.
+pub fn State.mark_rows(self, _reader: Reader) -> read store.Table<Text, Area> { @marks }
+
+pub fn State.marked_wrong(self, _reader: Reader, count_id: Str) -> Area {
+  @marks.get(count_id) else Set()
+}
+
+pub fn State.put_marks(edit self, count_id: Str, take marked: Area) { @marks.put(count_id, marked) }
+
 // The other's figures may be anything at all, or not have been entered.
 pub spec fn State.differs_only_in_figures(self, other: State) -> Bool {
   identical(self, State { ..other, figures: @figures })
 }
 
-// The same, and its counts may be linked in any way too.
+pub spec fn State.differs_only_in_marks(self, other: State) -> Bool {
+  identical(self, State { ..other, marks: @marks })
+}
+
+// Its figures and their marks may be anything, and its counts may be linked in any way.
 pub spec fn State.differs_only_in_secrets(self, other: State) -> Bool {
-  identical(self, State { ..other, figures: @figures, breakdowns: @breakdowns })
+  identical(self, State { ..other, figures: @figures, breakdowns: @breakdowns, marks: @marks })
 }
 
 pub spec fn State.differs_only_in_requests(self, other: State) -> Bool {
@@ -195,6 +210,7 @@ pub State is saved_state.Stored {
       releases: _,
       snapshots: _,
       breakdowns: _,
+      marks: _,
     } = after
 
     is_analyst = tx.role >= Role.analyst.rank()
@@ -222,6 +238,12 @@ pub State is saved_state.Stored {
       is_analyst or rules.leaves_counts_alone(before, after, reader),
     )
     proved require kept_counts
+
+    kept_marks = tx.keeps_rule(
+      "only an analyst marks a figure as wrong, or takes the mark off",
+      is_analyst or rules.leaves_marks_alone(before, after, reader),
+    )
+    proved require kept_marks
 
     kept_decisions = tx.keeps_rule(
       "only an analyst releases, refuses or offers",

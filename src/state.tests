@@ -112,6 +112,14 @@ test "only an analyst changes a count or a figure" {
   expect broken_rule(:analyst, db => db.put_figures("t", figures)) == ""
 }
 
+test "only an analyst marks a figure as wrong, or takes the mark off" {
+  var before = sample_state()
+  (was, now) = each((Set<Int>(), Set.of([1])), (Set.of([1]), Set<Int>()))
+  before.put_marks("grants", was)
+  expect broken_by(before, role: :requester, db => db.put_marks("grants", now)).contains("marks")
+  expect broken_by(before, role: :analyst, db => db.put_marks("grants", now)) == ""
+}
+
 test "nobody asks, withdraws or accepts in someone else's name" {
   accepted = Request { ..request_by_bo(:waiting), area: Set.of([1, 2]) }
   (id, request) = each(

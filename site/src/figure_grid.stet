@@ -11,7 +11,7 @@ import ./named_rows { Pasted }
 
 const columns = [
   data_table.column("name", "Neighborhood"),
-  data_table.column("people", "People", width: 130),
+  data_table.column("people", "People", width: 170),
 ]
 
 fn row_id(figure: Figure) -> Text { "{figure.neighborhood_id}" }
@@ -71,6 +71,8 @@ pub view FigureGrid(count_id: Text, figures: List<Figure>) {
     can_edit: (figure, field) => field == "people" and not figure.is_locked,
     on.edit: save(value.map(change_for)),
   )
+
+  live chosen = if @cursor.cell is some(cell) { @rows.get(cell.line) } else { none }
 
   // Only the grid can change its line of news, so a notice is shown in its place until it does.
   var notice = ""
@@ -140,12 +142,27 @@ pub view FigureGrid(count_id: Text, figures: List<Figure>) {
         if field == "people" and figure.is_locked {
           <span class="locked" role="img" aria-label="Locked"><Icon name={icons.lock}/></span>
         }
+        if field == "people" and figure.is_wrong { <span class="badge danger wrong">"Wrong"</span> }
         "{@table.cell_text(figure, field)}"
       }
     </grid.Grid>
     <small class="muted notice" role="status">
       if @has_notice { {@notice} }
     </small>
-    <small class="muted">"A figure is locked once a published total includes it."</small>
+    <small class="muted">
+      "A figure is locked once a published total includes it. If a locked one is wrong, choose it and mark it, and totals that include it will get a caution."
+    </small>
+    if @chosen is some(figure) and figure.is_locked {
+      <MarkButton count_id={count_id} figure={figure}/>
+    }
   </div>
+}
+
+// It's outside the grid, so that pressing Enter down a column can't change a mark.
+view MarkButton(count_id: Text, figure: Figure) {
+  <button
+    on.click={await Server.figures.set_wrong(count_id, figure.neighborhood_id, not figure.is_wrong)}
+  >
+    if figure.is_wrong { "Take the mark off {figure.name}" } else { "Mark {figure.name} as wrong" }
+  </button>
 }

@@ -65,10 +65,7 @@ view PersonRow(person: Person, is_admin: Bool) {
     </div>
     if person.may_change {
       for role in Role.all.filter(it => is_admin and it != person.role) key role {
-        <button
-          aria-label="Make {person.email} {role.name}"
-          on.click={await give(role)}
-        >
+        <button aria-label="Make {person.email} {role.name}" on.click={await give(role)}>
           "Make {role.name}"
         </button>
       }
