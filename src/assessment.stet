@@ -20,6 +20,7 @@ import ./three_way
 // of the first release of this count or of the `other_counts` that it's compared with, by title.
 pub data Ledger {
   figures: Figures,
+  marked_wrong: Area = Set(),
   released: List<Numbered>,
   minimum: Int,
   last_original_id: Int? = none,
@@ -30,6 +31,8 @@ pub data Ledger {
 }
 
 pub fn Ledger.new(staff: Staff, db: State, count_id: Str) -> Ledger {
+  claim identical(result.marked_wrong, access.marked_wrong(staff, db, count_id))
+
   ledger_from(db, access.breakdowns(staff, db), count_id, id => access.figures(staff, db, id))
 }
 
@@ -104,6 +107,7 @@ pub spec fn Ledger.is_safe(self, area: Area) -> Bool {
     and (every it in @breakdowns {
       ceilings.lowers_none(it.totals(), it.spread(wanted), @minimum)
     })
+    and (every id in area { not @marked_wrong.has(id) })
     and if @last_original_id is some(last) {
       every id in area { id <= last }
     }
