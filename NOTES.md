@@ -19,7 +19,7 @@ What's released:
 - A published answer's total, title, description and neighborhood names never change.
 - A release shows the minimum that it was checked against, and its neighborhoods stay on the map.
 - A neighborhood's id is never used again, and a count is never removed.
-- Only an analyst releases a total, refuses a request, offers an area, or changes a figure or a breakdown.
+- Only an analyst releases a total, refuses a request, offers an area, or changes a figure, its mark or a breakdown.
 - Only an admin changes the minimum or the map.
 
 Releasing several at once:
@@ -41,11 +41,12 @@ What's called safe:
 - A total is never called safe if, with any number of its count's releases, it lowers a neighborhood's ceiling to below the minimum.
 - A **group** is one part's people, or the rest, in one neighborhood. Groups have ceilings too, from all the releases of the whole and of that breakdown's parts. A total is never called safe if it lowers a group's ceiling to below the minimum. A part's total is checked in its own breakdown, and a whole's in each of its breakdowns separately.
 - Nor is it if it reveals a small group with just two of its count's releases, if it includes a neighborhood that was added after the first release of any count that's compared, or if its check couldn't be finished. Each of these is a caution, which doesn't block it.
+- A total that includes a figure marked as wrong is never called safe. That's a caution too.
 - The review, the queue, the suggested areas and an area being tried are judged the same way.
 - Every sum and number in a caution is true, and only analysts ever see one.
 
 What's kept from requesters and visitors:
-- They never see a warning, why a total was blocked, a breakdown, or any figure other than a released total. Nothing that they can do depends on a figure or a link, so they can't find one by trying things.
+- They never see a warning, why a total was blocked, a breakdown, a mark on a figure, or any figure other than a released total. Nothing that they can do depends on a figure, a mark or a link, so they can't find one by trying things.
 - Nobody but the analysts sees someone else's request, or who asked for a release.
 
 Requests:
@@ -67,6 +68,8 @@ Requests:
 - Tables of figures start in the order of their names, with Ward 2 before Ward 10. A count's rows keep their places, whoever enters figures, until a heading is pressed. A neighborhood that's added meanwhile comes last.
 - A bare column is pasted in the order on the screen. Rows of a name and then a figure go to the neighborhoods that they name, whichever cell is chosen, and skip those that are locked. Nothing is saved if a name is unknown, ambiguous or repeated, or a row is anything else, such as a heading. The desk lists the first five problems.
 - Clearing two or more figures at once asks first, whether by Delete or by pasting blanks.
+- An analyst can mark a locked figure as wrong, and take the mark off, with a button that comes under the count's table when its row is chosen. The table shows the mark.
+- The caution for a marked figure names the neighborhood, in a review, the queue, a suggested or tried area and a batch's report. It's only for that count's totals, and not for a linked count's. An area that's already public has it too when it's suggested or tried, since it could be offered.
 - A count that's closed takes no new requests, but those that are open can still be decided.
 - An analyst is shown the cautions for the three smallest groups, and told how many more there are. Where a sum only puts a ceiling on a group, the caution says "at most". A neighborhood gets a caution of its own if its ceiling is lower than its group's.
 - A caution's sum is one that gives the lowest ceiling, and may not be the shortest. A total that's blocked shows no cautions.

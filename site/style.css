@@ -99,6 +99,7 @@ td:has(> .with-map) { grid-column: 1 / -1; flex-basis: 100% }
 
 /* What the checks found */
 .decision .big-number { margin-right: auto; font-size: 2.1rem }
+.wrong-figures { display: block; white-space: normal }
 .check { display: grid; grid-template-columns: auto 1fr; gap: .6rem }
 .check > svg { width: 1.2rem; height: 1.2rem; margin-top: .1rem }
 .check.passed > svg { color: var(--success) }

@@ -33,7 +33,10 @@ pub data Ledger {
 pub fn Ledger.new(staff: Staff, db: State, count_id: Str) -> Ledger {
   claim identical(result.marked_wrong, access.marked_wrong(staff, db, count_id))
 
-  ledger_from(db, access.breakdowns(staff, db), count_id, id => access.figures(staff, db, id))
+  var ledger =
+    ledger_from(db, access.breakdowns(staff, db), count_id, id => access.figures(staff, db, id))
+  ledger.marked_wrong = access.marked_wrong(staff, db, count_id)
+  ledger
 }
 
 pub fn ledger_from(
@@ -67,7 +70,8 @@ pub data Clash { key number: Int, people: Int, rest: Area, people_in_rest: Int, 
 // `clashes` if they're the count's own, and in `gaps` if they're its whole's or a part's.
 // `cautions` are for the smallest groups that it would reveal, and `more_cautions` counts the rest.
 // If the search for them `is_unfinished`, that's a caution too. So are neighborhoods that were
-// `added_later` than the first release, since they may have been carved out of released ones.
+// `added_later` than the first release, since they may have been carved out of released ones,
+// and those whose figures are `marked_wrong`.
 pub data Assessment {
   area: Area,
   verdict: Verdict,
@@ -80,6 +84,7 @@ pub data Assessment {
   more_cautions: Int = 0,
   is_unfinished: Bool = false,
   added_later: Area = Set(),
+  marked_wrong: Area = Set(),
   is_linked: Bool = false,
 }
 
@@ -139,7 +144,7 @@ pub fn Ledger.assess_each(self, areas: [Area]) -> List<Assessment> {
 }
 
 // An assessment without its reasons.
-pub data Finding { verdict: Verdict, people: Int?, is_unfinished: Bool }
+pub data Finding { verdict: Verdict, people: Int?, is_unfinished: Bool, marked_wrong: Area = Set() }
 
 // Judges each area as `assess` does. It's quicker, since it works out the count's ceilings once,
 // and stops at the first that an area lowers.
@@ -152,9 +157,9 @@ pub fn Ledger.judge_each(self, areas: [Area], edit effort: Effort) -> List<Findi
   known = @ceilings(areas, edit effort)
   var findings = List<Finding>()
   for area in areas {
-    Assessment { verdict, people, is_unfinished, .. } =
+    Assessment { verdict, people, is_unfinished, marked_wrong, .. } =
       @assess_beside(known, area, is_one_enough: true, edit effort)
-    findings.push(Finding { verdict, people, is_unfinished })
+    findings.push(Finding { verdict, people, is_unfinished, marked_wrong })
   }
 
   findings
@@ -257,20 +262,26 @@ fn Ledger.assess_beside(
     missing: area.filter(id => not @figures.has(id)),
   }
 
+  // A total that's public can still be offered, so it gets this caution too.
+  marked_wrong = area.filter(id => @marked_wrong.has(id))
   if @released.first_where(earlier => earlier.total.area == area) is some(same) {
-    return Assessment { area, verdict: :published(same.number), people: total.people }
+    return Assessment { area, verdict: :published(same.number), people: total.people, marked_wrong }
   }
 
   clashes = @released.filter_map(earlier => clash_between(total, earlier, @minimum))
   gaps = @linked.gaps(Titled { number: none, title: @title, total }, @minimum)
   var revealed = Revealed {}, added_later = Set<Int>()
-  if @allows(total) {
+  is_allowed = @allows(total)
+  if is_allowed {
     revealed = @revealed_by(known, total, is_one_enough, edit effort)
     if @last_original_id is some(last) { added_later = area.filter(id => id > last) }
   }
 
   Revealed { cautions, is_unfinished } = revealed
-  has_caution = not cautions.is_empty() or is_unfinished or not added_later.is_empty()
+  has_caution = not cautions.is_empty()
+    or is_unfinished
+    or not added_later.is_empty()
+    or not marked_wrong.is_empty()
   has_clash = not clashes.is_empty() or not gaps.is_empty()
   shown = min(cautions.size, most_cautions_shown)
   Assessment {
@@ -285,6 +296,7 @@ fn Ledger.assess_beside(
     more_cautions: cautions.size - shown,
     is_unfinished,
     added_later,
+    marked_wrong: if is_allowed { marked_wrong } else { Set() },
     is_linked: not @other_counts.is_empty(),
   }
 }

@@ -3,8 +3,10 @@
 import calls
 import server/backend { Staff, Tx }
 import ../share/area { Area }
+import ../share/naming { Naming }
 import ./access
 import ./assessment { Ledger }
+import ./city
 import ./counts
 import ./disclosure
 import ./equations { Effort }
@@ -125,7 +127,9 @@ fn checked(staff: Staff, db: State, preview: Preview, edit effort: Effort) -> Re
   finding = Ledger(staff, db, count_id).judge_each([area], edit effort)[0]
   if finding.is_unfinished { fail calls.invalid("It couldn't be fully checked.") }
   if finding.verdict is not :clear {
-    fail calls.invalid("It now has a caution, so it can only be released from its review.")
+    wrong = Naming(finding.marked_wrong, city.neighborhoods(db)).names()
+    why = if wrong.is_empty() { "" } else { " Marked as wrong: {wrong.join(", ")}." }
+    fail calls.invalid("It now has a caution, so it can only be released from its review.{why}")
   }
 
   request

@@ -28,6 +28,7 @@ pub data Proposal {
   more_cautions: Int = 0,
   is_unfinished: Bool = false,
   added_later: Area = Set(),
+  marked_wrong: Area = Set(),
 }
 
 pub fn Proposal.new(
@@ -36,8 +37,19 @@ pub fn Proposal.new(
   wording: Wording,
   found: Assessment,
 ) -> Proposal {
-  Assessment { people, cautions, more_cautions, is_unfinished, added_later, .. } = found
-  Proposal { standing, title, wording, people, cautions, more_cautions, is_unfinished, added_later }
+  Assessment { people, cautions, more_cautions, is_unfinished, added_later, marked_wrong, .. } =
+    found
+  Proposal {
+    standing,
+    title,
+    wording,
+    people,
+    cautions,
+    more_cautions,
+    is_unfinished,
+    added_later,
+    marked_wrong,
+  }
 }
 
 // Whether the request can still be decided, and the screen shows it as it is now.

@@ -17,8 +17,8 @@ import ./request { Request }
 import ./snapshots { Wording }
 import ./state { Count, State }
 
-// `verdict` is none for a request that's closed. `is_unfinished` is as in an Assessment. A request
-// has a `preview` if it's waiting and safe, and so may be ticked.
+// `verdict` is none for a request that's closed. `is_unfinished` and `marked_wrong` are as in an
+// Assessment. A request has a `preview` if it's waiting and safe, and so may be ticked.
 pub data Queued {
   key id: Text,
   title: Text,
@@ -29,6 +29,7 @@ pub data Queued {
   status: Status,
   verdict: Verdict?,
   is_unfinished: Bool,
+  marked_wrong: Area = Set(),
   preview: Preview?,
 }
 
@@ -89,6 +90,7 @@ fn queued(
     status: request.status,
     verdict: finding?.verdict,
     is_unfinished: finding?.is_unfinished == true,
+    marked_wrong: finding?.marked_wrong else Set(),
     preview: if is_ready and finding?.people is some(people) {
       Preview { id, area, title, wording: Wording { description, naming }, people }
     } else {

@@ -11,7 +11,6 @@ import ./figures { add_count }
 import ./main { play }
 import ./people { invited }
 import ./requests { ask_for }
-import ./review
 
 // Alder's 410 has been released. Returns the admin and the count's id.
 fn open_mistyped_desk() -> (TestClient, Text) {

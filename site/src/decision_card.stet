@@ -95,6 +95,7 @@ fn warnings(found: Assessment) -> Text {
     text.add("Part of its area may have been carved out of a released one. ")
   }
 
+  if not found.marked_wrong.is_empty() { text.add("It includes a figure that's marked as wrong. ") }
   if found.is_unfinished { text.add("It couldn't be fully checked. ") }
   text
 }

@@ -10,7 +10,7 @@ import ../../src/queue
 import ./batch_views { BatchReport, ConfirmBatch, counted }
 import ./city_map { MiniMap }
 import ./figure_map { Confidential }
-import ./findings { VerdictBadge }
+import ./findings { VerdictBadge, WrongFigures }
 import ./layout { Layout }
 import ./status_views { StatusBadge }
 import ./wording
@@ -145,6 +145,7 @@ view DeskScreen(
           else => if row.verdict is some(verdict) {
             <VerdictBadge verdict={verdict}/>
             if row.is_unfinished { <small class="muted">"Not fully checked"</small> }
+            <WrongFigures marked={row.marked_wrong} city={@city}/>
           } else {
             <StatusBadge status={row.status}/>
           }

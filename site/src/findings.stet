@@ -18,6 +18,15 @@ pub view VerdictBadge(verdict: Verdict) {
   }
 }
 
+// Goes with a VerdictBadge, where there's no room for the Findings.
+pub view WrongFigures(marked: Area, city: City) {
+  if not marked.is_empty() {
+    <small class="muted wrong-figures">
+      "Marked as wrong: {wording.all_of(marked, city.neighborhoods)}"
+    </small>
+  }
+}
+
 // The neighborhoods whose small number of people could be worked out.
 pub fn exposed_by(found: Assessment) -> Area {
   var exposed = if found.verdict is :too_few { copy found.area } else { Set<Int>() }
@@ -36,6 +45,18 @@ pub view Findings(found: Assessment, city: City) {
     <Check tone={:failed}>
       "There's no figure for {wording.all_of(found.missing, city.neighborhoods)}."
     </Check>
+  }
+  if not found.marked_wrong.is_empty() {
+    <Check tone={:caution}>{includes_wrong(found.marked_wrong, city)}</Check>
+  }
+}
+
+fn includes_wrong(marked: Area, city: City) -> Text {
+  names = wording.all_of(marked, city.neighborhoods)
+  if marked.size == 1 {
+    "The figure for {names} is marked as wrong, and this total includes it."
+  } else {
+    "The figures for {names} are marked as wrong, and this total includes them."
   }
 }
 

@@ -7,7 +7,7 @@ import ../../src/assessment { Assessment }
 import ../../src/city { City }
 import ../../src/decisions
 import ./city_map { MiniMap }
-import ./findings { Findings, VerdictBadge }
+import ./findings { Findings, VerdictBadge, WrongFigures }
 import ./wording
 
 // `trial` is what the checks find with the `added` neighborhoods, once the server has said.
@@ -47,6 +47,7 @@ pub view OfferCard(
               <VerdictBadge verdict={suggestion.verdict}/>
               <small>{wording.people(suggestion.people else 0)}</small>
             </span>
+            <WrongFigures marked={suggestion.marked_wrong} city={city}/>
           </span>
         </button>
       }
