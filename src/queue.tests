@@ -103,6 +103,29 @@ test "ticking all releases the safe requests, once, even if the reply is lost"
   })
 }
 
+test "the confirmation says what each total will block, and what was compared"
+    with scenarios, test_tabs {
+  play(() => {
+    (admin, grants, _) = open_busy_desk()
+    for at, ids in [[alder], [alder, birch], [cedar]] {
+      _ = ask_for(joined(askers[at]), grants, ids)
+    }
+
+    tab = admin.open_tab("/desk")
+    for row in [1, 3] { tab.click(box(row)) }
+    tab.click("Release 2 requests")
+    expect tab.texts(css("dialog li")) == [
+      "Grants Alder Releasing it will block 1 other open request. 41 people",
+      "Grants Cedar 25 people",
+    ]
+
+    compared = "Each total was compared only within its count and linked counts."
+    expect tab.count(css("dialog p"), showing: compared) == 1
+    tab.click("Publish")
+    expect published().reversed() == [41, 25]
+  })
+}
+
 test "canceling releases nothing, and the order of the ticks doesn't matter"
     with scenarios, test_tabs {
   play(() => {
