@@ -4,6 +4,7 @@ import server/scenarios { TestClient, becomes_true, checkpoint, wait }
 import ../share/map { Tile }
 import ./account { joined }
 import ./batch { open_busy_desk }
+import ./breakdowns { open_linked_desk }
 import ./city { alder, birch, cedar, dale, elm }
 import ./counts { describe }
 import ./decisions { offer_area, publish, published }
@@ -11,6 +12,7 @@ import ./figures { add_count, change }
 import ./main { play }
 import ./people { invited }
 import ./requests { ask_for, open_desk, standing_of }
+import ./review
 
 test "the desk flags each request, and follows a colleague's release" with scenarios, test_tabs {
   play(() => {
@@ -312,5 +314,58 @@ test "requests can be released by keyboard, and by touch on a phone" with scenar
     }
 
     expect published() == [12, 25] and tab.address() == "/desk"
+  })
+}
+
+// Each request is for the whole or its part, and has a bit for each neighborhood.
+type Mask = Int where 1 <= it <= 31
+type Asked = List<(Bool, Mask)> where 4 <= it.size <= 12
+
+fn block_warning(number: Int) -> Text {
+  if number == 0 { return "" }
+  "Releasing it will block {number.with_noun("other open request", "other open requests")}."
+}
+
+fn number_allowed(analyst: TestClient, ids: [Text]) -> Int {
+  ids.count(
+    id => analyst.send(Server.review.one(id)).found.verdict is :clear | :risky | :published(_)
+  )
+}
+
+test "the confirmation warns of just what a review does, which is what gets blocked" (asked: Asked)
+    with scenarios, test_tabs {
+  set_time_limit(2m)
+  play(() => {
+    (admin, grants, young) = open_linked_desk([41, 3, 25, 0, 12], [35, 3, 12, 0, 2])
+    (ann, bo) = (joined("ann"), joined("bo"))
+
+    // Ann's first two clash, and Bo waits for the second as well.
+    var ids = [[alder], [alder, birch]].map(area => ask_for(ann, grants, area))
+    ids.push(ask_for(bo, grants, [alder, birch]))
+    for at, (is_part, mask) in asked {
+      area = [1, 2, 3, 4, 5].filter(id => (mask >> (id - 1)) & 1 == 1)
+      id = ask_for([ann, bo][at % 2], if is_part { young } else { grants }, area) catch e {
+        expect e.message.contains("already")
+        continue
+      }
+
+      ids.push(id)
+    }
+
+    // Those that are on another page of the desk can be blocked too.
+    tab = admin.open_tab("/desk?page_size=10")
+    tab.click(tick_all)
+    tab.click(css(".tick-bar button"))
+    reviews = ids.map(id => admin.send(Server.review.one(id)))
+    safe = reviews[..min(ids.size, 10)].filter(it => it.found.verdict is :clear)
+    expect tab.count(css("dialog li")) == safe.size
+    for at, it in safe {
+      expect tab.texts(css("dialog li:nth-child({at + 1}) .will-block")).join("")
+        == block_warning(it.would_block)
+    }
+
+    (last, were_allowed) = (safe[safe.size - 1], number_allowed(admin, ids))
+    _ = admin.send(Server.decisions.release(Seen.of(last.proposal)))
+    expect were_allowed - number_allowed(admin, ids) == last.would_block
   })
 }
