@@ -86,6 +86,7 @@ Requests:
 - A release is stopped if the request, the count's title or description, the neighborhoods' names, the total or the cautions have changed since the analyst looked.
 - Under "To decide", each request that's safe to release shows its total and has a tick box, and one more box ticks all of those on the page. Changing the page, its size, the tab or the search clears the ticks, and so does releasing them. A request loses its tick if it stops being safe or leaves the page.
 - One confirmation lists each ticked request's count, description, neighborhoods and total, and doesn't change while it's open. They're released in the queue's order, so of two that are only safe apart, the older goes out. One that's left doesn't hold up the others.
+- Beside each total, the confirmation says how many other open requests it will block, as its review would, so that includes any that are ticked too. It says once that each total was compared only within its count and linked counts.
 - The desk then says how many of the ticked requests were answered, which includes any that shared a release. It lists the others, each with its reason and a link to its review. One that a colleague answered first is among those. That stays until it's dismissed, another is confirmed or the page is reloaded.
 - The page sends up to 25 confirmed requests at a time, and fewer go through if their checks are hard, so each gets as full a check as in its review. If the tab is closed partway, those that weren't reached are still waiting.
 - An analyst may decide their own request, since they can see the figures anyway. That's how the office publishes a total that nobody has asked for.

@@ -95,6 +95,7 @@ td:has(> .with-map) { grid-column: 1 / -1; flex-basis: 100% }
 .confirm-batch { width: 36rem }
 .previews li > div, #batch-report li > div { min-width: 0; overflow-wrap: anywhere }
 .previews .number { white-space: nowrap }
+.previews .will-block { margin-top: .4rem; padding: .35rem .6rem }
 #batch-report:empty { display: none }
 
 /* What the checks found */

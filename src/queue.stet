@@ -11,6 +11,7 @@ import ./access
 import ./account
 import ./assessment { Finding, Ledger, Verdict }
 import ./batch { Preview }
+import ./blocking
 import ./city
 import ./counts
 import ./request { Request }
@@ -19,6 +20,7 @@ import ./state { Count, State }
 
 // `verdict` is none for a request that's closed. `is_unfinished` and `marked_wrong` are as in an
 // Assessment. A request has a `preview` if it's waiting and safe, and so may be ticked.
+// `would_block` is as in its Review.
 pub data Queued {
   key id: Text,
   title: Text,
@@ -31,6 +33,7 @@ pub data Queued {
   is_unfinished: Bool,
   marked_wrong: Area = Set(),
   preview: Preview?,
+  would_block: Int = 0,
 }
 
 pub Queued is fields.Fields
@@ -41,9 +44,9 @@ export query list(staff: Staff, db: State, stage: Stage, query: Query) -> Server
   var found = access.requests(staff, db, stage).filter(row => matches(db, places, row.1, words))
   if stage is :closed { found.reverse() }
   page = query.page_of(found)
-  findings = findings_for(staff, db, page.rows.filter(row => row.1.status.is_open()))
+  judged = judge(staff, db, page.rows.filter(row => row.1.status.is_open()))
   ServerPage {
-    rows: page.rows.map(((id, request)) => queued(db, places, id, request, findings.get(id))),
+    rows: page.rows.map(((id, request)) => queued(db, places, id, request, judged.get(id))),
     total: page.total,
     query,
   }
@@ -57,26 +60,27 @@ fn matches(db: State, places: [Neighborhood], request: Request, words: [Text]) -
   words.all(word => text_search.contains(text, word))
 }
 
+data Judged { finding: Finding, would_block: Int }
+
 // By the request's id. Each count's requests are judged together, and the page has one effort to
 // share, so that it opens however hard they are.
-fn findings_for(staff: Staff, db: State, requests: [(Text, Request)]) -> Map<Text, Finding> {
-  var findings = Map<Text, Finding>(), effort = assessment.effort_allowed()
+fn judge(staff: Staff, db: State, requests: [(Text, Request)]) -> Map<Text, Judged> {
+  var judged = Map<Text, Judged>(), effort = assessment.effort_allowed()
   for count_id in Set.of(requests.map(row => row.1.count_id)) {
     rows = requests.filter(row => row.1.count_id == count_id)
-    judged = Ledger(staff, db, count_id).judge_each(rows.map(row => row.1.area), edit effort)
-    for at, (id, _) in rows { findings[id] = judged[at] }
+    areas = rows.map(row => row.1.area)
+    findings = Ledger(staff, db, count_id).judge_each(areas, edit effort)
+    blocked = blocking.numbers_blocked(staff, db, count_id, areas)
+    for at, (id, _) in rows {
+      judged[id] = Judged { finding: findings[at], would_block: blocked[at] }
+    }
   }
 
-  findings
+  judged
 }
 
-fn queued(
-  db: State,
-  places: [Neighborhood],
-  id: Str,
-  request: Request,
-  finding: Finding?,
-) -> Queued {
+fn queued(db: State, places: [Neighborhood], id: Str, request: Request, judged: Judged?) -> Queued {
+  finding = judged?.finding
   Count { title, description, .. } = counts.find(db, request.count_id)
   (area, naming) = (request.area, snapshots.naming_for(db, places, request))
   is_ready = request.status is :waiting and finding?.verdict == :clear
@@ -96,5 +100,6 @@ fn queued(
     } else {
       none
     },
+    would_block: judged?.would_block else 0,
   }
 }

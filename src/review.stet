@@ -5,13 +5,11 @@ import ../share/status { Update }
 import ./access
 import ./account
 import ./assessment { Assessment, Ledger }
-import ./breakdown
+import ./blocking
 import ./city
 import ./counts
 import ./decisions { Proposal }
-import ./disclosure
 import ./figures { Figure }
-import ./request { Request }
 import ./snapshots
 import ./state { State }
 import ./widening
@@ -59,11 +57,7 @@ export query one(staff: Staff, db: State, id: Text) -> Review {
     }),
     figures: figures.listed(staff, db, request.count_id),
     found,
-    would_block: number_blocked_by(
-      request,
-      access.open_requests(staff, db, request.count_id),
-      ledger,
-    ) + number_blocked_across(staff, db, request, ledger),
+    would_block: blocking.numbers_blocked(staff, db, request.count_id, [request.area])[0],
     suggestions: if needs_widening {
       widening.suggestions(ledger, city.neighborhoods(db), request.area)
     } else {
@@ -75,28 +69,4 @@ export query one(staff: Staff, db: State, id: Text) -> Review {
 // For trying out a wider area before it's offered.
 export query try_area(staff: Staff, db: State, count_id: Text, area: Area) -> Assessment {
   Ledger(staff, db, count_id).assess(area)
-}
-
-fn number_blocked_by(request: Request, others: [Request], ledger: Ledger) -> Int {
-  total = disclosure.total_for(ledger.figures, request.area) else return 0
-  others.count(other => {
-    theirs = disclosure.total_for(ledger.figures, other.area) else return false
-    other.area != request.area
-      and disclosure.are_too_close(total, theirs, ledger.minimum)
-      and ledger.allows(theirs)
-  })
-}
-
-// The same for the requests of the count's whole, or of its parts.
-fn number_blocked_across(staff: Staff, db: State, request: Request, ledger: Ledger) -> Int {
-  total = disclosure.total_for(ledger.figures, request.area) else return 0
-  all = access.breakdowns(staff, db)
-  breakdown.linked_to(all, request.count_id).sum(count_id => {
-    their_ledger = Ledger(staff, db, count_id)
-    access.open_requests(staff, db, count_id).count(other => {
-      theirs = disclosure.total_for(their_ledger.figures, other.area) else return false
-      breakdown.are_too_close(all, request.count_id, total, count_id, theirs, ledger.minimum)
-        and their_ledger.allows(theirs)
-    })
-  })
 }

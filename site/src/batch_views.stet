@@ -2,6 +2,7 @@
 import icons { Icon }
 import widgets/dialog
 import ../../src/batch { Outcome, Preview }
+import ../../src/queue { Queued }
 import ./wording
 
 // The `previews` are in the queue's order, and as they were when the confirmation opened.
@@ -18,8 +19,8 @@ const most_in_a_call = 25
 pub fn counted(requests: Int) -> Text { requests.with_noun("request", "requests") }
 
 // `on.close` says whether any of them has been decided.
-pub view ConfirmBatch(previews: List<Preview>, on.close: Bool) {
-  var batch = Batch { previews }
+pub view ConfirmBatch(ticked: List<Queued>, on.close: Bool) {
+  var batch = Batch { previews: ticked.filter_map(row => row.preview) }
 
   action release() {
     skip if running
@@ -46,8 +47,12 @@ pub view ConfirmBatch(previews: List<Preview>, on.close: Bool) {
         "Release {counted(@batch.previews.size)}?"
       </h2>
       <p>"Anyone will be able to read each total, and it can't be taken back."</p>
+      <p class="muted">
+        "Each total was compared only within its count and linked counts. If another counts some of the same people, subtracting its totals could reveal a small group."
+      </p>
       <ul class="list previews" aria-label="What will be published">
-        for preview in @batch.previews {
+        for row in ticked {
+          preview = row.preview else continue
           <li>
             <div>
               <b>{preview.title}</b>
@@ -55,6 +60,9 @@ pub view ConfirmBatch(previews: List<Preview>, on.close: Bool) {
                 <p class="muted">{preview.wording.description}</p>
               }
               <p>{wording.in_full(preview.wording.naming)}</p>
+              if row.would_block > 0 {
+                <p class="alert warning will-block">{wording.will_block(row.would_block)}</p>
+              }
             </div>
             <b class="number">{wording.people(preview.people)}</b>
           </li>

@@ -51,9 +51,7 @@ pub view DecisionCard(review: Review, city: City) {
     if @standing.status.is_open() {
       may_release = @found.verdict is :clear | :risky
       if may_release and review.would_block > 0 {
-        <p class="alert warning">
-          "Releasing it will block {review.would_block.with_noun("other open request", "other open requests")}."
-        </p>
+        <p class="alert warning">{wording.will_block(review.would_block)}</p>
       }
       <div class="row">
         <button

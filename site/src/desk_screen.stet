@@ -6,7 +6,7 @@ import widgets/tabs
 import ../../share/status { Stage }
 import ../../src/batch { Preview }
 import ../../src/city
-import ../../src/queue
+import ../../src/queue { Queued }
 import ./batch_views { BatchReport, ConfirmBatch, counted }
 import ./city_map { MiniMap }
 import ./figure_map { Confidential }
@@ -58,8 +58,8 @@ view DeskScreen(
 
   live safe = @found.rows.filter_map(row => row.preview)
   var ticks = selection.empty<Preview>()
-  live ticked = @safe.filter(it => @ticks.picked.has(it.id))
-  var confirming: List<Preview>? = none
+  live ticked = @found.rows.filter(row => row.preview is not none and @ticks.picked.has(row.id))
+  var confirming: List<Queued>? = none
 
   task clear_ticks {
     restart on @stage, @query
@@ -154,7 +154,7 @@ view DeskScreen(
     </data_table.Table>
     <data_table.Footer table={@table}/>
   </tabs.Panel>
-  if @confirming is some(previews) {
-    <ConfirmBatch previews={previews} on.close={close_confirmation(value)}/>
+  if @confirming is some(rows) {
+    <ConfirmBatch ticked={rows} on.close={close_confirmation(value)}/>
   }
 }

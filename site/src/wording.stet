@@ -7,6 +7,10 @@ pub fn people(number: Int) -> Text {
   if number == 1 { "1 person" } else { "{number.with_commas()} people" }
 }
 
+pub fn will_block(requests: Int) -> Text {
+  "Releasing it will block {requests.with_noun("other open request", "other open requests")}."
+}
+
 // Names every neighborhood, as in "Alder, Birch and Cedar".
 pub fn in_full(naming: Naming) -> Text { listed(naming.names()) }
 
