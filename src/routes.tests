@@ -30,6 +30,7 @@ type Step =
   | withdraw(Pick)
   | refuse(Pick)
   | enter(Place, Figure?)
+  | set_wrong(Place, Bool)
   | set_minimum(Floor)
   | turn_to(Kind)  // Later steps ask for this count, and enter its figures.
   | link
@@ -51,6 +52,7 @@ data Published { kind: Kind, area: Area, people: Int, minimum: Int }
 // It starts with the figures that open_desk enters, and then the part's.
 data Desk {
   figures: List<List<Int?>> = [[41, 3, 25, 0], [35, 3, 12, 0]],
+  wrong: Set<(Kind, Int)> = Set(),
   kind: Kind = :whole,
   is_linked: Bool = false,
   covers_everyone: Bool = false,
@@ -66,6 +68,10 @@ fn Asked.is_for(self, kind: Kind, area: Area) -> Bool { @kind == kind and @area 
 
 fn Desk.people_in(self, kind: Kind, area: Area) -> Int {
   area.keys().sum(id => @figures[Int(kind)][id - 1] else 0)
+}
+
+fn Desk.has_wrong_figure(self, kind: Kind, area: Area) -> Bool {
+  area.any(id => @wrong.has((kind, id)))
 }
 
 fn Desk.number_of(self, kind: Kind, area: Area) -> Int? {
@@ -180,7 +186,8 @@ fn act_on_request(edit desk: Desk, clients: Clients, pick: Pick, step: Step) {
   }
 }
 
-// The plain desk knows nothing of cautions, so it takes the server's word for those.
+// The plain desk knows of no caution but a marked figure's, so it takes the server's word for
+// others.
 fn confirm_ticked(edit desk: Desk, clients: Clients) {
   outcomes = clients.admin.send(Server.batch.release(desk.ticked))
   earlier = copy desk.asked
@@ -190,6 +197,7 @@ fn confirm_ticked(edit desk: Desk, clients: Clients) {
         and was.area == seen.area
         and desk.people_in(was.kind, was.area) == seen.people
         and desk.may_publish(was.kind, was.area)
+        and not desk.has_wrong_figure(was.kind, was.area)
         and not (outcomes[was.id] is :left(reason) and reason.contains("has a caution")) {
       desk.publish(was.kind, was.area)
     }
@@ -220,7 +228,10 @@ fn take_step(edit desk: Desk, clients: Clients, step: Step) {
     }
     :release(pick) | :offer(pick, _) | :accept(pick) | :withdraw(pick) | :refuse(pick) =>
       act_on_request(edit desk, clients, pick, step)
-    :tick_all => desk.ticked = previews(clients.admin)
+    :tick_all => {
+      desk.ticked = previews(clients.admin)
+      expect desk.ticked.all(it => not desk.has_wrong_figure(kind_of(it.title), it.area))
+    }
     :confirm => confirm_ticked(edit desk, clients)
     :enter(id, people) => {
       (which, was) = (Int(desk.kind), desk.figures[Int(desk.kind)][id - 1])
@@ -230,6 +241,13 @@ fn take_step(edit desk: Desk, clients: Clients, step: Step) {
         was == people or not desk.published.any(it => it.kind == desk.kind and it.area.has(id))
       entering = Server.figures.enter(clients.count_ids[which], [change(id, was, people)])
       move_on(edit desk, next, is_free, () => clients.admin.send(entering))
+    }
+    :set_wrong(id, is_wrong) => {
+      is_locked = desk.published.any(it => it.kind == desk.kind and it.area.has(id))
+      marking = Server.figures.set_wrong(clients.count_ids[Int(desk.kind)], id, is_wrong)
+      expect is_locked == is_accepted(() => clients.admin.send(marking))
+      _ = desk.wrong.swap_remove((desk.kind, id))
+      if is_locked and is_wrong { desk.wrong.add((desk.kind, id)) }
     }
     :turn_to(kind) => desk.kind = kind
     :link => {
@@ -363,6 +381,22 @@ test "they agree on a batch, whatever happens while its confirmation is open" wi
     :tick_all,
     meanwhile,
     :confirm,
+    :confirm,
+  ])
+}
+
+test "they agree when a figure is marked as wrong under a confirmation" with scenarios {
+  compare([
+    :ask_and_release(:ann, 0b0001),
+    :ask(:ann, 0b0101),
+    :tick_all,
+    :set_wrong(1, true),
+    :set_wrong(3, true),
+    :crash,
+    :confirm,
+    :tick_all,
+    each(:release(0), :set_wrong(1, false)),
+    :tick_all,
     :confirm,
   ])
 }

@@ -1,4 +1,5 @@
 // What follows from marking a figure as wrong, on each screen that judges a total.
+import tasks
 import test_tabs { css }
 import server/scenarios { TestClient, anonymous, kill, start, wait }
 import ./account { joined }
@@ -104,5 +105,19 @@ test "a suggested or tried area has the caution too, even one that's public"
 
     tab.click(css(".suggestion", showing: each("438", "425")))
     expect tab.texts(css(".offer .check.caution")) == [caution]
+  })
+}
+
+test "two analysts who mark figures at once both leave their mark" with scenarios, test_tabs {
+  play(() => {
+    ((admin, grants), (cy, _)) = (open_mistyped_desk(), invited("cy", :analyst))
+    publish(admin, grants, [cedar], 25)
+    (analysts, ids) = ([admin, cy], [alder, cedar])
+    simulate(only: [], () => {
+      _ = tasks.map_index(2, i => analysts[i].send(Server.figures.set_wrong(grants, ids[i], true)))
+      tab = admin.open_tab("/desk/{ask_for(admin, grants, [alder, cedar, dale])}")
+      expect tab.texts(css(".decision .check.caution"))
+        == ["The figures for Alder and Cedar are marked as wrong, and this total includes them."]
+    })
   })
 }
