@@ -302,6 +302,33 @@ test "clearing several figures asks first, and clearing one doesn't" with scenar
   })
 }
 
+// Draws Wards 1 to `count`, and adds a count with no figures. Returns the admin and its id.
+fn open_many_wards(count: Int) -> (TestClient, Text) {
+  admin = signed_in("admin")
+  for at in 0..count {
+    admin.send(Server.city.add(Tile { column: at % 12, row: at / 12 }, "Ward {at + 1}"))
+  }
+
+  (admin, add_count(admin, "Grants", []))
+}
+
+test "a full map's figures can be pasted, bare or by name, though few rows are drawn"
+    with scenarios, test_tabs {
+  set_time_limit(2m)
+  play(() => {
+    ((admin, id), numbers) = (open_many_wards(120), List.filled_by(120, at => at + 1))
+    tab = admin.open_tab("/counts/{id}")
+    choose_figure(tab, 0)
+    tab.paste(grid, numbers.map(number => "{number}").join("\n"))
+    expect by_id(admin, id) == numbers.map(number => "{number}").join(" ")
+    tab.paste(grid, numbers.reversed().map(number => "Ward {number}\t{number}0").join("\n"))
+    expect by_id(admin, id) == numbers.map(number => "{number}0").join(" ")
+
+    tab.paste(grid, numbers.map(number => "Zone {number}\t1").join("\n"))
+    expect tab.has_text(css("body"), "“Zone 5” isn't on the map. And 115 more.")
+  })
+}
+
 fn ward_at(name: Str) -> Int { wards.find_where(it => it == name) else panic("it's a ward") }
 
 // What's typed or pasted bare is for the rows that the analyst saw when they began. A grid needs
