@@ -377,3 +377,28 @@ test "however figures are entered, each is saved for the neighborhood that it wa
     }
   })
 }
+
+// The page or the table may scroll as a cell is pressed, and bring another row under the pointer.
+test "wherever the table lies in the window, what's typed goes to the cell that was clicked"
+    with scenarios, test_tabs {
+  set_time_limit(3m)
+  (width, height) = each((1280, 800), (1280, 520), (390, 700))
+  play(() => {
+    (admin, id) = open_many_wards(30)
+    tab = admin.open_tab("/counts/{id}")
+    tab.resize(width, height)
+    var meant = List.filled(30, Text("-"))
+    for at, ward in [1, 12, 15, 3, 16, 9, 2] {
+      // The grid loses the focus before some clicks, and others end the edit before them.
+      if at % 3 == 0 { tab.click(css("h1")) }
+      tab.click(css(".sheet tbody tr[aria-rowindex='{ward + 1}'] td:last-child"))
+      tab.press("{at}")
+      tab.click(css("tbody input"))
+      expect tab.is_focused(css("tbody input"))
+      meant[ward - 1] = "{at}"
+    }
+
+    tab.press("enter")
+    expect by_id(admin, id) == meant.join(" ")
+  })
+}
