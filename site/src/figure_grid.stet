@@ -125,6 +125,20 @@ pub view FigureGrid(count_id: Text, figures: List<Figure>) {
     save(changes, summary: summary)
   }
 
+  // A grid that takes the focus scrolls into view. That would bring another row under a pointer
+  // that's still down, and the click would end there.
+  fn focus_in_place(event: browser.PointerEvent) {
+    target = event.target?.as<Element>() else return
+    if target.matches("td, td :not(input)") {
+      target.closest("[role=grid]")?.focus(prevent_scroll: true)
+    }
+  }
+
+  fn listen_first(box: HTMLElement) {
+    box.on_paste(event => paste_by_name(event), capture: true)
+    box.on_pointerdown(event => focus_in_place(event), capture: true)
+  }
+
   // What's typed here mustn't be left behind on the device.
   <div class="card stack sheet" class.no-news={@has_notice or save.running} data-never-store="">
     <p class="muted">
@@ -135,7 +149,7 @@ pub view FigureGrid(count_id: Text, figures: List<Figure>) {
       cursor={@cursor}
       label="Figures"
       empty="An admin has to draw the map first."
-      on.mount={element.on_paste(pasted => paste_by_name(pasted), capture: true)}
+      on.mount={listen_first(element)}
       style.max-height="34rem"
     >
       view cell(figure, field) {
