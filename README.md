@@ -60,7 +60,7 @@ The rest is only tested: that a batch takes that step for each request in the qu
 
 **Requesters and visitors learn no figure, mark or breakdown, and so no warning** (src/privacy.stet).
 - Whatever the figures are, whether or not they've been entered or marked as wrong, and however the counts are linked, each query and the spreadsheet give them the same reply or refusal. Asking, accepting and withdrawing do too, and save the same thing.
-- Entering figures changes nothing else, and marking one as wrong changes only the marks. Nor does linking, unlinking or marking a breakdown change anything but those secrets. A release saves nothing about them but its total, and a refusal or an offer saves nothing about them.
+- Entering figures changes nothing else, and marking one as wrong changes only the marks. Linking, unlinking and saying that a breakdown covers everyone change only the breakdowns. A release saves nothing about them but its total, and a refusal or an offer saves nothing about them.
 - Those same replies and refusals don't depend on anyone else's requests.
 
 That last group stops at the exports that src/privacy.stet lists. Those are all that a requester can call today, apart from joining, signing in and out, passwords, and Stet's own route for live updates. It doesn't cover the mail, or how long a reply takes. Nor does it hide what follows from the released totals, or from an analyst's choice to refuse or offer. For any export, even a later one, the compiler checks that the saved figures, marks and breakdowns can only be opened by the store's rules and by one function for each, which needs an analyst.

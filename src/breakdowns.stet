@@ -111,7 +111,7 @@ export mutation link(
   name: BreakdownName,
 ) {
   // So nobody but an analyst can tell that it has happened (privacy.stet).
-  claim db.differs_only_in_secrets(old db)
+  claim db.differs_only_in_breakdowns(old db)
 
   (part_id, all) = (seen.value.count_id, access.breakdowns(staff, db))
   (part, whole) = (counts.find(db, part_id).title, counts.find(db, whole_id).title)
@@ -142,7 +142,7 @@ fn named(all: [Breakdown], whole_id: Str, name: Str) -> Breakdown? {
 }
 
 export mutation unlink(staff: Staff, edit db: State, seen: Seen<Placing>) {
-  claim db.differs_only_in_secrets(old db)
+  claim db.differs_only_in_breakdowns(old db)
 
   seen.check_unchanged(Placing(staff, db, seen.value.count_id))
   take_out(staff, edit db, seen.value.count_id)
@@ -167,7 +167,7 @@ export mutation set_covers_everyone(
   name: Text,
   covers_everyone: Bool,
 ) {
-  claim db.differs_only_in_secrets(old db)
+  claim db.differs_only_in_breakdowns(old db)
 
   if not access.breakdowns(staff, db).any(it => it.whole_id == whole_id and it.name == name) {
     fail calls.not_found("That breakdown no longer has any parts.")

@@ -113,6 +113,10 @@ pub spec fn State.differs_only_in_figures(self, other: State) -> Bool {
   identical(self, State { ..other, figures: @figures })
 }
 
+pub spec fn State.differs_only_in_breakdowns(self, other: State) -> Bool {
+  identical(self, State { ..other, breakdowns: @breakdowns })
+}
+
 pub spec fn State.differs_only_in_marks(self, other: State) -> Bool {
   identical(self, State { ..other, marks: @marks })
 }
