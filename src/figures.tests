@@ -184,7 +184,7 @@ test "an edit that a colleague overtakes is refused, and their figure is shown"
 // ## Which neighborhood gets a figure
 
 const wards: List<Text> = ["Ward 1", "Ward 2", "Ward 3", "Ward 10", "Ward 11"]
-const grid = css("[role=grid]")
+pub const grid = css("[role=grid]")
 
 // Draws the wards, whose ids are from 1, and adds a count. Returns the admin and its id.
 fn open_wards(people: [Int]) -> (TestClient, Text) {
@@ -194,7 +194,7 @@ fn open_wards(people: [Int]) -> (TestClient, Text) {
 }
 
 // The saved figures in the order of the ids, as in "40 3 - 60 12".
-fn by_id(analyst: TestClient, id: Str) -> Text {
+pub fn by_id(analyst: TestClient, id: Str) -> Text {
   saved = analyst.send(Server.figures.sheet(id)).figures.sorted_by(it => it.neighborhood_id)
   saved.map(it => it.people.map(people => "{people}") else "-").join(" ")
 }
@@ -202,12 +202,12 @@ fn by_id(analyst: TestClient, id: Str) -> Text {
 fn names_shown(tab: BrowserTab) -> List<Text> { tab.texts(css(".sheet tbody td:first-child")) }
 
 // Rows count from 0.
-fn choose_figure(tab: BrowserTab, row: Int) {
+pub fn choose_figure(tab: BrowserTab, row: Int) {
   tab.click(css(".sheet tbody td", text: names_shown(tab)[row]))
   tab.press("arrowright")
 }
 
-fn type_down(tab: BrowserTab, figures: [Int]) {
+pub fn type_down(tab: BrowserTab, figures: [Int]) {
   for people in figures {
     for digit in "{people}".chars { tab.press("{digit}") }
     tab.press("enter")
