@@ -1,9 +1,11 @@
 // What the line under a count's table says of each edit.
+import random
 import test_tabs { BrowserTab, css }
 import server/scenarios { TestClient, wait }
 import ./breakdowns { open_linked_desk }
 import ./city { alder }
-import ./figures { change, choose_figure, grid }
+import ./disclosure { People }
+import ./figures { change, choose_figure, grid, saved_figures, type_down }
 import ./main { play }
 
 const nothing_changed = "Nothing was changed."
@@ -121,5 +123,123 @@ test "a paste that only takes back a refused one isn't reported as a change"
     tab.paste(grid, "Birch\t1")
     wait(30s)
     expect shown(tab) == "20 1" and line(tab) == "Changed 0 figures."
+  })
+}
+
+// ## Drawn sittings
+
+// Alder's figure and Birch's.
+type Pair = List<People?>
+
+// `was` and `now` are the table before and after it. `noun` is what the line counts once it's
+// saved, if it reports that. `at_once` is how the line begins if the page doesn't send it.
+data Made { was: Pair, now: Pair, noun: Text? = none, at_once: Text? = none }
+
+// Makes an edit of any kind. Birch can't have 4 or 5, and there are so few figures to draw that
+// edits often repeat one another, or take one another back.
+fn make_edit(tab: BrowserTab, edit rng: random.Rng, was: Pair) -> Made {
+  (first, second, row) = (20 + rng.below(2), 2 + rng.below(4), rng.below(2))
+  (both, people) = ([some(People(first)), some(People(second))], [first, second][row])
+  var made = Made { was, now: was }
+  kind = rng.below(8)
+  choose_figure(tab, if kind is 0 | 1 { row } else { 0 })
+  match kind {
+    0 => {
+      type_down(tab, [people])
+      made.now[row] = People(people)
+    }
+    1 => {
+      tab.press("delete")
+      (made.now[row], made.noun) = (none, "cell")
+    }
+    2 | 3 => {
+      tab.paste(grid, "{first}\n{second}")
+      (made.now, made.noun) = (both, "cell")
+    }
+    4 | 5 => {
+      tab.paste(grid, "Birch\t{second}\nAlder\t{first}")
+      (made.now, made.noun) = (both, "figure")
+    }
+    6 => {
+      tab.paste(grid, ["many", "Fir\t1"][row])
+      made.at_once = nothing_changed
+    }
+    else => {
+      for key in ["x", "enter", "escape"] { tab.press(key) }
+      made.at_once = ""
+    }
+  }
+
+  made
+}
+
+// Returns how many figures it changes, or none if it's refused.
+fn save_plainly(edit saved: Pair, made: Made) -> Int? {
+  var after = saved
+  for row in 0..2 {
+    if made.now[row] == made.was[row] { continue }
+    if saved[row] != made.was[row] and saved[row] != made.now[row] { return none }
+    after[row] = made.now[row]
+  }
+
+  if (after[1] else 0) > 3 { return none }
+  changed = [0, 1].count(row => after[row] != saved[row])
+  saved = after
+  changed
+}
+
+fn reports_a_change(tab: BrowserTab) -> Bool {
+  line(tab).contains("Changed") and not line(tab).contains("Changed 0")
+}
+
+// A grid needs Chromium, which is slow to start, so this draws a few long sittings. In each round,
+// up to three edits are made before the first is answered.
+test "however edits and replies are mixed, the line says what became of the latest edit"
+    with scenarios, test_tabs {
+  set_time_limit(5m)
+  var rng = random.new(each(1, 2, 3, 4))
+  play(() => {
+    (admin, id, tab) = open_part()
+    var saved: Pair = [20, 1]
+    for _ in 0..15 {
+      tab.set_network(
+        if rng.below(2) == 0 { :late_request(5s) } else { :lost_request(1) },
+        optional: true,
+      )
+      var edits = List<Made>()
+      for _ in 0..1 + rng.below(3) {
+        made = make_edit(tab, edit rng, edits.last()?.now else saved)
+        expect shown(tab) == made.now.map(it => it.map(people => "{people}") else "").join(" ")
+        expect not reports_a_change(tab)
+
+        // Typing what a cell already has isn't an edit.
+        if made.now != made.was or made.noun is not none or made.at_once is not none {
+          edits.push(made)
+        }
+      }
+
+      // Copying isn't one either.
+      if edits.last() is some(it) and it.now != it.was and rng.below(3) == 0 { tab.press("ctrl+c") }
+      if rng.below(3) == 0 {
+        theirs = People(20 + rng.below(3))
+        admin.send(Server.figures.enter(id, [change(alder, saved[0], theirs)]))
+        saved[0] = theirs
+      }
+
+      var changed: Int? = none
+      for made in edits { changed = save_plainly(edit saved, made) }
+      wait(15s)
+      tab.set_network(:ok)
+      expect saved_figures(admin, id)[..2] == saved
+      latest = edits.last() else continue
+      if latest.at_once is some(start) {
+        expect line(tab).starts_with(start) and not reports_a_change(tab)
+      } else if changed is some(number) {
+        expect line(tab).replace(".", "")
+          == (latest.noun.map(noun => "Changed {number.with_noun(noun, "{noun}s")}") else "")
+      } else {
+        expect line(tab) == nothing_changed
+      }
+    }
   })
 }
