@@ -169,8 +169,8 @@ test "requesters and visitors can't tell that counts are linked" with scenarios 
     young = add_count(admin, "Under 65", [40, 3, 12])
     publish(admin, grants, [alder], 41)
     admin.send(Server.city.add(Tile { column: 0, row: 1 }, "Fir"))
-    admin.send(Server.figures.enter(grants, [change(fir, none, 43)]))
-    admin.send(Server.figures.enter(young, [change(fir, none, 30)]))
+    _ = admin.send(Server.figures.enter(grants, [change(fir, none, 43)]))
+    _ = admin.send(Server.figures.enter(young, [change(fir, none, 30)]))
     placing = admin.send(Server.breakdowns.of_count(young)).placing
     _ = worlds.secretly(
       owner: admin,

@@ -93,8 +93,8 @@ test "a request that has moved on is left with its reason, and the next still go
       "refused" => admin.send(Server.decisions.refuse(seen, :wrong_count))
       "answered" => publish(admin, grants, [dale], 60)
       "offered" | "widened" => offer_area(admin, ann, id, [cedar, dale])
-      "corrected" => admin.send(Server.figures.enter(grants, [change(dale, 60, 61)]))
-      "cleared" => admin.send(Server.figures.enter(grants, [change(dale, 60, none)]))
+      "corrected" => _ = admin.send(Server.figures.enter(grants, [change(dale, 60, 61)]))
+      "cleared" => _ = admin.send(Server.figures.enter(grants, [change(dale, 60, none)]))
       "blocked" => publish(admin, grants, [birch, dale], 63)
       "retitled" => {
         retitling = Edit.of(CountDetails { title: "Grants" }, CountDetails { title: "Gifts" })

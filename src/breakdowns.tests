@@ -155,7 +155,7 @@ test "a breakdown that covers everyone has to equal its whole, once all are ente
     expect mark_covering(admin, grants) fails e
       and e.message
         == "Nothing was saved. In Alder, the parts of “By age” would add up to 29 and Grants would have 30, though it covers everyone."
-    admin.send(Server.figures.enter(middle, [change(alder, 17, 18)]))
+    _ = admin.send(Server.figures.enter(middle, [change(alder, 17, 18)]))
     mark_covering(admin, grants)
 
     expect admin.send(Server.figures.enter(middle, [change(birch, none, 29)])) fails e
@@ -214,7 +214,7 @@ test "the whole's page shows each breakdown's figures side by side, with the res
     tab.click("By age covers everyone")
     expect tab.has_text(css("body"), "Nothing was saved. In Alder")
     expect not tab.is_checked("By age covers everyone")
-    admin.send(Server.figures.enter(middle, [change(alder, 17, 18)]))
+    _ = admin.send(Server.figures.enter(middle, [change(alder, 17, 18)]))
     tab.click("By age covers everyone")
     expect tab.is_checked("By age covers everyone")
     expect tab.texts(css("section{by_age} tbody td"))[..5] == ["Alder", "30", "12", "18", "Birch"]

@@ -56,7 +56,7 @@ test "a total that's too small, or has a figure missing, is blocked" with scenar
     (admin, grants) = open_desk()
     expect publish(admin, grants, [birch, dale], 3) fails e
       and e.message == "Blocked: the total is 3, and the minimum is 10."
-    admin.send(Server.figures.enter(grants, [change(elm, 17, none)]))
+    _ = admin.send(Server.figures.enter(grants, [change(elm, 17, none)]))
     expect publish(admin, grants, [alder, elm], 41) fails e
       and e.message.contains("hasn't been entered")
     expect published() == []
@@ -133,7 +133,7 @@ test "a screen that's out of date can't release a corrected total, or a withdraw
     ((admin, grants), ann) = (open_desk(), joined("ann"))
     id = ask_for(ann, grants, [alder])
     stale = releasing(ann, id, 41)
-    admin.send(Server.figures.enter(grants, [change(alder, 41, 14)]))
+    _ = admin.send(Server.figures.enter(grants, [change(alder, 41, 14)]))
     expect admin.send(stale) fails e and e.code == "changed_elsewhere"
     ann.send(Server.requests.withdraw(Seen.of(standing_of(ann, id))))
     expect admin.send(stale) fails e and e.message == "That request has been withdrawn."
@@ -173,7 +173,7 @@ fn meddle(admin: TestClient, requester: TestClient, id: Str, how: Meddling) {
   match how {
     :correct_figure | :correct_other_figure => {
       place = if how is :correct_figure { alder } else { elm }
-      admin.send(Server.figures.enter(count_id, [change(place, figures[place - 1].people, 30)]))
+      _ = admin.send(Server.figures.enter(count_id, [change(place, figures[place - 1].people, 30)]))
     }
     :retitle | :close_count => {
       edited = if how is :retitle {
@@ -249,7 +249,7 @@ test "a release locks its figures and its title, but nothing else" with scenario
     expect admin.send(Server.figures.enter(grants, [
       change(alder, 41, each(some(42), none)),
     ])) fails e and e.message == "Alder is part of a published total, so its figure can't change."
-    admin.send(Server.figures.enter(grants, [change(birch, 3, 4)]))
+    _ = admin.send(Server.figures.enter(grants, [change(birch, 3, 4)]))
 
     was = CountDetails { title: "Grants" }
     expect admin.send(Server.counts.update(grants, Edit.of(was, CountDetails {

@@ -54,13 +54,19 @@ pub fn listed(staff: Staff, db: State, count_id: Str) -> List<Figure> {
   })
 }
 
-// A paste changes many figures. If one of them is refused, none is saved.
-export mutation enter(staff: Staff, edit db: State, count_id: Text, changes: List<FigureChange>) {
+// A paste changes many figures. If one of them is refused, none is saved. Returns how many were
+// changed, which leaves out any that already had their new value.
+export mutation enter(
+  staff: Staff,
+  edit db: State,
+  count_id: Text,
+  changes: List<FigureChange>,
+) -> Int {
   // So nobody but an analyst can tell that it has happened (privacy.stet).
   claim db.differs_only_in_figures(old db)
 
   _ = counts.find(db, count_id)
-  var figures = access.figures(staff, db, count_id)
+  var figures = access.figures(staff, db, count_id), changed = 0
   locked = db.published_neighborhoods(count_id)
   spec saved = figures
   for change in changes {
@@ -78,11 +84,13 @@ export mutation enter(staff: Staff, edit db: State, count_id: Text, changes: Lis
     }
 
     if change.now is some(people) { figures[id] = people } else { _ = figures.swap_remove(id) }
+    changed += 1
   }
 
   proof invariants.released_totals_stand(db, count_id, saved, figures)
   db.put_figures(count_id, figures)
   breakdowns.check_sums(staff, db, count_id)
+  changed
 }
 
 // A locked figure can't be corrected, so this is how an analyst warns of it.

@@ -16,7 +16,7 @@ pub fn add_count(analyst: TestClient, title: Str, people: [Int]) -> Text {
     changes.push(FigureChange { neighborhood_id: i + 1, was: none, now: figure })
   }
 
-  analyst.send(Server.figures.enter(id, changes))
+  _ = analyst.send(Server.figures.enter(id, changes))
   id
 }
 
@@ -32,9 +32,19 @@ test "a figure can be changed or cleared, and zero isn't a blank" with scenarios
   play(() => {
     admin = draw_city()
     id = add_count(admin, "Grants", [40, 3, 0])
-    admin.send(Server.figures.enter(id, [change(alder, 40, 41), change(birch, 3, none)]))
+    _ = admin.send(Server.figures.enter(id, [change(alder, 40, 41), change(birch, 3, none)]))
     expect saved_figures(admin, id) == [some(41), none, some(0), none, none]
     expect admin.send(Server.figures.progress())[0].entered == 2
+  })
+}
+
+test "a figure that already has its new value isn't counted as changed" with scenarios {
+  play(() => {
+    admin = draw_city()
+    id = add_count(admin, "Grants", [40, 3])
+    changes = [change(alder, 39, 40), change(birch, 3, 4)]
+    expect admin.send(Server.figures.enter(id, changes)) == 1
+    expect admin.send(Server.figures.enter(id, changes)) == 0
   })
 }
 
@@ -174,7 +184,7 @@ test "an edit that a colleague overtakes is refused, and their figure is shown"
     tab.click(css("tbody td", text: "41"))
     tab.set_network(:late_request(5s))
     tab.paste(css("[role=grid]"), "52")
-    admin.send(Server.figures.enter(id, [change(alder, 41, 14)]))
+    _ = admin.send(Server.figures.enter(id, [change(alder, 41, 14)]))
     wait(30s)
     expect tab.has_text(css("body"), "Someone has just changed the figure for Alder")
     expect tab.texts(css("tbody td"))[..2] == ["Alder", "14"]
@@ -364,7 +374,7 @@ test "however figures are entered, each is saved for the neighborhood that it wa
           // A colleague enters them.
           for at, people in figures {
             ward = ward_at(names[at])
-            admin.send(Server.figures.enter(id, [change(ward + 1, meant[ward], people)]))
+            _ = admin.send(Server.figures.enter(id, [change(ward + 1, meant[ward], people)]))
           }
 
           wait(15s)

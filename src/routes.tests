@@ -240,7 +240,7 @@ fn take_step(edit desk: Desk, clients: Clients, step: Step) {
       is_free =
         was == people or not desk.published.any(it => it.kind == desk.kind and it.area.has(id))
       entering = Server.figures.enter(clients.count_ids[which], [change(id, was, people)])
-      move_on(edit desk, next, is_free, () => clients.admin.send(entering))
+      move_on(edit desk, next, is_free, () => { _ = clients.admin.send(entering) })
     }
     :set_wrong(id, is_wrong) => {
       is_locked = desk.published.any(it => it.kind == desk.kind and it.area.has(id))

@@ -45,7 +45,7 @@ test "a paste shows at once, but isn't reported until its reply" with scenarios,
     tab.set_network(:late_request(5s))
     tab.paste(grid, "Alder\t21\nBirch\t2")
     expect shown(tab) == "21 2" and line(tab) == ""
-    admin.send(Server.figures.enter(id, [change(alder, 20, 14)]))
+    _ = admin.send(Server.figures.enter(id, [change(alder, 20, 14)]))
     wait(30s)
     expect shown(tab) == "14 1" and line(tab) == nothing_changed
   })
@@ -56,7 +56,7 @@ test "clearing that a colleague overtakes isn't reported as a change" with scena
     (admin, id, tab) = open_part()
     for key in ["ctrl+a", "delete"] { tab.press(key) }
     expect line(tab) == ""
-    admin.send(Server.figures.enter(id, [change(alder, 20, 14)]))
+    _ = admin.send(Server.figures.enter(id, [change(alder, 20, 14)]))
     tab.click("Clear them")
     expect shown(tab) == "14 1" and line(tab) == nothing_changed
   })
@@ -222,7 +222,7 @@ test "however edits and replies are mixed, the line says what became of the late
       if edits.last() is some(it) and it.now != it.was and rng.below(3) == 0 { tab.press("ctrl+c") }
       if rng.below(3) == 0 {
         theirs = People(20 + rng.below(3))
-        admin.send(Server.figures.enter(id, [change(alder, saved[0], theirs)]))
+        _ = admin.send(Server.figures.enter(id, [change(alder, saved[0], theirs)]))
         saved[0] = theirs
       }
 

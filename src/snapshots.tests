@@ -34,7 +34,7 @@ test "in any order of events, a total is safe just if its map is as old as the f
           newest += 1
           admin.send(Server.city.add(Tile { column: at, row: 1 }, "Ward {at}"))
           for which, count_id in counts {
-            admin.send(Server.figures.enter(count_id, [change(newest, none, 50)]))
+            _ = admin.send(Server.figures.enter(count_id, [change(newest, none, 50)]))
             if has_release[which] { added_later[which].add(newest) }
           }
         }
