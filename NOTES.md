@@ -35,6 +35,8 @@ Breakdowns:
 
 Entering figures:
 - A figure is only saved for the neighborhood that it was typed or pasted for.
+- The table never says that a figure was changed unless it was saved.
+- What's typed or pasted shows at once, and the analyst never has to wait for a save before the next edit.
 
 What's called safe:
 - A reader can add and subtract any whole multiples of a count's totals. If such a sum counts no neighborhood negatively, one that it counts k times has at most the sum divided by k, rounded down. The lowest such number is that neighborhood's **ceiling**.
@@ -68,6 +70,8 @@ Requests:
 - Tables of figures start in the order of their names, with Ward 2 before Ward 10. A count's rows keep their places, whoever enters figures, until a heading is pressed. A neighborhood that's added meanwhile comes last.
 - A bare column is pasted in the order on the screen. Rows of a name and then a figure go to the neighborhoods that they name, whichever cell is chosen, and skip those that are locked. Nothing is saved if a name is unknown, ambiguous or repeated, or a row is anything else, such as a heading. The desk lists the first five problems.
 - Clearing two or more figures at once asks first, whether by Delete or by pasting blanks.
+- The line under the table is about the analyst's latest edit, though an earlier one's refusal is still shown. It's empty until the reply comes. Then it says how many figures a paste or a clearing changed, not counting any that already had their new value. A typed figure that's saved gets no report.
+- If an edit of any kind is refused, or the server can't be reached, the line says that nothing was changed. It stays empty if the server can't say whether the edit was saved.
 - An analyst can mark a locked figure as wrong, and take the mark off, with a button that comes under the count's table when its row is chosen. The table shows the mark.
 - The caution for a marked figure names the neighborhood, in a review, the queue, a suggested or tried area and a batch's report. It's only for that count's totals, and not for a linked count's. An area that's already public has it too when it's suggested or tried, since it could be offered.
 - A count that's closed takes no new requests, but those that are open can still be decided.

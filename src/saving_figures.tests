@@ -1,9 +1,10 @@
 // What the line under a count's table says of each edit.
 import random
 import test_tabs { BrowserTab, css }
-import server/scenarios { TestClient, wait }
+import server/scenarios { TestClient, becomes_true, wait }
 import ./breakdowns { open_linked_desk }
 import ./city { alder }
+import ./decisions { publish }
 import ./disclosure { People }
 import ./figures { change, choose_figure, grid, saved_figures, type_down }
 import ./main { play }
@@ -126,6 +127,33 @@ test "a paste that only takes back a refused one isn't reported as a change"
   })
 }
 
+test "a copy doesn't keep an edit's outcome off the line" with scenarios, test_tabs {
+  (pasted, outcome) = each(("21\n2", "Changed 2 cells"), ("21\n4", nothing_changed))
+  play(() => {
+    (_, _, tab) = open_part()
+    tab.set_network(:late_reply(5s))
+    tab.paste(grid, pasted)
+    tab.press("ctrl+c")
+    expect line(tab) == "Copied 1 cell"
+    wait(30s)
+    expect line(tab) == outcome
+  })
+}
+
+test "the line still says what was skipped, and a typed figure's refusal"
+    with scenarios, test_tabs {
+  play(() => {
+    (admin, id, tab) = open_part()
+    publish(admin, id, [alder], 20)
+    expect becomes_true(15s, () => tab.count(css(".locked")) == 1)
+    tab.paste(grid, "21\n2")
+    expect line(tab) == "Changed 1 cell. 1 cell can't be edited."
+    choose_figure(tab, 1)
+    type_down(tab, [4])
+    expect notices(tab).contains(birch_refused) and line(tab) == nothing_changed
+  })
+}
+
 // ## Drawn sittings
 
 // Alder's figure and Birch's.
@@ -188,6 +216,8 @@ fn save_plainly(edit saved: Pair, made: Made) -> Int? {
   changed
 }
 
+fn is_waiting(edits: [Made]) -> Bool { edits.last() is some(latest) and latest.now != latest.was }
+
 fn reports_a_change(tab: BrowserTab) -> Bool {
   line(tab).contains("Changed") and not line(tab).contains("Changed 0")
 }
@@ -212,14 +242,15 @@ test "however edits and replies are mixed, the line says what became of the late
         expect shown(tab) == made.now.map(it => it.map(people => "{people}") else "").join(" ")
         expect not reports_a_change(tab)
 
-        // Typing what a cell already has isn't an edit.
-        if made.now != made.was or made.noun is not none or made.at_once is not none {
-          edits.push(made)
-        }
+        // Typing what a cell already has empties the line, but isn't an edit. So a reply that's
+        // still to come is reported.
+        is_retyped = made.now == made.was and made.noun is none and made.at_once is none
+        if not (is_retyped and is_waiting(edits)) { edits.push(made) }
       }
 
       // Copying isn't one either.
-      if edits.last() is some(it) and it.now != it.was and rng.below(3) == 0 { tab.press("ctrl+c") }
+      is_copied = is_waiting(edits) and rng.below(3) == 0
+      if is_copied { tab.press("ctrl+c") }
       if rng.below(3) == 0 {
         theirs = People(20 + rng.below(3))
         _ = admin.send(Server.figures.enter(id, [change(alder, saved[0], theirs)]))
@@ -231,12 +262,13 @@ test "however edits and replies are mixed, the line says what became of the late
       wait(15s)
       tab.set_network(:ok)
       expect saved_figures(admin, id)[..2] == saved
-      latest = edits.last() else continue
+      latest = edits[edits.size - 1]
       if latest.at_once is some(start) {
         expect line(tab).starts_with(start) and not reports_a_change(tab)
       } else if changed is some(number) {
+        report = latest.noun.map(noun => "Changed {number.with_noun(noun, "{noun}s")}")
         expect line(tab).replace(".", "")
-          == (latest.noun.map(noun => "Changed {number.with_noun(noun, "{noun}s")}") else "")
+          == (report else if is_copied { "Copied 1 cell" } else { "" })
       } else {
         expect line(tab) == nothing_changed
       }

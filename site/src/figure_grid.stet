@@ -43,6 +43,15 @@ fn first_few(problems: [Text]) -> Text {
   "{problems[..most_problems_shown].join(" ")} And {problems.size - most_problems_shown} more."
 }
 
+const nothing_changed = "Nothing was changed."
+
+// How to report an edit once it's saved. The `ending` may say what it skipped.
+data Report { noun: Text, ending: Text }
+
+fn Report.text(self, changed: Int) -> Text {
+  "Changed {changed.with_noun(@noun, "{@noun}s")}{@ending}"
+}
+
 pub view FigureGrid(count_id: Text, figures: List<Figure>) {
   // An edit shows at once, so that the next one is made over it and not over the saved figure.
   live unsaved = Server.figures.enter.pending
@@ -69,22 +78,40 @@ pub view FigureGrid(count_id: Text, figures: List<Figure>) {
   live cursor = grid.cursor(
     @table,
     can_edit: (figure, field) => field == "people" and not figure.is_locked,
-    on.edit: save(value.map(change_for)),
+    on.edit: save_from_grid(value.map(change_for)),
   )
 
   live chosen = if @cursor.cell is some(cell) { @rows.get(cell.line) } else { none }
 
-  // Only the grid can change its line of news, so a notice is shown in its place until it does.
+  // The grid's own line of news can't wait for a save, so this is shown in its place.
   var notice = ""
-  var outdated_news: Text? = none
-  live has_notice = @outdated_news == @cursor.news
 
-  fn say(text: Str) { (@notice, @outdated_news) = (text, @cursor.news) }
+  // The grid hears of some edits alone, such as those that it can't read. They're then the latest.
+  task give_way_to_grid {
+    restart on @cursor.news, @cursor.editing is none
 
-  // `summary` is none if the grid has given its own.
-  action save(changes: List<FigureChange>, summary: Text? = none) {
-    overlap if running
+    if @cursor.news != "" or @cursor.editing is not none { @notice = "" }
+    if @cursor.news != "" and not @cursor.news.starts_with("Copied") { save.stop() }
+  }
 
+  // Canceling is the only way to empty the grid's line.
+  fn clear_news() {
+    if @cursor.news != "" { @cursor.cancel() }
+  }
+
+  // Unless the edit was typed, the grid has just said "Changed 2 cells", and what it skipped.
+  fn save_from_grid(changes: List<FigureChange>) {
+    news = @cursor.news
+    ending = news[(news.find('.') else news.size)..]
+    save(changes, if news.starts_with("Changed") { Report { noun: "cell", ending } } else { none })
+  }
+
+  action save(changes: List<FigureChange>, report: Report?) {
+    // An earlier edit is still sent, and its refusal is still shown, but it loses the line.
+    restart if running
+
+    clear_news()
+    @notice = ""
     cleared = changes.count(it => it.was is not none and it.now is none)
     if cleared > 1 {
       question = "Clear {cleared} figures?"
@@ -94,13 +121,21 @@ pub view FigureGrid(count_id: Text, figures: List<Figure>) {
         accept: "Clear them",
         is_destructive: true,
       ) {
-        say("Nothing was changed.")
+        @notice = nothing_changed
         return
       }
     }
 
-    if not changes.is_empty() { Server.figures.enter(count_id, changes) }
-    if summary is some(text) { say(text) } else { @outdated_news = none }
+    var changed = 0
+    if not changes.is_empty() {
+      changed = await Server.figures.enter(count_id, changes) catch e {
+        // After either of these, it may have been saved.
+        if e.kind is not :uncertain | :failed { @notice = nothing_changed }
+        fail e
+      }
+    }
+
+    @notice = report?.text(changed) else ""
   }
 
   // The grid would lay these over its cells, whatever they name, so it mustn't hear of them.
@@ -113,16 +148,18 @@ pub view FigureGrid(count_id: Text, figures: List<Figure>) {
     if not problems.is_empty() {
       // The end of a long table is off the screen, so this can't be left to the notice.
       toasts.show("Nothing was saved. {first_few(problems.keys())}", kind: :error, duration: 20s)
-      say("Nothing was changed.")
+      save.stop()
+      clear_news()
+      @notice = nothing_changed
       return
     }
 
-    var summary = "Changed {changes.size.with_noun("figure", "figures")}."
+    var ending = "."
     if locked > 0 {
-      summary.add(" Skipped {locked.with_noun("that's", "that are")} locked.")
+      ending.add(" Skipped {locked.with_noun("that's", "that are")} locked.")
     }
 
-    save(changes, summary: summary)
+    save(changes, Report { noun: "figure", ending })
   }
 
   // A grid that takes the focus scrolls into view. That would bring another row under a pointer
@@ -140,7 +177,7 @@ pub view FigureGrid(count_id: Text, figures: List<Figure>) {
   }
 
   // What's typed here mustn't be left behind on the device.
-  <div class="card stack sheet" class.no-news={@has_notice or save.running} data-never-store="">
+  <div class="card stack sheet" class.no-news={@notice != ""} data-never-store="">
     <p class="muted">
       "Choose a cell and type, or paste rows of a name and a figure. A column of plain numbers goes in the order shown. Each change is saved at once."
     </p>
@@ -161,7 +198,7 @@ pub view FigureGrid(count_id: Text, figures: List<Figure>) {
       }
     </grid.Grid>
     <small class="muted notice" role="status">
-      if @has_notice { {@notice} }
+      if @notice != "" { {@notice} }
     </small>
     <small class="muted">
       "A figure is locked once a published total includes it. If a locked one is wrong, choose it and mark it, and totals that include it will get a caution."
