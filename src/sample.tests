@@ -1,5 +1,5 @@
-import test_tabs { css }
-import server/scenarios
+import test_tabs { css, open_tab }
+import server/scenarios { wait }
 import ./account { signed_in }
 import ./city { draw_city }
 import ./main { play }
@@ -19,6 +19,23 @@ test "the sample city has a request for each thing that the desk flags" with sce
     expect tab.texts(css(".with-map")).last() == "Foundry, Old Mill, Railyard and 3 more"
     tab.click("Answers")
     expect tab.texts(css(".total")) == ["151", "358", "128", "543", "6,678"]
+  })
+}
+
+test "a visitor finds the sample's total for the whole city by that name"
+    with scenarios, test_tabs {
+  play(() => {
+    signed_in("admin").send(Server.sample.load())
+    tab = open_tab("/")
+    for words in ["whole city", "The whole city", "senior whole city", "airport"] {
+      tab.type("Search", words)
+      wait(2s)
+      expect tab.texts(css(".total")) == ["6,678"]
+    }
+
+    tab.type("Search", "rent whole city")
+    wait(2s)
+    expect tab.texts(css(".total")) == []
   })
 }
 
