@@ -101,6 +101,7 @@ Requests:
 - A neighborhood can always be renamed or moved. An answer's page then adds "now called …", and its map shows the old name on today's tile. It can't be removed once it's been asked about or offered. A new one has no figures until they're entered.
 - A neighborhood that's been split keeps its locked figure, and the caution for a new neighborhood never ends.
 - An answered request uses its answer's names, for its requester and on the desk. Any other request uses today's. An answer is listed as "The whole city" if it was that when it was released.
+- In the published answers' search and the desk's, the words "the whole city" find what's for the whole city, on a map of any size, and combine with other words as a neighborhood's name does. An answer, and a request that it answered, go by the map when it was released. Any other request goes by today's map.
 - Releases that were saved before answers kept their wording take the wording that they have at the next start. The neighborhoods that are on the map then count as there from the start.
 - Raising someone's role asks first, with their name, their address and the role. Lowering one doesn't, and is refused if it would now raise them.
 - An admin can load a sample city into an empty desk. Its releases are as permanent as any others.

@@ -14,6 +14,11 @@ pub fn Naming.new(area: Area, city: [Neighborhood]) -> Naming {
 
 pub fn Naming.names(self) -> List<Text> { @places.map(place => Text(place.name)) }
 
+pub const whole_city = "The whole city"
+
+// What else a search finds the area by, even on a map so small that lists give all its names.
+pub fn Naming.other_name(self) -> Text { if @is_whole_city { whole_city } else { "" } }
+
 // Today's map, with these names in place of today's.
 pub fn Naming.on_map(self, city: [Neighborhood]) -> List<Neighborhood> {
   city.map(place => Neighborhood {

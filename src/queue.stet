@@ -55,8 +55,9 @@ export query list(staff: Staff, db: State, stage: Stage, query: Query) -> Server
 fn matches(db: State, places: [Neighborhood], request: Request, words: [Text]) -> Bool {
   if words.is_empty() { return true }
   title = counts.find(db, request.count_id).title
-  names = snapshots.naming_for(db, places, request).names()
-  text = "{title} {account.name_of(db, request.requester_id)} {names.join(" ")}"
+  naming = snapshots.naming_for(db, places, request)
+  area = "{naming.names().join(" ")} {naming.other_name()}"
+  text = "{title} {account.name_of(db, request.requester_id)} {area}"
   words.all(word => text_search.contains(text, word))
 }
 

@@ -64,6 +64,7 @@ data AnswerRow {
   number: Int,
   title: Text,
   names: Text,
+  other_name: Text,
   summary: Text,
   people: Int,
   released_at: Moment,
@@ -77,6 +78,7 @@ view AnswerTable(answers: List<Answer>, city: List<Neighborhood>) {
     number: answer.number,
     title: answer.title,
     names: wording.in_full(answer.naming),
+    other_name: answer.naming.other_name(),
     summary: wording.in_short(answer.naming),
     people: answer.people,
     released_at: answer.released_at,
@@ -85,7 +87,7 @@ view AnswerTable(answers: List<Answer>, city: List<Neighborhood>) {
 
   live columns = [
     data_table.column("title", "Count", filter: true, cell_class: "wrap"),
-    data_table.column("names", "Area", sortable: false, cell_class: "wrap"),
+    data_table.column("names", "Area", sortable: false, cell_class: "wrap", also_shows: ["other_name"]),
     data_table.column("people", "People"),
     data_table.column("number", "Release"),
   ]

@@ -1,7 +1,7 @@
 // Phrases that several screens use.
 import ../../share/area { Area }
 import ../../share/map { Neighborhood }
-import ../../share/naming { Naming }
+import ../../share/naming { Naming, whole_city }
 
 pub fn people(number: Int) -> Text {
   if number == 1 { "1 person" } else { "{number.with_commas()} people" }
@@ -18,7 +18,7 @@ pub fn in_full(naming: Naming) -> Text { listed(naming.names()) }
 pub fn in_short(naming: Naming) -> Text {
   all = naming.names()
   if all.size <= 4 { return listed(all) }
-  if naming.is_whole_city { return "The whole city" }
+  if naming.is_whole_city { return whole_city }
   "{all[..3].join(", ")} and {all.size - 3} more"
 }
 
