@@ -172,6 +172,27 @@ test "what changes under an open confirmation is left, and listed with its reaso
   })
 }
 
+// Ticks this many requests, and has all but `answered` of them withdrawn under the confirmation.
+fn heading_of_report(answered: Int, ticked: Int) -> Text {
+  ((admin, grants, _), ann) = (open_busy_desk(), joined("ann"))
+  ids = [alder, cedar, dale][..ticked].map(id => ask_for(ann, grants, [id]))
+  tab = admin.open_tab("/desk")
+  tab.click(tick_all)
+  tab.click(css(".tick-bar button"))
+  for id in ids[answered..] {
+    ann.send(Server.requests.withdraw(Seen.of(standing_of(ann, id))))
+  }
+
+  tab.click("Publish")
+  report(tab)[0]
+}
+
+test "the report's verb agrees with its numbers" with scenarios, test_tabs {
+  (answered, ticked, heading) =
+    each((0, 1, "0 of 1 request was answered."), (0, 2, "0 of 2 requests were answered."))
+  play(() => { expect heading_of_report(answered, ticked) == heading })
+}
+
 test "the desk counts the ticked requests that a release answers, and not the others"
     with scenarios, test_tabs {
   play(() => {
