@@ -188,8 +188,14 @@ fn heading_of_report(answered: Int, ticked: Int) -> Text {
 }
 
 test "the report's verb agrees with its numbers" with scenarios, test_tabs {
-  (answered, ticked, heading) =
-    each((0, 1, "0 of 1 request was answered."), (0, 2, "0 of 2 requests were answered."))
+  (answered, ticked, heading) = each(
+    (0, 1, "0 of 1 request was answered."),
+    (1, 1, "1 of 1 request was answered."),
+    (0, 2, "0 of 2 requests were answered."),
+    (1, 2, "1 of 2 requests was answered."),
+    (2, 2, "2 of 2 requests were answered."),
+    (2, 3, "2 of 3 requests were answered."),
+  )
   play(() => { expect heading_of_report(answered, ticked) == heading })
 }
 
