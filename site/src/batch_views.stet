@@ -81,11 +81,10 @@ pub view BatchReport() {
     if @last_batch is some(batch) {
       others = batch.previews.filter(it => batch.outcomes.get(it.id) != :answered)
       answered = batch.previews.size - others.size
+      were = if answered == 1 or batch.previews.size == 1 { "was" } else { "were" }
       <div class="card stack">
         <div class="row">
-          <h2>
-            "{answered} of {counted(batch.previews.size)} {if answered == 1 { "was" } else { "were" }} answered."
-          </h2>
+          <h2>"{answered} of {counted(batch.previews.size)} {were} answered."</h2>
           <button class="ghost icon end" aria-label="Dismiss" on.click={@last_batch = none}>
             <Icon name={icons.x}/>
           </button>
