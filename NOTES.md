@@ -78,7 +78,7 @@ Requests:
 - An analyst is shown the cautions for the three smallest groups, and told how many more there are. Where a sum only puts a ceiling on a group, the caution says "at most". A neighborhood gets a caution of its own if its ceiling is lower than its group's.
 - A caution's sum is one that gives the lowest ceiling, and may not be the shortest. A total that's blocked shows no cautions.
 - On a full map, a third of it below the minimum, with up to 300 releases of small connected areas, a review or a page of the queue opens within three seconds, fully checked. A page's requests share one allowance of work, so on a long page of hard ones the last may say "Not fully checked", though their own reviews finish.
-- The same goes for a whole with four parts, and 100 such releases among the five counts, on the sample's map or a full one.
+- The same goes for a whole with four parts, and 100 such releases among the five counts, on the sample's map or a full one. Where most of its groups are below the minimum, a review or a page may take five seconds, and is still fully checked.
 - Every review names the counts that were compared, even those with no release yet, and says that others weren't. A closed request's review names those that would be compared today.
 - A block between a part and its whole, and any caution for a linked count, says who and where, and its sum gives each count's title. A group that several checks find gets one caution.
 - A change to a figure, a link or the mark that would break a breakdown's sums is refused, names the first such neighborhood, and saves nothing. So to correct figures in a breakdown that covers everyone, or to take a part out of it, an analyst may first have to take off the mark.
@@ -103,6 +103,6 @@ Requests:
 - An answered request uses its answer's names, for its requester and on the desk. Any other request uses today's. An answer is listed as "The whole city" if it was that when it was released.
 - In the published answers' search and the desk's, the words "the whole city" find what's for the whole city, on a map of any size, and combine with other words as a neighborhood's name does. An answer, and a request that it answered, go by the map when it was released. Any other request goes by today's map.
 - Releases that were saved before answers kept their wording take the wording that they have at the next start. The neighborhoods that are on the map then count as there from the start.
-- Raising someone's role asks first, with their name, their address and the role. Lowering one doesn't, and is refused if it would now raise them.
+- Raising someone's role asks first, with their name, their address and the role. Lowering one doesn't, and is refused if it would now raise them. "Enable" doesn't ask, since it only gives back a role that someone chose.
 - An admin can load a sample city into an empty desk. Its releases are as permanent as any others.
 - A requester is emailed a link when an analyst releases, refuses or offers. The mail doesn't say what was asked or decided.

@@ -85,7 +85,7 @@ Rows that another build saved aren't covered by the proofs. So the server refuse
 - That releases which an earlier build saved get their wording at the first start.
 - Two analysts at once, stale screens, lost replies, crashes, the mail, and all that the page shows.
 
-`stet test` runs the tests. With `--scripts` it also opens the built page in Chromium, starts on two earlier builds' data, and twice makes 300 releases on a full map. One run compares each decision with a plain version of the rule, and the other works out each caution again and times the screens. A third script times a whole with four parts and 100 releases, and a fourth releases a page at once on a desk that's too hard for one call. slow/linked_counts.mjs does the timing where most groups are below the minimum, and the gate doesn't run it. Give it the built server as PROGRAM, a PORT and its URL, in an empty folder.
+`stet test` runs the tests. With `--scripts` it also opens the built page in Chromium, starts on two earlier builds' data, and twice makes 300 releases on a full map. One run compares each decision with a plain version of the rule, and the other works out each caution again and times the screens. A third script times a whole with four parts and 100 releases, and a fourth releases a page at once on a desk that's too hard for one call. slow/linked_counts.mjs does the timing where most groups are below the minimum, and the gate doesn't run it. There and in the fourth script, a review or a page of the queue has five seconds, and elsewhere it has three. Give it the built server as PROGRAM, a PORT and its URL, in an empty folder.
 
 ## Finding your way
 - src/ is the server. Start with disclosure.stet, which is the rule, then state.stet and access.stet. The cautions start in assessment.stet, linked counts in breakdown.stet, and releasing several at once in batch.stet. routes.stet lists the files that the page calls.

@@ -1,5 +1,6 @@
 #!/usr/bin/env node
-// Times a whole that has four parts, where most groups are below the minimum.
+// Times a whole that has four parts, where most groups are below the minimum. A review or a page of
+// the queue may take five seconds there.
 import { timeDesk, tiny } from "../test/support/linked_desk.mjs";
 
 await timeDesk("full", "aaaa", tiny, 20);

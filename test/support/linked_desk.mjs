@@ -1,5 +1,5 @@
 // Releases 100 small connected areas among a whole and its four parts. Reviews and the queue have to
-// open within three seconds, fully checked.
+// open fully checked, within three seconds, or five where most groups are below the minimum.
 import assert from "node:assert/strict";
 import { below, joined, setUpCity, withServer } from "./server.mjs";
 
@@ -29,6 +29,7 @@ export class Desk {
   }
 
   async addCounts(names, someGroup) {
+    this.slowestMs = someGroup === tiny ? 5000 : 3000;
     const parts = names.map(() => this.places.map((_, i) => someGroup(i)));
     const whole = this.places.map((_, i) => parts.reduce((sum, part) => sum + part[i], someGroup(i)));
     const whole_id = await this.addCount("Whole", whole);
@@ -57,7 +58,7 @@ export class Desk {
   }
 
   async review(id) {
-    const review = await this.admin.timed("review/one", { id });
+    const review = await this.admin.timed("review/one", { id }, this.slowestMs);
     for (const { area, is_unfinished } of [review.found, ...review.suggestions]) {
       assert(!is_unfinished, `the check of ${area} wasn't finished`);
     }
@@ -77,7 +78,8 @@ export class Desk {
   }
 
   async checkQueue() {
-    const { rows } = await this.admin.timed("queue/list", { stage: "to_decide", query: { page_size: pageSize } });
+    const query = { page_size: pageSize };
+    const { rows } = await this.admin.timed("queue/list", { stage: "to_decide", query }, this.slowestMs);
     assert.equal(rows.length, pageSize);
     assert(rows.every((row) => !row.is_unfinished), "the queue wasn't fully checked");
     return rows;

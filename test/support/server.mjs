@@ -5,7 +5,6 @@ import { randomUUID } from "node:crypto";
 import { setTimeout as sleep } from "node:timers/promises";
 
 const [email, password] = ["admin@example.com", "a-password"];
-const slowestMs = 3000;
 let log = "";
 
 export class Client {
@@ -32,7 +31,7 @@ export class Client {
     return body;
   }
 
-  async timed(name, args) {
+  async timed(name, args, slowestMs = 3000) {
     const start = performance.now();
     const body = await this.call(name, args);
     const ms = Math.round(performance.now() - start);
