@@ -78,6 +78,8 @@ Rows that another build saved aren't covered by the proofs. So the server refuse
 - That a neighborhood stays on the map once it's been asked about or offered.
 - That every sum and number in a caution is true, that a total which deserves none gets none, and which three are shown. src/ceilings.tests compares them with a slow model on drawn histories, and src/groups.tests does so for a whole with two breakdowns. For every way that three areas can overlap, src/three_way.tests also compares them with what's true of every small city that has the same totals.
 - That a figure is saved for the neighborhood that it was typed or pasted for. src/figures.tests draws sittings of sorting, typing and pasting in Chromium.
+- That the line under the table only reports what was saved. src/saving_figures.tests draws edits of every kind on a slow network, and compares the line with a plain model.
+- What the two searches find, including "the whole city".
 - That a title or a name can't be doubled by spaces or hidden characters, which src/look_alikes.tests draws from all of Unicode's.
 - That one press never raises a role, even from a screen that's out of date.
 - That only a locked figure can be marked as wrong, and that the caution names it.
@@ -90,7 +92,7 @@ Rows that another build saved aren't covered by the proofs. So the server refuse
 ## Finding your way
 - src/ is the server. Start with disclosure.stet, which is the rule, then state.stet and access.stet. The cautions start in assessment.stet, linked counts in breakdown.stet, and releasing several at once in batch.stet. routes.stet lists the files that the page calls.
 - site/ is the page, which starts in site/src/app.stet. The figures' grid is in figure_grid.stet. share/ is what both use.
-- The page uses Stet's look, data table and its grid, combobox, dialogs, tabs and toasts. The map doesn't use extra/zoomable, since its tiles are buttons that resize to fit, and a wide one scrolls. The desk keeps its ticks in the data table's `selection`, but draws its own boxes, since the table's would give every row one. The grid's own paste goes by position, so rows with names are taken before it hears of them.
+- The page uses Stet's look, data table and its grid, combobox, dialogs, tabs and toasts. The map doesn't use extra/zoomable, since its tiles are buttons that resize to fit, and a wide one scrolls. The desk keeps its ticks in the data table's `selection`, but draws its own boxes, since the table's would give every row one. The grid's own paste goes by position, so rows with names are taken before it hears of them. Its line of news reports an edit before that's saved, so the page holds that back until the reply.
 
 ## Putting it online
 Stet's pages are experimental, and `stet doc KNOWN.pages` lists their known bugs.
