@@ -17,7 +17,9 @@ pub fn Naming.names(self) -> List<Text> { @places.map(place => Text(place.name))
 pub const whole_city = "The whole city"
 
 // What else a search finds the area by, even on a map so small that lists give all its names.
-pub fn Naming.other_name(self) -> Text { if @is_whole_city { whole_city } else { "" } }
+pub fn Naming.other_name(self) -> Text {
+  if @is_whole_city { whole_city } else { "" }
+}
 
 // Today's map, with these names in place of today's.
 pub fn Naming.on_map(self, city: [Neighborhood]) -> List<Neighborhood> {

@@ -87,7 +87,9 @@ view AnswerTable(answers: List<Answer>, city: List<Neighborhood>) {
 
   live columns = [
     data_table.column("title", "Count", filter: true, cell_class: "wrap"),
-    data_table.column("names", "Area", sortable: false, cell_class: "wrap", also_shows: ["other_name"]),
+    data_table.column("names", "Area", sortable: false, cell_class: "wrap", also_shows: [
+      "other_name",
+    ]),
     data_table.column("people", "People"),
     data_table.column("number", "Release"),
   ]
