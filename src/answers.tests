@@ -2,7 +2,7 @@ import calls { Seen }
 import test_tabs { css, open_tab }
 import server/scenarios { TestClient, anonymous, becomes_true, kill, start }
 import ../share/map { Tile }
-import ./account { joined }
+import ./account { joined, signed_in }
 import ./city { alder, birch, cedar, dale, draw_city, elm, rename_to }
 import ./counts { describe }
 import ./decisions { publish, releasing }
@@ -51,6 +51,20 @@ test "anyone can download the answers as a spreadsheet" with scenarios {
     publish(admin, grants, [birch, alder], 44)
     lines = anonymous().get("/answers.csv").body.replace("\"", "").lines()
     expect lines.size == 2 and lines[1] == "1,Grants,Alder; Birch,44,2027-03-01"
+  })
+}
+
+test "the spreadsheet defuses a title that looks like a formula, and sorts names as text"
+    with scenarios {
+  play(() => {
+    admin = signed_in("admin")
+    for column, name in ["Ward 1", "Ward 2", "Ward 10"] {
+      admin.send(Server.city.add(Tile { column, row: 0 }, name))
+    }
+
+    publish(admin, add_count(admin, "=Big", [40, 30, 20]), [1, 2, 3], 90)
+    lines = anonymous().get("/answers.csv").body.replace("\"", "").lines()
+    expect lines[1..] == ["1,'=Big,Ward 1; Ward 10; Ward 2,90,2027-03-01"]
   })
 }
 

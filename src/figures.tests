@@ -1,6 +1,6 @@
 import random
 import test_tabs { BrowserTab, css }
-import server/scenarios { TestClient, wait }
+import server/scenarios { TestClient, becomes_true, wait }
 import ../share/map { Tile }
 import ./account { signed_in }
 import ./breakdowns { add_part }
@@ -285,6 +285,19 @@ test "rows keep their places during typing, until a heading is pressed" with sce
     expect by_id(admin, id) == "5 6 7 1 -" and names_shown(tab) == wards
     tab.click("People")
     expect names_shown(tab) == ["Ward 3", "Ward 2", "Ward 1", "Ward 10", "Ward 11"]
+  })
+}
+
+test "a neighborhood that's added while the table is open comes last, until a reload"
+    with scenarios, test_tabs {
+  play(() => {
+    admin = draw_city()
+    tab = admin.open_tab("/counts/{add_count(admin, "Grants", [41, 3, 25, 60])}")
+    admin.send(Server.city.add(Tile { column: 0, row: 1 }, "Ash"))
+    expect becomes_true(15s, () => names_shown(tab).size == 6)
+    expect names_shown(tab) == ["Alder", "Birch", "Cedar", "Dale", "Elm", "Ash"]
+    tab.reload()
+    expect names_shown(tab) == ["Alder", "Ash", "Birch", "Cedar", "Dale", "Elm"]
   })
 }
 

@@ -1,9 +1,12 @@
 import test_tabs { css, open_tab }
 import server/scenarios { TestClient, anonymous, checkpoint, wait }
+import ../share/map { Tile }
 import ./account { mailed_code, signed_in }
-import ./figures
+import ./city
+import ./figures { saved_figures }
 import ./main { play }
 import ./people
+import ./requests { open_desk }
 import ./reset
 import ./roles { Role }
 
@@ -48,6 +51,34 @@ test "staff can't give a role, or change their equals or an admin" with scenario
     for person in ann.send(Server.people.list()) {
       expect ann.send(Server.people.set_disabled(person.id, true)) fails e and e.kind is :forbidden
     }
+  })
+}
+
+test "an analyst is refused the map and the roles, each in its own words" with scenarios {
+  play(() => {
+    ((ann, _), (_, bo_id)) = (invited("ann", :analyst), invited("bo"))
+    expect ann.send(Server.city.add(Tile { column: 0, row: 0 }, "Alder")) fails e
+      and e.message == "Only an admin can do that."
+    for giving in [
+      Server.people.set_role(bo_id, :analyst),
+      Server.people.lower_role(bo_id, :requester),
+      Server.people.invite("cy", "cy@example.com", :analyst),
+    ] {
+      expect ann.send(giving) fails e and e.message == "You aren't allowed to do that."
+    }
+  })
+}
+
+test "one press of Enable lets a disabled analyst read the figures again"
+    with scenarios, test_tabs {
+  play(() => {
+    ((admin, grants), (ann, _)) = (open_desk(), invited("ann", :analyst))
+    tab = admin.open_tab("/people")
+    tab.click("Disable ann@example.com")
+    expect saved_figures(ann, grants) fails e and e.kind is :signed_out
+    tab.click("Enable ann@example.com")
+    expect not tab.is_visible(css("dialog"))
+    expect saved_figures(signed_in("ann"), grants)[..2] == [some(41), some(3)]
   })
 }
 

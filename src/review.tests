@@ -5,11 +5,12 @@ import ../share/map { Tile }
 import ./account { joined }
 import ./answers
 import ./assessment { Verdict }
+import ./batch { open_busy_desk }
 import ./breakdowns { add_part, link_part, mark_covering, open_linked_desk }
 import ./caution { Share }
 import ./city { alder, birch, cedar, dale, draw_city, elm, rename_to }
 import ./counts { CountDetails }
-import ./decisions { publish }
+import ./decisions { offer_area, publish }
 import ./figures { add_count, change }
 import ./main { play }
 import ./people { invited }
@@ -218,6 +219,23 @@ test "a request that's already blocked isn't counted as one that a release would
     _ = admin.send(Server.figures.enter(grants, [change(elm, 17, 8)]))
     _ = ask_for(admin, grants, [elm])
     expect admin.send(Server.review.one(ask_for(admin, grants, [birch, elm]))).would_block == 0
+  })
+}
+
+test "a release would block an area that's been asked for, but not one that's only been offered"
+    with scenarios, test_tabs {
+  is_offered = each(true, false)
+  play(() => {
+    ((admin, grants, _), bo) = (open_busy_desk(), joined("bo"))
+    if is_offered {
+      offer_area(admin, bo, ask_for(bo, grants, [birch]), [alder, birch])
+    } else {
+      _ = ask_for(bo, grants, [alder, birch])
+    }
+
+    tab = review_of(admin, grants, [alder])
+    expect tab.texts(css(".decision .alert"))
+      == if is_offered { [] } else { ["Releasing it will block 1 other open request."] }
   })
 }
 

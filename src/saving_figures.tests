@@ -2,6 +2,7 @@
 import random
 import test_tabs { BrowserTab, css }
 import server/scenarios { TestClient, becomes_true, wait }
+import ./batch { open_busy_desk }
 import ./breakdowns { open_linked_desk }
 import ./city { alder }
 import ./decisions { publish }
@@ -151,6 +152,37 @@ test "the line still says what was skipped, and a typed figure's refusal"
     choose_figure(tab, 1)
     type_down(tab, [4])
     expect notices(tab).contains(birch_refused) and line(tab) == nothing_changed
+  })
+}
+
+test "a paste's reply doesn't interrupt the figure that's being typed" with scenarios, test_tabs {
+  play(() => {
+    (admin, grants, _) = open_busy_desk()
+    tab = admin.open_tab("/counts/{grants}")
+    choose_figure(tab, 0)
+    tab.set_network(:late_reply(5s))
+    tab.paste(grid, "Alder\t42")
+    tab.press("4")
+    wait(15s)
+    expect line(tab) == "Changed 1 figure."
+    type_down(tab, [3])
+    wait(15s)
+    expect saved_figures(admin, grants)[0] == 43 and line(tab) == ""
+  })
+}
+
+test "a refusal is still shown if the analyst has left the table" with scenarios, test_tabs {
+  play(() => {
+    (admin, _, id) = open_linked_desk([41, 3, 25, 60], [20, 1])
+    tab = admin.open_tab("/counts/{id}")
+    choose_figure(tab, 0)
+    tab.set_network(:late_request(5s), only: "/_calls/figures/enter")
+    tab.paste(grid, "Birch\t4")
+    tab.click("Counts")
+    expect tab.address() == "/counts" and notices(tab) == ""
+    wait(15s)
+    expect notices(tab).contains(birch_refused)
+    expect saved_figures(admin, id)[..2] == [some(20), some(1)]
   })
 }
 

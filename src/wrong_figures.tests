@@ -2,13 +2,14 @@
 import tasks
 import test_tabs { css }
 import server/scenarios { TestClient, anonymous, kill, start, wait }
+import ../share/map { Tile }
 import ./account { joined }
 import ./answers
-import ./batch { previews }
+import ./batch { open_busy_desk, previews }
 import ./breakdowns { add_part }
-import ./city { alder, birch, cedar, dale, draw_city }
+import ./city { alder, birch, cedar, dale, draw_city, rename_to }
 import ./decisions { publish, published }
-import ./figures { add_count }
+import ./figures { add_count, change }
 import ./main { play }
 import ./people { invited }
 import ./requests { ask_for }
@@ -73,6 +74,44 @@ test "the desk names the marked figure, and has no box for it until the mark is 
     mark(admin, grants, is_wrong: false)
     tab.reload()
     expect tab.texts(css(".tick")) == ["435", "25", "20"]
+  })
+}
+
+test "a review and its question give each of several cautions, in the same order"
+    with scenarios, test_tabs {
+  play(() => {
+    ((admin, grants, _), fir) = (open_busy_desk(), 6)
+    publish(admin, grants, [alder], 41)
+    publish(admin, grants, [cedar], 25)
+    admin.send(Server.city.add(Tile { column: 0, row: 1 }, "Fir"))
+    _ = admin.send(Server.figures.enter(grants, [change(fir, none, 2)]))
+    mark(admin, grants)
+    tab = admin.open_tab("/desk/{ask_for(joined("ann"), grants, [alder, birch, cedar, fir])}")
+    expect tab.texts(css(".big-number")) == ["71 people"]
+    expect tab.texts(css(".decision .check.caution")) == [
+      "Together with 2 releases, it reveals 5 people in Birch and Fir. This total 71 Release 1 − 41 Release 2 − 25 Leaves 5",
+      "Fir was added after this count's first release, so it may have been carved out of a released neighborhood.",
+      caution,
+    ]
+
+    tab.click("Release the total")
+    expect tab.has_text(
+      css("dialog"),
+      "With earlier releases, it reveals a small group. Part of its area may have been carved out of a released one. It includes a figure that's marked as wrong. Anyone",
+    )
+  })
+}
+
+test "a marked figure goes by its neighborhood's new name" with scenarios, test_tabs {
+  play(() => {
+    (admin, grants, _) = open_busy_desk()
+    publish(admin, grants, [alder], 41)
+    mark(admin, grants)
+    rename_to(admin, alder, "Aspen")
+    tab = admin.open_tab("/desk/{ask_for(joined("ann"), grants, [alder, cedar])}")
+    expect tab.texts(css(".decision .check.caution"))
+      == ["The figure for Aspen is marked as wrong, and this total includes it."]
+    expect admin.open_tab("/desk").texts(css(".wrong-figures")) == ["Marked as wrong: Aspen"]
   })
 }
 
