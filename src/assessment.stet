@@ -63,11 +63,8 @@ pub fn ledger_from(
 // `published` has the number of the release that's for just this area.
 pub type Verdict = incomplete | published(Int) | too_few | too_close | risky | clear
 
-// A release that's too close. `rest` is the part that only the larger of the two areas has.
-pub data Clash { key number: Int, people: Int, rest: Area, people_in_rest: Int, is_inside: Bool }
-
-// `compared` is how many releases it was set beside in a pair. Those that are too close are in
-// `clashes` if they're the count's own, and in `gaps` if they're its whole's or a part's.
+// `compared` is how many releases it was set beside in a pair. Each that's too close leaves one of
+// the `gaps`, with the count's own first.
 // `cautions` are for the smallest groups that it would reveal, and `more_cautions` counts the rest.
 // If the search for them `is_unfinished`, that's a caution too. So are neighborhoods that were
 // `added_later` than the first release, since they may have been carved out of released ones,
@@ -78,7 +75,6 @@ pub data Assessment {
   people: Int? = none,
   missing: Area = Set(),
   compared: Int = 0,
-  clashes: List<Clash> = [],
   gaps: List<Gap> = [],
   cautions: List<Caution> = [],
   more_cautions: Int = 0,
@@ -268,8 +264,8 @@ fn Ledger.assess_beside(
     return Assessment { area, verdict: :published(same.number), people: total.people, marked_wrong }
   }
 
-  clashes = @released.filter_map(earlier => clash_between(total, earlier, @minimum))
-  gaps = @linked.gaps(Titled { number: none, title: @title, total }, @minimum)
+  gaps = @released.filter_map(earlier => gap.beside(total, earlier, @minimum))
+    + @linked.gaps(Titled { number: none, title: @title, total }, @minimum)
   var revealed = Revealed {}, added_later = Set<Int>()
   is_allowed = @allows(total)
   if is_allowed {
@@ -282,15 +278,13 @@ fn Ledger.assess_beside(
     or is_unfinished
     or not added_later.is_empty()
     or not marked_wrong.is_empty()
-  has_clash = not clashes.is_empty() or not gaps.is_empty()
   shown = min(cautions.size, most_cautions_shown)
   Assessment {
     area,
-    verdict: verdict_for(total.people < @minimum, has_clash, has_caution),
+    verdict: verdict_for(total.people < @minimum, not gaps.is_empty(), has_caution),
     people: total.people,
     compared: @released.count(it => area.has_all(it.total.area) or it.total.area.has_all(area))
       + @linked.compared_with(area),
-    clashes,
     gaps,
     cautions: cautions[..shown],
     more_cautions: cautions.size - shown,
@@ -301,26 +295,9 @@ fn Ledger.assess_beside(
   }
 }
 
-table verdict_for(is_too_small: Bool, has_clash: Bool, has_caution: Bool) -> Verdict {
+table verdict_for(is_too_small: Bool, has_gap: Bool, has_caution: Bool) -> Verdict {
   true  | _     | _     => :too_few
   false | true  | _     => :too_close
   false | false | true  => :risky
   false | false | false => :clear
-}
-
-fn clash_between(total: Total, earlier: Numbered, minimum: Int) -> Clash? {
-  other = earlier.total
-  if not disclosure.are_too_close(total, other, minimum) { return none }
-  is_inside = total.area.has_all(other.area)
-  Clash {
-    number: earlier.number,
-    people: other.people,
-    rest: if is_inside {
-      total.area.difference(other.area)
-    } else {
-      other.area.difference(total.area)
-    },
-    people_in_rest: (total.people - other.people).abs(),
-    is_inside,
-  }
 }

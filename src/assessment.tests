@@ -1,3 +1,5 @@
+import ./caution { Term }
+
 // A ledger in which neighborhoods 1, 2 and so on have these figures, and the minimum is 10.
 pub fn ledger_of(people: [Int], released: [List<Int>]) -> Ledger {
   var ledger = Ledger { figures: Map(), released: [], minimum: 10 }
@@ -35,7 +37,7 @@ pub fn all_cautions(ledger: Ledger, area: Area) -> List<Caution> {
 // The numbers on so small a map fit in an Int.
 pub fn small(digits: Str) -> Int { digits.to_int() else panic("it's too large") }
 
-pub fn multiple_of(term: caution.Term) -> Int { term.sign * small(term.multiple) }
+pub fn multiple_of(term: Term) -> Int { term.sign * small(term.multiple) }
 
 // Returns false if the area is blocked.
 pub fn try_release(edit ledger: Ledger, area: Area) -> Bool {
@@ -59,12 +61,23 @@ test "each verdict is given when it should be" {
   expect ledger.assess(Set.of([1, 2, 3])).verdict is :clear
 }
 
-test "a clash names the neighborhoods that would be exposed, whichever area is larger" {
+test "a gap names the neighborhoods that would be exposed, whichever area is larger" {
   ledger = ledger_of([41, 3, 25, 0], [[1, 2]])
-  expect ledger.assess(Set.of([1])).clashes
-    == [Clash { number: 1, people: 44, rest: Set.of([2]), people_in_rest: 3, is_inside: false }]
-  expect ledger.assess(Set.of([1, 2, 4])).clashes
-    == [Clash { number: 1, people: 44, rest: Set.of([4]), people_in_rest: 0, is_inside: true }]
+  expect ledger.assess(Set.of([1])).gaps == [
+    Gap {
+      terms: [Term { number: 1, sign: 1, people: 44 }, Term { number: none, sign: -1, people: 41 }],
+      people: 3,
+      area: Set.of([2]),
+    },
+  ]
+
+  expect ledger.assess(Set.of([1, 2, 4])).gaps == [
+    Gap {
+      terms: [Term { number: none, sign: 1, people: 44 }, Term { number: 1, sign: -1, people: 44 }],
+      people: 0,
+      area: Set.of([4]),
+    },
+  ]
 }
 
 // The neighborhoods that each caution reveals, and how many people are in them.

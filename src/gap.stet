@@ -1,11 +1,36 @@
-// The small group that's left when a part's total is subtracted from its whole's, as an analyst is
-// shown it.
+// The small group that's left when one total is subtracted from another, as an analyst is shown it.
+// The two are of one count, or they're a whole's and its part's. A gap is what blocks a total.
 import ../share/area { Area }
 import ./breakdown { Breakdown }
-import ./caution { Share, Term }
+import ./caution { Numbered, Share, Term }
 import ./counts
 import ./disclosure { Total }
 import ./state { State }
+
+// The `terms` leave the `people` in `area`. Between a whole and its part, they're only those of the
+// area's people `who` it lists.
+pub data Gap { terms: List<Term>, people: Int, area: Area, who: List<Share> = [] }
+
+// ## Within a count
+
+// Returns none if the total may be public beside the release.
+pub fn beside(total: Total, earlier: Numbered, minimum: Int) -> Gap? {
+  claim (result is not none) == disclosure.are_too_close(total, earlier.total, minimum)
+
+  if not disclosure.are_too_close(total, earlier.total, minimum) { return none }
+  is_around = total.area.has_all(earlier.total.area)
+  (outer, inner) = if is_around { (total, earlier.total) } else { (earlier.total, total) }
+  Gap {
+    terms: [
+      Term { number: if is_around { none } else { earlier.number }, sign: 1, people: outer.people },
+      Term { number: if is_around { earlier.number } else { none }, sign: -1, people: inner.people },
+    ],
+    people: outer.people - inner.people,
+    area: outer.area.difference(inner.area),
+  }
+}
+
+// ## Between a whole and its part
 
 // A total, with its count's title. `number` is none for one that hasn't been released.
 pub data Titled { number: Int?, title: Text, total: Total }
@@ -15,8 +40,6 @@ fn releases_of(db: State, count_id: Str) -> List<Titled> {
   db.releases_of(count_id)
     .map(((number, release)) => Titled { number, title, total: release.total })
 }
-
-pub data Gap { terms: List<Term>, people: Int, who: List<Share> }
 
 // Returns none if the two may both be public.
 fn between(whole: Titled, part: Titled, minimum: Int) -> Gap? {
@@ -31,6 +54,7 @@ fn between(whole: Titled, part: Titled, minimum: Int) -> Gap? {
   Gap {
     terms: [whole.term(1), part.term(-1)],
     people: whole.total.people - part.total.people,
+    area: whole.total.area,
     who: who.filter(share => not share.area.is_empty()),
   }
 }

@@ -1,7 +1,7 @@
 // What the checks found. Only the analysts' screens show this.
 import icons { Icon }
 import ../../share/area { Area }
-import ../../src/assessment { Assessment, Clash, Verdict }
+import ../../src/assessment { Assessment, Verdict }
 import ../../src/caution { Caution, Digits, Share, Term }
 import ../../src/city { City }
 import ../../src/gap { Gap }
@@ -30,8 +30,7 @@ pub view WrongFigures(marked: Area, city: City) {
 // The neighborhoods whose small number of people could be worked out.
 pub fn exposed_by(found: Assessment) -> Area {
   var exposed = if found.verdict is :too_few { copy found.area } else { Set<Int>() }
-  for clash in found.clashes { exposed.add_all(clash.rest) }
-  for share in found.gaps.flat_map(gap => gap.who) { exposed.add_all(share.area) }
+  for gap in found.gaps { exposed.add_all(gap.area) }
   for caution in found.cautions { exposed.add_all(caution.area) }
   exposed
 }
@@ -66,10 +65,9 @@ view Checks(total: Int, found: Assessment, city: City) {
   } else {
     <Check tone={:passed}>"It meets the minimum of {city.minimum}."</Check>
   }
-  if found.clashes.is_empty() and found.gaps.is_empty() {
-    <Check tone={:passed}>{no_clashes(found, city.minimum)}</Check>
+  if found.gaps.is_empty() {
+    <Check tone={:passed}>{no_gaps(found, city.minimum)}</Check>
   }
-  for clash in found.clashes { <ClashCheck clash={clash} total={total} city={city}/> }
   for i, gap in found.gaps key i { <GapCheck gap={gap} city={city}/> }
   for i, caution in found.cautions key i { <CautionCheck caution={caution} city={city}/> }
   if found.more_cautions > 0 {
@@ -98,7 +96,7 @@ fn carved_out(found: Assessment, city: City) -> Text {
   "{names} {was} added after {whose(found)} first release, so {it} may have been carved out of a released neighborhood."
 }
 
-fn no_clashes(found: Assessment, minimum: Int) -> Text {
+fn no_gaps(found: Assessment, minimum: Int) -> Text {
   // A whole's release that's inside a part's area can't be subtracted, so it isn't counted.
   which = if found.is_linked {
     "that a reader could subtract, or subtract it from"
@@ -114,33 +112,17 @@ fn no_clashes(found: Assessment, minimum: Int) -> Text {
   }
 }
 
-view ClashCheck(clash: Clash, total: Int, city: City) {
-  live earlier = Term {
-    number: clash.number,
-    sign: if clash.is_inside { -1 } else { 1 },
-    people: clash.people,
-  }
-
-  live this = Term { number: none, sign: -@earlier.sign, people: total }
-
-  <Check tone={:failed}>
-    "Subtracting reveals {wording.people(clash.people_in_rest)} in {wording.all_of(clash.rest, city.neighborhoods)}."
-    <Sum
-      terms={if clash.is_inside { [@this, @earlier] } else { [@earlier, @this] }}
-      leaves="{clash.people_in_rest}"
-    />
-  </Check>
-}
-
 pub view GapCheck(gap: Gap, city: City) {
   <Check tone={:failed}>
-    "Subtracting reveals {wording.people(gap.people)} {who_and_where(gap.who, gap.people, city)}."
+    "Subtracting reveals {wording.people(gap.people)} {who_and_where(gap.area, gap.who, gap.people, city)}."
     <Sum terms={gap.terms} leaves="{gap.people}"/>
   </Check>
 }
 
-// As in "in Alder who are in Grants and not in Under 65, or in Birch who are in Grants".
-fn who_and_where(shares: [Share], people: Int, city: City) -> Text {
+// As in "in Alder and Birch". Where counts are linked, it's as in "in Alder who are in Grants and
+// not in Under 65, or in Birch who are in Grants".
+fn who_and_where(area: Area, shares: [Share], people: Int, city: City) -> Text {
+  if shares.is_empty() { return "in {wording.all_of(area, city.neighborhoods)}" }
   are = if people == 1 { "is" } else { "are" }
   phrases = shares.map(share => {
     who = match share.who {
@@ -158,12 +140,7 @@ fn who_and_where(shares: [Share], people: Int, city: City) -> Text {
 view CautionCheck(caution: Caution, city: City) {
   live how_many = "{if caution.is_exact { "" } else { "at most " }}{wording.people(caution.people)}"
   live releases = (caution.terms.size - 1).with_noun("release", "releases")
-  live place = if caution.who.is_empty() {
-    "in {wording.all_of(caution.area, city.neighborhoods)}"
-  } else {
-    who_and_where(caution.who, caution.people, city)
-  }
-
+  live place = who_and_where(caution.area, caution.who, caution.people, city)
   live times = if caution.times == "2" { "twice" } else { "{with_commas(caution.times)} times" }
 
   <Check tone={:caution}>
