@@ -4,7 +4,6 @@ import server/backend { Staff }
 import ../share/area { Area }
 import ./access
 import ./breakdown { Breakdown }
-import ./caution { Caution, Numbered }
 import ./ceilings { Ceilings }
 import ./counts
 import ./disclosure { Figures, Total }
@@ -12,6 +11,7 @@ import ./equations { Effort }
 import ./gap { Gap, Linked, Titled }
 import ./groups { Groups }
 import ./pools { Pools }
+import ./small_group { Numbered, SmallGroup }
 import ./snapshots
 import ./state { State }
 import ./three_way
@@ -76,7 +76,7 @@ pub data Assessment {
   missing: Area = Set(),
   compared: Int = 0,
   gaps: List<Gap> = [],
-  cautions: List<Caution> = [],
+  cautions: List<SmallGroup> = [],
   more_cautions: Int = 0,
   is_unfinished: Bool = false,
   added_later: Area = Set(),
@@ -197,8 +197,8 @@ fn Ledger.ceilings(self, areas: [Area], edit effort: Effort) -> Known {
   Known { own, groups }
 }
 
-// Every caution for a small group, with the smallest first.
-data Revealed { cautions: List<Caution> = [], is_unfinished: Bool = false }
+// Every small group, with the smallest first.
+data Revealed { groups: List<SmallGroup> = [], is_unfinished: Bool = false }
 
 fn Ledger.revealed_by(
   self,
@@ -208,7 +208,7 @@ fn Ledger.revealed_by(
   edit effort: Effort,
 ) -> Revealed {
   proved require @is_known_by(known)
-  claim if result.cautions.is_empty() and not result.is_unfinished {
+  claim if result.groups.is_empty() and not result.is_unfinished {
     three_way.is_harmless(total, @released, @minimum)
       and ceilings.lowers_none(@totals(), total, @minimum)
       and every it in @breakdowns {
@@ -217,14 +217,14 @@ fn Ledger.revealed_by(
   }
 
   lowered = (known.own?.lowered_by(total, is_one_enough, edit effort)) catch _ { none }
-  by_three = three_way.cautions(total, @released, @minimum)
-  own = caution.with_lowered(by_three, lowered else [], total, @released)
+  by_three = three_way.small_groups(total, @released, @minimum)
+  own = small_group.with_lowered(by_three, lowered else [], total, @released)
   var is_unfinished = lowered is none
-  if @breakdowns.is_empty() { return Revealed { cautions: own, is_unfinished } }
+  if @breakdowns.is_empty() { return Revealed { groups: own, is_unfinished } }
 
-  var cautions = List<Caution>()
+  var groups = List<SmallGroup>()
   for at, it in @breakdowns {
-    invariant if cautions.is_empty() and not is_unfinished {
+    invariant if groups.is_empty() and not is_unfinished {
       lowered is not none and (at == 0 or own.is_empty()) and every done in @breakdowns[..at] {
         ceilings.lowers_none(done.totals(), done.spread(total), @minimum)
       }
@@ -235,10 +235,10 @@ fn Ledger.revealed_by(
     }
 
     if found is none { is_unfinished = true }
-    cautions += it.cautions(own, found else [], total)
+    groups += it.with_lowered(own, found else [], total)
   }
 
-  Revealed { cautions: caution.without_repeats(cautions), is_unfinished }
+  Revealed { groups: small_group.without_repeats(groups), is_unfinished }
 }
 
 fn Ledger.assess_beside(
@@ -273,7 +273,7 @@ fn Ledger.assess_beside(
     if @last_original_id is some(last) { added_later = area.filter(id => id > last) }
   }
 
-  Revealed { cautions, is_unfinished } = revealed
+  Revealed { groups: cautions, is_unfinished } = revealed
   has_caution = not cautions.is_empty()
     or is_unfinished
     or not added_later.is_empty()

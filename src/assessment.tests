@@ -1,4 +1,4 @@
-import ./caution { Term }
+import ./small_group { Term }
 
 // A ledger in which neighborhoods 1, 2 and so on have these figures, and the minimum is 10.
 pub fn ledger_of(people: [Int], released: [List<Int>]) -> Ledger {
@@ -19,12 +19,12 @@ pub fn drawn_ledger(people: [u8; 6], masks: [u8]) -> Ledger {
   ledger
 }
 
-// The cautions that are shown, and then those that are only counted.
-pub fn all_cautions(ledger: Ledger, area: Area) -> List<Caution> {
+// The groups that are shown, and then those that are only counted.
+pub fn all_small_groups(ledger: Ledger, area: Area) -> List<SmallGroup> {
   var effort = effort_allowed()
   total = disclosure.total_for(ledger.figures, area) else panic("a figure is missing")
   known = ledger.ceilings([area], edit effort)
-  Revealed { cautions: all, is_unfinished } =
+  Revealed { groups: all, is_unfinished } =
     ledger.revealed_by(known, total, is_one_enough: false, edit effort)
   expect not is_unfinished
 
@@ -83,7 +83,7 @@ test "a gap names the neighborhoods that would be exposed, whichever area is lar
 // The neighborhoods that each caution reveals, and how many people are in them.
 fn revealed(released: [List<Int>], ids: [Int]) -> List<(List<Int>, Int)> {
   cautions = ledger_of([41, 3, 25, 10], released).assess(Set.of(ids)).cautions
-  cautions.map(caution => (caution.area.keys(), caution.people))
+  cautions.map(group => (group.area.keys(), group.people))
 }
 
 test "three totals that together reveal a small group get a caution, in any order" {
@@ -101,7 +101,7 @@ test "a sum that counts neighborhoods unevenly gets a caution too" {
 test "one person isn't left out of the cautions because larger groups were found first" {
   released: List<List<Int>> = [[1], [2, 4, 5, 6], [2, 3, 5, 6], [2, 3, 4, 6], [2, 3, 4, 5]]
   found = ledger_of([50, 50, 9, 8, 7, 1], released).assess(Set.of([1, 2, 3, 4, 5, 6]))
-  expect found.cautions.map(caution => caution.people) == [1, 7, 8]
+  expect found.cautions.map(group => group.people) == [1, 7, 8]
 }
 
 test "there's no caution for a sum that leaves nobody out, or leaves enough people" {
@@ -118,12 +118,12 @@ test "the advice agrees with the rule, and a caution is always about a real smal
   (ledger, area) = (drawn_ledger(people, masks), drawn_area(mask))
   (found, total) = (ledger.assess(area), disclosure.total_for(ledger.figures, area) else never)
   expect (found.verdict is :clear | :risky) == ledger.allows(total)
-  for caution in found.cautions {
-    actual = disclosure.people_in(ledger.figures, caution.area)
-    sum = caution.terms.sum(term => multiple_of(term) * term.people)
-    expect actual <= caution.people < 10 and caution.people == sum / small(caution.times)
-    if caution.is_exact {
-      expect caution.people == actual and sum == actual * small(caution.times)
+  for group in found.cautions {
+    actual = disclosure.people_in(ledger.figures, group.area)
+    sum = group.terms.sum(term => multiple_of(term) * term.people)
+    expect actual <= group.people < 10 and group.people == sum / small(group.times)
+    if group.is_exact {
+      expect group.people == actual and sum == actual * small(group.times)
     }
   }
 }
@@ -145,8 +145,8 @@ fn after_safe_releases(people: [Int], areas: [List<Int>]) -> Ledger {
 fn cautioned(ledger: Ledger, ids: [Int]) -> List<(List<Int>, Int)> {
   found = ledger.assess(Set.of(ids))
   expect found.verdict is :risky and found.more_cautions == 0
-  expect found.cautions.all(caution => caution.is_exact)
-  found.cautions.map(caution => (caution.area.keys().sorted(), caution.people))
+  expect found.cautions.all(group => group.is_exact)
+  found.cautions.map(group => (group.area.keys().sorted(), group.people))
 }
 
 test "four totals that point to one person get a caution, and a later one that adds nothing doesn't" {

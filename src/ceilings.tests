@@ -2,8 +2,10 @@
 // the search.
 import random
 import ../share/area { Area }
-import ./assessment { Ledger, all_cautions, drawn_area, ledger_of, multiple_of, small, try_release }
-import ./caution { Caution }
+import ./assessment {
+  Ledger, all_small_groups, drawn_area, ledger_of, multiple_of, small, try_release,
+}
+import ./small_group { SmallGroup }
 import ./three_way
 
 // How often a sum of totals counts each of the neighborhoods 1 to 6.
@@ -77,7 +79,7 @@ test "the search finds just the ceilings that are lowered, and how low they are"
 }
 
 // Works the caution's sum out again, from the releases that it names and the real figures.
-fn check_sum(ledger: Ledger, area: Area, shown: Caution) {
+fn check_sum(ledger: Ledger, area: Area, shown: SmallGroup) {
   var weights = ids.map(_ => 0)
   for term in shown.terms {
     counted = if term.number is some(n) { ledger.released[n - 1].total.area } else { area }
@@ -105,10 +107,10 @@ test "each lowered ceiling and each group that three totals reveal has a true ca
     if found.verdict is not :clear | :risky { return }
 
     total = disclosure.total_for(ledger.figures, area) else panic("a figure is missing")
-    (due, by_three) = (lowered_by(ledger, area), three_way.cautions(total, ledger.released, 10))
+    (due, by_three) = (lowered_by(ledger, area), three_way.small_groups(total, ledger.released, 10))
     expect (found.verdict is :clear) == (due.is_empty() and by_three.is_empty())
 
-    all = all_cautions(ledger, area)
+    all = all_small_groups(ledger, area)
     for shown in all { check_sum(ledger, area, shown) }
     expect due.all((id, ceiling) => all.any(it => it.area.has(id) and it.people == ceiling))
     expect by_three.all(was => all.any(it => it.area == was.area and it.people <= was.people))

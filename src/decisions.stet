@@ -5,7 +5,6 @@ import ../share/area { Area, is_wider }
 import ../share/status { Reason, Standing }
 import ./access
 import ./assessment { Assessment, Ledger }
-import ./caution { Caution }
 import ./city
 import ./counts
 import ./disclosure
@@ -14,6 +13,7 @@ import ./invariants
 import ./notices
 import ./publishing
 import ./request { Request }
+import ./small_group { SmallGroup }
 import ./snapshots { Wording }
 import ./state { State }
 
@@ -24,7 +24,7 @@ pub data Proposal {
   title: Text,
   wording: Wording,
   people: Int?,
-  cautions: List<Caution> = [],
+  cautions: List<SmallGroup> = [],
   more_cautions: Int = 0,
   is_unfinished: Bool = false,
   added_later: Area = Set(),

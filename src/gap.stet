@@ -2,9 +2,9 @@
 // The two are of one count, or they're a whole's and its part's. A gap is what blocks a total.
 import ../share/area { Area }
 import ./breakdown { Breakdown }
-import ./caution { Numbered, Share, Term }
 import ./counts
 import ./disclosure { Total }
+import ./small_group { Numbered, Share, Term }
 import ./state { State }
 
 // The `terms` leave the `people` in `area`. Between a whole and its part, they're only those of the

@@ -3,10 +3,10 @@
 // their ceilings are found just as those of neighborhoods are.
 import ../share/area { Area }
 import ./breakdown { Breakdown, Split }
-import ./caution { Caution, Numbered, Share, Term, Who }
 import ./ceilings { Lowered }
 import ./counts
 import ./disclosure { Figures, People, Total }
+import ./small_group { Numbered, Share, SmallGroup, Term, Who }
 import ./state { State }
 
 // A breakdown, as one of its counts sees it. `kinds` has who is in each of a neighborhood's groups,
@@ -96,16 +96,21 @@ pub fn Groups.spread(self, total: Total) -> Total {
   Total { area: @ids_in(total.area, @own), people: total.people }
 }
 
-// Adds a caution for each lowered ceiling that the count's own don't show, and says in all of them
+// Adds a small group for each lowered ceiling that the count's own don't show, and says in all of them
 // who is revealed.
-pub fn Groups.cautions(self, own: [Caution], lowered: [Lowered], total: Total) -> List<Caution> {
+pub fn Groups.with_lowered(
+  self,
+  own: [SmallGroup],
+  lowered: [Lowered],
+  total: Total,
+) -> List<SmallGroup> {
   claim if result.is_empty() { own.is_empty() and lowered.is_empty() }
 
-  spread = own.map(it => Caution { ..it, area: @ids_in(it.area, @own) })
-  caution.with_lowered(spread, lowered, @spread(total), @released).map(it => @described(it))
+  spread = own.map(it => SmallGroup { ..it, area: @ids_in(it.area, @own) })
+  small_group.with_lowered(spread, lowered, @spread(total), @released).map(it => @described(it))
 }
 
-fn Groups.described(self, found: Caution) -> Caution {
+fn Groups.described(self, found: SmallGroup) -> SmallGroup {
   area = Set.of(found.area.keys().map(id => id / @kinds.size))
   everyone = area.filter(id => found.area.has_all(@ids_in(Set.of([id]), none)))
   var who: List<Share> = [Share { who: :count(@whole), area: everyone }]
@@ -114,7 +119,7 @@ fn Groups.described(self, found: Caution) -> Caution {
     who.push(Share { who: kind, area: places })
   }
 
-  Caution {
+  SmallGroup {
     ..found,
     terms: found.terms.map(term => Term { ..term, title: @title_for(term.number) }),
     area,

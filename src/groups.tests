@@ -3,7 +3,7 @@
 import random
 import server/private_rows
 import ../share/map { Tile }
-import ./assessment { Ledger, all_cautions, multiple_of, small }
+import ./assessment { Ledger, all_small_groups, multiple_of, small }
 import ./release { Release }
 import ./snapshots
 import ./state { Count, Place, empty_state }
@@ -165,7 +165,7 @@ fn Model.ledger(self, kind: Kind, is_linked: Bool) -> Ledger {
 // ## Comparing
 
 // The groups of this breakdown that the caution says it's about.
-fn Model.named_by(self, shown: Caution, cut: Cut) -> List<Group> {
+fn Model.named_by(self, shown: SmallGroup, cut: Cut) -> List<Group> {
   @groups(cut).filter(group => {
     who: Who = if group.part is some(part) { :count(part.name) } else { :rest(cut.name) }
     shown.who.any(it => it.area.has(group.place) and (it.who == who or it.who == :count("grants")))
@@ -173,7 +173,7 @@ fn Model.named_by(self, shown: Caution, cut: Cut) -> List<Group> {
 }
 
 // Works the caution's sum out again, from the releases that it names and the real figures.
-fn Model.is_true_in(self, cut: Cut, asked: Published, shown: Caution) -> Bool {
+fn Model.is_true_in(self, cut: Cut, asked: Published, shown: SmallGroup) -> Bool {
   groups = @groups(cut)
   var weights = groups.map(_ => 0)
   for term in shown.terms {
@@ -212,7 +212,7 @@ fn check_request(model: Model, asked: Published) -> Bool {
   expect found.gaps.size == gaps and (found.verdict is :too_close) == (gaps > 0)
   if gaps > 0 { return false }
 
-  (due, all) = (model.lowered_by(asked), all_cautions(ledger, asked.area))
+  (due, all) = (model.lowered_by(asked), all_small_groups(ledger, asked.area))
   expect found.verdict == if due.is_empty() { alone.verdict } else { :risky }
   for shown in all {
     expect cuts_for(asked.kind).any(cut => model.is_true_in(cut, asked, shown))

@@ -7,7 +7,6 @@ import ./answers
 import ./assessment { Verdict }
 import ./batch { open_busy_desk }
 import ./breakdowns { add_part, link_part, mark_covering, open_linked_desk }
-import ./caution { Share }
 import ./city { alder, birch, cedar, dale, draw_city, elm, rename_to }
 import ./counts { CountDetails }
 import ./decisions { offer_area, publish }
@@ -15,6 +14,7 @@ import ./figures { add_count, change }
 import ./main { play }
 import ./people { invited }
 import ./requests { ask_for, open_desk, standing_of }
+import ./small_group { Share }
 
 // Has Ann ask for an area, and opens her request on the analyst's screen.
 fn review_of(analyst: TestClient, count_id: Str, ids: [Int]) -> BrowserTab {

@@ -1,19 +1,19 @@
 // Looks for a small group that a new total would reveal together with two earlier ones. That gets
 // a caution even if it lowers no ceiling, since so short a sum is one that anyone might try.
 import ../share/area { Area }
-import ./caution { Caution, Numbered, Term }
 import ./disclosure { Total }
+import ./small_group { Numbered, SmallGroup, Term }
 
 type Signs = (Int, Int, Int)
 
 // The ways to add and subtract three totals. With all added, the result is never small.
 const sign_choices = [(1, -1, -1), (-1, 1, -1), (-1, -1, 1), (1, 1, -1), (1, -1, 1), (-1, 1, 1)]
 
-// Gives one for each group, with the smallest first.
-pub fn cautions(total: Total, released: [Numbered], minimum: Int) -> List<Caution> {
+// Gives each group once, with the smallest first.
+pub fn small_groups(total: Total, released: [Numbered], minimum: Int) -> List<SmallGroup> {
   claim if result.is_empty() { is_harmless(total, released, minimum) }
 
-  var found = Map<List<Int>, Caution>()  // by the group's ids, in order
+  var found = Map<List<Int>, SmallGroup>()  // by the group's ids, in order
   for i, first in released {
     invariant if found.is_empty() {
       every k in 0..i { is_harmless_with(total, released, k, released.size, minimum) }
@@ -33,15 +33,15 @@ pub fn cautions(total: Total, released: [Numbered], minimum: Int) -> List<Cautio
           }
         }
 
-        caution = combine(total, first, second, signs, minimum) else continue
-        ids = caution.area.keys().sorted()
-        if found.get(ids) is some(other) and other.rank() <= caution.rank() { continue }
-        found[ids] = caution
+        group = combine(total, first, second, signs, minimum) else continue
+        ids = group.area.keys().sorted()
+        if found.get(ids) is some(other) and other.rank() <= group.rank() { continue }
+        found[ids] = group
       }
     }
   }
 
-  found.values().sorted_by(caution => caution.rank())
+  found.values().sorted_by(group => group.rank())
 }
 
 fn combine(
@@ -50,7 +50,7 @@ fn combine(
   second: Numbered,
   signs: Signs,
   minimum: Int,
-) -> Caution? {
+) -> SmallGroup? {
   claim if result is none {
     not reveals(total, first.total, second.total, signs, minimum)
   }
@@ -70,7 +70,7 @@ fn combine(
     Term { number: second.number, sign: c, people: second.total.people },
   ]
 
-  Caution {
+  SmallGroup {
     terms: terms.sorted_by(term => -term.sign),
     leaves: "{sum}",
     times: "{times}",

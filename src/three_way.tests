@@ -1,6 +1,8 @@
 // These work out which cautions are due from the figures, by trying sums. They share no code with
 // the search, which only looks at totals.
-import ./assessment { all_cautions, drawn_area, drawn_ledger, ledger_of, multiple_of, try_release }
+import ./assessment {
+  all_small_groups, drawn_area, drawn_ledger, ledger_of, multiple_of, try_release,
+}
 import ./disclosure { Figures }
 
 // Each neighborhood that's left by taking each area so many times, and how often it's counted.
@@ -46,7 +48,7 @@ fn sums_of(figures: Figures, areas: [Area; 3], multiples: [Int]) -> List<List<(I
   sums
 }
 
-fn group_of(caution: Caution) -> List<Int> { caution.area.keys().sorted() }
+fn group_of(shown: SmallGroup) -> List<Int> { shown.area.keys().sorted() }
 
 // Checks the cautions for each area that could be released next.
 fn check_cautions(people: [u8; 6], masks: [u8]) {
@@ -70,23 +72,23 @@ fn check_cautions(people: [u8; 6], masks: [u8]) {
     }
 
     total = disclosure.total_for(ledger.figures, area) else panic("a figure is missing")
-    raised = cautions(total, ledger.released, ledger.minimum)
+    raised = small_groups(total, ledger.released, ledger.minimum)
     given = raised.map(group_of)
-    expect raised.all(caution => due.get(group_of(caution)) == caution.people)
+    expect raised.all(shown => due.get(group_of(shown)) == shown.people)
     expect Set.of(given).size == given.size
     expect raised.map(it => it.people) == due.values().sorted()
     expect found.verdict is :risky or due.is_empty()
 
     // The analyst is shown the sum, so it has to name the right releases.
-    for caution in raised {
-      parts = caution.terms.map(term => {
+    for shown in raised {
+      parts = shown.terms.map(term => {
         number = term.number else return (multiple_of(term), copy area)
         (multiple_of(term), copy ledger.released[number - 1].total.area)
       })
 
       weights = weights_from(ledger.figures, parts)
-      expect capped_group(ledger.figures, weights) == group_of(caution)
-      expect caution.is_exact == (exact_group(ledger.figures, weights) is not none)
+      expect capped_group(ledger.figures, weights) == group_of(shown)
+      expect shown.is_exact == (exact_group(ledger.figures, weights) is not none)
     }
   }
 }
@@ -124,7 +126,7 @@ test "however three areas overlap, a small group that they reveal gets a caution
     areas = [Set.of(ids[0]), Set.of(ids[1]), Set.of(ids[2])]
     for weights in sums_of(ledger.figures, areas, [-2, -1, 0, 1, 2]) {
       group = exact_group(ledger.figures, weights) else continue
-      expect found.cautions.any(caution => Set.of(group).has_all(caution.area))
+      expect found.cautions.any(shown => Set.of(group).has_all(shown.area))
       revealed += 1
     }
   }
@@ -176,10 +178,10 @@ test "the cautions name just the neighborhoods that three totals show to be belo
       if found.verdict is not :clear | :risky { continue }
 
       small = regions.filter(region => cities.all(city => city[region - 1] < ledger.minimum))
-      all = all_cautions(ledger, areas[2])
+      all = all_small_groups(ledger, areas[2])
       expect Set.of(all.flat_map(group_of)) == Set.of(small)
-      for caution in all {
-        expect cities.all(city => group_of(caution).sum(id => city[id - 1]) <= caution.people)
+      for shown in all {
+        expect cities.all(city => group_of(shown).sum(id => city[id - 1]) <= shown.people)
       }
 
       revealed += small.size

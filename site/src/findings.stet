@@ -2,9 +2,9 @@
 import icons { Icon }
 import ../../share/area { Area }
 import ../../src/assessment { Assessment, Verdict }
-import ../../src/caution { Caution, Digits, Share, Term }
 import ../../src/city { City }
 import ../../src/gap { Gap }
+import ../../src/small_group { Digits, Share, SmallGroup, Term }
 import ./wording
 
 pub view VerdictBadge(verdict: Verdict) {
@@ -31,7 +31,7 @@ pub view WrongFigures(marked: Area, city: City) {
 pub fn exposed_by(found: Assessment) -> Area {
   var exposed = if found.verdict is :too_few { copy found.area } else { Set<Int>() }
   for gap in found.gaps { exposed.add_all(gap.area) }
-  for caution in found.cautions { exposed.add_all(caution.area) }
+  for group in found.cautions { exposed.add_all(group.area) }
   exposed
 }
 
@@ -69,7 +69,7 @@ view Checks(total: Int, found: Assessment, city: City) {
     <Check tone={:passed}>{no_gaps(found, city.minimum)}</Check>
   }
   for i, gap in found.gaps key i { <GapCheck gap={gap} city={city}/> }
-  for i, caution in found.cautions key i { <CautionCheck caution={caution} city={city}/> }
+  for i, group in found.cautions key i { <SmallGroupCheck group={group} city={city}/> }
   if found.more_cautions > 0 {
     <Check tone={:caution}>
       "It reveals {found.more_cautions.with_noun("more small group", "more small groups")}. Those above are the smallest."
@@ -137,20 +137,20 @@ fn who_and_where(area: Area, shares: [Share], people: Int, city: City) -> Text {
   phrases.join(", or ")
 }
 
-view CautionCheck(caution: Caution, city: City) {
-  live how_many = "{if caution.is_exact { "" } else { "at most " }}{wording.people(caution.people)}"
-  live releases = (caution.terms.size - 1).with_noun("release", "releases")
-  live place = who_and_where(caution.area, caution.who, caution.people, city)
-  live times = if caution.times == "2" { "twice" } else { "{with_commas(caution.times)} times" }
+view SmallGroupCheck(group: SmallGroup, city: City) {
+  live how_many = "{if group.is_exact { "" } else { "at most " }}{wording.people(group.people)}"
+  live releases = (group.terms.size - 1).with_noun("release", "releases")
+  live place = who_and_where(group.area, group.who, group.people, city)
+  live times = if group.times == "2" { "twice" } else { "{with_commas(group.times)} times" }
 
   <Check tone={:caution}>
     "Together with {@releases}, it reveals {@how_many} {@place}."
-    if caution.times != "1" {
-      " This sum counts each of them {if caution.is_exact { "" } else { "at least " }}{@times}."
-    } else if not caution.is_exact {
+    if group.times != "1" {
+      " This sum counts each of them {if group.is_exact { "" } else { "at least " }}{@times}."
+    } else if not group.is_exact {
       " This sum counts some of them more than once."
     }
-    <Sum terms={caution.terms} leaves={caution.leaves}/>
+    <Sum terms={group.terms} leaves={group.leaves}/>
   </Check>
 }
 

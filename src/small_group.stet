@@ -25,7 +25,7 @@ pub data Share { who: Who, area: Area }
 // can count each of them several times, as (A + B) + (B + C) - (A + C) does. One that counts
 // neighborhoods unevenly isn't exact, and gives the most people that there can be. Where
 // counts are linked, they're only those of the area's people `who` it lists.
-pub data Caution {
+pub data SmallGroup {
   terms: List<Term>,
   leaves: Digits,
   times: Digits,
@@ -40,10 +40,10 @@ fn Term.new(number: Int?, multiple: Integer, total: Total) -> Term {
 }
 
 // The lower this is, the more the sum gives away.
-pub fn Caution.rank(self) -> (Int, Bool) { (@people, not @is_exact) }
+pub fn SmallGroup.rank(self) -> (Int, Bool) { (@people, not @is_exact) }
 
 // The ceiling is also one on all the neighborhoods together that the sum counts at least as often.
-fn Caution.new(lowered: Lowered, total: Total, released: [Numbered]) -> Caution {
+fn SmallGroup.new(lowered: Lowered, total: Total, released: [Numbered]) -> SmallGroup {
   Lowered { id, sum } = lowered
   var terms: List<Term> = [Term(none, sum.multiples[released.size], total)]
   for at, earlier in released {
@@ -52,7 +52,7 @@ fn Caution.new(lowered: Lowered, total: Total, released: [Numbered]) -> Caution 
   }
 
   times = sum.weights[id]
-  Caution {
+  SmallGroup {
     terms: terms.sorted_by(term => -term.sign),
     leaves: sum.people.decimal(),
     times: times.decimal(),
@@ -62,33 +62,33 @@ fn Caution.new(lowered: Lowered, total: Total, released: [Numbered]) -> Caution 
   }
 }
 
-// Adds a caution for each lowered ceiling that the others don't already show. There's one for each
-// group, with the smallest first.
+// Adds a group for each lowered ceiling that the others don't already show. Each comes once, with
+// the smallest first.
 pub fn with_lowered(
-  take cautions: List<Caution>,
+  take groups: List<SmallGroup>,
   lowered: [Lowered],
   total: Total,
   released: [Numbered],
-) -> List<Caution> {
-  claim if result.is_empty() { (old cautions).is_empty() and lowered.is_empty() }
+) -> List<SmallGroup> {
+  claim if result.is_empty() { (old groups).is_empty() and lowered.is_empty() }
 
   for it in lowered {
-    caution = Caution(it, total, released)
-    if cautions.any(other => other.area.has(it.id) and other.rank() <= caution.rank()) { continue }
-    cautions.retain(other => other.area != caution.area)
-    cautions.push(caution)
+    group = SmallGroup(it, total, released)
+    if groups.any(other => other.area.has(it.id) and other.rank() <= group.rank()) { continue }
+    groups.retain(other => other.area != group.area)
+    groups.push(group)
   }
 
-  cautions.sorted_by(caution => caution.rank())
+  groups.sorted_by(group => group.rank())
 }
 
 // A whole's breakdowns are checked separately, and several may find the same people.
-pub fn without_repeats(cautions: [Caution]) -> List<Caution> {
-  claim result.is_empty() == cautions.is_empty()
+pub fn without_repeats(groups: [SmallGroup]) -> List<SmallGroup> {
+  claim result.is_empty() == groups.is_empty()
 
-  var kept = List<Caution>()
-  for caution in cautions.sorted_by(it => it.rank()) {
-    if not kept.any(other => other.who == caution.who) { kept.push(caution) }
+  var kept = List<SmallGroup>()
+  for group in groups.sorted_by(it => it.rank()) {
+    if not kept.any(other => other.who == group.who) { kept.push(group) }
   }
 
   kept
