@@ -4,6 +4,7 @@ import server/backend { Staff }
 import ../share/area { Area }
 import ./access
 import ./breakdown { Breakdown }
+import ./cautions { Cautions }
 import ./ceilings { Ceilings }
 import ./counts
 import ./disclosure { Figures, Total }
@@ -33,16 +34,16 @@ pub data Ledger {
 pub fn Ledger.new(staff: Staff, db: State, count_id: Str) -> Ledger {
   claim identical(result.marked_wrong, access.marked_wrong(staff, db, count_id))
 
-  var ledger =
-    ledger_from(db, access.breakdowns(staff, db), count_id, id => access.figures(staff, db, id))
-  ledger.marked_wrong = access.marked_wrong(staff, db, count_id)
-  ledger
+  (all, marked_wrong) = (access.breakdowns(staff, db), access.marked_wrong(staff, db, count_id))
+  ledger_from(db, all, count_id, marked_wrong, id => access.figures(staff, db, id))
 }
 
+// This is given the secrets, so that a test needs no analyst.
 pub fn ledger_from(
   db: State,
   all: [Breakdown],
   count_id: Str,
+  marked_wrong: Area,
   figures_of: fn(Str) -> Figures,
 ) -> Ledger {
   released = db.releases_of(count_id).map(row => Numbered { number: row.0, total: row.1.total })
@@ -50,6 +51,7 @@ pub fn ledger_from(
   first = ([Text(count_id)] + other_ids).filter_map(id => db.releases_of(id).first()?.0).min()
   Ledger {
     figures: figures_of(count_id),
+    marked_wrong,
     released,
     minimum: db.minimum,
     last_original_id: first.map(number => snapshots.of_release(db, number).last_neighborhood_id),
@@ -64,11 +66,7 @@ pub fn ledger_from(
 pub type Verdict = incomplete | published(Int) | too_few | too_close | risky | clear
 
 // `compared` is how many releases it was set beside in a pair. Each that's too close leaves one of
-// the `gaps`, with the count's own first.
-// `cautions` are for the smallest groups that it would reveal, and `more_cautions` counts the rest.
-// If the search for them `is_unfinished`, that's a caution too. So are neighborhoods that were
-// `added_later` than the first release, since they may have been carved out of released ones,
-// and those whose figures are `marked_wrong`.
+// the `gaps`, with the count's own first. A total that's blocked has no `cautions`.
 pub data Assessment {
   area: Area,
   verdict: Verdict,
@@ -76,15 +74,11 @@ pub data Assessment {
   missing: Area = Set(),
   compared: Int = 0,
   gaps: List<Gap> = [],
-  cautions: List<SmallGroup> = [],
-  more_cautions: Int = 0,
-  is_unfinished: Bool = false,
-  added_later: Area = Set(),
-  marked_wrong: Area = Set(),
+  cautions: Cautions = Cautions {},
   is_linked: Bool = false,
 }
 
-const most_cautions_shown = 3
+const most_groups_shown = 3
 
 // This comes to about three seconds, which is several times what the hardest total on a full map
 // has needed. A long page of such totals can use it up.
@@ -139,8 +133,8 @@ pub fn Ledger.assess_each(self, areas: [Area]) -> List<Assessment> {
   assessments
 }
 
-// An assessment without its reasons.
-pub data Finding { verdict: Verdict, people: Int?, is_unfinished: Bool, marked_wrong: Area = Set() }
+// An assessment in brief. Its search stops at the first small group, so it may not count them all.
+pub data Finding { verdict: Verdict, people: Int?, cautions: Cautions }
 
 // Judges each area as `assess` does. It's quicker, since it works out the count's ceilings once,
 // and stops at the first that an area lowers.
@@ -153,9 +147,9 @@ pub fn Ledger.judge_each(self, areas: [Area], edit effort: Effort) -> List<Findi
   known = @ceilings(areas, edit effort)
   var findings = List<Finding>()
   for area in areas {
-    Assessment { verdict, people, is_unfinished, marked_wrong, .. } =
+    Assessment { verdict, people, cautions, .. } =
       @assess_beside(known, area, is_one_enough: true, edit effort)
-    findings.push(Finding { verdict, people, is_unfinished, marked_wrong })
+    findings.push(Finding { verdict, people, cautions: cautions.without_sums() })
   }
 
   findings
@@ -198,7 +192,7 @@ fn Ledger.ceilings(self, areas: [Area], edit effort: Effort) -> Known {
 }
 
 // Every small group, with the smallest first.
-data Revealed { groups: List<SmallGroup> = [], is_unfinished: Bool = false }
+data Revealed { groups: List<SmallGroup>, is_unfinished: Bool }
 
 fn Ledger.revealed_by(
   self,
@@ -261,36 +255,33 @@ fn Ledger.assess_beside(
   // A total that's public can still be offered, so it gets this caution too.
   marked_wrong = area.filter(id => @marked_wrong.has(id))
   if @released.first_where(earlier => earlier.total.area == area) is some(same) {
-    return Assessment { area, verdict: :published(same.number), people: total.people, marked_wrong }
+    cautions = Cautions { marked_wrong }
+    return Assessment { area, verdict: :published(same.number), people: total.people, cautions }
   }
 
   gaps = @released.filter_map(earlier => gap.beside(total, earlier, @minimum))
     + @linked.gaps(Titled { number: none, title: @title, total }, @minimum)
-  var revealed = Revealed {}, added_later = Set<Int>()
-  is_allowed = @allows(total)
-  if is_allowed {
-    revealed = @revealed_by(known, total, is_one_enough, edit effort)
-    if @last_original_id is some(last) { added_later = area.filter(id => id > last) }
+  var cautions = Cautions {}
+  if @allows(total) {
+    Revealed { groups, is_unfinished } = @revealed_by(known, total, is_one_enough, edit effort)
+    shown = min(groups.size, most_groups_shown)
+    cautions = Cautions {
+      small_groups: groups[..shown],
+      more_groups: groups.size - shown,
+      is_unfinished,
+      added_later: area.filter(id => @last_original_id is some(last) and id > last),
+      marked_wrong,
+    }
   }
 
-  Revealed { groups: cautions, is_unfinished } = revealed
-  has_caution = not cautions.is_empty()
-    or is_unfinished
-    or not added_later.is_empty()
-    or not marked_wrong.is_empty()
-  shown = min(cautions.size, most_cautions_shown)
   Assessment {
     area,
-    verdict: verdict_for(total.people < @minimum, not gaps.is_empty(), has_caution),
+    verdict: verdict_for(total.people < @minimum, not gaps.is_empty(), not cautions.is_empty()),
     people: total.people,
     compared: @released.count(it => area.has_all(it.total.area) or it.total.area.has_all(area))
       + @linked.compared_with(area),
     gaps,
-    cautions: cautions[..shown],
-    more_cautions: cautions.size - shown,
-    is_unfinished,
-    added_later,
-    marked_wrong: if is_allowed { marked_wrong } else { Set() },
+    cautions,
     is_linked: not @other_counts.is_empty(),
   }
 }

@@ -29,8 +29,8 @@ pub fn all_small_groups(ledger: Ledger, area: Area) -> List<SmallGroup> {
   expect not is_unfinished
 
   found = ledger.assess(area)
-  expect found.cautions == all[..min(all.size, 3)]
-  expect found.cautions.size + found.more_cautions == all.size
+  expect found.cautions.small_groups == all[..min(all.size, 3)]
+  expect found.cautions.small_groups.size + found.cautions.more_groups == all.size
   all
 }
 
@@ -82,8 +82,8 @@ test "a gap names the neighborhoods that would be exposed, whichever area is lar
 
 // The neighborhoods that each caution reveals, and how many people are in them.
 fn revealed(released: [List<Int>], ids: [Int]) -> List<(List<Int>, Int)> {
-  cautions = ledger_of([41, 3, 25, 10], released).assess(Set.of(ids)).cautions
-  cautions.map(group => (group.area.keys(), group.people))
+  found = ledger_of([41, 3, 25, 10], released).assess(Set.of(ids))
+  found.cautions.small_groups.map(group => (group.area.keys(), group.people))
 }
 
 test "three totals that together reveal a small group get a caution, in any order" {
@@ -101,7 +101,7 @@ test "a sum that counts neighborhoods unevenly gets a caution too" {
 test "one person isn't left out of the cautions because larger groups were found first" {
   released: List<List<Int>> = [[1], [2, 4, 5, 6], [2, 3, 5, 6], [2, 3, 4, 6], [2, 3, 4, 5]]
   found = ledger_of([50, 50, 9, 8, 7, 1], released).assess(Set.of([1, 2, 3, 4, 5, 6]))
-  expect found.cautions.map(group => group.people) == [1, 7, 8]
+  expect found.cautions.small_groups.map(group => group.people) == [1, 7, 8]
 }
 
 test "there's no caution for a sum that leaves nobody out, or leaves enough people" {
@@ -118,7 +118,7 @@ test "the advice agrees with the rule, and a caution is always about a real smal
   (ledger, area) = (drawn_ledger(people, masks), drawn_area(mask))
   (found, total) = (ledger.assess(area), disclosure.total_for(ledger.figures, area) else never)
   expect (found.verdict is :clear | :risky) == ledger.allows(total)
-  for group in found.cautions {
+  for group in found.cautions.small_groups {
     actual = disclosure.people_in(ledger.figures, group.area)
     sum = group.terms.sum(term => multiple_of(term) * term.people)
     expect actual <= group.people < 10 and group.people == sum / small(group.times)
@@ -144,9 +144,9 @@ fn after_safe_releases(people: [Int], areas: [List<Int>]) -> Ledger {
 // The neighborhoods of each caution, and how many people they have. Each number has to be exact.
 fn cautioned(ledger: Ledger, ids: [Int]) -> List<(List<Int>, Int)> {
   found = ledger.assess(Set.of(ids))
-  expect found.verdict is :risky and found.more_cautions == 0
-  expect found.cautions.all(group => group.is_exact)
-  found.cautions.map(group => (group.area.keys().sorted(), group.people))
+  expect found.verdict is :risky and found.cautions.more_groups == 0
+  expect found.cautions.small_groups.all(group => group.is_exact)
+  found.cautions.small_groups.map(group => (group.area.keys().sorted(), group.people))
 }
 
 test "four totals that point to one person get a caution, and a later one that adds nothing doesn't" {
@@ -188,8 +188,8 @@ test "however early the effort runs out, that's a caution, and a block is still 
   var effort = Effort { left: each(0..200) }
   [blocked, revealing, harmless] =
     ledger.judge_each(areas, edit effort) else panic("there are three")
-  expect blocked == Finding { verdict: :too_few, people: 3, is_unfinished: false }
+  expect blocked == Finding { verdict: :too_few, people: 3, cautions: Cautions {} }
   expect revealing.verdict is :risky
-  expect harmless.is_unfinished == (effort.left < 0)
-  expect harmless.verdict == if harmless.is_unfinished { :risky } else { :clear }
+  expect harmless.cautions.is_unfinished == (effort.left < 0)
+  expect harmless.verdict == if harmless.cautions.is_unfinished { :risky } else { :clear }
 }

@@ -125,9 +125,9 @@ fn checked(staff: Staff, db: State, preview: Preview, edit effort: Effort) -> Re
   }
 
   finding = Ledger(staff, db, count_id).judge_each([area], edit effort)[0]
-  if finding.is_unfinished { fail calls.invalid("It couldn't be fully checked.") }
+  if finding.cautions.is_unfinished { fail calls.invalid("It couldn't be fully checked.") }
   if finding.verdict is not :clear {
-    wrong = Naming(finding.marked_wrong, city.neighborhoods(db)).names()
+    wrong = Naming(finding.cautions.marked_wrong, city.neighborhoods(db)).names()
     why = if wrong.is_empty() { "" } else { " Marked as wrong: {wrong.join(", ")}." }
     fail calls.invalid("It now has a caution, so it can only be released from its review.{why}")
   }

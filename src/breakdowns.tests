@@ -74,7 +74,7 @@ test "a part whose breakdown has a stray space in its name is compared with the 
     publish(admin, grants, [alder], 41)
     publish(admin, young, [alder], 20)
     found = admin.send(Server.review.try_area(middle, Set.of([alder])))
-    expect found.verdict is :risky and found.cautions.map(it => it.people) == [2]
+    expect found.verdict is :risky and found.cautions.small_groups.map(it => it.people) == [2]
     expect wholes_for(admin, middle) == ["Grants: By age"]
   })
 }

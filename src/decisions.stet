@@ -5,6 +5,7 @@ import ../share/area { Area, is_wider }
 import ../share/status { Reason, Standing }
 import ./access
 import ./assessment { Assessment, Ledger }
+import ./cautions { Cautions }
 import ./city
 import ./counts
 import ./disclosure
@@ -13,7 +14,6 @@ import ./invariants
 import ./notices
 import ./publishing
 import ./request { Request }
-import ./small_group { SmallGroup }
 import ./snapshots { Wording }
 import ./state { State }
 
@@ -24,11 +24,7 @@ pub data Proposal {
   title: Text,
   wording: Wording,
   people: Int?,
-  cautions: List<SmallGroup> = [],
-  more_cautions: Int = 0,
-  is_unfinished: Bool = false,
-  added_later: Area = Set(),
-  marked_wrong: Area = Set(),
+  cautions: Cautions = Cautions {},
 }
 
 pub fn Proposal.new(
@@ -37,19 +33,7 @@ pub fn Proposal.new(
   wording: Wording,
   found: Assessment,
 ) -> Proposal {
-  Assessment { people, cautions, more_cautions, is_unfinished, added_later, marked_wrong, .. } =
-    found
-  Proposal {
-    standing,
-    title,
-    wording,
-    people,
-    cautions,
-    more_cautions,
-    is_unfinished,
-    added_later,
-    marked_wrong,
-  }
+  Proposal { standing, title, wording, people: found.people, cautions: found.cautions }
 }
 
 // Whether the request can still be decided, and the screen shows it as it is now.

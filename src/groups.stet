@@ -96,8 +96,8 @@ pub fn Groups.spread(self, total: Total) -> Total {
   Total { area: @ids_in(total.area, @own), people: total.people }
 }
 
-// Adds a small group for each lowered ceiling that the count's own don't show, and says in all of them
-// who is revealed.
+// Adds a small group for each lowered ceiling that the count's own don't show, and says in all of
+// them who is revealed.
 pub fn Groups.with_lowered(
   self,
   own: [SmallGroup],

@@ -159,7 +159,8 @@ fn Model.saved(self, is_linked: Bool) -> State {
 
 fn Model.ledger(self, kind: Kind, is_linked: Bool) -> Ledger {
   (db, reader) = (@saved(is_linked), private_rows.read_as(state.office))
-  assessment.ledger_from(db, db.all_breakdowns(reader), kind.name, id => db.figures_of(reader, id))
+  all = db.all_breakdowns(reader)
+  assessment.ledger_from(db, all, kind.name, Set(), id => db.figures_of(reader, id))
 }
 
 // ## Comparing

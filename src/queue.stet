@@ -12,15 +12,15 @@ import ./account
 import ./assessment { Finding, Ledger, Verdict }
 import ./batch { Preview }
 import ./blocking
+import ./cautions { Cautions }
 import ./city
 import ./counts
 import ./request { Request }
 import ./snapshots { Wording }
 import ./state { Count, State }
 
-// `verdict` is none for a request that's closed. `is_unfinished` and `marked_wrong` are as in an
-// Assessment. A request has a `preview` if it's waiting and safe, and so may be ticked.
-// `would_block` is as in its Review.
+// `verdict` and `cautions` are its Finding's, and a request that's closed has neither. It has a
+// `preview` if it's waiting and safe, and so may be ticked. `would_block` is as in its Review.
 pub data Queued {
   key id: Text,
   title: Text,
@@ -30,8 +30,7 @@ pub data Queued {
   asked_at: Moment,
   status: Status,
   verdict: Verdict?,
-  is_unfinished: Bool,
-  marked_wrong: Area = Set(),
+  cautions: Cautions,
   preview: Preview?,
   would_block: Int = 0,
 }
@@ -94,8 +93,7 @@ fn queued(db: State, places: [Neighborhood], id: Str, request: Request, judged: 
     asked_at: request.asked_at,
     status: request.status,
     verdict: finding?.verdict,
-    is_unfinished: finding?.is_unfinished == true,
-    marked_wrong: finding?.marked_wrong else Set(),
+    cautions: finding?.cautions else Cautions {},
     preview: if is_ready and finding?.people is some(people) {
       Preview { id, area, title, wording: Wording { description, naming }, people }
     } else {

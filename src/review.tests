@@ -550,7 +550,7 @@ test "a whole's own caution is shown once, however many breakdowns it has" with 
     publish(admin, grants, [alder], 41)
     publish(admin, grants, [cedar], 25)
     found = admin.send(Server.review.try_area(grants, Set.of([alder, birch, cedar])))
-    expect found.cautions.map(it => (it.people, it.who))
+    expect found.cautions.small_groups.map(it => (it.people, it.who))
       == [(3, [Share { who: :count("Grants"), area: Set.of([birch]) }])]
   })
 }

@@ -126,7 +126,7 @@ test "however three areas overlap, a small group that they reveal gets a caution
     areas = [Set.of(ids[0]), Set.of(ids[1]), Set.of(ids[2])]
     for weights in sums_of(ledger.figures, areas, [-2, -1, 0, 1, 2]) {
       group = exact_group(ledger.figures, weights) else continue
-      expect found.cautions.any(shown => Set.of(group).has_all(shown.area))
+      expect found.cautions.small_groups.any(shown => Set.of(group).has_all(shown.area))
       revealed += 1
     }
   }

@@ -27,8 +27,8 @@ pub fn suggestions(ledger: Ledger, city: [Neighborhood], area: Area) -> List<Ass
   areas.sort_by(wider => wider.size)
   var effort = assessment.effort_allowed()
   findings = ledger.judge_each(areas, edit effort)
-  has_caution = findings.map(it => it.verdict is :risky or not it.marked_wrong.is_empty())
-  var best = List.filled_by(areas.size, at => at).sorted_by(at => has_caution[at])
+  var best = List.filled_by(areas.size, at => at)
+  best.sort_by(at => not findings[at].cautions.is_empty())
   best.truncate(most_suggestions)
   ledger.assess_each(best.map(at => areas[at]))
 }

@@ -32,7 +32,8 @@ await withServer(async (admin) => {
   await checkAnswer(admin);
   const [{ id: count_id }] = await admin.call("counts/list", {});
   assert.equal((await admin.call("review/try_area", { count_id, area: [2] })).verdict, "clear");
-  assert.deepEqual((await admin.call("review/try_area", { count_id, area: [2, 3] })).added_later, [3]);
+  const { cautions } = await admin.call("review/try_area", { count_id, area: [2, 3] });
+  assert.deepEqual(cautions.added_later, [3]);
 
   const { placing, sheets } = await admin.call("breakdowns/of_count", { count_id });
   assert(!placing.link && sheets.length === 0, "saved data opens with no links");

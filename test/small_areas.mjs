@@ -34,9 +34,9 @@ function newArea() {
   return area;
 }
 
-function checkCautions({ area, cautions, is_unfinished }) {
-  assert(!is_unfinished, `the check of ${area} wasn't finished`);
-  for (const caution of cautions) {
+function checkCautions({ area, cautions }) {
+  assert.equal(cautions.is_unfinished, false, `the check of ${area} wasn't finished`);
+  for (const caution of cautions.small_groups) {
     const weights = ids.map(() => 0n);
     let value = 0n;
     for (const { number, sign, multiple, people } of caution.terms) {
@@ -74,8 +74,8 @@ async function checkQueue(admin, count_id) {
   const query = { page_size: pageSize };
   const { rows } = await admin.timed("queue/list", { stage: "to_decide", query });
   assert.equal(rows.length, pageSize);
-  for (const { area, verdict, is_unfinished } of rows) {
-    assert(!is_unfinished, `the queue didn't finish checking ${area}`);
+  for (const { area, verdict, cautions } of rows) {
+    assert.equal(cautions.is_unfinished, false, `the queue didn't finish checking ${area}`);
     assert.deepEqual(verdict, (await admin.call("review/try_area", { count_id, area })).verdict);
   }
 }

@@ -2,11 +2,10 @@
 import calls
 import widgets/dialog
 import ../../share/status { Reason, Standing }
-import ../../src/assessment { Assessment }
 import ../../src/city { City }
 import ../../src/decisions
 import ../../src/review { Review }
-import ./findings { Findings, VerdictBadge }
+import ./findings { Findings, VerdictBadge, warnings }
 import ./wording
 
 pub view DecisionCard(review: Review, city: City) {
@@ -20,7 +19,7 @@ pub view DecisionCard(review: Review, city: City) {
     skip if running
 
     question = "Publish {wording.people(@found.people else 0)}?"
-    detail = "{warnings(@found)}Anyone will be able to read it, and it can't be taken back."
+    detail = "{warnings(@found.cautions)}Anyone will be able to read it, and it can't be taken back."
     if await dialog.confirm(
       question,
       detail,
@@ -81,21 +80,6 @@ pub view DecisionCard(review: Review, city: City) {
       on.close={@is_refusing = false}
     />
   }
-}
-
-fn warnings(found: Assessment) -> Text {
-  var text = ""
-  if not found.cautions.is_empty() {
-    text.add("With earlier releases, it reveals a small group. ")
-  }
-
-  if not found.added_later.is_empty() {
-    text.add("Part of its area may have been carved out of a released one. ")
-  }
-
-  if not found.marked_wrong.is_empty() { text.add("It includes a figure that's marked as wrong. ") }
-  if found.is_unfinished { text.add("It couldn't be fully checked. ") }
-  text
 }
 
 view RefusalDialog(usual: Reason, on.refuse: Reason, on.close) {

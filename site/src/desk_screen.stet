@@ -144,8 +144,8 @@ view DeskScreen(
           }
           else => if row.verdict is some(verdict) {
             <VerdictBadge verdict={verdict}/>
-            if row.is_unfinished { <small class="muted">"Not fully checked"</small> }
-            <WrongFigures marked={row.marked_wrong} city={@city}/>
+            if row.cautions.is_unfinished { <small class="muted">"Not fully checked"</small> }
+            <WrongFigures marked={row.cautions.marked_wrong} city={@city}/>
           } else {
             <StatusBadge status={row.status}/>
           }

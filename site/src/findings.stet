@@ -2,6 +2,7 @@
 import icons { Icon }
 import ../../share/area { Area }
 import ../../src/assessment { Assessment, Verdict }
+import ../../src/cautions { Cautions }
 import ../../src/city { City }
 import ../../src/gap { Gap }
 import ../../src/small_group { Digits, Share, SmallGroup, Term }
@@ -31,7 +32,7 @@ pub view WrongFigures(marked: Area, city: City) {
 pub fn exposed_by(found: Assessment) -> Area {
   var exposed = if found.verdict is :too_few { copy found.area } else { Set<Int>() }
   for gap in found.gaps { exposed.add_all(gap.area) }
-  for group in found.cautions { exposed.add_all(group.area) }
+  for group in found.cautions.small_groups { exposed.add_all(group.area) }
   exposed
 }
 
@@ -45,18 +46,7 @@ pub view Findings(found: Assessment, city: City) {
       "There's no figure for {wording.all_of(found.missing, city.neighborhoods)}."
     </Check>
   }
-  if not found.marked_wrong.is_empty() {
-    <Check tone={:caution}>{includes_wrong(found.marked_wrong, city)}</Check>
-  }
-}
-
-fn includes_wrong(marked: Area, city: City) -> Text {
-  names = wording.all_of(marked, city.neighborhoods)
-  if marked.size == 1 {
-    "The figure for {names} is marked as wrong, and this total includes it."
-  } else {
-    "The figures for {names} are marked as wrong, and this total includes them."
-  }
+  <CautionChecks cautions={found.cautions} is_linked={found.is_linked} city={city}/>
 }
 
 view Checks(total: Int, found: Assessment, city: City) {
@@ -69,31 +59,6 @@ view Checks(total: Int, found: Assessment, city: City) {
     <Check tone={:passed}>{no_gaps(found, city.minimum)}</Check>
   }
   for i, gap in found.gaps key i { <GapCheck gap={gap} city={city}/> }
-  for i, group in found.cautions key i { <SmallGroupCheck group={group} city={city}/> }
-  if found.more_cautions > 0 {
-    <Check tone={:caution}>
-      "It reveals {found.more_cautions.with_noun("more small group", "more small groups")}. Those above are the smallest."
-    </Check>
-  }
-  if not found.added_later.is_empty() {
-    <Check tone={:caution}>{carved_out(found, city)}</Check>
-  }
-  if found.is_unfinished {
-    <Check tone={:caution}>
-      "The check against all of {whose(found)} releases together couldn't be finished, so it may reveal a small group."
-    </Check>
-  }
-}
-
-fn whose(found: Assessment) -> Str {
-  if found.is_linked { "the linked counts'" } else { "this count's" }
-}
-
-fn carved_out(found: Assessment, city: City) -> Text {
-  added = found.added_later
-  names = wording.all_of(added, city.neighborhoods)
-  (was, it) = if added.size == 1 { ("was", "it") } else { ("were", "each") }
-  "{names} {was} added after {whose(found)} first release, so {it} may have been carved out of a released neighborhood."
 }
 
 fn no_gaps(found: Assessment, minimum: Int) -> Text {
@@ -137,6 +102,49 @@ fn who_and_where(area: Area, shares: [Share], people: Int, city: City) -> Text {
   phrases.join(", or ")
 }
 
+// ## Cautions
+// These two list every field, so that neither compiles until it has words for a new reason.
+
+// What the question before publishing says of them.
+pub fn warnings(cautions: Cautions) -> Text {
+  Cautions { small_groups, more_groups: _, is_unfinished, added_later, marked_wrong } = cautions
+  var text = ""
+  if not small_groups.is_empty() {
+    text.add("With earlier releases, it reveals a small group. ")
+  }
+
+  if not added_later.is_empty() {
+    text.add("Part of its area may have been carved out of a released one. ")
+  }
+
+  if not marked_wrong.is_empty() { text.add("It includes a figure that's marked as wrong. ") }
+  if is_unfinished { text.add("It couldn't be fully checked. ") }
+  text
+}
+
+view CautionChecks(cautions: Cautions, is_linked: Bool, city: City) {
+  Cautions { small_groups, more_groups, is_unfinished, added_later, marked_wrong } = cautions
+  whose = if is_linked { "the linked counts'" } else { "this count's" }
+
+  for i, group in small_groups key i { <SmallGroupCheck group={group} city={city}/> }
+  if more_groups > 0 {
+    <Check tone={:caution}>
+      "It reveals {more_groups.with_noun("more small group", "more small groups")}. Those above are the smallest."
+    </Check>
+  }
+  if not added_later.is_empty() {
+    <Check tone={:caution}>{carved_out(added_later, whose, city)}</Check>
+  }
+  if is_unfinished {
+    <Check tone={:caution}>
+      "The check against all of {whose} releases together couldn't be finished, so it may reveal a small group."
+    </Check>
+  }
+  if not marked_wrong.is_empty() {
+    <Check tone={:caution}>{includes_wrong(marked_wrong, city)}</Check>
+  }
+}
+
 view SmallGroupCheck(group: SmallGroup, city: City) {
   live how_many = "{if group.is_exact { "" } else { "at most " }}{wording.people(group.people)}"
   live releases = (group.terms.size - 1).with_noun("release", "releases")
@@ -153,6 +161,23 @@ view SmallGroupCheck(group: SmallGroup, city: City) {
     <Sum terms={group.terms} leaves={group.leaves}/>
   </Check>
 }
+
+fn carved_out(added: Area, whose: Str, city: City) -> Text {
+  names = wording.all_of(added, city.neighborhoods)
+  (was, it) = if added.size == 1 { ("was", "it") } else { ("were", "each") }
+  "{names} {was} added after {whose} first release, so {it} may have been carved out of a released neighborhood."
+}
+
+fn includes_wrong(marked: Area, city: City) -> Text {
+  names = wording.all_of(marked, city.neighborhoods)
+  if marked.size == 1 {
+    "The figure for {names} is marked as wrong, and this total includes it."
+  } else {
+    "The figures for {names} are marked as wrong, and this total includes them."
+  }
+}
+
+// ## The parts of a check
 
 // The arithmetic that a reader could do, set out as on paper. The first term is never subtracted.
 view Sum(terms: [Term], leaves: Digits) {

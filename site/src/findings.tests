@@ -4,7 +4,7 @@ import test_server { Server, TestRequest, TestResponse }
 import test_tabs { css, open_tab }
 
 const naming = `{"places": [{"id": 1, "name": "Alder"}], "is_whole_city": true}`
-const found = `{"area": [1], "verdict": "risky", "people": 30, "is_unfinished": true}`
+const found = `{"area": [1], "verdict": "risky", "people": 30, "cautions": {"is_unfinished": true}}`
 
 const review = `
   {"proposal": {
@@ -18,7 +18,7 @@ const queue = `
   {"total": 1, "query": {}, "rows": [{
     "id": "r", "title": "Grants", "area": [1], "naming": NAMING, "requester": "Ann",
     "asked_at": "2027-03-01T09:00:00Z", "status": "waiting", "verdict": "risky",
-    "is_unfinished": true}]}
+    "cautions": {"is_unfinished": true}}]}
   `
 
 type OverworkedServer {}

@@ -47,7 +47,7 @@ pub view OfferCard(
               <VerdictBadge verdict={suggestion.verdict}/>
               <small>{wording.people(suggestion.people else 0)}</small>
             </span>
-            <WrongFigures marked={suggestion.marked_wrong} city={city}/>
+            <WrongFigures marked={suggestion.cautions.marked_wrong} city={city}/>
           </span>
         </button>
       }

@@ -59,8 +59,8 @@ export class Desk {
 
   async review(id) {
     const review = await this.admin.timed("review/one", { id }, this.slowestMs);
-    for (const { area, is_unfinished } of [review.found, ...review.suggestions]) {
-      assert(!is_unfinished, `the check of ${area} wasn't finished`);
+    for (const { area, cautions } of [review.found, ...review.suggestions]) {
+      assert.equal(cautions.is_unfinished, false, `the check of ${area} wasn't finished`);
     }
     return review;
   }
@@ -81,7 +81,7 @@ export class Desk {
     const query = { page_size: pageSize };
     const { rows } = await this.admin.timed("queue/list", { stage: "to_decide", query }, this.slowestMs);
     assert.equal(rows.length, pageSize);
-    assert(rows.every((row) => !row.is_unfinished), "the queue wasn't fully checked");
+    assert(rows.every((row) => row.cautions.is_unfinished === false), "the queue wasn't fully checked");
     return rows;
   }
 }
