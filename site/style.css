@@ -51,7 +51,7 @@ hgroup { min-width: 0; overflow-wrap: anywhere }
 
 .sheet :is(th, td) { padding-inline: .75rem }
 .sheet td + td { border-left: 1px solid var(--border) }
-.sheet.no-news .grid-news { display: none }
+.sheet.hides-grid-news .grid-news { display: none }
 .sheet .notice:empty { position: absolute }
 .sheet > button { height: auto; min-height: 2rem; white-space: normal; overflow-wrap: anywhere }
 .breakdown th, .breakdown th * { white-space: normal }

@@ -9,7 +9,7 @@ pub data Cautions {
   more_groups: Int = 0,
   // Whether the search for them ran out of effort.
   is_unfinished: Bool = false,
-  // Its neighborhoods that are newer than the first release, and may be carved out of released ones.
+  // Its neighborhoods that came after the first release, and may be carved out of released ones.
   added_later: Area = Set(),
   // Those whose figures are marked as wrong.
   marked_wrong: Area = Set(),

@@ -19,14 +19,14 @@ pub fn beside(total: Total, earlier: Numbered, minimum: Int) -> Gap? {
 
   if not disclosure.are_too_close(total, earlier.total, minimum) { return none }
   is_around = total.area.has_all(earlier.total.area)
-  (outer, inner) = if is_around { (total, earlier.total) } else { (earlier.total, total) }
+  sign = if is_around { 1 } else { -1 }
+  this = Term { number: none, sign, people: total.people }
+  other = Term { number: earlier.number, sign: -sign, people: earlier.total.people }
+  (own, theirs) = (total.area, earlier.total.area)
   Gap {
-    terms: [
-      Term { number: if is_around { none } else { earlier.number }, sign: 1, people: outer.people },
-      Term { number: if is_around { earlier.number } else { none }, sign: -1, people: inner.people },
-    ],
-    people: outer.people - inner.people,
-    area: outer.area.difference(inner.area),
+    terms: if is_around { [this, other] } else { [other, this] },
+    people: (total.people - earlier.total.people).abs(),
+    area: if is_around { own.difference(theirs) } else { theirs.difference(own) },
   }
 }
 

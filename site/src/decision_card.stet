@@ -19,7 +19,8 @@ pub view DecisionCard(review: Review, city: City) {
     skip if running
 
     question = "Publish {wording.people(@found.people else 0)}?"
-    detail = "{warnings(@found.cautions)}Anyone will be able to read it, and it can't be taken back."
+    detail =
+      "{warnings(@found.cautions)}Anyone will be able to read it, and it can't be taken back."
     if await dialog.confirm(
       question,
       detail,

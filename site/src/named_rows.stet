@@ -39,6 +39,14 @@ pub fn Pasted.new(rows: [List<Text>], figures: [Figure]) -> Pasted {
   pasted
 }
 
+const most_problems_shown = 5
+
+pub fn Pasted.first_problems(self) -> Text {
+  problems = @problems.keys()
+  if problems.size <= most_problems_shown { return problems.join(" ") }
+  "{problems[..most_problems_shown].join(" ")} And {problems.size - most_problems_shown} more."
+}
+
 fn is_blank(cell: Str) -> Bool { unicode.trim(cell).is_empty() }
 
 // A blank clears the figure, as it does in a bare column.
