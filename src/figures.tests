@@ -204,7 +204,7 @@ fn open_wards(people: [Int]) -> (TestClient, Text) {
 }
 
 // The saved figures in the order of the ids, as in "40 3 - 60 12".
-pub fn by_id(analyst: TestClient, id: Str) -> Text {
+fn by_id(analyst: TestClient, id: Str) -> Text {
   saved = analyst.send(Server.figures.sheet(id)).figures.sorted_by(it => it.neighborhood_id)
   saved.map(it => it.people.map(people => "{people}") else "-").join(" ")
 }

@@ -1,10 +1,10 @@
 // Each account has one role, which is saved as its rank (`user.role`). An export that takes `Staff`
-// in place of `User` refuses anyone whose rank is below the staff's.
+// in place of `User` refuses anyone whose rank is below an analyst's.
 import calls
 
 pub type Role = requester | analyst | admin
 
-// The gap is for roles that you add later, since a saved rank can't change its meaning.
+// A rank is saved with each account, so these numbers can't change.
 pub table Role.rank(self) -> Int {
   :requester => 0
   :analyst   => 1

@@ -19,7 +19,6 @@ import ./reset_screens
 import ./review_screen
 import ./sign_in { SignInForm }
 
-// The page's settings, which an ordinary app leaves as they are.
 const config = site.Config {}
 
 // Signing in loads this address afresh, and that sends the person on to where their work is.
