@@ -11,9 +11,26 @@ import ./request { Request }
 import ./roles { Role }
 import ./state { State }
 
+// ## Roles
+
+// These two take a user's rank.
+pub fn is_analyst(rank: Int) -> Bool { rank >= Role.analyst.rank() }
+pub fn is_admin(rank: Int) -> Bool { rank >= Role.admin.rank() }
+
 pub fn check_admin(staff: Staff) {
-  if staff.role < Role.admin.rank() { fail calls.forbidden("Only an admin can do that.") }
+  if not is_admin(staff.role) { fail calls.forbidden("Only an admin can do that.") }
 }
+
+pub fn check_may_give_roles(staff: Staff) {
+  if not is_admin(staff.role) { fail calls.forbidden("You aren't allowed to do that.") }
+}
+
+// Whether to offer the buttons for someone's account. Stet's accounts check each change again.
+pub fn may_change_account(staff: Staff, id: Str, rank: Int) -> Bool {
+  rank < staff.role or (rank == staff.role and is_admin(staff.role) and id != staff.id)
+}
+
+// ## Secrets
 
 // This is the only way for an export to read a figure. It takes a Staff, which the server only
 // gives to an export that an analyst has called.
@@ -30,6 +47,8 @@ pub fn breakdowns(_analyst: Staff, db: State) -> List<Breakdown> {
 pub fn marked_wrong(_analyst: Staff, db: State, count_id: Str) -> Area {
   db.marked_wrong(private_rows.read_as(state.office), count_id)
 }
+
+// ## Requests
 
 // By id, with the oldest first.
 pub fn own_requests(db: State, user: User) -> List<(Text, Request)> {
@@ -57,7 +76,7 @@ pub fn requests(_analyst: Staff, db: State, stage: Stage) -> List<(Text, Request
 
 // How many requests are waiting for this user to decide them.
 pub fn number_to_decide(db: State, user: User) -> Int {
-  if user.role < Role.analyst.rank() { return 0 }
+  if not is_analyst(user.role) { return 0 }
   db.requests.count_by(it => it.stage, Stage.to_decide.name)
 }
 

@@ -2,7 +2,6 @@
 import server/backend { Password, Session, User }
 import ./access
 import ./account_mail
-import ./roles { Role }
 import ./state { database, State }
 
 pub type UserName = state.UserName
@@ -18,8 +17,8 @@ export query me(user: User?, db: State) -> Me? by anyone {
   member = try user
   Me {
     name: name_of(db, member.id),
-    is_analyst: member.role >= Role.analyst.rank(),
-    is_admin: member.role >= Role.admin.rank(),
+    is_analyst: access.is_analyst(member.role),
+    is_admin: access.is_admin(member.role),
     offers: access.own_requests(db, member).count(row => row.1.status is :offered(_)),
     to_decide: access.number_to_decide(db, member),
   }
