@@ -7,6 +7,7 @@ import server/http { Anyone }
 import server/sheets
 import ../share/area { Area }
 import ../share/naming { Naming }
+import ./counts
 import ./release { Release }
 import ./snapshots
 import ./state { database, State }
@@ -35,11 +36,10 @@ fn shown(db: State, number: Int, release: Release) -> Answer {
     and kept.wording.naming == result.naming
 
   wording = snapshots.of_release(db, number).wording
-  count = db.counts.get(release.count_id) else panic("a count is never removed")
   Answer {
     number,
     count_id: release.count_id,
-    title: count.title,
+    title: counts.title_of(db, release.count_id),
     description: wording.description,
     area: release.total.area,
     naming: wording.naming,

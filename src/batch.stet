@@ -14,7 +14,6 @@ import ./invariants
 import ./notices
 import ./publishing
 import ./request { Request }
-import ./rules
 import ./series
 import ./snapshots { Wording }
 import ./state { State }
@@ -59,7 +58,7 @@ export mutation release(
     for id in answered { outcomes[id] = :answered }
   }
 
-  proof rules.each_new_one_passes(old db, db)
+  proof series.each_new_one_passes(old db, db)
   proof series.stays_valid(old db, db)
   outcomes
 }

@@ -18,9 +18,11 @@ pub fn find(db: State, id: Str) -> Count {
 }
 
 // For an id that's been saved, and not one that a caller sent.
-pub fn title_of(db: State, id: Str) -> Text {
-  db.counts.get(id)?.title else panic("a count is never removed")
+pub fn saved(db: State, id: Str) -> Count {
+  db.counts.get(id) else panic("a count is never removed")
 }
+
+pub fn title_of(db: State, id: Str) -> Text { saved(db, id).title }
 
 // In the order of their titles.
 pub fn all(db: State) -> List<ListedCount> {
@@ -43,9 +45,9 @@ export mutation update(
   id: Text,
   change: Edit<CountDetails>,
 ) -> CountDetails {
-  saved = find(db, id)
-  details = change.over(CountDetails(saved))
-  if details.title != saved.title and not db.releases_of(id).is_empty() {
+  was = find(db, id)
+  details = change.over(CountDetails(was))
+  if details.title != was.title and not db.releases_of(id).is_empty() {
     fail calls.invalid(
       "Totals have been published under this title, so it can't change.",
       field: "title",

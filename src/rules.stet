@@ -3,10 +3,8 @@ import server/private_rows { Reader }
 import ../share/area { is_wider }
 import ./breakdown
 import ./disclosure { Total }
-import ./invariants { saved_breakdowns }
 import ./release { Release }
 import ./request { most_unattended_requests }
-import ./series
 import ./state { State }
 
 // ## Who did what
@@ -121,7 +119,7 @@ pub fn are_releases_safe(before: State, after: State) -> Bool {
   })
 }
 
-fn other_totals(db: State, number: Int, count_id: Str) -> List<Total> {
+pub fn other_totals(db: State, number: Int, count_id: Str) -> List<Total> {
   db.releases_of(count_id).filter(row => row.0 != number).map(row => row.1.total)
 }
 
@@ -136,54 +134,6 @@ pub fn are_linked_releases_safe(before: State, after: State, reader: Reader) -> 
         )
     })
   })
-}
-
-// A batch's proof goes by way of this, which has what the rules ask of each new release.
-pub proof fn each_new_one_passes(before: State, after: State) {
-  require series.follows(before, after)
-  claim every number: Int {
-    if before.releases.row(number) is none and after.releases.row(number) is some(it) {
-      all = saved_breakdowns(after)
-      disclosure.is_safe(it.total, other_totals(after, number, it.count_id), after.minimum)
-        and every (other_number, other) in after.linked_releases(all, it.count_id) {
-          other_number == number
-            or not breakdown.are_too_close(
-              all, it.count_id, it.total, other.count_id, other.total, after.minimum,
-            )
-        }
-    }
-  }
-}
-
-// The proof of a change that makes several releases, as the sample does, goes by way of this.
-pub spec fn are_all_safe(db: State) -> Bool {
-  every number: Int {
-    if db.releases.row(number) is some(release) {
-      release.total.people >= db.minimum and every other_number: Int {
-        if other_number != number
-            and db.releases.row(other_number) is some(other)
-            and other.count_id == release.count_id {
-          not disclosure.are_too_close(release.total, other.total, db.minimum)
-        }
-      }
-    }
-  }
-}
-
-pub proof fn each_is_safe(db: State) {
-  require are_all_safe(db)
-  claim every number: Int {
-    if db.releases.row(number) is some(release) {
-      disclosure.is_safe(release.total, other_totals(db, number, release.count_id), db.minimum)
-    }
-  }
-}
-
-pub proof fn none_is_linked(db: State) {
-  require saved_breakdowns(db).is_empty()
-  claim every count_id: Text {
-    db.linked_releases(saved_breakdowns(db), count_id).is_empty()
-  }
 }
 
 pub fn do_releases_add_up(before: State, after: State, reader: Reader) -> Bool {

@@ -5,7 +5,7 @@ import ../share/area { Area }
 import ../share/map { Tile }
 import ./access
 import ./disclosure { Figures }
-import ./invariants
+import ./invariants { saved_breakdowns }
 import ./publishing
 import ./request { Purpose, Request }
 import ./rules
@@ -105,8 +105,8 @@ export mutation load(staff: Staff, edit db: State, edit tx: Tx) {
     "Comparing the west side with the rest of the city.",
   )
 
-  proof rules.each_is_safe(db)
-  proof rules.none_is_linked(db)
+  proof each_is_safe(db)
+  proof none_is_linked(db)
 }
 
 // A neighborhood may have been added and removed before, so the sample's ids are the latest ones.
@@ -132,13 +132,50 @@ fn add_count(edit db: State, id: Str, count: Count, people: fn(Town) -> Int) -> 
 
 fn publish(staff: Staff, edit db: State, tx: Tx, count_id: Str, towns: [Town]) {
   (figures, area) = (access.figures(staff, db, count_id), area_of(db, towns))
-  spec (was_safe, was_valid) = (rules.are_all_safe(db), invariants.is_valid(db))
+  spec (was_safe, was_valid) = (are_all_safe(db), invariants.is_valid(db))
   _ = publishing.publish(edit db, tx, figures, [], count_id, area)
-  prove if was_safe { rules.are_all_safe(db) }
+  prove if was_safe { are_all_safe(db) }
   prove if was_valid { invariants.is_valid(db) }
 }
 
 // Nobody may ask in someone else's name, so these requests are the admin's own.
 fn ask(edit db: State, edit tx: Tx, count_id: Str, towns: [Town], purpose: Purpose) {
   db.requests.insert(tx.new_id(), Request(tx, count_id, area_of(db, towns), purpose))
+}
+
+// ## For the proofs
+
+// The sample makes several releases, so its proof of the store's rules goes by way of this.
+spec fn are_all_safe(db: State) -> Bool {
+  every number: Int {
+    if db.releases.row(number) is some(release) {
+      release.total.people >= db.minimum and every other_number: Int {
+        if other_number != number
+            and db.releases.row(other_number) is some(other)
+            and other.count_id == release.count_id {
+          not disclosure.are_too_close(release.total, other.total, db.minimum)
+        }
+      }
+    }
+  }
+}
+
+proof fn each_is_safe(db: State) {
+  require are_all_safe(db)
+  claim every number: Int {
+    if db.releases.row(number) is some(release) {
+      disclosure.is_safe(
+        release.total,
+        rules.other_totals(db, number, release.count_id),
+        db.minimum,
+      )
+    }
+  }
+}
+
+proof fn none_is_linked(db: State) {
+  require saved_breakdowns(db).is_empty()
+  claim every count_id: Text {
+    db.linked_releases(saved_breakdowns(db), count_id).is_empty()
+  }
 }

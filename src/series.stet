@@ -5,6 +5,7 @@ import ./disclosure
 import ./invariants { is_valid, saved_breakdowns, saved_figures }
 import ./release { Release }
 import ./request { Request }
+import ./rules
 import ./state { State }
 
 // Whether all that has happened is that sound releases were added, and open requests were answered.
@@ -78,4 +79,21 @@ pub proof fn goes_on(first: State, second: State, third: State) {
 pub proof fn stays_valid(before: State, after: State) {
   require follows(before, after)
   claim if is_valid(before) { is_valid(after) }
+}
+
+// This is what the store's rules ask of each new release.
+pub proof fn each_new_one_passes(before: State, after: State) {
+  require follows(before, after)
+  claim every number: Int {
+    if before.releases.row(number) is none and after.releases.row(number) is some(it) {
+      all = saved_breakdowns(after)
+      disclosure.is_safe(it.total, rules.other_totals(after, number, it.count_id), after.minimum)
+        and every (other_number, other) in after.linked_releases(all, it.count_id) {
+          other_number == number
+            or not breakdown.are_too_close(
+              all, it.count_id, it.total, other.count_id, other.total, after.minimum,
+            )
+        }
+    }
+  }
 }

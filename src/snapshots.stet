@@ -3,6 +3,7 @@ import ../share/area { Area }
 import ../share/map { Neighborhood }
 import ../share/naming { Naming }
 import ./city
+import ./counts
 import ./request { Request }
 import ./state { Description, State }
 
@@ -13,8 +14,8 @@ pub data Snapshot { wording: Wording, last_neighborhood_id: Int }
 
 // What an answer would say if it were released now.
 pub fn wording_now(db: State, count_id: Str, area: Area) -> Wording {
-  count = db.counts.get(count_id) else panic("a count is never removed")
-  Wording { description: count.description, naming: Naming(area, city.neighborhoods(db)) }
+  description = counts.saved(db, count_id).description
+  Wording { description, naming: Naming(area, city.neighborhoods(db)) }
 }
 
 pub fn save(edit db: State, number: Int, count_id: Str, area: Area) {
