@@ -5,10 +5,10 @@ import server/backend { Staff, User }
 import server/private_rows
 import ../share/area { Area }
 import ../share/status { Stage }
-import ./breakdown { Breakdown }
 import ./disclosure { Figures }
-import ./request { Request }
 import ./roles { Role }
+import ./saved_breakdown { Breakdown }
+import ./saved_request { Request }
 import ./state { State }
 
 // ## Roles

@@ -6,9 +6,9 @@ import server/backend { User }
 import server/http { Anyone }
 import server/sheets
 import ../share/area { Area }
-import ../share/naming { Naming }
+import ../share/area_names { Naming }
 import ./counts
-import ./release { Release }
+import ./saved_release { Release }
 import ./snapshots
 import ./state { database, State }
 

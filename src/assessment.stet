@@ -3,7 +3,6 @@
 import server/backend { Staff }
 import ../share/area { Area }
 import ./access
-import ./breakdown { Breakdown }
 import ./cautions { Cautions }
 import ./ceilings { Ceilings }
 import ./counts
@@ -12,6 +11,7 @@ import ./equations { Effort }
 import ./gap { Gap, Linked, Titled }
 import ./groups { Groups }
 import ./pools { Pools }
+import ./saved_breakdown { Breakdown }
 import ./small_group { Numbered, SmallGroup }
 import ./snapshots
 import ./state { State }
@@ -47,7 +47,7 @@ pub fn ledger_from(
   figures_of: fn(Str) -> Figures,
 ) -> Ledger {
   released = db.releases_of(count_id).map(row => Numbered { number: row.0, total: row.1.total })
-  other_ids = breakdown.compared_with(all, count_id)
+  other_ids = saved_breakdown.compared_with(all, count_id)
   first = ([Text(count_id)] + other_ids).filter_map(id => db.releases_of(id).first()?.0).min()
   Ledger {
     figures: figures_of(count_id),

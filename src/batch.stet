@@ -3,7 +3,7 @@
 import calls
 import server/backend { Staff, Tx }
 import ../share/area { Area }
-import ../share/naming { Naming }
+import ../share/area_names { Naming }
 import ./access
 import ./assessment { Ledger }
 import ./city
@@ -13,7 +13,7 @@ import ./equations { Effort }
 import ./invariants
 import ./notices
 import ./publishing
-import ./request { Request }
+import ./saved_request { Request }
 import ./series
 import ./snapshots { Wording }
 import ./state { State }

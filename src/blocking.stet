@@ -3,8 +3,8 @@ import server/backend { Staff }
 import ../share/area { Area }
 import ./access
 import ./assessment { Ledger }
-import ./breakdown
 import ./disclosure { Total }
+import ./saved_breakdown
 import ./state { State }
 
 // For each area, how many other open requests are allowed now, and wouldn't be after its release.
@@ -12,13 +12,13 @@ import ./state { State }
 pub fn numbers_blocked(staff: Staff, db: State, count_id: Str, areas: [Area]) -> List<Int> {
   (figures, all) = (access.figures(staff, db, count_id), access.breakdowns(staff, db))
   own = allowed_totals(staff, db, count_id)
-  linked = breakdown.linked_to(all, count_id).map(id => (id, allowed_totals(staff, db, id)))
+  linked = saved_breakdown.linked_to(all, count_id).map(id => (id, allowed_totals(staff, db, id)))
   areas.map(area => {
     total = disclosure.total_for(figures, area) else return 0
     own.count(theirs => disclosure.are_too_close(total, theirs, db.minimum) and theirs.area != area)
       + linked.sum(((id, totals)) => {
         totals.count(
-          theirs => breakdown.are_too_close(all, count_id, total, id, theirs, db.minimum)
+          theirs => saved_breakdown.are_too_close(all, count_id, total, id, theirs, db.minimum)
         )
       })
   })

@@ -3,22 +3,22 @@ import calls { Seen }
 import fields
 import unicode
 import server/backend { Staff }
-import ../share/names
+import ../share/same_name
 import ./access
-import ./breakdown { Breakdown }
 import ./city
 import ./counts
 import ./disclosure { People }
 import ./gap { Gap }
+import ./saved_breakdown { Breakdown }
 import ./state { State }
 
-pub type BreakdownName = breakdown.BreakdownName
+pub type BreakdownName = saved_breakdown.BreakdownName
 
 pub data Link { whole_id: Text, whole: Text, breakdown: Text }
 
 // Returns none unless the count is a part.
 pub fn link_of(db: State, all: [Breakdown], count_id: Str) -> Link? {
-  breakdown.with_part(all, count_id).map(it => Link {
+  saved_breakdown.with_part(all, count_id).map(it => Link {
     whole_id: it.whole_id,
     whole: counts.title_of(db, it.whole_id),
     breakdown: it.name,
@@ -89,7 +89,7 @@ pub data Links {
 export query of_count(staff: Staff, db: State, count_id: Text) -> Links {
   all = access.breakdowns(staff, db)
   wholes =
-    counts.all(db).filter(it => it.id != count_id and breakdown.with_part(all, it.id) is none)
+    counts.all(db).filter(it => it.id != count_id and saved_breakdown.with_part(all, it.id) is none)
   Links {
     placing: Placing(staff, db, count_id),
     wholes: wholes.map(count => Whole {
@@ -116,11 +116,11 @@ export mutation link(
   (part_id, all) = (seen.value.count_id, access.breakdowns(staff, db))
   (part, whole) = (counts.find(db, part_id).title, counts.find(db, whole_id).title)
   if part_id == whole_id { fail calls.invalid("A count can't be a part of itself.") }
-  if breakdown.with_part(all, whole_id) is not none {
+  if saved_breakdown.with_part(all, whole_id) is not none {
     fail calls.invalid("{whole} is a part, so it can't have parts of its own.")
   }
 
-  if breakdown.has_parts(all, part_id) {
+  if saved_breakdown.has_parts(all, part_id) {
     fail calls.invalid("{part} has parts of its own, so it can't be a part.")
   }
 
@@ -136,8 +136,8 @@ export mutation link(
 // Parts in different breakdowns aren't compared, so a slip in the name mustn't start one. An
 // earlier build let some twins through, and their spaces still tell those apart.
 fn named(all: [Breakdown], whole_id: Str, name: Str) -> Breakdown? {
-  key = names.key(name)
-  alike = all.filter(it => it.whole_id == whole_id and names.key(it.name) == key)
+  key = same_name.key(name)
+  alike = all.filter(it => it.whole_id == whole_id and same_name.key(it.name) == key)
   alike.sorted_by(it => unicode.name_key(it.name) != unicode.name_key(name)).first()
 }
 
@@ -150,7 +150,7 @@ export mutation unlink(staff: Staff, edit db: State, seen: Seen<Placing>) {
 
 fn take_out(staff: Staff, edit db: State, part_id: Str) {
   all = access.breakdowns(staff, db)
-  was = breakdown.with_part(all, part_id) else return
+  was = saved_breakdown.with_part(all, part_id) else return
   if not db.releases_of(part_id).is_empty() {
     part = counts.title_of(db, part_id)
     fail calls.invalid("{part} has a release, so it can't be moved or unlinked.")

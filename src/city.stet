@@ -5,7 +5,7 @@ import extra/text_order
 import server/backend { Staff, User }
 import ../share/area { Area }
 import ../share/map { Neighborhood, NeighborhoodName, Tile }
-import ../share/names
+import ../share/same_name
 import ./access
 import ./state { Place, State }
 
@@ -34,7 +34,7 @@ pub fn neighborhoods(db: State) -> List<Neighborhood> {
 // A spreadsheet has Ward 2 before Ward 10, and a column that's pasted from one has to line up.
 pub fn in_table_order(db: State) -> List<Neighborhood> {
   var places = neighborhoods(db)
-  text_order.sort_by(edit places, place => names.key(place.name))
+  text_order.sort_by(edit places, place => same_name.key(place.name))
   places
 }
 
@@ -100,11 +100,11 @@ pub fn find(db: State, id: Int) -> Neighborhood {
 
 fn save(edit db: State, place: Neighborhood) {
   // An earlier build let some twins through, and those can keep their names.
-  (key, is_new) = (names.key(place.name), db.neighborhoods.get(place.id)?.name != place.name)
+  (key, is_new) = (same_name.key(place.name), db.neighborhoods.get(place.id)?.name != place.name)
   for other in neighborhoods(db) {
     if other.id == place.id { continue }
     if other.tile == place.tile { fail calls.invalid("{other.name} is already on that tile.") }
-    if is_new and names.key(other.name) == key {
+    if is_new and same_name.key(other.name) == key {
       fail calls.invalid("{other.name} is already on the map.", field: "name")
     }
   }

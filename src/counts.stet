@@ -3,7 +3,7 @@
 import calls { Edit }
 import unicode
 import server/backend { Staff, Tx, User }
-import ../share/names
+import ../share/same_name
 import ./state { Count, CountTitle, Description, State }
 
 pub data CountDetails { title: CountTitle, description: Description = "", is_open: Bool = true }
@@ -62,8 +62,8 @@ export mutation update(
 // An earlier build let some twins through, and those can keep their titles.
 fn checked(db: State, id: Str, details: CountDetails) -> Count {
   CountDetails { title, description, is_open } = details
-  (key, is_new) = (names.key(title), db.counts.get(id)?.title != title)
-  if is_new and all(db).any(other => other.id != id and names.key(other.details.title) == key) {
+  (key, is_new) = (same_name.key(title), db.counts.get(id)?.title != title)
+  if is_new and all(db).any(other => other.id != id and same_name.key(other.details.title) == key) {
     fail calls.invalid("There's already a count with that title.", field: "title")
   }
 

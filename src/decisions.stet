@@ -13,7 +13,7 @@ import ./exposure
 import ./invariants
 import ./notices
 import ./publishing
-import ./request { Request }
+import ./saved_request { Request }
 import ./snapshots { Wording }
 import ./state { State }
 

@@ -2,9 +2,9 @@
 // code only compares totals, and these proofs show that it comes to the same thing in any saved
 // state.
 import ../share/area { Area }
-import ./breakdown { is_part_of }
 import ./disclosure { Total }
 import ./invariants { is_valid, saved_breakdowns, saved_figures }
+import ./saved_breakdown { is_part_of }
 import ./state { State }
 
 // Whether the area has too few people, or singles out too few beside a release before `number`.

@@ -1,9 +1,9 @@
 // The small group that's left when one total is subtracted from another, as an analyst is shown it.
 // The two are of one count, or they're a whole's and its part's. A gap is what blocks a total.
 import ../share/area { Area }
-import ./breakdown { Breakdown }
 import ./counts
 import ./disclosure { Total }
+import ./saved_breakdown { Breakdown }
 import ./small_group { Numbered, Share, Term }
 import ./state { State }
 
@@ -74,7 +74,7 @@ pub fn already_public(db: State, all: [Breakdown], count_id: Str) -> List<Gap> {
 pub data Linked { whole: List<Titled> = [], parts: List<Titled> = [] }
 
 pub fn Linked.new(db: State, all: [Breakdown], count_id: Str) -> Linked {
-  whole = breakdown.with_part(all, count_id).map(it => releases_of(db, it.whole_id))
+  whole = saved_breakdown.with_part(all, count_id).map(it => releases_of(db, it.whole_id))
   part_ids = all.filter(it => it.whole_id == count_id).flat_map(it => it.part_ids)
   Linked { whole: whole else [], parts: part_ids.flat_map(id => releases_of(db, id)) }
 }

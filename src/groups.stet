@@ -2,10 +2,10 @@
 // in each of its neighborhoods, and the whole's counts them all. So once each group has an id,
 // their ceilings are found just as those of neighborhoods are.
 import ../share/area { Area }
-import ./breakdown { Breakdown, Split }
 import ./ceilings { Lowered }
 import ./counts
 import ./disclosure { Figures, People, Total }
+import ./saved_breakdown { Breakdown, Split }
 import ./small_group { Numbered, Share, SmallGroup, Term, Who }
 import ./state { State }
 

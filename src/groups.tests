@@ -4,7 +4,7 @@ import random
 import server/private_rows
 import ../share/map { Tile }
 import ./assessment { Ledger, all_small_groups, multiple_of, small }
-import ./release { Release }
+import ./saved_release { Release }
 import ./snapshots
 import ./state { Count, Place, empty_state }
 

@@ -1,8 +1,8 @@
 // What's true of the saved rows themselves, and the tests behind `State.invariants`.
 import server/private_rows { Reader }
-import ./breakdown { Breakdown }
 import ./disclosure { Figures }
-import ./release { Release }
+import ./saved_breakdown { Breakdown }
+import ./saved_release { Release }
 import ./state { State }
 
 // Otherwise an answer would name fewer neighborhoods than its total counts.
@@ -18,7 +18,7 @@ pub fn are_released_areas_on_map(before: State, after: State) -> Bool {
 
 pub fn are_parts_one_level(before: State, after: State, reader: Reader) -> Bool {
   after.breakdown_rows(reader).all_changes(before.breakdown_rows(reader), (_, _, _) => false)
-    or breakdown.are_one_level(after.all_breakdowns(reader))
+    or saved_breakdown.are_one_level(after.all_breakdowns(reader))
 }
 
 pub fn do_parts_fit(before: State, after: State, reader: Reader) -> Bool {

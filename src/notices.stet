@@ -6,7 +6,7 @@ import server/backend { Tx }
 import server/jobs
 import server/mail
 import ./mail_settings
-import ./request { Request }
+import ./saved_request { Request }
 import ./state { database }
 
 // Each job holds a request's id.

@@ -15,9 +15,9 @@ import ./city { City }
 import ./counts { ListedCount }
 import ./decisions { Proposal }
 import ./equations { Effort }
-import ./request { Purpose }
 import ./requests { OwnRequest }
 import ./roles { Role }
+import ./saved_request { Purpose }
 import ./state { State }
 
 // A refusal could give a figure away too, so those are compared as well.

@@ -2,14 +2,14 @@
 import calls
 import server/backend { Tx }
 import ../share/area { Area }
-import ./breakdown { Breakdown }
 import ./city
 import ./counts
 import ./disclosure { Figures, Total }
 import ./exposure
 import ./invariants
-import ./release { Release }
-import ./request { Request, Requests }
+import ./saved_breakdown { Breakdown }
+import ./saved_release { Release }
+import ./saved_request { Request, Requests }
 import ./snapshots
 import ./state { State }
 
@@ -27,7 +27,7 @@ pub fn checked_total(
     == (disclosure.total_for(figures, area) is some(wanted)
       and disclosure.is_safe(wanted, db.releases_of(count_id).map(row => row.1.total), db.minimum)
       and every (_, other) in db.linked_releases(breakdowns, count_id) {
-        not breakdown.are_too_close(
+        not saved_breakdown.are_too_close(
           breakdowns, count_id, wanted, other.count_id, other.total, db.minimum,
         )
       })
@@ -43,7 +43,7 @@ pub fn checked_total(
   claim if succeeds {
     every number: Int {
       if db.releases.row(number) is some(other) {
-        not breakdown.are_too_close(
+        not saved_breakdown.are_too_close(
           breakdowns, count_id, result, other.count_id, other.total, db.minimum,
         )
       }
@@ -76,7 +76,7 @@ pub fn checked_total(
 
   linked = db.linked_releases(breakdowns, count_id)
   across = linked.first_where(
-    row => breakdown.are_too_close(
+    row => saved_breakdown.are_too_close(
       breakdowns, count_id, total, row.1.count_id, row.1.total, db.minimum,
     )
   )

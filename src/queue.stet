@@ -4,8 +4,8 @@ import text_search
 import extra/data_table { Query, ServerPage }
 import server/backend { Staff }
 import ../share/area { Area }
+import ../share/area_names { Naming }
 import ../share/map { Neighborhood }
-import ../share/naming { Naming }
 import ../share/status { Stage, Status }
 import ./access
 import ./account
@@ -15,7 +15,7 @@ import ./blocking
 import ./cautions { Cautions }
 import ./city
 import ./counts
-import ./request { Request }
+import ./saved_request { Request }
 import ./snapshots { Wording }
 import ./state { Count, State }
 

@@ -2,17 +2,17 @@
 import calls { Seen }
 import server/backend { Tx, User }
 import ../share/area { Area }
+import ../share/area_names { Naming }
 import ../share/map { Neighborhood }
-import ../share/naming { Naming }
 import ../share/status { Standing, Update }
 import ./access
 import ./city
 import ./counts
-import ./request { most_unattended_requests, Request }
+import ./saved_request { most_unattended_requests, Request }
 import ./snapshots
 import ./state { State }
 
-pub type Purpose = request.Purpose
+pub type Purpose = saved_request.Purpose
 
 // `people` is the released total, once it's been answered.
 pub data OwnRequest {

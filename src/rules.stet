@@ -1,10 +1,10 @@
 // The tests behind `State.rules`. Each compares the State before a change with the State after it.
 import server/private_rows { Reader }
 import ../share/area { is_wider }
-import ./breakdown
 import ./disclosure { Total }
-import ./release { Release }
-import ./request { most_unattended_requests }
+import ./saved_breakdown
+import ./saved_release { Release }
+import ./saved_request { most_unattended_requests }
 import ./state { State }
 
 // ## Who did what
@@ -129,7 +129,7 @@ pub fn are_linked_releases_safe(before: State, after: State, reader: Reader) -> 
     all = after.all_breakdowns(reader)
     after.linked_releases(all, count_id).all(row => {
       row.0 == number
-        or not breakdown.are_too_close(
+        or not saved_breakdown.are_too_close(
           all, count_id, total, row.1.count_id, row.1.total, after.minimum,
         )
     })

@@ -7,8 +7,8 @@ import ./access
 import ./disclosure { Figures }
 import ./invariants { saved_breakdowns }
 import ./publishing
-import ./request { Purpose, Request }
 import ./rules
+import ./saved_request { Purpose, Request }
 import ./state { Count, Place, State }
 
 table Town  | title: Str      | column: Int | row: Int | grants: Int | relief: Int | passes: Int {

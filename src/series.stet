@@ -1,11 +1,11 @@
 // What's true after any series of releases. The store's rules compare the start of a change with
 // its end, so their proofs need this for a change that makes several.
-import ./breakdown
 import ./disclosure
 import ./invariants { is_valid, saved_breakdowns, saved_figures }
-import ./release { Release }
-import ./request { Request }
 import ./rules
+import ./saved_breakdown
+import ./saved_release { Release }
+import ./saved_request { Request }
 import ./state { State }
 
 // Whether all that has happened is that sound releases were added, and open requests were answered.
@@ -49,7 +49,7 @@ spec fn is_sound(db: State, number: Int, made: Release) -> Bool {
 
 spec fn are_apart(db: State, a: Release, b: Release) -> Bool {
   not (a.count_id == b.count_id and disclosure.are_too_close(a.total, b.total, db.minimum))
-    and not breakdown.are_too_close(
+    and not saved_breakdown.are_too_close(
       saved_breakdowns(db),
       a.count_id,
       a.total,
@@ -90,7 +90,7 @@ pub proof fn each_new_one_passes(before: State, after: State) {
       disclosure.is_safe(it.total, rules.other_totals(after, number, it.count_id), after.minimum)
         and every (other_number, other) in after.linked_releases(all, it.count_id) {
           other_number == number
-            or not breakdown.are_too_close(
+            or not saved_breakdown.are_too_close(
               all, it.count_id, it.total, other.count_id, other.total, after.minimum,
             )
         }

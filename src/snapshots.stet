@@ -1,10 +1,10 @@
 // The map and a count's description can be edited, so each release has a snapshot of how they were.
 import ../share/area { Area }
+import ../share/area_names { Naming }
 import ../share/map { Neighborhood }
-import ../share/naming { Naming }
 import ./city
 import ./counts
-import ./request { Request }
+import ./saved_request { Request }
 import ./state { Description, State }
 
 pub data Wording { description: Description, naming: Naming }

@@ -6,13 +6,13 @@ import server/saved_state
 import server/store
 import ../share/area { Area }
 import ../share/map { NeighborhoodName, Tile }
-import ./breakdown { Breakdown, BreakdownName }
 import ./disclosure { Figures }
 import ./invariants
-import ./release { Release, ReleaseIndexes }
-import ./request { Request, RequestIndexes }
 import ./roles { Role }
 import ./rules
+import ./saved_breakdown { Breakdown, BreakdownName }
+import ./saved_release { Release, ReleaseIndexes }
+import ./saved_request { Request, RequestIndexes }
 import ./snapshots { Snapshot }
 
 // A form shows the message that follows each `where`.
@@ -159,12 +159,12 @@ pub fn State.linked_releases(self, all: [Breakdown], count_id: Str) -> List<(Int
   claim every (number, release) in result { identical(@releases.row(number), some(release)) }
   claim every number: Int {
     if @releases.row(number) is some(release)
-        and breakdown.linked_to(all, count_id).has(release.count_id) {
+        and saved_breakdown.linked_to(all, count_id).has(release.count_id) {
       any row in result { identical(row, (number, release)) }
     }
   }
 
-  breakdown.linked_to(all, count_id).flat_map(id => @releases_of(id))
+  saved_breakdown.linked_to(all, count_id).flat_map(id => @releases_of(id))
 }
 
 // The number of the release for just this area, if there is one.

@@ -1,6 +1,6 @@
 // Rows of a name and a figure, as they're pasted from a spreadsheet.
 import unicode
-import ../../share/names
+import ../../share/same_name
 import ../../src/disclosure { People }
 import ../../src/figures { Figure, FigureChange }
 
@@ -11,7 +11,7 @@ pub fn has_names(rows: [List<Text>]) -> Bool { rows.any(cells => cells.size > 1)
 pub data Pasted { changes: List<FigureChange> = [], locked: Int = 0, problems: Set<Text> = Set() }
 
 pub fn Pasted.new(rows: [List<Text>], figures: [Figure]) -> Pasted {
-  keys = figures.map(figure => names.key(figure.name))
+  keys = figures.map(figure => same_name.key(figure.name))
   var pasted = Pasted {}, named = Set<Int>()
   for cells in rows {
     if cells.all(cell => is_blank(cell)) { continue }
@@ -21,7 +21,7 @@ pub fn Pasted.new(rows: [List<Text>], figures: [Figure]) -> Pasted {
       continue
     }
 
-    key = names.key(name)
+    key = same_name.key(name)
     at = keys.find(key) else {
       pasted.problems.add("“{name}” isn't on the map.")
       continue

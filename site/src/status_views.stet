@@ -1,7 +1,7 @@
 // How a request's status and its history are shown, to its requester and to analysts alike.
 import locale
+import ../../share/area_names { Naming }
 import ../../share/map { Neighborhood }
-import ../../share/naming { Naming }
 import ../../share/status { Status, Update }
 import ./wording
 

@@ -1,7 +1,7 @@
 // Phrases that several screens use.
 import ../../share/area { Area }
+import ../../share/area_names { Naming, whole_city }
 import ../../share/map { Neighborhood }
-import ../../share/naming { Naming, whole_city }
 
 pub fn people(number: Int) -> Text {
   if number == 1 { "1 person" } else { "{number.with_commas()} people" }
