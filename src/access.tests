@@ -6,7 +6,7 @@ import ../share/map { Tile }
 import ./account { joined, signed_in }
 import ./assessment { Verdict }
 import ./batch { guessed_preview, previews }
-import ./breakdowns { add_part, mark_covering, unlink_part }
+import ./breakdowns { add_part, set_covering, unlink_part }
 import ./city { alder, birch, cedar, dale, elm }
 import ./counts { CountDetails }
 import ./decisions { accept_offer, offer_area, publish, releasing }
@@ -237,7 +237,7 @@ fn use_the_desk(user: TestClient, admin: TestClient, name: Str) {
   count_id = add_count(admin, "Count {admin.send(Server.counts.list()).size}", [41, 3, 25, 0, 17])
   unlink_part(admin, add_part(admin, count_id, "Part {admin.send(Server.counts.list()).size}", []))
   _ = add_part(admin, count_id, "Part {admin.send(Server.counts.list()).size}", [])
-  mark_covering(admin, count_id)
+  set_covering(admin, count_id)
   ids = [birch, dale, elm].map(
     id => user.send(Server.requests.ask(count_id, Set.of([id]), "For {name}"))
   )

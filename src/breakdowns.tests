@@ -22,7 +22,7 @@ pub fn unlink_part(analyst: TestClient, part_id: Str) {
   analyst.send(Server.breakdowns.unlink(Seen.of(placing_of(analyst, part_id))))
 }
 
-pub fn mark_covering(analyst: TestClient, whole_id: Str, covers_everyone: Bool = true) {
+pub fn set_covering(analyst: TestClient, whole_id: Str, covers_everyone: Bool = true) {
   analyst.send(Server.breakdowns.set_covers_everyone(whole_id, "By age", covers_everyone))
 }
 
@@ -152,18 +152,18 @@ test "a breakdown that covers everyone has to equal its whole, once all are ente
   play(() => {
     (admin, grants, young) = open_linked_desk([30, 50], [12, 20])
     middle = add_part(admin, grants, "30 to 64", [17])
-    expect mark_covering(admin, grants) fails e
+    expect set_covering(admin, grants) fails e
       and e.message
         == "Nothing was saved. In Alder, the parts of “By age” would add up to 29 and Grants would have 30, though it covers everyone."
     _ = admin.send(Server.figures.enter(middle, [change(alder, 17, 18)]))
-    mark_covering(admin, grants)
+    set_covering(admin, grants)
 
     expect admin.send(Server.figures.enter(middle, [change(birch, none, 29)])) fails e
       and e.message.contains("In Birch")
     expect unlink_part(admin, young) fails e and e.message.contains("In Alder")
     expect link_part(admin, young, grants, name: "By work") fails e
       and e.message.contains("In Alder")
-    mark_covering(admin, grants, covers_everyone: false)
+    set_covering(admin, grants, covers_everyone: false)
     unlink_part(admin, young)
   })
 }
@@ -174,7 +174,7 @@ test "a blank whole, and a neighborhood that's been removed, hold nothing up" wi
     (grants, young) = (add_count(admin, "Grants", [5]), add_count(admin, "Under 65", [9, 70]))
     admin.send(Server.city.remove(Seen.of(admin.send(Server.city.overview()).neighborhoods[0])))
     expect link_part(admin, young, grants) succeeds
-    expect mark_covering(admin, grants) succeeds
+    expect set_covering(admin, grants) succeeds
   })
 }
 

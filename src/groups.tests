@@ -1,4 +1,4 @@
-// Compares the desk's findings for linked counts with a slow model that's written from the ticket.
+// Compares the desk's findings for linked counts with a slow model that's written from NOTES.md.
 // It tries sums, and shares no code with the search or with the groups' ids.
 import random
 import server/private_rows

@@ -1,7 +1,7 @@
-// Proves that requesters and visitors learn nothing of the figures, their marks or the breakdowns,
-// or of what others have asked. Each proof runs the real exports on two desks that differ only in
-// those, and compares what comes out. A warning is worked out from them, so it can't show either.
-// Nothing calls this.
+// Proves that requesters and visitors learn nothing of what others have asked, or of the secrets,
+// which are the figures, their marks and the breakdowns. Each proof runs the real exports on two
+// desks that differ only in those, and compares what comes out. A warning is worked out from the
+// secrets, so it can't show either. Nothing calls this.
 import calls { Seen }
 import server/backend { Staff, Tx, User }
 import server/http
@@ -69,7 +69,7 @@ fn reply_to(db: State, user: User?, query: Read) -> Reply {
   }
 }
 
-pub fn figures_change_no_reply(db: State, other: State, user: User?, query: Read) -> ProofOnly<Bool>
+pub fn secrets_change_no_reply(db: State, other: State, user: User?, query: Read) -> ProofOnly<Bool>
     fails nothing {
   claim result
 
@@ -99,7 +99,7 @@ fn make(edit db: State, edit tx: Tx, user: User, write: Write) -> Reply {
 }
 
 // The desks still differ only in secrets afterwards, so this holds for any series of calls.
-pub fn figures_change_no_write(
+pub fn secrets_change_no_write(
   edit db: State,
   edit other: State,
   edit tx: Tx,
@@ -123,7 +123,7 @@ pub fn figures_change_no_write(
 
 // ## What analysts decide
 // Which decision an analyst can make does depend on the figures. But one that's made on both desks
-// leaves them alike, so it has saved no figure where others could read it, as in a request's
+// leaves them alike, so it has saved no secret where others could read it, as in a request's
 // history.
 
 // The two desks have the same total for the area, since that's in the Proposal.
@@ -207,7 +207,7 @@ fn turn_down(edit db: State, edit tx: Tx, analyst: Staff, how: TurnDown) {
   }
 }
 
-pub fn turning_down_copies_no_figure(
+pub fn turning_down_copies_no_secret(
   edit db: State,
   edit other: State,
   edit tx: Tx,

@@ -6,7 +6,7 @@ import ./account { joined }
 import ./answers
 import ./assessment { Verdict }
 import ./batch { open_busy_desk }
-import ./breakdowns { add_part, link_part, mark_covering, open_linked_desk }
+import ./breakdowns { add_part, link_part, set_covering, open_linked_desk }
 import ./city { alder, birch, cedar, dale, draw_city, elm, rename_to }
 import ./counts { CountDetails }
 import ./decisions { offer_area, publish }
@@ -514,7 +514,7 @@ test "two parts that leave one person in the rest get a caution, and can be rele
 fn open_covered_desk() -> (TestClient, List<Text>) {
   (admin, grants, young) = open_linked_desk([39, 1, 50], [20, 1, 30])
   aged = add_part(admin, grants, "65 and over", [19, 0, 20])
-  mark_covering(admin, grants)
+  set_covering(admin, grants)
   (admin, [grants, young, aged])
 }
 
@@ -538,7 +538,7 @@ test "parts that cover everyone add up to a total of the whole, which can be sub
     expect tab.count(css(".check.caution")) == 1
     expect tab.has_text(css(".check.caution"), "reveals 1 person in Birch who is in Grants.")
     expect tab.texts(css(".sum dd")) == ["21", "+ 19", "− 39", "1"]
-    mark_covering(admin, ids[0], covers_everyone: false)
+    set_covering(admin, ids[0], covers_everyone: false)
     expect admin.send(Server.review.try_area(ids[0], Set.of([alder]))).verdict is :clear
   })
 }

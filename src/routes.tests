@@ -6,7 +6,7 @@ import ../share/area { Area }
 import ../share/status { Status }
 import ./account { joined }
 import ./batch { Preview, previews }
-import ./breakdowns { link_part, mark_covering, unlink_part }
+import ./breakdowns { link_part, set_covering, unlink_part }
 import ./figures { add_count, change }
 import ./main { play }
 import ./requests { open_desk, standing_of }
@@ -35,7 +35,7 @@ type Step =
   | turn_to(Kind)  // Later steps ask for this count, and enter its figures.
   | link
   | unlink
-  | mark(Bool)
+  | set_covering(Bool)
   | crash
 
 type Steps = List<Step> where it.size <= 24
@@ -264,14 +264,14 @@ fn take_step(edit desk: Desk, clients: Clients, step: Step) {
       is_free = not desk.is_linked or desk.published.all(it => it.kind is :whole)
       move_on(edit desk, next, is_free, () => unlink_part(clients.admin, clients.count_ids[1]))
     }
-    :mark(covers_everyone) => {
+    :set_covering(covers_everyone) => {
       if not desk.is_linked { return }
       next = Desk { ..desk, covers_everyone }
       move_on(
         edit desk,
         next,
         true,
-        () => mark_covering(clients.admin, clients.count_ids[0], covers_everyone: covers_everyone),
+        () => set_covering(clients.admin, clients.count_ids[0], covers_everyone: covers_everyone),
       )
     }
     :set_minimum(minimum) => {
@@ -363,7 +363,7 @@ test "they agree when counts are linked between releases of each" with scenarios
     :link,
     :offer(0, 0b0001),
     :ask_and_release(:ann, 0b0011),
-    :mark(true),
+    :set_covering(true),
     :enter(3, 11),
     :unlink,
     :release(0),

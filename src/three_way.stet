@@ -6,7 +6,9 @@ import ./small_group { Numbered, SmallGroup, Term }
 
 type Signs = (Int, Int, Int)
 
-// The ways to add and subtract three totals. With all added, the result is never small.
+// The ways to add and subtract three totals, apart from adding them all. That can show a small
+// group once the minimum has been raised, but never a lower ceiling than one of the three gives
+// alone.
 const sign_choices = [(1, -1, -1), (-1, 1, -1), (-1, -1, 1), (1, 1, -1), (1, -1, 1), (-1, 1, 1)]
 
 // Gives each group once, with the smallest first.

@@ -5,7 +5,7 @@ import extra/data_table
 import ../../src/breakdowns { BreakdownSheet }
 
 pub view BreakdownTable(whole_id: Text, whole: Text, sheet: BreakdownSheet) {
-  live marking = Server.breakdowns.set_covers_everyone.pending.last_where(
+  live switching = Server.breakdowns.set_covers_everyone.pending.last_where(
     call => call.args.whole_id == whole_id and call.args.name == sheet.name
   )
   live columns = [
@@ -49,7 +49,7 @@ pub view BreakdownTable(whole_id: Text, whole: Text, sheet: BreakdownSheet) {
           type="checkbox"
           role="switch"
           aria-label="{sheet.name} covers everyone"
-          checked={@marking?.args.covers_everyone else sheet.covers_everyone}
+          checked={@switching?.args.covers_everyone else sheet.covers_everyone}
           on.change={Server.breakdowns.set_covers_everyone(whole_id, sheet.name, checked)}
         />
         "Covers everyone"

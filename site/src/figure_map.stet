@@ -10,7 +10,7 @@ fn figure_for(place: Neighborhood, figures: [Figure]) -> Int? {
   figures.first_where(figure => figure.neighborhood_id == place.id)?.people
 }
 
-// Marks the figures that are below the minimum, or missing.
+// Highlights the figures that are below the minimum, or missing.
 pub view FigureMap(city: City, figures: [Figure]) {
   <Honeycomb label="Figures by neighborhood" tiles={city.neighborhoods.map(place => place.tile)}>
     view tile(spot) {
