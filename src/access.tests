@@ -3,19 +3,25 @@ import server/access_test { Customer }
 import server/scenarios { TestClient, anonymous }
 import server/two_worlds
 import ../share/map { Tile }
-import ./account { joined, signed_in }
 import ./assessment { Verdict }
-import ./batch { guessed_preview, previews }
-import ./breakdowns { add_part, set_covering, unlink_part }
-import ./city { alder, birch, cedar, dale, elm }
+import ./batch
+import ./breakdowns
+import ./city
 import ./counts { CountDetails }
-import ./decisions { accept_offer, offer_area, publish, releasing }
-import ./figures { add_count, change }
+import ./decisions
+import ./figures
 import ./main { play }
-import ./people { invited }
-import ./requests { ask_for, open_desk, standing_of }
+import ./people
+import ./requests
 import ./review
 import ./sample
+import ./helpers/accounts { invited, joined, signed_in }
+import ./helpers/asking {
+  accept_offer, ask_for, guessed_preview, offer_area, previews, publish, releasing, standing_of,
+}
+import ./helpers/desks { open_desk }
+import ./helpers/entering { add_count, add_part, change, set_covering, unlink_part }
+import ./helpers/maps { alder, birch, cedar, dale, elm }
 
 // This fails if a user can see or change what's another's, or use what's only for staff. It finds
 // each export by itself, so a new one is covered too. What's meant for everyone is listed here.

@@ -2,13 +2,13 @@ import calls { Seen }
 import test_tabs { css, open_tab }
 import server/scenarios { TestClient, anonymous, becomes_true, kill, start }
 import ../share/map { Tile }
-import ./account { joined, signed_in }
-import ./city { alder, birch, cedar, dale, draw_city, elm, rename_to }
-import ./counts { describe }
-import ./decisions { publish, releasing }
-import ./figures { add_count }
+import ./city
 import ./main { play }
-import ./requests { ask_for, open_desk }
+import ./helpers/accounts { joined, signed_in }
+import ./helpers/asking { ask_for, publish, releasing }
+import ./helpers/desks { open_desk }
+import ./helpers/entering { add_count, describe }
+import ./helpers/maps { alder, birch, cedar, dale, draw_city, elm, rename_to }
 
 test "a visitor finds the released totals by neighborhood or by name" with scenarios, test_tabs {
   play(() => {

@@ -1,37 +1,19 @@
 import calls { Edit, Seen }
 import tasks
-import extra/data_table { Query }
 import server/scenarios { TestClient, anonymous, checkpoint, wait }
-import ./account { joined }
-import ./breakdowns { add_part, link_part, open_linked_desk }
-import ./city { alder, birch, cedar, dale, draw_city, rename_to }
-import ./counts { CountDetails, describe }
-import ./decisions { accept_offer, offer_area, publish, published }
-import ./figures { add_count, change }
+import ./counts { CountDetails }
+import ./decisions
+import ./figures
 import ./main { play }
-import ./people { invited }
-import ./queue
-import ./requests { ask_for, standing_of }
+import ./requests
 import ./review
-
-// Draws the city, and adds "Grants" and "Loans". Returns the admin and their ids.
-pub fn open_busy_desk() -> (TestClient, Text, Text) {
-  admin = draw_city()
-  (admin, add_count(admin, "Grants", [41, 3, 25, 60]), add_count(admin, "Loans", [12]))
+import ./helpers/accounts { invited, joined }
+import ./helpers/asking {
+  accept_offer, ask_for, offer_area, previews, publish, published, standing_of,
 }
-
-// Those of each request on the desk that could be ticked.
-pub fn previews(analyst: TestClient) -> List<Preview> {
-  page = analyst.send(Server.queue.list(:to_decide, Query { page_size: 100 }))
-  page.rows.filter_map(row => row.preview)
-}
-
-// What a requester could make up for their own request.
-pub fn guessed_preview(requester: TestClient, id: Str, people: Int) -> Preview {
-  asked = requester.send(Server.requests.one(id))
-  wording = Wording { description: "", naming: asked.naming }
-  Preview { id, area: asked.standing.area, title: asked.title, wording, people }
-}
+import ./helpers/desks { open_busy_desk, open_linked_desk }
+import ./helpers/entering { add_count, add_part, change, describe, link_part }
+import ./helpers/maps { alder, birch, cedar, dale, draw_city, rename_to }
 
 // Returns "answered", or the reason, for each.
 fn confirm(analyst: TestClient, ticked: List<Preview>) -> List<Text> {

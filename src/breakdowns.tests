@@ -3,48 +3,17 @@ import tasks
 import test_tabs { BrowserTab, css }
 import server/scenarios { TestClient, anonymous, becomes_true, kill, start }
 import ./answers
-import ./city { alder, birch, cedar, draw_city }
-import ./decisions { publish }
-import ./figures { add_count, change, saved_figures }
+import ./city
+import ./figures
 import ./main { play }
-import ./people { invited }
 import ./review
-
-fn placing_of(analyst: TestClient, count_id: Str) -> Placing {
-  analyst.send(Server.breakdowns.of_count(count_id)).placing
+import ./helpers/accounts { invited }
+import ./helpers/asking { publish }
+import ./helpers/desks { open_linked_desk }
+import ./helpers/entering {
+  add_count, add_part, change, link_part, placing_of, saved_figures, set_covering, unlink_part,
 }
-
-pub fn link_part(analyst: TestClient, part_id: Str, whole_id: Str, name: BreakdownName = "By age") {
-  analyst.send(Server.breakdowns.link(Seen.of(placing_of(analyst, part_id)), whole_id, name))
-}
-
-pub fn unlink_part(analyst: TestClient, part_id: Str) {
-  analyst.send(Server.breakdowns.unlink(Seen.of(placing_of(analyst, part_id))))
-}
-
-pub fn set_covering(analyst: TestClient, whole_id: Str, covers_everyone: Bool = true) {
-  analyst.send(Server.breakdowns.set_covers_everyone(whole_id, "By age", covers_everyone))
-}
-
-// Adds a count that has these figures, as a part of the whole, and returns its id.
-pub fn add_part(
-  analyst: TestClient,
-  whole_id: Str,
-  title: Str,
-  people: [Int],
-  name: BreakdownName = "By age",
-) -> Text {
-  id = add_count(analyst, title, people)
-  link_part(analyst, id, whole_id, name: name)
-  id
-}
-
-// Draws the city, and adds "Grants" and its part "Under 65". Returns the admin and their ids.
-pub fn open_linked_desk(grants: [Int], under_65: [Int]) -> (TestClient, Text, Text) {
-  admin = draw_city()
-  whole_id = add_count(admin, "Grants", grants)
-  (admin, whole_id, add_part(admin, whole_id, "Under 65", under_65))
-}
+import ./helpers/maps { alder, birch, cedar, draw_city }
 
 // Each count that this one could be a part of, with its breakdowns.
 fn wholes_for(analyst: TestClient, count_id: Str) -> List<Text> {

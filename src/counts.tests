@@ -1,12 +1,6 @@
-import server/scenarios { TestClient, anonymous }
-import ./account { signed_in }
+import server/scenarios { anonymous }
 import ./main { play }
-import ./figures
-
-pub fn describe(analyst: TestClient, id: Str, description: Description) {
-  was = copy analyst.send(Server.figures.sheet(id)).details
-  _ = analyst.send(Server.counts.update(id, Edit.of(was, CountDetails { ..was, description })))
-}
+import ./helpers/accounts { signed_in }
 
 test "anyone can list the counts, and no two have the same title" with scenarios {
   play(() => {

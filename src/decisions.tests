@@ -1,40 +1,20 @@
-import calls { Edit, ExportCall }
+import calls { Edit }
 import tasks
 import server/scenarios { TestClient, anonymous, kill, start }
-import ./account { joined }
 import ./answers
-import ./breakdowns { link_part, open_linked_desk }
-import ./city { alder, birch, cedar, dale, draw_city, elm, rename_to }
-import ./counts { CountDetails, describe }
-import ./figures { add_count, change }
+import ./city
+import ./counts { CountDetails }
+import ./figures
 import ./main { play }
-import ./people { invited }
+import ./requests
 import ./review
-import ./requests { ask_for, open_desk, standing_of }
-
-// The call that releases this request, from a screen that shows its total as `people`.
-pub fn releasing(requester: TestClient, id: Str, people: Int) -> ExportCall<Int> {
-  asked = requester.send(Server.requests.one(id))
-  count = requester.send(Server.counts.list()).first_where(it => it.details.title == asked.title)
-  Server.decisions.release(Seen.of(Proposal {
-    standing: asked.standing,
-    title: asked.title,
-    wording: Wording {
-      description: count?.details.description else panic("it's listed"),
-      naming: asked.naming,
-    },
-    people,
-  }))
+import ./helpers/accounts { invited, joined }
+import ./helpers/asking {
+  accept_offer, ask_for, offer_area, publish, published, releasing, standing_of,
 }
-
-// Has an analyst ask for a total and release it.
-pub fn publish(analyst: TestClient, count_id: Str, ids: [Int], people: Int) {
-  _ = analyst.send(releasing(analyst, ask_for(analyst, count_id, ids), people))
-}
-
-pub fn published() -> List<Int> {
-  anonymous().send(Server.answers.list()).map(answer => answer.people)
-}
+import ./helpers/desks { open_desk, open_linked_desk }
+import ./helpers/entering { add_count, change, describe, link_part }
+import ./helpers/maps { alder, birch, cedar, dale, draw_city, elm, rename_to }
 
 test "a release is public, and answers everyone who asked for just that total" with scenarios {
   play(() => {
@@ -278,14 +258,6 @@ test "a refusal is final, and a requester can't decide their own request" with s
 }
 
 // ## Offers
-
-pub fn offer_area(analyst: TestClient, requester: TestClient, id: Str, ids: [Int]) {
-  analyst.send(Server.decisions.offer(Seen.of(standing_of(requester, id)), Set.of(ids)))
-}
-
-pub fn accept_offer(requester: TestClient, id: Str) {
-  requester.send(Server.requests.accept(Seen.of(standing_of(requester, id))))
-}
 
 test "an offer has to be wider and safe, and publishes nothing" with scenarios {
   play(() => {

@@ -1,32 +1,14 @@
 import random
-import test_tabs { BrowserTab, css }
+import test_tabs { css }
 import server/scenarios { TestClient, becomes_true, wait }
 import ../share/map { Tile }
-import ./account { signed_in }
-import ./breakdowns { add_part }
-import ./city { alder, birch, draw_city }
-import ./decisions { publish }
+import ./city
 import ./main { play }
-
-// Adds a count that has these figures for Alder, Birch and so on, and returns its id.
-pub fn add_count(analyst: TestClient, title: Str, people: [Int]) -> Text {
-  id = analyst.send(Server.counts.add(CountDetails { title }))
-  var changes = List<FigureChange>()
-  for i, figure in people {
-    changes.push(FigureChange { neighborhood_id: i + 1, was: none, now: figure })
-  }
-
-  _ = analyst.send(Server.figures.enter(id, changes))
-  id
-}
-
-pub fn change(neighborhood_id: Int, was: People?, now: People?) -> FigureChange {
-  FigureChange { neighborhood_id, was, now }
-}
-
-pub fn saved_figures(analyst: TestClient, id: Str) -> List<People?> {
-  analyst.send(Server.figures.sheet(id)).figures.map(figure => figure.people)
-}
+import ./helpers/accounts { signed_in }
+import ./helpers/asking { publish }
+import ./helpers/entering { add_count, add_part, change, saved_figures }
+import ./helpers/grids { choose_figure, grid, names_shown, type_down }
+import ./helpers/maps { alder, birch, draw_city }
 
 test "a figure can be changed or cleared, and zero isn't a blank" with scenarios {
   play(() => {
@@ -194,7 +176,6 @@ test "an edit that a colleague overtakes is refused, and their figure is shown"
 // ## Which neighborhood gets a figure
 
 const wards: List<Text> = ["Ward 1", "Ward 2", "Ward 3", "Ward 10", "Ward 11"]
-pub const grid = css("[role=grid]")
 
 // Draws the wards, whose ids are from 1, and adds a count. Returns the admin and its id.
 fn open_wards(people: [Int]) -> (TestClient, Text) {
@@ -207,21 +188,6 @@ fn open_wards(people: [Int]) -> (TestClient, Text) {
 fn by_id(analyst: TestClient, id: Str) -> Text {
   saved = analyst.send(Server.figures.sheet(id)).figures.sorted_by(it => it.neighborhood_id)
   saved.map(it => it.people.map(people => "{people}") else "-").join(" ")
-}
-
-fn names_shown(tab: BrowserTab) -> List<Text> { tab.texts(css(".sheet tbody td:first-child")) }
-
-// Rows count from 0.
-pub fn choose_figure(tab: BrowserTab, row: Int) {
-  tab.click(css(".sheet tbody td", text: names_shown(tab)[row]))
-  tab.press("arrowright")
-}
-
-pub fn type_down(tab: BrowserTab, figures: [Int]) {
-  for people in figures {
-    for digit in "{people}".chars { tab.press("{digit}") }
-    tab.press("enter")
-  }
 }
 
 test "tables start with Ward 2 before Ward 10, and a bare column goes by the screen"

@@ -3,11 +3,12 @@ import calls { Edit }
 import unicode
 import server/scenarios
 import ../share/map { Tile }
-import ./breakdowns { add_part, link_part }
-import ./city { alder, birch, draw_city, rename_to }
+import ./breakdowns
+import ./city
 import ./counts { CountDetails }
-import ./figures { add_count }
 import ./main { play }
+import ./helpers/entering { add_count, add_part, link_part }
+import ./helpers/maps { alder, birch, draw_city, rename_to }
 
 // `pick` chooses among all the characters that Unicode gives the property.
 data Stray { is_space: Bool, at: u8, pick: u16 }

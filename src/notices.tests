@@ -1,10 +1,11 @@
 import calls { Seen }
 import server/scenarios { checkpoint, last_as_reply, wait }
-import ./account { joined }
-import ./city { alder, birch, cedar }
-import ./decisions { accept_offer, offer_area, publish }
+import ./decisions
 import ./main { play }
-import ./requests { ask_for, open_desk, standing_of }
+import ./helpers/accounts { joined }
+import ./helpers/asking { accept_offer, ask_for, offer_area, publish, standing_of }
+import ./helpers/desks { open_desk }
+import ./helpers/maps { alder, birch, cedar }
 
 test "a requester is mailed a link for each offer, release and refusal" with scenarios {
   play(() => {

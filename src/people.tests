@@ -1,27 +1,15 @@
-import test_tabs { css, open_tab }
+import test_tabs { css }
 import server/scenarios { TestClient, anonymous, checkpoint, wait }
 import ../share/map { Tile }
-import ./account { mailed_code, signed_in }
 import ./city
-import ./figures { saved_figures }
+import ./figures
 import ./main { play }
 import ./people
-import ./requests { open_desk }
 import ./reset
 import ./roles { Role }
-
-// Returns someone whom the admin has invited, and their account's id.
-pub fn invited(name: Str, role: Role = :requester) -> (TestClient, Text) {
-  (admin, since) = (signed_in("admin"), checkpoint())
-  admin.send(Server.people.invite(name, "{name}@example.com", role))
-  anonymous().send(Server.reset.set_password(mailed_code(name, since), "a-password"))
-  (signed_in(name), id_of(admin, name))
-}
-
-fn id_of(staff: TestClient, name: Str) -> Text {
-  everyone = staff.send(Server.people.list())
-  copy (everyone.first_where(it => it.email == "{name}@example.com") else panic("not listed")).id
-}
+import ./helpers/accounts { id_of, invited, mailed_code, signed_in }
+import ./helpers/desks { open_desk }
+import ./helpers/entering { saved_figures }
 
 test "an admin invites someone as an analyst, demotes them, and disables them"
     with scenarios, test_tabs {

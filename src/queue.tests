@@ -2,17 +2,17 @@ import calls { Seen }
 import test_tabs { BrowserTab, css }
 import server/scenarios { TestClient, becomes_true, checkpoint, wait }
 import ../share/map { Tile }
-import ./account { joined }
-import ./batch { open_busy_desk }
-import ./breakdowns { open_linked_desk }
-import ./city { alder, birch, cedar, dale, elm }
-import ./counts { describe }
-import ./decisions { offer_area, publish, published }
-import ./figures { add_count, change }
+import ./city
+import ./decisions
+import ./figures
 import ./main { play }
-import ./people { invited }
-import ./requests { ask_for, open_desk, standing_of }
+import ./requests
 import ./review
+import ./helpers/accounts { invited, joined }
+import ./helpers/asking { ask_for, offer_area, publish, published, standing_of }
+import ./helpers/desks { open_busy_desk, open_desk, open_linked_desk }
+import ./helpers/entering { add_count, change, describe }
+import ./helpers/maps { alder, birch, cedar, dale, elm }
 
 test "the desk flags each request, and follows a colleague's release" with scenarios, test_tabs {
   play(() => {

@@ -1,27 +1,14 @@
 import test_tabs { css, open_tab }
 import server/scenarios { TestClient, becomes_true, kill, start, wait }
-import ./account { join_by_form, joined }
-import ./city { alder, birch, cedar, draw_city }
+import ./city
 import ./counts { CountDetails }
-import ./decisions { accept_offer, offer_area, publish, releasing }
-import ./figures { add_count }
+import ./decisions
 import ./main { play }
-
-// Draws the city, and adds a count in which Alder has 41 people, Birch 3, Cedar 25, Dale 0 and Elm
-// 17. Returns the admin and the count's id.
-pub fn open_desk() -> (TestClient, Text) {
-  admin = draw_city()
-  grants = add_count(admin, "Grants", [41, 3, 25, 0, 17])
-  (admin, grants)
-}
-
-pub fn ask_for(requester: TestClient, count_id: Str, ids: [Int]) -> Text {
-  requester.send(Server.requests.ask(count_id, Set.of(ids), ""))
-}
-
-pub fn standing_of(requester: TestClient, id: Str) -> Standing {
-  requester.send(Server.requests.one(id)).standing
-}
+import ./helpers/accounts { join_by_form, joined }
+import ./helpers/asking { accept_offer, ask_for, offer_area, publish, releasing, standing_of }
+import ./helpers/desks { open_desk }
+import ./helpers/entering { add_count }
+import ./helpers/maps { alder, birch, cedar }
 
 test "a request needs an open count, and neighborhoods that are on the map" with scenarios {
   play(() => {

@@ -2,19 +2,18 @@ import calls { Edit, Seen }
 import test_tabs { BrowserTab, css }
 import server/scenarios { TestClient, anonymous, becomes_true }
 import ../share/map { Tile }
-import ./account { joined }
 import ./answers
 import ./assessment { Verdict }
-import ./batch { open_busy_desk }
-import ./breakdowns { add_part, link_part, set_covering, open_linked_desk }
-import ./city { alder, birch, cedar, dale, draw_city, elm, rename_to }
+import ./city
 import ./counts { CountDetails }
-import ./decisions { offer_area, publish }
-import ./figures { add_count, change }
+import ./figures
 import ./main { play }
-import ./people { invited }
-import ./requests { ask_for, open_desk, standing_of }
 import ./small_group { Share }
+import ./helpers/accounts { invited, joined }
+import ./helpers/asking { ask_for, offer_area, publish, standing_of }
+import ./helpers/desks { open_busy_desk, open_desk, open_linked_desk }
+import ./helpers/entering { add_count, add_part, change, link_part, set_covering }
+import ./helpers/maps { alder, birch, cedar, dale, draw_city, elm, rename_to }
 
 // Has Ann ask for an area, and opens her request on the analyst's screen.
 fn review_of(analyst: TestClient, count_id: Str, ids: [Int]) -> BrowserTab {

@@ -4,12 +4,14 @@ import calls { Edit, Seen }
 import server/scenarios { TestClient, anonymous, kill, start }
 import ../share/area { Area }
 import ../share/status { Status }
-import ./account { joined }
-import ./batch { Preview, previews }
-import ./breakdowns { link_part, set_covering, unlink_part }
-import ./figures { add_count, change }
+import ./batch { Preview }
+import ./figures
 import ./main { play }
-import ./requests { open_desk, standing_of }
+import ./requests
+import ./helpers/accounts { joined }
+import ./helpers/asking { previews, standing_of }
+import ./helpers/desks { open_desk }
+import ./helpers/entering { add_count, change, link_part, set_covering, unlink_part }
 
 type Person = ann | bo
 type Kind = whole | part  // The two counts, which start out unlinked.

@@ -1,9 +1,9 @@
 import test_tabs { css, open_tab }
 import server/scenarios { wait }
-import ./account { signed_in }
-import ./city { draw_city }
+import ./city
 import ./main { play }
-import ./people { invited }
+import ./helpers/accounts { invited, signed_in }
+import ./helpers/maps { draw_city }
 
 test "the sample city has a request for each thing that the desk flags" with scenarios, test_tabs {
   play(() => {

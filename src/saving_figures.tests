@@ -2,13 +2,14 @@
 import random
 import test_tabs { BrowserTab, css }
 import server/scenarios { TestClient, becomes_true, wait }
-import ./batch { open_busy_desk }
-import ./breakdowns { open_linked_desk }
-import ./city { alder }
-import ./decisions { publish }
 import ./disclosure { People }
-import ./figures { change, choose_figure, grid, saved_figures, type_down }
+import ./figures
 import ./main { play }
+import ./helpers/asking { publish }
+import ./helpers/desks { open_busy_desk, open_linked_desk }
+import ./helpers/entering { change, saved_figures }
+import ./helpers/grids { choose_figure, grid, type_down }
+import ./helpers/maps { alder }
 
 const nothing_changed = "Nothing was changed."
 const birch_refused = "Nothing was saved. In Birch"

@@ -3,12 +3,14 @@ import calls { Seen }
 import test_tabs { BrowserTab, css, open_tab }
 import server/scenarios { wait }
 import ../share/map { Neighborhood, Tile }
-import ./account { signed_in }
-import ./city { alder, birch, cedar, dale, elm }
-import ./decisions { publish }
-import ./figures { add_count }
+import ./city
 import ./main { play }
-import ./requests { ask_for, open_desk, standing_of }
+import ./requests
+import ./helpers/accounts { signed_in }
+import ./helpers/asking { ask_for, publish, standing_of }
+import ./helpers/desks { open_desk }
+import ./helpers/entering { add_count }
+import ./helpers/maps { alder, birch, cedar, dale, elm }
 
 // The title of each row that's found.
 fn search(tab: BrowserTab, words: Str) -> List<Text> {

@@ -1,12 +1,14 @@
 import calls { Seen }
 import server/scenarios { TestClient, kill, start }
 import ../share/map { Tile }
-import ./city { draw_city, rename_to }
-import ./figures { add_count, change }
-import ./main { play }
-import ./requests { ask_for }
-import ./review
+import ./city
 import ./decisions
+import ./figures
+import ./main { play }
+import ./review
+import ./helpers/asking { ask_for }
+import ./helpers/entering { add_count, change }
+import ./helpers/maps { draw_city, rename_to }
 
 // `release` and `edit_newest` are for the newest neighborhood, and a Which picks one of two counts.
 type Which = Int where 0 <= it <= 1

@@ -3,16 +3,17 @@ import tasks
 import test_tabs { css }
 import server/scenarios { TestClient, anonymous, kill, start, wait }
 import ../share/map { Tile }
-import ./account { joined }
 import ./answers
-import ./batch { open_busy_desk, previews }
-import ./breakdowns { add_part }
-import ./city { alder, birch, cedar, dale, draw_city, rename_to }
-import ./decisions { publish, published }
-import ./figures { add_count, change }
+import ./batch
+import ./city
+import ./figures
 import ./main { play }
-import ./people { invited }
-import ./requests { ask_for }
+import ./requests
+import ./helpers/accounts { invited, joined }
+import ./helpers/asking { ask_for, previews, publish, published }
+import ./helpers/desks { open_busy_desk }
+import ./helpers/entering { add_count, add_part, change }
+import ./helpers/maps { alder, birch, cedar, dale, draw_city, rename_to }
 
 // Alder's 410 has been released. Returns the admin and the count's id.
 fn open_mistyped_desk() -> (TestClient, Text) {

@@ -1,0 +1,28 @@
+// The map in a scene.
+import calls { Edit }
+import server/scenarios { TestClient }
+import ../../share/map { NeighborhoodName, Tile }
+import ../city
+import ./accounts { signed_in }
+
+// The scenes' city is one row of five neighborhoods, and these are their ids.
+pub const alder = 1
+pub const birch = 2
+pub const cedar = 3
+pub const dale = 4
+pub const elm = 5
+
+// Draws that city, and returns the admin.
+pub fn draw_city() -> TestClient {
+  admin = signed_in("admin")
+  for column, name in ["Alder", "Birch", "Cedar", "Dale", "Elm"] {
+    admin.send(Server.city.add(Tile { column, row: 0 }, name))
+  }
+
+  admin
+}
+
+pub fn rename_to(admin: TestClient, id: Int, name: NeighborhoodName) {
+  was = admin.send(Server.city.overview()).neighborhoods.first_where(it => it.id == id)?.name
+  _ = admin.send(Server.city.rename(id, Edit.of(was else panic("it's not on the map"), name)))
+}
