@@ -20,7 +20,7 @@ import ./helpers/asking {
   accept_offer, ask_for, guessed_preview, offer_area, previews, publish, releasing, standing_of,
 }
 import ./helpers/desks { open_desk }
-import ./helpers/entering { add_count, add_part, change, set_covering, unlink_part }
+import ./helpers/entering { add_count, add_part, change, enter, set_covering, unlink_part }
 import ./helpers/maps { alder, birch, cedar, dale, elm }
 
 // This fails if a user can see or change what's another's, or use what's only for staff. It finds
@@ -175,8 +175,8 @@ test "requesters and visitors can't tell that counts are linked" with scenarios 
     young = add_count(admin, "Under 65", [40, 3, 12])
     publish(admin, grants, [alder], 41)
     admin.send(Server.city.add(Tile { column: 0, row: 1 }, "Fir"))
-    _ = admin.send(Server.figures.enter(grants, [change(fir, none, 43)]))
-    _ = admin.send(Server.figures.enter(young, [change(fir, none, 30)]))
+    enter(admin, grants, [change(fir, none, 43)])
+    enter(admin, young, [change(fir, none, 30)])
     placing = admin.send(Server.breakdowns.of_count(young)).placing
     _ = worlds.secretly(
       owner: admin,

@@ -4,11 +4,11 @@ import server/scenarios { TestClient, anonymous, becomes_true, kill, start }
 import ../share/map { Tile }
 import ./city
 import ./main { play }
-import ./helpers/accounts { joined, signed_in }
+import ./helpers/accounts { joined }
 import ./helpers/asking { ask_for, publish, releasing }
 import ./helpers/desks { open_desk }
 import ./helpers/entering { add_count, describe }
-import ./helpers/maps { alder, birch, cedar, dale, draw_city, elm, rename_to }
+import ./helpers/maps { alder, birch, cedar, dale, draw_city, draw_map, elm, rename_to }
 
 test "a visitor finds the released totals by neighborhood or by name" with scenarios, test_tabs {
   play(() => {
@@ -57,11 +57,7 @@ test "anyone can download the answers as a spreadsheet" with scenarios {
 test "the spreadsheet defuses a title that looks like a formula, and sorts names as text"
     with scenarios {
   play(() => {
-    admin = signed_in("admin")
-    for column, name in ["Ward 1", "Ward 2", "Ward 10"] {
-      admin.send(Server.city.add(Tile { column, row: 0 }, name))
-    }
-
+    admin = draw_map(["Ward 1", "Ward 2", "Ward 10"])
     publish(admin, add_count(admin, "=Big", [40, 30, 20]), [1, 2, 3], 90)
     lines = anonymous().get("/answers.csv").body.replace("\"", "").lines()
     expect lines[1..] == ["1,'=Big,Ward 1; Ward 10; Ward 2,90,2027-03-01"]

@@ -3,7 +3,6 @@ import tasks
 import server/scenarios { TestClient, anonymous, checkpoint, wait }
 import ./counts { CountDetails }
 import ./decisions
-import ./figures
 import ./main { play }
 import ./requests
 import ./review
@@ -12,7 +11,7 @@ import ./helpers/asking {
   accept_offer, ask_for, offer_area, previews, publish, published, standing_of,
 }
 import ./helpers/desks { open_busy_desk, open_linked_desk }
-import ./helpers/entering { add_count, add_part, change, describe, link_part }
+import ./helpers/entering { add_count, add_part, change, describe, enter, link_part }
 import ./helpers/maps { alder, birch, cedar, dale, draw_city, rename_to }
 
 // Returns "answered", or the reason, for each.
@@ -75,8 +74,8 @@ test "a request that has moved on is left with its reason, and the next still go
       "refused" => admin.send(Server.decisions.refuse(seen, :wrong_count))
       "answered" => publish(admin, grants, [dale], 60)
       "offered" | "widened" => offer_area(admin, ann, id, [cedar, dale])
-      "corrected" => _ = admin.send(Server.figures.enter(grants, [change(dale, 60, 61)]))
-      "cleared" => _ = admin.send(Server.figures.enter(grants, [change(dale, 60, none)]))
+      "corrected" => enter(admin, grants, [change(dale, 60, 61)])
+      "cleared" => enter(admin, grants, [change(dale, 60, none)])
       "blocked" => publish(admin, grants, [birch, dale], 63)
       "retitled" => {
         retitling = Edit.of(CountDetails { title: "Grants" }, CountDetails { title: "Gifts" })

@@ -11,7 +11,8 @@ import ./helpers/accounts { invited }
 import ./helpers/asking { publish }
 import ./helpers/desks { open_linked_desk }
 import ./helpers/entering {
-  add_count, add_part, change, link_part, placing_of, saved_figures, set_covering, unlink_part,
+  add_count, add_part, change, enter, link_part, placing_of, saved_figures, set_covering,
+  unlink_part,
 }
 import ./helpers/maps { alder, birch, cedar, draw_city }
 
@@ -100,13 +101,12 @@ test "a change that leaves the parts with more than the whole is refused, and sa
     (admin, grants, _) = open_linked_desk([30, 50], [12])
     middle = add_part(admin, grants, "30 to 64", [])
     paste = [change(birch, none, 20), change(alder, none, 19)]
-    expect admin.send(Server.figures.enter(middle, paste)) fails e
+    expect enter(admin, middle, paste) fails e
       and e.message
         == "Nothing was saved. In Alder, the parts of “By age” would add up to 31 and Grants would have 30."
     expect saved_figures(admin, middle).all(people => people is none)
 
-    expect admin.send(Server.figures.enter(grants, [change(alder, 30, 11)])) fails e
-      and e.message.contains("In Alder")
+    expect enter(admin, grants, [change(alder, 30, 11)]) fails e and e.message.contains("In Alder")
     expect saved_figures(admin, grants)[0] == 30
 
     large = add_count(admin, "Large", [31])
@@ -124,10 +124,10 @@ test "a breakdown that covers everyone has to equal its whole, once all are ente
     expect set_covering(admin, grants) fails e
       and e.message
         == "Nothing was saved. In Alder, the parts of “By age” would add up to 29 and Grants would have 30, though it covers everyone."
-    _ = admin.send(Server.figures.enter(middle, [change(alder, 17, 18)]))
+    enter(admin, middle, [change(alder, 17, 18)])
     set_covering(admin, grants)
 
-    expect admin.send(Server.figures.enter(middle, [change(birch, none, 29)])) fails e
+    expect enter(admin, middle, [change(birch, none, 29)]) fails e
       and e.message.contains("In Birch")
     expect unlink_part(admin, young) fails e and e.message.contains("In Alder")
     expect link_part(admin, young, grants, name: "By work") fails e
@@ -183,7 +183,7 @@ test "the whole's page shows each breakdown's figures side by side, with the res
     tab.click("By age covers everyone")
     expect tab.has_text(css("body"), "Nothing was saved. In Alder")
     expect not tab.is_checked("By age covers everyone")
-    _ = admin.send(Server.figures.enter(middle, [change(alder, 17, 18)]))
+    enter(admin, middle, [change(alder, 17, 18)])
     tab.click("By age covers everyone")
     expect tab.is_checked("By age covers everyone")
     expect tab.texts(css("section{by_age} tbody td"))[..5] == ["Alder", "30", "12", "18", "Birch"]

@@ -13,7 +13,7 @@ import ./helpers/asking {
   accept_offer, ask_for, offer_area, publish, published, releasing, standing_of,
 }
 import ./helpers/desks { open_desk, open_linked_desk }
-import ./helpers/entering { add_count, change, describe, link_part }
+import ./helpers/entering { add_count, change, describe, enter, link_part }
 import ./helpers/maps { alder, birch, cedar, dale, draw_city, elm, rename_to }
 
 test "a release is public, and answers everyone who asked for just that total" with scenarios {
@@ -36,7 +36,7 @@ test "a total that's too small, or has a figure missing, is blocked" with scenar
     (admin, grants) = open_desk()
     expect publish(admin, grants, [birch, dale], 3) fails e
       and e.message == "Blocked: the total is 3, and the minimum is 10."
-    _ = admin.send(Server.figures.enter(grants, [change(elm, 17, none)]))
+    enter(admin, grants, [change(elm, 17, none)])
     expect publish(admin, grants, [alder, elm], 41) fails e
       and e.message.contains("hasn't been entered")
     expect published() == []
@@ -113,7 +113,7 @@ test "a screen that's out of date can't release a corrected total, or a withdraw
     ((admin, grants), ann) = (open_desk(), joined("ann"))
     id = ask_for(ann, grants, [alder])
     stale = releasing(ann, id, 41)
-    _ = admin.send(Server.figures.enter(grants, [change(alder, 41, 14)]))
+    enter(admin, grants, [change(alder, 41, 14)])
     expect admin.send(stale) fails e and e.code == "changed_elsewhere"
     ann.send(Server.requests.withdraw(Seen.of(standing_of(ann, id))))
     expect admin.send(stale) fails e and e.message == "That request has been withdrawn."
@@ -153,7 +153,7 @@ fn meddle(admin: TestClient, requester: TestClient, id: Str, how: Meddling) {
   match how {
     :correct_figure | :correct_other_figure => {
       place = if how is :correct_figure { alder } else { elm }
-      _ = admin.send(Server.figures.enter(count_id, [change(place, figures[place - 1].people, 30)]))
+      enter(admin, count_id, [change(place, figures[place - 1].people, 30)])
     }
     :retitle | :close_count => {
       edited = if how is :retitle {
@@ -226,10 +226,9 @@ test "a release locks its figures and its title, but nothing else" with scenario
   play(() => {
     (admin, grants) = open_desk()
     publish(admin, grants, [alder], 41)
-    expect admin.send(Server.figures.enter(grants, [
-      change(alder, 41, each(some(42), none)),
-    ])) fails e and e.message == "Alder is part of a published total, so its figure can't change."
-    _ = admin.send(Server.figures.enter(grants, [change(birch, 3, 4)]))
+    expect enter(admin, grants, [change(alder, 41, each(some(42), none))]) fails e
+      and e.message == "Alder is part of a published total, so its figure can't change."
+    enter(admin, grants, [change(birch, 3, 4)])
 
     was = CountDetails { title: "Grants" }
     expect admin.send(Server.counts.update(grants, Edit.of(was, CountDetails {

@@ -4,17 +4,16 @@ import server/scenarios { TestClient, becomes_true, wait }
 import ../share/map { Tile }
 import ./city
 import ./main { play }
-import ./helpers/accounts { signed_in }
 import ./helpers/asking { publish }
-import ./helpers/entering { add_count, add_part, change, saved_figures }
+import ./helpers/entering { add_count, add_part, change, enter, saved_figures }
 import ./helpers/grids { choose_figure, grid, names_shown, type_down }
-import ./helpers/maps { alder, birch, draw_city }
+import ./helpers/maps { alder, birch, draw_city, draw_map }
 
 test "a figure can be changed or cleared, and zero isn't a blank" with scenarios {
   play(() => {
     admin = draw_city()
     id = add_count(admin, "Grants", [40, 3, 0])
-    _ = admin.send(Server.figures.enter(id, [change(alder, 40, 41), change(birch, 3, none)]))
+    enter(admin, id, [change(alder, 40, 41), change(birch, 3, none)])
     expect saved_figures(admin, id) == [some(41), none, some(0), none, none]
     expect admin.send(Server.figures.progress())[0].entered == 2
   })
@@ -34,10 +33,7 @@ test "a paste from a screen that's out of date saves nothing" with scenarios {
   play(() => {
     admin = draw_city()
     id = add_count(admin, "Grants", [40, 3])
-    expect admin.send(Server.figures.enter(id, [
-      change(alder, 40, 41),
-      change(birch, 2, 7),
-    ])) fails e
+    expect enter(admin, id, [change(alder, 40, 41), change(birch, 2, 7)]) fails e
       and e.message == "Someone has just changed the figure for Birch, so nothing was saved."
     expect saved_figures(admin, id)[..2] == [some(40), some(3)]
   })
@@ -51,7 +47,7 @@ test "only a locked figure can be marked as wrong, and it stays locked" with sce
     expect admin.send(Server.figures.set_wrong(id, birch, true)) fails e
       and e.message == "The figure for Birch isn't locked, so it can be corrected instead."
     admin.send(Server.figures.set_wrong(id, alder, true))
-    expect admin.send(Server.figures.enter(id, [change(alder, 410, 41)])) fails e
+    expect enter(admin, id, [change(alder, 410, 41)]) fails e
       and e.message.contains("its figure can't change")
   })
 }
@@ -166,7 +162,7 @@ test "an edit that a colleague overtakes is refused, and their figure is shown"
     tab.click(css("tbody td", text: "41"))
     tab.set_network(:late_request(5s))
     tab.paste(css("[role=grid]"), "52")
-    _ = admin.send(Server.figures.enter(id, [change(alder, 41, 14)]))
+    enter(admin, id, [change(alder, 41, 14)])
     wait(30s)
     expect tab.has_text(css("body"), "Someone has just changed the figure for Alder")
     expect tab.texts(css("tbody td"))[..2] == ["Alder", "14"]
@@ -177,10 +173,11 @@ test "an edit that a colleague overtakes is refused, and their figure is shown"
 
 const wards: List<Text> = ["Ward 1", "Ward 2", "Ward 3", "Ward 10", "Ward 11"]
 
+fn wards_up_to(last: Int) -> List<Text> { List.filled_by(last, at => "Ward {at + 1}") }
+
 // Draws the wards, whose ids are from 1, and adds a count. Returns the admin and its id.
-fn open_wards(people: [Int]) -> (TestClient, Text) {
-  admin = signed_in("admin")
-  for column, name in wards { admin.send(Server.city.add(Tile { column, row: 0 }, name)) }
+fn open_wards(people: [Int], names: [Text] = wards) -> (TestClient, Text) {
+  admin = draw_map(names)
   (admin, add_count(admin, "Grants", people))
 }
 
@@ -291,21 +288,12 @@ test "clearing several figures asks first, and clearing one doesn't" with scenar
   })
 }
 
-// Draws Wards 1 to `count`, and adds a count with no figures. Returns the admin and its id.
-fn open_many_wards(count: Int) -> (TestClient, Text) {
-  admin = signed_in("admin")
-  for at in 0..count {
-    admin.send(Server.city.add(Tile { column: at % 12, row: at / 12 }, "Ward {at + 1}"))
-  }
-
-  (admin, add_count(admin, "Grants", []))
-}
-
 test "a full map's figures can be pasted, bare or by name, though few rows are drawn"
     with scenarios, test_tabs {
   set_time_limit(2m)
   play(() => {
-    ((admin, id), numbers) = (open_many_wards(120), List.filled_by(120, at => at + 1))
+    ((admin, id), numbers) =
+      (open_wards([], names: wards_up_to(120)), List.filled_by(120, at => at + 1))
     tab = admin.open_tab("/counts/{id}")
     choose_figure(tab, 0)
     tab.paste(grid, numbers.map(number => "{number}").join("\n"))
@@ -353,7 +341,7 @@ test "however figures are entered, each is saved for the neighborhood that it wa
           // A colleague enters them.
           for at, people in figures {
             ward = ward_at(names[at])
-            _ = admin.send(Server.figures.enter(id, [change(ward + 1, meant[ward], people)]))
+            enter(admin, id, [change(ward + 1, meant[ward], people)])
           }
 
           wait(15s)
@@ -373,7 +361,7 @@ test "wherever the table lies in the window, what's typed goes to the cell that 
   set_time_limit(3m)
   (width, height) = each((1280, 800), (1280, 520), (390, 700))
   play(() => {
-    (admin, id) = open_many_wards(30)
+    (admin, id) = open_wards([], names: wards_up_to(30))
     tab = admin.open_tab("/counts/{id}")
     tab.resize(width, height)
     var meant = List.filled(30, Text("-"))

@@ -4,14 +4,13 @@ import server/scenarios { TestClient, becomes_true, checkpoint, wait }
 import ../share/map { Tile }
 import ./city
 import ./decisions
-import ./figures
 import ./main { play }
 import ./requests
 import ./review
 import ./helpers/accounts { invited, joined }
 import ./helpers/asking { ask_for, offer_area, publish, published, standing_of }
 import ./helpers/desks { open_busy_desk, open_desk, open_linked_desk }
-import ./helpers/entering { add_count, change, describe }
+import ./helpers/entering { add_count, change, describe, enter }
 import ./helpers/maps { alder, birch, cedar, dale, elm }
 
 test "the desk flags each request, and follows a colleague's release" with scenarios, test_tabs {
@@ -151,7 +150,7 @@ test "what changes under an open confirmation is left, and listed with its reaso
     tab.click(tick_all)
     tab.click("Release 3 requests")
     ann.send(Server.requests.withdraw(Seen.of(standing_of(ann, ids[1]))))
-    _ = cy.send(Server.figures.enter(grants, [change(dale, 60, 61)]))
+    enter(cy, grants, [change(dale, 60, 61)])
     wait(each(0s, 15s))  // so that the desk behind it has caught up, or hasn't
     expect tab.texts(css("dialog .number")) == ["41 people", "25 people", "60 people"]
     tab.click("Publish")
@@ -219,7 +218,7 @@ test "a request with a caution or an offer has no box, and can be released from 
     ((admin, grants, _), ann, fir) = (open_busy_desk(), joined("ann"), 6)
     publish(admin, grants, [alder], 41)
     admin.send(Server.city.add(Tile { column: 0, row: 1 }, "Fir"))
-    _ = admin.send(Server.figures.enter(grants, [change(fir, none, 50)]))
+    enter(admin, grants, [change(fir, none, 50)])
     _ = ask_for(ann, grants, [fir])
     offer_area(admin, ann, ask_for(ann, grants, [cedar]), [cedar, dale])
     tab = admin.open_tab("/desk?stage=offered")
@@ -315,9 +314,9 @@ test "a request that stops being safe loses its tick for good" with scenarios, t
     for id in [alder, cedar] { _ = ask_for(admin, grants, [id]) }
     tab = admin.open_tab("/desk")
     tab.click(tick_all)
-    _ = admin.send(Server.figures.enter(grants, [change(cedar, 25, 2)]))
+    enter(admin, grants, [change(cedar, 25, 2)])
     expect becomes_true(15s, () => tab.is_visible("Release 1 request"))
-    _ = admin.send(Server.figures.enter(grants, [change(cedar, 2, 26)]))
+    enter(admin, grants, [change(cedar, 2, 26)])
     expect becomes_true(15s, () => totals(tab) == ["41", "26"]) and ticks(tab) == 1
   })
 }

@@ -6,13 +6,12 @@ import ./answers
 import ./assessment { Verdict }
 import ./city
 import ./counts { CountDetails }
-import ./figures
 import ./main { play }
 import ./small_group { Share }
 import ./helpers/accounts { invited, joined }
 import ./helpers/asking { ask_for, offer_area, publish, standing_of }
 import ./helpers/desks { open_busy_desk, open_desk, open_linked_desk }
-import ./helpers/entering { add_count, add_part, change, link_part, set_covering }
+import ./helpers/entering { add_count, add_part, change, enter, link_part, set_covering }
 import ./helpers/maps { alder, birch, cedar, dale, draw_city, elm, rename_to }
 
 // Has Ann ask for an area, and opens her request on the analyst's screen.
@@ -202,7 +201,7 @@ test "a total of just the minimum passes, and an area around a release subtracts
     with scenarios, test_tabs {
   play(() => {
     (admin, grants) = open_desk()
-    _ = admin.send(Server.figures.enter(grants, [change(elm, 17, 10)]))
+    enter(admin, grants, [change(elm, 17, 10)])
     publish(admin, grants, [elm], 10)
     tab = review_of(admin, grants, [dale, elm])
     expect tab.texts(css(".check.passed")) == ["It meets the minimum of 10."]
@@ -215,7 +214,7 @@ test "a request that's already blocked isn't counted as one that a release would
     with scenarios {
   play(() => {
     (admin, grants) = open_desk()
-    _ = admin.send(Server.figures.enter(grants, [change(elm, 17, 8)]))
+    enter(admin, grants, [change(elm, 17, 8)])
     _ = ask_for(admin, grants, [elm])
     expect admin.send(Server.review.one(ask_for(admin, grants, [birch, elm]))).would_block == 0
   })
@@ -241,7 +240,7 @@ test "a release would block an area that's been asked for, but not one that's on
 test "a missing figure is named, and isn't taken as zero" with scenarios, test_tabs {
   play(() => {
     (admin, grants) = open_desk()
-    _ = admin.send(Server.figures.enter(grants, [change(dale, 0, none)]))
+    enter(admin, grants, [change(dale, 0, none)])
     tab = review_of(admin, grants, [cedar, dale])
     expect tab.is_visible("There's no figure for Dale.") and tab.is_disabled("Release the total")
   })
@@ -303,9 +302,7 @@ test "a neighborhood that was added after a count's first release gets a caution
     (grants, tenants) = (add_count(admin, "Grants", [44]), add_count(admin, "Tenants", [44]))
     publish(admin, grants, [alder], 44)
     admin.send(Server.city.add(Tile { column: 0, row: 1 }, "Downtown West"))
-    for id in [grants, tenants] {
-      _ = admin.send(Server.figures.enter(id, [change(west, none, 43)]))
-    }
+    for id in [grants, tenants] { enter(admin, id, [change(west, none, 43)]) }
 
     publish(admin, tenants, [alder], 44)
     expect admin.send(Server.review.try_area(tenants, Set.of([west]))).verdict is :clear
@@ -341,7 +338,7 @@ test "every review says so, whatever its verdict, and after it's decided"
     with scenarios, test_tabs {
   play(() => {
     (admin, grants) = open_desk()
-    _ = admin.send(Server.figures.enter(grants, [change(dale, 0, none)]))
+    enter(admin, grants, [change(dale, 0, none)])
     publish(admin, grants, [alder], 41)
     publish(admin, grants, [cedar], 25)
     (ids, badge) = each(
@@ -469,7 +466,7 @@ test "a new neighborhood's caution goes by the first release of any count that's
     publish(admin, first_id, [alder], people)
     admin.send(Server.city.add(Tile { column: 0, row: 1 }, "North"))
     for (id, figure) in [(grants, 43), (young, 30), (women, 20)] {
-      _ = admin.send(Server.figures.enter(id, [change(north, none, figure)]))
+      enter(admin, id, [change(north, none, figure)])
     }
 
     expect review_of(admin, young, [north]).texts(css(".check.caution")) == [
@@ -572,10 +569,7 @@ test "linked counts can have the largest figures that are allowed" with scenario
     (admin, grants, young) = open_linked_desk([most, most], [3, 4])
     expect admin.send(Server.review.try_area(grants, both)).verdict is :clear
     publish(admin, grants, both.keys(), 2 * most)
-    _ = admin.send(Server.figures.enter(young, [
-      change(alder, 3, most),
-      change(birch, 4, most - 10),
-    ]))
+    enter(admin, young, [change(alder, 3, most), change(birch, 4, most - 10)])
     expect admin.send(Server.review.try_area(young, both)).verdict is :clear
   })
 }

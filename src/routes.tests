@@ -11,7 +11,7 @@ import ./requests
 import ./helpers/accounts { joined }
 import ./helpers/asking { previews, standing_of }
 import ./helpers/desks { open_desk }
-import ./helpers/entering { add_count, change, link_part, set_covering, unlink_part }
+import ./helpers/entering { add_count, change, enter, link_part, set_covering, unlink_part }
 
 type Person = ann | bo
 type Kind = whole | part  // The two counts, which start out unlinked.

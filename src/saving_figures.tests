@@ -3,11 +3,10 @@ import random
 import test_tabs { BrowserTab, css }
 import server/scenarios { TestClient, becomes_true, wait }
 import ./disclosure { People }
-import ./figures
 import ./main { play }
 import ./helpers/asking { publish }
 import ./helpers/desks { open_busy_desk, open_linked_desk }
-import ./helpers/entering { change, saved_figures }
+import ./helpers/entering { change, enter, saved_figures }
 import ./helpers/grids { choose_figure, grid, type_down }
 import ./helpers/maps { alder }
 
@@ -48,7 +47,7 @@ test "a paste shows at once, but isn't reported until its reply" with scenarios,
     tab.set_network(:late_request(5s))
     tab.paste(grid, "Alder\t21\nBirch\t2")
     expect shown(tab) == "21 2" and line(tab) == ""
-    _ = admin.send(Server.figures.enter(id, [change(alder, 20, 14)]))
+    enter(admin, id, [change(alder, 20, 14)])
     wait(30s)
     expect shown(tab) == "14 1" and line(tab) == nothing_changed
   })
@@ -59,7 +58,7 @@ test "clearing that a colleague overtakes isn't reported as a change" with scena
     (admin, id, tab) = open_part()
     for key in ["ctrl+a", "delete"] { tab.press(key) }
     expect line(tab) == ""
-    _ = admin.send(Server.figures.enter(id, [change(alder, 20, 14)]))
+    enter(admin, id, [change(alder, 20, 14)])
     tab.click("Clear them")
     expect shown(tab) == "14 1" and line(tab) == nothing_changed
   })
@@ -286,7 +285,7 @@ test "however edits and replies are mixed, the line says what became of the late
       if is_copied { tab.press("ctrl+c") }
       if rng.below(3) == 0 {
         theirs = People(20 + rng.below(3))
-        _ = admin.send(Server.figures.enter(id, [change(alder, saved[0], theirs)]))
+        enter(admin, id, [change(alder, saved[0], theirs)])
         saved[0] = theirs
       }
 

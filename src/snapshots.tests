@@ -3,11 +3,10 @@ import server/scenarios { TestClient, kill, start }
 import ../share/map { Tile }
 import ./city
 import ./decisions
-import ./figures
 import ./main { play }
 import ./review
 import ./helpers/asking { ask_for }
-import ./helpers/entering { add_count, change }
+import ./helpers/entering { add_count, change, enter }
 import ./helpers/maps { draw_city, rename_to }
 
 // `release` and `edit_newest` are for the newest neighborhood, and a Which picks one of two counts.
@@ -36,7 +35,7 @@ test "in any order of events, a total is safe just if its map is as old as the f
           newest += 1
           admin.send(Server.city.add(Tile { column: at, row: 1 }, "Ward {at}"))
           for which, count_id in counts {
-            _ = admin.send(Server.figures.enter(count_id, [change(newest, none, 50)]))
+            enter(admin, count_id, [change(newest, none, 50)])
             if has_release[which] { added_later[which].add(newest) }
           }
         }

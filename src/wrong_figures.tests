@@ -12,7 +12,7 @@ import ./requests
 import ./helpers/accounts { invited, joined }
 import ./helpers/asking { ask_for, previews, publish, published }
 import ./helpers/desks { open_busy_desk }
-import ./helpers/entering { add_count, add_part, change }
+import ./helpers/entering { add_count, add_part, change, enter }
 import ./helpers/maps { alder, birch, cedar, dale, draw_city, rename_to }
 
 // Alder's 410 has been released. Returns the admin and the count's id.
@@ -85,7 +85,7 @@ test "a review and its question give each of several cautions, in the same order
     publish(admin, grants, [alder], 41)
     publish(admin, grants, [cedar], 25)
     admin.send(Server.city.add(Tile { column: 0, row: 1 }, "Fir"))
-    _ = admin.send(Server.figures.enter(grants, [change(fir, none, 2)]))
+    enter(admin, grants, [change(fir, none, 2)])
     mark(admin, grants)
     tab = admin.open_tab("/desk/{ask_for(joined("ann"), grants, [alder, birch, cedar, fir])}")
     expect tab.texts(css(".big-number")) == ["71 people"]

@@ -11,11 +11,9 @@ import ../state { Description }
 pub fn add_count(analyst: TestClient, title: Str, people: [Int]) -> Text {
   id = analyst.send(Server.counts.add(CountDetails { title }))
   var changes = List<FigureChange>()
-  for i, figure in people {
-    changes.push(FigureChange { neighborhood_id: i + 1, was: none, now: figure })
-  }
+  for i, figure in people { changes.push(change(i + 1, none, figure)) }
 
-  _ = analyst.send(Server.figures.enter(id, changes))
+  enter(analyst, id, changes)
   id
 }
 
@@ -26,6 +24,10 @@ pub fn describe(analyst: TestClient, id: Str, description: Description) {
 
 pub fn change(neighborhood_id: Int, was: People?, now: People?) -> FigureChange {
   FigureChange { neighborhood_id, was, now }
+}
+
+pub fn enter(analyst: TestClient, count_id: Str, changes: [FigureChange]) {
+  _ = analyst.send(Server.figures.enter(count_id, changes))
 }
 
 pub fn saved_figures(analyst: TestClient, id: Str) -> List<People?> {

@@ -1,7 +1,7 @@
 // The map in a scene.
 import calls { Edit }
 import server/scenarios { TestClient }
-import ../../share/map { NeighborhoodName, Tile }
+import ../../share/map { column_count, NeighborhoodName, Tile }
 import ../city
 import ./accounts { signed_in }
 
@@ -13,10 +13,13 @@ pub const dale = 4
 pub const elm = 5
 
 // Draws that city, and returns the admin.
-pub fn draw_city() -> TestClient {
+pub fn draw_city() -> TestClient { draw_map(["Alder", "Birch", "Cedar", "Dale", "Elm"]) }
+
+// Draws these neighborhoods row by row, with ids from 1, and returns the admin.
+pub fn draw_map(names: [Text]) -> TestClient {
   admin = signed_in("admin")
-  for column, name in ["Alder", "Birch", "Cedar", "Dale", "Elm"] {
-    admin.send(Server.city.add(Tile { column, row: 0 }, name))
+  for at, name in names {
+    admin.send(Server.city.add(Tile { column: at % column_count, row: at / column_count }, name))
   }
 
   admin
