@@ -1,28 +1,11 @@
 import ./small_group { Term }
-
-// A ledger in which neighborhoods 1, 2 and so on have these figures, and the minimum is 10.
-pub fn ledger_of(people: [Int], released: [List<Int>]) -> Ledger {
-  var ledger = Ledger { figures: Map(), released: [], minimum: 10 }
-  for i, figure in people { ledger.figures[i + 1] = figure }
-  for i, ids in released {
-    total = disclosure.total_for(ledger.figures, Set.of(ids)) else panic("a figure is missing")
-    ledger.released.push(Numbered { number: i + 1, total })
-  }
-
-  ledger
-}
-
-// Makes a ledger from generated values, by releasing each area that's allowed at its turn.
-pub fn drawn_ledger(people: [u8; 6], masks: [u8]) -> Ledger {
-  var ledger = ledger_of(people.map(n => Int(n % 16)), [])
-  for mask in masks { _ = try_release(edit ledger, drawn_area(mask)) }
-  ledger
-}
+import ./helpers/areas { area_of, total_in }
+import ./helpers/ledgers { LedgerMask, drawn_ledger, ledger_of, multiple_of, small, try_release }
 
 // The groups that are shown, and then those that are only counted.
 pub fn all_small_groups(ledger: Ledger, area: Area) -> List<SmallGroup> {
   var effort = effort_allowed()
-  total = disclosure.total_for(ledger.figures, area) else panic("a figure is missing")
+  total = total_in(ledger.figures, area)
   known = ledger.ceilings([area], edit effort)
   Revealed { groups: all, is_unfinished } =
     ledger.revealed_by(known, total, is_one_enough: false, edit effort)
@@ -32,23 +15,6 @@ pub fn all_small_groups(ledger: Ledger, area: Area) -> List<SmallGroup> {
   expect found.cautions.small_groups == all[..min(all.size, 3)]
   expect found.cautions.small_groups.size + found.cautions.more_groups == all.size
   all
-}
-
-// The numbers on so small a map fit in an Int.
-pub fn small(digits: Str) -> Int { digits.to_int() else panic("it's too large") }
-
-pub fn multiple_of(term: Term) -> Int { term.sign * small(term.multiple) }
-
-// Returns false if the area is blocked.
-pub fn try_release(edit ledger: Ledger, area: Area) -> Bool {
-  total = disclosure.total_for(ledger.figures, area) else panic("a figure is missing")
-  if not ledger.allows(total) { return false }
-  ledger.released.push(Numbered { number: ledger.released.size + 1, total })
-  true
-}
-
-pub fn drawn_area(mask: u8) -> Area {
-  Set.of([1, 2, 3, 4, 5, 6].filter(id => (mask >> id) & 1 == 1))
 }
 
 test "each verdict is given when it should be" {
@@ -112,11 +78,11 @@ test "there's no caution for a sum that leaves nobody out, or leaves enough peop
 
 test "the advice agrees with the rule, and a caution is always about a real small group" (
   people: [u8; 6],
-  masks: List<u8>,
-  mask: u8,
+  masks: List<LedgerMask>,
+  mask: LedgerMask,
 ) {
-  (ledger, area) = (drawn_ledger(people, masks), drawn_area(mask))
-  (found, total) = (ledger.assess(area), disclosure.total_for(ledger.figures, area) else never)
+  (ledger, area) = (drawn_ledger(people, masks), area_of(mask))
+  (found, total) = (ledger.assess(area), total_in(ledger.figures, area))
   expect (found.verdict is :clear | :risky) == ledger.allows(total)
   for group in found.cautions.small_groups {
     actual = disclosure.people_in(ledger.figures, group.area)

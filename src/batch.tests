@@ -7,6 +7,7 @@ import ./main { play }
 import ./requests
 import ./review
 import ./helpers/accounts { invited, joined }
+import ./helpers/areas { area_of }
 import ./helpers/asking {
   accept_offer, ask_for, offer_area, previews, publish, published, standing_of,
 }
@@ -158,8 +159,7 @@ test "releasing at once comes to the same as reviewing each in turn" (
 ) with scenarios {
   set_time_limit(2m)
   (a, b, c, d, e) = figures
-  areas =
-    Set.of(masks).keys().map(mask => [1, 2, 3, 4, 5].filter(id => (mask >> (id - 1)) & 1 == 1))
+  areas = Set.of(masks).keys().map(mask => area_of(mask).keys())
   play(() => {
     (admin, ann, bo) = (draw_city(), joined("ann"), joined("bo"))
     counts = ["At once", "In turn"].map(title => add_count(admin, title, [a, b, c, d, e]))

@@ -2,11 +2,11 @@
 // the search.
 import random
 import ../share/area { Area }
-import ./assessment {
-  Ledger, all_small_groups, drawn_area, ledger_of, multiple_of, small, try_release,
-}
+import ./assessment { Ledger, all_small_groups }
 import ./small_group { SmallGroup }
 import ./three_way
+import ./helpers/areas { area_of, total_in }
+import ./helpers/ledgers { ledger_of, multiple_of, small, try_release }
 
 // How often a sum of totals counts each of the neighborhoods 1 to 6.
 type Weights = List<Int>
@@ -23,9 +23,9 @@ fn leaving_out(sums: [Weights], id: Int) -> List<Weights> {
 // neighborhoods as it can, so this tries leaving out each set of them.
 fn low_ceilings(ledger: Ledger, areas: [Area]) -> Map<Int, Int> {
   var ceilings = Map<Int, Int>()
-  for mask in 0..128 by 2 {
+  for mask in 0..64 {
     var sums = areas.map(area => ids.map(id => Int(area.has(id))))
-    for id in drawn_area(u8(mask)) { sums = leaving_out(sums, id) }
+    for id in area_of(mask) { sums = leaving_out(sums, id) }
     for sum in sums + sums.map(it => it.map(weight => -weight)) {
       if sum.any(weight => weight < 0) { continue }
       value = ids.sum(id => sum[id - 1] * ledger.figures[id])
@@ -52,7 +52,7 @@ fn for_each_request(seed: u64, check: fn(Ledger, Area)) {
   for _ in 0..20 {
     var ledger = ledger_of(ids.map(_ => rng.below(if rng.below(2) == 0 { 10 } else { 60 })), [])
     for _ in 0..12 {
-      area = drawn_area(u8(rng.below(128)))
+      area = area_of(rng.below(64))
       check(ledger, area)
       _ = try_release(edit ledger, area)
     }
@@ -71,7 +71,7 @@ test "the search finds just the ceilings that are lowered, and how low they are"
   for_each_request(seed, (ledger, area) => {
     var effort = Effort { left: 1_000_000 }
     released = ledger.released.map(it => it.total)
-    total = disclosure.total_for(ledger.figures, area) else panic("a figure is missing")
+    total = total_in(ledger.figures, area)
     found = Ceilings(equations.sizes_of(ledger.figures), released, 10, edit effort)
       .lowered_by(total, false, edit effort)
     expect Map.of(found, it => (it.id, it.sum.ceiling_on(it.id))) == lowered_by(ledger, area)
@@ -106,7 +106,7 @@ test "each lowered ceiling and each group that three totals reveal has a true ca
     expect ledger.judge_each([area], edit effort)[0].verdict == found.verdict
     if found.verdict is not :clear | :risky { return }
 
-    total = disclosure.total_for(ledger.figures, area) else panic("a figure is missing")
+    total = total_in(ledger.figures, area)
     (due, by_three) = (lowered_by(ledger, area), three_way.small_groups(total, ledger.released, 10))
     expect (found.verdict is :clear) == (due.is_empty() and by_three.is_empty())
 

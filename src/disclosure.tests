@@ -1,11 +1,11 @@
+import ./helpers/areas { total_in }
+
 // Neighborhoods 1 to 5 have 40, 3, 10, 0 and 9 people.
 fn sample() -> Figures {
   Map.of([(1, 40), (2, 3), (3, 10), (4, 0), (5, 9)], pair => pair)
 }
 
-fn total_of(ids: [Int]) -> Total {
-  total_for(sample(), Set.of(ids)) else panic("a figure is missing")
-}
+fn total_of(ids: [Int]) -> Total { total_in(sample(), Set.of(ids)) }
 
 fn is_safe_after(ids: [Int], earlier: [Int]) -> Bool {
   is_safe(total_of(ids), [total_of(earlier)], 10)

@@ -1,28 +1,6 @@
 import random
-
-pub fn equations_for(areas: [Area]) -> Equations {
-  var equations = Equations {}, effort = Effort { left: 1_000_000_000 }
-  for at, area in areas { equations.add(at, area, edit effort) }
-  equations
-}
-
-// Areas that each have about half of the neighborhoods from 1 to `last_id`.
-pub fn scattered_areas(edit rng: random.Rng, how_many: Int, last_id: Int) -> List<Area> {
-  ids = List.filled_by(last_id, at => at + 1)
-  List.filled_by(how_many, _ => Set.of(ids.filter(_ => rng.below(2) == 0)))
-}
-
-// How often these multiples of the areas count each neighborhood.
-pub fn weights_of(multiples: Amounts, areas: [Area]) -> Amounts {
-  var weights: Amounts = Map()
-  for at, multiple in multiples {
-    for id in areas[at] {
-      weights[id] = multiple.add(weights.get(id) else Integer.from_int(0))
-    }
-  }
-
-  weights.filter((_, weight) => not weight.is_zero())
-}
+import ./helpers/areas { scattered_areas }
+import ./helpers/solving { equations_for, weights_of }
 
 fn check_solved(equations: Equations, areas: [Area]) {
   for id, row in equations.rows {

@@ -3,10 +3,12 @@
 import random
 import server/private_rows
 import ../share/map { Tile }
-import ./assessment { Ledger, all_small_groups, multiple_of, small }
+import ./assessment { Ledger, all_small_groups }
 import ./saved_release { Release }
 import ./snapshots
 import ./state { Count, Place, empty_state }
+import ./helpers/areas { area_of }
+import ./helpers/ledgers { multiple_of, small }
 
 // Grants is the whole. Young and aged are its parts by age, and women its part by sex.
 type Kind = grants | young | aged | women
@@ -234,8 +236,7 @@ test "linked counts get just the blocks and cautions that the model gives, and e
   for _ in 0..3 {
     var model = drawn_model(edit rng)
     for _ in 0..16 {
-      mask = 1 + rng.below(7)
-      area = Set.of(places.filter(id => (mask >> (id - 1)) & 1 == 1))
+      area = area_of(1 + rng.below(7))
       asked = Published { kind: Kind.all[rng.below(4)], area }
       if check_request(model, asked) { model.published.push(asked) }
     }

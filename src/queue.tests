@@ -8,6 +8,7 @@ import ./main { play }
 import ./requests
 import ./review
 import ./helpers/accounts { invited, joined }
+import ./helpers/areas { area_of }
 import ./helpers/asking { ask_for, offer_area, publish, published, standing_of }
 import ./helpers/desks { open_busy_desk, open_desk, open_linked_desk }
 import ./helpers/entering { add_count, change, describe, enter }
@@ -369,7 +370,7 @@ test "the confirmation warns of just what a review does, which is what gets bloc
     var ids = [[alder], [alder, birch]].map(area => ask_for(ann, grants, area))
     ids.push(ask_for(bo, grants, [alder, birch]))
     for at, (is_part, mask) in asked {
-      area = [1, 2, 3, 4, 5].filter(id => (mask >> (id - 1)) & 1 == 1)
+      area = area_of(mask).keys()
       id = ask_for([ann, bo][at % 2], if is_part { young } else { grants }, area) catch e {
         expect e.message.contains("already")
         continue

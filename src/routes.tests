@@ -9,6 +9,7 @@ import ./figures
 import ./main { play }
 import ./requests
 import ./helpers/accounts { joined }
+import ./helpers/areas { area_of }
 import ./helpers/asking { previews, standing_of }
 import ./helpers/desks { open_desk }
 import ./helpers/entering { add_count, change, enter, link_part, set_covering, unlink_part }
@@ -41,10 +42,6 @@ type Step =
   | crash
 
 type Steps = List<Step> where it.size <= 24
-
-fn area_of(mask: Mask) -> Area {
-  Set.of([1, 2, 3, 4].filter(id => (mask >> (id - 1)) & 1 == 1))
-}
 
 // ## The plain desk
 

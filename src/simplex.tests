@@ -1,7 +1,8 @@
 import random
 import ../share/area { Area }
 import ./disclosure { Figures }
-import ./equations { equations_for, scattered_areas, weights_of }
+import ./helpers/areas { scattered_areas }
+import ./helpers/solving { equations_for, weights_of }
 
 fn sum_of(amounts: [Integer]) -> Integer {
   var sum = Integer.from_int(0)

@@ -1,9 +1,9 @@
 // These work out which cautions are due from the figures, by trying sums. They share no code with
 // the search, which only looks at totals.
-import ./assessment {
-  all_small_groups, drawn_area, drawn_ledger, ledger_of, multiple_of, try_release,
-}
+import ./assessment { all_small_groups }
 import ./disclosure { Figures }
+import ./helpers/areas { area_of, total_in }
+import ./helpers/ledgers { LedgerMask, drawn_ledger, ledger_of, multiple_of, try_release }
 
 // Each neighborhood that's left by taking each area so many times, and how often it's counted.
 fn weights_from(figures: Figures, parts: [(Int, Area)]) -> List<(Int, Int)> {
@@ -51,10 +51,10 @@ fn sums_of(figures: Figures, areas: [Area; 3], multiples: [Int]) -> List<List<(I
 fn group_of(shown: SmallGroup) -> List<Int> { shown.area.keys().sorted() }
 
 // Checks the cautions for each area that could be released next.
-fn check_cautions(people: [u8; 6], masks: [u8]) {
+fn check_cautions(people: [u8; 6], masks: [LedgerMask]) {
   ledger = drawn_ledger(people, masks)
-  for mask in 0..128 by 2 {
-    area = drawn_area(u8(mask))
+  for mask in 0..64 {
+    area = area_of(mask)
     found = ledger.assess(area)
     if found.verdict is not :clear | :risky { continue }
 
@@ -71,7 +71,7 @@ fn check_cautions(people: [u8; 6], masks: [u8]) {
       }
     }
 
-    total = disclosure.total_for(ledger.figures, area) else panic("a figure is missing")
+    total = total_in(ledger.figures, area)
     raised = small_groups(total, ledger.released, ledger.minimum)
     given = raised.map(group_of)
     expect raised.all(shown => due.get(group_of(shown)) == shown.people)
@@ -93,7 +93,7 @@ fn check_cautions(people: [u8; 6], masks: [u8]) {
   }
 }
 
-type FewMasks = List<u8> where it.size <= 8
+type FewMasks = List<LedgerMask> where it.size <= 8
 
 test "there's a caution for each group that three totals reveal, with the smallest first" (
   people: [u8; 6],
@@ -165,7 +165,7 @@ test "the cautions name just the neighborhoods that three totals show to be belo
   set_time_limit(2m)
   var revealed = 0
   for layout in 0..128 {
-    regions = [1, 2, 3, 4, 5, 6, 7].filter(region => (layout >> (region - 1)) & 1 == 1)
+    regions = area_of(layout).keys()
     areas = [1, 2, 4].map(bit => Set.of(regions.filter(region => region & bit != 0)))
     for _, cities in cities_by_totals(regions, 8) {
       var ledger = ledger_of(cities[0], [])

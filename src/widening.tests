@@ -1,5 +1,6 @@
 import ../share/map { Tile }
-import ./assessment { drawn_area, drawn_ledger, ledger_of }
+import ./helpers/areas { area_of }
+import ./helpers/ledgers { LedgerMask, drawn_ledger, ledger_of }
 
 // Neighborhoods 1 to 6 are in a row.
 fn street() -> List<Neighborhood> {
@@ -29,10 +30,10 @@ test "there's nothing to suggest for the whole city, or while a figure is missin
 
 test "every suggestion is wider, and is safe or already public" (
   people: [u8; 6],
-  masks: List<u8>,
-  mask: u8,
+  masks: List<LedgerMask>,
+  mask: LedgerMask,
 ) {
-  (ledger, area) = (drawn_ledger(people, masks), drawn_area(mask))
+  (ledger, area) = (drawn_ledger(people, masks), area_of(mask))
   for found in suggestions(ledger, street(), area) {
     expect found.area.has_all(area) and found.area.size > area.size
     expect found.verdict is :clear | :risky | :published(_)
