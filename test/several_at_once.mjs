@@ -2,28 +2,17 @@
 // Releases a page of safe requests at once, on a desk whose checks are too hard for one call. The
 // hard ones mustn't hold up the rest, and they have to go out in order, as they were confirmed.
 import assert from "node:assert/strict";
-import { Desk, tiny } from "./support/linked_desk.mjs";
-import { joined, setUpCity, withServer } from "./support/server.mjs";
+import { openLinkedDesk, tiny } from "./support/linked_desk.mjs";
+import { setUpCity, withServer } from "./support/server.mjs";
 
-const [earlierReleases, pageSize] = [100, 25];
-
-async function fillPage(desk) {
-  let requester;
-  for (let asked = 0; asked < pageSize; ) {
-    const question = desk.newQuestion();
-    if ((await desk.admin.call("review/try_area", question)).verdict !== "clear") continue;
-    if (asked++ % 10 === 0) requester = await joined(`requester${asked}`);
-    await desk.ask(requester, question);
-  }
-  return (await desk.checkQueue()).map((row) => row.preview);
-}
+const earlierReleases = 100;
 
 await withServer(async (admin) => {
   await setUpCity(admin, []);
-  const desk = new Desk(admin, (await admin.call("city/overview", {})).neighborhoods, 50);
-  await desk.addCounts([..."aaaa"], tiny);
+  const { desk } = await openLinkedDesk(admin, "aaaa", tiny, 50);
   await desk.releaseUntil(earlierReleases);
-  const ticked = await fillPage(desk);
+  await desk.fillPage(async (question) => (await admin.call("review/try_area", question)).verdict === "clear");
+  const ticked = (await desk.checkQueue()).map((row) => row.preview);
 
   const outcomes = {};
   let calls = 0;

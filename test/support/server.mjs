@@ -87,8 +87,13 @@ export async function setUpCity(admin, figures) {
     const tile = { column: i % 12, row: Math.floor(i / 12) };
     await admin.call("city/add", { tile, name: `Ward ${i}` });
   }
-  const count_id = await admin.call("counts/add", { details: { title: "Grants" } });
-  const changes = figures.map((now, i) => ({ neighborhood_id: i + 1, was: null, now }));
+  return addCount(admin, "Grants", figures.map((_, i) => i + 1), figures);
+}
+
+// Adds a count that has these figures for these neighborhoods, and returns its id.
+export async function addCount(admin, title, ids, figures) {
+  const count_id = await admin.call("counts/add", { details: { title } });
+  const changes = ids.map((id, i) => ({ neighborhood_id: id, was: null, now: figures[i] }));
   await admin.call("figures/enter", { count_id, changes });
   return count_id;
 }
