@@ -2,7 +2,7 @@ import test_tabs { css, open_tab }
 import server/scenarios { wait }
 import ./city
 import ./main { play }
-import ./helpers/accounts { invited, signed_in }
+import ./helpers/accounts { invited, sign_in_by_form, signed_in }
 import ./helpers/maps { draw_city }
 
 test "the sample city has a request for each thing that the desk flags" with scenarios, test_tabs {
@@ -19,6 +19,39 @@ test "the sample city has a request for each thing that the desk flags" with sce
     expect tab.texts(css(".with-map")).last() == "Foundry, Old Mill, Railyard and 3 more"
     tab.click("Answers")
     expect tab.texts(css(".total")) == ["151", "358", "128", "543", "6,678"]
+  })
+}
+
+test "README.md's example goes from a blocked request to a published answer"
+    with scenarios, test_tabs {
+  play(() => {
+    tab = open_tab("/")
+    tab.click("Sign in or join")
+    sign_in_by_form(tab, "admin", "a-password")
+    for target in ["City", "Load a sample city", "Load it"] { tab.click(target) }
+    tab.click(css("tbody tr:first-child .row-link"))
+    expect tab.is_visible("131 people") and tab.is_visible("Blocked: too close to a release")
+    expect tab.has_text(css(".check.failed"), "Subtracting reveals 3 people in Old Mill.")
+    expect tab.texts(css(".sum > *")) == ["This total", "131", "Release 3", "− 128", "Leaves", "3"]
+
+    expect tab.texts(css(".suggestion"))[0] == "Add Downtown Safe to release 143 people"
+    tab.click(css(".suggestion b", text: "Add Downtown"))
+    tab.click("Offer this area")
+
+    tab.click(css("nav a[href='/requests']"))
+    tab.click(css(".cards > a", showing: "Wider area offered"))
+    tab.click("Accept the wider area")
+
+    tab.click(css("nav a[href='/desk']"))
+    tab.click(css("tbody tr:first-child .row-link"))
+    expect tab.texts(css(".decision .badge")) == ["Safe to release"]
+    for target in ["Release the total", "Publish it", "Published as release 6"] {
+      tab.click(target)
+    }
+
+    answer = open_tab("/answers/6", browser: "a visitor's")
+    expect answer.is_visible("143 people")
+      and answer.is_visible("in Downtown, Foundry, Old Mill and Westfield")
   })
 }
 
