@@ -1,7 +1,8 @@
 // Saves the edits that are made in a count's grid, and says in one line what became of the latest.
 //
 // The grid has a line of news too, but it reports an edit before that's saved. So its report is
-// taken down, and ours comes with the reply. Its other news stands until ours has something to say.
+// taken down, and ours comes with the reply. Its other news, such as a copy, is left to show, and
+// FigureGrid only hides that while `line` has words.
 import browser
 import extra/data_table/clipboard_text
 import extra/data_table/grid
@@ -99,8 +100,7 @@ pub helper figure_edits(count_id: Text, cursor: grid.cursor<Figure>) {
     @outcome = :saved(source, changed)
   }
 
-  // Canceling is the only way to empty the grid's line. It ends typing too, so a reply mustn't do
-  // it.
+  // Only canceling empties the grid's line. That ends typing too, so a reply mustn't call this.
   fn take_over_line(first: Outcome) {
     if cursor.news != "" { cursor.cancel() }
     @outcome = first

@@ -1,6 +1,5 @@
-// The table in which analysts type a count's figures, or paste them from a spreadsheet.
-// Its order is kept in steady_table.stet, and its edits are saved and reported in
-// figure_edits.stet.
+// The table in which analysts type a count's figures, or paste them from a spreadsheet. Its order
+// is kept in steady_table.stet, and its edits are saved and reported in figure_edits.stet.
 import browser
 import icons { Icon }
 import extra/data_table/grid
